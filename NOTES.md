@@ -1,0 +1,19 @@
+# Notes
+
+## Open questions about the spec
+- **Does a day repeat?** The spec lists moments and gives no period. So nothing repeats: before an
+  edge's first moment and after its last, its travel time stays as it is there. For a trip past
+  midnight, list the next day's moments too.
+- **What does "equals the result of a single search" mean when routes tie?** We take it to mean the
+  arrival time. The profile and the search each give a route that arrives then, and where several
+  do, they may give different ones.
+
+## Rules that must always hold
+1. Leaving later never gets me there earlier. An edge that would allow it is refused.
+2. Whenever I leave in the window, the profile gives the arrival that a single search gives, and no
+   route arrives sooner.
+3. The route that I'm given joins my two places, and really arrives when I'm told it does.
+4. The stretches cover my window, with no gaps or overlaps.
+5. If I leave at the latest start I meet my deadline, and if I leave any later I miss it.
+6. No departure in the window gives a shorter trip than the quickest one.
+7. No number is ever rounded, and none overflows.
