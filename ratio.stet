@@ -1,0 +1,99 @@
+// Exact quotients of big integers that aren't kept in lowest terms. Finding a common factor costs
+// far more than a multiplication, so the package works with these and only reduces its answers.
+//
+// Two Ratios with the same value may have different fields, so use `compare` and not `==`.
+import big { Integer }
+
+pub data Ratio { numerator: Integer, denominator: Integer } where is_positive(denominator)
+
+pub fn is_positive(n: Integer) -> Bool {
+  claim result == (n.value() > 0)
+
+  not n.negative and not n.is_zero()
+}
+
+// Claims have no fractions, so they speak of these two whole numbers and cross-multiply.
+pub spec fn Ratio.top(self) -> Int { @numerator.value() }
+
+pub spec fn Ratio.bottom(self) -> Int {
+  claim result > 0
+
+  @denominator.value()
+}
+
+pub spec fn Ratio.is_at_most(self, other: Ratio) -> Bool {
+  @top() * other.bottom() <= other.top() * @bottom()
+}
+
+// Whether the value is `top / bottom`.
+pub spec fn Ratio.is_quotient(self, top: Int, bottom: Int) -> Bool {
+  @top() * bottom == top * @bottom()
+}
+
+// Returns none if the denominator is zero.
+pub fn Ratio.of(take numerator: Integer, take denominator: Integer) -> Ratio? {
+  claim (result is none) == ((old denominator).value() == 0)
+  claim if result is some(ratio) {
+    ratio.is_quotient((old numerator).value(), (old denominator).value())
+  }
+
+  if denominator.is_zero() { return none }
+  if is_positive(denominator) { return Ratio { numerator, denominator } }
+  Ratio { numerator: numerator.neg(), denominator: denominator.neg() }
+}
+
+// Returns -1, 0 or 1, as this is less than, equal to or greater than `other`.
+pub fn Ratio.compare(self, other: Ratio) -> Int {
+  claim -1 <= result <= 1
+  claim (result <= 0) == @is_at_most(other)
+  claim (result >= 0) == other.is_at_most(self)
+
+  @numerator.mul(other.denominator).compare(other.numerator.mul(@denominator))
+}
+
+pub fn Ratio.add(self, other: Ratio) -> Ratio {
+  claim result.top() == @top() * other.bottom() + other.top() * @bottom()
+  claim result.bottom() == @bottom() * other.bottom()
+
+  Ratio {
+    numerator: @numerator.mul(other.denominator).add(other.numerator.mul(@denominator)),
+    denominator: @denominator.mul(other.denominator),
+  }
+}
+
+pub fn Ratio.sub(self, other: Ratio) -> Ratio {
+  claim result.top() == @top() * other.bottom() - other.top() * @bottom()
+  claim result.bottom() == @bottom() * other.bottom()
+
+  Ratio {
+    numerator: @numerator.mul(other.denominator).sub(other.numerator.mul(@denominator)),
+    denominator: @denominator.mul(other.denominator),
+  }
+}
+
+// Returns the same value in lowest terms.
+pub fn Ratio.reduced(self) -> Ratio {
+  claim result.is_quotient(@top(), @bottom())
+
+  factor = common_factor(@numerator, @denominator)
+  Ratio {
+    numerator: divide_exactly(@numerator, factor),
+    denominator: divide_exactly(@denominator, factor),
+  }
+}
+
+// Returns the greatest common divisor. `b` has to be positive.
+pub fn common_factor(a: Integer, b: Integer) -> Integer {
+  claim result.value() >= 0
+
+  a.magnitude.gcd(b.magnitude).to_integer()
+}
+
+// The library's gcd isn't proved, so this checks that the factor really divides the number.
+pub fn divide_exactly(number: Integer, factor: Integer) -> Integer {
+  claim result.value() * factor.value() == number.value() and factor.value() != 0
+
+  division = number.div_rem_floor(factor) else panic("a common factor is never zero")
+  if not division.remainder.is_zero() { panic("a common factor leaves no remainder") }
+  take division.quotient
+}
