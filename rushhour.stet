@@ -3,5 +3,9 @@
 pub module
 
 import ./fraction
+import ./travel
 
 pub type Fraction = fraction.Fraction
+pub type Point = travel.Point
+pub type Refusal = travel.Refusal
+pub type TravelTime = travel.TravelTime

@@ -1,0 +1,48 @@
+// A straight line from departure to arrival, which never slopes down.
+import big { Integer }
+import ./ratio { Ratio, common_factor, divide_exactly, is_positive }
+
+// Leaving at t arrives at (scale * t + shift) / divisor. With one divisor for both terms, chaining
+// two lines only adds their digits together, so nothing has to be reduced along a route.
+pub data Line { scale: Integer, shift: Integer, divisor: Integer }
+  where not scale.negative and is_positive(divisor)
+
+// The line of a trip that always takes `duration`.
+pub fn Line.delay(duration: Ratio) -> Line {
+  Line { scale: duration.denominator, shift: duration.numerator, divisor: duration.denominator }
+}
+
+// The line that arrives at `arrival` from `departure`, and gains `rise` over each `run`.
+pub fn Line.through(departure: Ratio, arrival: Ratio, rise: Ratio, run: Ratio) -> Line {
+  require not rise.numerator.negative, is_positive(run.numerator)
+
+  up = rise.numerator.mul(run.denominator)
+  across = rise.denominator.mul(run.numerator)
+  offset = arrival.sub(Ratio {
+    numerator: up.mul(departure.numerator),
+    denominator: across.mul(departure.denominator),
+  })
+
+  Line {
+    scale: up.mul(offset.denominator),
+    shift: offset.numerator.mul(across),
+    divisor: across.mul(offset.denominator),
+  }.reduced()
+}
+
+// Returns the same line in lowest terms. Two such lines are the same exactly when they're `==`.
+pub fn Line.reduced(self) -> Line {
+  factor = common_factor(@shift, common_factor(@scale, @divisor))
+  Line {
+    scale: divide_exactly(@scale, factor),
+    shift: divide_exactly(@shift, factor),
+    divisor: divide_exactly(@divisor, factor),
+  }
+}
+
+pub fn Line.arrival(self, departure: Ratio) -> Ratio {
+  Ratio {
+    numerator: @scale.mul(departure.numerator).add(@shift.mul(departure.denominator)),
+    denominator: @divisor.mul(departure.denominator),
+  }
+}

@@ -1,0 +1,50 @@
+import random
+import ./model
+
+test "the duration varies in a straight line between points, and holds outside them" {
+  road = TravelTime([Point(360, 20), Point(480, 50), Point(600, 30)])
+  expect road.arrival(Fraction(-100)) == Fraction(-80)
+  expect road.arrival(Fraction(360)) == Fraction(380)
+  expect road.arrival(Fraction(361)) == Fraction(1525, 4)
+  expect road.arrival(Fraction(480)) == Fraction(530)
+  expect road.arrival(Fraction(540)) == Fraction(580)
+  expect road.arrival(Fraction(9000)) == Fraction(9030)
+}
+
+test "an edge on which leaving later arrives earlier is refused" {
+  expect TravelTime([Point(0, 5), Point(10, 30), Point(20, 19)]) fails :arrives_earlier(2)
+
+  barely = Point {
+    departure: Fraction(10),
+    duration: Fraction(-1, Int.max_value()).add(Fraction(20)),
+  }
+
+  expect TravelTime([Point(0, 30), barely]) fails :arrives_earlier(1)
+}
+
+test "leaving later may arrive at the same moment, as when waiting for a gate to open" {
+  gate = TravelTime([Point(0, 30), Point(10, 20)])
+  expect gate.arrival(Fraction(each(0..=10))) == Fraction(30)
+}
+
+test "points that describe no travel time are refused" {
+  expect TravelTime([]) fails :no_points
+  expect TravelTime([Point(0, 1), Point(5, -1)]) fails :negative_duration(1)
+  expect TravelTime.constant(Fraction(-1, 2)) fails :negative_duration(0)
+  expect TravelTime([Point(5, 1), Point(0, 9)]) fails :out_of_order(1)
+  expect TravelTime([Point(5, 1), Point(5, 9)]) fails :out_of_order(1)
+}
+
+test "a refusal names the point" {
+  expect "{Refusal.negative_duration(3)}" == "point 3 has a negative duration"
+}
+
+test "arrivals agree with the model" (seed: u64) {
+  var rng = random.new(seed)
+  points = model.draw_points(edit rng)
+  road = TravelTime(points)
+  for thirds in -10..90 {
+    departure = Fraction(thirds, 3)
+    expect road.arrival(departure) == model.arrival_over(points, departure)
+  }
+}
