@@ -3,9 +3,83 @@
 pub module
 
 import ./fraction
+import ./graph { Edge, Graph }
 import ./travel
+import ./trip
 
+pub type EdgeId = graph.EdgeId
 pub type Fraction = fraction.Fraction
 pub type Point = travel.Point
 pub type Refusal = travel.Refusal
+pub type Route<Node> = trip.Route<Node>
 pub type TravelTime = travel.TravelTime
+pub type Trip<Node> = trip.Trip<Node>
+
+// One-way edges between nodes of your own type, such as names or numbers.
+pub type Network<Node: Key + Owned + Copy> {
+  nodes: List<Node>,
+  numbers: Map<Node, Size>,
+  graph: Graph,
+}
+
+// An unknown node is refused, so that a misspelled name isn't taken for a place with no route.
+pub type QueryError = unknown_origin | unknown_destination
+
+QueryError is Shown {
+  fn text(self) -> Text {
+    match self {
+      :unknown_origin => "the origin isn't in the network"
+      :unknown_destination => "the destination isn't in the network"
+    }
+  }
+}
+
+pub fn Network.new() -> Network<Node> { Network { nodes: [], numbers: Map(), graph: Graph() } }
+
+// Adds a node if it's new. Only one that has no edges needs this.
+pub fn Network.add_node(edit self, node: Node) { _ = @number_or_add(node) }
+
+// Adds an edge, and either of its ends that's new. Ids count up from 0.
+pub fn Network.add_edge(
+  edit self,
+  from: Node,
+  to: Node,
+  take travel_time: TravelTime,
+) -> ignorable EdgeId {
+  edge = Edge { from: @number_or_add(from), to: @number_or_add(to), travel_time }
+  @graph.add_edge(edge)
+}
+
+// Returns the trip that arrives soonest if it leaves at `departure`, or none if there's no route.
+pub fn Network.search(self, from: Node, to: Node, departure: Fraction) -> Trip<Node>?
+    fails QueryError {
+  (origin, destination) = @ends(from, to)
+  found = try @graph.search(origin, destination, departure.ratio)
+  Trip {
+    departure,
+    arrival: Fraction.from_ratio(found.arrival),
+    route: @route(origin, found.edges),
+  }
+}
+
+fn Network.number_or_add(edit self, node: Node) -> Size {
+  if @numbers.get(node) is some(number) { return number }
+
+  number = @nodes.size
+  @numbers[node] = number
+  @nodes.push(node)
+  @graph.add_node()
+  number
+}
+
+fn Network.ends(self, from: Node, to: Node) -> (Size, Size) fails QueryError {
+  origin = @numbers.get(from) else fail :unknown_origin
+  destination = @numbers.get(to) else fail :unknown_destination
+  (origin, destination)
+}
+
+fn Network.route(self, origin: Size, edges: [EdgeId]) -> Route<Node> {
+  var nodes: List<Node> = [@nodes[origin]]
+  for id in edges { nodes.push(@nodes[@graph.edges[id].to]) }
+  Route { nodes, edges }
+}

@@ -48,7 +48,11 @@ pub fn TravelTime.constant(duration: Fraction) -> TravelTime fails Refusal {
 
 // Returns when a trip that enters the edge at `departure` comes out of it.
 pub fn TravelTime.arrival(self, departure: Fraction) -> Fraction {
-  Fraction.from_ratio(@lines[@line_after(departure.ratio)].arrival(departure.ratio))
+  Fraction.from_ratio(@ratio_arrival(departure.ratio))
+}
+
+internal fn TravelTime.ratio_arrival(self, departure: Ratio) -> Ratio {
+  @lines[@line_after(departure)].arrival(departure)
 }
 
 // Returns the position of the line that applies from `moment` on.
