@@ -46,3 +46,25 @@ pub fn Line.arrival(self, departure: Ratio) -> Ratio {
     denominator: @divisor.mul(departure.denominator),
   }
 }
+
+// Returns the departure that arrives at `arrival`. A flat line has no single one.
+pub fn Line.departure(self, arrival: Ratio) -> Ratio {
+  require is_positive(@scale)
+
+  Ratio {
+    numerator: @divisor.mul(arrival.numerator).sub(@shift.mul(arrival.denominator)),
+    denominator: @scale.mul(arrival.denominator),
+  }
+}
+
+// The line of a trip along this one and then along `next`.
+pub fn Line.then(self, next: Line) -> Line {
+  // Whatever came before, the arrival is the same, so its digits can be dropped.
+  if next.scale.is_zero() { return next }
+
+  Line {
+    scale: next.scale.mul(@scale),
+    shift: next.scale.mul(@shift).add(next.shift.mul(@divisor)),
+    divisor: next.divisor.mul(@divisor),
+  }
+}

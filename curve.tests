@@ -1,0 +1,55 @@
+import random
+import ./fraction { Fraction }
+import ./model
+import ./travel { Point }
+
+fn standstill(start: Int, end: Int, route: Size = 0) -> Curve {
+  Curve.standstill(Fraction(start).ratio, Fraction(end).ratio, route)
+}
+
+fn Curve.ends(self) -> Text {
+  @pieces.map(piece => "{Fraction.from_ratio(piece.end)}").join(" ")
+}
+
+// Checks every piece at its ends and its middle, and that it has a length if the window has.
+fn Curve.expect_arrivals(self, expected: fn(Fraction, Size) -> Fraction) {
+  var start = Fraction.from_ratio(@start)
+  for piece in @pieces {
+    end = Fraction.from_ratio(piece.end)
+    expect start.compare(end) < 0 or (start == end and @pieces.size == 1)
+    for departure in [start, start.add(end).mul(Fraction(1, 2)), end] {
+      arrival = Fraction.from_ratio(piece.line.arrival(departure.ratio))
+      expect arrival == expected(departure, piece.route)
+    }
+
+    start = end
+  }
+}
+
+test "a chain bends at the departures that reach the second edge at its listed moments" {
+  first = TravelTime([Point(0, 10), Point(10, 30)])
+  second = TravelTime([Point(20, 5), Point(45, 10)])
+  expect standstill(0, 20).then(first).then(second).ends() == "10/3 10 15 20"
+}
+
+test "a wait for a gate flattens the bends that came before it" {
+  bumpy = TravelTime([Point(0, 1), Point(2, 3), Point(4, 1), Point(6, 2)])
+  gate = TravelTime([Point(0, 50), Point(50, 0)])
+  expect standstill(0, 10).then(bumpy).then(gate).ends() == "10"
+}
+
+test "a chain arrives as its edges do, one after another" (seed: u64) {
+  var rng = random.new(seed)
+  edges = List.filled_by(1 + rng.below(4), _ => model.draw_points(edit rng))
+  start = rng.below(10) - 5
+  end = start + rng.below(20)
+
+  var curve = standstill(start, end)
+  for points in edges { curve = curve.then(TravelTime(points)) }
+  expect Fraction.from_ratio(curve.end()) == Fraction(end)
+  curve.expect_arrivals((departure, _) => {
+    var now = copy departure
+    for points in edges { now = model.arrival_over(points, now) }
+    now
+  })
+}
