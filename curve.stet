@@ -41,6 +41,39 @@ pub fn Curve.then(self, edge: TravelTime) -> Curve {
   chained
 }
 
+// The earlier of two curves at each moment of the window that they share. Where they tie over a
+// stretch, this one is kept. Returns none if `offer` is nowhere earlier.
+pub fn Curve.lower_envelope(self, offer: Curve) -> Curve? {
+  var envelope = Curve { start: @start, pieces: [] }, is_improved = false
+  var at_kept = 0, at_offered = 0
+
+  // Curves have no jumps, so they compare at the start of a span as at the end of the last one.
+  var at_start = offer.pieces[0].line.compare_at(@pieces[0].line, @start)
+  while at_kept < @pieces.size {
+    kept = @pieces[at_kept]
+    offered = offer.pieces[at_offered]
+    order = kept.end.compare(offered.end)
+    end = if order <= 0 { kept.end } else { offered.end }
+    at_end = offered.line.compare_at(kept.line, end)
+
+    if at_start * at_end < 0 {
+      crossing = kept.line.crossing(offered.line) else panic("lines that swap places must cross")
+      first = if at_start < 0 { offered } else { kept }
+      envelope.extend(crossing, first.line, first.route)
+    }
+
+    last = if at_end < 0 or (at_end == 0 and at_start < 0) { offered } else { kept }
+    envelope.extend(end, last.line, last.route)
+
+    if at_start < 0 or at_end < 0 { is_improved = true }
+    if order <= 0 { at_kept += 1 }
+    if order >= 0 { at_offered += 1 }
+    at_start = at_end
+  }
+
+  if is_improved { envelope } else { none }
+}
+
 pub fn Curve.end(self) -> read Ratio {
   if @pieces.last() is some(last) { last.end } else { @start }
 }

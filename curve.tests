@@ -53,3 +53,34 @@ test "a chain arrives as its edges do, one after another" (seed: u64) {
     now
   })
 }
+
+test "the envelope changes route exactly where the curves cross" {
+  bridge = standstill(0, 20, route: 1).then(TravelTime([Point(0, 1), Point(10, 4), Point(20, 1)]))
+  ring = standstill(0, 20, route: 2).then(TravelTime([Point(0, 2)]))
+  envelope = bridge.lower_envelope(ring) else panic("the ring is sometimes earlier")
+  expect envelope.ends() == "10/3 50/3 20"
+  expect envelope.pieces.map(piece => piece.route) == [1, 2, 1]
+}
+
+test "an offer that only ties or touches is no improvement" {
+  flat = standstill(0, 20, route: 1).then(TravelTime([Point(0, 2)]))
+  dip = standstill(0, 20, route: 2).then(TravelTime([Point(0, 5), Point(10, 2), Point(20, 5)]))
+  expect flat.lower_envelope(flat) is none and flat.lower_envelope(dip) is none
+}
+
+test "the envelope is the earlier of two curves, by the route that it names" (seed: u64) {
+  var rng = random.new(seed)
+  edges = List.filled_by(2, _ => model.draw_points(edit rng))
+  start = rng.below(10) - 5
+  end = start + rng.below(20)
+
+  kept = standstill(start, end, route: 0).then(TravelTime(edges[0]))
+  offer = standstill(start, end, route: 1).then(TravelTime(edges[1]))
+  envelope = kept.lower_envelope(offer) else kept
+  expect Fraction.from_ratio(envelope.end()) == Fraction(end)
+  envelope.expect_arrivals((departure, route) => {
+    arrival = model.arrival_over(edges[route], departure)
+    expect arrival.compare(model.arrival_over(edges[1 - route], departure)) <= 0
+    arrival
+  })
+}

@@ -68,3 +68,18 @@ pub fn Line.then(self, next: Line) -> Line {
     divisor: next.divisor.mul(@divisor),
   }
 }
+
+// Returns -1, 0 or 1, as this line arrives before, with or after `other` from `departure`.
+pub fn Line.compare_at(self, other: Line, departure: Ratio) -> Int {
+  mine = @scale.mul(departure.numerator).add(@shift.mul(departure.denominator))
+  theirs = other.scale.mul(departure.numerator).add(other.shift.mul(departure.denominator))
+  mine.mul(other.divisor).compare(theirs.mul(@divisor))
+}
+
+// Returns the departure from which both lines arrive together, or none if they're parallel.
+pub fn Line.crossing(self, other: Line) -> Ratio? {
+  Ratio.of(
+    other.shift.mul(@divisor).sub(@shift.mul(other.divisor)),
+    @scale.mul(other.divisor).sub(other.scale.mul(@divisor)),
+  )
+}
