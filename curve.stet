@@ -78,6 +78,12 @@ pub fn Curve.end(self) -> read Ratio {
   if @pieces.last() is some(last) { last.end } else { @start }
 }
 
+// Returns the position of the piece that applies from `departure` on, or of the last one at the
+// end.
+pub fn Curve.piece_after(self, departure: Ratio) -> Size {
+  @pieces[..@pieces.size - 1].partition_point(piece => piece.end.compare(departure) <= 0)
+}
+
 // Adds a piece, or lengthens the last one if it's the same.
 fn Curve.extend(edit self, take end: Ratio, take line: Line, route: Size) {
   if edit @pieces.last() is some(last) and last.route == route and last.line == line {

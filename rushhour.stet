@@ -4,14 +4,18 @@ pub module
 
 import ./fraction
 import ./graph { Edge, Graph }
+import ./profile
+import ./sweep { Best, sweep }
 import ./travel
 import ./trip
 
 pub type EdgeId = graph.EdgeId
 pub type Fraction = fraction.Fraction
 pub type Point = travel.Point
+pub type Profile<Node> = profile.Profile<Node>
 pub type Refusal = travel.Refusal
 pub type Route<Node> = trip.Route<Node>
+pub type Stretch<Node> = profile.Stretch<Node>
 pub type TravelTime = travel.TravelTime
 pub type Trip<Node> = trip.Trip<Node>
 
@@ -23,13 +27,14 @@ pub type Network<Node: Key + Owned + Copy> {
 }
 
 // An unknown node is refused, so that a misspelled name isn't taken for a place with no route.
-pub type QueryError = unknown_origin | unknown_destination
+pub type QueryError = unknown_origin | unknown_destination | backward_window
 
 QueryError is Shown {
   fn text(self) -> Text {
     match self {
       :unknown_origin => "the origin isn't in the network"
       :unknown_destination => "the destination isn't in the network"
+      :backward_window => "the window ends before it starts"
     }
   }
 }
@@ -60,6 +65,17 @@ pub fn Network.search(self, from: Node, to: Node, departure: Fraction) -> Trip<N
     arrival: Fraction.from_ratio(found.arrival),
     route: @route(origin, found.edges),
   }
+}
+
+// Returns the best trips for all departures from `start` to `end`, both included, or none if
+// there's no route.
+pub fn Network.profile(self, from: Node, to: Node, start: Fraction, end: Fraction) -> Profile<Node>?
+    fails QueryError {
+  (origin, destination) = @ends(from, to)
+  if end.compare(start) < 0 { fail :backward_window }
+
+  Best { curve, routes } = try sweep(@graph, origin, destination, start.ratio, end.ratio)
+  Profile<Node>.of(curve, number => @route(origin, routes.edges(number)))
 }
 
 fn Network.number_or_add(edit self, node: Node) -> Size {

@@ -48,3 +48,89 @@ test "a search finds the best of all routes" (seed: u64) {
     expect town.drive(from, to, best.route, departure) == best.arrival
   }
 }
+
+fn profile_of(network: Network<Text>, start: Int, end: Int) -> Profile<Text> {
+  network.profile("home", "work", Fraction(start), Fraction(end)) else panic("there's a route")
+}
+
+fn outline(found: Profile<Text>) -> Text {
+  found.stretches.map(each => "{each.start}..{each.end} {each.route.edges}").join(", ")
+}
+
+test "the ring road is best while the bridge is slow" {
+  expect outline(profile_of(commute(), 300, 660)) == "300..412 [0], 412..548 [1, 2], 548..660 [0]"
+}
+
+test "a window may be a single moment, but can't run backward" {
+  expect outline(profile_of(commute(), 480, 480)) == "480..480 [1, 2]"
+  expect commute().profile("home", "work", Fraction(1), Fraction(0)) fails :backward_window
+}
+
+test "a window that starts or ends where the route changes has no empty stretch" {
+  expect outline(profile_of(commute(), 412, 548)) == "412..548 [1, 2]"
+}
+
+test "a profile tells an unknown node from one that can't be reached" {
+  expect commute().profile("work", "home", Fraction(0), Fraction(1)) is none
+  expect commute().profile("hoem", "work", Fraction(0), Fraction(1)) fails :unknown_origin
+  expect commute().profile("home", "wrok", Fraction(0), Fraction(1)) fails :unknown_destination
+}
+
+test "a profile answers only inside its window" {
+  morning = profile_of(commute(), 300, 660)
+  expect morning.at(Fraction(599, 2)) is none and morning.at(Fraction(1321, 2)) is none
+  expect morning.at(Fraction(300))?.arrival == Fraction(320)
+  expect morning.at(Fraction(660))?.arrival == Fraction(680)
+}
+
+test "the moment where the route changes belongs to the later stretch" {
+  expect profile_of(commute(), 300, 660).at(Fraction(412))?.route.edges == [1, 2]
+}
+
+// A generated question, with the package's answer.
+data Case { town: Town, from: Int, to: Int, start: Fraction, end: Fraction, found: Profile<Int> }
+
+// Returns none if there's no route, once the model has agreed.
+fn draw_case(edit rng: random.Rng) -> Case? {
+  town = model.draw_town(edit rng)
+  (from, to) = (rng.below(town.node_count), rng.below(town.node_count))
+  start = Fraction(rng.below(12) - 8, 2)
+  end = start.add(Fraction(rng.below(40), 2))
+  found = network_of(town).profile(from, to, start, end)
+  expect (found is none) == (town.earliest_arrival(from, to, start) is none)
+  Case { town, from, to, start, end, found: try found }
+}
+
+// Evenly spaced moments, with both ends.
+fn spread(start: Fraction, end: Fraction, steps: Int) -> List<Fraction> {
+  List.filled_by(steps + 1, step => start.add(end.sub(start).mul(Fraction(step, steps))))
+}
+
+test "a profile agrees with a single search, and with the best of all routes" (seed: u64) {
+  var rng = random.new(seed)
+  Case { town, from, to, found, .. } = draw_case(edit rng) else return
+  network = network_of(town)
+  for stretch in found.stretches {
+    for departure in spread(stretch.start, stretch.end, 12) {
+      best = found.at(departure) else panic("it's in the window")
+      expect best.departure == departure
+      expect best.arrival == network.search(from, to, departure)?.arrival
+      expect best.arrival == town.earliest_arrival(from, to, departure)
+      expect best.arrival == town.drive(from, to, best.route, departure)
+      expect best.arrival == town.drive(from, to, stretch.route, departure)
+    }
+  }
+}
+
+test "the stretches cover the window, and each has a new route" (seed: u64) {
+  var rng = random.new(seed)
+  Case { start, end, found, .. } = draw_case(edit rng) else return
+  stretches = found.stretches
+  expect stretches.first()?.start == start and stretches.last()?.end == end
+  for at, stretch in stretches {
+    expect stretch.start.compare(stretch.end) < 0 or (start == end and stretches.size == 1)
+    if at > 0 {
+      expect stretches[at - 1].end == stretch.start and stretches[at - 1].route != stretch.route
+    }
+  }
+}

@@ -1,0 +1,46 @@
+// The answer for a window of departures, and the questions that can be asked of it.
+import ./curve { Curve }
+import ./fraction { Fraction }
+import ./ratio { Ratio }
+import ./trip { Route, Trip }
+
+// `route` is a best one for each departure from `start` to `end`. The moment where two stretches
+// meet belongs to the later one, though both routes arrive together then.
+pub data Stretch<Node: Key + Owned + Copy> { start: Fraction, end: Fraction, route: Route<Node> }
+
+// The `route` of each of the curve's pieces is the position of the stretch that it's in.
+pub type Profile<Node: Key + Owned + Copy> {
+  pub readonly stretches: List<Stretch<Node>>,
+  curve: Curve,
+}
+
+// `route_of` spells out a route that the curve's pieces name.
+internal fn Profile.of(take curve: Curve, route_of: fn(Size) -> Route<Node>) -> Profile<Node> {
+  var stretches = List<Stretch<Node>>(), start = Fraction.from_ratio(curve.start)
+  for at in 0..curve.pieces.size {
+    route = replace(edit curve.pieces[at].route, stretches.size)
+    if curve.pieces.get(at + 1)?.route == route { continue }
+
+    end = Fraction.from_ratio(curve.pieces[at].end)
+    stretches.push(Stretch { start, end, route: route_of(route) })
+    start = end
+  }
+
+  Profile { stretches, curve }
+}
+
+// Returns the best trip that leaves at `departure`, or none if that's outside the window.
+pub fn Profile.at(self, departure: Fraction) -> Trip<Node>? {
+  moment = departure.ratio
+  if moment.compare(@curve.start) < 0 or moment.compare(@curve.end()) > 0 { return none }
+  @trip(moment)
+}
+
+fn Profile.trip(self, departure: Ratio) -> Trip<Node> {
+  piece = @curve.pieces[@curve.piece_after(departure)]
+  Trip {
+    departure: Fraction.from_ratio(departure),
+    arrival: Fraction.from_ratio(piece.line.arrival(departure)),
+    route: @stretches[piece.route].route,
+  }
+}
