@@ -84,6 +84,29 @@ pub fn Curve.piece_after(self, departure: Ratio) -> Size {
   @pieces[..@pieces.size - 1].partition_point(piece => piece.end.compare(departure) <= 0)
 }
 
+// Returns the first of the departures whose trip is shortest. The duration is straight along each
+// piece, so only their ends have to be tried.
+pub fn Curve.quickest(self) -> read Ratio {
+  var best: Size? = none, shortest = @pieces[0].line.duration(@start)
+  for at, piece in @pieces {
+    duration = piece.line.duration(piece.end)
+    if duration.compare(shortest) < 0 {
+      best = at
+      shortest = duration
+    }
+  }
+
+  if best is some(at) { @pieces[at].end } else { @start }
+}
+
+// Returns the last departure that arrives by `deadline`, or none if even the first is too late.
+pub fn Curve.latest_start(self, deadline: Ratio) -> Ratio? {
+  if @pieces[0].line.arrival(@start).compare(deadline) > 0 { return none }
+
+  in_time = @pieces.partition_point(piece => piece.line.arrival(piece.end).compare(deadline) <= 0)
+  if @pieces.get(in_time) is some(late) { late.line.departure(deadline) } else { @end() }
+}
+
 // Adds a piece, or lengthens the last one if it's the same.
 fn Curve.extend(edit self, take end: Ratio, take line: Line, route: Size) {
   if edit @pieces.last() is some(last) and last.route == route and last.line == line {

@@ -47,6 +47,14 @@ pub fn Line.arrival(self, departure: Ratio) -> Ratio {
   }
 }
 
+pub fn Line.duration(self, departure: Ratio) -> Ratio {
+  gain = @scale.sub(@divisor)
+  Ratio {
+    numerator: gain.mul(departure.numerator).add(@shift.mul(departure.denominator)),
+    denominator: @divisor.mul(departure.denominator),
+  }
+}
+
 // Returns the departure that arrives at `arrival`. A flat line has no single one.
 pub fn Line.departure(self, arrival: Ratio) -> Ratio {
   require is_positive(@scale)

@@ -36,6 +36,14 @@ pub fn Profile.at(self, departure: Fraction) -> Trip<Node>? {
   @trip(moment)
 }
 
+// Returns the trip that takes the least time. If several do, it's the first to leave.
+pub fn Profile.quickest(self) -> Trip<Node> { @trip(@curve.quickest()) }
+
+// Returns the last trip in the window that arrives at or before `deadline`, or none if none does.
+pub fn Profile.latest_start(self, deadline: Fraction) -> Trip<Node>? {
+  @trip(try @curve.latest_start(deadline.ratio))
+}
+
 fn Profile.trip(self, departure: Ratio) -> Trip<Node> {
   piece = @curve.pieces[@curve.piece_after(departure)]
   Trip {

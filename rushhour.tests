@@ -134,3 +134,55 @@ test "the stretches cover the window, and each has a new route" (seed: u64) {
     }
   }
 }
+
+test "the quickest time to leave is the first of those that tie" {
+  expect profile_of(commute(), 400, 590).quickest().departure == Fraction(590)
+  expect profile_of(commute(), 400, 660).quickest().departure == Fraction(600)
+  expect profile_of(commute(), 300, 660).quickest().departure == Fraction(300)
+}
+
+test "the latest start is exact, and stays in the window" {
+  morning = profile_of(commute(), 300, 660)
+  expect morning.latest_start(Fraction(401))?.departure == Fraction(1884, 5)
+  expect morning.latest_start(Fraction(540))?.departure == Fraction(507)
+  expect morning.latest_start(Fraction(320))?.departure == Fraction(300)
+  expect morning.latest_start(Fraction(319)) is none
+  expect morning.latest_start(Fraction(9999))?.departure == Fraction(660)
+}
+
+test "the latest start is the last of those that wait for the same gate" {
+  var network = Network<Text>()
+  network.add_edge("home", "work", TravelTime([Point(10, 30), Point(35, 5)]))
+  expect profile_of(network, 0, 60).latest_start(Fraction(40))?.departure == Fraction(35)
+}
+
+test "no departure is quicker than the quickest" (seed: u64) {
+  var rng = random.new(seed)
+  Case { town, from, to, start, end, found } = draw_case(edit rng) else return
+  best = found.quickest()
+  expect found.at(best.departure) == best
+  expect town.drive(from, to, best.route, best.departure) == best.arrival
+  for departure in spread(start, end, 80) {
+    arrival = town.earliest_arrival(from, to, departure) else panic("there's a route")
+    order = arrival.sub(departure).compare(best.duration())
+    expect order > 0 or (order == 0 and departure.compare(best.departure) >= 0)
+  }
+}
+
+test "the latest start meets the deadline, and a later one misses it" (seed: u64) {
+  var rng = random.new(seed)
+  Case { town, from, to, start, end, found } = draw_case(edit rng) else return
+  for halves in -10..60 {
+    deadline = Fraction(halves, 2)
+    var too_late = copy start
+    if found.latest_start(deadline) is some(last) {
+      expect found.at(last.departure) == last and last.arrival.compare(deadline) <= 0
+      expect town.drive(from, to, last.route, last.departure) == last.arrival
+      if last.departure == end { continue }
+      too_late = last.departure.add(Fraction(1, Int.max_value()))
+    }
+
+    arrival = town.earliest_arrival(from, to, too_late) else panic("there's a route")
+    expect arrival.compare(deadline) > 0
+  }
+}
