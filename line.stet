@@ -84,6 +84,10 @@ pub fn Line.compare_at(self, other: Line, departure: Ratio) -> Int {
   mine.mul(other.divisor).compare(theirs.mul(@divisor))
 }
 
+pub fn Line.is_parallel(self, other: Line) -> Bool {
+  @scale.mul(other.divisor) == other.scale.mul(@divisor)
+}
+
 // Returns the departure from which both lines arrive together, or none if they're parallel.
 pub fn Line.crossing(self, other: Line) -> Ratio? {
   Ratio.of(

@@ -1,7 +1,9 @@
 // The answer for a window of departures, and the questions that can be asked of it.
 import ./curve { Curve }
 import ./fraction { Fraction }
+import ./line { Line }
 import ./ratio { Ratio }
+import ./travel { Point }
 import ./trip { Route, Trip }
 
 // `route` is a best one for each departure from `start` to `end`. The moment where two stretches
@@ -42,6 +44,28 @@ pub fn Profile.quickest(self) -> Trip<Node> { @trip(@curve.quickest()) }
 // Returns the last trip in the window that arrives at or before `deadline`, or none if none does.
 pub fn Profile.latest_start(self, deadline: Fraction) -> Trip<Node>? {
   @trip(try @curve.latest_start(deadline.ratio))
+}
+
+// Returns the whole function, as the window's ends and each moment between them at which it bends.
+// The duration is straight from each point to the next, so they can be drawn or made into an edge.
+pub fn Profile.points(self) -> List<Point> {
+  pieces = @curve.pieces
+  var points: List<Point> = [point_on(pieces[0].line, @curve.start)]
+  if @curve.start.compare(@curve.end()) == 0 { return points }
+
+  for at, piece in pieces {
+    if pieces.get(at + 1) is some(next) and next.line.is_parallel(piece.line) { continue }
+    points.push(point_on(piece.line, piece.end))
+  }
+
+  points
+}
+
+fn point_on(line: Line, departure: Ratio) -> Point {
+  Point {
+    departure: Fraction.from_ratio(departure),
+    duration: Fraction.from_ratio(line.duration(departure)),
+  }
 }
 
 fn Profile.trip(self, departure: Ratio) -> Trip<Node> {

@@ -186,3 +186,31 @@ test "the latest start meets the deadline, and a later one misses it" (seed: u64
     expect arrival.compare(deadline) > 0
   }
 }
+
+test "the points are the window's ends and the bends between them" {
+  expect profile_of(commute(), 300, 660).points() == [
+    Point(300, 20),
+    Point(360, 20),
+    Point(412, 33),
+    Point(548, 33),
+    Point(600, 20),
+    Point(660, 20),
+  ]
+  expect profile_of(commute(), 480, 480).points() == [Point(480, 33)]
+}
+
+test "the points describe the whole profile, and none could be left out" (seed: u64) {
+  var rng = random.new(seed)
+  Case { town, from, to, start, end, found } = draw_case(edit rng) else return
+  points = found.points()
+  expect points.first()?.departure == start and points.last()?.departure == end
+  shortcut = TravelTime(points)
+  for departure in spread(start, end, 30) + points.map(point => point.departure) {
+    expect shortcut.arrival(departure) == town.earliest_arrival(from, to, departure)
+  }
+
+  for at in 1..points.size - 1 {
+    without = model.arrival_over([points[at - 1], points[at + 1]], points[at].departure)
+    expect without != shortcut.arrival(points[at].departure)
+  }
+}
