@@ -1,0 +1,60 @@
+// Times a trip across a square grid of streets that each have their own morning and evening rush.
+// Its arguments are the number of junctions on a side, and the first and last hour to leave.
+import random
+import rushhour { Fraction, Network, Point, TravelTime }
+
+const hour = 3600
+
+// Times are in seconds.
+fn street(edit rng: random.Rng) -> TravelTime {
+  clear = 40 + rng.below(60)
+  var points = List<Point>()
+  for usual_peak in [8 * hour, 17 * hour] {
+    peak = usual_peak - hour / 2 + rng.below(hour)
+    points.push(Point(peak - hour - rng.below(hour), clear))
+    points.push(Point(peak, clear + rng.below(2 * clear)))
+    points.push(Point(peak + hour + rng.below(hour), clear))
+  }
+
+  TravelTime(points)
+}
+
+fn grid(side: Int) -> Network<(Int, Int)> {
+  var network = Network<(Int, Int)>(), rng = random.new(1)
+  for row in 0..side {
+    for column in 1..side {
+      for (a, b) in [((row, column - 1), (row, column)), ((column - 1, row), (column, row))] {
+        network.add_edge(a, b, street(edit rng))
+        network.add_edge(b, a, street(edit rng))
+      }
+    }
+  }
+
+  network
+}
+
+fn main() -> u8 {
+  [some(side), some(first), some(last)] = Env.args().map(arg => arg.to_int()) else {
+    Log.line("usage: bench SIDE FIRST_HOUR LAST_HOUR")
+    return 2
+  }
+
+  network = grid(side)
+  from = (0, 0)
+  to = (side - 1, side - 1)
+  began = Clock.monotonic()
+  found = network.profile(from, to, Fraction(first * hour), Fraction(last * hour))
+    else panic("a grid is connected")
+  took = Clock.monotonic() - began
+  Console.print("{found.stretches.size} stretches and {found.points().size} points in {took}")
+
+  for stretch in found.stretches {
+    middle = stretch.start.add(stretch.end).mul(Fraction(1, 2))
+    if found.at(middle)?.arrival != network.search(from, to, middle)?.arrival {
+      Log.line("the profile disagrees with a search at {middle}")
+      return 1
+    }
+  }
+
+  0
+}
