@@ -26,7 +26,7 @@ pub fn Curve.standstill(start: Ratio, end: Ratio, route: Size) -> Curve {
 // edge at one of the edge's listed moments.
 pub fn Curve.then(self, edge: TravelTime) -> Curve {
   var chained = Curve { start: @start, pieces: [] }
-  var next = edge.line_after(@pieces[0].line.arrival(@start))
+  var next = edge.line_after(@first_arrival())
   for Piece { end, line, route } in @pieces {
     reached = line.arrival(end)
     while edge.moments.get(next) is some(moment) and moment.compare(reached) < 0 {
@@ -74,6 +74,8 @@ pub fn Curve.lower_envelope(self, offer: Curve) -> Curve? {
   if is_improved { envelope } else { none }
 }
 
+pub fn Curve.first_arrival(self) -> Ratio { @pieces[0].line.arrival(@start) }
+
 pub fn Curve.end(self) -> read Ratio {
   if @pieces.last() is some(last) { last.end } else { @start }
 }
@@ -101,7 +103,7 @@ pub fn Curve.quickest(self) -> read Ratio {
 
 // Returns the last departure that arrives by `deadline`, or none if even the first is too late.
 pub fn Curve.latest_start(self, deadline: Ratio) -> Ratio? {
-  if @pieces[0].line.arrival(@start).compare(deadline) > 0 { return none }
+  if @first_arrival().compare(deadline) > 0 { return none }
 
   in_time = @pieces.partition_point(piece => piece.line.arrival(piece.end).compare(deadline) <= 0)
   if @pieces.get(in_time) is some(late) { late.line.departure(deadline) } else { @end() }

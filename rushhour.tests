@@ -214,3 +214,19 @@ test "the points describe the whole profile, and none could be left out" (seed: 
     expect without != shortcut.arrival(points[at].departure)
   }
 }
+
+// The last gate opens first, and each saves more than all of those after it. A search that passed
+// on every improvement at once would go through all 2^40 ways of choosing among them.
+test "a row of shortcuts that open late doesn't take exponential time" {
+  var network = Network<Int>()
+  for step in 0..40 {
+    opens = (1 << 42) - step
+    network.add_edge(step, step + 1, TravelTime.constant(Fraction(1 << (40 - step))))
+    network.add_edge(step, 100 + step, TravelTime([Point(0, opens), Point(opens, 0)]))
+    network.add_edge(100 + step, step + 1, TravelTime.constant(Fraction(0)))
+  }
+
+  found = network.profile(0, 40, Fraction(0), Fraction(1 << 43)) else panic("there's a route")
+  expect found.at(Fraction(0))?.arrival == Fraction((1 << 41) - 2)
+  expect found.quickest().duration() == Fraction(0)
+}

@@ -1,6 +1,7 @@
 // The search for a whole window of departures at once.
+import ./agenda { Agenda }
 import ./curve { Curve }
-import ./graph { Graph, Visit, comes_first }
+import ./graph { Graph }
 import ./ratio { Ratio }
 import ./routes { Routes }
 
@@ -8,17 +9,15 @@ import ./routes { Routes }
 pub data Best { curve: Curve, routes: Routes }
 
 // Each node keeps the lower envelope of the curves that have reached it. Unlike a single arrival, a
-// curve can still improve after it has been passed on, and its node is then queued again. Only a
-// route with no loop can improve a curve, so that comes to an end.
+// curve can still improve after it has been passed on, and its node is then queued again.
 pub fn sweep(graph: Graph, origin: Size, destination: Size, start: Ratio, end: Ratio) -> Best? {
-  var curves = List<Curve?>.filled(graph.node_count(), none), known = Routes()
-  var is_changed = List.filled(graph.node_count(), false), queue = Heap<Visit>()
+  var curves = List<Curve?>.filled(graph.node_count(), none)
+  var known = Routes(), agenda = Agenda(graph.node_count())
   curves[origin] = Curve.standstill(start, end, routes.empty)
-  is_changed[origin] = true
-  queue.push(Visit { node: origin, key: start }, comes_first)
+  agenda.add(origin, start)
 
-  while queue.pop(comes_first) is some(Visit { node, .. }) {
-    if not replace(edit is_changed[node], false) or node == destination { continue }
+  while agenda.next() is some(node) {
+    if node == destination { continue }
 
     for id in graph.outgoing[node] {
       edge = graph.edges[id]
@@ -26,15 +25,9 @@ pub fn sweep(graph: Graph, origin: Size, destination: Size, start: Ratio, end: R
       var offer = here.then(edge.travel_time)
       for edit piece in offer.pieces { piece.route = known.extended(piece.route, id) }
 
-      improved = if curves[edge.to] is some(kept) {
-        kept.lower_envelope(offer) else continue
-      } else {
-        offer
-      }
-
-      queue.push(Visit { node: edge.to, key: improved.pieces[0].line.arrival(start) }, comes_first)
-      curves[edge.to] = improved
-      is_changed[edge.to] = true
+      if curves[edge.to] is some(kept) { offer = kept.lower_envelope(offer) else continue }
+      agenda.add(edge.to, offer.first_arrival())
+      curves[edge.to] = offer
     }
   }
 

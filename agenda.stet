@@ -1,0 +1,54 @@
+// The order in which a sweep passes on the curves that have changed.
+//
+// The node with the least key is next. By keys alone some networks would take exponential time, so
+// the work goes in rounds, in which a node has only a few turns. After k rounds, every route of up
+// to k edges has been offered, so there are no more rounds than nodes.
+import ./graph { Visit, comes_first }
+import ./ratio { Ratio }
+
+// This only affects speed. With 1, a grid of streets takes two or three times as long.
+const turns_per_round = 8
+
+// `turns` counts those that the node has had in `round`.
+data State { is_waiting: Bool = false, round: Int = 0, turns: Int = 0 }
+
+fn State.turns_in(self, round: Int) -> Int {
+  if @round == round { @turns } else { 0 }
+}
+
+fn State.has_turn_in(self, round: Int) -> Bool { @turns_in(round) < turns_per_round }
+
+pub type Agenda {
+  round: Int,
+  this_round: Heap<Visit>,
+  next_round: Heap<Visit>,
+  states: List<State>,
+}
+
+pub fn Agenda.new(node_count: Size) -> Agenda {
+  states = List.filled(node_count, State {})
+  Agenda { round: 0, this_round: Heap(), next_round: Heap(), states }
+}
+
+// A node that's added again while it waits has one turn, by the least of its keys.
+pub fn Agenda.add(edit self, node: Size, take key: Ratio) {
+  @states[node].is_waiting = true
+  edit queue = if @states[node].has_turn_in(@round) { @this_round } else { @next_round }
+  queue.push(Visit { node, key }, comes_first)
+}
+
+pub fn Agenda.next(edit self) -> Size? {
+  loop {
+    if @this_round.is_empty() {
+      swap(edit @this_round, edit @next_round)
+      @round += 1
+    }
+
+    node = (try @this_round.pop(comes_first)).node
+    edit state = @states[node]
+    if state.is_waiting and state.has_turn_in(@round) {
+      state = State { is_waiting: false, round: @round, turns: state.turns_in(@round) + 1 }
+      return node
+    }
+  }
+}
