@@ -230,3 +230,18 @@ test "a row of shortcuts that open late doesn't take exponential time" {
   expect found.at(Fraction(0))?.arrival == Fraction((1 << 41) - 2)
   expect found.quickest().duration() == Fraction(0)
 }
+
+// Chaining curves along all of this road would take far longer than a test may.
+test "a long road that leads nowhere useful isn't swept" {
+  var network = commute()
+  network.add_node("island")
+  network.add_edge("home", "mile 0", TravelTime.constant(Fraction(1)))
+  for mile in 0..3000 {
+    bumps =
+      TravelTime([Point(300 + 2 * mile, 1), Point(397 + 2 * mile, 2), Point(498 + 2 * mile, 1)])
+    network.add_edge("mile {mile}", "mile {mile + 1}", bumps)
+  }
+
+  expect outline(profile_of(network, 300, 660)) == outline(profile_of(commute(), 300, 660))
+  expect network.profile("home", "island", Fraction(300), Fraction(660)) is none
+}

@@ -11,13 +11,16 @@ pub data Best { curve: Curve, routes: Routes }
 // Each node keeps the lower envelope of the curves that have reached it. Unlike a single arrival, a
 // curve can still improve after it has been passed on, and its node is then queued again.
 pub fn sweep(graph: Graph, origin: Size, destination: Size, start: Ratio, end: Ratio) -> Best? {
+  // Whether there's a route doesn't depend on the time, and one departure is far cheaper to try.
+  if graph.search(origin, destination, start) is none { return none }
+
   var curves = List<Curve?>.filled(graph.node_count(), none)
   var known = Routes(), agenda = Agenda(graph.node_count())
   curves[origin] = Curve.standstill(start, end, routes.empty)
   agenda.add(origin, start)
 
   while agenda.next() is some(node) {
-    if node == destination { continue }
+    if node == destination or is_too_late(curves[node], curves[destination]) { continue }
 
     for id in graph.outgoing[node] {
       edge = graph.edges[id]
@@ -31,5 +34,11 @@ pub fn sweep(graph: Graph, origin: Size, destination: Size, start: Ratio, end: R
     }
   }
 
-  Best { curve: try curves[destination].take(), routes: known }
+  Best { curve: curves[destination].take() else panic("a search found a route"), routes: known }
+}
+
+// No edge goes back in time, so it's no use going on from a node that's never reached before the
+// destination is. That keeps a short trip from sweeping a whole network.
+fn is_too_late(here: Curve?, destination: Curve?) -> Bool {
+  here is some(reached) and destination is some(best) and best.lower_envelope(reached) is none
 }
