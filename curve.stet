@@ -110,7 +110,7 @@ pub fn Curve.latest_start(self, deadline: Ratio) -> Ratio? {
 }
 
 // Adds a piece, or lengthens the last one if it's the same.
-fn Curve.extend(edit self, take end: Ratio, take line: Line, route: Size) {
+pub fn Curve.extend(edit self, take end: Ratio, take line: Line, route: Size) {
   if edit @pieces.last() is some(last) and last.route == route and last.line == line {
     last.end = end
   } else {

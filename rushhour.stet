@@ -6,6 +6,7 @@ import ./fraction
 import ./graph { Edge, Graph }
 import ./profile
 import ./sweep { Best, sweep }
+import ./ties
 import ./travel
 import ./trip
 
@@ -75,7 +76,8 @@ pub fn Network.profile(self, from: Node, to: Node, start: Fraction, end: Fractio
   if end.compare(start) < 0 { fail :backward_window }
 
   Best { curve, routes } = try sweep(@graph, origin, destination, start.ratio, end.ratio)
-  Profile<Node>.of(curve, number => @route(origin, routes.edges(number)))
+  steady = ties.keep_until_beaten(curve, @graph, routes)
+  Profile<Node>.of(steady, number => @route(origin, routes.edges(number)))
 }
 
 fn Network.number_or_add(edit self, node: Node) -> Size {

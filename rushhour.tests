@@ -245,3 +245,35 @@ test "a long road that leads nowhere useful isn't swept" {
   expect outline(profile_of(network, 300, 660)) == outline(profile_of(commute(), 300, 660))
   expect network.profile("home", "island", Fraction(300), Fraction(660)) is none
 }
+
+test "a route that's only matched for a while is kept" {
+  var network = Network<Text>()
+  dip = TravelTime([Point(0, 15), Point(10, 10), Point(20, 10), Point(30, 15)])
+  steady = TravelTime.constant(Fraction(10))
+  is_dip_first = each(true, false)
+  first = network.add_edge("home", "work", if is_dip_first { dip } else { steady })
+  second = network.add_edge("home", "work", if is_dip_first { steady } else { dip })
+  expect outline(profile_of(network, 0, 30))
+    == "0..30 [{if is_dip_first { second } else { first }}]"
+}
+
+test "a route that's matched and then beaten is kept until it's beaten" {
+  var network = Network<Text>()
+  network.add_edge("home", "work", TravelTime([Point(0, 15), Point(10, 10)]))
+  network.add_edge("home", "work", TravelTime([Point(20, 10), Point(30, 15)]))
+  expect outline(profile_of(network, 0, 30)) == "0..20 [1], 20..30 [0]"
+}
+
+test "a stretch ends only when its route stops being a best one" (seed: u64) {
+  var rng = random.new(seed)
+  for _ in 0..20 {
+    Case { town, from, to, found, .. } = draw_case(edit rng) else continue
+    for stretch in found.stretches[..found.stretches.size - 1] {
+      soon_after = stretch.end.add(Fraction(1, Int.max_value()))
+      stale = town.drive(from, to, stretch.route, soon_after) else panic("the route is sound")
+      best = found.at(soon_after) else panic("another stretch follows")
+      expect stale.compare(best.arrival) > 0
+      expect town.drive(from, to, stretch.route, stretch.end) == found.at(stretch.end)?.arrival
+    }
+  }
+}
