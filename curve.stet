@@ -25,7 +25,7 @@ pub fn Curve.standstill(start: Ratio, end: Ratio, route: Size) -> Curve {
 // The curve of a trip along this one and then over an edge. A piece is cut wherever it reaches the
 // edge at one of the edge's listed moments.
 pub fn Curve.then(self, edge: TravelTime) -> Curve {
-  var chained = Curve { start: @start, pieces: [] }
+  var chained = Curve { start: copy @start, pieces: [] }
   var next = edge.line_after(@first_arrival())
   for Piece { end, line, route } in @pieces {
     reached = line.arrival(end)

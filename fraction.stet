@@ -1,16 +1,19 @@
 // The numbers that the package takes and returns, for both moments and lengths of time.
 import big { Integer }
 import ./ratio { Ratio }
+import ./rational { Rational }
 
 // An exact fraction of any size. It's always in lowest terms, so `==` compares values.
 pub type Fraction { internal ratio: Ratio }
 
 Fraction is Equal
 
+internal spec fn Fraction.value(self) -> Rational { @ratio.value() }
+
 // `Fraction(7, 2)` is three and a half, and `Fraction(480)` is a whole number.
 pub fn Fraction.new(numerator: Int, denominator: Int = 1) -> Fraction {
   require denominator != 0
-  claim result.ratio.is_quotient(numerator, denominator)
+  claim result.value().is_quotient(numerator, denominator)
 
   Fraction.of(Integer.from_int(numerator), Integer.from_int(denominator))
     else panic("the denominator isn't zero")
@@ -20,14 +23,14 @@ pub fn Fraction.new(numerator: Int, denominator: Int = 1) -> Fraction {
 pub fn Fraction.of(take numerator: Integer, take denominator: Integer) -> Fraction? {
   claim (result is none) == ((old denominator).value() == 0)
   claim if result is some(fraction) {
-    fraction.ratio.is_quotient((old numerator).value(), (old denominator).value())
+    fraction.value().is_quotient((old numerator).value(), (old denominator).value())
   }
 
   Fraction.from_ratio(try Ratio.of(numerator, denominator))
 }
 
 internal fn Fraction.from_ratio(ratio: Ratio) -> Fraction {
-  claim result.ratio.is_quotient(ratio.top(), ratio.bottom())
+  claim result.value().equals(ratio.value())
 
   Fraction { ratio: ratio.reduced() }
 }
@@ -61,41 +64,26 @@ pub fn Fraction.denominator(self) -> read Integer { @ratio.denominator }
 // Returns -1, 0 or 1, as this is less than, equal to or greater than `other`.
 pub fn Fraction.compare(self, other: Fraction) -> Int {
   claim -1 <= result <= 1
-  claim (result <= 0) == @ratio.is_at_most(other.ratio)
-  claim (result >= 0) == other.ratio.is_at_most(@ratio)
+  claim (result <= 0) == @value().is_at_most(other.value())
+  claim (result >= 0) == other.value().is_at_most(@value())
 
   @ratio.compare(other.ratio)
 }
 
 pub fn Fraction.add(self, other: Fraction) -> Fraction {
-  spec a = @ratio
-  spec b = other.ratio
-
-  claim result.ratio.is_quotient(
-    a.top() * b.bottom() + b.top() * a.bottom(),
-    a.bottom() * b.bottom(),
-  )
+  claim result.value().equals(@value().plus(other.value()))
 
   Fraction.from_ratio(@ratio.add(other.ratio))
 }
 
 pub fn Fraction.sub(self, other: Fraction) -> Fraction {
-  spec a = @ratio
-  spec b = other.ratio
-
-  claim result.ratio.is_quotient(
-    a.top() * b.bottom() - b.top() * a.bottom(),
-    a.bottom() * b.bottom(),
-  )
+  claim result.value().equals(@value().minus(other.value()))
 
   Fraction.from_ratio(@ratio.sub(other.ratio))
 }
 
 pub fn Fraction.mul(self, other: Fraction) -> Fraction {
-  spec a = @ratio
-  spec b = other.ratio
-
-  claim result.ratio.is_quotient(a.top() * b.top(), a.bottom() * b.bottom())
+  claim result.value().equals(@value().times(other.value()))
 
   Fraction.from_ratio(Ratio {
     numerator: @numerator().mul(other.numerator()),
@@ -105,13 +93,8 @@ pub fn Fraction.mul(self, other: Fraction) -> Fraction {
 
 // Returns none if `other` is zero.
 pub fn Fraction.div(self, other: Fraction) -> Fraction? {
-  spec a = @ratio
-  spec b = other.ratio
-
-  claim (result is none) == (b.top() == 0)
-  claim if result is some(quotient) {
-    quotient.ratio.is_quotient(a.top() * b.bottom(), a.bottom() * b.top())
-  }
+  claim (result is none) == (other.value().top == 0)
+  claim if result is some(quotient) { quotient.value().times(other.value()).equals(@value()) }
 
   Fraction.of(@numerator().mul(other.denominator()), @denominator().mul(other.numerator()))
 }

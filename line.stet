@@ -1,37 +1,74 @@
 // A straight line from departure to arrival, which never slopes down.
 import big { Integer }
 import ./ratio { Ratio, common_factor, divide_exactly, is_positive }
+import ./rational { Rational, cancel }
 
 // Leaving at t arrives at (scale * t + shift) / divisor. With one divisor for both terms, chaining
 // two lines only adds their digits together, so nothing has to be reduced along a route.
 pub data Line { scale: Integer, shift: Integer, divisor: Integer }
   where not scale.negative and is_positive(divisor)
 
+pub spec fn Line.at(self, departure: Rational) -> Rational {
+  opaque
+
+  Rational {
+    top: @scale.value() * departure.top + @shift.value() * departure.bottom,
+    bottom: @divisor.value() * departure.bottom,
+  }
+}
+
+pub proof fn never_falls(line: Line, early: Rational, late: Rational) {
+  about line.at(early), line.at(late)
+  claim if early.is_at_most(late) { line.at(early).is_at_most(line.at(late)) }
+}
+
 // The line of a trip that always takes `duration`.
 pub fn Line.delay(duration: Ratio) -> Line {
+  claim every t: Rational { result.at(t).equals(t.plus(duration.value())) }
+
   Line { scale: duration.denominator, shift: duration.numerator, divisor: duration.denominator }
 }
 
-// The line that arrives at `arrival` from `departure`, and gains `rise` over each `run`.
-pub fn Line.through(departure: Ratio, arrival: Ratio, rise: Ratio, run: Ratio) -> Line {
-  require not rise.numerator.negative, is_positive(run.numerator)
+// A departure and its arrival, over one denominator.
+pub data Corner { departure: Integer, arrival: Integer, denominator: Integer }
+  where is_positive(denominator)
 
-  up = rise.numerator.mul(run.denominator)
-  across = rise.denominator.mul(run.numerator)
-  offset = arrival.sub(Ratio {
-    numerator: up.mul(departure.numerator),
-    denominator: across.mul(departure.denominator),
-  })
+pub spec fn Corner.leaves(self) -> Rational {
+  Rational { top: @departure.value(), bottom: @denominator.value() }
+}
 
-  Line {
-    scale: up.mul(offset.denominator),
-    shift: offset.numerator.mul(across),
-    divisor: across.mul(offset.denominator),
-  }.reduced()
+pub spec fn Corner.arrives(self) -> Rational {
+  Rational { top: @arrival.value(), bottom: @denominator.value() }
+}
+
+pub fn Corner.new(departure: Ratio, arrival: Ratio) -> Corner {
+  claim result.leaves().equals(departure.value()) and result.arrives().equals(arrival.value())
+
+  Corner {
+    departure: departure.numerator.mul(arrival.denominator),
+    arrival: arrival.numerator.mul(departure.denominator),
+    denominator: departure.denominator.mul(arrival.denominator),
+  }
+}
+
+pub fn Line.through(a: Corner, b: Corner) -> Line {
+  proved require a.leaves().is_below(b.leaves()), a.arrives().is_at_most(b.arrives())
+  claim result.at(a.leaves()).equals(a.arrives()) and result.at(b.leaves()).equals(b.arrives())
+
+  line = Line {
+    scale: b.arrival.mul(a.denominator).sub(a.arrival.mul(b.denominator)),
+    shift: b.departure.mul(a.arrival).sub(a.departure.mul(b.arrival)),
+    divisor: b.departure.mul(a.denominator).sub(a.departure.mul(b.denominator)),
+  }
+
+  prove line.at(a.leaves()).equals(a.arrives()) and line.at(b.leaves()).equals(b.arrives())
+  line.reduced()
 }
 
 // Returns the same line in lowest terms. Two such lines are the same exactly when they're `==`.
 pub fn Line.reduced(self) -> Line {
+  claim every t: Rational { result.at(t).equals(@at(t)) }
+
   factor = common_factor(@shift, common_factor(@scale, @divisor))
   Line {
     scale: divide_exactly(@scale, factor),
@@ -41,6 +78,8 @@ pub fn Line.reduced(self) -> Line {
 }
 
 pub fn Line.arrival(self, departure: Ratio) -> Ratio {
+  claim result.value() == @at(departure.value())
+
   Ratio {
     numerator: @scale.mul(departure.numerator).add(@shift.mul(departure.denominator)),
     denominator: @divisor.mul(departure.denominator),
@@ -48,6 +87,8 @@ pub fn Line.arrival(self, departure: Ratio) -> Ratio {
 }
 
 pub fn Line.duration(self, departure: Ratio) -> Ratio {
+  claim result.value().equals(@at(departure.value()).minus(departure.value()))
+
   gain = @scale.sub(@divisor)
   Ratio {
     numerator: gain.mul(departure.numerator).add(@shift.mul(departure.denominator)),
@@ -58,6 +99,7 @@ pub fn Line.duration(self, departure: Ratio) -> Ratio {
 // Returns the departure that arrives at `arrival`. A flat line has no single one.
 pub fn Line.departure(self, arrival: Ratio) -> Ratio {
   require is_positive(@scale)
+  claim @at(result.value()).equals(arrival.value())
 
   Ratio {
     numerator: @divisor.mul(arrival.numerator).sub(@shift.mul(arrival.denominator)),
@@ -67,6 +109,8 @@ pub fn Line.departure(self, arrival: Ratio) -> Ratio {
 
 // The line of a trip along this one and then along `next`.
 pub fn Line.then(self, next: Line) -> Line {
+  claim every t: Rational { result.at(t).equals(next.at(@at(t))) }
+
   // Whatever came before, the arrival is the same, so its digits can be dropped.
   if next.scale.is_zero() { return next }
 
@@ -79,8 +123,18 @@ pub fn Line.then(self, next: Line) -> Line {
 
 // Returns -1, 0 or 1, as this line arrives before, with or after `other` from `departure`.
 pub fn Line.compare_at(self, other: Line, departure: Ratio) -> Int {
+  claim -1 <= result <= 1
+  claim (result <= 0) == @at(departure.value()).is_at_most(other.at(departure.value()))
+  claim (result >= 0) == other.at(departure.value()).is_at_most(@at(departure.value()))
+
   mine = @scale.mul(departure.numerator).add(@shift.mul(departure.denominator))
   theirs = other.scale.mul(departure.numerator).add(other.shift.mul(departure.denominator))
+  proof cancel(
+    mine.value() * other.divisor.value(),
+    theirs.value() * @divisor.value(),
+    departure.denominator.value(),
+  )
+
   mine.mul(other.divisor).compare(theirs.mul(@divisor))
 }
 
@@ -90,6 +144,8 @@ pub fn Line.is_parallel(self, other: Line) -> Bool {
 
 // Returns the departure from which both lines arrive together, or none if they're parallel.
 pub fn Line.crossing(self, other: Line) -> Ratio? {
+  claim if result is some(moment) { @at(moment.value()).equals(other.at(moment.value())) }
+
   Ratio.of(
     other.shift.mul(@divisor).sub(@shift.mul(other.divisor)),
     @scale.mul(other.divisor).sub(other.scale.mul(@divisor)),

@@ -3,6 +3,7 @@
 //
 // Two Ratios with the same value may have different fields, so use `compare` and not `==`.
 import big { Integer }
+import ./rational { Rational }
 
 pub data Ratio { numerator: Integer, denominator: Integer } where is_positive(denominator)
 
@@ -12,29 +13,21 @@ pub fn is_positive(n: Integer) -> Bool {
   not n.negative and not n.is_zero()
 }
 
-// Claims have no fractions, so they speak of these two whole numbers and cross-multiply.
-pub spec fn Ratio.top(self) -> Int { @numerator.value() }
+pub fn is_negative(n: Integer) -> Bool {
+  claim result == (n.value() < 0)
 
-pub spec fn Ratio.bottom(self) -> Int {
-  claim result > 0
-
-  @denominator.value()
+  not n.is_zero() and not is_positive(n)
 }
 
-pub spec fn Ratio.is_at_most(self, other: Ratio) -> Bool {
-  @top() * other.bottom() <= other.top() * @bottom()
-}
-
-// Whether the value is `top / bottom`.
-pub spec fn Ratio.is_quotient(self, top: Int, bottom: Int) -> Bool {
-  @top() * bottom == top * @bottom()
+pub spec fn Ratio.value(self) -> Rational {
+  Rational { top: @numerator.value(), bottom: @denominator.value() }
 }
 
 // Returns none if the denominator is zero.
 pub fn Ratio.of(take numerator: Integer, take denominator: Integer) -> Ratio? {
   claim (result is none) == ((old denominator).value() == 0)
   claim if result is some(ratio) {
-    ratio.is_quotient((old numerator).value(), (old denominator).value())
+    ratio.value().is_quotient((old numerator).value(), (old denominator).value())
   }
 
   if denominator.is_zero() { return none }
@@ -45,15 +38,14 @@ pub fn Ratio.of(take numerator: Integer, take denominator: Integer) -> Ratio? {
 // Returns -1, 0 or 1, as this is less than, equal to or greater than `other`.
 pub fn Ratio.compare(self, other: Ratio) -> Int {
   claim -1 <= result <= 1
-  claim (result <= 0) == @is_at_most(other)
-  claim (result >= 0) == other.is_at_most(self)
+  claim (result <= 0) == @value().is_at_most(other.value())
+  claim (result >= 0) == other.value().is_at_most(@value())
 
   @numerator.mul(other.denominator).compare(other.numerator.mul(@denominator))
 }
 
 pub fn Ratio.add(self, other: Ratio) -> Ratio {
-  claim result.top() == @top() * other.bottom() + other.top() * @bottom()
-  claim result.bottom() == @bottom() * other.bottom()
+  claim result.value() == @value().plus(other.value())
 
   Ratio {
     numerator: @numerator.mul(other.denominator).add(other.numerator.mul(@denominator)),
@@ -62,8 +54,7 @@ pub fn Ratio.add(self, other: Ratio) -> Ratio {
 }
 
 pub fn Ratio.sub(self, other: Ratio) -> Ratio {
-  claim result.top() == @top() * other.bottom() - other.top() * @bottom()
-  claim result.bottom() == @bottom() * other.bottom()
+  claim result.value() == @value().minus(other.value())
 
   Ratio {
     numerator: @numerator.mul(other.denominator).sub(other.numerator.mul(@denominator)),
@@ -73,7 +64,7 @@ pub fn Ratio.sub(self, other: Ratio) -> Ratio {
 
 // Returns the same value in lowest terms.
 pub fn Ratio.reduced(self) -> Ratio {
-  claim result.is_quotient(@top(), @bottom())
+  claim result.value().equals(@value())
 
   factor = common_factor(@numerator, @denominator)
   Ratio {

@@ -1,7 +1,8 @@
 // How long one edge takes, as a function of the moment that it's entered.
 import ./fraction { Fraction }
-import ./line { Line }
-import ./ratio { Ratio }
+import ./line { Corner, Line }
+import ./ratio { Ratio, is_negative }
+import ./rational { Rational }
 
 // Leaving at `departure` takes `duration`.
 pub data Point { departure: Fraction, duration: Fraction }
@@ -27,18 +28,69 @@ Refusal is Shown {
 }
 
 // `lines[i]` applies up to `moments[i]`, and the last line applies after the last moment.
-pub type TravelTime { internal moments: List<Ratio>, internal lines: List<Line> }
+pub type TravelTime { internal readonly moments: List<Ratio>, internal readonly lines: List<Line> }
   where lines.size == moments.size + 1
+  claim every i in 1..@moments.size { @moments[i - 1].value().is_below(@moments[i].value()) }
+
+  // There are no jumps.
+  claim every i, moment in @moments {
+    @lines[i].at(moment.value()).equals(@lines[i + 1].at(moment.value()))
+  }
 
 // The duration varies along a straight segment between each point and the next. Before the first
 // point and after the last, it stays as it is there.
 pub fn TravelTime.new(points: [Point]) -> TravelTime fails Refusal {
+  claim succeeds == is_allowed(points)
+  claim if succeeds {
+    every point in points { result.at(point.leaves()).equals(point.arrives()) }
+  }
+
   check(points)
 
   var lines: List<Line> = [Line.delay(points[0].duration.ratio)]
-  for at in 1..points.size { lines.push(line_between(points[at - 1], points[at])) }
+  for at in 1..points.size {
+    invariant lines.size == at
+    invariant every i in 0..at { lines[i].at(points[i].leaves()).equals(points[i].arrives()) }
+    invariant every i in 1..at {
+      lines[i].at(points[i - 1].leaves()).equals(points[i - 1].arrives())
+    }
+
+    lines.push(line_between(points[at - 1], points[at]))
+  }
+
   lines.push(Line.delay(points[points.size - 1].duration.ratio))
-  TravelTime { moments: points.map(point => point.departure.ratio), lines }
+  moments = points.map(point => point.departure.ratio)
+  prove every i in 0..points.size { moments[i].value() == points[i].leaves() }
+  prove every i in 1..points.size { moments[i - 1].value().is_below(moments[i].value()) }
+  prove every i in 0..points.size { lines[i].at(moments[i].value()).equals(points[i].arrives()) }
+  prove every i in 0..points.size {
+    lines[i + 1].at(moments[i].value()).equals(points[i].arrives())
+  }
+
+  prove every i, moment in moments {
+    lines[i].at(moment.value()).equals(lines[i + 1].at(moment.value()))
+  }
+
+  edge = TravelTime { moments, lines }
+  prove every i, point in points { edge.at(point.leaves()).equals(point.arrives()) } by {
+    follows_line(edge, i, point.leaves())
+  }
+
+  edge
+}
+
+spec fn is_allowed(points: [Point]) -> Bool {
+  points.size > 0
+    and (every point in points { point.duration.value().top >= 0 })
+    and every i in 1..points.size { points[i].may_follow(points[i - 1]) }
+}
+
+spec fn Point.leaves(self) -> Rational { @departure.value() }
+
+spec fn Point.arrives(self) -> Rational { @departure.value().plus(@duration.value()) }
+
+spec fn Point.may_follow(self, before: Point) -> Bool {
+  before.leaves().is_below(@leaves()) and before.arrives().is_at_most(@arrives())
 }
 
 // A travel time that's the same all day.
@@ -48,22 +100,32 @@ pub fn TravelTime.constant(duration: Fraction) -> TravelTime fails Refusal {
 
 // Returns when a trip that enters the edge at `departure` comes out of it.
 pub fn TravelTime.arrival(self, departure: Fraction) -> Fraction {
+  claim result.value().equals(@at(departure.value()))
+
   Fraction.from_ratio(@ratio_arrival(departure.ratio))
 }
 
 internal fn TravelTime.ratio_arrival(self, departure: Ratio) -> Ratio {
-  @lines[@line_after(departure)].arrival(departure)
+  claim result.value().equals(@at(departure.value()))
+
+  index = @line_after(departure)
+  proof follows_line(self, index, departure.value())
+  @lines[index].arrival(departure)
 }
 
 // Returns the position of the line that applies from `moment` on.
 internal fn TravelTime.line_after(self, moment: Ratio) -> Size {
+  claim @applies(result, moment.value())
+
   @moments.partition_point(listed => listed.compare(moment) <= 0)
 }
 
 fn check(points: [Point]) fails Refusal {
+  claim succeeds == is_allowed(points)
+
   if points.is_empty() { fail :no_points }
   for at, point in points {
-    if point.duration.numerator().negative { fail :negative_duration(at) }
+    if is_negative(point.duration.numerator()) { fail :negative_duration(at) }
     if at == 0 { continue }
 
     before = points[at - 1]
@@ -72,10 +134,78 @@ fn check(points: [Point]) fails Refusal {
   }
 }
 
-fn Point.arrival(self) -> Ratio { @departure.ratio.add(@duration.ratio) }
+fn Point.arrival(self) -> Ratio {
+  claim result.value() == @arrives()
+
+  @departure.ratio.add(@duration.ratio)
+}
 
 fn line_between(first: Point, second: Point) -> Line {
-  rise = second.arrival().sub(first.arrival())
-  run = second.departure.ratio.sub(first.departure.ratio)
-  Line.through(first.departure.ratio, first.arrival(), rise, run)
+  proved require second.may_follow(first)
+  claim result.at(first.leaves()).equals(first.arrives())
+  claim result.at(second.leaves()).equals(second.arrives())
+
+  Line.through(
+    Corner(first.departure.ratio, first.arrival()),
+    Corner(second.departure.ratio, second.arrival()),
+  )
+}
+
+// The arrival from `moment`.
+internal spec fn TravelTime.at(self, moment: Rational) -> Rational {
+  opaque
+
+  @lines[@first_line_at(moment)].at(moment)
+}
+
+spec fn TravelTime.first_line_at(self, moment: Rational) -> Int {
+  claim @applies(result, moment)
+
+  @moments.find_where(listed => moment.is_at_most(listed.value())) else @moments.size
+}
+
+// Whether `lines[index]` applies at `moment`. At a listed moment, two do.
+internal spec fn TravelTime.applies(self, index: Int, moment: Rational) -> Bool {
+  0 <= index <= @moments.size
+    and (index == 0 or @moments[index - 1].value().is_at_most(moment))
+    and (index == @moments.size or moment.is_at_most(@moments[index].value()))
+}
+
+// The harm that the refusal is there to stop, for any two moments and not just the listed ones.
+internal proof fn later_never_arrives_earlier(edge: TravelTime, early: Rational, late: Rational) {
+  claim if early.is_at_most(late) { edge.at(early).is_at_most(edge.at(late)) }
+
+  if early.is_at_most(late) {
+    keeps_order(edge, edge.first_line_at(early), early, edge.first_line_at(late), late)
+  }
+}
+
+internal proof fn follows_line(edge: TravelTime, index: Int, moment: Rational) {
+  claim if edge.applies(index, moment) { edge.at(moment).equals(edge.lines[index].at(moment)) }
+
+  if edge.applies(index, moment) {
+    keeps_order(edge, index, moment, edge.first_line_at(moment), moment)
+    keeps_order(edge, edge.first_line_at(moment), moment, index, moment)
+  }
+}
+
+proof fn keeps_order(edge: TravelTime, i: Int, early: Rational, j: Int, late: Rational) {
+  require edge.applies(i, early), edge.applies(j, late), early.is_at_most(late)
+  decreases (j - i).abs()
+  claim edge.lines[i].at(early).is_at_most(edge.lines[j].at(late))
+
+  if i < j {
+    moments_rise(edge, i, j - 1)
+    keeps_order(edge, i + 1, edge.moments[i].value(), j, late)
+  }
+
+  if j < i { moments_rise(edge, j, i - 1) }
+}
+
+proof fn moments_rise(edge: TravelTime, i: Int, j: Int) {
+  require 0 <= i <= j < edge.moments.size
+  claim edge.moments[i].value().is_at_most(edge.moments[j].value())
+  claim if i < j { edge.moments[i].value().is_below(edge.moments[j].value()) }
+
+  if i < j { moments_rise(edge, i, j - 1) }
 }

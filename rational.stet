@@ -1,0 +1,48 @@
+// The rational numbers, as claims speak of them. Nothing here is compiled.
+
+// Many pairs stand for the same number, so claims use `equals` and not `==`.
+pub spec data Rational { top: Int, bottom: Int } where bottom > 0
+
+pub spec fn Rational.is_at_most(self, other: Rational) -> Bool {
+  opaque
+
+  @top * other.bottom <= other.top * @bottom
+}
+
+pub spec fn Rational.is_below(self, other: Rational) -> Bool { not other.is_at_most(self) }
+
+pub spec fn Rational.equals(self, other: Rational) -> Bool {
+  @is_at_most(other) and other.is_at_most(self)
+}
+
+// Whether the number is `top / bottom`.
+pub spec fn Rational.is_quotient(self, top: Int, bottom: Int) -> Bool {
+  @top * bottom == top * @bottom
+}
+
+pub spec fn Rational.plus(self, other: Rational) -> Rational {
+  Rational { top: @top * other.bottom + other.top * @bottom, bottom: @bottom * other.bottom }
+}
+
+pub spec fn Rational.minus(self, other: Rational) -> Rational {
+  Rational { top: @top * other.bottom - other.top * @bottom, bottom: @bottom * other.bottom }
+}
+
+pub spec fn Rational.times(self, other: Rational) -> Rational {
+  Rational { top: @top * other.top, bottom: @bottom * other.bottom }
+}
+
+pub proof fn order_is_total(a: Rational, b: Rational) {
+  about a.is_at_most(b)
+  claim a.is_at_most(b) or b.is_at_most(a)
+}
+
+pub proof fn order_is_transitive(a: Rational, b: Rational, c: Rational) {
+  about a.is_at_most(b), b.is_at_most(c)
+  claim if a.is_at_most(b) and b.is_at_most(c) { a.is_at_most(c) }
+}
+
+pub proof fn cancel(a: Int, b: Int, factor: Int) {
+  require factor > 0
+  claim (a * factor <= b * factor) == (a <= b) and (b * factor <= a * factor) == (b <= a)
+}
