@@ -1,69 +1,265 @@
 // Arrival as a function of departure, over a window, made of straight pieces.
+part proofs/curve
+
 import big { Integer }
-import ./line { Line }
+import ./line { Line, crosses_between, stays_below }
 import ./ratio { Ratio }
+import ./rational { Rational, is_order }
 import ./travel { TravelTime }
 
-// A piece starts where the one before it ends, so a curve can't have a gap. `route` is a number of
-// the caller's choice, which says how the piece's arrivals are achieved.
+// `route` is a number of the caller's choice, which says how the piece's arrivals are achieved.
 pub data Piece { end: Ratio, line: Line, route: Size }
 
-// Only a window that's a single moment has a piece of no length.
-pub data Curve { start: Ratio, pieces: List<Piece> }
+// A piece starts where the one before it ends, so a curve can't have a gap. Only a window that's a
+// single moment has a piece of no length.
+pub type Curve { pub readonly start: Ratio, pub readonly pieces: List<Piece> }
+  claim every i, piece in @pieces { start_of(@start, @pieces, i).is_at_most(piece.end.value()) }
+  claim every i in 1..@pieces.size { @pieces[i - 1].joins(@pieces[i].line) }
+
+spec fn start_of(start: Ratio, pieces: [Piece], index: Int) -> Rational {
+  require 0 <= index <= pieces.size
+
+  if index == 0 { start.value() } else { pieces[index - 1].end.value() }
+}
+
+// Whether `next` can follow this piece without a jump.
+spec fn Piece.joins(self, next: Line) -> Bool {
+  @line.at(@end.value()).equals(next.at(@end.value()))
+}
+
+// Where the piece at `index` starts, or one that was added there would.
+pub spec fn Curve.boundary(self, index: Int) -> Rational {
+  require 0 <= index <= @pieces.size
+
+  start_of(@start, @pieces, index)
+}
+
+pub spec fn Curve.last_moment(self) -> Rational { @boundary(@pieces.size) }
+
+pub spec fn Curve.covers(self, moment: Rational) -> Bool {
+  @pieces.size > 0 and moment.is_between(@start.value(), @last_moment())
+}
+
+pub spec fn Curve.spans(self, start: Rational, end: Rational) -> Bool {
+  @pieces.size > 0 and @start.value().equals(start) and @last_moment().equals(end)
+}
+
+// The arrival from `moment`.
+pub spec fn Curve.at(self, moment: Rational) -> Rational {
+  opaque
+
+  arrival_on(@pieces, moment)
+}
+
+spec fn arrival_on(pieces: [Piece], moment: Rational) -> Rational {
+  last = pieces.last() else return moment
+  earlier = pieces[..pieces.size - 1]
+  if earlier.last() is some(before) and moment.is_at_most(before.end.value()) {
+    arrival_on(earlier, moment)
+  } else {
+    last.line.at(moment)
+  }
+}
+
+// A curve with no pieces yet, for `extend` to add to.
+pub fn Curve.starting_at(start: Ratio) -> Curve {
+  claim result.start == start and result.pieces.size == 0
+
+  Curve { start: copy start, pieces: [] }
+}
 
 // The curve of a trip that goes nowhere, and so arrives as it leaves.
 pub fn Curve.standstill(start: Ratio, end: Ratio, route: Size) -> Curve {
+  proved require start.value().is_at_most(end.value())
+  claim result.spans(start.value(), end.value())
+  claim every t: Rational { result.at(t).equals(t) }
+
   line = Line {
     scale: Integer.from_int(1),
     shift: Integer.from_int(0),
     divisor: Integer.from_int(1),
   }
 
+  prove every t: Rational { line.at(t) == t }
   Curve { start, pieces: [Piece { end, line, route }] }
+}
+
+// Adds a piece, or lengthens the last one if it's the same.
+pub fn Curve.extend(edit self, take end: Ratio, take line: Line, route: Size) {
+  spec was = old self
+  spec joint = was.last_moment()
+
+  proved require joint.is_at_most(end.value())
+  proved require if was.pieces.size > 0 { was.at(joint).equals(line.at(joint)) }
+  claim @start == was.start and @pieces.size > 0 and @last_moment() == (old end).value()
+  claim is_extension(was, self, old line)
+
+  proof if @pieces.size > 0 { follows_piece(self, @pieces.size - 1) }
+  if edit @pieces.last() is some(last) and last.route == route and last.line == line {
+    last.end = end
+  } else {
+    @pieces.push(Piece { end, line, route })
+  }
+
+  prove every t: Rational {
+    if was.pieces.size > 0 and t.is_at_most(joint) { @at(t).equals(was.at(t)) }
+  }
+
+  prove every t: Rational {
+    if joint.is_at_most(t) { @at(t).equals((old line).at(t)) }
+  }
+}
+
+// Whether `after` is `before` and then `line`.
+pub spec fn is_extension(before: Curve, after: Curve, line: Line) -> Bool {
+  after.start == before.start
+    and (every t: Rational {
+      if before.covers(t) { after.at(t).equals(before.at(t)) }
+    })
+    and every t: Rational {
+      if before.last_moment().is_at_most(t) { after.at(t).equals(line.at(t)) }
+    }
+}
+
+// Changes the numbers of the routes, and nothing else.
+pub fn Curve.renumber(edit self, renumbered: fn(Size) -> Size) {
+  claim @start == old @start and @pieces.size == old @pieces.size
+  claim @last_moment() == (old self).last_moment()
+
+  for at in 0..@pieces.size {
+    invariant @start == old @start and @pieces.size == old @pieces.size
+    invariant every i, piece in @pieces {
+      piece.end == (old @pieces)[i].end and piece.line == (old @pieces)[i].line
+    }
+
+    @pieces[at].route = renumbered(@pieces[at].route)
+  }
 }
 
 // The curve of a trip along this one and then over an edge. A piece is cut wherever it reaches the
 // edge at one of the edge's listed moments.
 pub fn Curve.then(self, edge: TravelTime) -> Curve {
-  var chained = Curve { start: copy @start, pieces: [] }
-  var next = edge.line_after(@first_arrival())
-  for Piece { end, line, route } in @pieces {
+  claim result.spans(@start.value(), @last_moment())
+  claim every t: Rational {
+    if @covers(t) { result.at(t).equals(edge.at(@at(t))) }
+  }
+
+  var chained = Curve.starting_at(@start), next = edge.line_after(@first_arrival())
+  for at, Piece { end, line, .. } in @pieces {
+    invariant chained.start == @start and (chained.pieces.size > 0) == (at > 0)
+    invariant chained.last_moment() == @boundary(at)
+    invariant edge.applies(next, @at(chained.last_moment()))
+    invariant is_chain(chained, self, edge)
+
+    proof follows_piece(self, at)
     reached = line.arrival(end)
     while edge.moments.get(next) is some(moment) and moment.compare(reached) < 0 {
+      invariant chained.start == @start
+      invariant chained.last_moment().is_between(@boundary(at), end.value())
+      invariant edge.applies(next, line.at(chained.last_moment()))
+      invariant is_chain(chained, self, edge)
+
       cut = line.departure(moment)
-      if cut.compare(chained.end()) > 0 { chained.extend(cut, line.then(edge.lines[next]), route) }
+      if cut.compare(chained.end()) > 0 { chained.extend_chain(self, at, edge, next, cut) }
+
       next += 1
     }
 
-    chained.extend(end, line.then(edge.lines[next]), route)
+    chained.extend_chain(self, at, edge, next, end)
   }
 
   chained
 }
 
+spec fn is_chain(chained: Curve, first: Curve, edge: TravelTime) -> Bool {
+  every t: Rational {
+    if chained.covers(t) { chained.at(t).equals(edge.at(first.at(t))) }
+  }
+}
+
+// Extends a chain to `end`, along one piece of `first` and one line of `edge`.
+fn Curve.extend_chain(edit self, first: Curve, at: Size, edge: TravelTime, next: Size, end: Ratio) {
+  spec joint = (old self).last_moment()
+
+  proved require at < first.pieces.size and is_chain(self, first, edge)
+  proved require first.boundary(at).is_at_most(joint)
+    and end.value().is_between(joint, first.boundary(at + 1))
+  proved require edge.applies(next, first.pieces[at].line.at(joint))
+  proved require edge.applies(next, first.pieces[at].line.at(end.value()))
+  claim @start == old @start and @pieces.size > 0 and @last_moment() == end.value()
+  claim is_chain(self, first, edge)
+
+  piece = first.pieces[at]
+  line = piece.line.then(edge.lines[next])
+  proof follows_piece(first, at)
+  prove every t: Rational {
+    if t.is_between(joint, end.value()) { line.at(t).equals(edge.at(first.at(t))) }
+  } by {
+    prove first.at(t).equals(piece.line.at(t))
+    prove edge.applies(next, piece.line.at(t))
+    travel.follows_line(edge, next, piece.line.at(t))
+    travel.later_never_arrives_earlier(edge, piece.line.at(t), first.at(t))
+    travel.later_never_arrives_earlier(edge, first.at(t), piece.line.at(t))
+  }
+
+  proof boundaries_rise(self, 0, @pieces.size)
+  @extend(end, line, piece.route)
+}
+
 // The earlier of two curves at each moment of the window that they share. Where they tie over a
 // stretch, this one is kept. Returns none if `offer` is nowhere earlier.
 pub fn Curve.lower_envelope(self, offer: Curve) -> Curve? {
-  var envelope = Curve { start: @start, pieces: [] }, is_improved = false
+  proved require offer.spans(@start.value(), @last_moment())
+  claim if result is some(envelope) {
+    envelope.spans(@start.value(), @last_moment()) and is_envelope(envelope, self, offer)
+  }
+
+  claim if result is none {
+    every t: Rational {
+      if @covers(t) { @at(t).is_at_most(offer.at(t)) }
+    }
+  }
+
+  var envelope = Curve.starting_at(@start), is_improved = false
   var at_kept = 0, at_offered = 0
 
   // Curves have no jumps, so they compare at the start of a span as at the end of the last one.
   var at_start = offer.pieces[0].line.compare_at(@pieces[0].line, @start)
+  proof {
+    follows_piece(self, 0)
+    follows_piece(offer, 0)
+  }
+
   while at_kept < @pieces.size {
+    spec joint = envelope.last_moment()
+
+    invariant 0 <= at_kept <= @pieces.size and 0 <= at_offered <= offer.pieces.size
+    invariant envelope.start == @start and (at_kept == 0 or envelope.pieces.size > 0)
+    invariant @has_reached(at_kept, joint) and offer.has_reached(at_offered, joint)
+    invariant is_order(at_start, offer.at(joint), @at(joint))
+    invariant is_envelope(envelope, self, offer)
+    invariant is_improved or is_unbeaten(envelope, self, offer)
+
     kept = @pieces[at_kept]
     offered = offer.pieces[at_offered]
     order = kept.end.compare(offered.end)
     end = if order <= 0 { kept.end } else { offered.end }
     at_end = offered.line.compare_at(kept.line, end)
 
-    if at_start * at_end < 0 {
-      crossing = kept.line.crossing(offered.line) else panic("lines that swap places must cross")
-      first = if at_start < 0 { offered } else { kept }
-      envelope.extend(crossing, first.line, first.route)
+    spec before = envelope
+    prove before.last_moment().is_at_most(end.value()) by {
+      unfold @has_reached(at_kept, before.last_moment())
+      unfold offer.has_reached(at_offered, before.last_moment())
     }
 
-    last = if at_end < 0 or (at_end == 0 and at_start < 0) { offered } else { kept }
-    envelope.extend(end, last.line, last.route)
+    proof {
+      stays_on_piece(self, at_kept, before.last_moment(), end.value())
+      stays_on_piece(offer, at_offered, before.last_moment(), end.value())
+      envelope_ends_lower(before, self, offer)
+    }
+
+    envelope.extend_lower(kept, offered, end, at_start, at_end)
+    proof envelope_grows(before, envelope, self, kept.line, offer, offered.line)
 
     if at_start < 0 or at_end < 0 { is_improved = true }
     if order <= 0 { at_kept += 1 }
@@ -71,12 +267,76 @@ pub fn Curve.lower_envelope(self, offer: Curve) -> Curve? {
     at_start = at_end
   }
 
+  prove envelope.spans(@start.value(), @last_moment())
+  prove every t: Rational {
+    if @covers(t) { envelope.covers(t) }
+  }
+
   if is_improved { envelope } else { none }
 }
 
-pub fn Curve.first_arrival(self) -> Ratio { @pieces[0].line.arrival(@start) }
+pub spec fn is_envelope(envelope: Curve, a: Curve, b: Curve) -> Bool {
+  opaque
+
+  every t: Rational {
+    if envelope.covers(t) { envelope.at(t).is_lesser_of(a.at(t), b.at(t)) }
+  }
+}
+
+// Extends an envelope to `end` along the earlier of two pieces. `at_start` and `at_end` say how
+// `offered` compares with `kept` at each end of that span.
+fn Curve.extend_lower(
+  edit self,
+  kept: Piece,
+  offered: Piece,
+  end: Ratio,
+  at_start: Int,
+  at_end: Int,
+) {
+  spec was = old self
+  spec joint = was.last_moment()
+
+  proved require joint.is_at_most(end.value())
+  proved require is_order(at_start, offered.line.at(joint), kept.line.at(joint))
+  proved require is_order(at_end, offered.line.at(end.value()), kept.line.at(end.value()))
+  proved require if was.pieces.size > 0 {
+    was.at(joint).is_lesser_of(kept.line.at(joint), offered.line.at(joint))
+  }
+
+  claim @start == was.start and @pieces.size > 0 and @last_moment() == end.value()
+  claim is_lower_extension(was, self, kept.line, offered.line)
+
+  is_offered_last = at_end < 0 or (at_end == 0 and at_start < 0)
+  last = if is_offered_last { offered } else { kept }
+  other = if is_offered_last { kept } else { offered }
+  if (at_start < 0 and at_end > 0) or (at_start > 0 and at_end < 0) {
+    crossing = last.line.crossing(other.line) else panic("lines that swap places must cross")
+    proof crosses_between(other.line, last.line, joint, end.value(), crossing.value())
+    @extend(crossing, other.line, other.route)
+    proof extends_lower(was, self, other.line, last.line)
+  }
+
+  spec middle = self
+  prove last.line.at(middle.last_moment()).is_at_most(other.line.at(middle.last_moment()))
+  prove last.line.at(end.value()).is_at_most(other.line.at(end.value()))
+  @extend(end, last.line, last.route)
+  proof {
+    extends_lower(middle, self, last.line, other.line)
+    if middle != was { extensions_join(was, middle, self, kept.line, offered.line) }
+  }
+}
+
+pub fn Curve.first_arrival(self) -> Ratio {
+  claim @pieces.size > 0 and result.value().equals(@at(@start.value()))
+
+  arrival = @pieces[0].line.arrival(@start)
+  proof follows_piece(self, 0)
+  arrival
+}
 
 pub fn Curve.end(self) -> read Ratio {
+  claim result.value() == @last_moment()
+
   if @pieces.last() is some(last) { last.end } else { @start }
 }
 
@@ -107,13 +367,4 @@ pub fn Curve.latest_start(self, deadline: Ratio) -> Ratio? {
 
   in_time = @pieces.partition_point(piece => piece.line.arrival(piece.end).compare(deadline) <= 0)
   if @pieces.get(in_time) is some(late) { late.line.departure(deadline) } else { @end() }
-}
-
-// Adds a piece, or lengthens the last one if it's the same.
-pub fn Curve.extend(edit self, take end: Ratio, take line: Line, route: Size) {
-  if edit @pieces.last() is some(last) and last.route == route and last.line == line {
-    last.end = end
-  } else {
-    @pieces.push(Piece { end, line, route })
-  }
 }

@@ -22,6 +22,50 @@ pub proof fn never_falls(line: Line, early: Rational, late: Rational) {
   claim if early.is_at_most(late) { line.at(early).is_at_most(line.at(late)) }
 }
 
+// A line that's no later than another from two departures is no later from any between them.
+pub proof fn stays_below(a: Line, b: Line, low: Rational, high: Rational) {
+  claim if a.at(low).is_at_most(b.at(low)) and a.at(high).is_at_most(b.at(high)) {
+    every t: Rational {
+      if t.is_between(low, high) { a.at(t).is_at_most(b.at(t)) }
+    }
+  }
+
+  if a.at(low).is_at_most(b.at(low)) and a.at(high).is_at_most(b.at(high)) {
+    prove every t: Rational {
+      if t.is_between(low, high) { a.at(t).is_at_most(b.at(t)) }
+    } by {
+      compares_by_gap(a, b, low)
+      compares_by_gap(a, b, high)
+      compares_by_gap(a, b, t)
+      rational.holds_between(slope_gap(a, b), shift_gap(a, b), low, high, t)
+    }
+  }
+}
+
+// If `a` is earlier from `low` and `b` is earlier from `high`, they can only meet in between.
+pub proof fn crosses_between(a: Line, b: Line, low: Rational, high: Rational, meeting: Rational) {
+  require low.is_at_most(high), a.at(meeting).equals(b.at(meeting))
+  require a.at(low).is_below(b.at(low)), b.at(high).is_below(a.at(high))
+  claim meeting.is_between(low, high)
+
+  stays_below(b, a, meeting, high)
+  stays_below(a, b, low, meeting)
+}
+
+spec fn slope_gap(a: Line, b: Line) -> Int {
+  b.scale.value() * a.divisor.value() - a.scale.value() * b.divisor.value()
+}
+
+spec fn shift_gap(a: Line, b: Line) -> Int {
+  b.shift.value() * a.divisor.value() - a.shift.value() * b.divisor.value()
+}
+
+proof fn compares_by_gap(a: Line, b: Line, t: Rational) {
+  claim a.at(t).is_at_most(b.at(t)) == t.satisfies(slope_gap(a, b), shift_gap(a, b))
+
+  cancel(a.at(t).top * b.divisor.value(), b.at(t).top * a.divisor.value(), t.bottom)
+}
+
 // The line of a trip that always takes `duration`.
 pub fn Line.delay(duration: Ratio) -> Line {
   claim every t: Rational { result.at(t).equals(t.plus(duration.value())) }

@@ -10,7 +10,6 @@ import ./trip { Route, Trip }
 // meet belongs to the later one, though both routes arrive together then.
 pub data Stretch<Node: Key + Owned + Copy> { start: Fraction, end: Fraction, route: Route<Node> }
 
-// The `route` of each of the curve's pieces is the position of the stretch that it's in.
 pub type Profile<Node: Key + Owned + Copy> {
   pub readonly stretches: List<Stretch<Node>>,
   curve: Curve,
@@ -19,12 +18,11 @@ pub type Profile<Node: Key + Owned + Copy> {
 // `route_of` spells out a route that the curve's pieces name.
 internal fn Profile.of(take curve: Curve, route_of: fn(Size) -> Route<Node>) -> Profile<Node> {
   var stretches = List<Stretch<Node>>(), start = Fraction.from_ratio(curve.start)
-  for at in 0..curve.pieces.size {
-    route = replace(edit curve.pieces[at].route, stretches.size)
-    if curve.pieces.get(at + 1)?.route == route { continue }
+  for at, piece in curve.pieces {
+    if curve.pieces.get(at + 1)?.route == piece.route { continue }
 
-    end = Fraction.from_ratio(curve.pieces[at].end)
-    stretches.push(Stretch { start, end, route: route_of(route) })
+    end = Fraction.from_ratio(piece.end)
+    stretches.push(Stretch { start, end, route: route_of(piece.route) })
     start = end
   }
 
@@ -70,9 +68,10 @@ fn point_on(line: Line, departure: Ratio) -> Point {
 
 fn Profile.trip(self, departure: Ratio) -> Trip<Node> {
   piece = @curve.pieces[@curve.piece_after(departure)]
+  passed = @stretches[1..].partition_point(next => next.start.ratio.compare(departure) <= 0)
   Trip {
     departure: Fraction.from_ratio(departure),
     arrival: Fraction.from_ratio(piece.line.arrival(departure)),
-    route: @stretches[piece.route].route,
+    route: @stretches[passed].route,
   }
 }

@@ -15,6 +15,19 @@ pub spec fn Rational.equals(self, other: Rational) -> Bool {
   @is_at_most(other) and other.is_at_most(self)
 }
 
+pub spec fn Rational.is_between(self, low: Rational, high: Rational) -> Bool {
+  low.is_at_most(self) and @is_at_most(high)
+}
+
+pub spec fn Rational.is_lesser_of(self, a: Rational, b: Rational) -> Bool {
+  @is_at_most(a) and @is_at_most(b) and (a.is_at_most(self) or b.is_at_most(self))
+}
+
+// Whether `order` is negative, zero or positive, as `a` is less than, equal to or greater than `b`.
+pub spec fn is_order(order: Int, a: Rational, b: Rational) -> Bool {
+  (order <= 0) == a.is_at_most(b) and (order >= 0) == b.is_at_most(a)
+}
+
 // Whether the number is `top / bottom`.
 pub spec fn Rational.is_quotient(self, top: Int, bottom: Int) -> Bool {
   @top * bottom == top * @bottom
@@ -45,4 +58,28 @@ pub proof fn order_is_transitive(a: Rational, b: Rational, c: Rational) {
 pub proof fn cancel(a: Int, b: Int, factor: Int) {
   require factor > 0
   claim (a * factor <= b * factor) == (a <= b) and (b * factor <= a * factor) == (b <= a)
+}
+
+// Whether `slope * self + offset` is at least zero.
+pub spec fn Rational.satisfies(self, slope: Int, offset: Int) -> Bool {
+  opaque
+
+  slope * @top + offset * @bottom >= 0
+}
+
+pub proof fn holds_between(slope: Int, offset: Int, low: Rational, high: Rational, t: Rational) {
+  require t.is_between(low, high), low.satisfies(slope, offset), high.satisfies(slope, offset)
+  claim t.satisfies(slope, offset)
+
+  if slope >= 0 {
+    holds_onward(slope, offset, low, t)
+  } else {
+    holds_onward(slope, offset, high, t)
+  }
+}
+
+proof fn holds_onward(slope: Int, offset: Int, known: Rational, t: Rational) {
+  require known.satisfies(slope, offset)
+  require if slope >= 0 { known.is_at_most(t) } else { t.is_at_most(known) }
+  claim t.satisfies(slope, offset)
 }
