@@ -2,7 +2,7 @@
 part proofs/curve
 
 import big { Integer }
-import ./line { Line, crosses_between, stays_below }
+import ./line { Line, crosses_between, rises, stays_below, takes_as_long_between }
 import ./ratio { Ratio }
 import ./rational { Rational, is_order }
 import ./travel { TravelTime }
@@ -342,29 +342,118 @@ pub fn Curve.end(self) -> read Ratio {
 
 // Returns the position of the piece that applies from `departure` on, or of the last one at the
 // end.
-pub fn Curve.piece_after(self, departure: Ratio) -> Size {
-  @pieces[..@pieces.size - 1].partition_point(piece => piece.end.compare(departure) <= 0)
+fn Curve.piece_after(self, departure: Ratio) -> Size {
+  claim result < @pieces.size
+  claim if @covers(departure.value()) {
+    departure.value().is_between(@boundary(result), @boundary(result + 1))
+  }
+
+  index = @pieces.partition_point(piece => piece.end.compare(departure) <= 0)
+  prove index == 0 or @pieces[index - 1].end.value().is_at_most(departure.value())
+  prove index == @pieces.size or departure.value().is_below(@pieces[index].end.value())
+  min(index, @pieces.size - 1)
+}
+
+pub fn Curve.arrival(self, departure: Ratio) -> Ratio {
+  proved require @covers(departure.value())
+  claim result.value().equals(@at(departure.value()))
+
+  index = @piece_after(departure)
+  proof follows_piece(self, index)
+  @pieces[index].line.arrival(departure)
+}
+
+pub spec fn Curve.duration_at(self, moment: Rational) -> Rational { @at(moment).minus(moment) }
+
+// Whether no departure up to `end` takes less time than `duration`.
+pub spec fn Curve.takes_at_least(self, duration: Rational, end: Rational) -> Bool {
+  opaque
+
+  every t: Rational {
+    if t.is_between(@start.value(), end) { duration.is_at_most(@duration_at(t)) }
+  }
 }
 
 // Returns the first of the departures whose trip is shortest. The duration is straight along each
 // piece, so only their ends have to be tried.
-pub fn Curve.quickest(self) -> read Ratio {
-  var best: Size? = none, shortest = @pieces[0].line.duration(@start)
+pub fn Curve.quickest(self) -> Ratio {
+  claim @covers(result.value()) and @takes_at_least(@duration_at(result.value()), @last_moment())
+
+  var best = copy @start, shortest = @pieces[0].line.duration(@start)
+  proof starts_shortest(self, shortest.value())
   for at, piece in @pieces {
+    invariant @covers(best.value()) and shortest.value().equals(@duration_at(best.value()))
+    invariant @takes_at_least(shortest.value(), @boundary(at))
+
+    spec before = shortest.value()
     duration = piece.line.duration(piece.end)
+    proof duration_at_end(self, at, duration.value())
     if duration.compare(shortest) < 0 {
-      best = at
+      best = piece.end
       shortest = duration
     }
+
+    proof stays_shortest(self, at, before, shortest.value())
   }
 
-  if best is some(at) { @pieces[at].end } else { @start }
+  best
+}
+
+// Whether `departure` arrives by `deadline`, and no later one in the window does.
+pub spec fn Curve.is_latest_start(self, departure: Rational, deadline: Rational) -> Bool {
+  @covers(departure) and every t: Rational {
+    if @covers(t) { @at(t).is_at_most(deadline) == t.is_at_most(departure) }
+  }
 }
 
 // Returns the last departure that arrives by `deadline`, or none if even the first is too late.
 pub fn Curve.latest_start(self, deadline: Ratio) -> Ratio? {
+  claim if result is some(departure) {
+    @is_latest_start(departure.value(), deadline.value())
+  } else {
+    every t: Rational {
+      if @covers(t) { deadline.value().is_below(@at(t)) }
+    }
+  }
+
+  proof keeps_order(self)
   if @first_arrival().compare(deadline) > 0 { return none }
 
-  in_time = @pieces.partition_point(piece => piece.line.arrival(piece.end).compare(deadline) <= 0)
-  if @pieces.get(in_time) is some(late) { late.line.departure(deadline) } else { @end() }
+  in_time = @count_ending_by(deadline)
+  proof if in_time > 0 { follows_piece(self, in_time - 1) }
+  prove @at(@boundary(in_time)).is_at_most(deadline.value())
+  late = @pieces.get(in_time) else return @end()
+  departure = late.line.departure(deadline)
+  proof meets_deadline_last(self, in_time, departure.value(), deadline.value())
+  departure
+}
+
+// Returns how many pieces arrive by `deadline` from their ends. It's a binary search, written out
+// because a proof can't follow `partition_point` through arithmetic that allocates.
+fn Curve.count_ending_by(self, deadline: Ratio) -> Size {
+  claim result <= @pieces.size
+  claim result == 0 or @pieces[result - 1].ends_by(deadline.value())
+  claim result == @pieces.size or not @pieces[result].ends_by(deadline.value())
+
+  var low: Size = 0, high = @pieces.size
+  while low < high {
+    invariant low <= high <= @pieces.size
+    invariant low == 0 or @pieces[low - 1].ends_by(deadline.value())
+    invariant high == @pieces.size or not @pieces[high].ends_by(deadline.value())
+    decreases high - low
+
+    middle = (low + high) / 2
+    piece = @pieces[middle]
+    if piece.line.arrival(piece.end).compare(deadline) <= 0 {
+      low = middle + 1
+    } else {
+      high = middle
+    }
+  }
+
+  low
+}
+
+spec fn Piece.ends_by(self, deadline: Rational) -> Bool {
+  @line.at(@end.value()).is_at_most(deadline)
 }

@@ -52,6 +52,42 @@ pub proof fn crosses_between(a: Line, b: Line, low: Rational, high: Rational, me
   stays_below(a, b, low, meeting)
 }
 
+pub proof fn rises(line: Line, early: Rational, late: Rational) {
+  require line.scale.value() > 0
+  claim if early.is_below(late) { line.at(early).is_below(line.at(late)) }
+}
+
+// A trip that takes at least `duration` from two departures does from any between them.
+pub proof fn takes_as_long_between(
+  line: Line,
+  duration: Rational,
+  low: Rational,
+  high: Rational,
+  t: Rational,
+) {
+  spec slope = (line.scale.value() - line.divisor.value()) * duration.bottom
+  spec offset = line.shift.value() * duration.bottom - duration.top * line.divisor.value()
+
+  require duration.is_at_most(line.at(low).minus(low)),
+    duration.is_at_most(line.at(high).minus(high))
+
+  claim if t.is_between(low, high) { duration.is_at_most(line.at(t).minus(t)) }
+
+  compares_duration(line, duration, low)
+  compares_duration(line, duration, high)
+  compares_duration(line, duration, t)
+  if t.is_between(low, high) { rational.holds_between(slope, offset, low, high, t) }
+}
+
+proof fn compares_duration(line: Line, duration: Rational, t: Rational) {
+  spec slope = (line.scale.value() - line.divisor.value()) * duration.bottom
+  spec offset = line.shift.value() * duration.bottom - duration.top * line.divisor.value()
+
+  claim duration.is_at_most(line.at(t).minus(t)) == t.satisfies(slope, offset)
+
+  cancel(0, slope * t.top + offset * t.bottom, t.bottom)
+}
+
 spec fn slope_gap(a: Line, b: Line) -> Int {
   b.scale.value() * a.divisor.value() - a.scale.value() * b.divisor.value()
 }

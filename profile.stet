@@ -3,6 +3,7 @@ import ./curve { Curve }
 import ./fraction { Fraction }
 import ./line { Line }
 import ./ratio { Ratio }
+import ./rational { Rational }
 import ./travel { Point }
 import ./trip { Route, Trip }
 
@@ -14,11 +15,39 @@ pub type Profile<Node: Key + Owned + Copy> {
   pub readonly stretches: List<Stretch<Node>>,
   curve: Curve,
 }
+  claim @curve.pieces.size > 0 and tiles(@stretches, @curve.start.value(), @curve.last_moment())
+
+// Whether the stretches run from `start` to `end`, with no gaps or overlaps.
+internal spec fn tiles<Node: Key + Owned + Copy>(
+  stretches: [Stretch<Node>],
+  start: Rational,
+  end: Rational,
+) -> Bool {
+  stretches.size > 0
+    and stretches[0].start.value().equals(start)
+    and stretches[stretches.size - 1].end.value().equals(end)
+    and (every stretch in stretches { stretch.start.value().is_at_most(stretch.end.value()) })
+    and every i in 1..stretches.size { stretches[i - 1].end == stretches[i].start }
+}
 
 // `route_of` spells out a route that the curve's pieces name.
 internal fn Profile.of(take curve: Curve, route_of: fn(Size) -> Route<Node>) -> Profile<Node> {
+  proved require curve.pieces.size > 0
+  claim tiles(result.stretches, (old curve).start.value(), (old curve).last_moment())
+
   var stretches = List<Stretch<Node>>(), start = Fraction.from_ratio(curve.start)
   for at, piece in curve.pieces {
+    invariant start.value().is_at_most(curve.boundary(at))
+    invariant if stretches.last() is some(last) {
+      last.end == start and tiles(stretches, curve.start.value(), start.value())
+    } else {
+      start.value().equals(curve.start.value())
+    }
+
+    invariant if at == curve.pieces.size {
+      stretches.size > 0 and start.value().equals(curve.last_moment())
+    }
+
     if curve.pieces.get(at + 1)?.route == piece.route { continue }
 
     end = Fraction.from_ratio(piece.end)
@@ -31,16 +60,46 @@ internal fn Profile.of(take curve: Curve, route_of: fn(Size) -> Route<Node>) -> 
 
 // Returns the best trip that leaves at `departure`, or none if that's outside the window.
 pub fn Profile.at(self, departure: Fraction) -> Trip<Node>? {
+  claim (result is not none) == @curve.covers(departure.value())
+  claim if result is some(best) {
+    best.departure.value().equals(departure.value())
+      and best.arrival.value().equals(@curve.at(departure.value()))
+  }
+
   moment = departure.ratio
   if moment.compare(@curve.start) < 0 or moment.compare(@curve.end()) > 0 { return none }
   @trip(moment)
 }
 
 // Returns the trip that takes the least time. If several do, it's the first to leave.
-pub fn Profile.quickest(self) -> Trip<Node> { @trip(@curve.quickest()) }
+pub fn Profile.quickest(self) -> Trip<Node> {
+  spec duration = result.arrival.value().minus(result.departure.value())
+
+  claim @curve.covers(result.departure.value())
+  claim @curve.takes_at_least(duration, @curve.last_moment())
+
+  departure = @curve.quickest()
+  best = @trip(departure)
+  proof rational.differences_are_equal(
+    best.arrival.value(),
+    best.departure.value(),
+    @curve.at(departure.value()),
+    departure.value(),
+  )
+  best
+}
 
 // Returns the last trip in the window that arrives at or before `deadline`, or none if none does.
 pub fn Profile.latest_start(self, deadline: Fraction) -> Trip<Node>? {
+  claim if result is some(last) {
+    @curve.is_latest_start(last.departure.value(), deadline.value())
+      and last.arrival.value().is_at_most(deadline.value())
+  } else {
+    every t: Rational {
+      if @curve.covers(t) { deadline.value().is_below(@curve.at(t)) }
+    }
+  }
+
   @trip(try @curve.latest_start(deadline.ratio))
 }
 
@@ -67,11 +126,14 @@ fn point_on(line: Line, departure: Ratio) -> Point {
 }
 
 fn Profile.trip(self, departure: Ratio) -> Trip<Node> {
-  piece = @curve.pieces[@curve.piece_after(departure)]
+  proved require @curve.covers(departure.value())
+  claim result.departure.value().equals(departure.value())
+  claim result.arrival.value().equals(@curve.at(departure.value()))
+
   passed = @stretches[1..].partition_point(next => next.start.ratio.compare(departure) <= 0)
   Trip {
     departure: Fraction.from_ratio(departure),
-    arrival: Fraction.from_ratio(piece.line.arrival(departure)),
+    arrival: Fraction.from_ratio(@curve.arrival(departure)),
     route: @stretches[passed].route,
   }
 }

@@ -83,3 +83,7 @@ proof fn holds_onward(slope: Int, offset: Int, known: Rational, t: Rational) {
   require if slope >= 0 { known.is_at_most(t) } else { t.is_at_most(known) }
   claim t.satisfies(slope, offset)
 }
+
+pub proof fn differences_are_equal(a: Rational, b: Rational, c: Rational, d: Rational) {
+  claim if a.equals(c) and b.equals(d) { a.minus(b).equals(c.minus(d)) }
+}

@@ -72,6 +72,10 @@ pub fn Network.search(self, from: Node, to: Node, departure: Fraction) -> Trip<N
 // there's no route.
 pub fn Network.profile(self, from: Node, to: Node, start: Fraction, end: Fraction) -> Profile<Node>?
     fails QueryError {
+  claim if succeeds and result is some(found) {
+    profile.tiles(found.stretches, start.value(), end.value())
+  }
+
   (origin, destination) = @ends(from, to)
   if end.compare(start) < 0 { fail :backward_window }
 

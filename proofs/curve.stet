@@ -153,3 +153,131 @@ proof fn extensions_join(first: Curve, second: Curve, third: Curve, a: Line, b: 
     if t.is_between(first.last_moment(), second.last_moment()) { second.covers(t) }
   }
 }
+
+// Leaving later never arrives earlier.
+proof fn keeps_order(curve: Curve) {
+  claim curve.start.value().is_at_most(curve.last_moment())
+  claim every a: Rational {
+    every b: Rational {
+      if curve.covers(a) and curve.covers(b) and a.is_at_most(b) {
+        curve.at(a).is_at_most(curve.at(b))
+      }
+    }
+  } by {
+    prefix_keeps_order(curve, curve.pieces.size, a, b)
+  }
+
+  boundaries_rise(curve, 0, curve.pieces.size)
+}
+
+proof fn prefix_keeps_order(curve: Curve, size: Int, a: Rational, b: Rational) {
+  require 0 <= size <= curve.pieces.size
+  decreases size
+  claim if size > 0
+      and a.is_between(curve.start.value(), b)
+      and b.is_at_most(curve.boundary(size)) {
+    curve.at(a).is_at_most(curve.at(b))
+  }
+
+  if size > 0 {
+    follows_piece(curve, size - 1)
+    prefix_keeps_order(curve, size - 1, a, b)
+    prefix_keeps_order(curve, size - 1, a, curve.boundary(size - 1))
+  }
+}
+
+proof fn meets_deadline_last(curve: Curve, index: Int, departure: Rational, deadline: Rational) {
+  require 0 <= index < curve.pieces.size
+
+  spec piece = curve.pieces[index]
+
+  require piece.line.scale.value() > 0, piece.line.at(departure).equals(deadline)
+  require curve.at(curve.boundary(index)).is_at_most(deadline)
+  require deadline.is_below(piece.line.at(piece.end.value()))
+
+  claim curve.is_latest_start(departure, deadline)
+
+  follows_piece(curve, index)
+  boundaries_rise(curve, 0, index)
+  boundaries_rise(curve, index + 1, curve.pieces.size)
+  rises(piece.line, departure, curve.boundary(index))
+  prove departure.is_between(curve.boundary(index), piece.end.value())
+  prove curve.at(departure).equals(deadline)
+  prove every t: Rational {
+    if curve.covers(t) { curve.at(t).is_at_most(deadline) == t.is_at_most(departure) }
+  } by {
+    rises(piece.line, departure, t)
+    prefix_keeps_order(curve, curve.pieces.size, t, departure)
+    prefix_keeps_order(curve, curve.pieces.size, piece.end.value(), t)
+  }
+}
+
+proof fn duration_on_piece(curve: Curve, index: Int, t: Rational) {
+  require 0 <= index < curve.pieces.size
+  claim if t.is_between(curve.boundary(index), curve.boundary(index + 1)) {
+    curve.duration_at(t).equals(curve.pieces[index].line.at(t).minus(t))
+  }
+
+  follows_piece(curve, index)
+  rational.differences_are_equal(curve.at(t), t, curve.pieces[index].line.at(t), t)
+}
+
+proof fn starts_shortest(curve: Curve, duration: Rational) {
+  spec start = curve.start.value()
+
+  require curve.pieces.size > 0, duration.equals(curve.pieces[0].line.at(start).minus(start))
+
+  claim curve.covers(start) and duration.equals(curve.duration_at(start))
+  claim curve.takes_at_least(duration, start)
+
+  boundaries_rise(curve, 0, curve.pieces.size)
+  duration_on_piece(curve, 0, start)
+  prove every t: Rational {
+    if t.is_between(start, start) { duration.is_at_most(curve.duration_at(t)) }
+  } by {
+    duration_on_piece(curve, 0, t)
+    rational.differences_are_equal(
+      curve.pieces[0].line.at(t),
+      t,
+      curve.pieces[0].line.at(start),
+      start,
+    )
+  }
+}
+
+proof fn duration_at_end(curve: Curve, index: Int, duration: Rational) {
+  require 0 <= index < curve.pieces.size
+
+  spec end = curve.pieces[index].end.value()
+
+  require duration.equals(curve.pieces[index].line.at(end).minus(end))
+
+  claim curve.covers(end) and duration.equals(curve.duration_at(end))
+
+  boundaries_rise(curve, 0, index + 1)
+  boundaries_rise(curve, index + 1, curve.pieces.size)
+  duration_on_piece(curve, index, end)
+}
+
+proof fn stays_shortest(curve: Curve, index: Int, before: Rational, shortest: Rational) {
+  require 0 <= index < curve.pieces.size
+
+  spec start = curve.boundary(index)
+  spec end = curve.boundary(index + 1)
+
+  require curve.takes_at_least(before, start), shortest.is_at_most(before)
+  require shortest.is_at_most(curve.duration_at(end))
+
+  claim curve.takes_at_least(shortest, end)
+
+  boundaries_rise(curve, 0, index)
+  prove shortest.is_at_most(curve.duration_at(start))
+  duration_on_piece(curve, index, start)
+  duration_on_piece(curve, index, end)
+  prove every t: Rational {
+    if t.is_between(start, end) { shortest.is_at_most(curve.duration_at(t)) }
+  } by {
+    duration_on_piece(curve, index, t)
+    takes_as_long_between(curve.pieces[index].line, shortest, start, end, t)
+  }
+}
