@@ -277,3 +277,33 @@ test "a stretch ends only when its route stops being a best one" (seed: u64) {
     }
   }
 }
+
+// Too large for the model, but nodes are improved many times over, and the fractions outgrow an
+// Int.
+test "a profile agrees with a single search across a grid of erratic streets" {
+  var rng = random.new(each(1, 2, 3)), town = Town { node_count: 36, roads: [] }
+  for from in 0..36 {
+    for to in 0..36 {
+      if (from / 6 - to / 6).abs() + (from % 6 - to % 6).abs() != 1 { continue }
+      points = List.filled_by(8, slot => Point(slot * 1009 + rng.below(100), 20 + rng.below(800)))
+      town.roads.push(model.Road { from, to, points })
+    }
+  }
+
+  network = network_of(town)
+  found = network.profile(0, 35, Fraction(-3000), Fraction(8000)) else panic("a grid is connected")
+  expect found.stretches.size > 10
+  expect found.stretches.any(stretch => stretch.end.denominator().to_int() is none)
+  for stretch in found.stretches {
+    for departure in spread(stretch.start, stretch.end, 4) {
+      arrival = network.search(0, 35, departure)?.arrival
+      expect found.at(departure)?.arrival == arrival
+      expect town.drive(0, 35, stretch.route, departure) == arrival
+    }
+  }
+}
+
+test "a trip to where it starts takes no time" {
+  found = commute().profile("home", "home", Fraction(0), Fraction(9)) else panic("it's there")
+  expect outline(found) == "0..9 []" and found.quickest().duration() == Fraction(0)
+}
