@@ -127,7 +127,6 @@ pub fn Curve.renumber(edit self, renumbered: fn(Size) -> Size) {
   claim @last_moment() == (old self).last_moment()
 
   for at in 0..@pieces.size {
-    invariant @start == old @start and @pieces.size == old @pieces.size
     invariant every i, piece in @pieces {
       piece.end == (old @pieces)[i].end and piece.line == (old @pieces)[i].line
     }
@@ -146,18 +145,17 @@ pub fn Curve.then(self, edge: TravelTime) -> Curve {
 
   var chained = Curve.starting_at(@start), next = edge.line_after(@first_arrival())
   for at, Piece { end, line, .. } in @pieces {
-    invariant chained.start == @start and (chained.pieces.size > 0) == (at > 0)
     invariant chained.last_moment() == @boundary(at)
     invariant edge.applies(next, @at(chained.last_moment()))
+
+    // What has been built so far is right at every moment.
     invariant is_chain(chained, self, edge)
 
     proof follows_piece(self, at)
     reached = line.arrival(end)
     while edge.moments.get(next) is some(moment) and moment.compare(reached) < 0 {
-      invariant chained.start == @start
       invariant chained.last_moment().is_between(@boundary(at), end.value())
       invariant edge.applies(next, line.at(chained.last_moment()))
-      invariant is_chain(chained, self, edge)
 
       cut = line.departure(moment)
       if cut.compare(chained.end()) > 0 { chained.extend_chain(self, at, edge, next, cut) }
@@ -195,11 +193,9 @@ fn Curve.extend_chain(edit self, first: Curve, at: Size, edge: TravelTime, next:
   prove every t: Rational {
     if t.is_between(joint, end.value()) { line.at(t).equals(edge.at(first.at(t))) }
   } by {
-    prove first.at(t).equals(piece.line.at(t))
     prove edge.applies(next, piece.line.at(t))
     travel.follows_line(edge, next, piece.line.at(t))
     travel.later_never_arrives_earlier(edge, piece.line.at(t), first.at(t))
-    travel.later_never_arrives_earlier(edge, first.at(t), piece.line.at(t))
   }
 
   proof boundaries_rise(self, 0, @pieces.size)
@@ -233,12 +229,13 @@ pub fn Curve.lower_envelope(self, offer: Curve) -> Curve? {
   while at_kept < @pieces.size {
     spec joint = envelope.last_moment()
 
-    invariant 0 <= at_kept <= @pieces.size and 0 <= at_offered <= offer.pieces.size
     invariant envelope.start == @start and (at_kept == 0 or envelope.pieces.size > 0)
     invariant @has_reached(at_kept, joint) and offer.has_reached(at_offered, joint)
     invariant is_order(at_start, offer.at(joint), @at(joint))
-    invariant is_envelope(envelope, self, offer)
     invariant is_improved or is_unbeaten(envelope, self, offer)
+
+    // What has been built so far is the earlier of the two at every moment.
+    invariant is_envelope(envelope, self, offer)
 
     kept = @pieces[at_kept]
     offered = offer.pieces[at_offered]
@@ -267,7 +264,6 @@ pub fn Curve.lower_envelope(self, offer: Curve) -> Curve? {
     at_start = at_end
   }
 
-  prove envelope.spans(@start.value(), @last_moment())
   prove every t: Rational {
     if @covers(t) { envelope.covers(t) }
   }
@@ -318,7 +314,6 @@ fn Curve.extend_lower(
 
   spec middle = self
   prove last.line.at(middle.last_moment()).is_at_most(other.line.at(middle.last_moment()))
-  prove last.line.at(end.value()).is_at_most(other.line.at(end.value()))
   @extend(end, last.line, last.route)
   proof {
     extends_lower(middle, self, last.line, other.line)
@@ -350,7 +345,6 @@ fn Curve.piece_after(self, departure: Ratio) -> Size {
 
   index = @pieces.partition_point(piece => piece.end.compare(departure) <= 0)
   prove index == 0 or @pieces[index - 1].end.value().is_at_most(departure.value())
-  prove index == @pieces.size or departure.value().is_below(@pieces[index].end.value())
   min(index, @pieces.size - 1)
 }
 
@@ -437,7 +431,7 @@ fn Curve.count_ending_by(self, deadline: Ratio) -> Size {
 
   var low: Size = 0, high = @pieces.size
   while low < high {
-    invariant low <= high <= @pieces.size
+    // The piece before `low` is in time, and the one at `high` is late.
     invariant low == 0 or @pieces[low - 1].ends_by(deadline.value())
     invariant high == @pieces.size or not @pieces[high].ends_by(deadline.value())
     decreases high - low

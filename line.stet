@@ -84,8 +84,6 @@ proof fn compares_duration(line: Line, duration: Rational, t: Rational) {
   spec offset = line.shift.value() * duration.bottom - duration.top * line.divisor.value()
 
   claim duration.is_at_most(line.at(t).minus(t)) == t.satisfies(slope, offset)
-
-  cancel(0, slope * t.top + offset * t.bottom, t.bottom)
 }
 
 spec fn slope_gap(a: Line, b: Line) -> Int {

@@ -70,18 +70,6 @@ pub spec fn Rational.satisfies(self, slope: Int, offset: Int) -> Bool {
 pub proof fn holds_between(slope: Int, offset: Int, low: Rational, high: Rational, t: Rational) {
   require t.is_between(low, high), low.satisfies(slope, offset), high.satisfies(slope, offset)
   claim t.satisfies(slope, offset)
-
-  if slope >= 0 {
-    holds_onward(slope, offset, low, t)
-  } else {
-    holds_onward(slope, offset, high, t)
-  }
-}
-
-proof fn holds_onward(slope: Int, offset: Int, known: Rational, t: Rational) {
-  require known.satisfies(slope, offset)
-  require if slope >= 0 { known.is_at_most(t) } else { t.is_at_most(known) }
-  claim t.satisfies(slope, offset)
 }
 
 pub proof fn differences_are_equal(a: Rational, b: Rational, c: Rational, d: Rational) {

@@ -28,8 +28,6 @@ pub fn sweep(graph: Graph, origin: Size, destination: Size, start: Ratio, end: R
     if node == destination or is_too_late(curves[node], curves[destination]) { continue }
 
     for id in graph.outgoing[node] {
-      invariant all_span(curves, start, end)
-
       edge = graph.edges[id]
       here = curves[node] else panic("a node is queued once it has a curve")
       var offer = here.then(edge.travel_time)

@@ -13,7 +13,6 @@ pub fn keep_until_beaten(best: Curve, graph: Graph, routes: Routes) -> Curve {
 
   var kept = Curve.starting_at(best.start), current = best.pieces[0].route
   for at, piece in best.pieces {
-    invariant kept.start == best.start and (kept.pieces.size > 0) == (at > 0)
     invariant kept.last_moment() == best.boundary(at) and agrees(kept, best)
 
     if piece.route != current {
@@ -68,11 +67,7 @@ fn along(graph: Graph, edges: [EdgeId], start: Ratio, end: Ratio) -> Curve {
   claim result.spans(start.value(), end.value())
 
   var chained = Curve.standstill(start, end, route: 0)
-  for id in edges {
-    invariant chained.spans(start.value(), end.value())
-
-    chained = chained.then(graph.edges[id].travel_time)
-  }
+  for id in edges { chained = chained.then(graph.edges[id].travel_time) }
 
   chained
 }

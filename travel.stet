@@ -62,7 +62,6 @@ pub fn TravelTime.new(points: [Point]) -> TravelTime fails Refusal {
   moments = points.map(point => point.departure.ratio)
   prove every i in 0..points.size { moments[i].value() == points[i].leaves() }
   prove every i in 1..points.size { moments[i - 1].value().is_below(moments[i].value()) }
-  prove every i in 0..points.size { lines[i].at(moments[i].value()).equals(points[i].arrives()) }
   prove every i in 0..points.size {
     lines[i + 1].at(moments[i].value()).equals(points[i].arrives())
   }
@@ -185,7 +184,6 @@ internal proof fn follows_line(edge: TravelTime, index: Int, moment: Rational) {
 
   if edge.applies(index, moment) {
     keeps_order(edge, index, moment, edge.first_line_at(moment), moment)
-    keeps_order(edge, edge.first_line_at(moment), moment, index, moment)
   }
 }
 

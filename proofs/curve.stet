@@ -81,7 +81,6 @@ proof fn envelope_ends_lower(envelope: Curve, a: Curve, b: Curve) {
   claim if envelope.pieces.size > 0 { envelope.at(end).is_lesser_of(a.at(end), b.at(end)) }
 
   boundaries_rise(envelope, 0, envelope.pieces.size)
-  prove envelope.pieces.size == 0 or envelope.covers(end)
 }
 
 // Whether `after` is `before` and then the earlier of two lines.
