@@ -17,3 +17,13 @@
 5. If I leave at the latest start I meet my deadline, and if I leave any later I miss it.
 6. No departure in the window gives a shorter trip than the quickest one.
 7. No number is ever rounded, and none overflows.
+
+## Other rules that a user would notice
+- An edge may take no time, and leaving later may arrive at the same moment, as at a closed gate.
+- A travel time can't jump, so two points at the same moment are refused.
+- A route is kept until another is strictly better. The moment of a change belongs to the later
+  stretch, and the window's end belongs to the last.
+- No stretch is empty, unless the window is a single moment.
+- Only departures are limited to the window. A trip may arrive after it ends.
+- A trip from a node to itself has no edges and takes no time.
+- Edges may join the same two nodes, or a node to itself. No route visits a node twice.
