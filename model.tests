@@ -89,3 +89,56 @@ pub fn Town.drive(self, from: Int, to: Int, route: Route<Int>, departure: Fracti
 
   now
 }
+
+// Goes over every road until no arrival improves, for towns that have too many routes to try.
+pub fn Town.settled_arrival(self, from: Int, to: Int, departure: Fraction) -> Fraction? {
+  var earliest = List<Fraction?>.filled(@node_count, none), is_improved = true
+  earliest[from] = departure
+  while replace(edit is_improved, false) {
+    for road in @roads {
+      now = earliest[road.from] else continue
+      arrival = arrival_over(road.points, now)
+      if earliest[road.to] is some(known) and known.compare(arrival) <= 0 { continue }
+      earliest[road.to] = arrival
+      is_improved = true
+    }
+  }
+
+  earliest[to]
+}
+
+// Draws a row of junctions, from the first node to the last. Each is joined to the next by a road,
+// and by a shortcut behind a gate that opens shortly before moment 4096. Later gates open sooner
+// and save less, so a sweep improves the far junctions often enough to need several rounds.
+pub fn draw_gated_row(edit rng: random.Rng) -> Town {
+  steps = 8 + rng.below(3)
+  var town = Town { node_count: 2 * steps + 1, roads: [] }
+  for step in 0..steps {
+    (from, gate, to) = (2 * step, 2 * step + 1, 2 * step + 2)
+    (opens, saving) = (4096 - step, 1 << (steps - step))
+
+    // Each shortcut jams at a time of its own, so that the best route keeps changing.
+    jams = 4096 + rng.below(2048)
+    town.roads.push(Road { from, to, points: [Point(0, saving)] })
+    town.roads.push(Road { from, to: gate, points: [Point(0, opens), Point(opens, 0)] })
+    town.roads.push(Road { from: gate, to, points: [Point(jams, 0), Point(jams + 99, 2 * saving)] })
+  }
+
+  town
+}
+
+// Draws layers of two nodes, which are joined to both of the next layer's, with some roads back.
+// The roads share three travel times, so long routes tie, part and tie again.
+pub fn draw_ladder(edit rng: random.Rng) -> Town {
+  kinds = List.filled_by(3, _ => draw_points(edit rng))
+  var town = Town { node_count: 2 * (5 + rng.below(4)), roads: [] }
+  for from in 0..town.node_count {
+    for to in 0..town.node_count {
+      if to / 2 == from / 2 + 1 or (to < from and rng.below(10) == 0) {
+        town.roads.push(Road { from, to, points: kinds[rng.below(3)] })
+      }
+    }
+  }
+
+  town
+}

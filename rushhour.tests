@@ -307,3 +307,62 @@ test "a trip to where it starts takes no time" {
   found = commute().profile("home", "home", Fraction(0), Fraction(9)) else panic("it's there")
   expect outline(found) == "0..9 []" and found.quickest().duration() == Fraction(0)
 }
+
+// Checks each stretch of the trip from a town's first node to its last.
+fn expect_best_across(town: Town, start: Int, end: Int) {
+  (network, last) = (network_of(town), town.node_count - 1)
+  found = network.profile(0, last, Fraction(start), Fraction(end)) else panic("there's a route")
+  for stretch in found.stretches {
+    for departure in spread(stretch.start, stretch.end, 4) {
+      arrival = town.settled_arrival(0, last, departure)
+      single = network.search(0, last, departure) else panic("there's a route")
+      expect found.at(departure)?.arrival == arrival and single.arrival == arrival
+      expect town.drive(0, last, stretch.route, departure) == arrival
+      expect town.drive(0, last, single.route, departure) == arrival
+    }
+
+    soon_after = stretch.end.add(Fraction(1, Int.max_value()))
+    if found.at(soon_after) is some(best) {
+      expect town.drive(0, last, stretch.route, soon_after) != best.arrival
+    }
+  }
+}
+
+test "a profile that takes several rounds is the best in each stretch" (seed: u64) {
+  var rng = random.new(seed)
+  expect_best_across(model.draw_gated_row(edit rng), 0, 8192)
+}
+
+test "a profile is the best in each stretch where long routes tie" (seed: u64) {
+  var rng = random.new(seed)
+  expect_best_across(model.draw_ladder(edit rng), -25, 20)
+}
+
+// The dead end's turn comes before the ring road's, and after work has been reached.
+test "a node that's always too late doesn't end the sweep" {
+  var network = Network<Text>()
+  network.add_edge("home", "work", TravelTime([Point(0, 10), Point(100, 50)]))
+  network.add_edge("home", "dead end", TravelTime([Point(0, 11), Point(100, 51)]))
+  network.add_edge("home", "ring", TravelTime.constant(Fraction(20)))
+  network.add_edge("ring", "work", TravelTime.constant(Fraction(10)))
+  expect outline(profile_of(network, 0, 100)) == "0..50 [0], 50..100 [2, 3]"
+}
+
+test "a node that's in time only briefly is still gone on from" {
+  var network = Network<Text>()
+  network.add_edge("home", "work", TravelTime.constant(Fraction(20)))
+  network.add_edge("home", "ferry", TravelTime([Point(0, 69), Point(50, 19), Point(51, 1019)]))
+  network.add_edge("ferry", "work", TravelTime.constant(Fraction(0)))
+  expect outline(profile_of(network, 0, 100))
+    == "0..49 [0], 49..50001/1000 [1, 2], 50001/1000..100 [0]"
+}
+
+// From 10 to 20 the lanes take 10 in all, as the direct road does, though two of them are changing.
+test "a route of several edges is kept through a tie, until its last edge slows" {
+  var network = Network<Text>()
+  network.add_edge("home", "work", TravelTime([Point(0, 15), Point(10, 10)]))
+  network.add_edge("home", "mill", TravelTime([Point(12, 2), Point(16, 4)]))
+  network.add_edge("mill", "ford", TravelTime([Point(14, 5), Point(20, 3)]))
+  network.add_edge("ford", "work", TravelTime([Point(27, 3), Point(37, 8)]))
+  expect outline(profile_of(network, 0, 30)) == "0..20 [1, 2, 3], 20..30 [0]"
+}
