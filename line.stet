@@ -1,7 +1,7 @@
 // A straight line from departure to arrival, which never slopes down.
 import big { Integer }
 import ./ratio { Ratio, common_factor, divide_exactly, is_positive }
-import ./rational { Rational, cancel }
+import ./rational { Rational, are_in_line, cancel }
 
 // Leaving at t arrives at (scale * t + shift) / divisor. With one divisor for both terms, chaining
 // two lines only adds their digits together, so nothing has to be reduced along a route.
@@ -77,6 +77,62 @@ pub proof fn takes_as_long_between(
   compares_duration(line, duration, high)
   compares_duration(line, duration, t)
   if t.is_between(low, high) { rational.holds_between(slope, offset, low, high, t) }
+}
+
+// A trip that doesn't go back in time from two departures doesn't from any between them.
+pub proof fn takes_time_between(line: Line, low: Rational, high: Rational, t: Rational) {
+  require low.is_at_most(line.at(low)), high.is_at_most(line.at(high))
+  claim if t.is_between(low, high) { t.is_at_most(line.at(t)) }
+
+  compares_departure(line, low)
+  compares_departure(line, high)
+  compares_departure(line, t)
+  if t.is_between(low, high) {
+    rational.holds_between(
+      line.scale.value() - line.divisor.value(),
+      line.shift.value(),
+      low,
+      high,
+      t,
+    )
+  }
+}
+
+proof fn compares_departure(line: Line, t: Rational) {
+  claim t.is_at_most(line.at(t))
+    == t.satisfies(line.scale.value() - line.divisor.value(), line.shift.value())
+
+  cancel(t.top * line.divisor.value(), line.at(t).top, t.bottom)
+}
+
+pub proof fn is_straight(
+  line: Line,
+  x0: Rational,
+  y0: Rational,
+  x1: Rational,
+  y1: Rational,
+  x: Rational,
+  y: Rational,
+) {
+  require line.at(x0).equals(y0), line.at(x1).equals(y1), line.at(x).equals(y)
+  claim are_in_line(x0, y0, x1, y1, x, y)
+
+  rises_by_slope(line, x0, y0, x1, y1)
+  rises_by_slope(line, x0, y0, x, y)
+  rational.products_are_equal(y.minus(y0), line.slope().times(x.minus(x0)), x1.minus(x0))
+  rational.products_are_equal(y1.minus(y0), line.slope().times(x1.minus(x0)), x.minus(x0))
+  rational.factors_swap(line.slope(), x.minus(x0), x1.minus(x0))
+}
+
+spec fn Line.slope(self) -> Rational { Rational { top: @scale.value(), bottom: @divisor.value() } }
+
+proof fn rises_by_slope(line: Line, x0: Rational, y0: Rational, x: Rational, y: Rational) {
+  require line.at(x0).equals(y0), line.at(x).equals(y)
+  claim y.minus(y0).equals(line.slope().times(x.minus(x0)))
+
+  prove line.at(x).minus(line.at(x0)).equals(line.slope().times(x.minus(x0)))
+
+  rational.differences_are_equal(y, y0, line.at(x), line.at(x0))
 }
 
 proof fn compares_duration(line: Line, duration: Rational, t: Rational) {

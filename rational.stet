@@ -45,6 +45,20 @@ pub spec fn Rational.times(self, other: Rational) -> Rational {
   Rational { top: @top * other.top, bottom: @bottom * other.bottom }
 }
 
+// Whether (x, y) is on the straight line through (x0, y0) and (x1, y1).
+pub spec fn are_in_line(
+  x0: Rational,
+  y0: Rational,
+  x1: Rational,
+  y1: Rational,
+  x: Rational,
+  y: Rational,
+) -> Bool {
+  opaque
+
+  y.minus(y0).times(x1.minus(x0)).equals(y1.minus(y0).times(x.minus(x0)))
+}
+
 pub proof fn order_is_total(a: Rational, b: Rational) {
   about a.is_at_most(b)
   claim a.is_at_most(b) or b.is_at_most(a)
@@ -74,4 +88,16 @@ pub proof fn holds_between(slope: Int, offset: Int, low: Rational, high: Rationa
 
 pub proof fn differences_are_equal(a: Rational, b: Rational, c: Rational, d: Rational) {
   claim if a.equals(c) and b.equals(d) { a.minus(b).equals(c.minus(d)) }
+}
+
+pub proof fn products_are_equal(a: Rational, b: Rational, factor: Rational) {
+  claim if a.equals(b) { a.times(factor).equals(b.times(factor)) }
+}
+
+pub proof fn factors_swap(a: Rational, b: Rational, c: Rational) {
+  claim a.times(b).times(c) == a.times(c).times(b)
+}
+
+pub proof fn sum_is_no_less(a: Rational, b: Rational) {
+  claim if b.top >= 0 { a.is_at_most(a.plus(b)) }
 }

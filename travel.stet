@@ -1,14 +1,19 @@
 // How long one edge takes, as a function of the moment that it's entered.
+part proofs/travel
+
 import ./fraction { Fraction }
 import ./line { Corner, Line }
 import ./ratio { Ratio, is_negative }
-import ./rational { Rational }
+import ./rational { Rational, are_in_line }
 
 // Leaving at `departure` takes `duration`.
 pub data Point { departure: Fraction, duration: Fraction }
 
 // `Point(480, 50)` is short for a point of whole numbers.
 pub fn Point.new(departure: Int, duration: Int) -> Point {
+  claim result.departure.value().is_quotient(departure, 1)
+  claim result.duration.value().is_quotient(duration, 1)
+
   Point { departure: Fraction(departure), duration: Fraction(duration) }
 }
 
@@ -37,6 +42,13 @@ pub type TravelTime { internal readonly moments: List<Ratio>, internal readonly 
     @lines[i].at(moment.value()).equals(@lines[i + 1].at(moment.value()))
   }
 
+  // No trip arrives before it leaves.
+  claim every i, line in @lines {
+    every t: Rational {
+      if is_in_span(@moments, i, t) { t.is_at_most(line.at(t)) }
+    }
+  }
+
 // The duration varies along a straight segment between each point and the next. Before the first
 // point and after the last, it stays as it is there.
 pub fn TravelTime.new(points: [Point]) -> TravelTime fails Refusal {
@@ -45,11 +57,13 @@ pub fn TravelTime.new(points: [Point]) -> TravelTime fails Refusal {
     every point in points { result.at(point.leaves()).equals(point.arrives()) }
   }
 
+  claim if succeeds { result.is_drawn_through(points) }
+
   check(points)
 
   var lines: List<Line> = [Line.delay(points[0].duration.ratio)]
   for at in 1..points.size {
-    invariant lines.size == at
+    invariant lines.size == at and is_delay(lines[0], points[0])
     invariant every i in 0..at { lines[i].at(points[i].leaves()).equals(points[i].arrives()) }
     invariant every i in 1..at {
       lines[i].at(points[i - 1].leaves()).equals(points[i - 1].arrives())
@@ -70,12 +84,56 @@ pub fn TravelTime.new(points: [Point]) -> TravelTime fails Refusal {
     lines[i].at(moment.value()).equals(lines[i + 1].at(moment.value()))
   }
 
+  prove every i, line in lines {
+    every t: Rational {
+      if is_in_span(moments, i, t) { t.is_at_most(line.at(t)) }
+    }
+  } by {
+    if 0 < i < points.size {
+      segment_takes_time(line, points[i - 1], points[i], t)
+    } else {
+      rational.sum_is_no_less(t, points[max(i - 1, 0)].duration.value())
+    }
+  }
+
   edge = TravelTime { moments, lines }
   prove every i, point in points { edge.at(point.leaves()).equals(point.arrives()) } by {
     follows_line(edge, i, point.leaves())
   }
 
+  prove every i in 1..points.size { edge.is_straight(points[i - 1], points[i]) } by {
+    segment_is_straight(edge, i, points[i - 1], points[i])
+  }
+
+  proof holds_outside(edge, points[0], points[points.size - 1])
   edge
+}
+
+// Whether this is the travel time that the points describe, at the moments that they don't list.
+spec fn TravelTime.is_drawn_through(self, points: [Point]) -> Bool {
+  points.size > 0
+    and @is_steady_outside(points[0], points[points.size - 1])
+    and every i in 1..points.size { @is_straight(points[i - 1], points[i]) }
+}
+
+spec fn TravelTime.is_steady_outside(self, first: Point, last: Point) -> Bool {
+  opaque
+
+  every t: Rational {
+    (if t.is_at_most(first.leaves()) { @at(t).equals(t.plus(first.duration.value())) })
+      and if last.leaves().is_at_most(t) { @at(t).equals(t.plus(last.duration.value())) }
+  }
+}
+
+// The duration is straight exactly when the arrival is, since they differ by the departure.
+spec fn TravelTime.is_straight(self, a: Point, b: Point) -> Bool {
+  opaque
+
+  every t: Rational {
+    if t.is_between(a.leaves(), b.leaves()) {
+      are_in_line(a.leaves(), a.arrives(), b.leaves(), b.arrives(), t, @at(t))
+    }
+  }
 }
 
 spec fn is_allowed(points: [Point]) -> Bool {
@@ -94,6 +152,11 @@ spec fn Point.may_follow(self, before: Point) -> Bool {
 
 // A travel time that's the same all day.
 pub fn TravelTime.constant(duration: Fraction) -> TravelTime fails Refusal {
+  claim succeeds == (duration.value().top >= 0)
+  claim if succeeds {
+    every t: Rational { result.at(t).equals(t.plus(duration.value())) }
+  }
+
   TravelTime([Point { departure: Fraction(0), duration }])
 }
 
@@ -165,9 +228,13 @@ spec fn TravelTime.first_line_at(self, moment: Rational) -> Int {
 
 // Whether `lines[index]` applies at `moment`. At a listed moment, two do.
 internal spec fn TravelTime.applies(self, index: Int, moment: Rational) -> Bool {
-  0 <= index <= @moments.size
-    and (index == 0 or @moments[index - 1].value().is_at_most(moment))
-    and (index == @moments.size or moment.is_at_most(@moments[index].value()))
+  is_in_span(@moments, index, moment)
+}
+
+spec fn is_in_span(moments: [Ratio], index: Int, moment: Rational) -> Bool {
+  0 <= index <= moments.size
+    and (index == 0 or moments[index - 1].value().is_at_most(moment))
+    and (index == moments.size or moment.is_at_most(moments[index].value()))
 }
 
 // The harm that the refusal is there to stop, for any two moments and not just the listed ones.
@@ -179,31 +246,8 @@ internal proof fn later_never_arrives_earlier(edge: TravelTime, early: Rational,
   }
 }
 
-internal proof fn follows_line(edge: TravelTime, index: Int, moment: Rational) {
-  claim if edge.applies(index, moment) { edge.at(moment).equals(edge.lines[index].at(moment)) }
+internal proof fn never_arrives_before_leaving(edge: TravelTime, moment: Rational) {
+  claim moment.is_at_most(edge.at(moment))
 
-  if edge.applies(index, moment) {
-    keeps_order(edge, index, moment, edge.first_line_at(moment), moment)
-  }
-}
-
-proof fn keeps_order(edge: TravelTime, i: Int, early: Rational, j: Int, late: Rational) {
-  require edge.applies(i, early), edge.applies(j, late), early.is_at_most(late)
-  decreases (j - i).abs()
-  claim edge.lines[i].at(early).is_at_most(edge.lines[j].at(late))
-
-  if i < j {
-    moments_rise(edge, i, j - 1)
-    keeps_order(edge, i + 1, edge.moments[i].value(), j, late)
-  }
-
-  if j < i { moments_rise(edge, j, i - 1) }
-}
-
-proof fn moments_rise(edge: TravelTime, i: Int, j: Int) {
-  require 0 <= i <= j < edge.moments.size
-  claim edge.moments[i].value().is_at_most(edge.moments[j].value())
-  claim if i < j { edge.moments[i].value().is_below(edge.moments[j].value()) }
-
-  if i < j { moments_rise(edge, i, j - 1) }
+  follows_line(edge, edge.first_line_at(moment), moment)
 }
