@@ -8,15 +8,28 @@ pub type EdgeId = Size
 pub data Edge { from: Size, to: Size, travel_time: TravelTime }
 
 pub type Graph { pub readonly edges: List<Edge>, pub readonly outgoing: List<List<EdgeId>> }
+  claim every edge in @edges { edge.from < @outgoing.size and edge.to < @outgoing.size }
+
+  // Each node lists exactly the edges that leave it.
+  claim every id, edge in @edges { @outgoing[edge.from].has(id) }
+  claim every node, ids in @outgoing {
+    every id in ids { id < @edges.size and @edges[id].from == node }
+  }
 
 pub fn Graph.new() -> Graph { Graph { edges: [], outgoing: [] } }
 
 pub fn Graph.node_count(self) -> Size { @outgoing.size }
 
-pub fn Graph.add_node(edit self) { @outgoing.push([]) }
+pub fn Graph.add_node(edit self) {
+  claim @edges == old @edges and @outgoing.size == old @outgoing.size + 1
+
+  @outgoing.push([])
+}
 
 pub fn Graph.add_edge(edit self, take edge: Edge) -> EdgeId {
   require edge.from < @node_count(), edge.to < @node_count()
+  claim result == old @edges.size and @edges == old @edges + [old edge]
+  claim @outgoing.size == old @outgoing.size
 
   id = @edges.size
   @outgoing[edge.from].push(id)

@@ -26,6 +26,10 @@ pub type Network<Node: Key + Owned + Copy> {
   numbers: Map<Node, Size>,
   graph: Graph,
 }
+  // Each node has one number, and each number has one node.
+  claim @nodes.size == @graph.outgoing.size
+  claim every number, node in @nodes { @numbers.get(node) == number }
+  claim every node, number in @numbers { number < @nodes.size and @nodes[number] == node }
 
 // An unknown node is refused, so that a misspelled name isn't taken for a place with no route.
 pub type QueryError = unknown_origin | unknown_destination | backward_window
@@ -40,10 +44,20 @@ QueryError is Shown {
   }
 }
 
-pub fn Network.new() -> Network<Node> { Network { nodes: [], numbers: Map(), graph: Graph() } }
+pub fn Network.new() -> Network<Node> {
+  claim result.nodes.size == 0 and result.graph.edges.size == 0
+
+  Network { nodes: [], numbers: Map(), graph: Graph() }
+}
 
 // Adds a node if it's new. Only one that has no edges needs this.
-pub fn Network.add_node(edit self, node: Node) { _ = @number_or_add(node) }
+pub fn Network.add_node(edit self, node: Node) {
+  claim @numbers.has(node)
+    and (old @nodes).is_prefix_of(@nodes)
+    and @graph.edges == old @graph.edges
+
+  _ = @number_or_add(node)
+}
 
 // Adds an edge, and either of its ends that's new. Ids count up from 0.
 pub fn Network.add_edge(
@@ -52,6 +66,12 @@ pub fn Network.add_edge(
   to: Node,
   take travel_time: TravelTime,
 ) -> ignorable EdgeId {
+  claim result == old @graph.edges.size and @graph.edges.size == result + 1
+  claim @joins(result, from, to) and @graph.edges[result].travel_time == old travel_time
+
+  // What was there stays as it was.
+  claim (old @nodes).is_prefix_of(@nodes) and (old @graph.edges).is_prefix_of(@graph.edges)
+
   edge = Edge { from: @number_or_add(from), to: @number_or_add(to), travel_time }
   @graph.add_edge(edge)
 }
@@ -84,7 +104,14 @@ pub fn Network.profile(self, from: Node, to: Node, start: Fraction, end: Fractio
   Profile<Node>.of(steady, number => @route(origin, routes.edges(number)))
 }
 
+spec fn Network.joins(self, id: EdgeId, from: Node, to: Node) -> Bool {
+  @graph.edges.get(id) is some(edge) and @nodes[edge.from] == from and @nodes[edge.to] == to
+}
+
 fn Network.number_or_add(edit self, node: Node) -> Size {
+  claim result < @nodes.size and @nodes[result] == node
+  claim (old @nodes).is_prefix_of(@nodes) and @graph.edges == old @graph.edges
+
   if @numbers.get(node) is some(number) { return number }
 
   number = @nodes.size
