@@ -3,7 +3,7 @@
 // The node with the least key is next. By keys alone some networks would take exponential time, so
 // the work goes in rounds, in which a node has only a few turns. After k rounds, every route of up
 // to k edges has been offered, so there are no more rounds than nodes.
-import ./graph { Visit, comes_first }
+import ./queue { Queue, Visit }
 import ./ratio { Ratio }
 
 // This only affects speed. With 1, a grid of streets takes two or three times as long.
@@ -18,23 +18,18 @@ fn State.turns_in(self, round: Int) -> Int {
 
 fn State.has_turn_in(self, round: Int) -> Bool { @turns_in(round) < turns_per_round }
 
-pub type Agenda {
-  round: Int,
-  this_round: Heap<Visit>,
-  next_round: Heap<Visit>,
-  states: List<State>,
-}
+pub type Agenda { round: Int, this_round: Queue, next_round: Queue, states: List<State> }
 
 pub fn Agenda.new(node_count: Size) -> Agenda {
   states = List.filled(node_count, State {})
-  Agenda { round: 0, this_round: Heap(), next_round: Heap(), states }
+  Agenda { round: 0, this_round: Queue(), next_round: Queue(), states }
 }
 
 // A node that's added again while it waits has one turn, by the least of its keys.
 pub fn Agenda.add(edit self, node: Size, take key: Ratio) {
   @states[node].is_waiting = true
   edit queue = if @states[node].has_turn_in(@round) { @this_round } else { @next_round }
-  queue.push(Visit { node, key }, comes_first)
+  queue.push(Visit { node, key })
 }
 
 pub fn Agenda.next(edit self) -> Size? {
@@ -44,7 +39,7 @@ pub fn Agenda.next(edit self) -> Size? {
       @round += 1
     }
 
-    node = (try @this_round.pop(comes_first)).node
+    node = (try @this_round.pop()).node
     edit state = @states[node]
     if state.is_waiting and state.has_turn_in(@round) {
       state = State { is_waiting: false, round: @round, turns: state.turns_in(@round) + 1 }

@@ -1,4 +1,5 @@
 // A directed graph of numbered nodes, and the search for a single departure.
+import ./queue { Queue, Visit }
 import ./ratio { Ratio }
 import ./travel { TravelTime }
 
@@ -37,11 +38,6 @@ pub fn Graph.add_edge(edit self, take edge: Edge) -> EdgeId {
   id
 }
 
-// A node that's waiting in a search's queue.
-pub data Visit { node: Size, key: Ratio }
-
-pub fn comes_first(a: Visit, b: Visit) -> Bool { a.key.compare(b.key) < 0 }
-
 pub data Found { arrival: Ratio, edges: List<EdgeId> }
 
 // Dijkstra's search. It's right because no edge rewards entering it later, so the earliest arrival
@@ -49,11 +45,11 @@ pub data Found { arrival: Ratio, edges: List<EdgeId> }
 pub fn Graph.search(self, origin: Size, destination: Size, departure: Ratio) -> Found? {
   var earliest = List<Ratio?>.filled(@node_count(), none)
   var last_edge = List<EdgeId?>.filled(@node_count(), none)
-  var is_settled = List.filled(@node_count(), false), queue = Heap<Visit>()
+  var is_settled = List.filled(@node_count(), false), queue = Queue()
   earliest[origin] = departure
-  queue.push(Visit { node: origin, key: departure }, comes_first)
+  queue.push(Visit { node: origin, key: departure })
 
-  while queue.pop(comes_first) is some(Visit { node, key: now }) {
+  while queue.pop() is some(Visit { node, key: now }) {
     if node == destination {
       return Found { arrival: now, edges: @trace_back(last_edge, node) }
     }
@@ -66,7 +62,7 @@ pub fn Graph.search(self, origin: Size, destination: Size, departure: Ratio) -> 
       if earliest[edge.to] is some(known) and known.compare(arrival) <= 0 { continue }
       earliest[edge.to] = arrival
       last_edge[edge.to] = id
-      queue.push(Visit { node: edge.to, key: arrival }, comes_first)
+      queue.push(Visit { node: edge.to, key: arrival })
     }
   }
 

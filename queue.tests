@@ -1,0 +1,8 @@
+import ./fraction { Fraction }
+
+test "visits come out in the order of their keys" (keys: List<i8>) {
+  var queue = Queue(), popped = List<i8>()
+  for node, key in keys { queue.push(Visit { node, key: Fraction(key, 6).ratio }) }
+  while queue.pop() is some(visit) { popped.push(keys[visit.node]) }
+  expect popped == keys.sorted()
+}
