@@ -34,6 +34,10 @@ pub spec fn Queue.has(self, visit: Visit) -> Bool {
   @visits.has(visit)
 }
 
+pub spec fn Queue.has_node(self, node: Int) -> Bool {
+  any visit: Visit { @has(visit) and visit.node == node }
+}
+
 pub fn Queue.new() -> Queue {
   claim every visit: Visit { not result.has(visit) }
 
