@@ -1,6 +1,9 @@
 // A directed graph of numbered nodes, and the search for a single departure.
+part proofs/graph
+
 import ./queue { Queue, Visit }
 import ./ratio { Ratio }
+import ./rational { Rational }
 import ./travel { TravelTime }
 
 // An edge's position among those that were added, from 0.
@@ -38,40 +41,120 @@ pub fn Graph.add_edge(edit self, take edge: Edge) -> EdgeId {
   id
 }
 
+// Whether each edge of `route` starts where the one before it ends, from `from` to `to`.
+pub spec fn Graph.leads(self, route: [EdgeId], from: Int, to: Int) -> Bool {
+  last = route.last() else return from == to
+  @edges.get(last) is some(edge)
+    and edge.to == to
+    and @leads(route[..route.size - 1], from, edge.from)
+}
+
+// When a trip arrives that enters each edge of `route` as it comes out of the one before.
+pub spec fn Graph.arrival_by(self, route: [EdgeId], departure: Rational) -> Rational {
+  last = route.last() else return departure
+  entry = @arrival_by(route[..route.size - 1], departure)
+  if @edges.get(last) is some(edge) { edge.travel_time.at(entry) } else { entry }
+}
+
+pub spec fn Graph.connects(self, from: Int, to: Int) -> Bool {
+  opaque
+
+  any route: List<EdgeId> { @leads(route, from, to) }
+}
+
+// Whether no route at all arrives before `arrival`, even one that has loops.
+pub spec fn Graph.is_unbeaten(
+  self,
+  from: Int,
+  to: Int,
+  departure: Rational,
+  arrival: Rational,
+) -> Bool {
+  opaque
+
+  every route: List<EdgeId> {
+    if @leads(route, from, to) { arrival.is_at_most(@arrival_by(route, departure)) }
+  }
+}
+
 pub data Found { arrival: Ratio, edges: List<EdgeId> }
 
 // Dijkstra's search. It's right because no edge rewards entering it later, so the earliest arrival
 // at a node is the only one worth going on from.
 pub fn Graph.search(self, origin: Size, destination: Size, departure: Ratio) -> Found? {
+  claim (result is not none) == @connects(origin, destination)
+  claim if result is some(found) {
+    @leads(found.edges, origin, destination)
+      and found.arrival.value().equals(@arrival_by(found.edges, departure.value()))
+      and @is_unbeaten(origin, destination, departure.value(), found.arrival.value())
+  }
+
   var earliest = List<Ratio?>.filled(@node_count(), none)
   var last_edge = List<EdgeId?>.filled(@node_count(), none)
   var is_settled = List.filled(@node_count(), false), queue = Queue()
   earliest[origin] = departure
   queue.push(Visit { node: origin, key: departure })
+  spec var clock = departure.value()
 
   while queue.pop() is some(Visit { node, key: now }) {
+    invariant is_frontier(queue, earliest, is_settled, clock)
+      and is_settled.get(destination) != true
+    invariant @is_tree(origin, departure, earliest, last_edge, is_settled)
+    invariant @has_tried(earliest, is_settled, except: [])
+
+    prove if not is_settled[node] {
+      earliest[node] is some(known) and known.value().equals(now.value())
+    }
+
+    prove is_bound(now.value(), earliest, is_settled)
     if node == destination {
-      return Found { arrival: now, edges: @trace_back(last_edge, node) }
+      proof search_is_done(self, origin, destination, departure, earliest, is_settled, now.value())
+      edges = @trace_back(last_edge, node)
+      proof trace_arrives(self, origin, departure, earliest, last_edge, is_settled, edges, node)
+      return Found { arrival: now, edges }
     }
 
     if replace(edit is_settled[node], true) { continue }
 
-    for id in @outgoing[node] {
+    spec clock = now.value()
+    for at, id in @outgoing[node] {
+      invariant is_frontier(queue, earliest, is_settled, clock)
+      invariant earliest[node] is some(here) and here.value().equals(clock)
+      invariant @is_tree(origin, departure, earliest, last_edge, is_settled)
+      invariant @has_tried(earliest, is_settled, except: @outgoing[node][at..])
+
       edge = @edges[id]
       arrival = edge.travel_time.ratio_arrival(now)
+      proof if earliest[node] is some(here) {
+        travel.never_arrives_before_leaving(edge.travel_time, clock)
+        travel.equal_moments_arrive_together(edge.travel_time, here.value(), clock)
+      }
+
       if earliest[edge.to] is some(known) and known.compare(arrival) <= 0 { continue }
+
+      prove if earliest[edge.to] is not none { not is_settled[edge.to] }
+      prove not is_settled[edge.to] and is_settled[node] and edge.from == node
       earliest[edge.to] = arrival
       last_edge[edge.to] = id
       queue.push(Visit { node: edge.to, key: arrival })
     }
   }
 
+  proof search_is_done(self, origin, destination, departure, earliest, is_settled, none)
   none
 }
 
 fn Graph.trace_back(self, last_edge: [EdgeId?], destination: Size) -> List<EdgeId> {
+  claim any root in 0..last_edge.size {
+    last_edge[root] is none and @is_traced(last_edge, result, root, destination)
+  }
+
   var route = List<EdgeId>(), node = destination
   while last_edge[node] is some(id) {
+    invariant @is_traced(last_edge, route.reversed(), node, destination)
+
+    proof trace_grows(self, last_edge, route.reversed(), node, destination, id)
+    prove (route + [id]).reversed() == [id] + route.reversed()
     route.push(id)
     node = @edges[id].from
   }

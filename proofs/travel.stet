@@ -1,6 +1,13 @@
 // The lemmas behind the claims in travel.stet.
 part of travel
 
+internal proof fn equal_moments_arrive_together(edge: TravelTime, a: Rational, b: Rational) {
+  claim if a.equals(b) { edge.at(a).equals(edge.at(b)) }
+
+  later_never_arrives_earlier(edge, a, b)
+  later_never_arrives_earlier(edge, b, a)
+}
+
 internal proof fn follows_line(edge: TravelTime, index: Int, moment: Rational) {
   claim if edge.applies(index, moment) { edge.at(moment).equals(edge.lines[index].at(moment)) }
 
