@@ -2,9 +2,12 @@
 
 pub module
 
+part proofs/rushhour
+
 import ./fraction
 import ./graph { Edge, Graph }
 import ./profile
+import ./rational { Rational }
 import ./sweep { Best, sweep }
 import ./ties
 import ./travel
@@ -79,7 +82,17 @@ pub fn Network.add_edge(
 // Returns the trip that arrives soonest if it leaves at `departure`, or none if there's no route.
 pub fn Network.search(self, from: Node, to: Node, departure: Fraction) -> Trip<Node>?
     fails QueryError {
+  claim succeeds == (@nodes.has(from) and @nodes.has(to))
+  claim if succeeds {
+    if result is some(best) {
+      best.departure == departure and @is_best_trip(from, to, best)
+    } else {
+      @has_no_route(from, to)
+    }
+  }
+
   (origin, destination) = @ends(from, to)
+  proof routes_lead(self, origin, destination)
   found = try @graph.search(origin, destination, departure.ratio)
   Trip {
     departure,
@@ -104,6 +117,43 @@ pub fn Network.profile(self, from: Node, to: Node, start: Fraction, end: Fractio
   Profile<Node>.of(steady, number => @route(origin, routes.edges(number)))
 }
 
+// Whether `route` joins the two nodes and arrives at `arrival`, and no other route arrives sooner.
+internal spec fn Network.is_best(
+  self,
+  from: Node,
+  to: Node,
+  route: Route<Node>,
+  departure: Rational,
+  arrival: Rational,
+) -> Bool {
+  @is_route(route, from, to)
+    and arrival.equals(@arrival_by(route, departure))
+    and every other: Route<Node> {
+      if @is_route(other, from, to) { arrival.is_at_most(@arrival_by(other, departure)) }
+    }
+}
+
+internal spec fn Network.is_best_trip(self, from: Node, to: Node, best: Trip<Node>) -> Bool {
+  @is_best(from, to, best.route, best.departure.value(), best.arrival.value())
+}
+
+internal spec fn Network.has_no_route(self, from: Node, to: Node) -> Bool {
+  every route: Route<Node> { not @is_route(route, from, to) }
+}
+
+internal spec fn Network.arrival_by(self, route: Route<Node>, departure: Rational) -> Rational {
+  @graph.arrival_by(route.edges, departure)
+}
+
+internal spec fn Network.is_route(self, route: Route<Node>, from: Node, to: Node) -> Bool {
+  opaque
+
+  route.nodes.size == route.edges.size + 1
+    and route.nodes[0] == from
+    and route.nodes[route.edges.size] == to
+    and every i, id in route.edges { @joins(id, route.nodes[i], route.nodes[i + 1]) }
+}
+
 spec fn Network.joins(self, id: EdgeId, from: Node, to: Node) -> Bool {
   @graph.edges.get(id) is some(edge) and @nodes[edge.from] == from and @nodes[edge.to] == to
 }
@@ -122,12 +172,24 @@ fn Network.number_or_add(edit self, node: Node) -> Size {
 }
 
 fn Network.ends(self, from: Node, to: Node) -> (Size, Size) fails QueryError {
+  claim succeeds == (@nodes.has(from) and @nodes.has(to))
+  claim if succeeds { @nodes.get(result.0) == from and @nodes.get(result.1) == to }
+
   origin = @numbers.get(from) else fail :unknown_origin
   destination = @numbers.get(to) else fail :unknown_destination
   (origin, destination)
 }
 
 fn Network.route(self, origin: Size, edges: [EdgeId]) -> Route<Node> {
+  claim result.edges == edges
+  claim every destination, to in @nodes {
+    if @graph.leads(edges, origin, destination) {
+      origin < @nodes.size and @is_route(result, @nodes[origin], to)
+    }
+  } by {
+    edges_join(@graph, edges, origin, destination)
+  }
+
   var nodes: List<Node> = [@nodes[origin]]
   for id in edges { nodes.push(@nodes[@graph.edges[id].to]) }
   Route { nodes, edges }
