@@ -125,6 +125,9 @@ pub spec fn is_extension(before: Curve, after: Curve, line: Line) -> Bool {
 pub fn Curve.renumber(edit self, renumbered: fn(Size) -> Size) {
   claim @start == old @start and @pieces.size == old @pieces.size
   claim @last_moment() == (old self).last_moment()
+  claim every t: Rational { @at(t) == (old self).at(t) } by {
+    ignores_routes(@pieces, old @pieces, t)
+  }
 
   for at in 0..@pieces.size {
     invariant every i, piece in @pieces {

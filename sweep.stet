@@ -1,9 +1,13 @@
 // The search for a whole window of departures at once.
+part proofs/sweep
+
 import ./agenda { Agenda }
 import ./curve { Curve }
-import ./graph { Graph }
+import ./graph { Edge, EdgeId, Graph }
 import ./ratio { Ratio }
+import ./rational { Rational }
 import ./routes { Routes }
+import ./travel
 
 // The earliest arrivals at the destination, and the routes that the curve's pieces name.
 pub data Best { curve: Curve, routes: Routes }
@@ -12,7 +16,13 @@ pub data Best { curve: Curve, routes: Routes }
 // curve can still improve after it has been passed on, and its node is then queued again.
 pub fn sweep(graph: Graph, origin: Size, destination: Size, start: Ratio, end: Ratio) -> Best? {
   proved require start.value().is_at_most(end.value())
+  claim (result is not none) == graph.connects(origin, destination)
   claim if result is some(best) { best.curve.spans(start.value(), end.value()) }
+  claim if result is some(best) {
+    every t: Rational {
+      if best.curve.covers(t) { graph.is_unbeaten(origin, destination, t, best.curve.at(t)) }
+    }
+  }
 
   // Whether there's a route doesn't depend on the time, and one departure is far cheaper to try.
   if graph.search(origin, destination, start) is none { return none }
@@ -22,30 +32,61 @@ pub fn sweep(graph: Graph, origin: Size, destination: Size, start: Ratio, end: R
   curves[origin] = Curve.standstill(start, end, routes.empty)
   agenda.add(origin, start)
 
-  while agenda.next() is some(node) {
-    invariant all_span(curves, start, end)
+  spec query = Query { graph, origin, destination, start: start.value(), end: end.value() }
+  loop {
+    invariant all_span(curves, query.start, query.end)
+    invariant query.is_passed_on(curves, agenda, except: [])
 
+    spec waiting = agenda
+    node = agenda.next() else {
+      proof sweep_is_done(query, curves, waiting)
+      break
+    }
+
+    proof turn_begins(query, curves, waiting, agenda, node)
     if node == destination or is_too_late(curves[node], curves[destination]) { continue }
 
-    for id in graph.outgoing[node] {
-      edge = graph.edges[id]
-      here = curves[node] else panic("a node is queued once it has a curve")
-      var offer = here.then(edge.travel_time)
-      offer.renumber(route => known.extended(route, id))
+    for at, id in graph.outgoing[node] {
+      invariant all_span(curves, query.start, query.end)
+      invariant query.is_passed_on(curves, agenda, except: graph.outgoing[node][at..])
 
-      if curves[edge.to] is some(kept) { offer = kept.lower_envelope(offer) else continue }
-      agenda.add(edge.to, offer.first_arrival())
-      curves[edge.to] = offer
+      spec (before, was_waiting, left) = (curves, agenda, graph.outgoing[node][at..])
+      here = curves[node] else panic("a node is queued once it has a curve")
+      offer = go_on(here, graph, id, edit known)
+      spec offered = offer
+      proof offer_spans(query, curves, node, offer)
+      keep_lower(edit curves, edit agenda, graph.edges[id].to, offer)
+      proof edge_is_spent(query, before, was_waiting, curves, agenda, offered, left)
+      prove left[1..] == graph.outgoing[node][at + 1..]
     }
   }
 
   Best { curve: curves[destination].take() else panic("a search found a route"), routes: known }
 }
 
-spec fn all_span(curves: [Curve?], start: Ratio, end: Ratio) -> Bool {
-  every slot in curves {
-    if slot is some(found) { found.spans(start.value(), end.value()) }
+// The curve of the trips that go on from `here` over an edge.
+fn go_on(here: Curve, graph: Graph, id: EdgeId, edit known: Routes) -> Curve {
+  claim result.spans(here.start.value(), here.last_moment())
+  claim id < graph.edges.size and is_onward(result, here, graph.edges[id])
+
+  var offer = here.then(graph.edges[id].travel_time)
+  offer.renumber(route => known.extended(route, id))
+  offer
+}
+
+// Lowers a node's curve to `offer` wherever that's earlier, and if it is anywhere, queues the node.
+fn keep_lower(edit curves: List<Curve?>, edit agenda: Agenda, node: Size, take offer: Curve) {
+  proved require offer.pieces.size > 0
+  proved require all_span(curves, offer.start.value(), offer.last_moment())
+  claim is_lowered(old curves, curves, node, old offer)
+  claim curves == old curves or agenda.is_waiting(node)
+  claim every other: Size {
+    if (old agenda).is_waiting(other) { agenda.is_waiting(other) }
   }
+
+  if curves[node] is some(kept) { offer = kept.lower_envelope(offer) else return }
+  agenda.add(node, offer.first_arrival())
+  curves[node] = offer
 }
 
 // No edge goes back in time, so it's no use going on from a node that's never reached before the
@@ -54,6 +95,8 @@ fn is_too_late(here: Curve?, destination: Curve?) -> Bool {
   proved require if here is some(reached) and destination is some(best) {
     reached.spans(best.start.value(), best.last_moment())
   }
+
+  claim if result { is_never_earlier(here, destination) }
 
   here is some(reached) and destination is some(best) and best.lower_envelope(reached) is none
 }

@@ -280,3 +280,12 @@ proof fn stays_shortest(curve: Curve, index: Int, before: Rational, shortest: Ra
     takes_as_long_between(curve.pieces[index].line, shortest, start, end, t)
   }
 }
+
+proof fn ignores_routes(a: [Piece], b: [Piece], t: Rational) {
+  require a.size == b.size,
+    every i, piece in a { piece.end == b[i].end and piece.line == b[i].line }
+  decreases a.size
+  claim arrival_on(a, t) == arrival_on(b, t)
+
+  if a.size > 0 { ignores_routes(a[..a.size - 1], b[..b.size - 1], t) }
+}

@@ -1,0 +1,227 @@
+// The invariants and lemmas behind the claims in sweep.stet.
+part of sweep
+
+// What a sweep was asked.
+spec data Query { graph: Graph, origin: Size, destination: Size, start: Rational, end: Rational }
+
+spec fn Query.covers(self, t: Rational) -> Bool { t.is_between(@start, @end) }
+
+spec fn is_never_earlier(here: Curve?, destination: Curve?) -> Bool {
+  opaque
+
+  here is some(reached) and destination is some(best) and every t: Rational {
+    if best.covers(t) { best.at(t).is_at_most(reached.at(t)) }
+  }
+}
+
+spec fn is_onward(offer: Curve, here: Curve, edge: Edge) -> Bool {
+  opaque
+
+  every t: Rational {
+    if offer.covers(t) { offer.at(t).equals(edge.travel_time.at(here.at(t))) }
+  }
+}
+
+spec fn all_span(curves: [Curve?], start: Rational, end: Rational) -> Bool {
+  opaque
+
+  every slot in curves {
+    if slot is some(found) { found.spans(start, end) }
+  }
+}
+
+// Whether only `node`'s curve has changed, and it's now no later than it was, or than `offer`.
+spec fn is_lowered(before: [Curve?], after: [Curve?], node: Size, offer: Curve) -> Bool {
+  opaque
+
+  node < before.size
+    and after.size == before.size
+    and (every other in 0..before.size { other == node or after[other] == before[other] })
+    and after[node] is some(lowered)
+    and lowered.spans(offer.start.value(), offer.last_moment())
+    and every t: Rational {
+      if offer.covers(t) {
+        lowered.at(t).is_at_most(offer.at(t))
+          and if before[node] is some(kept) { lowered.at(t).is_at_most(kept.at(t)) }
+      }
+    }
+}
+
+// Whether `node` has a curve on which leaving at `t` arrives by `moment`.
+spec fn reaches(curves: [Curve?], node: Int, t: Rational, moment: Rational) -> Bool {
+  0 <= node < curves.size and curves[node] is some(found) and found.at(t).is_at_most(moment)
+}
+
+// Whether every edge is spent, apart from those in `except` and those whose node is waiting.
+spec fn Query.is_passed_on(self, curves: [Curve?], pending: Agenda, except: [EdgeId]) -> Bool {
+  opaque
+
+  (every t: Rational {
+    if @covers(t) { reaches(curves, @origin, t, t) }
+  })
+    and every id, edge in @graph.edges {
+      pending.is_waiting(edge.from) or except.has(id) or @is_spent(curves, edge)
+    }
+}
+
+// Whether, at each moment, the edge either starts too late to matter or is no improvement.
+spec fn Query.is_spent(self, curves: [Curve?], edge: Edge) -> Bool {
+  opaque
+
+  if edge.from < curves.size and curves[edge.from] is some(here) {
+    every t: Rational {
+      if @covers(t) {
+        reaches(curves, @destination, t, here.at(t))
+          or reaches(curves, edge.to, t, edge.travel_time.at(here.at(t)))
+      }
+    }
+  }
+}
+
+// A node that stops waiting has its edges left to offer, unless it's too late for them to matter.
+proof fn turn_begins(
+  query: Query,
+  curves: [Curve?],
+  was_pending: Agenda,
+  pending: Agenda,
+  node: Size,
+) {
+  require query.is_passed_on(curves, was_pending, except: []),
+    all_span(curves, query.start, query.end)
+  require every other: Size {
+    if was_pending.is_waiting(other) { other == node or pending.is_waiting(other) }
+  }
+
+  claim if node < query.graph.outgoing.size {
+    query.is_passed_on(curves, pending, except: query.graph.outgoing[node])
+  }
+
+  claim if node == query.destination { query.is_passed_on(curves, pending, except: []) }
+  claim if node < curves.size
+      and query.destination < curves.size
+      and is_never_earlier(curves[node], curves[query.destination]) {
+    query.is_passed_on(curves, pending, except: [])
+  } by {
+    prove curves[query.destination] is some(best) and every t: Rational {
+      if query.covers(t) { best.covers(t) }
+    }
+
+    prove every edge in query.graph.edges {
+      if edge.from == node { query.is_spent(curves, edge) }
+    }
+  }
+
+  unfold query.is_passed_on(curves, was_pending, except: [])
+}
+
+proof fn offer_spans(query: Query, curves: [Curve?], node: Size, offer: Curve) {
+  require all_span(curves, query.start, query.end)
+  require node < curves.size
+    and curves[node] is some(here)
+    and offer.spans(here.start.value(), here.last_moment())
+  claim offer.spans(query.start, query.end)
+    and all_span(curves, offer.start.value(), offer.last_moment())
+}
+
+// Offering the first of the edges that are `left` spends it, and leaves the others as they were.
+proof fn edge_is_spent(
+  query: Query,
+  before: [Curve?],
+  was_pending: Agenda,
+  after: [Curve?],
+  pending: Agenda,
+  offer: Curve,
+  left: [EdgeId],
+) {
+  require left.size > 0 and left[0] < query.graph.edges.size
+
+  spec used = query.graph.edges[left[0]]
+
+  require query.is_passed_on(before, was_pending, except: left)
+  require is_lowered(before, after, used.to, offer), offer.spans(query.start, query.end)
+  require after == before or pending.is_waiting(used.to)
+  require every node: Size {
+    if was_pending.is_waiting(node) { pending.is_waiting(node) }
+  }
+
+  require used.from < before.size
+    and before[used.from] is some(here)
+    and is_onward(offer, here, used)
+  require all_span(before, query.start, query.end)
+
+  claim all_span(after, query.start, query.end)
+  claim query.is_passed_on(after, pending, except: left[1..])
+
+  unfold query.is_passed_on(before, was_pending, except: left)
+  unfold is_lowered(before, after, used.to, offer)
+  if before[used.from] is some(here) { unfold is_onward(offer, here, used) }
+  prove every t: Rational {
+    if query.covers(t) { offer.covers(t) }
+  }
+
+  prove every t: Rational {
+    if query.covers(t) { reaches(after, query.origin, t, t) }
+  }
+
+  prove every id, edge in query.graph.edges {
+    if not pending.is_waiting(edge.from) and not left[1..].has(id) { query.is_spent(after, edge) }
+  } by {
+    prove if edge.from < before.size { after[edge.from] == before[edge.from] }
+    if id != left[0] {
+      prove query.is_spent(before, edge)
+      unfold query.is_spent(before, edge)
+    }
+
+    unfold query.is_spent(after, edge)
+  }
+}
+
+proof fn sweep_is_done(query: Query, curves: [Curve?], pending: Agenda) {
+  require query.is_passed_on(curves, pending, except: [])
+  require every node: Size { not pending.is_waiting(node) }
+  claim every t: Rational {
+    if query.covers(t)
+        and query.destination < curves.size
+        and curves[query.destination] is some(best) {
+      query.graph.is_unbeaten(query.origin, query.destination, t, best.at(t))
+    }
+  } by {
+    prove every route: List<EdgeId> {
+      if query.graph.leads(route, query.origin, query.destination) {
+        reaches(curves, query.destination, t, query.graph.arrival_by(route, t))
+      }
+    } by {
+      route_is_no_sooner(query, curves, route, query.destination, t)
+    }
+  }
+}
+
+// By the time that a route arrives, the curves have reached either its end or the destination.
+proof fn route_is_no_sooner(
+  query: Query,
+  curves: [Curve?],
+  route: [EdgeId],
+  node: Size,
+  t: Rational,
+) {
+  spec arrival = query.graph.arrival_by(route, t)
+
+  require query.covers(t), reaches(curves, query.origin, t, t)
+  require every edge in query.graph.edges { query.is_spent(curves, edge) }
+  require query.graph.leads(route, query.origin, node)
+  decreases route.size
+
+  claim reaches(curves, node, t, arrival) or reaches(curves, query.destination, t, arrival)
+
+  if route.last() is some(id) {
+    edge = query.graph.edges[id]
+    before = route[..route.size - 1]
+    entry = query.graph.arrival_by(before, t)
+    route_is_no_sooner(query, curves, before, edge.from, t)
+    unfold query.is_spent(curves, edge)
+    travel.never_arrives_before_leaving(edge.travel_time, entry)
+    if edge.from < curves.size and curves[edge.from] is some(here) {
+      travel.later_never_arrives_earlier(edge.travel_time, here.at(t), entry)
+    }
+  }
+}
