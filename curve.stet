@@ -61,6 +61,26 @@ spec fn arrival_on(pieces: [Piece], moment: Rational) -> Rational {
   }
 }
 
+// Whether `route` is named for `moment`. Where two pieces meet, both of their routes are.
+pub spec fn Curve.names(self, route: Size, moment: Rational) -> Bool {
+  opaque
+
+  any i, piece in @pieces {
+    piece.route == route and moment.is_between(@boundary(i), piece.end.value())
+  }
+}
+
+// Whether a route is only named for the moments that `other` names it for.
+pub spec fn Curve.has_routes_of(self, other: Curve) -> Bool {
+  opaque
+
+  every route: Size {
+    every t: Rational {
+      if @names(route, t) { other.names(route, t) }
+    }
+  }
+}
+
 // A curve with no pieces yet, for `extend` to add to.
 pub fn Curve.starting_at(start: Ratio) -> Curve {
   claim result.start == start and result.pieces.size == 0
@@ -73,6 +93,7 @@ pub fn Curve.standstill(start: Ratio, end: Ratio, route: Size) -> Curve {
   proved require start.value().is_at_most(end.value())
   claim result.spans(start.value(), end.value())
   claim every t: Rational { result.at(t).equals(t) }
+  claim result.pieces.size == 1 and result.pieces[0].route == route
 
   line = Line {
     scale: Integer.from_int(1),
@@ -93,6 +114,7 @@ pub fn Curve.extend(edit self, take end: Ratio, take line: Line, route: Size) {
   proved require if was.pieces.size > 0 { was.at(joint).equals(line.at(joint)) }
   claim @start == was.start and @pieces.size > 0 and @last_moment() == (old end).value()
   claim is_extension(was, self, old line)
+  claim adds_route(was, self, route) by { last_piece_adds_route(was, self) }
 
   proof if @pieces.size > 0 { follows_piece(self, @pieces.size - 1) }
   if edit @pieces.last() is some(last) and last.route == route and last.line == line {
@@ -121,6 +143,19 @@ pub spec fn is_extension(before: Curve, after: Curve, line: Line) -> Bool {
     }
 }
 
+// Whether `after` names the routes that `before` does, and then `route`.
+pub spec fn adds_route(before: Curve, after: Curve, route: Size) -> Bool {
+  opaque
+
+  every named: Size {
+    every t: Rational {
+      if after.names(named, t) and not before.names(named, t) {
+        named == route and t.is_between(before.last_moment(), after.last_moment())
+      }
+    }
+  }
+}
+
 // Changes the numbers of the routes, and nothing else.
 pub fn Curve.renumber(edit self, renumbered: fn(Size) -> Size) {
   claim @start == old @start and @pieces.size == old @pieces.size
@@ -142,6 +177,7 @@ pub fn Curve.renumber(edit self, renumbered: fn(Size) -> Size) {
 // edge at one of the edge's listed moments.
 pub fn Curve.then(self, edge: TravelTime) -> Curve {
   claim result.spans(@start.value(), @last_moment())
+  claim result.has_routes_of(self)
   claim every t: Rational {
     if @covers(t) { result.at(t).equals(edge.at(@at(t))) }
   }
@@ -153,12 +189,14 @@ pub fn Curve.then(self, edge: TravelTime) -> Curve {
 
     // What has been built so far is right at every moment.
     invariant is_chain(chained, self, edge)
+    invariant chained.has_routes_of(self)
 
     proof follows_piece(self, at)
     reached = line.arrival(end)
     while edge.moments.get(next) is some(moment) and moment.compare(reached) < 0 {
       invariant chained.last_moment().is_between(@boundary(at), end.value())
       invariant edge.applies(next, line.at(chained.last_moment()))
+      invariant chained.has_routes_of(self)
 
       cut = line.departure(moment)
       if cut.compare(chained.end()) > 0 { chained.extend_chain(self, at, edge, next, cut) }
@@ -189,6 +227,9 @@ fn Curve.extend_chain(edit self, first: Curve, at: Size, edge: TravelTime, next:
   proved require edge.applies(next, first.pieces[at].line.at(end.value()))
   claim @start == old @start and @pieces.size > 0 and @last_moment() == end.value()
   claim is_chain(self, first, edge)
+  claim if (old self).has_routes_of(first) { @has_routes_of(first) } by {
+    keeps_routes(old self, self, first, at)
+  }
 
   piece = first.pieces[at]
   line = piece.line.then(edge.lines[next])
@@ -212,6 +253,8 @@ pub fn Curve.lower_envelope(self, offer: Curve) -> Curve? {
   claim if result is some(envelope) {
     envelope.spans(@start.value(), @last_moment()) and is_envelope(envelope, self, offer)
   }
+
+  claim if result is some(envelope) { has_lower_routes(envelope, self, offer) }
 
   claim if result is none {
     every t: Rational {
@@ -239,6 +282,7 @@ pub fn Curve.lower_envelope(self, offer: Curve) -> Curve? {
 
     // What has been built so far is the earlier of the two at every moment.
     invariant is_envelope(envelope, self, offer)
+    invariant has_lower_routes(envelope, self, offer)
 
     kept = @pieces[at_kept]
     offered = offer.pieces[at_offered]
@@ -260,6 +304,7 @@ pub fn Curve.lower_envelope(self, offer: Curve) -> Curve? {
 
     envelope.extend_lower(kept, offered, end, at_start, at_end)
     proof envelope_grows(before, envelope, self, kept.line, offer, offered.line)
+    proof lower_routes_grow(before, envelope, self, at_kept, offer, at_offered)
 
     if at_start < 0 or at_end < 0 { is_improved = true }
     if order <= 0 { at_kept += 1 }
@@ -279,6 +324,20 @@ pub spec fn is_envelope(envelope: Curve, a: Curve, b: Curve) -> Bool {
 
   every t: Rational {
     if envelope.covers(t) { envelope.at(t).is_lesser_of(a.at(t), b.at(t)) }
+  }
+}
+
+// Whether each route that `envelope` names is that of a curve which is the earlier at that moment.
+pub spec fn has_lower_routes(envelope: Curve, a: Curve, b: Curve) -> Bool {
+  opaque
+
+  every route: Size {
+    every t: Rational {
+      if envelope.names(route, t) {
+        (a.names(route, t) and a.at(t).is_at_most(b.at(t)))
+          or (b.names(route, t) and b.at(t).is_at_most(a.at(t)))
+      }
+    }
   }
 }
 
@@ -304,6 +363,7 @@ fn Curve.extend_lower(
 
   claim @start == was.start and @pieces.size > 0 and @last_moment() == end.value()
   claim is_lower_extension(was, self, kept.line, offered.line)
+  claim adds_lower_routes(was, self, kept, offered)
 
   is_offered_last = at_end < 0 or (at_end == 0 and at_start < 0)
   last = if is_offered_last { offered } else { kept }
@@ -312,15 +372,15 @@ fn Curve.extend_lower(
     crossing = last.line.crossing(other.line) else panic("lines that swap places must cross")
     proof crosses_between(other.line, last.line, joint, end.value(), crossing.value())
     @extend(crossing, other.line, other.route)
-    proof extends_lower(was, self, other.line, last.line)
+    proof extends_lower(was, self, other, last)
   }
 
   spec middle = self
   prove last.line.at(middle.last_moment()).is_at_most(other.line.at(middle.last_moment()))
   @extend(end, last.line, last.route)
   proof {
-    extends_lower(middle, self, last.line, other.line)
-    if middle != was { extensions_join(was, middle, self, kept.line, offered.line) }
+    extends_lower(middle, self, last, other)
+    if middle != was { extensions_join(was, middle, self, kept, offered) }
   }
 }
 
