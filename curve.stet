@@ -156,8 +156,13 @@ pub spec fn adds_route(before: Curve, after: Curve, route: Size) -> Bool {
   }
 }
 
-// Changes the numbers of the routes, and nothing else.
-pub fn Curve.renumber(edit self, renumbered: fn(Size) -> Size) {
+// Gives each piece the route at its position in `routes`, and changes nothing else.
+pub fn Curve.renumber(edit self, routes: [Size]) {
+  proved require routes.size == @pieces.size
+  claim @pieces.size == routes.size and every i, piece in @pieces {
+    piece.route == routes[i] and piece.end == (old @pieces)[i].end
+  }
+
   claim @start == old @start and @pieces.size == old @pieces.size
   claim @last_moment() == (old self).last_moment()
   claim every t: Rational { @at(t) == (old self).at(t) } by {
@@ -169,14 +174,16 @@ pub fn Curve.renumber(edit self, renumbered: fn(Size) -> Size) {
       piece.end == (old @pieces)[i].end and piece.line == (old @pieces)[i].line
     }
 
-    @pieces[at].route = renumbered(@pieces[at].route)
+    invariant every i in 0..at { @pieces[i].route == routes[i] }
+
+    @pieces[at].route = routes[at]
   }
 }
 
 // The curve of a trip along this one and then over an edge. A piece is cut wherever it reaches the
 // edge at one of the edge's listed moments.
 pub fn Curve.then(self, edge: TravelTime) -> Curve {
-  claim result.spans(@start.value(), @last_moment())
+  claim @pieces.size > 0 and result.spans(@start.value(), @last_moment())
   claim result.has_routes_of(self)
   claim every t: Rational {
     if @covers(t) { result.at(t).equals(edge.at(@at(t))) }

@@ -24,6 +24,8 @@ pub fn sweep(graph: Graph, origin: Size, destination: Size, start: Ratio, end: R
     }
   }
 
+  claim if result is some(best) { best.routes.achieve(best.curve, graph, origin, destination) }
+
   // Whether there's a route doesn't depend on the time, and one departure is far cheaper to try.
   if graph.search(origin, destination, start) is none { return none }
 
@@ -33,7 +35,9 @@ pub fn sweep(graph: Graph, origin: Size, destination: Size, start: Ratio, end: R
   agenda.add(origin, start)
 
   spec query = Query { graph, origin, destination, start: start.value(), end: end.value() }
+  proof sweep_begins(query, curves, known)
   loop {
+    invariant query.is_achieved(curves, known)
     invariant all_span(curves, query.start, query.end)
     invariant query.is_passed_on(curves, agenda, except: [])
 
@@ -47,16 +51,20 @@ pub fn sweep(graph: Graph, origin: Size, destination: Size, start: Ratio, end: R
     if node == destination or is_too_late(curves[node], curves[destination]) { continue }
 
     for at, id in graph.outgoing[node] {
+      invariant query.is_achieved(curves, known)
       invariant all_span(curves, query.start, query.end)
       invariant query.is_passed_on(curves, agenda, except: graph.outgoing[node][at..])
 
       spec (before, was_waiting, left) = (curves, agenda, graph.outgoing[node][at..])
       here = curves[node] else panic("a node is queued once it has a curve")
+      spec was_known = known
+      proof routes_are_known(query, curves, known, node)
       offer = go_on(here, graph, id, edit known)
       spec offered = offer
       proof offer_spans(query, curves, node, offer)
       keep_lower(edit curves, edit agenda, graph.edges[id].to, offer)
       proof edge_is_spent(query, before, was_waiting, curves, agenda, offered, left)
+      proof stays_achieved(query, before, was_known, curves, known, offered, id)
       prove left[1..] == graph.outgoing[node][at + 1..]
     }
   }
@@ -66,11 +74,45 @@ pub fn sweep(graph: Graph, origin: Size, destination: Size, start: Ratio, end: R
 
 // The curve of the trips that go on from `here` over an edge.
 fn go_on(here: Curve, graph: Graph, id: EdgeId, edit known: Routes) -> Curve {
+  proved require are_known(here, known)
+  claim known.includes(old known) and has_onward_routes(result, known, here, old known, id)
   claim result.spans(here.start.value(), here.last_moment())
   claim id < graph.edges.size and is_onward(result, here, graph.edges[id])
 
   var offer = here.then(graph.edges[id].travel_time)
-  offer.renumber(route => known.extended(route, id))
+  spec chained = offer
+  prove every t: Rational {
+    if chained.covers(t) { here.covers(t) }
+  }
+
+  prove is_onward(chained, here, graph.edges[id])
+
+  var numbers = List<Size>()
+  for at, piece in offer.pieces {
+    invariant numbers.size == at and known.includes(old known)
+    invariant every i, number in numbers {
+      known.has(number)
+        and known.spelled(number) == (old known).spelled(offer.pieces[i].route) + [id]
+    }
+
+    prove (old known).has(piece.route) by {
+      curve.names_piece(offer, at)
+      prove offer.names(piece.route, piece.end.value())
+    }
+
+    numbers.push(known.extended(piece.route, id))
+  }
+
+  offer.renumber(numbers)
+  proof routes_go_on(here, chained, offer, old known, known, id)
+  prove every t: Rational {
+    offer.covers(t) == chained.covers(t) and offer.at(t) == chained.at(t)
+  }
+
+  prove is_onward(offer, here, graph.edges[id]) by {
+    unfold is_onward(chained, here, graph.edges[id])
+  }
+
   offer
 }
 
@@ -79,12 +121,14 @@ fn keep_lower(edit curves: List<Curve?>, edit agenda: Agenda, node: Size, take o
   proved require offer.pieces.size > 0
   proved require all_span(curves, offer.start.value(), offer.last_moment())
   claim is_lowered(old curves, curves, node, old offer)
+  claim has_kept_or_offered_routes(old curves, curves, node, old offer)
   claim curves == old curves or agenda.is_waiting(node)
   claim every other: Size {
     if (old agenda).is_waiting(other) { agenda.is_waiting(other) }
   }
 
   if curves[node] is some(kept) { offer = kept.lower_envelope(offer) else return }
+  proof curve.names_are_covered(offer)
   agenda.add(node, offer.first_arrival())
   curves[node] = offer
 }

@@ -360,3 +360,19 @@ proof fn lower_routes_grow(before: Curve, after: Curve, a: Curve, i: Int, b: Cur
     follows_piece(b, j)
   }
 }
+
+pub proof fn names_are_covered(curve: Curve) {
+  claim every route: Size {
+    every t: Rational {
+      if curve.names(route, t) { curve.covers(t) }
+    }
+  }
+
+  prove every i, piece in curve.pieces {
+    curve.start.value().is_at_most(curve.boundary(i))
+      and piece.end.value().is_at_most(curve.last_moment())
+  } by {
+    boundaries_rise(curve, 0, i)
+    boundaries_rise(curve, i + 1, curve.pieces.size)
+  }
+}

@@ -206,3 +206,24 @@ proof fn trace_arrives(
     }
   }
 }
+
+pub proof fn route_goes_on(
+  graph: Graph,
+  route: [EdgeId],
+  id: EdgeId,
+  origin: Size,
+  departure: Rational,
+  entry: Rational,
+) {
+  require id < graph.edges.size
+
+  spec edge = graph.edges[id]
+
+  claim if graph.leads(route, origin, edge.from) { graph.leads(route + [id], origin, edge.to) }
+  claim if entry.equals(graph.arrival_by(route, departure)) {
+    edge.travel_time.at(entry).equals(graph.arrival_by(route + [id], departure))
+  }
+
+  prove (route + [id])[..route.size] == route
+  travel.equal_moments_arrive_together(edge.travel_time, entry, graph.arrival_by(route, departure))
+}
