@@ -113,7 +113,7 @@ pub fn Network.profile(self, from: Node, to: Node, start: Fraction, end: Fractio
   if end.compare(start) < 0 { fail :backward_window }
 
   Best { curve, routes } = try sweep(@graph, origin, destination, start.ratio, end.ratio)
-  steady = ties.keep_until_beaten(curve, @graph, routes)
+  steady = ties.keep_until_beaten(curve, @graph, routes, proof_only((origin, destination)))
   Profile<Node>.of(steady, number => @route(origin, routes.edges(number)))
 }
 

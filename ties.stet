@@ -1,26 +1,45 @@
 // Chooses among routes that tie. A sweep keeps whichever it met first, and so may change route at a
 // moment when the one before is still as good.
+part proofs/ties
+
 import ./curve { Curve, Piece }
 import ./graph { EdgeId, Graph }
+import ./line { stays_below }
 import ./ratio { Ratio }
 import ./rational { Rational }
 import ./routes { Routes }
+import ./travel
 
 // Returns the same arrivals, with each route kept until it's beaten.
-pub fn keep_until_beaten(best: Curve, graph: Graph, routes: Routes) -> Curve {
+pub fn keep_until_beaten(
+  best: Curve,
+  graph: Graph,
+  routes: Routes,
+  ends: ProofOnly<(Size, Size)>,
+) -> Curve {
+  proved require routes.achieve(best, graph, ends.0, ends.1)
   claim result.spans(best.start.value(), best.last_moment())
   claim agrees(result, best)
+  claim routes.achieve(result, graph, ends.0, ends.1)
 
+  spec contest = Contest { best, graph, routes, origin: ends.0, destination: ends.1 }
   var kept = Curve.starting_at(best.start), current = best.pieces[0].route
+  proof piece_ties(contest, 0)
   for at, piece in best.pieces {
     invariant kept.last_moment() == best.boundary(at) and agrees(kept, best)
+    invariant contest.is_tied_by(kept)
+      and contest.ties(current, best.boundary(at), best.boundary(at))
 
+    proof piece_ties(contest, at)
+    spec incumbent = current
     if piece.route != current {
       rival = along(graph, routes.edges(current), kept.end(), piece.end)
       for step, Piece { end, line, .. } in rival.pieces {
         invariant kept.start == best.start and agrees(kept, best)
         invariant kept.last_moment().is_between(best.boundary(at), piece.end.value())
         invariant kept.last_moment().is_at_most(rival.boundary(step))
+        invariant current == incumbent and contest.is_tied_by(kept)
+        invariant contest.ties(current, best.boundary(at), rival.boundary(step))
 
         // Both lines start together, so they tie all the way if they also end together.
         if line.compare_at(piece.line, end) != 0 {
@@ -28,17 +47,26 @@ pub fn keep_until_beaten(best: Curve, graph: Graph, routes: Routes) -> Curve {
           break
         }
 
-        if end.compare(piece.end) < 0 { follow(edit kept, best, at, end, current) }
+        proof tie_goes_on(contest, at, current, rival, step)
+        if end.compare(piece.end) < 0 {
+          spec before = kept
+          follow(edit kept, best, at, end, current)
+          proof stays_tied(contest, before, kept, current, best.boundary(at))
+        }
       }
     }
 
+    prove contest.ties(current, best.boundary(at), piece.end.value())
+    spec before = kept
     follow(edit kept, best, at, piece.end, current)
+    proof stays_tied(contest, before, kept, current, best.boundary(at))
   }
 
+  proof tied_is_achieved(contest, kept)
   kept
 }
 
-spec fn agrees(kept: Curve, best: Curve) -> Bool {
+pub spec fn agrees(kept: Curve, best: Curve) -> Bool {
   every t: Rational {
     if kept.covers(t) { kept.at(t).equals(best.at(t)) }
   }
@@ -51,7 +79,7 @@ fn follow(edit kept: Curve, best: Curve, at: Size, end: Ratio, route: Size) {
   proved require end.value().is_at_most(best.boundary(at + 1))
   proved require kept.start == best.start
   claim kept.start == best.start and kept.pieces.size > 0 and kept.last_moment() == end.value()
-  claim agrees(kept, best)
+  claim agrees(kept, best) and curve.adds_route(old kept, kept, route)
 
   proof {
     curve.follows_piece(best, at)
@@ -65,9 +93,16 @@ fn follow(edit kept: Curve, best: Curve, at: Size, end: Ratio, route: Size) {
 fn along(graph: Graph, edges: [EdgeId], start: Ratio, end: Ratio) -> Curve {
   proved require start.value().is_at_most(end.value())
   claim result.spans(start.value(), end.value())
+  claim is_along(result, graph, edges)
 
   var chained = Curve.standstill(start, end, route: 0)
-  for id in edges { chained = chained.then(graph.edges[id].travel_time) }
+  for at, id in edges {
+    invariant chained.spans(start.value(), end.value()) and is_along(chained, graph, edges[..at])
+
+    spec before = chained
+    chained = chained.then(graph.edges[id].travel_time)
+    proof chain_goes_on(before, chained, graph, edges[..at + 1])
+  }
 
   chained
 }
