@@ -11,9 +11,13 @@ import ./trip { Route, Trip }
 // meet belongs to the later one, though both routes arrive together then.
 pub data Stretch<Node: Key + Owned + Copy> { start: Fraction, end: Fraction, route: Route<Node> }
 
+internal spec fn Stretch.covers(self, moment: Rational) -> Bool {
+  moment.is_between(@start.value(), @end.value())
+}
+
 pub type Profile<Node: Key + Owned + Copy> {
   pub readonly stretches: List<Stretch<Node>>,
-  curve: Curve,
+  internal readonly curve: Curve,
 }
   claim @curve.pieces.size > 0 and tiles(@stretches, @curve.start.value(), @curve.last_moment())
 
@@ -30,10 +34,26 @@ internal spec fn tiles<Node: Key + Owned + Copy>(
     and every i in 1..stretches.size { stretches[i - 1].end == stretches[i].start }
 }
 
-// `route_of` spells out a route that the curve's pieces name.
-internal fn Profile.of(take curve: Curve, route_of: fn(Size) -> Route<Node>) -> Profile<Node> {
+internal spec fn Profile.covers(self, moment: Rational) -> Bool { @curve.covers(moment) }
+
+// Whether the trip has the profile's arrival, and the route of a stretch that it leaves in.
+internal spec fn Profile.gives(self, given: Trip<Node>) -> Bool {
+  leaves = given.departure.value()
+  given.arrival.value().equals(@curve.at(leaves))
+    and any stretch in @stretches { stretch.covers(leaves) and stretch.route == given.route }
+}
+
+// `routes` spells out each route that the curve's pieces name.
+internal fn Profile.of(take curve: Curve, routes: Map<Size, Route<Node>>) -> Profile<Node> {
   proved require curve.pieces.size > 0
   claim tiles(result.stretches, (old curve).start.value(), (old curve).last_moment())
+  claim result.curve == old curve
+  claim every stretch in result.stretches {
+    any number: Size {
+      is_named(old curve, number, stretch.start.value(), stretch.end.value())
+        and routes.get(number) == stretch.route
+    }
+  }
 
   var stretches = List<Stretch<Node>>(), start = Fraction.from_ratio(curve.start)
   for at, piece in curve.pieces {
@@ -48,10 +68,21 @@ internal fn Profile.of(take curve: Curve, route_of: fn(Size) -> Route<Node>) -> 
       stretches.size > 0 and start.value().equals(curve.last_moment())
     }
 
+    invariant at == curve.pieces.size
+      or is_named(curve, curve.pieces[at].route, start.value(), curve.boundary(at))
+    invariant every stretch in stretches {
+      any number: Size {
+        is_named(curve, number, stretch.start.value(), stretch.end.value())
+          and routes.get(number) == stretch.route
+      }
+    }
+
+    proof stretch_goes_on(curve, at, start.value())
     if curve.pieces.get(at + 1)?.route == piece.route { continue }
 
     end = Fraction.from_ratio(piece.end)
-    stretches.push(Stretch { start, end, route: route_of(piece.route) })
+    route = routes.get(piece.route) else panic("each piece's route is spelled out")
+    stretches.push(Stretch { start, end, route })
     start = end
   }
 
@@ -64,6 +95,7 @@ pub fn Profile.at(self, departure: Fraction) -> Trip<Node>? {
   claim if result is some(best) {
     best.departure.value().equals(departure.value())
       and best.arrival.value().equals(@curve.at(departure.value()))
+      and @gives(best)
   }
 
   moment = departure.ratio
@@ -75,7 +107,7 @@ pub fn Profile.at(self, departure: Fraction) -> Trip<Node>? {
 pub fn Profile.quickest(self) -> Trip<Node> {
   spec duration = result.arrival.value().minus(result.departure.value())
 
-  claim @curve.covers(result.departure.value())
+  claim @curve.covers(result.departure.value()) and @gives(result)
   claim @curve.takes_at_least(duration, @curve.last_moment())
 
   departure = @curve.quickest()
@@ -94,6 +126,7 @@ pub fn Profile.latest_start(self, deadline: Fraction) -> Trip<Node>? {
   claim if result is some(last) {
     @curve.is_latest_start(last.departure.value(), deadline.value())
       and last.arrival.value().is_at_most(deadline.value())
+      and @gives(last)
   } else {
     every t: Rational {
       if @curve.covers(t) { deadline.value().is_below(@curve.at(t)) }
@@ -129,11 +162,43 @@ fn Profile.trip(self, departure: Ratio) -> Trip<Node> {
   proved require @curve.covers(departure.value())
   claim result.departure.value().equals(departure.value())
   claim result.arrival.value().equals(@curve.at(departure.value()))
+  claim @gives(result)
 
   passed = @stretches[1..].partition_point(next => next.start.ratio.compare(departure) <= 0)
+  prove passed == 0 or @stretches[1..][passed - 1].start.value().is_at_most(departure.value())
+  prove passed == @stretches.size - 1
+    or departure.value().is_below(@stretches[1..][passed].start.value())
+  prove @stretches[passed].covers(departure.value())
+  proof curve.keeps_order(@curve)
   Trip {
     departure: Fraction.from_ratio(departure),
     arrival: Fraction.from_ratio(@curve.arrival(departure)),
     route: @stretches[passed].route,
   }
+}
+
+internal spec fn is_named(best: Curve, route: Size, from: Rational, to: Rational) -> Bool {
+  opaque
+
+  every t: Rational {
+    if t.is_between(from, to) { best.names(route, t) }
+  }
+}
+
+proof fn stretch_goes_on(best: Curve, index: Int, start: Rational) {
+  require 0 <= index < best.pieces.size
+
+  spec end = best.boundary(index + 1)
+
+  require is_named(best, best.pieces[index].route, start, best.boundary(index))
+
+  claim every same: Rational {
+    if same.equals(end) {
+      is_named(best, best.pieces[index].route, start, same)
+        and if best.pieces.get(index + 1) is some(next) { is_named(best, next.route, same, end) }
+    }
+  }
+
+  curve.names_piece(best, index)
+  if index + 1 < best.pieces.size { curve.names_piece(best, index + 1) }
 }

@@ -4,10 +4,12 @@ pub module
 
 part proofs/rushhour
 
+import ./curve { Curve, Piece }
 import ./fraction
 import ./graph { Edge, Graph }
 import ./profile
 import ./rational { Rational }
+import ./routes { Routes }
 import ./sweep { Best, sweep }
 import ./ties
 import ./travel
@@ -109,12 +111,25 @@ pub fn Network.profile(self, from: Node, to: Node, start: Fraction, end: Fractio
     profile.tiles(found.stretches, start.value(), end.value())
   }
 
+  claim succeeds == (@nodes.has(from) and @nodes.has(to) and start.value().is_at_most(end.value()))
+  claim if succeeds {
+    if result is some(found) {
+      found.curve.spans(start.value(), end.value()) and @is_best_profile(from, to, found)
+    } else {
+      @has_no_route(from, to)
+    }
+  }
+
   (origin, destination) = @ends(from, to)
+  proof routes_lead(self, origin, destination)
   if end.compare(start) < 0 { fail :backward_window }
 
   Best { curve, routes } = try sweep(@graph, origin, destination, start.ratio, end.ratio)
   steady = ties.keep_until_beaten(curve, @graph, routes, proof_only((origin, destination)))
-  Profile<Node>.of(steady, number => @route(origin, routes.edges(number)))
+  spelled = @spell_routes(origin, steady, routes)
+  found = Profile<Node>.of(steady, spelled)
+  proof stretches_are_best(self, origin, destination, curve, routes, found)
+  found
 }
 
 // Whether `route` joins the two nodes and arrives at `arrival`, and no other route arrives sooner.
@@ -135,6 +150,17 @@ internal spec fn Network.is_best(
 
 internal spec fn Network.is_best_trip(self, from: Node, to: Node, best: Trip<Node>) -> Bool {
   @is_best(from, to, best.route, best.departure.value(), best.arrival.value())
+}
+
+// Whether each stretch's route is a best one throughout it, and arrives when the profile says.
+internal spec fn Network.is_best_profile(self, from: Node, to: Node, found: Profile<Node>) -> Bool {
+  opaque
+
+  every stretch in found.stretches {
+    every t: Rational {
+      if stretch.covers(t) { @is_best(from, to, stretch.route, t, found.curve.at(t)) }
+    }
+  }
 }
 
 internal spec fn Network.has_no_route(self, from: Node, to: Node) -> Bool {
@@ -180,17 +206,29 @@ fn Network.ends(self, from: Node, to: Node) -> (Size, Size) fails QueryError {
   (origin, destination)
 }
 
+// Returns each route that a curve names, by its number.
+fn Network.spell_routes(self, origin: Size, best: Curve, known: Routes) -> Map<Size, Route<Node>> {
+  claim every number, route in result { @spells(route, origin, known.spelled(number)) }
+
+  var spelled = Map<Size, Route<Node>>()
+  for Piece { route, .. } in best.pieces {
+    if not spelled.has(route) { spelled[route] = @route(origin, known.edges(route)) }
+  }
+
+  spelled
+}
+
 fn Network.route(self, origin: Size, edges: [EdgeId]) -> Route<Node> {
-  claim result.edges == edges
-  claim every destination, to in @nodes {
-    if @graph.leads(edges, origin, destination) {
-      origin < @nodes.size and @is_route(result, @nodes[origin], to)
-    }
+  claim @spells(result, origin, edges)
+
+  var nodes: List<Node> = [@nodes[origin]]
+  for id in edges { nodes.push(@nodes[@graph.edges[id].to]) }
+  route = Route { nodes, edges }
+  prove every destination, to in @nodes {
+    if @graph.leads(edges, origin, destination) { @is_route(route, @nodes[origin], to) }
   } by {
     edges_join(@graph, edges, origin, destination)
   }
 
-  var nodes: List<Node> = [@nodes[origin]]
-  for id in edges { nodes.push(@nodes[@graph.edges[id].to]) }
-  Route { nodes, edges }
+  route
 }

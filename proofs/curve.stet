@@ -175,7 +175,7 @@ proof fn extensions_join(first: Curve, second: Curve, third: Curve, a: Piece, b:
 }
 
 // Leaving later never arrives earlier.
-proof fn keeps_order(curve: Curve) {
+pub proof fn keeps_order(curve: Curve) {
   claim curve.start.value().is_at_most(curve.last_moment())
   claim every a: Rational {
     every b: Rational {

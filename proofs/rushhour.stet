@@ -1,6 +1,13 @@
 // The lemmas that tie a network's routes, which name their nodes, to its graph's.
 part of rushhour
 
+// Whether `route` has these edges, and the right nodes if they lead anywhere from `origin`.
+spec fn Network.spells(self, route: Route<Node>, origin: Size, edges: [EdgeId]) -> Bool {
+  route.edges == edges and origin < @nodes.size and every destination, to in @nodes {
+    if @graph.leads(edges, origin, destination) { @is_route(route, @nodes[origin], to) }
+  }
+}
+
 proof fn routes_lead<Node: Key + Owned + Copy>(
   network: Network<Node>,
   origin: Size,
@@ -48,5 +55,59 @@ proof fn edges_join(roads: Graph, route: [EdgeId], from: Int, to: Int) {
 
   if route.last() is some(id) and roads.edges.get(id) is some(edge) {
     edges_join(roads, route[..route.size - 1], from, edge.from)
+  }
+}
+
+proof fn stretches_are_best<Node: Key + Owned + Copy>(
+  network: Network<Node>,
+  origin: Size,
+  destination: Size,
+  swept: Curve,
+  known: Routes,
+  found: Profile<Node>,
+) {
+  require origin < network.nodes.size, destination < network.nodes.size
+
+  spec from = network.nodes[origin]
+  spec to = network.nodes[destination]
+
+  require every t: Rational {
+    if swept.covers(t) {
+      network.graph.is_unbeaten(origin, destination, t, swept.at(t))
+    }
+  }
+
+  require swept.pieces.size > 0, found.curve.spans(swept.start.value(), swept.last_moment())
+  require ties.agrees(found.curve, swept),
+    known.achieve(found.curve, network.graph, origin, destination)
+  require every stretch in found.stretches {
+    any number: Size {
+      profile.is_named(found.curve, number, stretch.start.value(), stretch.end.value())
+        and stretch.route.edges == known.spelled(number)
+        and if network.graph.leads(stretch.route.edges, origin, destination) {
+          network.is_route(stretch.route, from, to)
+        }
+    }
+  }
+
+  claim network.is_best_profile(from, to, found)
+
+  routes_lead(network, origin, destination)
+  curve.names_are_covered(found.curve)
+  prove every stretch in found.stretches {
+    every t: Rational {
+      if stretch.covers(t) {
+        network.is_best(from, to, stretch.route, t, found.curve.at(t))
+      }
+    }
+  } by {
+    prove any number: Size {
+      found.curve.names(number, t) and stretch.route.edges == known.spelled(number)
+    }
+
+    prove network.graph.leads(stretch.route.edges, origin, destination)
+    prove found.curve.at(t).equals(network.arrival_by(stretch.route, t))
+    prove swept.covers(t) and found.curve.at(t).equals(swept.at(t))
+    unfold network.graph.is_unbeaten(origin, destination, t, swept.at(t))
   }
 }
