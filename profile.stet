@@ -1,4 +1,6 @@
 // The answer for a window of departures, and the questions that can be asked of it.
+part proofs/profile
+
 import ./curve { Curve }
 import ./fraction { Fraction }
 import ./line { Line }
@@ -33,8 +35,6 @@ internal spec fn tiles<Node: Key + Owned + Copy>(
     and (every stretch in stretches { stretch.start.value().is_at_most(stretch.end.value()) })
     and every i in 1..stretches.size { stretches[i - 1].end == stretches[i].start }
 }
-
-internal spec fn Profile.covers(self, moment: Rational) -> Bool { @curve.covers(moment) }
 
 // Whether the trip has the profile's arrival, and the route of a stretch that it leaves in.
 internal spec fn Profile.gives(self, given: Trip<Node>) -> Bool {
@@ -175,30 +175,4 @@ fn Profile.trip(self, departure: Ratio) -> Trip<Node> {
     arrival: Fraction.from_ratio(@curve.arrival(departure)),
     route: @stretches[passed].route,
   }
-}
-
-internal spec fn is_named(best: Curve, route: Size, from: Rational, to: Rational) -> Bool {
-  opaque
-
-  every t: Rational {
-    if t.is_between(from, to) { best.names(route, t) }
-  }
-}
-
-proof fn stretch_goes_on(best: Curve, index: Int, start: Rational) {
-  require 0 <= index < best.pieces.size
-
-  spec end = best.boundary(index + 1)
-
-  require is_named(best, best.pieces[index].route, start, best.boundary(index))
-
-  claim every same: Rational {
-    if same.equals(end) {
-      is_named(best, best.pieces[index].route, start, same)
-        and if best.pieces.get(index + 1) is some(next) { is_named(best, next.route, same, end) }
-    }
-  }
-
-  curve.names_piece(best, index)
-  if index + 1 < best.pieces.size { curve.names_piece(best, index + 1) }
 }

@@ -101,3 +101,7 @@ pub proof fn factors_swap(a: Rational, b: Rational, c: Rational) {
 pub proof fn sum_is_no_less(a: Rational, b: Rational) {
   claim if b.top >= 0 { a.is_at_most(a.plus(b)) }
 }
+
+pub proof fn differences_keep_order(a: Rational, b: Rational, taken: Rational) {
+  claim if a.is_at_most(b) { a.minus(taken).is_at_most(b.minus(taken)) }
+}

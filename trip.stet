@@ -11,4 +11,8 @@ pub data Trip<Node: Key + Owned + Copy> {
   route: Route<Node>,
 }
 
-pub fn Trip.duration(self) -> Fraction { @arrival.sub(@departure) }
+pub fn Trip.duration(self) -> Fraction {
+  claim result.value().equals(@arrival.value().minus(@departure.value()))
+
+  @arrival.sub(@departure)
+}

@@ -111,3 +111,35 @@ proof fn stretches_are_best<Node: Key + Owned + Copy>(
     unfold network.graph.is_unbeaten(origin, destination, t, swept.at(t))
   }
 }
+
+internal proof fn route_keeps_order<Node: Key + Owned + Copy>(
+  network: Network<Node>,
+  route: Route<Node>,
+  early: Rational,
+  late: Rational,
+) {
+  claim if early.is_at_most(late) {
+    network.arrival_by(route, early).is_at_most(network.arrival_by(route, late))
+  }
+
+  edges_keep_order(network.graph, route.edges, early, late)
+}
+
+proof fn edges_keep_order(roads: Graph, route: [EdgeId], early: Rational, late: Rational) {
+  decreases route.size
+  claim if early.is_at_most(late) {
+    roads.arrival_by(route, early).is_at_most(roads.arrival_by(route, late))
+  }
+
+  if route.last() is some(id) {
+    before = route[..route.size - 1]
+    edges_keep_order(roads, before, early, late)
+    if roads.edges.get(id) is some(edge) {
+      travel.later_never_arrives_earlier(
+        edge.travel_time,
+        roads.arrival_by(before, early),
+        roads.arrival_by(before, late),
+      )
+    }
+  }
+}

@@ -1,0 +1,192 @@
+// The rules in NOTES.md that take several calls. Each function makes them as a user would, and its
+// claims speak only of the network's routes, and not of the curve inside a profile.
+import ./profile
+import ./rational { Rational }
+import ./rushhour { Fraction, Network, Profile, QueryError, Route, Trip }
+
+// Rule 1: leaving later never arrives earlier, whichever routes the two searches choose.
+pub fn later_is_never_earlier(
+  network: Network<Int>,
+  from: Int,
+  to: Int,
+  early: Fraction,
+  late: Fraction,
+) -> Bool fails QueryError {
+  claim if succeeds and early.value().is_at_most(late.value()) { result }
+
+  first = network.search(from, to, early)
+  second = network.search(from, to, late) else return first is none
+  proof rushhour.route_keeps_order(network, second.route, early.value(), late.value())
+  first is some(sooner) and sooner.arrival.compare(second.arrival) <= 0
+}
+
+// Rule 2: anywhere in its window, a profile gives the arrival that a single search gives.
+pub fn profile_equals_search(
+  network: Network<Int>,
+  from: Int,
+  to: Int,
+  start: Fraction,
+  end: Fraction,
+  departure: Fraction,
+) -> Bool fails QueryError {
+  claim if succeeds and departure.value().is_between(start.value(), end.value()) { result }
+
+  single = network.search(from, to, departure)
+  best = best_trip(network, from, to, start, end, departure) else return single is none
+  searched = single else return false
+  proof {
+    rushhour.route_keeps_order(network, searched.route, best.departure.value(), departure.value())
+    rushhour.route_keeps_order(network, best.route, departure.value(), best.departure.value())
+  }
+
+  best.arrival.compare(searched.arrival) == 0
+}
+
+// Rules 2 and 3: a profile's trip joins the two places, arrives when it says, and can't be beaten.
+pub fn best_trip(
+  network: Network<Int>,
+  from: Int,
+  to: Int,
+  start: Fraction,
+  end: Fraction,
+  departure: Fraction,
+) -> Trip<Int>? fails QueryError {
+  claim if succeeds {
+    if result is some(best) {
+      best.departure.value().equals(departure.value()) and network.is_best_trip(from, to, best)
+    } else {
+      network.has_no_route(from, to) or not departure.value().is_between(start.value(), end.value())
+    }
+  }
+
+  found = try network.profile(from, to, start, end)
+  best = try found.at(departure)
+  proof given_trip_is_best(network, from, to, found, best)
+  best
+}
+
+// Rule 4: no moment of the window is left without a stretch.
+pub fn covered_window(
+  network: Network<Int>,
+  from: Int,
+  to: Int,
+  start: Fraction,
+  end: Fraction,
+) -> Profile<Int>? fails QueryError {
+  claim if succeeds and result is some(found) {
+    every t: Rational {
+      if t.is_between(start.value(), end.value()) {
+        any stretch in found.stretches { stretch.covers(t) }
+      }
+    }
+  }
+
+  found = try network.profile(from, to, start, end)
+  prove every t: Rational {
+    if t.is_between(start.value(), end.value()) {
+      any stretch in found.stretches { stretch.covers(t) }
+    }
+  } by {
+    profile.has_stretch_at(found, t)
+  }
+
+  found
+}
+
+// Rule 5: the latest start meets the deadline, and after it, every route misses it.
+pub fn latest_trip(
+  network: Network<Int>,
+  from: Int,
+  to: Int,
+  start: Fraction,
+  end: Fraction,
+  deadline: Fraction,
+) -> Trip<Int>? fails QueryError {
+  claim if succeeds and result is some(last) {
+    last.departure.value().is_between(start.value(), end.value())
+      and last.arrival.value().is_at_most(deadline.value())
+      and network.is_best_trip(from, to, last)
+  }
+
+  claim if succeeds {
+    every t: Rational {
+      every route: Route<Int> {
+        if t.is_between(start.value(), end.value())
+            and network.is_route(route, from, to)
+            and network.arrival_by(route, t).is_at_most(deadline.value()) {
+          result is some(last) and t.is_at_most(last.departure.value())
+        }
+      }
+    }
+  }
+
+  found = try network.profile(from, to, start, end)
+  proof no_route_is_sooner(network, from, to, found)
+  last = try found.latest_start(deadline)
+  proof given_trip_is_best(network, from, to, found, last)
+  last
+}
+
+// Rule 6: no departure in the window, by any route, is shorter than the quickest trip.
+pub fn quickest_trip(
+  network: Network<Int>,
+  from: Int,
+  to: Int,
+  start: Fraction,
+  end: Fraction,
+) -> Trip<Int>? fails QueryError {
+  claim if succeeds and result is some(best) {
+    best.departure.value().is_between(start.value(), end.value())
+      and network.is_best_trip(from, to, best)
+  }
+
+  claim if succeeds {
+    every t: Rational {
+      every route: Route<Int> {
+        if t.is_between(start.value(), end.value()) and network.is_route(route, from, to) {
+          result is some(best)
+            and best.arrival.value()
+              .minus(best.departure.value())
+              .is_at_most(network.arrival_by(route, t).minus(t))
+        }
+      }
+    }
+  }
+
+  found = try network.profile(from, to, start, end)
+  proof no_route_is_sooner(network, from, to, found)
+  best = found.quickest()
+  proof given_trip_is_best(network, from, to, found, best)
+  best
+}
+
+proof fn no_route_is_sooner(network: Network<Int>, from: Int, to: Int, found: Profile<Int>) {
+  require network.is_best_profile(from, to, found)
+  claim every t: Rational {
+    every route: Route<Int> {
+      if found.curve.covers(t) and network.is_route(route, from, to) {
+        found.curve.at(t).is_at_most(network.arrival_by(route, t))
+          and found.curve.duration_at(t).is_at_most(network.arrival_by(route, t).minus(t))
+      }
+    }
+  } by {
+    profile.has_stretch_at(found, t)
+    rational.differences_keep_order(found.curve.at(t), network.arrival_by(route, t), t)
+  }
+}
+
+proof fn given_trip_is_best(
+  network: Network<Int>,
+  from: Int,
+  to: Int,
+  found: Profile<Int>,
+  given: Trip<Int>,
+) {
+  spec leaves = given.departure.value()
+
+  require network.is_best_profile(from, to, found), found.gives(given)
+
+  claim network.is_best_trip(from, to, given)
+
+  prove network.is_best(from, to, given.route, leaves, found.curve.at(leaves))
+}
