@@ -68,8 +68,6 @@ pub fn Agenda.next(edit self) -> Size? {
   }
 
   loop {
-    invariant @states == old @states
-
     if @this_round.is_empty() {
       swap(edit @this_round, edit @next_round)
       @round += 1

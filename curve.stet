@@ -169,15 +169,7 @@ pub fn Curve.renumber(edit self, routes: [Size]) {
     ignores_routes(@pieces, old @pieces, t)
   }
 
-  for at in 0..@pieces.size {
-    invariant every i, piece in @pieces {
-      piece.end == (old @pieces)[i].end and piece.line == (old @pieces)[i].line
-    }
-
-    invariant every i in 0..at { @pieces[i].route == routes[i] }
-
-    @pieces[at].route = routes[at]
-  }
+  for at in 0..@pieces.size { @pieces[at].route = routes[at] }
 }
 
 // The curve of a trip along this one and then over an edge. A piece is cut wherever it reaches the
@@ -196,14 +188,12 @@ pub fn Curve.then(self, edge: TravelTime) -> Curve {
 
     // What has been built so far is right at every moment.
     invariant is_chain(chained, self, edge)
-    invariant chained.has_routes_of(self)
 
     proof follows_piece(self, at)
     reached = line.arrival(end)
     while edge.moments.get(next) is some(moment) and moment.compare(reached) < 0 {
       invariant chained.last_moment().is_between(@boundary(at), end.value())
       invariant edge.applies(next, line.at(chained.last_moment()))
-      invariant chained.has_routes_of(self)
 
       cut = line.departure(moment)
       if cut.compare(chained.end()) > 0 { chained.extend_chain(self, at, edge, next, cut) }

@@ -151,10 +151,10 @@ fn Graph.trace_back(self, last_edge: [EdgeId?], destination: Size) -> List<EdgeI
 
   var route = List<EdgeId>(), node = destination
   while last_edge[node] is some(id) {
+    // The edges so far are the end of the route, from `node` on.
     invariant @is_traced(last_edge, route.reversed(), node, destination)
 
     proof trace_grows(self, last_edge, route.reversed(), node, destination, id)
-    prove (route + [id]).reversed() == [id] + route.reversed()
     route.push(id)
     node = @edges[id].from
   }

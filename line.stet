@@ -101,8 +101,6 @@ pub proof fn takes_time_between(line: Line, low: Rational, high: Rational, t: Ra
 proof fn compares_departure(line: Line, t: Rational) {
   claim t.is_at_most(line.at(t))
     == t.satisfies(line.scale.value() - line.divisor.value(), line.shift.value())
-
-  cancel(t.top * line.divisor.value(), line.at(t).top, t.bottom)
 }
 
 pub proof fn is_straight(
@@ -120,7 +118,6 @@ pub proof fn is_straight(
   rises_by_slope(line, x0, y0, x1, y1)
   rises_by_slope(line, x0, y0, x, y)
   rational.products_are_equal(y.minus(y0), line.slope().times(x.minus(x0)), x1.minus(x0))
-  rational.products_are_equal(y1.minus(y0), line.slope().times(x1.minus(x0)), x.minus(x0))
   rational.factors_swap(line.slope(), x.minus(x0), x1.minus(x0))
 }
 

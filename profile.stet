@@ -166,8 +166,6 @@ fn Profile.trip(self, departure: Ratio) -> Trip<Node> {
 
   passed = @stretches[1..].partition_point(next => next.start.ratio.compare(departure) <= 0)
   prove passed == 0 or @stretches[1..][passed - 1].start.value().is_at_most(departure.value())
-  prove passed == @stretches.size - 1
-    or departure.value().is_below(@stretches[1..][passed].start.value())
   prove @stretches[passed].covers(departure.value())
   proof curve.keeps_order(@curve)
   Trip {

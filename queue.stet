@@ -78,9 +78,7 @@ pub fn Queue.pop(edit self) -> Visit? {
   prove every i, visit in @visits { @visits[0].is_no_later(visit) } by { root_is_first(@visits, i) }
 
   leaf = sink_root(edit @visits)
-  spec sunk = @visits
   first = @visits.swap_remove(leaf)
-  prove is_permutation(@visits + [first], sunk)
   if leaf < @visits.size { sift_up(edit @visits, leaf) }
   first
 }
@@ -92,7 +90,6 @@ fn sift_up(edit visits: List<Visit>, from: Size) {
   var at = from
   while at > 0 and visits[at].key.compare(visits[(at - 1) / 2].key) < 0 {
     invariant is_ordered_around(visits, at) and may_be_parent(visits, visits[at], at)
-    invariant is_permutation(visits, old visits)
 
     visits.swap(at, (at - 1) / 2)
     at = (at - 1) / 2
@@ -108,7 +105,6 @@ fn sink_root(edit visits: List<Visit>) -> Size {
   var at: Size = 0
   while 2 * at + 1 < visits.size {
     invariant is_ordered_around(visits, at) and visits[at] == (old visits)[0]
-    invariant is_permutation(visits, old visits)
 
     var child = 2 * at + 1
     if child + 1 < visits.size and visits[child + 1].key.compare(visits[child].key) < 0 {

@@ -60,11 +60,6 @@ pub fn Routes.extended(edit self, route: Size, edge: EdgeId) -> Size {
 
   @steps.push(step)
   @numbers[step] = @steps.size
-  prove every other: Size {
-    if (old self).has(other) { @spelled(other) == (old self).spelled(other) }
-  } by {
-    spelling_stays(old self, self, other)
-  }
 
   @steps.size
 }
@@ -83,14 +78,4 @@ pub fn Routes.edges(self, route: Size) -> List<EdgeId> {
 
   edges.reverse()
   edges
-}
-
-proof fn spelling_stays(before: Routes, after: Routes, route: Size) {
-  require before.steps.is_prefix_of(after.steps), before.has(route)
-  decreases route
-  claim after.spelled(route) == before.spelled(route)
-
-  if route != empty {
-    spelling_stays(before, after, before.steps[route - 1].before)
-  }
 }

@@ -223,12 +223,5 @@ fn Network.route(self, origin: Size, edges: [EdgeId]) -> Route<Node> {
 
   var nodes: List<Node> = [@nodes[origin]]
   for id in edges { nodes.push(@nodes[@graph.edges[id].to]) }
-  route = Route { nodes, edges }
-  prove every destination, to in @nodes {
-    if @graph.leads(edges, origin, destination) { @is_route(route, @nodes[origin], to) }
-  } by {
-    edges_join(@graph, edges, origin, destination)
-  }
-
-  route
+  Route { nodes, edges }
 }

@@ -37,8 +37,12 @@ pub fn sweep(graph: Graph, origin: Size, destination: Size, start: Ratio, end: R
   spec query = Query { graph, origin, destination, start: start.value(), end: end.value() }
   proof sweep_begins(query, curves, known)
   loop {
-    invariant query.is_achieved(curves, known)
     invariant all_span(curves, query.start, query.end)
+
+    // No curve is too early, since real routes achieve it.
+    invariant query.is_achieved(curves, known)
+
+    // Only the edges of a node that's waiting can still improve a curve in time to matter.
     invariant query.is_passed_on(curves, agenda, except: [])
 
     spec waiting = agenda
@@ -51,21 +55,21 @@ pub fn sweep(graph: Graph, origin: Size, destination: Size, start: Ratio, end: R
     if node == destination or is_too_late(curves[node], curves[destination]) { continue }
 
     for at, id in graph.outgoing[node] {
-      invariant query.is_achieved(curves, known)
-      invariant all_span(curves, query.start, query.end)
       invariant query.is_passed_on(curves, agenda, except: graph.outgoing[node][at..])
 
-      spec (before, was_waiting, left) = (curves, agenda, graph.outgoing[node][at..])
+      spec (before, was_waiting, was_known) = (curves, agenda, known)
       here = curves[node] else panic("a node is queued once it has a curve")
-      spec was_known = known
       proof routes_are_known(query, curves, known, node)
       offer = go_on(here, graph, id, edit known)
+
       spec offered = offer
       proof offer_spans(query, curves, node, offer)
       keep_lower(edit curves, edit agenda, graph.edges[id].to, offer)
-      proof edge_is_spent(query, before, was_waiting, curves, agenda, offered, left)
-      proof stays_achieved(query, before, was_known, curves, known, offered, id)
-      prove left[1..] == graph.outgoing[node][at + 1..]
+      proof {
+        left = graph.outgoing[node][at..]
+        edge_is_spent(query, before, was_waiting, curves, agenda, offered, left)
+        stays_achieved(query, before, was_known, curves, known, offered, id)
+      }
     }
   }
 
@@ -81,11 +85,6 @@ fn go_on(here: Curve, graph: Graph, id: EdgeId, edit known: Routes) -> Curve {
 
   var offer = here.then(graph.edges[id].travel_time)
   spec chained = offer
-  prove every t: Rational {
-    if chained.covers(t) { here.covers(t) }
-  }
-
-  prove is_onward(chained, here, graph.edges[id])
 
   var numbers = List<Size>()
   for at, piece in offer.pieces {
@@ -95,23 +94,13 @@ fn go_on(here: Curve, graph: Graph, id: EdgeId, edit known: Routes) -> Curve {
         and known.spelled(number) == (old known).spelled(offer.pieces[i].route) + [id]
     }
 
-    prove (old known).has(piece.route) by {
-      curve.names_piece(offer, at)
-      prove offer.names(piece.route, piece.end.value())
-    }
+    prove (old known).has(piece.route) by { prove offer.names(piece.route, piece.end.value()) }
 
     numbers.push(known.extended(piece.route, id))
   }
 
   offer.renumber(numbers)
   proof routes_go_on(here, chained, offer, old known, known, id)
-  prove every t: Rational {
-    offer.covers(t) == chained.covers(t) and offer.at(t) == chained.at(t)
-  }
-
-  prove is_onward(offer, here, graph.edges[id]) by {
-    unfold is_onward(chained, here, graph.edges[id])
-  }
 
   offer
 }

@@ -10,7 +10,8 @@ import ./rational { Rational }
 import ./routes { Routes }
 import ./travel
 
-// Returns the same arrivals, with each route kept until it's beaten.
+// Returns the same arrivals, with each route kept until it's beaten. `ends` are the two nodes that
+// the routes join.
 pub fn keep_until_beaten(
   best: Curve,
   graph: Graph,
@@ -24,21 +25,20 @@ pub fn keep_until_beaten(
 
   spec contest = Contest { best, graph, routes, origin: ends.0, destination: ends.1 }
   var kept = Curve.starting_at(best.start), current = best.pieces[0].route
-  proof piece_ties(contest, 0)
   for at, piece in best.pieces {
     invariant kept.last_moment() == best.boundary(at) and agrees(kept, best)
     invariant contest.is_tied_by(kept)
       and contest.ties(current, best.boundary(at), best.boundary(at))
 
     proof piece_ties(contest, at)
-    spec incumbent = current
     if piece.route != current {
       rival = along(graph, routes.edges(current), kept.end(), piece.end)
       for step, Piece { end, line, .. } in rival.pieces {
         invariant kept.start == best.start and agrees(kept, best)
         invariant kept.last_moment().is_between(best.boundary(at), piece.end.value())
         invariant kept.last_moment().is_at_most(rival.boundary(step))
-        invariant current == incumbent and contest.is_tied_by(kept)
+
+        // The route in use has been as good as this piece's at every moment so far.
         invariant contest.ties(current, best.boundary(at), rival.boundary(step))
 
         // Both lines start together, so they tie all the way if they also end together.
@@ -56,7 +56,6 @@ pub fn keep_until_beaten(
       }
     }
 
-    prove contest.ties(current, best.boundary(at), piece.end.value())
     spec before = kept
     follow(edit kept, best, at, piece.end, current)
     proof stays_tied(contest, before, kept, current, best.boundary(at))
@@ -97,8 +96,6 @@ fn along(graph: Graph, edges: [EdgeId], start: Ratio, end: Ratio) -> Curve {
 
   var chained = Curve.standstill(start, end, route: 0)
   for at, id in edges {
-    invariant chained.spans(start.value(), end.value()) and is_along(chained, graph, edges[..at])
-
     spec before = chained
     chained = chained.then(graph.edges[id].travel_time)
     proof chain_goes_on(before, chained, graph, edges[..at + 1])

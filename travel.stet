@@ -248,6 +248,4 @@ internal proof fn later_never_arrives_earlier(edge: TravelTime, early: Rational,
 
 internal proof fn never_arrives_before_leaving(edge: TravelTime, moment: Rational) {
   claim moment.is_at_most(edge.at(moment))
-
-  follows_line(edge, edge.first_line_at(moment), moment)
 }

@@ -335,8 +335,6 @@ proof fn keeps_routes(before: Curve, after: Curve, source: Curve, index: Int) {
   require source.boundary(index).is_at_most(before.last_moment())
   require after.last_moment().is_at_most(source.boundary(index + 1))
   claim if before.has_routes_of(source) { after.has_routes_of(source) }
-
-  names_piece(source, index)
 }
 
 proof fn lower_routes_grow(before: Curve, after: Curve, a: Curve, i: Int, b: Curve, j: Int) {
@@ -372,7 +370,6 @@ pub proof fn names_are_covered(curve: Curve) {
     curve.start.value().is_at_most(curve.boundary(i))
       and piece.end.value().is_at_most(curve.last_moment())
   } by {
-    boundaries_rise(curve, 0, i)
     boundaries_rise(curve, i + 1, curve.pieces.size)
   }
 }

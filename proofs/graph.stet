@@ -167,7 +167,6 @@ proof fn trace_grows(
   }
 
   if route.last() is some(last) {
-    prove ([id] + route)[..route.size] == [id] + route[..route.size - 1]
     trace_grows(graph, last_edge, route[..route.size - 1], from, graph.edges[last].from, id)
   }
 }
@@ -224,6 +223,5 @@ pub proof fn route_goes_on(
     edge.travel_time.at(entry).equals(graph.arrival_by(route + [id], departure))
   }
 
-  prove (route + [id])[..route.size] == route
   travel.equal_moments_arrive_together(edge.travel_time, entry, graph.arrival_by(route, departure))
 }

@@ -37,24 +37,7 @@ proof fn prefix_leads<Node: Key + Owned + Copy>(
   claim network.graph.leads(route.edges[..size], origin, node)
 
   if size > 0 {
-    prove network.joins(route.edges[size - 1], route.nodes[size - 1], route.nodes[size])
     prefix_leads(network, route, size - 1, origin, network.graph.edges[route.edges[size - 1]].from)
-    prove route.edges[..size][..size - 1] == route.edges[..size - 1]
-  }
-}
-
-proof fn edges_join(roads: Graph, route: [EdgeId], from: Int, to: Int) {
-  decreases route.size
-  claim if roads.leads(route, from, to) {
-    (every id in route { id < roads.edges.size })
-      and to == (if route.last() is some(last) { roads.edges[last].to } else { from })
-      and every i, id in route {
-        roads.edges[id].from == if i == 0 { from } else { roads.edges[route[i - 1]].to }
-      }
-  }
-
-  if route.last() is some(id) and roads.edges.get(id) is some(edge) {
-    edges_join(roads, route[..route.size - 1], from, edge.from)
   }
 }
 

@@ -101,17 +101,7 @@ proof fn turn_begins(
       and query.destination < curves.size
       and is_never_earlier(curves[node], curves[query.destination]) {
     query.is_passed_on(curves, pending, except: [])
-  } by {
-    prove curves[query.destination] is some(best) and every t: Rational {
-      if query.covers(t) { best.covers(t) }
-    }
-
-    prove every edge in query.graph.edges {
-      if edge.from == node { query.is_spent(curves, edge) }
-    }
   }
-
-  unfold query.is_passed_on(curves, was_pending, except: [])
 }
 
 proof fn offer_spans(query: Query, curves: [Curve?], node: Size, offer: Curve) {
@@ -152,27 +142,16 @@ proof fn edge_is_spent(
   claim all_span(after, query.start, query.end)
   claim query.is_passed_on(after, pending, except: left[1..])
 
-  unfold query.is_passed_on(before, was_pending, except: left)
   unfold is_lowered(before, after, used.to, offer)
   if before[used.from] is some(here) { unfold is_onward(offer, here, used) }
   prove every t: Rational {
     if query.covers(t) { offer.covers(t) }
   }
 
-  prove every t: Rational {
-    if query.covers(t) { reaches(after, query.origin, t, t) }
-  }
-
   prove every id, edge in query.graph.edges {
     if not pending.is_waiting(edge.from) and not left[1..].has(id) { query.is_spent(after, edge) }
   } by {
-    prove if edge.from < before.size { after[edge.from] == before[edge.from] }
-    if id != left[0] {
-      prove query.is_spent(before, edge)
-      unfold query.is_spent(before, edge)
-    }
-
-    unfold query.is_spent(after, edge)
+    if id != left[0] { prove query.is_spent(before, edge) }
   }
 }
 
@@ -218,7 +197,6 @@ proof fn route_is_no_sooner(
     before = route[..route.size - 1]
     entry = query.graph.arrival_by(before, t)
     route_is_no_sooner(query, curves, before, edge.from, t)
-    unfold query.is_spent(curves, edge)
     travel.never_arrives_before_leaving(edge.travel_time, entry)
     if edge.from < curves.size and curves[edge.from] is some(here) {
       travel.later_never_arrives_earlier(edge.travel_time, here.at(t), entry)
@@ -334,7 +312,6 @@ proof fn routes_go_on(
       }
     }
   } by {
-    curve.names_piece(chained, i)
     prove chained.names(chained.pieces[i].route, t)
   }
 }

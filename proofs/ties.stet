@@ -52,7 +52,6 @@ proof fn chain_goes_on(before: Curve, after: Curve, roads: Graph, edges: [EdgeId
   prove every t: Rational {
     if after.covers(t) { after.at(t).equals(roads.arrival_by(edges, t)) }
   } by {
-    prove before.covers(t)
     travel.equal_moments_arrive_together(
       last,
       before.at(t),
@@ -69,8 +68,6 @@ proof fn piece_ties(contest: Contest, index: Int) {
 
   claim contest.ties(best.pieces[index].route, best.boundary(index), best.boundary(index + 1))
   claim contest.ties(best.pieces[index].route, best.boundary(index), best.boundary(index))
-
-  curve.names_piece(best, index)
 }
 
 // A route that has tied so far, and ties at the end of its next piece, ties all along that piece.

@@ -5,7 +5,6 @@ internal proof fn equal_moments_arrive_together(edge: TravelTime, a: Rational, b
   claim if a.equals(b) { edge.at(a).equals(edge.at(b)) }
 
   later_never_arrives_earlier(edge, a, b)
-  later_never_arrives_earlier(edge, b, a)
 }
 
 internal proof fn follows_line(edge: TravelTime, index: Int, moment: Rational) {
