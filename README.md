@@ -58,25 +58,47 @@ demo/main.stet is a longer example, with clock times and a tunnel that opens lat
 network, and `profile` fails for a window that ends before it starts.
 
 ## What's proved
-These hold for every call that returns.
-- Adding, subtracting, multiplying, dividing and comparing fractions is exact. That a common factor
-  divides a number is checked on every call.
+- Adding, subtracting, multiplying, dividing and comparing fractions is exact.
 - A travel time is refused exactly when the table above says so. One that's accepted gives each
-  listed duration at its moment, and leaving later never arrives earlier, between any two moments.
-- Chaining a function over an edge gives that edge's arrival at every moment of the window, and the
-  lower envelope of two functions is the earlier of them at every moment.
+  listed duration at its moment, follows a straight segment between them, and holds outside them.
+  A constant one always takes its duration.
+- No trip over an edge arrives before it leaves. Leaving later never arrives earlier, over an edge
+  or across a network.
+- `add_edge` adds the edge that it's given, under the id that it returns, and changes no other.
+- `search` and `profile` fail, or return none, exactly when it says so above.
+- The route from `search` joins your two places and arrives when you're told it does, and no route
+  arrives sooner. That's also true of each stretch's route at every moment of the stretch, and of
+  the trips from `at`, `quickest` and `latest_start`.
+- At every moment of its window, a profile gives the arrival that a single search gives.
 - A profile's stretches start and end where the window does. Each starts where the last one ended,
   and none runs backward.
-- By the profile's own arrival times, no departure is quicker than `quickest`, and the departures
-  that meet a deadline are exactly those up to `latest_start`.
+- `quickest` leaves in the window, and no departure in it gives a shorter trip, by any route.
+- `latest_start` leaves in the window and meets the deadline, and every route misses it from any
+  later moment of the window. If it returns none, every route misses it from all of them.
+
+proved.stet states the rules that take several calls, and proofs/ has the lemmas.
+
+### Where the proofs stop
+- They cover the calls that return. That a call ends, and doesn't panic, is only tested.
+- The claims on networks are proved for the types of node that this package uses, which are `Int`,
+  `Text` and `(Int, Int)`, and those in proved.stet for `Int`. Other types run the same code.
+- They assume the claims of std and of `big`. Its gcd has none, so that a common factor divides a
+  number is checked on every call.
+- They're about values, as `compare` sees them. That `==` agrees depends on lowest terms, which are
+  only tested.
 
 ## What's only tested
-- That a profile's arrival times are the best of all routes, and equal a single search's. The steps
-  above are proved, but the search that puts them together, and the single search, are compared with
-  trying every route, on generated networks.
-- That the routes given achieve those times, and that a stretch ends only when its route is beaten.
-- That durations follow straight segments between the listed points and hold outside them, which
-  point a refusal names, `points`, and the parsing, printing, rounding and lowest terms of fractions.
+- Which of several best answers is given: that a route visits no node twice, that a stretch ends
+  only when its route is beaten and isn't empty, that the moment of a change belongs to the later
+  stretch, and that `quickest` is the first of those that tie.
+- `points`, which refusal or error is given and which point it names, and the parsing, printing,
+  rounding and lowest terms of fractions.
+- That shortcuts which open late don't take exponential time, and that a short trip doesn't sweep
+  the whole network.
+
+The tests also compare whole answers with plain models that share only the package's fractions. They
+try every route in small towns, and use a slow search on ladders whose long routes tie, and on rows
+of gates that take the sweep several rounds.
 
 ## Speed
 Time and memory grow with the number of bends in each node's function, and with the length of the

@@ -1,5 +1,6 @@
 // The rules in NOTES.md that take several calls. Each function makes them as a user would, and its
-// claims speak only of the network's routes, and not of the curve inside a profile.
+// claims speak only of the network's routes, and not of the curve inside a profile. When those
+// calls fail is claimed in rushhour.stet.
 import ./profile
 import ./rational { Rational }
 import ./rushhour { Fraction, Network, Profile, QueryError, Route, Trip }
