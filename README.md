@@ -80,8 +80,8 @@ proved.stet states the rules that take several calls, and proofs/ has the lemmas
 
 ### Where the proofs stop
 - They cover the calls that return. That a call ends, and doesn't panic, is only tested.
-- The claims on networks are proved for the types of node that this package uses, which are `Int`,
-  `Text` and `(Int, Int)`, and those in proved.stet for `Int`. Other types run the same code.
+- The claims on networks are proved for `Int` nodes, and for the calls that the demo and the
+  benchmark make with theirs. Other types of node run the same code, but have no proof of their own.
 - They assume the claims of std and of `big`. Its gcd has none, so that a common factor divides a
   number is checked on every call.
 - They're about values, as `compare` sees them. That `==` agrees depends on lowest terms, which are
