@@ -246,6 +246,21 @@ test "a long road that leads nowhere useful isn't swept" {
   expect network.profile("home", "island", Fraction(300), Fraction(660)) is none
 }
 
+// These durations have 15 decimal places, as if they were printed from floats. So have their sums.
+test "decimal durations don't slow a long trip" {
+  quick = Fraction(1_234_567_890_123_457, 1_000_000_000_000_000)
+  lanes = [quick.add(quick), quick].map(duration => TravelTime.constant(duration))
+  var network = Network<Int>()
+  for mile in 0..10_000 {
+    for lane in lanes { network.add_edge(mile, mile + 1, lane) }
+  }
+
+  total = quick.mul(Fraction(10_000))
+  expect network.search(0, 10_000, Fraction(0))?.arrival == total
+  found = network.profile(0, 10_000, Fraction(0), Fraction(60)) else panic("there's a route")
+  expect found.quickest().duration() == total
+}
+
 test "a route that's only matched for a while is kept" {
   var network = Network<Text>()
   dip = TravelTime([Point(0, 15), Point(10, 10), Point(20, 10), Point(30, 15)])
