@@ -261,6 +261,17 @@ test "decimal durations don't slow a long trip" {
   expect found.quickest().duration() == total
 }
 
+// A factor that's left in at one edge is carried along the whole route, and they mount up.
+test "what's carried from edge to edge has no more digits than its value needs" (seed: u64) {
+  var rng = random.new(seed)
+  Case { town, from, to, start, found, .. } = draw_case(edit rng) else return
+  single = network_of(town).graph.search(from, to, start.ratio) else panic("there's a route")
+  expect single.arrival == Fraction.from_ratio(single.arrival).ratio
+  for Piece { line, .. } in found.curve.pieces {
+    expect line.scale.magnitude.gcd(line.shift.magnitude).gcd(line.divisor.magnitude).to_u64() == 1
+  }
+}
+
 test "a route that's only matched for a while is kept" {
   var network = Network<Text>()
   dip = TravelTime([Point(0, 15), Point(10, 10), Point(20, 10), Point(30, 15)])
