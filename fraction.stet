@@ -32,7 +32,7 @@ pub fn Fraction.of(take numerator: Integer, take denominator: Integer) -> Fracti
 internal fn Fraction.from_ratio(ratio: Ratio) -> Fraction {
   claim result.value().equals(ratio.value())
 
-  Fraction { ratio: ratio.reduced() }
+  Fraction { ratio: ratio.reduced_by(ratio.denominator) }
 }
 
 // Reads a whole number, a fraction such as "-7/2" or a decimal such as "3.25". Returns none for

@@ -4,7 +4,7 @@ import ./ratio { Ratio, common_factor, divide_exactly, is_positive }
 import ./rational { Rational, are_in_line, cancel }
 
 // Leaving at t arrives at (scale * t + shift) / divisor. With one divisor for both terms, chaining
-// two lines only adds their digits together, so nothing has to be reduced along a route.
+// two lines at most adds their digits together.
 pub data Line { scale: Integer, shift: Integer, divisor: Integer }
   where not scale.negative and is_positive(divisor)
 
@@ -193,20 +193,25 @@ pub fn Line.through(a: Corner, b: Corner) -> Line {
   }
 
   prove line.at(a.leaves()).equals(a.arrives()) and line.at(b.leaves()).equals(b.arrives())
-  line.reduced()
+  line.reduced_by(line.divisor)
 }
 
-// Returns the same line in lowest terms. Two such lines are the same exactly when they're `==`.
-pub fn Line.reduced(self) -> Line {
-  claim every t: Rational { result.at(t).equals(@at(t)) }
+// Returns the same line in lowest terms, given a multiple of the factor that its terms share.
+fn Line.reduced_by(take self, multiple: Integer) -> Line {
+  claim every t: Rational { result.at(t).equals((old self).at(t)) }
 
-  factor = common_factor(@shift, common_factor(@scale, @divisor))
+  factor = common_factor(@scale, common_factor(@divisor, common_factor(@shift, multiple)))
+  if factor.to_int() == 1 { return self }
   Line {
     scale: divide_exactly(@scale, factor),
     shift: divide_exactly(@shift, factor),
     divisor: divide_exactly(@divisor, factor),
   }
 }
+
+// If an arrival or a line in lowest terms goes on along this line, any factor that its terms then
+// share divides this number. An edge's is short, so the factor is quick to find from it.
+pub fn Line.determinant(self) -> Integer { @scale.mul(@divisor) }
 
 pub fn Line.arrival(self, departure: Ratio) -> Ratio {
   claim result.value() == @at(departure.value())
@@ -245,11 +250,13 @@ pub fn Line.then(self, next: Line) -> Line {
   // Whatever came before, the arrival is the same, so its digits can be dropped.
   if next.scale.is_zero() { return next }
 
-  Line {
+  chained = Line {
     scale: next.scale.mul(@scale),
     shift: next.scale.mul(@shift).add(next.shift.mul(@divisor)),
     divisor: next.divisor.mul(@divisor),
   }
+
+  chained.reduced_by(next.determinant())
 }
 
 // Returns -1, 0 or 1, as this line arrives before, with or after `other` from `departure`.

@@ -1,5 +1,6 @@
 // Exact quotients of big integers that aren't kept in lowest terms. Finding a common factor costs
-// far more than a multiplication, so the package works with these and only reduces its answers.
+// far more than a multiplication, so the package only reduces its answers, and what it carries from
+// one edge to the next.
 //
 // Two Ratios with the same value may have different fields, so use `compare` and not `==`.
 import big { Integer }
@@ -62,21 +63,23 @@ pub fn Ratio.sub(self, other: Ratio) -> Ratio {
   }
 }
 
-// Returns the same value in lowest terms.
-pub fn Ratio.reduced(self) -> Ratio {
+// Returns the same value in lowest terms, given a multiple of the factor that its terms share.
+pub fn Ratio.reduced_by(self, multiple: Integer) -> Ratio {
   claim result.value().equals(@value())
 
-  factor = common_factor(@numerator, @denominator)
+  factor = common_factor(@numerator, common_factor(@denominator, multiple))
+  if factor.to_int() == 1 { return self }
   Ratio {
     numerator: divide_exactly(@numerator, factor),
     denominator: divide_exactly(@denominator, factor),
   }
 }
 
-// Returns the greatest common divisor. `b` has to be positive.
+// Returns the greatest common divisor.
 pub fn common_factor(a: Integer, b: Integer) -> Integer {
   claim result.value() >= 0
 
+  if b.to_int() == 1 { return b }
   a.magnitude.gcd(b.magnitude).to_integer()
 }
 

@@ -172,7 +172,8 @@ internal fn TravelTime.ratio_arrival(self, departure: Ratio) -> Ratio {
 
   index = @line_after(departure)
   proof follows_line(self, index, departure.value())
-  @lines[index].arrival(departure)
+  line = @lines[index]
+  line.arrival(departure).reduced_by(line.determinant())
 }
 
 // Returns the position of the line that applies from `moment` on.
