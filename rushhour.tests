@@ -232,18 +232,31 @@ test "a row of shortcuts that open late doesn't take exponential time" {
 }
 
 // Chaining curves along all of this road would take far longer than a test may.
-test "a long road that leads nowhere useful isn't swept" {
-  var network = commute()
-  network.add_node("island")
+fn add_long_road(edit network: Network<Text>) {
   network.add_edge("home", "mile 0", TravelTime.constant(Fraction(1)))
   for mile in 0..3000 {
     bumps =
       TravelTime([Point(300 + 2 * mile, 1), Point(397 + 2 * mile, 2), Point(498 + 2 * mile, 1)])
     network.add_edge("mile {mile}", "mile {mile + 1}", bumps)
   }
+}
 
+test "a long road that leads nowhere useful isn't swept" {
+  var network = commute()
+  network.add_node("island")
+  add_long_road(edit network)
   expect outline(profile_of(network, 300, 660)) == outline(profile_of(commute(), 300, 660))
   expect network.profile("home", "island", Fraction(300), Fraction(660)) is none
+}
+
+// The causeway shuts for a week just as the ferry starts, so the trip never takes more than 10.
+test "a long road isn't swept while two short routes take turns to close" {
+  var network = Network<Text>()
+  network.add_edge("home", "work", TravelTime([Point(10_080, 10), Point(10_081, 10_090)]))
+  network.add_edge("home", "pier", TravelTime([Point(0, 10_085), Point(10_080, 5)]))
+  network.add_edge("pier", "work", TravelTime.constant(Fraction(5)))
+  add_long_road(edit network)
+  expect outline(profile_of(network, 0, 20_160)) == "0..10080 [0], 10080..20160 [1, 2]"
 }
 
 // These durations have 15 decimal places, as if they were printed from floats. So have their sums.
