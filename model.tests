@@ -38,6 +38,16 @@ pub fn draw_points(edit rng: random.Rng) -> List<Point> {
   points
 }
 
+// Draws a short edge that either opens at about moment 100, or shuts then for a long time.
+pub fn draw_closure(edit rng: random.Rng) -> List<Point> {
+  (change, duration) = (95 + rng.below(10), rng.below(5))
+  if rng.below(2) == 0 {
+    return [Point(0, change + duration), Point(change, duration)]
+  }
+
+  [Point(change, duration), Point(change + 1, 1000)]
+}
+
 pub data Road { from: Int, to: Int, points: List<Point> }
 
 // The nodes are the numbers up to `node_count`.

@@ -259,6 +259,28 @@ test "a long road isn't swept while two short routes take turns to close" {
   expect outline(profile_of(network, 0, 20_160)) == "0..10080 [0], 10080..20160 [1, 2]"
 }
 
+// A sweep numbers each route that it tries, so an edge that adds no route wasn't tried.
+test "a sweep doesn't go on from a node that's farther than the longest trip" (seed: u64) {
+  var rng = random.new(seed), town = model.draw_town(edit rng)
+  for edit road in town.roads { road.points = model.draw_closure(edit rng) }
+  (far, start, end) = (town.node_count, Fraction(0), Fraction(200))
+
+  network = network_of(town)
+  for to in 1..far {
+    found = network.profile(0, to, start, end) else continue
+    var longest = Fraction(0)
+    for point in found.points() {
+      if point.duration.compare(longest) > 0 { longest = point.duration }
+    }
+
+    var wider = copy network
+    wider.add_edge(0, far, TravelTime.constant(longest.add(Fraction(1))))
+    tried = sweep(wider.graph, 0, to, start.ratio, end.ratio)?.routes
+    wider.add_edge(far, to, TravelTime.constant(Fraction(0)))
+    expect sweep(wider.graph, 0, to, start.ratio, end.ratio)?.routes == tried
+  }
+}
+
 // These durations have 15 decimal places, as if they were printed from floats. So have their sums.
 test "decimal durations don't slow a long trip" {
   quick = Fraction(1_234_567_890_123_457, 1_000_000_000_000_000)
