@@ -6,7 +6,7 @@
 import ./queue { Queue, Visit }
 import ./ratio { Ratio }
 
-// This only affects speed. With 1, a grid of streets takes two or three times as long.
+// This only affects speed. With 1, a grid of streets takes about twice as long.
 const turns_per_round = 8
 
 // `turns` counts those that the node has had in `round`.

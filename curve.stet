@@ -381,7 +381,7 @@ fn Curve.extend_lower(
   }
 }
 
-pub fn Curve.first_arrival(self) -> Ratio {
+fn Curve.first_arrival(self) -> Ratio {
   claim @pieces.size > 0 and result.value().equals(@at(@start.value()))
 
   arrival = @pieces[0].line.arrival(@start)
@@ -451,6 +451,11 @@ pub fn Curve.quickest(self) -> Ratio {
   }
 
   best
+}
+
+pub fn Curve.shortest_duration(self) -> Ratio {
+  departure = @quickest()
+  @pieces[@piece_after(departure)].line.duration(departure)
 }
 
 // Whether `departure` arrives by `deadline`, and no later one in the window does.

@@ -117,14 +117,16 @@ pub fn Town.settled_arrival(self, from: Int, to: Int, departure: Fraction) -> Fr
   earliest[to]
 }
 
-// Draws a row of junctions, from the first node to the last. Each is joined to the next by a road,
+// Draws a row of junctions, from the second node to the last. Each is joined to the next by a road,
 // and by a shortcut behind a gate that opens shortly before moment 4096. Later gates open sooner
-// and save less, so a sweep improves the far junctions often enough to need several rounds.
-pub fn draw_gated_row(edit rng: random.Rng) -> Town {
+// and save less. If the ramp to the row soon delays trips as long as the gates do, a sweep improves
+// the far junctions often enough to need several rounds.
+pub fn draw_gated_row(edit rng: random.Rng, ramp_delay: Int) -> Town {
   steps = 8 + rng.below(3)
-  var town = Town { node_count: 2 * steps + 1, roads: [] }
+  ramp = Road { from: 0, to: 1, points: [Point(0, 0), Point(1, ramp_delay)] }
+  var town = Town { node_count: 2 * steps + 2, roads: [ramp] }
   for step in 0..steps {
-    (from, gate, to) = (2 * step, 2 * step + 1, 2 * step + 2)
+    (from, gate, to) = (2 * step + 1, 2 * step + 2, 2 * step + 3)
     (opens, saving) = (4096 - step, 1 << (steps - step))
 
     // Each shortcut jams at a time of its own, so that the best route keeps changing.

@@ -229,6 +229,11 @@ test "a row of shortcuts that open late doesn't take exponential time" {
   found = network.profile(0, 40, Fraction(0), Fraction(1 << 43)) else panic("there's a route")
   expect found.at(Fraction(0))?.arrival == Fraction((1 << 41) - 2)
   expect found.quickest().duration() == Fraction(0)
+
+  // Behind a ramp that soon jams, no trip to a gate is short, so the gates' turns come last.
+  network.add_edge(-1, 0, TravelTime([Point(0, 0), Point(1, 1 << 42)]))
+  jammed = network.profile(-1, 40, Fraction(0), Fraction(1 << 43)) else panic("there's a route")
+  expect jammed.quickest().duration() == Fraction((1 << 41) - 2)
 }
 
 // Chaining curves along all of this road would take far longer than a test may.
@@ -391,7 +396,7 @@ fn expect_best_across(town: Town, start: Int, end: Int) {
 
 test "a profile that takes several rounds is the best in each stretch" (seed: u64) {
   var rng = random.new(seed)
-  expect_best_across(model.draw_gated_row(edit rng), 0, 8192)
+  expect_best_across(model.draw_gated_row(edit rng, ramp_delay: each(0, 4096)), 0, 8192)
 }
 
 test "a profile is the best in each stretch where long routes tie" (seed: u64) {

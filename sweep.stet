@@ -14,6 +14,9 @@ pub data Best { curve: Curve, routes: Routes }
 
 // Each node keeps the lower envelope of the curves that have reached it. Unlike a single arrival, a
 // curve can still improve after it has been passed on, and its node is then queued again.
+//
+// Nodes take their turns by the shortest trip to them in the window. So the destination's best
+// routes are found before the nodes that are farther away, which are then too late to go on from.
 pub fn sweep(graph: Graph, origin: Size, destination: Size, start: Ratio, end: Ratio) -> Best? {
   proved require start.value().is_at_most(end.value())
   claim (result is not none) == graph.connects(origin, destination)
@@ -31,8 +34,9 @@ pub fn sweep(graph: Graph, origin: Size, destination: Size, start: Ratio, end: R
 
   var curves = List<Curve?>.filled(graph.node_count(), none)
   var known = Routes(), agenda = Agenda(graph.node_count())
-  curves[origin] = Curve.standstill(start, end, routes.empty)
-  agenda.add(origin, start)
+  standstill = Curve.standstill(start, end, routes.empty)
+  agenda.add(origin, standstill.shortest_duration())
+  curves[origin] = standstill
 
   spec query = Query { graph, origin, destination, start: start.value(), end: end.value() }
   proof sweep_begins(query, curves, known)
@@ -118,7 +122,7 @@ fn keep_lower(edit curves: List<Curve?>, edit agenda: Agenda, node: Size, take o
 
   if curves[node] is some(kept) { offer = kept.lower_envelope(offer) else return }
   proof curve.names_are_covered(offer)
-  agenda.add(node, offer.first_arrival())
+  agenda.add(node, offer.shortest_duration())
   curves[node] = offer
 }
 
