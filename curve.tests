@@ -4,6 +4,8 @@ import ./model
 import ./travel { Point }
 
 fn standstill(start: Int, end: Int, route: Size = 0) -> Curve {
+  require start <= end
+
   Curve.standstill(Fraction(start).ratio, Fraction(end).ratio, route)
 }
 
