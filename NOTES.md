@@ -7,6 +7,10 @@
 - **What does "equals the result of a single search" mean when routes tie?** We take it to mean the
   arrival time. The profile and the search each give a route that arrives then, and where several
   do, they may give different ones.
+- **Should a profile have the fewest stretches possible?** The spec doesn't say, and it may have
+  more. Where routes tie as a stretch starts, it takes any of them, even one that's beaten sooner.
+  If road A takes 10 until moment 20 and then slows, and B always takes 10, you may get A and then
+  B, where B alone would do. To avoid that, each stretch would need a search of its own.
 
 ## Rules that must always hold
 1. Leaving later never gets me there earlier. An edge that would allow it is refused.

@@ -42,7 +42,7 @@ demo/main.stet is a longer example, with clock times and a tunnel that opens lat
 ## Calls
 | Call | What it does |
 |-|-|
-| `Fraction(7, 2)`, `Fraction.parse("3.5")` | Makes a number, in any one unit of time. It has `add`, `sub`, `mul`, `div`, `compare`, `floor` and `to_float`. |
+| `Fraction(7, 2)`, `Fraction.parse("3.5")` | Makes a number, in any one unit of time. It has `add`, `sub`, `mul`, `div`, `compare`, `floor` and `to_float`. `Fraction(1, 0)` panics, and `parse` and `div` return none for a zero divisor. |
 | `Point(480, 50)`, `Point { departure, duration }` | Says how long an edge takes at one moment, in whole numbers or in fractions. |
 | `TravelTime(points)` | Joins points by straight segments. Outside them, the nearest one's duration holds. It fails if there are none, if their moments don't increase, if a duration is negative, or if leaving later would arrive earlier. |
 | `network.add_edge(from, to, travel_time)` | Adds a one-way edge, and returns the id by which routes name it. Nodes are of a type that you choose. |
@@ -93,8 +93,8 @@ proved.stet states the rules that take several calls, and proofs/ has the lemmas
   stretch, and that `quickest` is the first of those that tie.
 - `points`, which refusal or error is given and which point it names, and the parsing, printing,
   rounding and lowest terms of fractions.
-- That shortcuts which open late don't take exponential time, and that a short trip doesn't sweep
-  the whole network.
+- That shortcuts which open late don't take exponential time, that a trip which is short throughout
+  its window doesn't sweep the whole network, and that numbers gain no needless digits along a route.
 
 The tests also compare whole answers with plain models that share only the package's fractions. They
 try every route in small towns, and use a slow search on ladders whose long routes tie, and on rows
@@ -102,12 +102,18 @@ of gates that take the sweep several rounds.
 
 ## Speed
 Time and memory grow with the number of bends in each node's function, and with the length of the
-routes, since exact fractions gain digits at each edge. A narrower window costs less.
+routes, since exact fractions gain digits at each edge whose travel time is changing. A narrower
+window costs less. Two shapes cost more than their size suggests:
+- Every node's function is kept until the profile is done. A whole day along one road of 1,000
+  edges, each with its own rush hours, takes 2 GB.
+- Edges into a node are merged one at a time, so 4,000 between two stops, one for each train, take
+  about 5 s. List a timetable as the points of one edge.
+
 bench/main.stet crosses a square grid from corner to corner, with two rush hours on each street.
 
 | Junctions | Edges | Window | Time | Memory |
 |-:|-:|-:|-:|-:|
-| 100 | 360 | 24 hours | 0.02 s | 4 MB |
-| 900 | 3,480 | 24 hours | 1 s | 100 MB |
-| 3,600 | 14,160 | 2 hours | 2 s | 250 MB |
-| 10,000 | 39,600 | 2 hours | 12 s | 1.1 GB |
+| 100 | 360 | 24 hours | 0.05 s | 4 MB |
+| 900 | 3,480 | 24 hours | 2 s | 90 MB |
+| 3,600 | 14,160 | 2 hours | 4 s | 220 MB |
+| 10,000 | 39,600 | 2 hours | 17 s | 900 MB |
