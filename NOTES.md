@@ -1,12 +1,6 @@
 # Notes
 
 ## Open questions about the spec
-- **Does a day repeat?** The spec lists moments and gives no period. So nothing repeats: before an
-  edge's first moment and after its last, its travel time stays as it is there. For a trip past
-  midnight, list the next day's moments too.
-- **What does "equals the result of a single search" mean when routes tie?** We take it to mean the
-  arrival time. The profile and the search each give a route that arrives then, and where several
-  do, they may give different ones.
 - **Should a profile have the fewest stretches possible?** The spec doesn't say, and it may have
   more. Where routes tie as a stretch starts, it takes any of them, even one that's beaten sooner.
   If road A takes 10 until moment 20 and then slows, and B always takes 10, you may get A and then
@@ -23,6 +17,9 @@
 7. No number is ever rounded, and none overflows.
 
 ## Other rules that a user would notice
+- A day doesn't repeat by itself. Outside an edge's listed moments, the nearest duration holds. For
+  a trip past midnight, list the next day's moments too.
+- A profile and a single search agree on the arrival. Where routes tie, they may name different ones.
 - An edge may take no time, and leaving later may arrive at the same moment, as at a closed gate.
 - A travel time can't jump, so two points at the same moment are refused.
 - A route is kept until another is strictly better. The moment of a change belongs to the later
