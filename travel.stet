@@ -183,6 +183,46 @@ internal fn TravelTime.line_after(self, moment: Ratio) -> Size {
   @moments.partition_point(listed => listed.compare(moment) <= 0)
 }
 
+// Returns the last moment at which a trip can enter the edge, and come out of it by `deadline`.
+internal fn TravelTime.latest_entry(self, deadline: Ratio) -> Ratio {
+  claim every t: Rational {
+    @at(t).is_at_most(deadline.value()) == t.is_at_most(result.value())
+  }
+
+  index = @count_arriving_by(deadline)
+  line = @lines[index]
+  entry = line.departure(deadline)
+  proof enters_last(self, index, entry.value(), deadline.value())
+  entry.reduced_by(line.determinant())
+}
+
+// Returns how many of the listed moments arrive by `deadline`.
+fn TravelTime.count_arriving_by(self, deadline: Ratio) -> Size {
+  claim result <= @moments.size
+  claim result == 0 or @arrives_by(result - 1, deadline.value())
+  claim result == @moments.size or not @arrives_by(result, deadline.value())
+
+  var low: Size = 0, high = @moments.size
+  while low < high {
+    invariant low == 0 or @arrives_by(low - 1, deadline.value())
+    invariant high == @moments.size or not @arrives_by(high, deadline.value())
+    decreases high - low
+
+    middle = (low + high) / 2
+    if @lines[middle].arrival(@moments[middle]).compare(deadline) <= 0 {
+      low = middle + 1
+    } else {
+      high = middle
+    }
+  }
+
+  low
+}
+
+spec fn TravelTime.arrives_by(self, index: Int, deadline: Rational) -> Bool {
+  @moments.get(index) is some(moment) and @lines[index].at(moment.value()).is_at_most(deadline)
+}
+
 fn check(points: [Point]) fails Refusal {
   claim succeeds == is_allowed(points)
 

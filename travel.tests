@@ -48,3 +48,23 @@ test "arrivals agree with the model" (seed: u64) {
     expect road.arrival(departure) == model.arrival_over(points, departure)
   }
 }
+
+test "the latest entry is the last of those that wait for the same gate" {
+  gate = TravelTime([Point(0, 30), Point(10, 20)])
+  entries = [29, 30, 31].map(deadline => gate.latest_entry(Fraction(deadline).ratio))
+  expect entries == [-1, 10, 11].map(entry => Fraction(entry).ratio)
+}
+
+test "the latest entry is in time and in lowest terms, and a later one is late" (seed: u64) {
+  var rng = random.new(seed)
+  points = model.draw_points(edit rng)
+  road = TravelTime(points)
+  for thirds in -10..90 {
+    deadline = Fraction(thirds, 3)
+    found = road.latest_entry(deadline.ratio)
+    entry = Fraction.from_ratio(found)
+    soon_after = entry.add(Fraction(1, Int.max_value()))
+    expect found == entry.ratio and model.arrival_over(points, entry) == deadline
+    expect model.arrival_over(points, soon_after).compare(deadline) > 0
+  }
+}

@@ -36,6 +36,30 @@ proof fn moments_rise(edge: TravelTime, i: Int, j: Int) {
   if i < j { moments_rise(edge, i, j - 1) }
 }
 
+proof fn enters_last(edge: TravelTime, index: Int, entry: Rational, deadline: Rational) {
+  require 0 <= index <= edge.moments.size
+  require index == 0 or edge.arrives_by(index - 1, deadline)
+  require index == edge.moments.size or not edge.arrives_by(index, deadline)
+  require edge.lines[index].scale.value() > 0, edge.lines[index].at(entry).equals(deadline)
+  claim every t: Rational { edge.at(t).is_at_most(deadline) == t.is_at_most(entry) }
+
+  if index > 0 {
+    line.rises(edge.lines[index], entry, edge.moments[index - 1].value())
+  }
+
+  prove edge.applies(index, entry)
+  follows_line(edge, index, entry)
+  prove every t: Rational { edge.at(t).is_at_most(deadline) == t.is_at_most(entry) } by {
+    later_never_arrives_earlier(edge, t, entry)
+    follows_line(edge, index, t)
+    line.rises(edge.lines[index], entry, t)
+    if edge.moments.get(index) is some(next) {
+      follows_line(edge, index, next.value())
+      later_never_arrives_earlier(edge, next.value(), t)
+    }
+  }
+}
+
 spec fn is_delay(line: Line, point: Point) -> Bool {
   every t: Rational { line.at(t).equals(t.plus(point.duration.value())) }
 }
