@@ -381,6 +381,53 @@ fn Curve.extend_lower(
   }
 }
 
+// Whether this curve is the earlier at every moment of the window that they share, with no tie.
+pub fn Curve.is_always_before(self, other: Curve) -> Bool {
+  proved require other.spans(@start.value(), @last_moment())
+  claim if result { @is_before_until(other, @last_moment()) }
+
+  if @pieces[0].line.compare_at(other.pieces[0].line, @start) >= 0 { return false }
+
+  var at_mine = 0, at_theirs = 0
+  spec var joint = @start.value()
+  proof stays_before(self, 0, other, 0, joint, joint)
+  while at_mine < @pieces.size {
+    invariant @has_reached(at_mine, joint) and other.has_reached(at_theirs, joint)
+    invariant @is_before_until(other, joint)
+
+    mine = @pieces[at_mine]
+    theirs = other.pieces[at_theirs]
+    order = mine.end.compare(theirs.end)
+    end = if order <= 0 { mine.end } else { theirs.end }
+    if mine.line.compare_at(theirs.line, end) >= 0 { return false }
+
+    prove joint.is_at_most(end.value()) by {
+      unfold @has_reached(at_mine, joint)
+      unfold other.has_reached(at_theirs, joint)
+    }
+
+    proof {
+      stays_before(self, at_mine, other, at_theirs, joint, end.value())
+      stays_on_piece(self, at_mine, joint, end.value())
+      stays_on_piece(other, at_theirs, joint, end.value())
+    }
+
+    spec joint = end.value()
+    if order <= 0 { at_mine += 1 }
+    if order >= 0 { at_theirs += 1 }
+  }
+
+  true
+}
+
+pub spec fn Curve.is_before_until(self, other: Curve, end: Rational) -> Bool {
+  opaque
+
+  every t: Rational {
+    if t.is_between(@start.value(), end) { @at(t).is_below(other.at(t)) }
+  }
+}
+
 fn Curve.first_arrival(self) -> Ratio {
   claim @pieces.size > 0 and result.value().equals(@at(@start.value()))
 

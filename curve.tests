@@ -86,3 +86,10 @@ test "the envelope is the earlier of two curves, by the route that it names" (se
     arrival
   })
 }
+
+test "a curve isn't always before one that touches it" {
+  flat = standstill(0, 20).then(TravelTime([Point(0, 2)]))
+  (moment, least) = (each(0, 10, 20), each(1, 2, 3))
+  dip = TravelTime([Point(moment - 10, 5), Point(moment, least), Point(moment + 10, 5)])
+  expect flat.is_always_before(standstill(0, 20).then(dip)) == (least == 3)
+}

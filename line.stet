@@ -42,6 +42,17 @@ pub proof fn stays_below(a: Line, b: Line, low: Rational, high: Rational) {
   }
 }
 
+// A line that's earlier than another from two departures is earlier from any between them.
+pub proof fn stays_apart(a: Line, b: Line, low: Rational, high: Rational, t: Rational) {
+  require a.at(low).is_below(b.at(low)), a.at(high).is_below(b.at(high)), t.is_between(low, high)
+  claim a.at(t).is_below(b.at(t))
+
+  compares_by_gap(b, a, low)
+  compares_by_gap(b, a, high)
+  compares_by_gap(b, a, t)
+  rational.holds_at_an_end(slope_gap(b, a), shift_gap(b, a), low, high, t)
+}
+
 // If `a` is earlier from `low` and `b` is earlier from `high`, they can only meet in between.
 pub proof fn crosses_between(a: Line, b: Line, low: Rational, high: Rational, meeting: Rational) {
   require low.is_at_most(high), a.at(meeting).equals(b.at(meeting))

@@ -86,6 +86,13 @@ pub proof fn holds_between(slope: Int, offset: Int, low: Rational, high: Rationa
   claim t.satisfies(slope, offset)
 }
 
+pub proof fn holds_at_an_end(slope: Int, offset: Int, low: Rational, high: Rational, t: Rational) {
+  require t.is_between(low, high)
+  claim if t.satisfies(slope, offset) {
+    low.satisfies(slope, offset) or high.satisfies(slope, offset)
+  }
+}
+
 pub proof fn differences_are_equal(a: Rational, b: Rational, c: Rational, d: Rational) {
   claim if a.equals(c) and b.equals(d) { a.minus(b).equals(c.minus(d)) }
 }

@@ -126,14 +126,15 @@ fn keep_lower(edit curves: List<Curve?>, edit agenda: Agenda, node: Size, take o
   curves[node] = offer
 }
 
-// No edge goes back in time, so it's no use going on from a node that's never reached before the
-// destination is. That keeps a short trip from sweeping a whole network.
+// No edge goes back in time, so it's no use going on from a node that's always reached after the
+// destination is. That keeps a short trip from sweeping a whole network. A node that ties isn't too
+// late, since edges that take no time may put it on a best route.
 fn is_too_late(here: Curve?, destination: Curve?) -> Bool {
   proved require if here is some(reached) and destination is some(best) {
     reached.spans(best.start.value(), best.last_moment())
   }
 
-  claim if result { is_never_earlier(here, destination) }
+  claim if result { is_always_later(here, destination) }
 
-  here is some(reached) and destination is some(best) and best.lower_envelope(reached) is none
+  here is some(reached) and destination is some(best) and best.is_always_before(reached)
 }

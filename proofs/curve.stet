@@ -73,6 +73,24 @@ proof fn stays_on_piece(curve: Curve, index: Int, from: Rational, to: Rational) 
   boundaries_rise(curve, index + 1, min(index + 2, curve.pieces.size))
 }
 
+proof fn stays_before(a: Curve, i: Int, b: Curve, j: Int, from: Rational, to: Rational) {
+  require 0 <= i < a.pieces.size, a.has_reached(i, from), to.is_between(from, a.boundary(i + 1))
+  require 0 <= j < b.pieces.size, b.has_reached(j, from), to.is_between(from, b.boundary(j + 1))
+  require to == a.start.value() or a.is_before_until(b, from)
+  require a.pieces[i].line.at(to).is_below(b.pieces[j].line.at(to))
+  claim a.is_before_until(b, to)
+
+  boundaries_rise(a, 0, i)
+  stays_on_piece(a, i, from, to)
+  stays_on_piece(b, j, from, to)
+  prove a.pieces[i].line.at(from).is_below(b.pieces[j].line.at(from))
+  prove every t: Rational {
+    if t.is_between(from, to) { a.at(t).is_below(b.at(t)) }
+  } by {
+    line.stays_apart(a.pieces[i].line, b.pieces[j].line, from, to, t)
+  }
+}
+
 proof fn envelope_ends_lower(envelope: Curve, a: Curve, b: Curve) {
   spec end = envelope.last_moment()
 

@@ -6,12 +6,12 @@ spec data Query { graph: Graph, origin: Size, destination: Size, start: Rational
 
 spec fn Query.covers(self, t: Rational) -> Bool { t.is_between(@start, @end) }
 
-spec fn is_never_earlier(here: Curve?, destination: Curve?) -> Bool {
+spec fn is_always_later(here: Curve?, destination: Curve?) -> Bool {
   opaque
 
-  here is some(reached) and destination is some(best) and every t: Rational {
-    if best.covers(t) { best.at(t).is_at_most(reached.at(t)) }
-  }
+  here is some(reached)
+    and destination is some(best)
+    and best.is_before_until(reached, best.last_moment())
 }
 
 spec fn is_onward(offer: Curve, here: Curve, edge: Edge) -> Bool {
@@ -52,6 +52,11 @@ spec fn reaches(curves: [Curve?], node: Int, t: Rational, moment: Rational) -> B
   0 <= node < curves.size and curves[node] is some(found) and found.at(t).is_at_most(moment)
 }
 
+// Whether a trip that leaves at `t` can be at the destination before `moment`.
+spec fn Query.is_over(self, curves: [Curve?], t: Rational, moment: Rational) -> Bool {
+  @destination < curves.size and curves[@destination] is some(best) and best.at(t).is_below(moment)
+}
+
 // Whether every edge is spent, apart from those in `except` and those whose node is waiting.
 spec fn Query.is_passed_on(self, curves: [Curve?], pending: Agenda, except: [EdgeId]) -> Bool {
   opaque
@@ -68,10 +73,10 @@ spec fn Query.is_passed_on(self, curves: [Curve?], pending: Agenda, except: [Edg
 spec fn Query.is_spent(self, curves: [Curve?], edge: Edge) -> Bool {
   opaque
 
-  if edge.from < curves.size and curves[edge.from] is some(here) {
+  if edge.from != @destination and edge.from < curves.size and curves[edge.from] is some(here) {
     every t: Rational {
       if @covers(t) {
-        reaches(curves, @destination, t, here.at(t))
+        @is_over(curves, t, here.at(t))
           or reaches(curves, edge.to, t, edge.travel_time.at(here.at(t)))
       }
     }
@@ -99,7 +104,7 @@ proof fn turn_begins(
   claim if node == query.destination { query.is_passed_on(curves, pending, except: []) }
   claim if node < curves.size
       and query.destination < curves.size
-      and is_never_earlier(curves[node], curves[query.destination]) {
+      and is_always_later(curves[node], curves[query.destination]) {
     query.is_passed_on(curves, pending, except: [])
   }
 }
