@@ -444,7 +444,7 @@ pub fn Curve.end(self) -> read Ratio {
 
 // Returns the position of the piece that applies from `departure` on, or of the last one at the
 // end.
-fn Curve.piece_after(self, departure: Ratio) -> Size {
+pub fn Curve.piece_after(self, departure: Ratio) -> Size {
   claim result < @pieces.size
   claim if @covers(departure.value()) {
     departure.value().is_between(@boundary(result), @boundary(result + 1))

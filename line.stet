@@ -53,6 +53,20 @@ pub proof fn stays_apart(a: Line, b: Line, low: Rational, high: Rational, t: Rat
   rational.holds_at_an_end(slope_gap(b, a), shift_gap(b, a), low, high, t)
 }
 
+// Lines that part never meet again.
+pub proof fn diverges(a: Line, b: Line, low: Rational, high: Rational) {
+  require a.at(low).equals(b.at(low)), a.at(high).is_below(b.at(high)), low.is_at_most(high)
+  claim every t: Rational {
+    if low.is_below(t) { a.at(t).is_below(b.at(t)) }
+  } by {
+    compares_by_gap(a, b, low)
+    compares_by_gap(b, a, low)
+    compares_by_gap(b, a, high)
+    compares_by_gap(b, a, t)
+    rational.fails_past_root(slope_gap(b, a), shift_gap(b, a), low, high, t)
+  }
+}
+
 // If `a` is earlier from `low` and `b` is earlier from `high`, they can only meet in between.
 pub proof fn crosses_between(a: Line, b: Line, low: Rational, high: Rational, meeting: Rational) {
   require low.is_at_most(high), a.at(meeting).equals(b.at(meeting))

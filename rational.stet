@@ -93,6 +93,14 @@ pub proof fn holds_at_an_end(slope: Int, offset: Int, low: Rational, high: Ratio
   }
 }
 
+pub proof fn fails_past_root(slope: Int, offset: Int, root: Rational, high: Rational, t: Rational) {
+  require root.satisfies(slope, offset), root.satisfies(-slope, -offset)
+  require root.is_at_most(high), not high.satisfies(slope, offset), root.is_below(t)
+  claim not t.satisfies(slope, offset)
+
+  prove slope < 0
+}
+
 pub proof fn differences_are_equal(a: Rational, b: Rational, c: Rational, d: Rational) {
   claim if a.equals(c) and b.equals(d) { a.minus(b).equals(c.minus(d)) }
 }

@@ -46,14 +46,14 @@ spec fn is_unbeaten(envelope: Curve, kept: Curve, offer: Curve) -> Bool {
 }
 
 // Whether `moment` is on the piece at `index`, or at the end if no pieces are left.
-spec fn Curve.has_reached(self, index: Int, moment: Rational) -> Bool {
+pub spec fn Curve.has_reached(self, index: Int, moment: Rational) -> Bool {
   opaque
 
   0 <= index <= @pieces.size
     and moment.is_between(@boundary(index), @boundary(min(index + 1, @pieces.size)))
 }
 
-spec fn Curve.follows(self, line: Line, from: Rational, to: Rational) -> Bool {
+pub spec fn Curve.follows(self, line: Line, from: Rational, to: Rational) -> Bool {
   opaque
 
   every t: Rational {
@@ -61,7 +61,7 @@ spec fn Curve.follows(self, line: Line, from: Rational, to: Rational) -> Bool {
   }
 }
 
-proof fn stays_on_piece(curve: Curve, index: Int, from: Rational, to: Rational) {
+pub proof fn stays_on_piece(curve: Curve, index: Int, from: Rational, to: Rational) {
   require 0 <= index < curve.pieces.size and curve.has_reached(index, from)
   require from.is_at_most(to), to.is_at_most(curve.pieces[index].end.value())
   claim curve.follows(curve.pieces[index].line, from, to) and curve.has_reached(index, to)
