@@ -1,5 +1,5 @@
 import random
-import ./model { Town }
+import ./model { Road, Town }
 
 // The bridge takes 20 minutes at 6:00, 50 at 8:00 and 20 at 10:00. The ring road always takes 33.
 fn commute() -> Network<Text> {
@@ -53,7 +53,7 @@ fn profile_of(network: Network<Text>, start: Int, end: Int) -> Profile<Text> {
   network.profile("home", "work", Fraction(start), Fraction(end)) else panic("there's a route")
 }
 
-fn outline(found: Profile<Text>) -> Text {
+fn outline<Node: Key + Owned + Copy>(found: Profile<Node>) -> Text {
   found.stretches.map(each => "{each.start}..{each.end} {each.route.edges}").join(", ")
 }
 
@@ -352,7 +352,7 @@ test "a profile agrees with a single search across a grid of erratic streets" {
     for to in 0..36 {
       if (from / 6 - to / 6).abs() + (from % 6 - to % 6).abs() != 1 { continue }
       points = List.filled_by(8, slot => Point(slot * 1009 + rng.below(100), 20 + rng.below(800)))
-      town.roads.push(model.Road { from, to, points })
+      town.roads.push(Road { from, to, points })
     }
   }
 
@@ -431,4 +431,104 @@ test "a route of several edges is kept through a tie, until its last edge slows"
   network.add_edge("mill", "ford", TravelTime([Point(14, 5), Point(20, 3)]))
   network.add_edge("ford", "work", TravelTime([Point(27, 3), Point(37, 8)]))
   expect outline(profile_of(network, 0, 30)) == "0..20 [1, 2, 3], 20..30 [0]"
+}
+
+// The profile from a town's first node to its last.
+fn profile_across(town: Town, start: Int, end: Int) -> Profile<Int> {
+  network_of(town).profile(0, town.node_count - 1, Fraction(start), Fraction(end))
+    else panic("there's a route")
+}
+
+fn stretch_ends(found: Profile<Int>) -> List<Fraction> {
+  found.stretches.map(stretch => stretch.end)
+}
+
+fn shuffled_network_of(town: Town, edit rng: random.Rng) -> Network<Int> {
+  var network = Network<Int>(), nodes = List.filled_by(town.node_count, node => Int(node))
+  var roads = copy town.roads
+  rng.shuffle(edit nodes)
+  rng.shuffle(edit roads)
+  for node in nodes { network.add_node(node) }
+  for road in roads {
+    network.add_edge(road.from, road.to, TravelTime(road.points))
+  }
+
+  network
+}
+
+// Checks the stretches from moment 0, and that their moments are the same in other orders.
+fn expect_stretches(town: Town, end: Int, expected: Str) {
+  found = profile_across(town, 0, end)
+  expect outline(found) == expected
+
+  var rng = random.new(1)
+  for _ in 0..12 {
+    network = shuffled_network_of(town, edit rng)
+    other = network.profile(0, town.node_count - 1, Fraction(0), Fraction(end))
+    expect other.map(stretch_ends) == stretch_ends(found)
+  }
+}
+
+// A row of nodes, with the roads that join each to the next.
+fn row_of(hops: List<List<List<Point>>>) -> Town {
+  var town = Town { node_count: hops.size + 1, roads: [] }
+  for from, hop in hops {
+    for points in hop { town.roads.push(Road { from, to: from + 1, points }) }
+  }
+
+  town
+}
+
+fn always_takes(duration: Int) -> List<Point> { [Point(0, duration)] }
+
+fn slows_after(moment: Int) -> List<Point> { [Point(moment, 10), Point(moment + 10, 15)] }
+
+test "a route that's best throughout is the only one named" {
+  expect_stretches(row_of([[slows_after(20), always_takes(10)]]), 40, "0..40 [1]")
+}
+
+test "a change is to the route that stays best the longest" {
+  town = row_of([[[Point(0, 5), Point(20, 15)], slows_after(20), always_takes(10)]])
+  expect_stretches(town, 40, "0..10 [0], 10..40 [2]")
+
+  at_change = profile_across(town, 0, 40).at(Fraction(10)) else panic("it's in the window")
+  expect at_change.route.edges == [2] and at_change.arrival == Fraction(20)
+}
+
+test "a change comes as late as it can" {
+  town = row_of([[slows_after(20), [Point(0, 15), Point(10, 10)]]])
+  expect_stretches(town, 40, "0..20 [0], 20..40 [1]")
+}
+
+test "a route that's best again later only lasts until it's first beaten" {
+  town = row_of([[[Point(10, 10), Point(15, 12), Point(20, 10)], slows_after(25)]])
+  expect_stretches(town, 40, "0..25 [1], 25..40 [0]")
+}
+
+test "a route that reaches the ferry later, but catches the same boat, is as good" {
+  to_pier: List<List<Point>> = [[Point(10, 5), Point(20, 25)], always_takes(8)]
+  town = row_of([to_pier, [[Point(0, 60), Point(50, 10)]]])
+  expect_stretches(town, 40, "0..40 [1, 2]")
+  expect profile_across(town, 0, 40).points() == [Point(0, 60), Point(40, 20)]
+}
+
+test "the lasting road is chosen at each hop" {
+  town = row_of([[slows_after(20), always_takes(10)], [slows_after(40), always_takes(10)]])
+  expect_stretches(town, 40, "0..40 [1, 3]")
+}
+
+fn tied_pairs(count: Size) -> List<List<List<Point>>> {
+  List.filled_by(count, hop => [slows_after(20 * hop + 20), always_takes(10)])
+}
+
+test "the one lasting route is found among 2^60 that tie" {
+  town = row_of(tied_pairs(60))
+  expect_stretches(town, 1000, "0..1000 {List.filled_by(60, hop => 2 * hop + 1)}")
+  expect profile_across(town, 0, 1000).points() == [Point(0, 600), Point(1000, 600)]
+}
+
+test "the one lasting route is found among 2^60 on the way to a ferry" {
+  town = row_of(tied_pairs(60) + [[[Point(0, 1700), Point(1600, 100)]]])
+  expect_stretches(town, 1000, "0..1000 {List.filled_by(60, hop => 2 * hop + 1) + [120]}")
+  expect profile_across(town, 0, 1000).points() == [Point(0, 1700), Point(1000, 700)]
 }
