@@ -154,3 +154,156 @@ pub fn draw_ladder(edit rng: random.Rng) -> Town {
 
   town
 }
+
+// Draws junctions along a line, some in the same place, with roads both ways that take their length
+// when they're clear. So all routes that don't turn back tie, until a rush hour or a ferry parts
+// them.
+pub fn draw_tied_town(edit rng: random.Rng) -> Town {
+  var town = Town { node_count: 2 + rng.below(5), roads: [] }, places: List<Int> = [0]
+  for to in 1..town.node_count {
+    length = rng.below(3)
+    places.push(places[to - 1] + length)
+    is_water = rng.below(4) == 0
+    for _ in 0..=rng.below(3) {
+      points = if is_water { draw_ferry(edit rng, length) } else { draw_street(edit rng, length) }
+      town.roads.push(Road { from: to - 1, to, points })
+    }
+  }
+
+  for _ in 0..rng.below(town.node_count) {
+    (from, to) = (rng.below(town.node_count), rng.below(town.node_count))
+    points = draw_street(edit rng, (places[to] - places[from]).abs())
+    town.roads.push(Road { from, to, points })
+  }
+
+  town
+}
+
+fn draw_street(edit rng: random.Rng, clear: Int) -> List<Point> {
+  var points: List<Point> = [Point(-5, clear)], moment = -5
+  for _ in 0..rng.below(4) {
+    delay = 1 + rng.below(4)
+    start = moment + 1 + rng.below(12)
+    peak = start + 1 + rng.below(3)
+    moment = peak + delay + rng.below(2)
+    points.extend([Point(start, clear), Point(peak, clear + delay), Point(moment, clear)])
+  }
+
+  points
+}
+
+// A travel time can't jump, so the wait for the next boat builds up just after each one sails.
+fn draw_ferry(edit rng: random.Rng, crossing: Int) -> List<Point> {
+  var points = List<Point>(), sailing = -5
+  for _ in 0..=rng.below(4) {
+    wait = 1 + rng.below(15)
+    points.push(Point(sailing + 1, wait + crossing))
+    sailing += 1 + wait
+    points.push(Point(sailing, crossing))
+  }
+
+  points
+}
+
+// Where the stretches end, if each takes the route that stays best the longest. It tries every
+// route at each moment where one could start or stop being best.
+pub fn Town.stretch_ends(
+  self,
+  from: Int,
+  to: Int,
+  start: Fraction,
+  end: Fraction,
+) -> List<Fraction> {
+  standstill = [start, end].map(departure => Point { departure, duration: Fraction(0) })
+  routes = @routes_avoiding([from], from, to, standstill)
+  var bends = routes.flat_map(route => route.map(point => point.departure))
+  bends.sort_with((a, b) => a.compare(b) < 0)
+  bends.dedup()
+
+  var moments: List<Fraction> = [start]
+  for at in 1..bends.size {
+    moments += crossings(routes, bends[at - 1], bends[at]) + [bends[at]]
+  }
+
+  var ends = List<Fraction>(), lasting = best_at(routes, start)
+  for at in 1..moments.size {
+    best = best_at(routes, moments[at])
+    if not lasting.any(route => best.has(route)) {
+      ends.push(moments[at - 1])
+      lasting = best_at(routes, moments[at - 1])
+    }
+
+    lasting.retain(route => best.has(route))
+  }
+
+  ends + [end]
+}
+
+// Returns the travel time of each way to finish the trip that has come `so_far`.
+fn Town.routes_avoiding(
+  self,
+  visited: [Int],
+  from: Int,
+  to: Int,
+  so_far: [Point],
+) -> List<List<Point>> {
+  if from == to { return [copy so_far] }
+
+  @roads.filter(road => road.from == from and not visited.has(road.to)).flat_map(road => {
+    @routes_avoiding(visited + [road.to], road.to, to, chain(so_far, road.points))
+  })
+}
+
+fn chain(first: [Point], second: [Point]) -> List<Point> {
+  var departures: List<Fraction> = [first[0].departure]
+  for at in 1..first.size {
+    (left, right) = (first[at - 1].departure, first[at].departure)
+    (early, late) = (left.add(first[at - 1].duration), right.add(first[at].duration))
+    for Point { departure: bend, .. } in second {
+      if early.compare(bend) < 0 and bend.compare(late) < 0 {
+        departures.push(zero_between(left, early.sub(bend), right, late.sub(bend)))
+      }
+    }
+
+    departures.push(right)
+  }
+
+  departures.map(departure => {
+    arrival = arrival_over(second, arrival_over(first, departure))
+    Point { departure, duration: arrival.sub(departure) }
+  })
+}
+
+// Returns the moments at which the best route may change, where no route bends from `left` to
+// `right`.
+fn crossings(routes: [List<Point>], left: Fraction, right: Fraction) -> List<Fraction> {
+  (first, last) = (routes[best_at(routes, left)[0]], routes[best_at(routes, right)[0]])
+  left_gap = duration_at(first, left).sub(duration_at(last, left))
+  right_gap = duration_at(first, right).sub(duration_at(last, right))
+  if left_gap == Fraction(0) or right_gap == Fraction(0) { return [] }
+
+  middle = zero_between(left, left_gap, right, right_gap)
+  crossings(routes, left, middle) + [middle] + crossings(routes, middle, right)
+}
+
+// Where the straight line through two values is zero.
+fn zero_between(
+  left: Fraction,
+  at_left: Fraction,
+  right: Fraction,
+  at_right: Fraction,
+) -> Fraction {
+  share = at_left.div(at_left.sub(at_right)) else panic("the values differ")
+  left.add(right.sub(left).mul(share))
+}
+
+fn best_at(routes: [List<Point>], departure: Fraction) -> List<Size> {
+  durations = routes.map(route => duration_at(route, departure))
+  var best = List<Size>()
+  for at, duration in durations {
+    if best.first() is some(known) and duration.compare(durations[known]) < 0 { best.clear() }
+    if best.is_empty() or duration == durations[best[0]] { best.push(at) }
+  }
+
+  best
+}

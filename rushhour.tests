@@ -532,3 +532,23 @@ test "the one lasting route is found among 2^60 on the way to a ferry" {
   expect_stretches(town, 1000, "0..1000 {List.filled_by(60, hop => 2 * hop + 1) + [120]}")
   expect profile_across(town, 0, 1000).points() == [Point(0, 1700), Point(1000, 700)]
 }
+
+fn expect_longest_stretches(town: Town, start: Int, end: Int, edit rng: random.Rng) {
+  last = town.node_count - 1
+  expected = town.stretch_ends(0, last, Fraction(start), Fraction(end))
+  for network in [network_of(town), shuffled_network_of(town, edit rng)] {
+    expect network.profile(0, last, Fraction(start), Fraction(end)).map(stretch_ends) == expected
+  }
+
+  expect_best_across(town, start, end)
+}
+
+test "each stretch lasts as long as any route could, in any order of nodes and edges" (seed: u64) {
+  var rng = random.new(seed)
+  town = if each(true, false) { model.draw_tied_town(edit rng) } else { model.draw_town(edit rng) }
+  if town.earliest_arrival(0, town.node_count - 1, Fraction(0)) is none { return }
+
+  start = rng.below(10) - 6
+  end = start + rng.below(40)
+  expect_longest_stretches(town, start, end, edit rng)
+}
