@@ -48,7 +48,7 @@ demo/main.stet is a longer example, with clock times and a tunnel that opens lat
 | `network.add_edge(from, to, travel_time)` | Adds a one-way edge, and returns the id by which routes name it. Nodes are of a type that you choose. |
 | `network.search(from, to, departure)` | Returns the best trip for one departure. |
 | `network.profile(from, to, start, end)` | Returns the best trips for a window, with both ends included. |
-| `profile.stretches` | Has the best route in each stretch, in order. |
+| `profile.stretches` | Has the best route in each stretch, in order. Each takes a route that stays best the longest, so there are as few as possible. |
 | `profile.at(departure)` | Returns the best trip, or none outside the window. |
 | `profile.quickest()` | Returns the shortest trip, and the first of them if several tie. |
 | `profile.latest_start(deadline)` | Returns the last trip in the window that arrives by the deadline, or none. |

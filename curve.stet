@@ -534,6 +534,13 @@ pub fn Curve.latest_start(self, deadline: Ratio) -> Ratio? {
   departure
 }
 
+// Returns the last departure that arrives when this one does, as by catching the same ferry.
+pub fn Curve.last_as_good(self, departure: Ratio) -> Ratio {
+  proved require @covers(departure.value())
+
+  @latest_start(@arrival(departure)) else panic("the departure itself is in time")
+}
+
 // Returns how many pieces arrive by `deadline` from their ends. It's a binary search, written out
 // because a proof can't follow `partition_point` through arithmetic that allocates.
 fn Curve.count_ending_by(self, deadline: Ratio) -> Size {

@@ -11,7 +11,11 @@ pub type EdgeId = Size
 
 pub data Edge { from: Size, to: Size, travel_time: TravelTime }
 
-pub type Graph { pub readonly edges: List<Edge>, pub readonly outgoing: List<List<EdgeId>> }
+pub type Graph {
+  pub readonly edges: List<Edge>,
+  pub readonly outgoing: List<List<EdgeId>>,
+  pub readonly incoming: List<List<EdgeId>>,
+}
   claim every edge in @edges { edge.from < @outgoing.size and edge.to < @outgoing.size }
 
   // Each node lists exactly the edges that leave it.
@@ -20,7 +24,14 @@ pub type Graph { pub readonly edges: List<Edge>, pub readonly outgoing: List<Lis
     every id in ids { id < @edges.size and @edges[id].from == node }
   }
 
-pub fn Graph.new() -> Graph { Graph { edges: [], outgoing: [] } }
+  // And exactly those that enter it.
+  claim @incoming.size == @outgoing.size
+  claim every id, edge in @edges { @incoming[edge.to].has(id) }
+  claim every node, ids in @incoming {
+    every id in ids { id < @edges.size and @edges[id].to == node }
+  }
+
+pub fn Graph.new() -> Graph { Graph { edges: [], outgoing: [], incoming: [] } }
 
 pub fn Graph.node_count(self) -> Size { @outgoing.size }
 
@@ -28,6 +39,7 @@ pub fn Graph.add_node(edit self) {
   claim @edges == old @edges and @outgoing.size == old @outgoing.size + 1
 
   @outgoing.push([])
+  @incoming.push([])
 }
 
 pub fn Graph.add_edge(edit self, take edge: Edge) -> EdgeId {
@@ -37,6 +49,7 @@ pub fn Graph.add_edge(edit self, take edge: Edge) -> EdgeId {
 
   id = @edges.size
   @outgoing[edge.from].push(id)
+  @incoming[edge.to].push(id)
   @edges.push(edge)
   id
 }

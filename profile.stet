@@ -43,48 +43,10 @@ internal spec fn Profile.gives(self, given: Trip<Node>) -> Bool {
     and any stretch in @stretches { stretch.covers(leaves) and stretch.route == given.route }
 }
 
-// `routes` spells out each route that the curve's pieces name.
-internal fn Profile.of(take curve: Curve, routes: Map<Size, Route<Node>>) -> Profile<Node> {
+internal fn Profile.of(take curve: Curve, take stretches: List<Stretch<Node>>) -> Profile<Node> {
   proved require curve.pieces.size > 0
-  claim tiles(result.stretches, (old curve).start.value(), (old curve).last_moment())
-  claim result.curve == old curve
-  claim every stretch in result.stretches {
-    any number: Size {
-      is_named(old curve, number, stretch.start.value(), stretch.end.value())
-        and routes.get(number) == stretch.route
-    }
-  }
-
-  var stretches = List<Stretch<Node>>(), start = Fraction.from_ratio(curve.start)
-  for at, piece in curve.pieces {
-    invariant start.value().is_at_most(curve.boundary(at))
-    invariant if stretches.last() is some(last) {
-      last.end == start and tiles(stretches, curve.start.value(), start.value())
-    } else {
-      start.value().equals(curve.start.value())
-    }
-
-    invariant if at == curve.pieces.size {
-      stretches.size > 0 and start.value().equals(curve.last_moment())
-    }
-
-    invariant at == curve.pieces.size
-      or is_named(curve, curve.pieces[at].route, start.value(), curve.boundary(at))
-    invariant every stretch in stretches {
-      any number: Size {
-        is_named(curve, number, stretch.start.value(), stretch.end.value())
-          and routes.get(number) == stretch.route
-      }
-    }
-
-    proof stretch_goes_on(curve, at, start.value())
-    if curve.pieces.get(at + 1)?.route == piece.route { continue }
-
-    end = Fraction.from_ratio(piece.end)
-    route = routes.get(piece.route) else panic("each piece's route is spelled out")
-    stretches.push(Stretch { start, end, route })
-    start = end
-  }
+  proved require tiles(stretches, curve.start.value(), curve.last_moment())
+  claim result.curve == old curve and result.stretches == old stretches
 
   Profile { stretches, curve }
 }

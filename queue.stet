@@ -55,12 +55,13 @@ pub fn Queue.is_empty(self) -> Bool {
 
 pub spec fn Queue.size(self) -> Int { @visits.size }
 
-pub fn Queue.push(edit self, take added: Visit) {
+// With `wins_ties`, the visit is the next to be popped unless another has a lesser key.
+pub fn Queue.push(edit self, take added: Visit, wins_ties: Bool = false) {
   claim @has(added)
   claim every visit: Visit { @has(visit) == ((old self).has(visit) or visit == added) }
 
   @visits.push(added)
-  sift_up(edit @visits, @visits.size - 1)
+  sift_up(edit @visits, @visits.size - 1, wins_ties)
 }
 
 pub fn Queue.pop(edit self) -> Visit? {
@@ -79,17 +80,20 @@ pub fn Queue.pop(edit self) -> Visit? {
 
   leaf = sink_root(edit @visits)
   first = @visits.swap_remove(leaf)
-  if leaf < @visits.size { sift_up(edit @visits, leaf) }
+  if leaf < @visits.size { sift_up(edit @visits, leaf, wins_ties: false) }
   first
 }
 
-fn sift_up(edit visits: List<Visit>, from: Size) {
+fn sift_up(edit visits: List<Visit>, from: Size, wins_ties: Bool) {
   proved require is_ordered_around(visits, from) and may_be_parent(visits, visits[from], from)
   claim is_ordered(visits) and is_permutation(visits, old visits)
 
   var at = from
-  while at > 0 and visits[at].key.compare(visits[(at - 1) / 2].key) < 0 {
+  while at > 0 {
     invariant is_ordered_around(visits, at) and may_be_parent(visits, visits[at], at)
+
+    order = visits[at].key.compare(visits[(at - 1) / 2].key)
+    if order > 0 or (order == 0 and not wins_ties) { break }
 
     visits.swap(at, (at - 1) / 2)
     at = (at - 1) / 2

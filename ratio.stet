@@ -45,6 +45,12 @@ pub fn Ratio.compare(self, other: Ratio) -> Int {
   @numerator.mul(other.denominator).compare(other.numerator.mul(@denominator))
 }
 
+pub fn Ratio.min(self, other: Ratio) -> Ratio {
+  claim result.value().is_lesser_of(@value(), other.value())
+
+  if @compare(other) <= 0 { self } else { other }
+}
+
 pub fn Ratio.add(self, other: Ratio) -> Ratio {
   claim result.value() == @value().plus(other.value())
 
@@ -61,6 +67,10 @@ pub fn Ratio.sub(self, other: Ratio) -> Ratio {
     numerator: @numerator.mul(other.denominator).sub(other.numerator.mul(@denominator)),
     denominator: @denominator.mul(other.denominator),
   }
+}
+
+pub fn Ratio.neg(self) -> Ratio {
+  Ratio { numerator: @numerator.neg(), denominator: @denominator }
 }
 
 // Returns the same value in lowest terms, given a multiple of the factor that its terms share.

@@ -4,13 +4,12 @@ pub module
 
 part proofs/rushhour
 
-import ./curve { Curve, Piece }
+import ./closings { Closings }
 import ./fraction
 import ./graph { Edge, Graph }
 import ./profile
 import ./rational { Rational }
-import ./routes { Routes }
-import ./sweep { Best, sweep }
+import ./sweep { Swept, sweep }
 import ./ties
 import ./travel
 import ./trip
@@ -124,12 +123,8 @@ pub fn Network.profile(self, from: Node, to: Node, start: Fraction, end: Fractio
   proof routes_lead(self, origin, destination)
   if end.compare(start) < 0 { fail :backward_window }
 
-  Best { curve, routes } = try sweep(@graph, origin, destination, start.ratio, end.ratio)
-  steady = ties.keep_until_beaten(curve, @graph, routes, proof_only((origin, destination)))
-  spelled = @spell_routes(origin, steady, routes)
-  found = Profile<Node>.of(steady, spelled)
-  proof stretches_are_best(self, origin, destination, curve, routes, found)
-  found
+  swept = try sweep(@graph, origin, destination, start.ratio, end.ratio)
+  Profile<Node>.of(swept.best, @stretches(swept))
 }
 
 // Whether `route` joins the two nodes and arrives at `arrival`, and no other route arrives sooner.
@@ -206,16 +201,16 @@ fn Network.ends(self, from: Node, to: Node) -> (Size, Size) fails QueryError {
   (origin, destination)
 }
 
-// Returns each route that a curve names, by its number.
-fn Network.spell_routes(self, origin: Size, best: Curve, known: Routes) -> Map<Size, Route<Node>> {
-  claim every number, route in result { @spells(route, origin, known.spelled(number)) }
-
-  var spelled = Map<Size, Route<Node>>()
-  for Piece { route, .. } in best.pieces {
-    if not spelled.has(route) { spelled[route] = @route(origin, known.edges(route)) }
+fn Network.stretches(self, swept: Swept) -> List<Stretch<Node>> {
+  var stretches = List<Stretch<Node>>(), closings = Closings()
+  var start = Fraction.from_ratio(swept.best.start)
+  loop {
+    choice = ties.longest_lasting(@graph, swept, start.ratio, edit closings)
+    end = Fraction.from_ratio(choice.end)
+    stretches.push(Stretch { start, end, route: @route(swept.origin, choice.edges) })
+    if swept.is_last(end.ratio) { return stretches }
+    start = end
   }
-
-  spelled
 }
 
 fn Network.route(self, origin: Size, edges: [EdgeId]) -> Route<Node> {

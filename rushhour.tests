@@ -1,4 +1,5 @@
 import random
+import ./curve { Piece }
 import ./model { Road, Town }
 
 // The bridge takes 20 minutes at 6:00, 50 at 8:00 and 20 at 10:00. The ring road always takes 33.
@@ -551,4 +552,48 @@ test "each stretch lasts as long as any route could, in any order of nodes and e
   start = rng.below(10) - 6
   end = start + rng.below(40)
   expect_longest_stretches(town, start, end, edit rng)
+}
+
+// The two direct roads are best in turn, so node 1 is never reached before the destination is.
+test "a lasting route may end with edges that take no time" {
+  var town = row_of([[always_takes(10)], [always_takes(0)], [always_takes(0)]])
+  town.roads.push(Road { from: 0, to: 3, points: slows_after(20) })
+  town.roads.push(Road { from: 0, to: 3, points: [Point(0, 15), Point(10, 10)] })
+  expect_stretches(town, 40, "0..40 [0, 1, 2]")
+}
+
+// Edge 0 is soonest at the pier for the boat at 50, but was beaten at 10, while boats left at once.
+test "a stretch may end during a wait, when its route misses the boat" {
+  to_pier: List<List<Point>> = [
+    [Point(5, 10), Point(10, 12), Point(15, 10)],
+    [Point(25, 10), Point(35, 30)],
+    [Point(22, 10), Point(27, 15)],
+  ]
+  ferry: List<Point> = [Point(29, 10), Point(30, 30), Point(50, 10)]
+  end = each(38, 40, 60)
+  expect_stretches(row_of([to_pier, [ferry]]), end, "0..35 [2, 3], 35..{end} [0, 3]")
+}
+
+// Searching the whole grid for each boat would take far longer than a test may.
+test "a grid of equal streets isn't searched again each time that the best ferry changes" {
+  (side, pier, island) = (140, 140 * 140 - 1, -1)
+  street = TravelTime(always_takes(50))
+  var network = Network<Int>()
+  for row in 0..side {
+    for column in 1..side {
+      for (to, step) in [(row * side + column, 1), (column * side + row, side)] {
+        network.add_edge(to - step, to, street)
+        network.add_edge(to, to - step, street)
+      }
+    }
+  }
+
+  for first in [13_900, 13_950] {
+    sailings = List.filled_by(1600, boat => first + 100 * boat)
+    points = sailings.flat_map(sailing => [Point(sailing - 99, 109), Point(sailing, 10)])
+    network.add_edge(pier, island, TravelTime(points))
+  }
+
+  found = network.profile(0, island, Fraction(10), Fraction(150_000)) else panic("there's a route")
+  expect found.stretches.size == 3000
 }

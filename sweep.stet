@@ -9,25 +9,42 @@ import ./rational { Rational }
 import ./routes { Routes }
 import ./travel
 
-// The earliest arrivals at the destination, and the routes that the curve's pieces name.
-pub data Best { curve: Curve, routes: Routes }
+// `best` has the earliest arrivals at the destination. `curves` has those at each node, wherever
+// they're no later than `best`.
+pub data Swept {
+  origin: Size,
+  destination: Size,
+  best: Curve,
+  curves: List<Curve?>,
+  routes: Routes,
+}
+
+pub fn Swept.curve(self, node: Size) -> read Curve {
+  @curves[node] else panic("only a node that was reached is asked for")
+}
+
+pub fn Swept.is_last(self, departure: Ratio) -> Bool {
+  claim result == @best.last_moment().is_at_most(departure.value())
+
+  departure.compare(@best.end()) >= 0
+}
 
 // Each node keeps the lower envelope of the curves that have reached it. Unlike a single arrival, a
 // curve can still improve after it has been passed on, and its node is then queued again.
 //
 // Nodes take their turns by the shortest trip to them in the window. So the destination's best
 // routes are found before the nodes that are farther away, which are then too late to go on from.
-pub fn sweep(graph: Graph, origin: Size, destination: Size, start: Ratio, end: Ratio) -> Best? {
+pub fn sweep(graph: Graph, origin: Size, destination: Size, start: Ratio, end: Ratio) -> Swept? {
   proved require start.value().is_at_most(end.value())
   claim (result is not none) == graph.connects(origin, destination)
-  claim if result is some(best) { best.curve.spans(start.value(), end.value()) }
-  claim if result is some(best) {
+  claim if result is some(swept) { swept.best.spans(start.value(), end.value()) }
+  claim if result is some(swept) {
     every t: Rational {
-      if best.curve.covers(t) { graph.is_unbeaten(origin, destination, t, best.curve.at(t)) }
+      if swept.best.covers(t) { graph.is_unbeaten(origin, destination, t, swept.best.at(t)) }
     }
   }
 
-  claim if result is some(best) { best.routes.achieve(best.curve, graph, origin, destination) }
+  claim if result is some(swept) { swept.routes.achieve(swept.best, graph, origin, destination) }
 
   // Whether there's a route doesn't depend on the time, and one departure is far cheaper to try.
   if graph.search(origin, destination, start) is none { return none }
@@ -77,7 +94,8 @@ pub fn sweep(graph: Graph, origin: Size, destination: Size, start: Ratio, end: R
     }
   }
 
-  Best { curve: curves[destination].take() else panic("a search found a route"), routes: known }
+  best = curves[destination] else panic("a search found a route")
+  Swept { origin, destination, best, curves, routes: known }
 }
 
 // The curve of the trips that go on from `here` over an edge.

@@ -1,105 +1,84 @@
-// Chooses among routes that tie. A sweep keeps whichever it met first, and so may change route at a
-// moment when the one before is still as good.
-part proofs/ties
-
-import ./curve { Curve, Piece }
+// Chooses among routes that tie. Each stretch takes one that stays best the longest, which gives
+// the fewest stretches.
+import ./closings { Closings }
+import ./curve { Curve }
 import ./graph { EdgeId, Graph }
-import ./line { stays_below }
+import ./queue { Queue, Visit }
 import ./ratio { Ratio }
-import ./rational { Rational }
-import ./routes { Routes }
-import ./travel
+import ./sweep { Swept }
 
-// Returns the same arrivals, with each route kept until it's beaten. `ends` are the two nodes that
-// the routes join.
-pub fn keep_until_beaten(
-  best: Curve,
+// A route that's best from the start of a stretch until `end`.
+pub data Choice { end: Ratio, edges: List<EdgeId> }
+
+// A trip that's at a node by `due` can go on by `edge`, and get through each edge from there to the
+// destination before it closes.
+data Label { due: Ratio, edge: EdgeId?, is_waiting: Bool = true }
+
+// A node is queued under its prospect, negated so that the latest comes first.
+data Search { labels: Map<Size, Label>, queue: Queue }
+
+// Returns a route that stays best the longest from `start`. That's the one which can leave the
+// latest and find none of its edges closed, so this is Dijkstra's search, back from the
+// destination.
+pub fn longest_lasting(
   graph: Graph,
-  routes: Routes,
-  ends: ProofOnly<(Size, Size)>,
-) -> Curve {
-  proved require routes.achieve(best, graph, ends.0, ends.1)
-  claim result.spans(best.start.value(), best.last_moment())
-  claim agrees(result, best)
-  claim routes.achieve(result, graph, ends.0, ends.1)
+  swept: Swept,
+  start: Ratio,
+  edit closings: Closings,
+) -> Choice {
+  best = swept.best
+  from = best.last_as_good(start)
+  var search = Search { labels: Map(), queue: Queue() }
+  search.offer(swept, from, swept.destination, Label { due: best.arrival(best.end()), edge: none })
 
-  spec contest = Contest { best, graph, routes, origin: ends.0, destination: ends.1 }
-  var kept = Curve.starting_at(best.start), current = best.pieces[0].route
-  for at, piece in best.pieces {
-    invariant kept.last_moment() == best.boundary(at) and agrees(kept, best)
-    invariant contest.is_tied_by(kept)
-      and contest.ties(current, best.boundary(at), best.boundary(at))
-
-    proof piece_ties(contest, at)
-    if piece.route != current {
-      rival = along(graph, routes.edges(current), kept.end(), piece.end)
-      for step, Piece { end, line, .. } in rival.pieces {
-        invariant kept.start == best.start and agrees(kept, best)
-        invariant kept.last_moment().is_between(best.boundary(at), piece.end.value())
-        invariant kept.last_moment().is_at_most(rival.boundary(step))
-
-        // The route in use has been as good as this piece's at every moment so far.
-        invariant contest.ties(current, best.boundary(at), rival.boundary(step))
-
-        // Both lines start together, so they tie all the way if they also end together.
-        if line.compare_at(piece.line, end) != 0 {
-          current = piece.route
-          break
-        }
-
-        proof tie_goes_on(contest, at, current, rival, step)
-        if end.compare(piece.end) < 0 {
-          spec before = kept
-          follow(edit kept, best, at, end, current)
-          proof stays_tied(contest, before, kept, current, best.boundary(at))
-        }
-      }
+  loop {
+    Visit { node, key } = search.queue.pop() else panic("some route is best")
+    if node == swept.origin {
+      return Choice { end: best.end().min(key.neg()), edges: search.trace(graph, node) }
     }
 
-    spec before = kept
-    follow(edit kept, best, at, piece.end, current)
-    proof stays_tied(contest, before, kept, current, best.boundary(at))
-  }
+    if not replace(edit search.labels[node].is_waiting, false) { continue }
 
-  proof tied_is_achieved(contest, kept)
-  kept
+    due = search.labels[node].due
+    soonest = swept.curve(node).arrival(from)
+    for id in graph.incoming[node] {
+      edge = graph.edges[id]
+      if swept.curves[edge.from] is none { continue }
+
+      deadline = closings.deadline(graph, swept, from, id, soonest, due) else continue
+      label = Label { due: edge.travel_time.latest_entry(deadline), edge: id }
+      search.offer(swept, from, edge.from, label)
+    }
+  }
 }
 
-pub spec fn agrees(kept: Curve, best: Curve) -> Bool {
-  every t: Rational {
-    if kept.covers(t) { kept.at(t).equals(best.at(t)) }
-  }
+// Keeps a label if it's later than the node's own, and a trip that leaves at `from` is in time for
+// it.
+fn Search.offer(edit self, swept: Swept, from: Ratio, node: Size, take label: Label) {
+  if @labels.get(node) is some(known) and known.due.compare(label.due) >= 0 { return }
+
+  latest = prospect(swept.curve(node), label.due) else return
+  if latest.compare(from) < 0 { return }
+
+  // Where many routes tie, winning ties follows one of them straight to the origin.
+  @queue.push(Visit { node, key: latest.neg() }, wins_ties: true)
+  @labels[node] = label
 }
 
-// Extends `kept` to `end` along one of `best`'s pieces, under a route that ties with it.
-fn follow(edit kept: Curve, best: Curve, at: Size, end: Ratio, route: Size) {
-  proved require at < best.pieces.size and agrees(kept, best)
-  proved require kept.last_moment().is_between(best.boundary(at), end.value())
-  proved require end.value().is_at_most(best.boundary(at + 1))
-  proved require kept.start == best.start
-  claim kept.start == best.start and kept.pieces.size > 0 and kept.last_moment() == end.value()
-  claim agrees(kept, best) and curve.adds_route(old kept, kept, route)
-
-  proof {
-    curve.follows_piece(best, at)
-    curve.boundaries_rise(kept, 0, kept.pieces.size)
-  }
-
-  kept.extend(end, best.pieces[at].line, route)
+// Returns the last departure that's at a node by `due`. If the whole window is in time, it returns
+// `due`, which is no sooner than the window's end, so that a later label always has a later
+// prospect. That gives each node only one turn.
+fn prospect(arrivals: Curve, due: Ratio) -> Ratio? {
+  latest = try arrivals.latest_start(due)
+  if latest.compare(arrivals.end()) < 0 { latest } else { due }
 }
 
-// The curve of one route.
-fn along(graph: Graph, edges: [EdgeId], start: Ratio, end: Ratio) -> Curve {
-  proved require start.value().is_at_most(end.value())
-  claim result.spans(start.value(), end.value())
-  claim is_along(result, graph, edges)
-
-  var chained = Curve.standstill(start, end, route: 0)
-  for at, id in edges {
-    spec before = chained
-    chained = chained.then(graph.edges[id].travel_time)
-    proof chain_goes_on(before, chained, graph, edges[..at + 1])
+fn Search.trace(self, graph: Graph, origin: Size) -> List<EdgeId> {
+  var route = List<EdgeId>(), node = origin
+  while @labels[node].edge is some(id) {
+    route.push(id)
+    node = graph.edges[id].to
   }
 
-  chained
+  route
 }

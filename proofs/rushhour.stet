@@ -41,60 +41,6 @@ proof fn prefix_leads<Node: Key + Owned + Copy>(
   }
 }
 
-proof fn stretches_are_best<Node: Key + Owned + Copy>(
-  network: Network<Node>,
-  origin: Size,
-  destination: Size,
-  swept: Curve,
-  known: Routes,
-  found: Profile<Node>,
-) {
-  require origin < network.nodes.size, destination < network.nodes.size
-
-  spec from = network.nodes[origin]
-  spec to = network.nodes[destination]
-
-  require every t: Rational {
-    if swept.covers(t) {
-      network.graph.is_unbeaten(origin, destination, t, swept.at(t))
-    }
-  }
-
-  require swept.pieces.size > 0, found.curve.spans(swept.start.value(), swept.last_moment())
-  require ties.agrees(found.curve, swept),
-    known.achieve(found.curve, network.graph, origin, destination)
-  require every stretch in found.stretches {
-    any number: Size {
-      profile.is_named(found.curve, number, stretch.start.value(), stretch.end.value())
-        and stretch.route.edges == known.spelled(number)
-        and if network.graph.leads(stretch.route.edges, origin, destination) {
-          network.is_route(stretch.route, from, to)
-        }
-    }
-  }
-
-  claim network.is_best_profile(from, to, found)
-
-  routes_lead(network, origin, destination)
-  curve.names_are_covered(found.curve)
-  prove every stretch in found.stretches {
-    every t: Rational {
-      if stretch.covers(t) {
-        network.is_best(from, to, stretch.route, t, found.curve.at(t))
-      }
-    }
-  } by {
-    prove any number: Size {
-      found.curve.names(number, t) and stretch.route.edges == known.spelled(number)
-    }
-
-    prove network.graph.leads(stretch.route.edges, origin, destination)
-    prove found.curve.at(t).equals(network.arrival_by(stretch.route, t))
-    prove swept.covers(t) and found.curve.at(t).equals(swept.at(t))
-    unfold network.graph.is_unbeaten(origin, destination, t, swept.at(t))
-  }
-}
-
 internal proof fn route_keeps_order<Node: Key + Owned + Copy>(
   network: Network<Node>,
   route: Route<Node>,
