@@ -7,8 +7,7 @@ import ./ratio { Ratio }
 import ./rational { Rational, is_order }
 import ./travel { TravelTime }
 
-// `route` is a number of the caller's choice, which says how the piece's arrivals are achieved.
-pub data Piece { end: Ratio, line: Line, route: Size }
+pub data Piece { end: Ratio, line: Line }
 
 // A piece starts where the one before it ends, so a curve can't have a gap. Only a window that's a
 // single moment has a piece of no length.
@@ -61,26 +60,6 @@ spec fn arrival_on(pieces: [Piece], moment: Rational) -> Rational {
   }
 }
 
-// Whether `route` is named for `moment`. Where two pieces meet, both of their routes are.
-pub spec fn Curve.names(self, route: Size, moment: Rational) -> Bool {
-  opaque
-
-  any i, piece in @pieces {
-    piece.route == route and moment.is_between(@boundary(i), piece.end.value())
-  }
-}
-
-// Whether a route is only named for the moments that `other` names it for.
-pub spec fn Curve.has_routes_of(self, other: Curve) -> Bool {
-  opaque
-
-  every route: Size {
-    every t: Rational {
-      if @names(route, t) { other.names(route, t) }
-    }
-  }
-}
-
 // A curve with no pieces yet, for `extend` to add to.
 pub fn Curve.starting_at(start: Ratio) -> Curve {
   claim result.start == start and result.pieces.size == 0
@@ -89,11 +68,10 @@ pub fn Curve.starting_at(start: Ratio) -> Curve {
 }
 
 // The curve of a trip that goes nowhere, and so arrives as it leaves.
-pub fn Curve.standstill(start: Ratio, end: Ratio, route: Size) -> Curve {
+pub fn Curve.standstill(start: Ratio, end: Ratio) -> Curve {
   proved require start.value().is_at_most(end.value())
   claim result.spans(start.value(), end.value())
   claim every t: Rational { result.at(t).equals(t) }
-  claim result.pieces.size == 1 and result.pieces[0].route == route
 
   line = Line {
     scale: Integer.from_int(1),
@@ -102,11 +80,11 @@ pub fn Curve.standstill(start: Ratio, end: Ratio, route: Size) -> Curve {
   }
 
   prove every t: Rational { line.at(t) == t }
-  Curve { start, pieces: [Piece { end, line, route }] }
+  Curve { start, pieces: [Piece { end, line }] }
 }
 
 // Adds a piece, or lengthens the last one if it's the same.
-pub fn Curve.extend(edit self, take end: Ratio, take line: Line, route: Size) {
+pub fn Curve.extend(edit self, take end: Ratio, take line: Line) {
   spec was = old self
   spec joint = was.last_moment()
 
@@ -114,13 +92,12 @@ pub fn Curve.extend(edit self, take end: Ratio, take line: Line, route: Size) {
   proved require if was.pieces.size > 0 { was.at(joint).equals(line.at(joint)) }
   claim @start == was.start and @pieces.size > 0 and @last_moment() == (old end).value()
   claim is_extension(was, self, old line)
-  claim adds_route(was, self, route) by { last_piece_adds_route(was, self) }
 
   proof if @pieces.size > 0 { follows_piece(self, @pieces.size - 1) }
-  if edit @pieces.last() is some(last) and last.route == route and last.line == line {
+  if edit @pieces.last() is some(last) and last.line == line {
     last.end = end
   } else {
-    @pieces.push(Piece { end, line, route })
+    @pieces.push(Piece { end, line })
   }
 
   prove every t: Rational {
@@ -143,46 +120,16 @@ pub spec fn is_extension(before: Curve, after: Curve, line: Line) -> Bool {
     }
 }
 
-// Whether `after` names the routes that `before` does, and then `route`.
-pub spec fn adds_route(before: Curve, after: Curve, route: Size) -> Bool {
-  opaque
-
-  every named: Size {
-    every t: Rational {
-      if after.names(named, t) and not before.names(named, t) {
-        named == route and t.is_between(before.last_moment(), after.last_moment())
-      }
-    }
-  }
-}
-
-// Gives each piece the route at its position in `routes`, and changes nothing else.
-pub fn Curve.renumber(edit self, routes: [Size]) {
-  proved require routes.size == @pieces.size
-  claim @pieces.size == routes.size and every i, piece in @pieces {
-    piece.route == routes[i] and piece.end == (old @pieces)[i].end
-  }
-
-  claim @start == old @start and @pieces.size == old @pieces.size
-  claim @last_moment() == (old self).last_moment()
-  claim every t: Rational { @at(t) == (old self).at(t) } by {
-    ignores_routes(@pieces, old @pieces, t)
-  }
-
-  for at in 0..@pieces.size { @pieces[at].route = routes[at] }
-}
-
 // The curve of a trip along this one and then over an edge. A piece is cut wherever it reaches the
 // edge at one of the edge's listed moments.
 pub fn Curve.then(self, edge: TravelTime) -> Curve {
   claim @pieces.size > 0 and result.spans(@start.value(), @last_moment())
-  claim result.has_routes_of(self)
   claim every t: Rational {
     if @covers(t) { result.at(t).equals(edge.at(@at(t))) }
   }
 
   var chained = Curve.starting_at(@start), next = edge.line_after(@first_arrival())
-  for at, Piece { end, line, .. } in @pieces {
+  for at, Piece { end, line } in @pieces {
     invariant chained.last_moment() == @boundary(at)
     invariant edge.applies(next, @at(chained.last_moment()))
 
@@ -224,9 +171,6 @@ fn Curve.extend_chain(edit self, first: Curve, at: Size, edge: TravelTime, next:
   proved require edge.applies(next, first.pieces[at].line.at(end.value()))
   claim @start == old @start and @pieces.size > 0 and @last_moment() == end.value()
   claim is_chain(self, first, edge)
-  claim if (old self).has_routes_of(first) { @has_routes_of(first) } by {
-    keeps_routes(old self, self, first, at)
-  }
 
   piece = first.pieces[at]
   line = piece.line.then(edge.lines[next])
@@ -240,18 +184,16 @@ fn Curve.extend_chain(edit self, first: Curve, at: Size, edge: TravelTime, next:
   }
 
   proof boundaries_rise(self, 0, @pieces.size)
-  @extend(end, line, piece.route)
+  @extend(end, line)
 }
 
-// The earlier of two curves at each moment of the window that they share. Where they tie over a
-// stretch, this one is kept. Returns none if `offer` is nowhere earlier.
+// The earlier of two curves at each moment of the window that they share. Returns none if `offer`
+// is nowhere earlier.
 pub fn Curve.lower_envelope(self, offer: Curve) -> Curve? {
   proved require offer.spans(@start.value(), @last_moment())
   claim if result is some(envelope) {
     envelope.spans(@start.value(), @last_moment()) and is_envelope(envelope, self, offer)
   }
-
-  claim if result is some(envelope) { has_lower_routes(envelope, self, offer) }
 
   claim if result is none {
     every t: Rational {
@@ -279,7 +221,6 @@ pub fn Curve.lower_envelope(self, offer: Curve) -> Curve? {
 
     // What has been built so far is the earlier of the two at every moment.
     invariant is_envelope(envelope, self, offer)
-    invariant has_lower_routes(envelope, self, offer)
 
     kept = @pieces[at_kept]
     offered = offer.pieces[at_offered]
@@ -301,7 +242,6 @@ pub fn Curve.lower_envelope(self, offer: Curve) -> Curve? {
 
     envelope.extend_lower(kept, offered, end, at_start, at_end)
     proof envelope_grows(before, envelope, self, kept.line, offer, offered.line)
-    proof lower_routes_grow(before, envelope, self, at_kept, offer, at_offered)
 
     if at_start < 0 or at_end < 0 { is_improved = true }
     if order <= 0 { at_kept += 1 }
@@ -321,20 +261,6 @@ pub spec fn is_envelope(envelope: Curve, a: Curve, b: Curve) -> Bool {
 
   every t: Rational {
     if envelope.covers(t) { envelope.at(t).is_lesser_of(a.at(t), b.at(t)) }
-  }
-}
-
-// Whether each route that `envelope` names is that of a curve which is the earlier at that moment.
-pub spec fn has_lower_routes(envelope: Curve, a: Curve, b: Curve) -> Bool {
-  opaque
-
-  every route: Size {
-    every t: Rational {
-      if envelope.names(route, t) {
-        (a.names(route, t) and a.at(t).is_at_most(b.at(t)))
-          or (b.names(route, t) and b.at(t).is_at_most(a.at(t)))
-      }
-    }
   }
 }
 
@@ -360,7 +286,6 @@ fn Curve.extend_lower(
 
   claim @start == was.start and @pieces.size > 0 and @last_moment() == end.value()
   claim is_lower_extension(was, self, kept.line, offered.line)
-  claim adds_lower_routes(was, self, kept, offered)
 
   is_offered_last = at_end < 0 or (at_end == 0 and at_start < 0)
   last = if is_offered_last { offered } else { kept }
@@ -368,13 +293,13 @@ fn Curve.extend_lower(
   if (at_start < 0 and at_end > 0) or (at_start > 0 and at_end < 0) {
     crossing = last.line.crossing(other.line) else panic("lines that swap places must cross")
     proof crosses_between(other.line, last.line, joint, end.value(), crossing.value())
-    @extend(crossing, other.line, other.route)
+    @extend(crossing, other.line)
     proof extends_lower(was, self, other, last)
   }
 
   spec middle = self
   prove last.line.at(middle.last_moment()).is_at_most(other.line.at(middle.last_moment()))
-  @extend(end, last.line, last.route)
+  @extend(end, last.line)
   proof {
     extends_lower(middle, self, last, other)
     if middle != was { extensions_join(was, middle, self, kept, offered) }

@@ -3,10 +3,10 @@ import ./fraction { Fraction }
 import ./model
 import ./travel { Point }
 
-fn standstill(start: Int, end: Int, route: Size = 0) -> Curve {
+fn standstill(start: Int, end: Int) -> Curve {
   require start <= end
 
-  Curve.standstill(Fraction(start).ratio, Fraction(end).ratio, route)
+  Curve.standstill(Fraction(start).ratio, Fraction(end).ratio)
 }
 
 fn Curve.ends(self) -> Text {
@@ -14,14 +14,14 @@ fn Curve.ends(self) -> Text {
 }
 
 // Checks every piece at its ends and its middle, and that it has a length if the window has.
-fn Curve.expect_arrivals(self, expected: fn(Fraction, Size) -> Fraction) {
+fn Curve.expect_arrivals(self, expected: fn(Fraction) -> Fraction) {
   var start = Fraction.from_ratio(@start)
   for piece in @pieces {
     end = Fraction.from_ratio(piece.end)
     expect start.compare(end) < 0 or (start == end and @pieces.size == 1)
     for departure in [start, start.add(end).mul(Fraction(1, 2)), end] {
       arrival = Fraction.from_ratio(piece.line.arrival(departure.ratio))
-      expect arrival == expected(departure, piece.route)
+      expect arrival == expected(departure)
     }
 
     start = end
@@ -49,41 +49,41 @@ test "a chain arrives as its edges do, one after another" (seed: u64) {
   var curve = standstill(start, end)
   for points in edges { curve = curve.then(TravelTime(points)) }
   expect Fraction.from_ratio(curve.end()) == Fraction(end)
-  curve.expect_arrivals((departure, _) => {
+  curve.expect_arrivals(departure => {
     var now = copy departure
     for points in edges { now = model.arrival_over(points, now) }
     now
   })
 }
 
-test "the envelope changes route exactly where the curves cross" {
-  bridge = standstill(0, 20, route: 1).then(TravelTime([Point(0, 1), Point(10, 4), Point(20, 1)]))
-  ring = standstill(0, 20, route: 2).then(TravelTime([Point(0, 2)]))
+test "the envelope changes line exactly where the curves cross" {
+  bridge = standstill(0, 20).then(TravelTime([Point(0, 1), Point(10, 4), Point(20, 1)]))
+  ring = standstill(0, 20).then(TravelTime([Point(0, 2)]))
   envelope = bridge.lower_envelope(ring) else panic("the ring is sometimes earlier")
   expect envelope.ends() == "10/3 50/3 20"
-  expect envelope.pieces.map(piece => piece.route) == [1, 2, 1]
+  expect envelope.pieces.map(piece => piece.line)
+    == [bridge.pieces[0].line, ring.pieces[0].line, bridge.pieces[1].line]
 }
 
 test "an offer that only ties or touches is no improvement" {
-  flat = standstill(0, 20, route: 1).then(TravelTime([Point(0, 2)]))
-  dip = standstill(0, 20, route: 2).then(TravelTime([Point(0, 5), Point(10, 2), Point(20, 5)]))
+  flat = standstill(0, 20).then(TravelTime([Point(0, 2)]))
+  dip = standstill(0, 20).then(TravelTime([Point(0, 5), Point(10, 2), Point(20, 5)]))
   expect flat.lower_envelope(flat) is none and flat.lower_envelope(dip) is none
 }
 
-test "the envelope is the earlier of two curves, by the route that it names" (seed: u64) {
+test "the envelope is the earlier of two curves" (seed: u64) {
   var rng = random.new(seed)
   edges = List.filled_by(2, _ => model.draw_points(edit rng))
   start = rng.below(10) - 5
   end = start + rng.below(20)
 
-  kept = standstill(start, end, route: 0).then(TravelTime(edges[0]))
-  offer = standstill(start, end, route: 1).then(TravelTime(edges[1]))
+  kept = standstill(start, end).then(TravelTime(edges[0]))
+  offer = standstill(start, end).then(TravelTime(edges[1]))
   envelope = kept.lower_envelope(offer) else kept
   expect Fraction.from_ratio(envelope.end()) == Fraction(end)
-  envelope.expect_arrivals((departure, route) => {
-    arrival = model.arrival_over(edges[route], departure)
-    expect arrival.compare(model.arrival_over(edges[1 - route], departure)) <= 0
-    arrival
+  envelope.expect_arrivals(departure => {
+    arrivals = edges.map(points => model.arrival_over(points, departure))
+    if arrivals[0].compare(arrivals[1]) <= 0 { arrivals[0] } else { arrivals[1] }
   })
 }
 

@@ -75,6 +75,20 @@ pub spec fn Graph.connects(self, from: Int, to: Int) -> Bool {
   any route: List<EdgeId> { @leads(route, from, to) }
 }
 
+pub spec fn Graph.can_arrive(
+  self,
+  from: Int,
+  to: Int,
+  departure: Rational,
+  arrival: Rational,
+) -> Bool {
+  opaque
+
+  any route: List<EdgeId> {
+    @leads(route, from, to) and arrival.equals(@arrival_by(route, departure))
+  }
+}
+
 // Whether no route at all arrives before `arrival`, even one that has loops.
 pub spec fn Graph.is_unbeaten(
   self,

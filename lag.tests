@@ -8,7 +8,7 @@ test "an edge keeps up with a rival until its first lag, and then falls behind" 
   [approach, edge, rival] =
     List.filled_by(3, _ => model.draw_points(edit rng)) else panic("there are three")
   (start, end) = (Fraction(-5), Fraction(20))
-  entry = Curve.standstill(start.ratio, end.ratio, route: 0).then(TravelTime(approach))
+  entry = Curve.standstill(start.ratio, end.ratio).then(TravelTime(approach))
   offer = entry.then(TravelTime(edge))
   exit = offer.lower_envelope(entry.then(TravelTime(rival))) else offer
 

@@ -265,7 +265,7 @@ test "a long road isn't swept while two short routes take turns to close" {
   expect outline(profile_of(network, 0, 20_160)) == "0..10080 [0], 10080..20160 [1, 2]"
 }
 
-// A sweep numbers each route that it tries, so an edge that adds no route wasn't tried.
+// A node gets a curve as soon as an edge to it is tried.
 test "a sweep doesn't go on from a node that's farther than the longest trip" (seed: u64) {
   var rng = random.new(seed), town = model.draw_town(edit rng)
   for edit road in town.roads { road.points = model.draw_closure(edit rng) }
@@ -281,9 +281,10 @@ test "a sweep doesn't go on from a node that's farther than the longest trip" (s
 
     var wider = copy network
     wider.add_edge(0, far, TravelTime.constant(longest.add(Fraction(1))))
-    tried = sweep(wider.graph, 0, to, start.ratio, end.ratio)?.routes
     wider.add_edge(far, to, TravelTime.constant(Fraction(0)))
-    expect sweep(wider.graph, 0, to, start.ratio, end.ratio)?.routes == tried
+    wider.add_edge(far, far + 1, TravelTime.constant(Fraction(0)))
+    swept = sweep(wider.graph, 0, to, start.ratio, end.ratio) else panic("there's a route")
+    expect swept.curves[far + 1] is none
   }
 }
 

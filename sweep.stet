@@ -6,18 +6,11 @@ import ./curve { Curve }
 import ./graph { Edge, EdgeId, Graph }
 import ./ratio { Ratio }
 import ./rational { Rational }
-import ./routes { Routes }
 import ./travel
 
 // `best` has the earliest arrivals at the destination. `curves` has those at each node, wherever
 // they're no later than `best`.
-pub data Swept {
-  origin: Size,
-  destination: Size,
-  best: Curve,
-  curves: List<Curve?>,
-  routes: Routes,
-}
+pub data Swept { origin: Size, destination: Size, best: Curve, curves: List<Curve?> }
 
 pub fn Swept.curve(self, node: Size) -> read Curve {
   @curves[node] else panic("only a node that was reached is asked for")
@@ -44,24 +37,24 @@ pub fn sweep(graph: Graph, origin: Size, destination: Size, start: Ratio, end: R
     }
   }
 
-  claim if result is some(swept) { swept.routes.achieve(swept.best, graph, origin, destination) }
+  claim if result is some(swept) { is_achieved(swept.best, graph, origin, destination) }
 
   // Whether there's a route doesn't depend on the time, and one departure is far cheaper to try.
   if graph.search(origin, destination, start) is none { return none }
 
   var curves = List<Curve?>.filled(graph.node_count(), none)
-  var known = Routes(), agenda = Agenda(graph.node_count())
-  standstill = Curve.standstill(start, end, routes.empty)
+  var agenda = Agenda(graph.node_count())
+  standstill = Curve.standstill(start, end)
   agenda.add(origin, standstill.shortest_duration())
   curves[origin] = standstill
 
   spec query = Query { graph, origin, destination, start: start.value(), end: end.value() }
-  proof sweep_begins(query, curves, known)
+  proof sweep_begins(query, curves)
   loop {
     invariant all_span(curves, query.start, query.end)
 
     // No curve is too early, since real routes achieve it.
-    invariant query.is_achieved(curves, known)
+    invariant query.achieves(curves)
 
     // Only the edges of a node that's waiting can still improve a curve in time to matter.
     invariant query.is_passed_on(curves, agenda, except: [])
@@ -78,10 +71,10 @@ pub fn sweep(graph: Graph, origin: Size, destination: Size, start: Ratio, end: R
     for at, id in graph.outgoing[node] {
       invariant query.is_passed_on(curves, agenda, except: graph.outgoing[node][at..])
 
-      spec (before, was_waiting, was_known) = (curves, agenda, known)
+      spec (before, was_waiting) = (curves, agenda)
       here = curves[node] else panic("a node is queued once it has a curve")
-      proof routes_are_known(query, curves, known, node)
-      offer = go_on(here, graph, id, edit known)
+      offer = here.then(graph.edges[id].travel_time)
+      prove is_onward(offer, here, graph.edges[id])
 
       spec offered = offer
       proof offer_spans(query, curves, node, offer)
@@ -89,42 +82,22 @@ pub fn sweep(graph: Graph, origin: Size, destination: Size, start: Ratio, end: R
       proof {
         left = graph.outgoing[node][at..]
         edge_is_spent(query, before, was_waiting, curves, agenda, offered, left)
-        stays_achieved(query, before, was_known, curves, known, offered, id)
+        stays_achieved(query, before, curves, offered, id)
       }
     }
   }
 
   best = curves[destination] else panic("a search found a route")
-  Swept { origin, destination, best, curves, routes: known }
+  Swept { origin, destination, best, curves }
 }
 
-// The curve of the trips that go on from `here` over an edge.
-fn go_on(here: Curve, graph: Graph, id: EdgeId, edit known: Routes) -> Curve {
-  proved require are_known(here, known)
-  claim known.includes(old known) and has_onward_routes(result, known, here, old known, id)
-  claim result.spans(here.start.value(), here.last_moment())
-  claim id < graph.edges.size and is_onward(result, here, graph.edges[id])
+// Whether some route arrives when the curve says, at each moment.
+pub spec fn is_achieved(arrivals: Curve, graph: Graph, from: Size, to: Size) -> Bool {
+  opaque
 
-  var offer = here.then(graph.edges[id].travel_time)
-  spec chained = offer
-
-  var numbers = List<Size>()
-  for at, piece in offer.pieces {
-    invariant numbers.size == at and known.includes(old known)
-    invariant every i, number in numbers {
-      known.has(number)
-        and known.spelled(number) == (old known).spelled(offer.pieces[i].route) + [id]
-    }
-
-    prove (old known).has(piece.route) by { prove offer.names(piece.route, piece.end.value()) }
-
-    numbers.push(known.extended(piece.route, id))
+  every t: Rational {
+    if arrivals.covers(t) { graph.can_arrive(from, to, t, arrivals.at(t)) }
   }
-
-  offer.renumber(numbers)
-  proof routes_go_on(here, chained, offer, old known, known, id)
-
-  offer
 }
 
 // Lowers a node's curve to `offer` wherever that's earlier, and if it is anywhere, queues the node.
@@ -132,14 +105,13 @@ fn keep_lower(edit curves: List<Curve?>, edit agenda: Agenda, node: Size, take o
   proved require offer.pieces.size > 0
   proved require all_span(curves, offer.start.value(), offer.last_moment())
   claim is_lowered(old curves, curves, node, old offer)
-  claim has_kept_or_offered_routes(old curves, curves, node, old offer)
+  claim is_kept_or_offered(old curves, curves, node, old offer)
   claim curves == old curves or agenda.is_waiting(node)
   claim every other: Size {
     if (old agenda).is_waiting(other) { agenda.is_waiting(other) }
   }
 
   if curves[node] is some(kept) { offer = kept.lower_envelope(offer) else return }
-  proof curve.names_are_covered(offer)
   agenda.add(node, offer.shortest_duration())
   curves[node] = offer
 }

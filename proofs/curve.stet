@@ -116,21 +116,6 @@ spec fn is_lower_extension(before: Curve, after: Curve, a: Line, b: Line) -> Boo
     }
 }
 
-// Whether `after` names the routes that `before` does, and then that of the earlier of two pieces.
-spec fn adds_lower_routes(before: Curve, after: Curve, a: Piece, b: Piece) -> Bool {
-  opaque
-
-  every route: Size {
-    every t: Rational {
-      if after.names(route, t) and not before.names(route, t) {
-        t.is_between(before.last_moment(), after.last_moment())
-          and ((route == a.route and a.line.at(t).is_at_most(b.line.at(t)))
-            or (route == b.route and b.line.at(t).is_at_most(a.line.at(t))))
-      }
-    }
-  }
-}
-
 proof fn envelope_grows(
   before: Curve,
   after: Curve,
@@ -162,25 +147,22 @@ proof fn extends_lower(before: Curve, after: Curve, winner: Piece, loser: Piece)
   spec from = before.last_moment()
   spec to = after.last_moment()
 
-  require is_extension(before, after, winner.line), adds_route(before, after, winner.route)
+  require is_extension(before, after, winner.line)
   require winner.line.at(from).is_at_most(loser.line.at(from))
   require winner.line.at(to).is_at_most(loser.line.at(to))
 
   claim is_lower_extension(before, after, winner.line, loser.line)
   claim is_lower_extension(before, after, loser.line, winner.line)
-  claim adds_lower_routes(before, after, winner, loser)
-  claim adds_lower_routes(before, after, loser, winner)
 
   stays_below(winner.line, loser.line, from, to)
 }
 
 proof fn extensions_join(first: Curve, second: Curve, third: Curve, a: Piece, b: Piece) {
-  require is_lower_extension(first, second, a.line, b.line), adds_lower_routes(first, second, a, b)
-  require is_lower_extension(second, third, a.line, b.line), adds_lower_routes(second, third, a, b)
+  require is_lower_extension(first, second, a.line, b.line)
+  require is_lower_extension(second, third, a.line, b.line)
   require second.pieces.size > 0
   require second.last_moment().is_between(first.last_moment(), third.last_moment())
   claim is_lower_extension(first, third, a.line, b.line)
-  claim adds_lower_routes(first, third, a, b)
 
   boundaries_rise(first, 0, first.pieces.size)
   prove every t: Rational {
@@ -317,77 +299,5 @@ proof fn stays_shortest(curve: Curve, index: Int, before: Rational, shortest: Ra
   } by {
     duration_on_piece(curve, index, t)
     takes_as_long_between(curve.pieces[index].line, shortest, start, end, t)
-  }
-}
-
-proof fn ignores_routes(a: [Piece], b: [Piece], t: Rational) {
-  require a.size == b.size,
-    every i, piece in a { piece.end == b[i].end and piece.line == b[i].line }
-  decreases a.size
-  claim arrival_on(a, t) == arrival_on(b, t)
-
-  if a.size > 0 { ignores_routes(a[..a.size - 1], b[..b.size - 1], t) }
-}
-
-pub proof fn names_piece(curve: Curve, index: Int) {
-  require 0 <= index < curve.pieces.size
-  claim every t: Rational {
-    if t.is_between(curve.boundary(index), curve.boundary(index + 1)) {
-      curve.names(curve.pieces[index].route, t)
-    }
-  }
-}
-
-proof fn last_piece_adds_route(before: Curve, after: Curve) {
-  spec last = after.pieces.size - 1
-
-  require after.start == before.start, 0 <= last <= before.pieces.size <= last + 1
-  require every i in 0..last { after.pieces[i] == before.pieces[i] }
-  require if last < before.pieces.size { before.pieces[last].route == after.pieces[last].route }
-
-  claim adds_route(before, after, after.pieces[last].route)
-}
-
-proof fn keeps_routes(before: Curve, after: Curve, source: Curve, index: Int) {
-  require 0 <= index < source.pieces.size, adds_route(before, after, source.pieces[index].route)
-  require source.boundary(index).is_at_most(before.last_moment())
-  require after.last_moment().is_at_most(source.boundary(index + 1))
-  claim if before.has_routes_of(source) { after.has_routes_of(source) }
-}
-
-proof fn lower_routes_grow(before: Curve, after: Curve, a: Curve, i: Int, b: Curve, j: Int) {
-  require 0 <= i < a.pieces.size, a.has_reached(i, before.last_moment())
-  require 0 <= j < b.pieces.size, b.has_reached(j, before.last_moment())
-  require a.has_reached(i, after.last_moment()), b.has_reached(j, after.last_moment())
-  require has_lower_routes(before, a, b), adds_lower_routes(before, after, a.pieces[i], b.pieces[j])
-  claim has_lower_routes(after, a, b)
-
-  prove every t: Rational {
-    if t.is_between(before.last_moment(), after.last_moment()) {
-      a.names(a.pieces[i].route, t)
-        and b.names(b.pieces[j].route, t)
-        and a.at(t).equals(a.pieces[i].line.at(t))
-        and b.at(t).equals(b.pieces[j].line.at(t))
-    }
-  } by {
-    names_piece(a, i)
-    names_piece(b, j)
-    follows_piece(a, i)
-    follows_piece(b, j)
-  }
-}
-
-pub proof fn names_are_covered(curve: Curve) {
-  claim every route: Size {
-    every t: Rational {
-      if curve.names(route, t) { curve.covers(t) }
-    }
-  }
-
-  prove every i, piece in curve.pieces {
-    curve.start.value().is_at_most(curve.boundary(i))
-      and piece.end.value().is_at_most(curve.last_moment())
-  } by {
-    boundaries_rise(curve, i + 1, curve.pieces.size)
   }
 }

@@ -206,22 +206,45 @@ proof fn trace_arrives(
   }
 }
 
-pub proof fn route_goes_on(
+pub proof fn route_arrives(
   graph: Graph,
   route: [EdgeId],
+  from: Size,
+  to: Size,
+  departure: Rational,
+  arrival: Rational,
+) {
+  require graph.leads(route, from, to), arrival.equals(graph.arrival_by(route, departure))
+  claim graph.can_arrive(from, to, departure, arrival)
+}
+
+pub proof fn route_goes_on(
+  graph: Graph,
   id: EdgeId,
   origin: Size,
   departure: Rational,
   entry: Rational,
+  exit: Rational,
 ) {
   require id < graph.edges.size
 
   spec edge = graph.edges[id]
 
-  claim if graph.leads(route, origin, edge.from) { graph.leads(route + [id], origin, edge.to) }
-  claim if entry.equals(graph.arrival_by(route, departure)) {
-    edge.travel_time.at(entry).equals(graph.arrival_by(route + [id], departure))
-  }
+  require graph.can_arrive(origin, edge.from, departure, entry),
+    exit.equals(edge.travel_time.at(entry))
 
-  travel.equal_moments_arrive_together(edge.travel_time, entry, graph.arrival_by(route, departure))
+  claim graph.can_arrive(origin, edge.to, departure, exit)
+
+  prove every route: List<EdgeId> {
+    if graph.leads(route, origin, edge.from) and entry.equals(graph.arrival_by(route, departure)) {
+      graph.can_arrive(origin, edge.to, departure, exit)
+    }
+  } by {
+    travel.equal_moments_arrive_together(
+      edge.travel_time,
+      entry,
+      graph.arrival_by(route, departure),
+    )
+    route_arrives(graph, route + [id], origin, edge.to, departure, exit)
+  }
 }

@@ -209,173 +209,79 @@ proof fn route_is_no_sooner(
   }
 }
 
-// Whether each node's curve is achieved by the routes that it names.
-spec fn Query.is_achieved(self, curves: [Curve?], known: Routes) -> Bool {
+spec fn Query.achieves(self, curves: [Curve?]) -> Bool {
   opaque
 
   every node: Size {
     if node < curves.size and curves[node] is some(found) {
-      known.achieve(found, @graph, @origin, node)
+      is_achieved(found, @graph, @origin, node)
     }
   }
 }
 
-spec fn are_known(here: Curve, known: Routes) -> Bool {
+// Whether each of `node`'s arrivals comes from `offer` or from the curve before.
+spec fn is_kept_or_offered(before: [Curve?], after: [Curve?], node: Size, offer: Curve) -> Bool {
   opaque
 
-  every route: Size {
-    every t: Rational {
-      if here.names(route, t) { known.has(route) }
+  node < before.size and node < after.size and after[node] is some(lowered) and every t: Rational {
+    if lowered.covers(t) {
+      (offer.covers(t) and lowered.at(t).equals(offer.at(t)))
+        or (before[node] is some(kept) and kept.covers(t) and lowered.at(t).equals(kept.at(t)))
     }
   }
 }
 
-// Whether each of `offer`'s routes is one of `here`'s for the same moment, and then the edge `id`.
-spec fn has_onward_routes(
-  offer: Curve,
-  known: Routes,
-  here: Curve,
-  was_known: Routes,
-  id: EdgeId,
-) -> Bool {
-  opaque
-
-  every route: Size {
-    every t: Rational {
-      if offer.names(route, t) {
-        known.has(route) and offer.covers(t) and any before: Size {
-          here.names(before, t) and known.spelled(route) == was_known.spelled(before) + [id]
-        }
-      }
-    }
-  }
-}
-
-// Whether each of `node`'s routes comes, with its arrival, from `offer` or from the curve before.
-spec fn has_kept_or_offered_routes(
-  before: [Curve?],
-  after: [Curve?],
-  node: Size,
-  offer: Curve,
-) -> Bool {
-  opaque
-
-  node < before.size and node < after.size and after[node] is some(lowered) and every route: Size {
-    every t: Rational {
-      if lowered.names(route, t) {
-        (offer.names(route, t) and lowered.at(t).equals(offer.at(t)))
-          or (before[node] is some(kept)
-            and kept.names(route, t)
-            and lowered.at(t).equals(kept.at(t)))
-      }
-    }
-  }
-}
-
-proof fn sweep_begins(query: Query, curves: [Curve?], known: Routes) {
+proof fn sweep_begins(query: Query, curves: [Curve?]) {
   require every node, slot in curves {
     if slot is some(found) {
-      node == query.origin
-        and found.pieces.size == 1
-        and found.pieces[0].route == routes.empty
-        and every t: Rational { found.at(t).equals(t) }
+      node == query.origin and every t: Rational { found.at(t).equals(t) }
     }
   }
 
-  claim query.is_achieved(curves, known)
-}
+  claim query.achieves(curves)
 
-proof fn routes_are_known(query: Query, curves: [Curve?], known: Routes, node: Size) {
-  require query.is_achieved(curves, known), node < curves.size
-  claim if curves[node] is some(here) { are_known(here, known) }
-}
-
-proof fn routes_go_on(
-  here: Curve,
-  chained: Curve,
-  offer: Curve,
-  was_known: Routes,
-  known: Routes,
-  id: EdgeId,
-) {
-  require chained.has_routes_of(here),
-    offer.start == chained.start,
-    offer.pieces.size == chained.pieces.size
-  require every i, piece in offer.pieces {
-    piece.end == chained.pieces[i].end
-      and known.has(piece.route)
-      and known.spelled(piece.route) == was_known.spelled(chained.pieces[i].route) + [id]
-  }
-
-  claim has_onward_routes(offer, known, here, was_known, id)
-
-  curve.names_are_covered(offer)
-  prove every i, piece in offer.pieces {
-    every t: Rational {
-      if t.is_between(offer.boundary(i), piece.end.value()) {
-        here.names(chained.pieces[i].route, t)
-      }
+  if query.origin < curves.size and curves[query.origin] is some(found) {
+    prove every t: Rational {
+      query.graph.can_arrive(query.origin, query.origin, t, found.at(t))
+    } by {
+      graph.route_arrives(query.graph, [], query.origin, query.origin, t, found.at(t))
     }
-  } by {
-    prove chained.names(chained.pieces[i].route, t)
   }
 }
 
-proof fn stays_achieved(
-  query: Query,
-  before: [Curve?],
-  was_known: Routes,
-  after: [Curve?],
-  known: Routes,
-  offer: Curve,
-  id: EdgeId,
-) {
+proof fn stays_achieved(query: Query, before: [Curve?], after: [Curve?], offer: Curve, id: EdgeId) {
   require id < query.graph.edges.size
 
   spec edge = query.graph.edges[id]
 
-  require query.is_achieved(before, was_known), known.includes(was_known)
+  require query.achieves(before)
   require edge.from < before.size
     and before[edge.from] is some(here)
     and is_onward(offer, here, edge)
-    and has_onward_routes(offer, known, here, was_known, id)
-  require is_lowered(before, after, edge.to, offer)
-  require has_kept_or_offered_routes(before, after, edge.to, offer)
+    and offer.spans(here.start.value(), here.last_moment())
+    and here.pieces.size > 0
+  require is_lowered(before, after, edge.to, offer),
+    is_kept_or_offered(before, after, edge.to, offer)
 
-  claim query.is_achieved(after, known)
+  claim query.achieves(after)
 
-  if before[edge.from] is some(here) { offer_is_achieved(query, here, was_known, offer, known, id) }
-  prove query.is_achieved(before, known)
-  prove if after[edge.to] is some(lowered) {
-    known.achieve(lowered, query.graph, query.origin, edge.to)
-  }
-}
-
-proof fn offer_is_achieved(
-  query: Query,
-  here: Curve,
-  was_known: Routes,
-  offer: Curve,
-  known: Routes,
-  id: EdgeId,
-) {
-  require id < query.graph.edges.size
-
-  spec edge = query.graph.edges[id]
-
-  require was_known.achieve(here, query.graph, query.origin, edge.from)
-  require is_onward(offer, here, edge), has_onward_routes(offer, known, here, was_known, id)
-
-  claim known.achieve(offer, query.graph, query.origin, edge.to)
-
-  prove every before: Size {
-    every t: Rational {
-      if here.names(before, t) and offer.covers(t) {
-        query.graph.leads(was_known.spelled(before) + [id], query.origin, edge.to)
-          and offer.at(t).equals(query.graph.arrival_by(was_known.spelled(before) + [id], t))
+  if before[edge.from] is some(here) and after[edge.to] is some(lowered) {
+    prove is_achieved(here, query.graph, query.origin, edge.from)
+    prove every t: Rational {
+      if lowered.covers(t) {
+        query.graph.can_arrive(query.origin, edge.to, t, lowered.at(t))
+      }
+    } by {
+      if offer.covers(t) and lowered.at(t).equals(offer.at(t)) {
+        prove here.covers(t)
+        graph.route_goes_on(query.graph, id, query.origin, t, here.at(t), lowered.at(t))
+      } else if before[edge.to] is some(kept) {
+        prove is_achieved(kept, query.graph, query.origin, edge.to)
+        prove kept.covers(t) and lowered.at(t).equals(kept.at(t))
+        prove query.graph.can_arrive(query.origin, edge.to, t, kept.at(t))
       }
     }
-  } by {
-    graph.route_goes_on(query.graph, was_known.spelled(before), id, query.origin, t, here.at(t))
+
+    prove is_achieved(lowered, query.graph, query.origin, edge.to)
   }
 }
