@@ -462,6 +462,7 @@ pub fn Curve.latest_start(self, deadline: Ratio) -> Ratio? {
 // Returns the last departure that arrives when this one does, as by catching the same ferry.
 pub fn Curve.last_as_good(self, departure: Ratio) -> Ratio {
   proved require @covers(departure.value())
+  claim @is_latest_start(result.value(), @at(departure.value()))
 
   @latest_start(@arrival(departure)) else panic("the departure itself is in time")
 }

@@ -62,6 +62,10 @@ pub spec fn Graph.leads(self, route: [EdgeId], from: Int, to: Int) -> Bool {
     and @leads(route[..route.size - 1], from, edge.from)
 }
 
+pub spec fn Graph.never_leaves(self, route: [EdgeId], node: Int) -> Bool {
+  every id in route { id < @edges.size and @edges[id].from != node }
+}
+
 // When a trip arrives that enters each edge of `route` as it comes out of the one before.
 pub spec fn Graph.arrival_by(self, route: [EdgeId], departure: Rational) -> Rational {
   last = route.last() else return departure
@@ -75,6 +79,9 @@ pub spec fn Graph.connects(self, from: Int, to: Int) -> Bool {
   any route: List<EdgeId> { @leads(route, from, to) }
 }
 
+// A route of any length. A List has a greatest size, so a proof couldn't always add an edge to one.
+pub spec data Walk { edges: List<EdgeId> }
+
 pub spec fn Graph.can_arrive(
   self,
   from: Int,
@@ -84,8 +91,8 @@ pub spec fn Graph.can_arrive(
 ) -> Bool {
   opaque
 
-  any route: List<EdgeId> {
-    @leads(route, from, to) and arrival.equals(@arrival_by(route, departure))
+  any walk: Walk {
+    @leads(walk.edges, from, to) and arrival.equals(@arrival_by(walk.edges, departure))
   }
 }
 

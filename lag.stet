@@ -29,10 +29,14 @@ pub spec fn Leg.keeps_up(self, from: Rational, to: Rational) -> Bool {
 pub spec fn Leg.lags_from(self, moment: Rational) -> Bool {
   opaque
 
-  @lags(moment) or any later: Rational {
-    moment.is_below(later) and every t: Rational {
-      if moment.is_below(t) and t.is_at_most(later) { @lags(t) }
-    }
+  @lags(moment) or any later: Rational { moment.is_below(later) and @lags_between(moment, later) }
+}
+
+pub spec fn Leg.lags_between(self, after: Rational, until: Rational) -> Bool {
+  opaque
+
+  every t: Rational {
+    if after.is_below(t) and t.is_at_most(until) { @lags(t) }
   }
 }
 

@@ -77,6 +77,24 @@ pub proof fn crosses_between(a: Line, b: Line, low: Rational, high: Rational, me
   stays_below(a, b, low, meeting)
 }
 
+// The departure that arrives at `arrival`, unless the line is flat.
+pub spec fn Line.leaving_for(self, arrival: Rational) -> Rational {
+  opaque
+
+  if @scale.value() <= 0 { return arrival }
+  Rational {
+    top: @divisor.value() * arrival.top - @shift.value() * arrival.bottom,
+    bottom: @scale.value() * arrival.bottom,
+  }
+}
+
+pub proof fn can_be_solved(line: Line, early: Rational, late: Rational, arrival: Rational) {
+  require line.at(early).is_below(line.at(late))
+  claim line.scale.value() > 0 and line.at(line.leaving_for(arrival)).equals(arrival)
+
+  prove line.scale.value() > 0
+}
+
 pub proof fn rises(line: Line, early: Rational, late: Rational) {
   require line.scale.value() > 0
   claim if early.is_below(late) { line.at(early).is_below(line.at(late)) }

@@ -70,6 +70,8 @@ pub fn Ratio.sub(self, other: Ratio) -> Ratio {
 }
 
 pub fn Ratio.neg(self) -> Ratio {
+  claim result.value() == @value().negated()
+
   Ratio { numerator: @numerator.neg(), denominator: @denominator }
 }
 

@@ -41,8 +41,19 @@ pub spec fn Rational.minus(self, other: Rational) -> Rational {
   Rational { top: @top * other.bottom - other.top * @bottom, bottom: @bottom * other.bottom }
 }
 
+pub spec fn Rational.negated(self) -> Rational { Rational { top: -@top, bottom: @bottom } }
+
 pub spec fn Rational.times(self, other: Rational) -> Rational {
   Rational { top: @top * other.top, bottom: @bottom * other.bottom }
+}
+
+// A number that's strictly between two that differ.
+pub spec fn mediant(a: Rational, b: Rational) -> Rational {
+  opaque
+
+  claim if a.is_below(b) { a.is_below(result) and result.is_below(b) }
+
+  Rational { top: a.top + b.top, bottom: a.bottom + b.bottom }
 }
 
 // Whether (x, y) is on the straight line through (x0, y0) and (x1, y1).
@@ -119,4 +130,8 @@ pub proof fn sum_is_no_less(a: Rational, b: Rational) {
 
 pub proof fn differences_keep_order(a: Rational, b: Rational, taken: Rational) {
   claim if a.is_at_most(b) { a.minus(taken).is_at_most(b.minus(taken)) }
+}
+
+pub proof fn negation_reverses_order(a: Rational, b: Rational) {
+  claim a.is_at_most(b) == b.negated().is_at_most(a.negated())
 }

@@ -4,7 +4,7 @@ pub module
 
 part proofs/rushhour
 
-import ./closings { Closings }
+import ./closings { Closings, Contest }
 import ./fraction
 import ./graph { Edge, Graph }
 import ./profile
@@ -113,7 +113,9 @@ pub fn Network.profile(self, from: Node, to: Node, start: Fraction, end: Fractio
   claim succeeds == (@nodes.has(from) and @nodes.has(to) and start.value().is_at_most(end.value()))
   claim if succeeds {
     if result is some(found) {
-      found.curve.spans(start.value(), end.value()) and @is_best_profile(from, to, found)
+      found.curve.spans(start.value(), end.value())
+        and @is_best_profile(from, to, found)
+        and @are_longest(from, to, found.stretches, end.value())
     } else {
       @has_no_route(from, to)
     }
@@ -124,7 +126,10 @@ pub fn Network.profile(self, from: Node, to: Node, start: Fraction, end: Fractio
   if end.compare(start) < 0 { fail :backward_window }
 
   swept = try sweep(@graph, origin, destination, start.ratio, end.ratio)
-  Profile<Node>.of(swept.best, @stretches(swept))
+  found = Profile<Node>.of(copy swept.best, @stretches(swept))
+  proof stretches_are_best(self, swept, found)
+  proof stretches_are_longest(self, swept, found, end.value())
+  found
 }
 
 // Whether `route` joins the two nodes and arrives at `arrival`, and no other route arrives sooner.
@@ -156,6 +161,44 @@ internal spec fn Network.is_best_profile(self, from: Node, to: Node, found: Prof
       if stretch.covers(t) { @is_best(from, to, stretch.route, t, found.curve.at(t)) }
     }
   }
+}
+
+// Whether `route` joins the two nodes, and no other beats it from any moment from `start` to `end`.
+internal spec fn Network.stays_best(
+  self,
+  from: Node,
+  to: Node,
+  route: Route<Node>,
+  start: Rational,
+  end: Rational,
+) -> Bool {
+  opaque
+
+  every t: Rational {
+    if t.is_between(start, end) { @is_best(from, to, route, t, @arrival_by(route, t)) }
+  }
+}
+
+// Whether no route stays best for longer than a stretch lasts, and only the last one reaches `end`.
+internal spec fn Network.are_longest(
+  self,
+  from: Node,
+  to: Node,
+  stretches: [Stretch<Node>],
+  end: Rational,
+) -> Bool {
+  opaque
+
+  (every i in 1..stretches.size { stretches[i - 1].end.value().is_below(end) })
+    and every stretch in stretches {
+      every route: Route<Node> {
+        every until: Rational {
+          if until.is_at_most(end) and @stays_best(from, to, route, stretch.start.value(), until) {
+            until.is_at_most(stretch.end.value())
+          }
+        }
+      }
+    }
 }
 
 internal spec fn Network.has_no_route(self, from: Node, to: Node) -> Bool {
@@ -202,12 +245,42 @@ fn Network.ends(self, from: Node, to: Node) -> (Size, Size) fails QueryError {
 }
 
 fn Network.stretches(self, swept: Swept) -> List<Stretch<Node>> {
-  var stretches = List<Stretch<Node>>(), closings = Closings()
+  spec first = swept.best.start.value()
+  spec last = swept.best.last_moment()
+
+  proved require swept.is_settled(@graph) and first.is_at_most(last)
+  claim profile.tiles(result, first, last)
+  claim every i in 1..result.size { result[i - 1].end.value().is_below(last) }
+  claim every stretch in result { @is_chosen(swept, stretch) }
+
+  var stretches = List<Stretch<Node>>(), known = Closings()
   var start = Fraction.from_ratio(swept.best.start)
   loop {
-    choice = ties.longest_lasting(@graph, swept, start.ratio, edit closings)
+    invariant swept.best.covers(start.value())
+    invariant known.are_right(Contest { graph: @graph, swept, from: start.value() })
+    invariant every stretch in stretches {
+      @is_chosen(swept, stretch) and stretch.end.value().is_below(last)
+    }
+
+    invariant if stretches.last() is some(before) {
+      before.end == start and profile.tiles(stretches, first, start.value())
+    } else {
+      start.value().equals(first)
+    }
+
+    choice = ties.longest_lasting(@graph, swept, start.ratio, edit known)
     end = Fraction.from_ratio(choice.end)
-    stretches.push(Stretch { start, end, route: @route(swept.origin, choice.edges) })
+    stretch = Stretch { start, end, route: @route(swept.origin, choice.edges) }
+    proof {
+      choice_is_kept(self, swept, stretch, choice.end.value())
+      closings.stay_right(
+        known,
+        Contest { graph: @graph, swept, from: choice.end.value() },
+        end.value(),
+      )
+    }
+
+    stretches.push(stretch)
     if swept.is_last(end.ratio) { return stretches }
     start = end
   }

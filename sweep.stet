@@ -10,9 +10,54 @@ import ./travel
 
 // `best` has the earliest arrivals at the destination. `curves` has those at each node, wherever
 // they're no later than `best`.
-pub data Swept { origin: Size, destination: Size, best: Curve, curves: List<Curve?> }
+pub type Swept {
+  pub readonly origin: Size,
+  pub readonly destination: Size,
+  pub readonly best: Curve,
+  pub readonly curves: List<Curve?>,
+}
+  claim @best.pieces.size > 0 and @destination < @curves.size and @curves[@destination] == @best
+  claim all_span(@curves, @best.start.value(), @best.last_moment())
+
+pub spec fn Swept.has(self, node: Size) -> Bool {
+  node < @curves.size and @curves[node] is not none
+}
+
+// The curve of a node that was reached.
+pub spec fn Swept.arrivals(self, node: Size) -> Curve {
+  opaque
+
+  claim result.spans(@best.start.value(), @best.last_moment())
+  claim if @has(node) { @curves[node] == result }
+
+  if node < @curves.size and @curves[node] is some(found) { found } else { @best }
+}
+
+// Whether trips start on time, and no edge would improve a curve before the trip is over.
+pub spec fn Swept.is_settled(self, graph: Graph) -> Bool {
+  opaque
+
+  every t: Rational {
+    if @best.covers(t) {
+      @starts_at(t) and every edge in graph.edges { @passes_on(edge, t) }
+    }
+  }
+}
+
+pub spec fn Swept.starts_at(self, t: Rational) -> Bool {
+  @has(@origin) and @arrivals(@origin).at(t).equals(t)
+}
+
+pub spec fn Swept.passes_on(self, edge: Edge, t: Rational) -> Bool {
+  entry = @arrivals(edge.from).at(t)
+  if @has(edge.from) and edge.from != @destination and entry.is_at_most(@best.at(t)) {
+    @has(edge.to) and @arrivals(edge.to).at(t).is_at_most(edge.travel_time.at(entry))
+  }
+}
 
 pub fn Swept.curve(self, node: Size) -> read Curve {
+  claim @has(node) and result == @arrivals(node)
+
   @curves[node] else panic("only a node that was reached is asked for")
 }
 
@@ -38,6 +83,9 @@ pub fn sweep(graph: Graph, origin: Size, destination: Size, start: Ratio, end: R
   }
 
   claim if result is some(swept) { is_achieved(swept.best, graph, origin, destination) }
+  claim if result is some(swept) {
+    swept.origin == origin and swept.destination == destination and swept.is_settled(graph)
+  }
 
   // Whether there's a route doesn't depend on the time, and one departure is far cheaper to try.
   if graph.search(origin, destination, start) is none { return none }
@@ -88,7 +136,9 @@ pub fn sweep(graph: Graph, origin: Size, destination: Size, start: Ratio, end: R
   }
 
   best = curves[destination] else panic("a search found a route")
-  Swept { origin, destination, best, curves }
+  swept = Swept { origin, destination, best, curves }
+  proof sweep_settles(query, swept)
+  swept
 }
 
 // Whether some route arrives when the curve says, at each moment.

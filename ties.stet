@@ -1,11 +1,15 @@
 // Chooses among routes that tie. Each stretch takes one that stays best the longest, which gives
 // the fewest stretches.
-import ./closings { Closings }
+part proofs/ties
+
+import ./closings { Closings, Contest }
 import ./curve { Curve }
 import ./graph { EdgeId, Graph }
 import ./queue { Queue, Visit }
 import ./ratio { Ratio }
+import ./rational { Rational }
 import ./sweep { Swept }
+import ./travel
 
 // A route that's best from the start of a stretch until `end`.
 pub data Choice { end: Ratio, edges: List<EdgeId> }
@@ -17,68 +21,191 @@ data Label { due: Ratio, edge: EdgeId?, is_waiting: Bool = true }
 // A node is queued under its prospect, negated so that the latest comes first.
 data Search { labels: Map<Size, Label>, queue: Queue }
 
-// Returns a route that stays best the longest from `start`. That's the one which can leave the
-// latest and find none of its edges closed, so this is Dijkstra's search, back from the
-// destination.
-pub fn longest_lasting(
+pub spec fn stays_best(
   graph: Graph,
   swept: Swept,
-  start: Ratio,
-  edit closings: Closings,
-) -> Choice {
-  best = swept.best
-  from = best.last_as_good(start)
-  var search = Search { labels: Map(), queue: Queue() }
-  search.offer(swept, from, swept.destination, Label { due: best.arrival(best.end()), edge: none })
+  route: [EdgeId],
+  start: Rational,
+  end: Rational,
+) -> Bool {
+  opaque
 
-  loop {
-    Visit { node, key } = search.queue.pop() else panic("some route is best")
-    if node == swept.origin {
-      return Choice { end: best.end().min(key.neg()), edges: search.trace(graph, node) }
-    }
+  graph.leads(route, swept.origin, swept.destination) and every t: Rational {
+    if t.is_between(start, end) { graph.arrival_by(route, t).is_at_most(swept.best.at(t)) }
+  }
+}
 
-    if not replace(edit search.labels[node].is_waiting, false) { continue }
+// Whether no route stays best from `start` to a moment of the window that's after `end`.
+pub spec fn none_outlasts(graph: Graph, swept: Swept, start: Rational, end: Rational) -> Bool {
+  opaque
 
-    due = search.labels[node].due
-    soonest = swept.curve(node).arrival(from)
-    for id in graph.incoming[node] {
-      edge = graph.edges[id]
-      if swept.curves[edge.from] is none { continue }
-
-      deadline = closings.deadline(graph, swept, from, id, soonest, due) else continue
-      label = Label { due: edge.travel_time.latest_entry(deadline), edge: id }
-      search.offer(swept, from, edge.from, label)
+  every route: List<EdgeId> {
+    every until: Rational {
+      if swept.best.covers(until) and stays_best(graph, swept, route, start, until) {
+        until.is_at_most(end)
+      }
     }
   }
 }
 
-// Keeps a label if it's later than the node's own, and a trip that leaves at `from` is in time for
-// it.
-fn Search.offer(edit self, swept: Swept, from: Ratio, node: Size, take label: Label) {
-  if @labels.get(node) is some(known) and known.due.compare(label.due) >= 0 { return }
+// Returns a route that stays best the longest from `start`. That's one which can leave the latest
+// and find none of its edges closed, so this is an A* search, back from the destination.
+pub fn longest_lasting(graph: Graph, swept: Swept, start: Ratio, edit known: Closings) -> Choice {
+  proved require swept.is_settled(graph) and swept.best.covers(start.value())
+  proved require known.are_right(Contest { graph, swept, from: start.value() })
+  claim result.end.value().is_between(start.value(), swept.best.last_moment())
+  claim stays_best(graph, swept, result.edges, start.value(), result.end.value())
+  claim none_outlasts(graph, swept, start.value(), result.end.value())
+  claim known.are_right(Contest { graph, swept, from: result.end.value() })
 
-  latest = prospect(swept.curve(node), label.due) else return
+  best = swept.best
+  from = best.last_as_good(start)
+  spec contest = Contest { graph, swept, from: from.value() }
+  proof contest_begins(contest, known, start.value())
+
+  var search = Search { labels: Map(), queue: Queue() }
+  arrived = Label { due: best.arrival(best.end()), edge: none }
+  spec (unlabeled, first) = (search.labels, arrived)
+  search.offer(swept, from, swept.destination, arrived)
+  proof search_begins(contest, unlabeled, search.labels, first)
+  loop {
+    invariant known.are_right(contest) and search.is_queued(swept, contest.from)
+    invariant are_linked(contest, search.labels) and have_tried(contest, search.labels, except: [])
+
+    spec waiting = search
+    visit = search.queue.pop() else panic("some route is best")
+    node = visit.node
+    if node == swept.origin {
+      end = best.end().min(visit.key.neg())
+      proof search_is_done(contest, waiting, visit, start.value(), end.value())
+      edges = follow(search.labels, graph, node, proof_only((contest, end.value())))
+      proof {
+        course_stays_best(contest, edges, start.value(), end.value())
+        closings.stay_right(known, contest, end.value())
+      }
+
+      return Choice { end, edges }
+    }
+
+    is_fresh = replace(edit search.labels[node].is_waiting, false)
+    proof turn_begins(contest, waiting, search, visit)
+    if is_fresh { search.go_back(graph, swept, from, node, edit known) }
+  }
+}
+
+// Offers a label to each node that has an edge to this one.
+fn Search.go_back(
+  edit self,
+  graph: Graph,
+  swept: Swept,
+  from: Ratio,
+  node: Size,
+  edit known: Closings,
+) {
+  spec contest = Contest { graph, swept, from: from.value() }
+
+  proved require contest.is_fair() and known.are_right(contest) and @is_queued(swept, contest.from)
+  proved require are_linked(contest, @labels)
+  proved require if node < graph.incoming.size {
+    have_tried(contest, @labels, except: graph.incoming[node])
+  }
+
+  claim known.are_right(contest) and @is_queued(swept, contest.from)
+  claim are_linked(contest, @labels) and have_tried(contest, @labels, except: [])
+
+  due = @labels[node].due
+  soonest = swept.curve(node).arrival(from)
+  for at, id in graph.incoming[node] {
+    invariant known.are_right(contest) and @is_queued(swept, contest.from)
+    invariant are_linked(contest, @labels) and is_due(@labels, node, due.value())
+    invariant have_tried(contest, @labels, except: graph.incoming[node][at..])
+
+    spec before = @labels
+    edge = graph.edges[id]
+    deadline = known.deadline(graph, swept, from, id, soonest, due) else {
+      proof closed_edge_is_tried(contest, before, due.value(), graph.incoming[node][at..])
+      continue
+    }
+
+    label = Label { due: edge.travel_time.latest_entry(deadline), edge: id }
+    spec offered = label
+    @offer(swept, from, edge.from, label)
+    proof {
+      stay_linked(contest, before, @labels, offered, id, deadline.value(), due.value())
+      edge_is_tried(
+        contest,
+        before,
+        @labels,
+        offered,
+        deadline,
+        due.value(),
+        graph.incoming[node][at..],
+      )
+    }
+  }
+}
+
+// Keeps a label if it's later than the node's own, and leaving at `from` is in time for it.
+fn Search.offer(edit self, swept: Swept, from: Ratio, node: Size, take label: Label) {
+  proved require @is_queued(swept, from.value()) and swept.best.covers(from.value())
+  claim @is_queued(swept, from.value())
+  claim is_offered(swept, from.value(), old @labels, @labels, node, old label)
+
+  if @labels.get(node) is some(kept) and kept.due.compare(label.due) >= 0 { return }
+
+  arrivals = swept.curves[node] else return
+  prove arrivals == swept.arrivals(node)
+  latest = prospect(arrivals, label.due) else return
   if latest.compare(from) < 0 { return }
 
   // Where many routes tie, winning ties follows one of them straight to the origin.
-  @queue.push(Visit { node, key: latest.neg() }, wins_ties: true)
+  spec before = self
+  visit = Visit { node, key: latest.neg() }
+  spec added = visit
+  @queue.push(visit, wins_ties: true)
   @labels[node] = label
+  proof stays_queued(swept, from.value(), before, self, added, old label)
 }
 
-// Returns the last departure that's at a node by `due`. If the whole window is in time, it returns
-// `due`, which is no sooner than the window's end, so that a later label always has a later
-// prospect. That gives each node only one turn.
+// Returns the last departure that's at a node by `due`. If that's the window's end, it returns
+// `due` instead, so that a later label always has a later prospect. That gives each node only one
+// turn.
 fn prospect(arrivals: Curve, due: Ratio) -> Ratio? {
+  claim every t: Rational {
+    if arrivals.covers(t) {
+      arrivals.at(t).is_at_most(due.value())
+        == (result is some(last) and t.is_at_most(last.value()))
+    }
+  }
+
   latest = try arrivals.latest_start(due)
-  if latest.compare(arrivals.end()) < 0 { latest } else { due }
+  if latest.compare(arrivals.end()) == 0 and latest.compare(due) < 0 { due } else { latest }
 }
 
-fn Search.trace(self, graph: Graph, origin: Size) -> List<EdgeId> {
+fn follow(
+  labels: Map<Size, Label>,
+  graph: Graph,
+  origin: Size,
+  goal: ProofOnly<(Contest, Rational)>,
+) -> List<EdgeId> {
+  spec contest = goal.0
+  spec end = goal.1
+
+  proved require contest.graph == graph and contest.is_fair() and are_linked(contest, labels)
+  proved require labels.get(origin) is some(first)
+    and is_on_course(contest, [], origin, end, first.due.value())
+  claim is_on_course(contest, result, contest.swept.destination, end, last_arrival(contest))
+
   var route = List<EdgeId>(), node = origin
-  while @labels[node].edge is some(id) {
+  while labels[node].edge is some(id) {
+    invariant labels.get(node) is some(label)
+      and is_on_course(contest, route, node, end, label.due.value())
+
+    proof stays_on_course(contest, labels, route, node, id, end)
     route.push(id)
     node = graph.edges[id].to
   }
 
+  proof course_ends(contest, labels, route, node, end)
   route
 }

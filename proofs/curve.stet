@@ -215,7 +215,7 @@ proof fn meets_deadline_last(curve: Curve, index: Int, departure: Rational, dead
   require curve.at(curve.boundary(index)).is_at_most(deadline)
   require deadline.is_below(piece.line.at(piece.end.value()))
 
-  claim curve.is_latest_start(departure, deadline)
+  claim curve.is_latest_start(departure, deadline) and curve.at(departure).equals(deadline)
 
   follows_piece(curve, index)
   boundaries_rise(curve, 0, index)
@@ -299,5 +299,52 @@ proof fn stays_shortest(curve: Curve, index: Int, before: Rational, shortest: Ra
   } by {
     duration_on_piece(curve, index, t)
     takes_as_long_between(curve.pieces[index].line, shortest, start, end, t)
+  }
+}
+
+pub proof fn keeps_order_of(curve: Curve, a: Rational, b: Rational) {
+  require curve.covers(a), curve.covers(b)
+  claim if a.is_at_most(b) { curve.at(a).is_at_most(curve.at(b)) }
+  claim if b.is_at_most(a) { curve.at(b).is_at_most(curve.at(a)) }
+
+  keeps_order(curve)
+}
+
+// Whether `departure` is the latest start for `deadline`, and just meets it unless the window ends.
+pub spec fn Curve.just_meets(self, departure: Rational, deadline: Rational) -> Bool {
+  opaque
+
+  @is_latest_start(departure, deadline)
+    and (@last_moment().is_at_most(departure) or deadline.is_at_most(@at(departure)))
+}
+
+// A curve has no jumps, so it can't skip a deadline.
+pub proof fn has_latest_start(curve: Curve, in_time: Rational, deadline: Rational) {
+  require curve.covers(in_time), curve.at(in_time).is_at_most(deadline)
+  claim any departure: Rational { curve.just_meets(departure, deadline) }
+
+  keeps_order_of(curve, curve.start.value(), in_time)
+  meets_deadline_from(curve, 0, deadline)
+}
+
+proof fn meets_deadline_from(curve: Curve, index: Int, deadline: Rational) {
+  require 0 <= index <= curve.pieces.size, curve.pieces.size > 0
+  require curve.at(curve.boundary(index)).is_at_most(deadline)
+  decreases curve.pieces.size - index
+  claim any departure: Rational { curve.just_meets(departure, deadline) }
+
+  if curve.pieces.get(index) is some(piece) {
+    follows_piece(curve, index)
+    if piece.ends_by(deadline) {
+      meets_deadline_from(curve, index + 1, deadline)
+    } else {
+      departure = piece.line.leaving_for(deadline)
+      line.can_be_solved(piece.line, curve.boundary(index), piece.end.value(), deadline)
+      meets_deadline_last(curve, index, departure, deadline)
+      prove curve.just_meets(departure, deadline)
+    }
+  } else {
+    keeps_order(curve)
+    prove curve.just_meets(curve.last_moment(), deadline)
   }
 }

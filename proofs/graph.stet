@@ -206,15 +206,15 @@ proof fn trace_arrives(
   }
 }
 
-pub proof fn route_arrives(
+pub proof fn walk_arrives(
   graph: Graph,
-  route: [EdgeId],
+  walk: Walk,
   from: Size,
   to: Size,
   departure: Rational,
   arrival: Rational,
 ) {
-  require graph.leads(route, from, to), arrival.equals(graph.arrival_by(route, departure))
+  require graph.leads(walk.edges, from, to), arrival.equals(graph.arrival_by(walk.edges, departure))
   claim graph.can_arrive(from, to, departure, arrival)
 }
 
@@ -235,16 +235,61 @@ pub proof fn route_goes_on(
 
   claim graph.can_arrive(origin, edge.to, departure, exit)
 
-  prove every route: List<EdgeId> {
-    if graph.leads(route, origin, edge.from) and entry.equals(graph.arrival_by(route, departure)) {
+  prove every walk: Walk {
+    if graph.leads(walk.edges, origin, edge.from)
+        and entry.equals(graph.arrival_by(walk.edges, departure)) {
       graph.can_arrive(origin, edge.to, departure, exit)
     }
   } by {
     travel.equal_moments_arrive_together(
       edge.travel_time,
       entry,
-      graph.arrival_by(route, departure),
+      graph.arrival_by(walk.edges, departure),
     )
-    route_arrives(graph, route + [id], origin, edge.to, departure, exit)
+    walk_arrives(graph, Walk { edges: walk.edges + [id] }, origin, edge.to, departure, exit)
+  }
+}
+
+pub proof fn takes_time(
+  graph: Graph,
+  from: Size,
+  to: Size,
+  departure: Rational,
+  arrival: Rational,
+) {
+  require graph.can_arrive(from, to, departure, arrival)
+  claim departure.is_at_most(arrival)
+
+  prove every walk: Walk {
+    departure.is_at_most(graph.arrival_by(walk.edges, departure))
+  } by {
+    prefix_is_sooner(graph, walk.edges, 0, departure)
+  }
+}
+
+pub proof fn prefix_is_sooner(graph: Graph, route: [EdgeId], size: Int, departure: Rational) {
+  require 0 <= size <= route.size
+  decreases route.size
+  claim graph.arrival_by(route[..size], departure).is_at_most(graph.arrival_by(route, departure))
+
+  if size < route.size {
+    before = route[..route.size - 1]
+    prefix_is_sooner(graph, before, size, departure)
+    prove before[..size] == route[..size]
+    if graph.edges.get(route[route.size - 1]) is some(edge) {
+      travel.never_arrives_before_leaving(edge.travel_time, graph.arrival_by(before, departure))
+    }
+  }
+}
+
+pub proof fn prefix_leads(graph: Graph, route: [EdgeId], from: Size, to: Size, size: Int) {
+  require graph.leads(route, from, to), 0 <= size < route.size
+  decreases route.size
+  claim graph.edges.get(route[size]) is some(next) and graph.leads(route[..size], from, next.from)
+
+  if size < route.size - 1 {
+    before = route[..route.size - 1]
+    prefix_leads(graph, before, from, graph.edges[route[route.size - 1]].from, size)
+    prove before[..size] == route[..size]
   }
 }

@@ -41,6 +41,153 @@ proof fn prefix_leads<Node: Key + Owned + Copy>(
   }
 }
 
+// Whether a stretch has a route that stays best the longest from its start, and ends as that does.
+spec fn Network.is_chosen(self, swept: Swept, stretch: Stretch<Node>) -> Bool {
+  opaque
+
+  @spells(stretch.route, swept.origin, stretch.route.edges)
+    and ties.stays_best(
+      @graph,
+      swept,
+      stretch.route.edges,
+      stretch.start.value(),
+      stretch.end.value(),
+    )
+    and ties.none_outlasts(@graph, swept, stretch.start.value(), stretch.end.value())
+}
+
+proof fn choice_is_kept<Node: Key + Owned + Copy>(
+  network: Network<Node>,
+  swept: Swept,
+  stretch: Stretch<Node>,
+  end: Rational,
+) {
+  spec start = stretch.start.value()
+
+  require network.spells(stretch.route, swept.origin, stretch.route.edges),
+    stretch.end.value().equals(end)
+  require ties.stays_best(network.graph, swept, stretch.route.edges, start, end)
+  require ties.none_outlasts(network.graph, swept, start, end)
+
+  claim network.is_chosen(swept, stretch)
+
+  unfold ties.stays_best(network.graph, swept, stretch.route.edges, start, end)
+  unfold ties.none_outlasts(network.graph, swept, start, end)
+}
+
+proof fn stretches_are_best<Node: Key + Owned + Copy>(
+  network: Network<Node>,
+  swept: Swept,
+  found: Profile<Node>,
+) {
+  require swept.origin < network.nodes.size, swept.destination < network.nodes.size
+
+  spec from = network.nodes[swept.origin]
+  spec to = network.nodes[swept.destination]
+
+  require every t: Rational {
+    if swept.best.covers(t) {
+      network.graph.is_unbeaten(swept.origin, swept.destination, t, swept.best.at(t))
+    }
+  }
+
+  require found.curve == swept.best,
+    every stretch in found.stretches { network.is_chosen(swept, stretch) }
+
+  claim network.is_best_profile(from, to, found)
+
+  routes_lead(network, swept.origin, swept.destination)
+  prove every i, stretch in found.stretches {
+    every t: Rational {
+      if stretch.covers(t) {
+        network.is_best(from, to, stretch.route, t, found.curve.at(t))
+      }
+    }
+  } by {
+    profile.is_in_window(found.stretches, found.curve.start.value(), found.curve.last_moment(), i)
+    prove swept.best.covers(t)
+    unfold network.is_chosen(swept, stretch)
+    unfold ties.stays_best(
+      network.graph,
+      swept,
+      stretch.route.edges,
+      stretch.start.value(),
+      stretch.end.value(),
+    )
+    unfold network.graph.is_unbeaten(swept.origin, swept.destination, t, swept.best.at(t))
+  }
+}
+
+proof fn best_route_keeps_up<Node: Key + Owned + Copy>(
+  network: Network<Node>,
+  swept: Swept,
+  found: Profile<Node>,
+  route: Route<Node>,
+  start: Rational,
+  end: Rational,
+) {
+  require swept.origin < network.nodes.size, swept.destination < network.nodes.size
+
+  spec from = network.nodes[swept.origin]
+  spec to = network.nodes[swept.destination]
+
+  require found.curve == swept.best, network.is_best_profile(from, to, found)
+  require swept.best.covers(start), end.is_between(start, swept.best.last_moment())
+  require network.stays_best(from, to, route, start, end)
+
+  claim ties.stays_best(network.graph, swept, route.edges, start, end)
+
+  unfold network.stays_best(from, to, route, start, end)
+  prove network.is_best(from, to, route, start, network.arrival_by(route, start))
+  routes_lead(network, swept.origin, swept.destination)
+  prove every t: Rational {
+    if t.is_between(start, end) { network.arrival_by(route, t).is_at_most(swept.best.at(t)) }
+  } by {
+    profile.has_stretch_at(found, t)
+    unfold network.is_best_profile(from, to, found)
+  }
+}
+
+proof fn stretches_are_longest<Node: Key + Owned + Copy>(
+  network: Network<Node>,
+  swept: Swept,
+  found: Profile<Node>,
+  end: Rational,
+) {
+  require swept.origin < network.nodes.size, swept.destination < network.nodes.size
+
+  spec from = network.nodes[swept.origin]
+  spec to = network.nodes[swept.destination]
+
+  require found.curve == swept.best,
+    network.is_best_profile(from, to, found),
+    end.equals(swept.best.last_moment())
+  require every stretch in found.stretches { network.is_chosen(swept, stretch) }
+  require every i in 1..found.stretches.size {
+    found.stretches[i - 1].end.value().is_below(swept.best.last_moment())
+  }
+
+  claim network.are_longest(from, to, found.stretches, end)
+
+  prove every i, stretch in found.stretches {
+    every route: Route<Node> {
+      every until: Rational {
+        if until.is_at_most(end)
+            and network.stays_best(from, to, route, stretch.start.value(), until) {
+          until.is_at_most(stretch.end.value())
+        }
+      }
+    }
+  } by {
+    if stretch.start.value().is_at_most(until) {
+      profile.is_in_window(found.stretches, found.curve.start.value(), found.curve.last_moment(), i)
+      best_route_keeps_up(network, swept, found, route, stretch.start.value(), until)
+      unfold network.is_chosen(swept, stretch)
+      unfold ties.none_outlasts(network.graph, swept, stretch.start.value(), stretch.end.value())
+    }
+  }
+}
+
 internal proof fn route_keeps_order<Node: Key + Owned + Copy>(
   network: Network<Node>,
   route: Route<Node>,

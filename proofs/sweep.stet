@@ -160,9 +160,18 @@ proof fn edge_is_spent(
   }
 }
 
+spec fn Query.is_done(self, curves: [Curve?]) -> Bool {
+  opaque
+
+  (every t: Rational {
+    if @covers(t) { reaches(curves, @origin, t, t) }
+  }) and every edge in @graph.edges { @is_spent(curves, edge) }
+}
+
 proof fn sweep_is_done(query: Query, curves: [Curve?], pending: Agenda) {
   require query.is_passed_on(curves, pending, except: [])
   require every node: Size { not pending.is_waiting(node) }
+  claim query.is_done(curves)
   claim every t: Rational {
     if query.covers(t)
         and query.destination < curves.size
@@ -244,7 +253,14 @@ proof fn sweep_begins(query: Query, curves: [Curve?]) {
     prove every t: Rational {
       query.graph.can_arrive(query.origin, query.origin, t, found.at(t))
     } by {
-      graph.route_arrives(query.graph, [], query.origin, query.origin, t, found.at(t))
+      graph.walk_arrives(
+        query.graph,
+        graph.Walk { edges: [] },
+        query.origin,
+        query.origin,
+        t,
+        found.at(t),
+      )
     }
   }
 }
@@ -284,4 +300,33 @@ proof fn stays_achieved(query: Query, before: [Curve?], after: [Curve?], offer: 
 
     prove is_achieved(lowered, query.graph, query.origin, edge.to)
   }
+}
+
+proof fn sweep_settles(query: Query, swept: Swept) {
+  require query.is_done(swept.curves), query.achieves(swept.curves)
+  require swept.origin == query.origin, swept.destination == query.destination
+  require swept.best.spans(query.start, query.end)
+  claim swept.is_settled(query.graph)
+
+  prove every t: Rational {
+    if swept.best.covers(t) { swept.starts_at(t) }
+  } by {
+    first = swept.arrivals(swept.origin)
+    prove query.covers(t) and reaches(swept.curves, query.origin, t, t)
+    prove is_achieved(first, query.graph, query.origin, query.origin) and first.covers(t)
+    graph.takes_time(query.graph, query.origin, query.origin, t, first.at(t))
+  }
+
+  prove every edge in query.graph.edges {
+    every t: Rational {
+      if swept.best.covers(t) { swept.passes_on(edge, t) }
+    }
+  } by {
+    prove query.covers(t) and query.is_spent(swept.curves, edge)
+  }
+}
+
+pub proof fn settled_at(graph: Graph, swept: Swept, t: Rational) {
+  require swept.is_settled(graph), swept.best.covers(t)
+  claim swept.starts_at(t) and every edge in graph.edges { swept.passes_on(edge, t) }
 }
