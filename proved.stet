@@ -1,9 +1,11 @@
 // The rules in NOTES.md that take several calls. Each function makes them as a user would, and its
 // claims speak only of the network's routes, and not of the curve inside a profile. When those
 // calls fail is claimed in rushhour.stet.
+part proofs/proved
+
 import ./profile
 import ./rational { Rational }
-import ./rushhour { Fraction, Network, Profile, QueryError, Route, Trip }
+import ./rushhour { Fraction, Network, Profile, QueryError, Route, Stretch, Trip }
 
 // Rule 1: leaving later never arrives earlier, whichever routes the two searches choose.
 pub fn later_is_never_earlier(
@@ -159,6 +161,44 @@ pub fn quickest_trip(
   best = found.quickest()
   proof given_trip_is_best(network, from, to, found, best)
   best
+}
+
+// Rule 8: no route stays best for longer than a stretch, and fewer couldn't cover the window.
+pub fn fewest_stretches(
+  network: Network<Int>,
+  from: Int,
+  to: Int,
+  start: Fraction,
+  end: Fraction,
+) -> Profile<Int>? fails QueryError {
+  spec question = Question { from, to, start: start.value(), end: end.value() }
+
+  claim if succeeds and result is some(found) {
+    question.is_covered_by(network, found.stretches)
+      and network.are_longest(from, to, found.stretches, end.value())
+      and every other: List<Stretch<Int>> {
+        if question.is_covered_by(network, other) { found.stretches.size <= other.size }
+      }
+  }
+
+  found = try network.profile(from, to, start, end)
+  proof profile_covers(network, question, found)
+  prove every other: List<Stretch<Int>> {
+    if question.is_covered_by(network, other) { found.stretches.size <= other.size }
+  } by {
+    are_fewest(network, question, found.stretches, other)
+  }
+
+  found
+}
+
+spec data Question { from: Int, to: Int, start: Rational, end: Rational }
+
+// Whether the stretches cover the window, and each has one best route throughout.
+spec fn Question.is_covered_by(self, network: Network<Int>, stretches: [Stretch<Int>]) -> Bool {
+  profile.tiles(stretches, @start, @end) and every stretch in stretches {
+    network.stays_best(@from, @to, stretch.route, stretch.start.value(), stretch.end.value())
+  }
 }
 
 proof fn no_route_is_sooner(network: Network<Int>, from: Int, to: Int, found: Profile<Int>) {
