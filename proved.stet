@@ -192,6 +192,34 @@ pub fn fewest_stretches(
   found
 }
 
+// Rule 9: two networks of the same edges change route at the same moments, whatever their order.
+pub fn order_is_ignored(
+  first: Network<Int>,
+  second: Network<Int>,
+  from: Int,
+  to: Int,
+  start: Fraction,
+  end: Fraction,
+) -> (Profile<Int>, Profile<Int>)? fails QueryError {
+  spec question = Question { from, to, start: start.value(), end: end.value() }
+  spec are_alike = first.has_edges_of(second) and second.has_edges_of(first)
+
+  claim if succeeds and are_alike and result is some((one, other)) {
+    one.stretches.size == other.stretches.size and every i, stretch in one.stretches {
+      stretch.end.value().equals(other.stretches[i].end.value())
+    }
+  }
+
+  one = try fewest_stretches(first, from, to, start, end)
+  other = try fewest_stretches(second, from, to, start, end)
+  proof if are_alike {
+    ends_no_sooner(first, second, question, one.stretches, other.stretches)
+    ends_no_sooner(second, first, question, other.stretches, one.stretches)
+  }
+
+  (one, other)
+}
+
 spec data Question { from: Int, to: Int, start: Rational, end: Rational }
 
 // Whether the stretches cover the window, and each has one best route throughout.

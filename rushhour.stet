@@ -222,6 +222,21 @@ spec fn Network.joins(self, id: EdgeId, from: Node, to: Node) -> Bool {
   @graph.edges.get(id) is some(edge) and @nodes[edge.from] == from and @nodes[edge.to] == to
 }
 
+// Whether each of `other`'s edges is here too, under any id.
+internal spec fn Network.has_edges_of(self, other: Network<Node>) -> Bool {
+  opaque
+
+  every theirs in other.graph.edges {
+    any mine in @graph.edges { @is_twin(mine, other, theirs) }
+  }
+}
+
+spec fn Network.is_twin(self, mine: Edge, other: Network<Node>, theirs: Edge) -> Bool {
+  @nodes.get(mine.from) == other.nodes.get(theirs.from)
+    and @nodes.get(mine.to) == other.nodes.get(theirs.to)
+    and mine.travel_time == theirs.travel_time
+}
+
 fn Network.number_or_add(edit self, node: Node) -> Size {
   claim result < @nodes.size and @nodes[result] == node
   claim (old @nodes).is_prefix_of(@nodes) and @graph.edges == old @graph.edges

@@ -59,3 +59,77 @@ proof fn keeps_ahead(
 
   unfold network.are_longest(question.from, question.to, longest, question.end)
 }
+
+proof fn twin_stays_best(
+  network: Network<Int>,
+  other: Network<Int>,
+  from: Int,
+  to: Int,
+  route: Route<Int>,
+  start: Rational,
+  end: Rational,
+) {
+  spec twin = network.twin_of(other, route)
+
+  require network.has_edges_of(other), other.has_edges_of(network)
+  require other.stays_best(from, to, route, start, end)
+
+  claim network.stays_best(from, to, twin, start, end)
+
+  prove every t: Rational {
+    if t.is_between(start, end) {
+      network.is_best(from, to, twin, t, network.arrival_by(twin, t))
+    }
+  } by {
+    prove other.is_best(from, to, route, t, other.arrival_by(route, t)) by {
+      unfold other.stays_best(from, to, route, start, end)
+    }
+
+    rushhour.twin_arrives(network, other, route, from, to, t)
+    prove every rival: Route<Int> {
+      if network.is_route(rival, from, to) {
+        other.arrival_by(route, t).is_at_most(network.arrival_by(rival, t))
+      }
+    } by {
+      rushhour.twin_arrives(other, network, rival, from, to, t)
+    }
+  }
+}
+
+// The other network's stretches cover the window here too, by the twins of their routes.
+proof fn ends_no_sooner(
+  network: Network<Int>,
+  other: Network<Int>,
+  question: Question,
+  longest: [Stretch<Int>],
+  theirs: [Stretch<Int>],
+) {
+  require network.has_edges_of(other), other.has_edges_of(network)
+  require profile.tiles(longest, question.start, question.end),
+    question.is_covered_by(other, theirs)
+  require network.are_longest(question.from, question.to, longest, question.end)
+  claim longest.size <= theirs.size
+    and every i, stretch in longest { theirs[i].end.value().is_at_most(stretch.end.value()) }
+
+  twins =
+    theirs.map(stretch => Stretch<Int> { ..stretch, route: network.twin_of(other, stretch.route) })
+  prove every i, twin in twins {
+    network.stays_best(question.from, question.to, twin.route, twin.start.value(), twin.end.value())
+  } by {
+    twin_stays_best(
+      network,
+      other,
+      question.from,
+      question.to,
+      theirs[i].route,
+      twin.start.value(),
+      twin.end.value(),
+    )
+  }
+
+  prove profile.tiles(twins, question.start, question.end)
+  are_fewest(network, question, longest, twins)
+  prove every i, stretch in longest { theirs[i].end.value().is_at_most(stretch.end.value()) } by {
+    keeps_ahead(network, question, longest, twins, i)
+  }
+}

@@ -219,3 +219,67 @@ proof fn edges_keep_order(roads: Graph, route: [EdgeId], early: Rational, late: 
     }
   }
 }
+
+spec fn Network.twin_of_edge(self, other: Network<Node>, id: EdgeId) -> EdgeId {
+  opaque
+
+  claim if @has_edges_of(other) and other.graph.edges.get(id) is some(theirs) {
+    @graph.edges.get(result) is some(mine) and @is_twin(mine, other, theirs)
+  }
+
+  edge = other.graph.edges.get(id) else return id
+  @graph.edges.find_where(mine => @is_twin(mine, other, edge)) else id
+}
+
+// The route here that goes the same way as one of `other`'s.
+internal spec fn Network.twin_of(self, other: Network<Node>, route: Route<Node>) -> Route<Node> {
+  opaque
+
+  claim result.nodes == route.nodes and result.edges.size == route.edges.size
+  claim every i, id in route.edges { result.edges[i] == @twin_of_edge(other, id) }
+
+  Route { nodes: route.nodes, edges: route.edges.map(id => @twin_of_edge(other, id)) }
+}
+
+internal proof fn twin_arrives<Node: Key + Owned + Copy>(
+  network: Network<Node>,
+  other: Network<Node>,
+  route: Route<Node>,
+  from: Node,
+  to: Node,
+  t: Rational,
+) {
+  spec twin = network.twin_of(other, route)
+
+  require network.has_edges_of(other), other.is_route(route, from, to)
+
+  claim network.is_route(twin, from, to)
+    and network.arrival_by(twin, t) == other.arrival_by(route, t)
+
+  unfold other.is_route(route, from, to)
+  prove every i, id in twin.edges {
+    network.joins(id, route.nodes[i], route.nodes[i + 1])
+      and take_as_long(network.graph, id, other.graph, route.edges[i])
+  } by {
+    prove id == network.twin_of_edge(other, route.edges[i])
+      and other.joins(route.edges[i], route.nodes[i], route.nodes[i + 1])
+  }
+
+  arrive_together(network.graph, twin.edges, other.graph, route.edges, t)
+}
+
+spec fn take_as_long(a: Graph, in_a: EdgeId, b: Graph, in_b: EdgeId) -> Bool {
+  a.edges.get(in_a) is some(one)
+    and b.edges.get(in_b) is some(other)
+    and one.travel_time == other.travel_time
+}
+
+proof fn arrive_together(a: Graph, in_a: [EdgeId], b: Graph, in_b: [EdgeId], t: Rational) {
+  require in_a.size == in_b.size, every i, id in in_a { take_as_long(a, id, b, in_b[i]) }
+  decreases in_a.size
+  claim a.arrival_by(in_a, t) == b.arrival_by(in_b, t)
+
+  if in_a.size > 0 {
+    arrive_together(a, in_a[..in_a.size - 1], b, in_b[..in_b.size - 1], t)
+  }
+}
