@@ -18,7 +18,8 @@ import ./travel
 // The question of which route stays best the longest, as of the departure `from`.
 pub spec data Contest { graph: Graph, swept: Swept, from: Rational }
 
-pub spec fn Contest.is_fair(self) -> Bool {
+// Whether the sweep is done, and `from` is pressed or the window's end.
+pub spec fn Contest.is_ready(self) -> Bool {
   @swept.is_settled(@graph) and is_last_as_good(@swept, @from)
 }
 
@@ -107,7 +108,7 @@ pub spec fn Contest.comes_by(
 // before some time, or it serves until some departure.
 type Standing = behind(Ratio) | serves_until(Ratio)
 
-// Standings are kept from one stretch to the next, so that no part of a curve is read twice.
+// Standings are kept from one stretch to the next, so that an edge's curves are read only once.
 pub type Closings { standings: Map<EdgeId, Standing> }
 
 pub spec fn Closings.are_right(self, contest: Contest) -> Bool {
@@ -137,7 +138,7 @@ pub fn Closings.deadline(
 ) -> Ratio? {
   spec contest = Contest { graph, swept, from: from.value() }
 
-  proved require contest.is_fair() and @are_right(contest) and id < graph.edges.size
+  proved require contest.is_ready() and @are_right(contest) and id < graph.edges.size
   proved require soonest.value().equals(swept.arrivals(graph.edges[id].to).at(from.value()))
   claim @are_right(contest) and contest.admits(id, due.value(), result)
   claim if result is some(last) {
@@ -204,6 +205,8 @@ fn first_pressed_lag(swept: Swept, edge: Edge, from: Ratio) -> Ratio {
   var pressed = copy from
   while first_lag(entry, edge.travel_time, exit, pressed) is some(lagging) {
     invariant pressed.value().is_between(from.value(), swept.best.last_moment())
+
+    // Each lag so far was made up by a wait farther on.
     invariant serves(swept, edge, from.value(), pressed.value())
 
     spec before = pressed.value()

@@ -333,7 +333,6 @@ pub fn Curve.is_always_before(self, other: Curve) -> Bool {
 
     proof {
       stays_before(self, at_mine, other, at_theirs, joint, end.value())
-      stays_on_piece(self, at_mine, joint, end.value())
       stays_on_piece(other, at_theirs, joint, end.value())
     }
 

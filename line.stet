@@ -91,8 +91,6 @@ pub spec fn Line.leaving_for(self, arrival: Rational) -> Rational {
 pub proof fn can_be_solved(line: Line, early: Rational, late: Rational, arrival: Rational) {
   require line.at(early).is_below(line.at(late))
   claim line.scale.value() > 0 and line.at(line.leaving_for(arrival)).equals(arrival)
-
-  prove line.scale.value() > 0
 }
 
 pub proof fn rises(line: Line, early: Rational, late: Rational) {

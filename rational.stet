@@ -108,8 +108,6 @@ pub proof fn fails_past_root(slope: Int, offset: Int, root: Rational, high: Rati
   require root.satisfies(slope, offset), root.satisfies(-slope, -offset)
   require root.is_at_most(high), not high.satisfies(slope, offset), root.is_below(t)
   claim not t.satisfies(slope, offset)
-
-  prove slope < 0
 }
 
 pub proof fn differences_are_equal(a: Rational, b: Rational, c: Rational, d: Rational) {

@@ -259,6 +259,7 @@ fn Network.ends(self, from: Node, to: Node) -> (Size, Size) fails QueryError {
   (origin, destination)
 }
 
+// Covers the window from its start, each time with a route that stays best the longest.
 fn Network.stretches(self, swept: Swept) -> List<Stretch<Node>> {
   spec first = swept.best.start.value()
   spec last = swept.best.last_moment()
@@ -272,7 +273,6 @@ fn Network.stretches(self, swept: Swept) -> List<Stretch<Node>> {
   var start = Fraction.from_ratio(swept.best.start)
   loop {
     invariant swept.best.covers(start.value())
-    invariant known.are_right(Contest { graph: @graph, swept, from: start.value() })
     invariant every stretch in stretches {
       @is_chosen(swept, stretch) and stretch.end.value().is_below(last)
     }

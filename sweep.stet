@@ -122,7 +122,6 @@ pub fn sweep(graph: Graph, origin: Size, destination: Size, start: Ratio, end: R
       spec (before, was_waiting) = (curves, agenda)
       here = curves[node] else panic("a node is queued once it has a curve")
       offer = here.then(graph.edges[id].travel_time)
-      prove is_onward(offer, here, graph.edges[id])
 
       spec offered = offer
       proof offer_spans(query, curves, node, offer)

@@ -18,7 +18,7 @@ pub data Choice { end: Ratio, edges: List<EdgeId> }
 // destination before it closes.
 data Label { due: Ratio, edge: EdgeId?, is_waiting: Bool = true }
 
-// A node is queued under its prospect, negated so that the latest comes first.
+// A node is queued under its label's `prospect`, negated so that the latest comes first.
 data Search { labels: Map<Size, Label>, queue: Queue }
 
 pub spec fn stays_best(
@@ -70,6 +70,8 @@ pub fn longest_lasting(graph: Graph, swept: Swept, start: Ratio, edit known: Clo
   proof search_begins(contest, unlabeled, search.labels, first)
   loop {
     invariant known.are_right(contest) and search.is_queued(swept, contest.from)
+
+    // Each label has a way to the destination, and only a waiting node can still improve another's.
     invariant are_linked(contest, search.labels) and have_tried(contest, search.labels, except: [])
 
     spec waiting = search
@@ -104,7 +106,7 @@ fn Search.go_back(
 ) {
   spec contest = Contest { graph, swept, from: from.value() }
 
-  proved require contest.is_fair() and known.are_right(contest) and @is_queued(swept, contest.from)
+  proved require contest.is_ready() and known.are_right(contest) and @is_queued(swept, contest.from)
   proved require are_linked(contest, @labels)
   proved require if node < graph.incoming.size {
     have_tried(contest, @labels, except: graph.incoming[node])
@@ -118,6 +120,8 @@ fn Search.go_back(
   for at, id in graph.incoming[node] {
     invariant known.are_right(contest) and @is_queued(swept, contest.from)
     invariant are_linked(contest, @labels) and is_due(@labels, node, due.value())
+
+    // Only the rest of this node's edges have yet to be tried.
     invariant have_tried(contest, @labels, except: graph.incoming[node][at..])
 
     spec before = @labels
@@ -158,18 +162,18 @@ fn Search.offer(edit self, swept: Swept, from: Ratio, node: Size, take label: La
   latest = prospect(arrivals, label.due) else return
   if latest.compare(from) < 0 { return }
 
-  // Where many routes tie, winning ties follows one of them straight to the origin.
-  spec before = self
   visit = Visit { node, key: latest.neg() }
-  spec added = visit
+  spec (before, added) = (self, visit)
+
+  // Where many routes tie, winning ties follows one of them straight to the origin.
   @queue.push(visit, wins_ties: true)
   @labels[node] = label
   proof stays_queued(swept, from.value(), before, self, added, old label)
 }
 
-// Returns the last departure that's at a node by `due`. If that's the window's end, it returns
-// `due` instead, so that a later label always has a later prospect. That gives each node only one
-// turn.
+// A label's prospect is the last departure that's at its node by `due`. If that's the window's end,
+// it's `due` instead, so that a later label always has a later prospect. Going back over an edge
+// never improves a prospect, so a node's first turn has its best label, and it needs no other.
 fn prospect(arrivals: Curve, due: Ratio) -> Ratio? {
   claim every t: Rational {
     if arrivals.covers(t) {
@@ -182,6 +186,7 @@ fn prospect(arrivals: Curve, due: Ratio) -> Ratio? {
   if latest.compare(arrivals.end()) == 0 and latest.compare(due) < 0 { due } else { latest }
 }
 
+// Returns the route that the labels give from the origin.
 fn follow(
   labels: Map<Size, Label>,
   graph: Graph,
@@ -191,13 +196,14 @@ fn follow(
   spec contest = goal.0
   spec end = goal.1
 
-  proved require contest.graph == graph and contest.is_fair() and are_linked(contest, labels)
+  proved require contest.graph == graph and contest.is_ready() and are_linked(contest, labels)
   proved require labels.get(origin) is some(first)
     and is_on_course(contest, [], origin, end, first.due.value())
   claim is_on_course(contest, result, contest.swept.destination, end, last_arrival(contest))
 
   var route = List<EdgeId>(), node = origin
   while labels[node].edge is some(id) {
+    // By the route so far, no trip of the stretch has lost any time that matters.
     invariant labels.get(node) is some(label)
       and is_on_course(contest, route, node, end, label.due.value())
 

@@ -204,6 +204,7 @@ fn TravelTime.count_arriving_by(self, deadline: Ratio) -> Size {
 
   var low: Size = 0, high = @moments.size
   while low < high {
+    // The moment before `low` is in time, and the one at `high` is late.
     invariant low == 0 or @arrives_by(low - 1, deadline.value())
     invariant high == @moments.size or not @arrives_by(high, deadline.value())
     decreases high - low

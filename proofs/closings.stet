@@ -48,9 +48,6 @@ pub proof fn stay_right(known: Closings, contest: Contest, later: Rational) {
 
   prove every id, kept in known.standings {
     contest.graph.edges.get(id) is some(edge) and kept.is_right(contest.swept, edge, later)
-  } by {
-    prove contest.graph.edges.get(id) is some(edge)
-      and kept.is_right(contest.swept, edge, contest.from)
   }
 }
 
@@ -111,7 +108,6 @@ proof fn serves_on(
     prove before.is_at_most(t) and lagging.is_at_most(t)
     curve.keeps_order_of(swept.best, lagging, t)
     prove swept.best.at(pressed).is_at_most(swept.best.at(t))
-    unfold is_last_as_good(swept, t)
   }
 }
 
@@ -152,10 +148,7 @@ proof fn was_in_time(roads: Graph, swept: Swept, id: EdgeId, t: Rational, entry:
       swept.best.at(other).is_at_most(swept.best.at(t))
     }
   } by {
-    sweep.settled_at(roads, swept, other)
-    prove swept.passes_on(edge, other)
     travel.later_never_arrives_earlier(edge.travel_time, swept.arrivals(edge.from).at(other), entry)
-    unfold is_in_time(swept, edge.to, t, edge.travel_time.at(entry))
   }
 }
 
@@ -168,7 +161,7 @@ pub proof fn lasting_at(
 ) {
   spec now = contest.graph.arrival_by(route, t)
 
-  require contest.is_fair(), contest.may_last(route, node, until)
+  require contest.is_ready(), contest.may_last(route, node, until)
   require t == until or t == contest.from or t.is_between(contest.from, until)
 
   claim contest.swept.best.covers(t) and contest.from.is_at_most(until)
@@ -176,8 +169,6 @@ pub proof fn lasting_at(
     and is_in_time(contest.swept, node, t, now)
   claim contest.swept.has(node) and contest.swept.arrivals(node).at(t).is_at_most(now)
 
-  unfold contest.may_last(route, node, until)
-  prove is_in_time(contest.swept, node, t, now)
   curve_is_soonest(contest.graph, contest.swept, route, node, t)
 }
 
@@ -187,11 +178,10 @@ pub proof fn prefix_may_last(contest: Contest, route: [EdgeId], id: EdgeId, unti
   spec edge = contest.graph.edges[id]
   spec before = route[..route.size - 1]
 
-  require contest.is_fair(), contest.may_last(route, edge.to, until)
+  require contest.is_ready(), contest.may_last(route, edge.to, until)
 
   claim contest.may_last(before, edge.from, until)
 
-  unfold contest.may_last(route, edge.to, until)
   prove every t: Rational {
     if t.is_between(contest.from, until) {
       is_in_time(contest.swept, edge.from, t, contest.graph.arrival_by(before, t))
@@ -220,16 +210,10 @@ proof fn has_no_time_to_spare(
     curve.has_latest_start(here, pressed, now)
     prove every later: Rational { not here.just_meets(later, now) } by {
       if here.just_meets(later, now) {
-        unfold here.just_meets(later, now)
         prove swept.best.covers(later) and here.at(later).is_at_most(now)
         curve.keeps_order_of(here, later, pressed)
-        prove pressed.is_below(later)
-        prove swept.best.at(later).is_at_most(swept.best.at(t)) by {
-          unfold is_in_time(swept, node, t, now)
-        }
 
         curve.keeps_order_of(swept.best, t, pressed)
-        unfold is_last_as_good(swept, pressed)
       }
     }
   }
@@ -244,17 +228,11 @@ proof fn is_pressed_after(swept: Swept, pressed: Rational, later: Rational) {
 
   best = swept.best
   deadline = rational.mediant(best.at(pressed), best.at(later))
-  prove best.at(pressed).is_below(best.at(later)) by { unfold is_last_as_good(swept, pressed) }
   curve.has_latest_start(best, pressed, deadline)
   prove every t: Rational {
     if best.just_meets(t, deadline) {
       is_pressed(swept, t) and pressed.is_below(t) and t.is_below(later)
     }
-  } by {
-    unfold best.just_meets(t, deadline)
-    latest_is_last_as_good(swept, t, deadline)
-    prove t.is_below(later)
-    curve.keeps_order_of(best, t, pressed)
   }
 }
 
@@ -269,7 +247,7 @@ proof fn lasting_never_lags(
 
   spec edge = contest.graph.edges[id]
 
-  require contest.is_fair(), contest.may_last(route, edge.to, until)
+  require contest.is_ready(), contest.may_last(route, edge.to, until)
   require is_pressed(contest.swept, t), t.is_between(contest.from, until)
 
   claim not leg_of(contest.swept, edge).lags(t)
@@ -303,10 +281,7 @@ proof fn lags_when_pressed(swept: Swept, leg: Leg, first: Rational, until: Ratio
     }
   } by {
     is_pressed_after(swept, first, if later.is_at_most(until) { later } else { until })
-    unfold leg.lags_between(first, later)
   }
-
-  unfold leg.lags_from(first)
 }
 
 proof fn unreached_is_closed(contest: Contest, id: EdgeId, due: Rational) {
@@ -314,7 +289,7 @@ proof fn unreached_is_closed(contest: Contest, id: EdgeId, due: Rational) {
 
   spec edge = contest.graph.edges[id]
 
-  require contest.is_fair(), not contest.swept.has(edge.from)
+  require contest.is_ready(), not contest.swept.has(edge.from)
 
   claim contest.admits(id, due, none)
 
@@ -333,7 +308,7 @@ proof fn behind_is_closed(contest: Contest, id: EdgeId, known: Standing, due: Ra
 
   spec edge = contest.graph.edges[id]
 
-  require contest.is_fair(), is_pressed(contest.swept, contest.from)
+  require contest.is_ready(), is_pressed(contest.swept, contest.from)
   require known.is_right(contest.swept, edge, contest.from)
   require known is :behind(exit)
     and contest.swept.arrivals(edge.to).at(contest.from).is_below(exit.value())
@@ -345,7 +320,6 @@ proof fn behind_is_closed(contest: Contest, id: EdgeId, known: Standing, due: Ra
     every until: Rational { not contest.comes_by(route, id, until, due) }
   } by {
     if contest.comes_by(route, id, until, due) {
-      lasting_at(contest, route, edge.to, until, until)
       lasting_never_lags(contest, route, id, until, contest.from)
     }
   }
@@ -363,7 +337,7 @@ proof fn closes_in_time(
   spec edge = contest.graph.edges[id]
   spec swept = contest.swept
 
-  require contest.is_fair(), contest.from.is_at_most(last)
+  require contest.is_ready(), contest.from.is_at_most(last)
   require serves(swept, edge, contest.from, last), stops_serving(swept, edge, last)
   require if swept.best.last_moment().is_at_most(last) {
     deadline.value() == due
@@ -378,7 +352,7 @@ proof fn closes_in_time(
       deadline.value().is_at_most(swept.arrivals(edge.to).at(t))
     }
   } by {
-    prove last.is_at_most(t) by { unfold serves(swept, edge, contest.from, last) }
+    prove last.is_at_most(t)
     curve.keeps_order_of(swept.arrivals(edge.to), last, t)
   }
 

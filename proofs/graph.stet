@@ -275,10 +275,6 @@ pub proof fn prefix_is_sooner(graph: Graph, route: [EdgeId], size: Int, departur
   if size < route.size {
     before = route[..route.size - 1]
     prefix_is_sooner(graph, before, size, departure)
-    prove before[..size] == route[..size]
-    if graph.edges.get(route[route.size - 1]) is some(edge) {
-      travel.never_arrives_before_leaving(edge.travel_time, graph.arrival_by(before, departure))
-    }
   }
 }
 
@@ -290,6 +286,5 @@ pub proof fn prefix_leads(graph: Graph, route: [EdgeId], from: Size, to: Size, s
   if size < route.size - 1 {
     before = route[..route.size - 1]
     prefix_leads(graph, before, from, graph.edges[route[route.size - 1]].from, size)
-    prove before[..size] == route[..size]
   }
 }

@@ -40,8 +40,6 @@ proof fn span_begins(leg: Leg, at_entry: Int, at_edge: Int, at_exit: Int, from: 
   claim from.is_at_most(leg.exit.pieces[at_exit].end.value())
   claim leg.edge.applies(at_edge, leg.entry.pieces[at_entry].line.at(from))
 
-  unfold leg.entry.has_reached(at_entry, from)
-  unfold leg.exit.has_reached(at_exit, from)
   curve.boundaries_rise(leg.entry, at_entry + 1, leg.entry.pieces.size)
   curve.stays_on_piece(leg.entry, at_entry, from, from)
 }
@@ -87,8 +85,6 @@ proof fn still_keeps_up(
   require leg.keeps_up(start, from), chained.at(to).is_at_most(goal.at(to))
   claim leg.keeps_up(start, to)
 
-  prove not leg.lags(from)
-
   line.stays_below(chained, goal, from, to)
 }
 
@@ -107,7 +103,6 @@ proof fn parts_at(
   require goal.at(to).is_below(chained.at(to)), chained.at(parting).equals(goal.at(parting))
   claim parting.is_between(from, to) and leg.lags_from(parting) and leg.keeps_up(start, parting)
 
-  prove not leg.lags(from)
   prove chained.at(from).is_at_most(goal.at(from))
 
   line.stays_below(chained, goal, from, parting)

@@ -5,8 +5,6 @@ proof fn profile_covers(network: Network<Int>, question: Question, found: Profil
   require profile.tiles(found.stretches, question.start, question.end)
   require network.is_best_profile(question.from, question.to, found)
   claim question.is_covered_by(network, found.stretches)
-
-  unfold network.is_best_profile(question.from, question.to, found)
 }
 
 proof fn are_fewest(
@@ -47,17 +45,7 @@ proof fn keeps_ahead(
   begins = longest[index].start.value()
   prove rival.start.value().is_at_most(begins)
   profile.is_in_window(other, question.start, question.end, index)
-  prove network.stays_best(question.from, question.to, rival.route, begins, rival.end.value()) by {
-    unfold network.stays_best(
-      question.from,
-      question.to,
-      rival.route,
-      rival.start.value(),
-      rival.end.value(),
-    )
-  }
-
-  unfold network.are_longest(question.from, question.to, longest, question.end)
+  prove network.stays_best(question.from, question.to, rival.route, begins, rival.end.value())
 }
 
 proof fn twin_stays_best(
@@ -81,10 +69,6 @@ proof fn twin_stays_best(
       network.is_best(from, to, twin, t, network.arrival_by(twin, t))
     }
   } by {
-    prove other.is_best(from, to, route, t, other.arrival_by(route, t)) by {
-      unfold other.stays_best(from, to, route, start, end)
-    }
-
     rushhour.twin_arrives(network, other, route, from, to, t)
     prove every rival: Route<Int> {
       if network.is_route(rival, from, to) {

@@ -70,9 +70,6 @@ proof fn choice_is_kept<Node: Key + Owned + Copy>(
   require ties.none_outlasts(network.graph, swept, start, end)
 
   claim network.is_chosen(swept, stretch)
-
-  unfold ties.stays_best(network.graph, swept, stretch.route.edges, start, end)
-  unfold ties.none_outlasts(network.graph, swept, start, end)
 }
 
 proof fn stretches_are_best<Node: Key + Owned + Copy>(
@@ -137,14 +134,11 @@ proof fn best_route_keeps_up<Node: Key + Owned + Copy>(
 
   claim ties.stays_best(network.graph, swept, route.edges, start, end)
 
-  unfold network.stays_best(from, to, route, start, end)
-  prove network.is_best(from, to, route, start, network.arrival_by(route, start))
   routes_lead(network, swept.origin, swept.destination)
   prove every t: Rational {
     if t.is_between(start, end) { network.arrival_by(route, t).is_at_most(swept.best.at(t)) }
   } by {
     profile.has_stretch_at(found, t)
-    unfold network.is_best_profile(from, to, found)
   }
 }
 
@@ -255,15 +249,6 @@ internal proof fn twin_arrives<Node: Key + Owned + Copy>(
 
   claim network.is_route(twin, from, to)
     and network.arrival_by(twin, t) == other.arrival_by(route, t)
-
-  unfold other.is_route(route, from, to)
-  prove every i, id in twin.edges {
-    network.joins(id, route.nodes[i], route.nodes[i + 1])
-      and take_as_long(network.graph, id, other.graph, route.edges[i])
-  } by {
-    prove id == network.twin_of_edge(other, route.edges[i])
-      and other.joins(route.edges[i], route.nodes[i], route.nodes[i + 1])
-  }
 
   arrive_together(network.graph, twin.edges, other.graph, route.edges, t)
 }

@@ -147,8 +147,6 @@ proof fn edge_is_spent(
   claim all_span(after, query.start, query.end)
   claim query.is_passed_on(after, pending, except: left[1..])
 
-  unfold is_lowered(before, after, used.to, offer)
-  if before[used.from] is some(here) { unfold is_onward(offer, here, used) }
   prove every t: Rational {
     if query.covers(t) { offer.covers(t) }
   }
@@ -292,13 +290,9 @@ proof fn stays_achieved(query: Query, before: [Curve?], after: [Curve?], offer: 
         prove here.covers(t)
         graph.route_goes_on(query.graph, id, query.origin, t, here.at(t), lowered.at(t))
       } else if before[edge.to] is some(kept) {
-        prove is_achieved(kept, query.graph, query.origin, edge.to)
-        prove kept.covers(t) and lowered.at(t).equals(kept.at(t))
         prove query.graph.can_arrive(query.origin, edge.to, t, kept.at(t))
       }
     }
-
-    prove is_achieved(lowered, query.graph, query.origin, edge.to)
   }
 }
 

@@ -14,7 +14,7 @@ proof fn contest_begins(contest: Contest, known: Closings, start: Rational) {
   require contest.swept.is_settled(contest.graph), known.are_right(earlier)
   require best.covers(start), best.is_latest_start(contest.from, best.at(start))
 
-  claim contest.is_fair() and known.are_right(contest) and start.is_at_most(contest.from)
+  claim contest.is_ready() and known.are_right(contest) and start.is_at_most(contest.from)
   claim best.at(contest.from).is_at_most(best.at(start))
 
   closings.latest_is_last_as_good(contest.swept, contest.from, best.at(start))
@@ -120,14 +120,10 @@ proof fn stays_queued(
   claim after.is_queued(swept, from)
 
   unfold before.is_queued(swept, from)
-  prove after.queue.has(added)
   prove every visit: Visit {
     if before.queue.has(visit) and visit.node == added.node {
       promises_only(swept, visit, label.due.value())
     }
-  } by {
-    prove before.labels.get(visit.node) is some(kept)
-      and promises_only(swept, visit, kept.due.value())
   }
 }
 
@@ -199,22 +195,19 @@ proof fn stay_tried(contest: Contest, before: Labels, after: Labels) {
     every due: Rational {
       if is_tried(contest, before, id, due) { is_tried(contest, after, id, due) }
     }
-  } by {
-    unfold is_tried(contest, before, id, due)
   }
 }
 
 proof fn search_begins(contest: Contest, before: Labels, after: Labels, first: Label) {
   spec swept = contest.swept
 
-  require contest.is_fair(), every node: Size { before.get(node) is none }
+  require contest.is_ready(), every node: Size { before.get(node) is none }
   require is_offered(swept, contest.from, before, after, swept.destination, first)
   require first.due.value().equals(last_arrival(contest)), first.edge is none, first.is_waiting
 
   claim are_linked(contest, after) and have_tried(contest, after, except: [])
 
   curve.keeps_order_of(swept.best, contest.from, swept.best.last_moment())
-  prove swept.arrivals(swept.destination) == swept.best
   prove is_relabeled(before, after, swept.destination, first)
 }
 
@@ -234,9 +227,7 @@ proof fn turn_begins(contest: Contest, before: Search, after: Search, popped: Vi
     before.queue.has(visit) == (after.queue.has(visit) or visit == popped)
   }
 
-  claim after.is_queued(contest.swept, contest.from) by {
-    unfold before.is_queued(contest.swept, contest.from)
-  }
+  claim after.is_queued(contest.swept, contest.from)
 
   claim are_linked(contest, after.labels) by { unfold are_linked(contest, before.labels) }
   claim if node < contest.graph.incoming.size {
@@ -245,7 +236,6 @@ proof fn turn_begins(contest: Contest, before: Search, after: Search, popped: Vi
 
   claim if not before.labels[node].is_waiting { have_tried(contest, after.labels, except: []) }
 
-  unfold have_tried(contest, before.labels, except: [])
   stay_tried(contest, before.labels, after.labels)
 }
 
@@ -281,10 +271,6 @@ proof fn closed_edge_is_tried(contest: Contest, labels: Labels, due: Rational, l
     is_due(labels, contest.graph.edges[left[0]].to, due)
   require contest.admits(left[0], due, none)
   claim have_tried(contest, labels, except: left[1..])
-
-  prove is_tried(contest, labels, left[0], due) by { unfold contest.admits(left[0], due, none) }
-
-  unfold have_tried(contest, labels, except: left)
 }
 
 proof fn edge_is_tried(
@@ -301,7 +287,7 @@ proof fn edge_is_tried(
   spec id = left[0]
   spec edge = contest.graph.edges[id]
 
-  require contest.is_fair(), have_tried(contest, before, except: left), is_due(after, edge.to, due)
+  require contest.is_ready(), have_tried(contest, before, except: left), is_due(after, edge.to, due)
   require is_offered(contest.swept, contest.from, before, after, edge.from, offered),
     offered.is_waiting
   require contest.admits(id, due, deadline)
@@ -320,9 +306,7 @@ proof fn edge_is_tried(
     }
   } by {
     prefix = route[..route.size - 1]
-    prove contest.graph.arrival_by(route, until).is_at_most(deadline.value()) by {
-      unfold contest.admits(id, due, deadline)
-    }
+    prove contest.graph.arrival_by(route, until).is_at_most(deadline.value())
 
     prove contest.graph.arrival_by(prefix, until).is_at_most(offered.due.value())
     closings.prefix_may_last(contest, route, id, until)
@@ -344,7 +328,7 @@ proof fn is_within_prospect(
   node: Size,
   until: Rational,
 ) {
-  require contest.is_fair(), search.is_queued(contest.swept, contest.from)
+  require contest.is_ready(), search.is_queued(contest.swept, contest.from)
   require have_tried(contest, search.labels, except: []), is_first(search.queue, first)
   require contest.may_last(route, node, until)
   require allows(search.labels, node, contest.graph.arrival_by(route, until))
@@ -404,7 +388,7 @@ proof fn best_is_within_prospect(
   spec roads = contest.graph
   spec swept = contest.swept
 
-  require contest.is_fair(), search.is_queued(swept, contest.from)
+  require contest.is_ready(), search.is_queued(swept, contest.from)
   require have_tried(contest, search.labels, except: []), is_first(search.queue, first)
   require stays_best(roads, swept, route, start, until)
   require contest.from.is_between(start, until), swept.best.covers(until)
@@ -424,13 +408,10 @@ proof fn best_is_within_prospect(
 
     best_is_within_prospect(contest, search, first, route[..size], start, until)
   } else {
-    prove swept.arrivals(swept.destination) == swept.best
     prove every t: Rational {
       if t.is_between(contest.from, until) {
         closings.is_in_time(swept, swept.destination, t, roads.arrival_by(route, t))
       }
-    } by {
-      prove roads.arrival_by(route, t).is_at_most(swept.best.at(t))
     }
 
     curve.keeps_order_of(swept.best, until, swept.best.last_moment())
@@ -448,7 +429,7 @@ proof fn search_is_done(
 ) {
   spec swept = contest.swept
 
-  require contest.is_fair(), search.is_queued(swept, contest.from)
+  require contest.is_ready(), search.is_queued(swept, contest.from)
   require have_tried(contest, search.labels, except: []), is_first(search.queue, first)
   require first.node == swept.origin, start.is_at_most(contest.from)
   require end.is_lesser_of(swept.best.last_moment(), first.key.value().negated())
@@ -459,10 +440,8 @@ proof fn search_is_done(
 
   prove end.is_lesser_of(swept.best.last_moment(), prospect_of(first))
   prove search.labels.get(swept.origin) is some(label)
-      and contest.from.is_at_most(prospect_of(first))
-      and promises_only(swept, first, label.due.value()) by {
-    unfold search.is_queued(swept, contest.from)
-  }
+    and contest.from.is_at_most(prospect_of(first))
+    and promises_only(swept, first, label.due.value())
 
   prove every route: List<EdgeId> {
     every until: Rational {
@@ -478,13 +457,11 @@ proof fn search_is_done(
 
   prove every t: Rational {
     if swept.best.covers(t) { swept.starts_at(t) }
-  } by {
-    sweep.settled_at(contest.graph, swept, t)
   }
 
   due = search.labels[swept.origin].due.value()
   prove swept.best.covers(end) and swept.starts_at(end)
-  prove end.is_at_most(due) by { unfold promises_only(swept, first, due) }
+  prove end.is_at_most(due)
 }
 
 // Whether each trip by `route` that leaves by `end` is at `node` by `due`, and no later than a
@@ -538,10 +515,7 @@ proof fn stays_ahead(
       edge.travel_time.at(entry).is_at_most(contest.swept.arrivals(edge.to).at(pressed))
     }
   } by {
-    if closings.leg_of(contest.swept, edge).lags(pressed) {
-      unfold contest.is_open(edge, edge.travel_time.at(due))
-    } else {
-      unfold is_ahead(contest, edge.from, t, entry)
+    if not closings.leg_of(contest.swept, edge).lags(pressed) {
       travel.later_never_arrives_earlier(
         edge.travel_time,
         entry,
@@ -569,7 +543,6 @@ proof fn stays_on_course(
 
   due = labels[node].due.value()
   prove is_linked(contest, labels, node, labels[node])
-  unfold is_on_course(contest, route, node, end, due)
   taken = contest.graph.edges[id]
   prove every t: Rational {
     if t.is_at_most(end) {
@@ -587,10 +560,6 @@ proof fn course_ends(contest: Contest, labels: Labels, route: [EdgeId], node: Si
     and label.edge is none
     and is_on_course(contest, route, node, end, label.due.value())
   claim is_on_course(contest, route, contest.swept.destination, end, last_arrival(contest))
-
-  prove is_linked(contest, labels, node, labels[node])
-
-  unfold is_on_course(contest, route, node, end, labels[node].due.value())
 }
 
 // Each trip arrives with the last departure that's as good, which is pressed or ends the window.
@@ -604,18 +573,15 @@ proof fn course_stays_best(contest: Contest, route: [EdgeId], start: Rational, e
 
   claim stays_best(contest.graph, swept, route, start, end)
 
-  unfold is_on_course(contest, route, swept.destination, end, last_arrival(contest))
   prove swept.arrivals(swept.destination) == best
   prove every t: Rational {
     if t.is_between(start, end) { contest.graph.arrival_by(route, t).is_at_most(best.at(t)) }
   } by {
     arrival = contest.graph.arrival_by(route, t)
-    curve.keeps_order_of(best, start, t)
     curve.has_latest_start(best, t, best.at(t))
     prove every last: Rational {
       if best.just_meets(last, best.at(t)) { arrival.is_at_most(best.at(t)) }
     } by {
-      unfold best.just_meets(last, best.at(t))
       closings.latest_is_last_as_good(swept, last, best.at(t))
       prove t.is_at_most(last)
         and contest.from.is_at_most(last)
