@@ -1,5 +1,8 @@
 # Notes
 
+## Open questions about the spec
+There are none.
+
 ## Rules that must always hold
 1. Leaving later never gets me there earlier. An edge that would allow it is refused.
 2. Whenever I leave in the window, the profile gives the arrival that a single search gives, and no

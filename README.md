@@ -72,6 +72,10 @@ network, and `profile` fails for a window that ends before it starts.
 - At every moment of its window, a profile gives the arrival that a single search gives.
 - A profile's stretches start and end where the window does. Each starts where the last one ended,
   and none runs backward.
+- No route is best from a stretch's start to a later moment of the window than that stretch's end.
+  The window couldn't be covered by fewer stretches that each have one best route throughout.
+- Two networks of the same edges give the same moments of change, in whatever order their nodes and
+  edges were added.
 - `quickest` leaves in the window, and no departure in it gives a shorter trip, by any route.
 - `latest_start` leaves in the window and meets the deadline, and every route misses it from any
   later moment of the window. If it returns none, every route misses it from all of them.
@@ -88,13 +92,14 @@ proved.stet states the rules that take several calls, and proofs/ has the lemmas
   only tested.
 
 ## What's only tested
-- Which of several best answers is given: that a route visits no node twice, that a stretch ends
-  only when its route is beaten and isn't empty, that the moment of a change belongs to the later
-  stretch, and that `quickest` is the first of those that tie.
+- Which of several best answers is given: that a route visits no node twice, that no stretch is
+  empty unless the window is one moment, that the moment of a change belongs to the later stretch,
+  and that `quickest` is the first of those that tie.
 - `points`, which refusal or error is given and which point it names, and the parsing, printing,
   rounding and lowest terms of fractions.
-- That shortcuts which open late don't take exponential time, that a trip which is short throughout
-  its window doesn't sweep the whole network, and that numbers gain no needless digits along a route.
+- That routes which tie and shortcuts which open late don't take exponential time, that a trip which
+  is short throughout its window doesn't sweep the whole network, and that numbers gain no needless
+  digits along a route.
 
 The tests also compare whole answers with plain models that share only the package's fractions. They
 try every route in small towns, and use a slow search on ladders whose long routes tie, and on rows
@@ -103,7 +108,10 @@ of gates that take the sweep several rounds.
 ## Speed
 Time and memory grow with the number of bends in each node's function, and with the length of the
 routes, since exact fractions gain digits at each edge whose travel time is changing. A narrower
-window costs less. Two shapes cost more than their size suggests:
+window costs less. Each stretch also takes a search among the routes that tie for it. That makes no
+attempt to use few edges, so it may name a winding route through a mesh of edges that take no time.
+
+Two shapes cost more than their size suggests:
 - Every node's function is kept until the profile is done. A whole day along one road of 1,000
   edges, each with its own rush hours, takes 2 GB.
 - Edges into a node are merged one at a time, so 4,000 between two stops, one for each train, take
