@@ -4,18 +4,26 @@
 There are none.
 
 ## Rules that must always hold
+Rules 1 and 3 to 7 hold for a best profile, for a route of my own and for advice. For the last two,
+they describe following those routes.
+
 1. Leaving later never gets me there earlier. An edge that would allow it is refused.
-2. Whenever I leave in the window, the profile gives the arrival that a single search gives, and no
-   route arrives sooner.
-3. The route that I'm given joins my two places, and really arrives when I'm told it does. A
-   stretch's route is a best one at every moment of the stretch.
+2. Whenever I leave in the window, the best profile gives the arrival that a single search gives,
+   and no route arrives sooner. Each of its routes is a best one at every moment of its stretch.
+3. The route that I'm given joins my two places, and really arrives when I'm told it does.
 4. The stretches cover my window, with no gaps or overlaps.
 5. If I leave at the latest start I meet my deadline, and if I leave any later I miss it.
 6. No departure in the window gives a shorter trip than the quickest one.
 7. No number is ever rounded, and none overflows.
-8. My window couldn't be covered by fewer stretches that each have one best route throughout. No
-   route is best from a stretch's start to any later moment of the window than that stretch's end.
-9. The moments of change don't depend on the order in which I added nodes or edges.
+8. My window couldn't be covered by fewer stretches than the best profile's, each with one best
+   route throughout. No route is best from the start of one of its stretches to any later moment of
+   the window than that stretch's end.
+9. The best profile's moments of change don't depend on the order in which I added nodes or edges.
+10. Whenever I leave in the window, the advised route arrives at most my allowance after the best
+    route would.
+11. My window couldn't be covered by fewer stretches than the advice has, each with one candidate
+    that's good enough throughout. The candidates are my routes and those that the best profile
+    names.
 
 ## Other rules that a user would notice
 - A day doesn't repeat by itself. Outside an edge's listed moments, the nearest duration holds. For
@@ -25,9 +33,23 @@ There are none.
 - A travel time can't jump, so two points at the same moment are refused.
 - Only the arrival at the destination counts. A route that reaches a ferry later, but catches the
   same boat, is as good.
-- If several routes stay best equally long, any of them may be named.
+- If several routes stay best equally long, the best profile may name any of them, and advice may
+  depend on which.
 - The moment of a change belongs to the later stretch, and the window's end belongs to the last.
 - No stretch is empty, unless the window is a single moment.
 - Only departures are limited to the window. A trip may arrive after it ends.
-- A trip from a node to itself has no edges and takes no time.
-- Edges may join the same two nodes, or a node to itself. No route visits a node twice.
+- The best trip from a node to itself has no edges and takes no time.
+- Edges may join the same two nodes, or a node to itself. Only a route of my own may visit a node
+  twice, and it may have no edges.
+- Timing a route of my own doesn't search the network. Asking for its worst loss does.
+- Advice starts with the candidate that stays good enough the longest, without a break. From the
+  last moment at which that one does, it chooses the next in the same way.
+- If several last equally long, it takes the first of mine. If none is mine, it takes the one whose
+  worst loss over that time is least, and then the one that the best profile names first in the
+  whole window.
+- Each change of advice is then moved back to the last moment at which the two routes arrive
+  together. That doesn't alter which routes are chosen, or the time over which losses are compared.
+- With an allowance of zero, advice changes at the best profile's moments.
+- If a question has several faults, I'm told of the first: the origin, the destination, the window,
+  the allowance, and then each of my routes in order, edge by edge. Any of them is refused even if
+  no route joins the places.
