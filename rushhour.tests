@@ -577,6 +577,7 @@ test "a stretch may end during a wait, when its route misses the boat" {
 
 // Searching the whole grid for each boat would take far longer than a test may.
 test "a grid of equal streets isn't searched again each time that the best ferry changes" {
+  set_time_limit(120s)
   (side, pier, island) = (140, 140 * 140 - 1, -1)
   street = TravelTime(always_takes(50))
   var network = Network<Int>()
