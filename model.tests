@@ -100,6 +100,25 @@ pub fn Town.drive(self, from: Int, to: Int, route: Route<Int>, departure: Fracti
   now
 }
 
+// Draws a route that may turn back, go round a loop or have no roads.
+pub fn Town.draw_walk(self, edit rng: random.Rng, from: Int) -> List<Size> {
+  var route = List<Size>(), node = from
+  for _ in 0..rng.below(7) {
+    ids = List.filled_by(@roads.size, id => Size(id)).filter(id => @roads[id].from == node)
+    id = rng.choice(ids) else break
+    route.push(id)
+    node = @roads[id].to
+  }
+
+  route
+}
+
+pub fn Town.arrival_by(self, route: [Size], departure: Fraction) -> Fraction {
+  var now = departure
+  for id in route { now = arrival_over(@roads[id].points, now) }
+  now
+}
+
 // Goes over every road until no arrival improves, for towns that have too many routes to try.
 pub fn Town.settled_arrival(self, from: Int, to: Int, departure: Fraction) -> Fraction? {
   var earliest = List<Fraction?>.filled(@node_count, none), is_improved = true

@@ -9,14 +9,15 @@ import ./rational { Rational }
 import ./travel { Point }
 import ./trip { Route, Trip }
 
-// `route` is a best one for each departure from `start` to `end`. The moment where two stretches
-// meet belongs to the later one, though both routes arrive together then.
+// Each departure from `start` to `end` goes by `route`. The moment where two stretches meet belongs
+// to the later one, though both routes arrive together then.
 pub data Stretch<Node: Key + Owned + Copy> { start: Fraction, end: Fraction, route: Route<Node> }
 
 internal spec fn Stretch.covers(self, moment: Rational) -> Bool {
   moment.is_between(@start.value(), @end.value())
 }
 
+// The trips that follow each stretch's route, whether or not that's a best one.
 pub type Profile<Node: Key + Owned + Copy> {
   pub readonly stretches: List<Stretch<Node>>,
   internal readonly curve: Curve,
@@ -51,7 +52,7 @@ internal fn Profile.of(take curve: Curve, take stretches: List<Stretch<Node>>) -
   Profile { stretches, curve }
 }
 
-// Returns the best trip that leaves at `departure`, or none if that's outside the window.
+// Returns the trip that leaves at `departure`, or none if that's outside the window.
 pub fn Profile.at(self, departure: Fraction) -> Trip<Node>? {
   claim (result is not none) == @curve.covers(departure.value())
   claim if result is some(best) {

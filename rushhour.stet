@@ -11,6 +11,7 @@ import ./profile
 import ./rational { Rational }
 import ./sweep { Swept, sweep }
 import ./ties
+import ./timing
 import ./travel
 import ./trip
 
@@ -20,6 +21,7 @@ pub type Point = travel.Point
 pub type Profile<Node> = profile.Profile<Node>
 pub type Refusal = travel.Refusal
 pub type Route<Node> = trip.Route<Node>
+pub type RouteFault = timing.RouteFault
 pub type Stretch<Node> = profile.Stretch<Node>
 pub type TravelTime = travel.TravelTime
 pub type Trip<Node> = trip.Trip<Node>
@@ -130,6 +132,23 @@ pub fn Network.profile(self, from: Node, to: Node, start: Fraction, end: Fractio
   proof stretches_are_best(self, swept, found)
   proof stretches_are_longest(self, swept, found, end.value())
   found
+}
+
+// Returns the trips by a route of your own, as one stretch. It may pass a node twice, or have no
+// edges. This doesn't search the network.
+pub fn Network.follow(
+  self,
+  from: Node,
+  edges: [EdgeId],
+  start: Fraction,
+  end: Fraction,
+) -> Profile<Node> fails QueryError | RouteFault {
+  origin = @numbers.get(from) else fail QueryError.unknown_origin
+  if end.compare(start) < 0 { fail QueryError.backward_window }
+
+  _ = timing.destination(@graph, origin, edges)
+  stretch = Stretch { start, end, route: @route(origin, edges) }
+  Profile<Node>.of(timing.arrivals(@graph, edges, start.ratio, end.ratio), [stretch])
 }
 
 // Whether `route` joins the two nodes and arrives at `arrival`, and no other route arrives sooner.

@@ -1,5 +1,6 @@
 import random
 import ./curve { Piece }
+import ./helpers { network_of, outline, spread }
 import ./model { Road, Town }
 
 // The bridge takes 20 minutes at 6:00, 50 at 8:00 and 20 at 10:00. The ring road always takes 33.
@@ -8,16 +9,6 @@ fn commute() -> Network<Text> {
   network.add_edge("home", "work", TravelTime([Point(360, 20), Point(480, 50), Point(600, 20)]))
   network.add_edge("home", "ring", TravelTime.constant(Fraction(13)))
   network.add_edge("ring", "work", TravelTime.constant(Fraction(20)))
-  network
-}
-
-fn network_of(town: Town) -> Network<Int> {
-  var network = Network<Int>()
-  for node in 0..town.node_count { network.add_node(node) }
-  for road in town.roads {
-    network.add_edge(road.from, road.to, TravelTime(road.points))
-  }
-
   network
 }
 
@@ -52,10 +43,6 @@ test "a search finds the best of all routes" (seed: u64) {
 
 fn profile_of(network: Network<Text>, start: Int, end: Int) -> Profile<Text> {
   network.profile("home", "work", Fraction(start), Fraction(end)) else panic("there's a route")
-}
-
-fn outline<Node: Key + Owned + Copy>(found: Profile<Node>) -> Text {
-  found.stretches.map(each => "{each.start}..{each.end} {each.route.edges}").join(", ")
 }
 
 test "the ring road is best while the bridge is slow" {
@@ -100,11 +87,6 @@ fn draw_case(edit rng: random.Rng) -> Case? {
   found = network_of(town).profile(from, to, start, end)
   expect (found is none) == (town.earliest_arrival(from, to, start) is none)
   Case { town, from, to, start, end, found: try found }
-}
-
-// Evenly spaced moments, with both ends.
-fn spread(start: Fraction, end: Fraction, steps: Int) -> List<Fraction> {
-  List.filled_by(steps + 1, step => start.add(end.sub(start).mul(Fraction(step, steps))))
 }
 
 test "a profile agrees with a single search, and with the best of all routes" (seed: u64) {

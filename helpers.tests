@@ -1,0 +1,33 @@
+// What the tests of the package's calls share.
+import ./model { Town }
+import ./rushhour { Fraction, Network, Point, Profile, TravelTime }
+
+pub fn network_of(town: Town) -> Network<Int> {
+  var network = Network<Int>()
+  for node in 0..town.node_count { network.add_node(node) }
+  for road in town.roads {
+    network.add_edge(road.from, road.to, TravelTime(road.points))
+  }
+
+  network
+}
+
+// From 400 to 660, the best way to work is the bridge, then the ring road at 414, and then the
+// bridge again at 546.
+pub fn ring_town() -> Network<Text> {
+  var network = Network<Text>()
+  network.add_edge("home", "work", TravelTime([Point(360, 20), Point(480, 50), Point(600, 20)]))
+  network.add_edge("home", "ring", TravelTime.constant(Fraction(13)))
+  network.add_edge("ring", "work", TravelTime.constant(Fraction(41, 2)))
+  network.add_edge("ring", "home", TravelTime.constant(Fraction(7)))
+  network
+}
+
+pub fn outline<Node: Key + Owned + Copy>(found: Profile<Node>) -> Text {
+  found.stretches.map(each => "{each.start}..{each.end} {each.route.edges}").join(", ")
+}
+
+// Evenly spaced moments, with both ends.
+pub fn spread(start: Fraction, end: Fraction, steps: Int) -> List<Fraction> {
+  List.filled_by(steps + 1, step => start.add(end.sub(start).mul(Fraction(step, steps))))
+}

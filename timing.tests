@@ -1,0 +1,70 @@
+import random
+import ./helpers { network_of, outline, ring_town, spread }
+import ./model
+import ./rushhour { Fraction, Network, Point, Profile, TravelTime }
+
+fn from_home(edges: [EdgeId]) -> Profile<Text> {
+  ring_town().follow("home", edges, Fraction(400), Fraction(660))
+}
+
+test "a route of my own is one stretch, with its real arrivals" {
+  bridge = from_home([0])
+  expect outline(bridge) == "400..660 [0]"
+  expect bridge.points() == [Point(400, 30), Point(480, 50), Point(600, 20), Point(660, 20)]
+  expect bridge.at(Fraction(480))?.arrival == Fraction(530)
+  expect bridge.quickest().departure == Fraction(600)
+  expect bridge.latest_start(Fraction(540))?.departure == Fraction(1480, 3)
+}
+
+test "a route of my own may pass a node twice" {
+  detour = from_home([1, 3, 0])
+  expect detour.stretches[0].route.nodes == ["home", "ring", "home", "work"]
+  expect detour.points() == [Point(400, 55), Point(460, 70), Point(580, 40), Point(660, 40)]
+}
+
+test "a route of my own with no edges takes no time" {
+  expect outline(from_home([])) == "400..660 []"
+  expect from_home([]).points() == [Point(400, 0), Point(660, 0)]
+}
+
+test "a route of my own is refused for its first edge that's unknown or starts elsewhere" {
+  expect from_home([1, 9]) fails RouteFault.unknown_edge(1)
+  expect from_home([4]) fails RouteFault.unknown_edge(0)
+  expect from_home([1, 0]) fails RouteFault.starts_elsewhere(1)
+  expect from_home([2]) fails RouteFault.starts_elsewhere(0)
+  expect from_home([2, 9]) fails RouteFault.starts_elsewhere(0)
+  expect "{RouteFault.unknown_edge(1)}" == "the edge at position 1 isn't in the network"
+  expect "{RouteFault.starts_elsewhere(0)}"
+    == "the edge at position 0 doesn't start where the route has got to"
+}
+
+test "a route of my own needs a known origin, and a window that runs forward" {
+  expect ring_town().follow("hoem", [9], Fraction(1), Fraction(0)) fails :unknown_origin
+  expect ring_town().follow("home", [9], Fraction(1), Fraction(0)) fails :backward_window
+  expect outline(ring_town().follow("home", [0], Fraction(1), Fraction(1))) == "1..1 [0]"
+}
+
+test "a route of my own arrives as its edges do, one after another" (seed: u64) {
+  var rng = random.new(seed)
+  town = model.draw_town(edit rng)
+  from = rng.below(town.node_count)
+  edges = town.draw_walk(edit rng, from)
+  start = Fraction(rng.below(12) - 8, 2)
+  end = start.add(Fraction(rng.below(40), 2))
+
+  timed = network_of(town).follow(from, edges, start, end)
+  expect outline(timed) == "{start}..{end} {edges}"
+  for departure in spread(start, end, 20) + timed.points().map(point => point.departure) {
+    expect timed.at(departure)?.arrival == town.arrival_by(edges, departure)
+  }
+}
+
+// A search would try each of the other roads, and so take far longer than a test may.
+test "timing a route doesn't search the network" {
+  var network = Network<Int>()
+  street = TravelTime.constant(Fraction(1))
+  for to in 1..=20_000 { network.add_edge(0, to, street) }
+  for id in 0..20_000 {
+    expect network.follow(0, [id], Fraction(0), Fraction(9)).quickest().arrival == Fraction(1)
+  }
+}
