@@ -1,6 +1,6 @@
 // What the tests of the package's calls share.
 import ./model { Town }
-import ./rushhour { Fraction, Network, Point, Profile, TravelTime }
+import ./rushhour { Fraction, Loss, Network, Point, Profile, TravelTime }
 
 pub fn network_of(town: Town) -> Network<Int> {
   var network = Network<Int>()
@@ -22,6 +22,22 @@ pub fn ring_town() -> Network<Text> {
   network.add_edge("ring", "home", TravelTime.constant(Fraction(7)))
   network
 }
+
+// Two roads lead to the pier. From the slower one, a trip that leaves after 14 misses the boat.
+pub fn ferry_town() -> Network<Text> {
+  var network = Network<Text>()
+  network.add_edge("a", "m", TravelTime.constant(Fraction(5)))
+  network.add_edge("a", "m", TravelTime.constant(Fraction(6)))
+  network.add_edge("m", "b", TravelTime([
+    Point(0, 30),
+    Point(20, 10),
+    Point(21, 39),
+    Point(50, 10),
+  ]))
+  network
+}
+
+pub fn describe(loss: Loss) -> Text { "{loss.amount} at {loss.departure}" }
 
 pub fn outline<Node: Key + Owned + Copy>(found: Profile<Node>) -> Text {
   found.stretches.map(each => "{each.start}..{each.end} {each.route.edges}").join(", ")

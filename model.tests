@@ -233,17 +233,8 @@ pub fn Town.stretch_ends(
   start: Fraction,
   end: Fraction,
 ) -> List<Fraction> {
-  standstill = [start, end].map(departure => Point { departure, duration: Fraction(0) })
-  routes = @routes_avoiding([from], from, to, standstill)
-  var bends = routes.flat_map(route => route.map(point => point.departure))
-  bends.sort_with((a, b) => a.compare(b) < 0)
-  bends.dedup()
-
-  var moments: List<Fraction> = [start]
-  for at in 1..bends.size {
-    moments += crossings(routes, bends[at - 1], bends[at]) + [bends[at]]
-  }
-
+  routes = @routes_avoiding([from], from, to, standstill(start, end))
+  moments = turning_points(routes, start, end)
   var ends = List<Fraction>(), lasting = best_at(routes, start)
   for at in 1..moments.size {
     best = best_at(routes, moments[at])
@@ -256,6 +247,30 @@ pub fn Town.stretch_ends(
   }
 
   ends + [end]
+}
+
+fn standstill(start: Fraction, end: Fraction) -> List<Point> {
+  [start, end].map(departure => Point { departure, duration: Fraction(0) })
+}
+
+// Returns `start`, `end`, and each moment between them at which one of the routes bends.
+fn bends_of(routes: [List<Point>], start: Fraction, end: Fraction) -> List<Fraction> {
+  var bends = routes.flat_map(route => route.map(point => point.departure)) + [start, end]
+  bends.retain(moment => start.compare(moment) <= 0 and moment.compare(end) <= 0)
+  bends.sort_with((a, b) => a.compare(b) < 0)
+  bends.dedup()
+  bends
+}
+
+// Returns those moments, and each at which the best route may change.
+fn turning_points(routes: [List<Point>], start: Fraction, end: Fraction) -> List<Fraction> {
+  bends = bends_of(routes, start, end)
+  var moments: List<Fraction> = [start]
+  for at in 1..bends.size {
+    moments += crossings(routes, bends[at - 1], bends[at]) + [bends[at]]
+  }
+
+  moments
 }
 
 // Returns the travel time of each way to finish the trip that has come `so_far`.
@@ -325,4 +340,35 @@ fn best_at(routes: [List<Point>], departure: Fraction) -> List<Size> {
   }
 
   best
+}
+
+// Returns the travel time of one route.
+pub fn Town.timed(self, route: [Size], start: Fraction, end: Fraction) -> List<Point> {
+  var so_far = standstill(start, end)
+  for id in route { so_far = chain(so_far, @roads[id].points) }
+  so_far
+}
+
+// Returns the least travel time of all routes.
+pub fn Town.best_times(self, from: Int, to: Int, start: Fraction, end: Fraction) -> List<Point> {
+  routes = @routes_avoiding([from], from, to, standstill(start, end))
+  turning_points(routes, start, end).map(departure => {
+    Point { departure, duration: duration_at(routes[best_at(routes, departure)[0]], departure) }
+  })
+}
+
+fn loss_at(route: [Point], best: [Point], departure: Fraction) -> Fraction {
+  duration_at(route, departure).sub(duration_at(best, departure))
+}
+
+// Returns the first departure that loses the most, and its loss.
+pub fn worst_loss(
+  route: List<Point>,
+  best: List<Point>,
+  start: Fraction,
+  end: Fraction,
+) -> (Fraction, Fraction) {
+  losses = bends_of([route, best], start, end).map(moment => (moment, loss_at(route, best, moment)))
+  losses.first_where(one => losses.all(other => other.1.compare(one.1) <= 0))
+    else panic("one is the greatest")
 }

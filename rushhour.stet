@@ -6,6 +6,7 @@ part proofs/rushhour
 
 import ./closings { Closings, Contest }
 import ./fraction
+import ./gap
 import ./graph { Edge, Graph }
 import ./profile
 import ./rational { Rational }
@@ -17,6 +18,7 @@ import ./trip
 
 pub type EdgeId = graph.EdgeId
 pub type Fraction = fraction.Fraction
+pub type Loss = gap.Loss
 pub type Point = travel.Point
 pub type Profile<Node> = profile.Profile<Node>
 pub type Refusal = travel.Refusal
@@ -149,6 +151,17 @@ pub fn Network.follow(
   _ = timing.destination(@graph, origin, edges)
   stretch = Stretch { start, end, route: @route(origin, edges) }
   Profile<Node>.of(timing.arrivals(@graph, edges, start.ratio, end.ratio), [stretch])
+}
+
+// Returns the most that a route of your own loses to the best one, and the first departure that
+// suffers it. Unlike `follow`, this searches the network, and costs about as much as a profile.
+pub fn Network.worst_loss(self, from: Node, edges: [EdgeId], start: Fraction, end: Fraction) -> Loss
+    fails QueryError | RouteFault {
+  mine = @follow(from, edges, start, end)
+  (origin, destination) = @ends(from, mine.stretches[0].route.nodes[edges.size])
+  swept = sweep(@graph, origin, destination, start.ratio, end.ratio)
+    else panic("the route itself joins its ends")
+  gap.worst_loss(mine.curve, swept.best, start.ratio, end.ratio)
 }
 
 // Whether `route` joins the two nodes and arrives at `arrival`, and no other route arrives sooner.

@@ -1,5 +1,5 @@
 import random
-import ./helpers { network_of, outline, ring_town, spread }
+import ./helpers { describe, ferry_town, network_of, outline, ring_town, spread }
 import ./model
 import ./rushhour { Fraction, Network, Point, Profile, TravelTime }
 
@@ -67,4 +67,38 @@ test "timing a route doesn't search the network" {
   for id in 0..20_000 {
     expect network.follow(0, [id], Fraction(0), Fraction(9)).quickest().arrival == Fraction(1)
   }
+}
+
+fn loss_from_home(edges: [EdgeId]) -> Text {
+  describe(ring_town().worst_loss("home", edges, Fraction(400), Fraction(660)))
+}
+
+test "a route's worst loss comes with the first departure that suffers it" {
+  expect loss_from_home([0]) == "33/2 at 480"
+  expect loss_from_home([1, 2]) == "27/2 at 600"
+  expect loss_from_home([1, 3, 0]) == "73/2 at 460"
+  expect loss_from_home([]) == "0 at 400"
+  expect loss_from_home([1, 3]) == "20 at 400"
+  expect loss_from_home([1, 9]) fails RouteFault.unknown_edge(1)
+}
+
+test "a route loses the most where it misses the boat" {
+  expect describe(ferry_town().worst_loss("a", [1, 2], Fraction(0), Fraction(30))) == "30 at 15"
+}
+
+test "the worst loss is the one that's found by trying every route" (seed: u64) {
+  var rng = random.new(seed)
+  town = if each(true, false) { model.draw_tied_town(edit rng) } else { model.draw_town(edit rng) }
+  edges = town.draw_walk(edit rng, 0)
+  to = if edges.last() is some(id) { town.roads[id].to } else { 0 }
+  start = Fraction(rng.below(12) - 8, 2)
+  end = start.add(Fraction(rng.below(40), 2))
+
+  loss = network_of(town).worst_loss(0, edges, start, end)
+  expect (loss.departure, loss.amount) == model.worst_loss(
+    town.timed(edges, start, end),
+    town.best_times(0, to, start, end),
+    start,
+    end,
+  )
 }
