@@ -120,6 +120,17 @@ pub spec fn is_extension(before: Curve, after: Curve, line: Line) -> Bool {
     }
 }
 
+// Goes on to `end` as `other` does. The two have to arrive together where this one stops.
+pub fn Curve.extend_along(edit self, other: Curve, end: Ratio) {
+  var at = other.piece_after(@end())
+  while other.pieces[at].end.compare(end) < 0 {
+    @extend(other.pieces[at].end, other.pieces[at].line)
+    at += 1
+  }
+
+  @extend(end, other.pieces[at].line)
+}
+
 // The curve of a trip along this one and then over an edge. A piece is cut wherever it reaches the
 // edge at one of the edge's listed moments.
 pub fn Curve.then(self, edge: TravelTime) -> Curve {

@@ -93,3 +93,14 @@ test "a curve isn't always before one that touches it" {
   dip = TravelTime([Point(moment - 10, 5), Point(moment, least), Point(moment + 10, 5)])
   expect flat.is_always_before(standstill(0, 20).then(dip)) == (least == 3)
 }
+
+test "a curve can change from one to another where they meet, with no empty piece" {
+  bridge = standstill(0, 20).then(TravelTime([Point(0, 1), Point(10, 4), Point(15, 1)]))
+  ring = standstill(0, 20).then(TravelTime([Point(0, 4)]))
+  var spliced = Curve.starting_at(bridge.start)
+  spliced.extend_along(ring, Fraction(10).ratio)
+  spliced.extend_along(bridge, Fraction(18).ratio)
+  expect spliced.ends() == "10 15 18"
+  expect spliced.pieces.map(piece => piece.line)
+    == [ring.pieces[0].line, bridge.pieces[1].line, bridge.pieces[2].line]
+}

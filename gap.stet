@@ -44,3 +44,16 @@ pub fn worst_loss(mine: Curve, best: Curve, from: Ratio, to: Ratio) -> Loss {
 
   Loss { departure: Fraction.from_ratio(departure), amount: Fraction.from_ratio(worst) }
 }
+
+// Returns the last departure from `from` to `to` at which the curves arrive together, or none if
+// there's none. At `to`, `theirs` has to be no later than `mine`.
+pub fn last_meeting(mine: Curve, theirs: Curve, from: Ratio, to: Ratio) -> Ratio? {
+  for span in reverse straight_spans(mine, theirs, from, to) {
+    if span.mine.compare_at(span.theirs, span.end) == 0 { return span.end }
+    if span.mine.compare_at(span.theirs, span.start) <= 0 {
+      return span.mine.crossing(span.theirs) else panic("lines that part must cross")
+    }
+  }
+
+  none
+}

@@ -18,3 +18,21 @@ test "the worst loss is the first of those that tie, among the departures that a
   expect worst_between(20, 20) == "0 at 20"
   expect worst_between(40, 40) == "0 at 40"
 }
+
+fn meeting_between(points: [Point], from: Int, to: Int) -> Fraction? {
+  last_meeting(curve_of(points), curve_of([Point(0, 10)]), Fraction(from).ratio, Fraction(to).ratio)
+    .map(moment => Fraction.from_ratio(moment))
+}
+
+test "the last meeting may be a crossing, a touch or the end of a tie" {
+  expect meeting_between([Point(0, 5), Point(10, 20), Point(20, 30)], 0, 40) == Fraction(10, 3)
+  expect meeting_between([Point(0, 5), Point(10, 15), Point(20, 10), Point(30, 15)], 0, 40)
+    == Fraction(20)
+  expect meeting_between([Point(20, 10), Point(30, 15)], 0, 40) == Fraction(20)
+}
+
+test "the last meeting is among the departures that are asked about" {
+  expect meeting_between([Point(20, 10), Point(30, 15)], 0, 15) == Fraction(15)
+  expect meeting_between([Point(20, 10), Point(30, 15)], 20, 40) == Fraction(20)
+  expect meeting_between([Point(20, 10), Point(30, 15)], 21, 40) is none
+}
