@@ -4,10 +4,12 @@ pub module
 
 part proofs/rushhour
 
+import ./advice
 import ./closings { Closings, Contest }
 import ./fraction
 import ./gap
 import ./graph { Edge, Graph }
+import ./plan { Candidates }
 import ./profile
 import ./rational { Rational }
 import ./sweep { Swept, sweep }
@@ -16,6 +18,8 @@ import ./timing
 import ./travel
 import ./trip
 
+pub type Advice<Node> = advice.Advice<Node>
+pub type AdviceError = advice.AdviceError
 pub type EdgeId = graph.EdgeId
 pub type Fraction = fraction.Fraction
 pub type Loss = gap.Loss
@@ -162,6 +166,40 @@ pub fn Network.worst_loss(self, from: Node, edges: [EdgeId], start: Fraction, en
   swept = sweep(@graph, origin, destination, start.ratio, end.ratio)
     else panic("the route itself joins its ends")
   gap.worst_loss(mine.curve, swept.best, start.ratio, end.ratio)
+}
+
+// Returns the fewest stretches whose routes arrive at most `allowance` after the best one would, or
+// none if there's no route. It tries only your `own` routes and those that `profile` names.
+pub fn Network.advise(
+  self,
+  from: Node,
+  to: Node,
+  start: Fraction,
+  end: Fraction,
+  allowance: Fraction,
+  own: [List<EdgeId>] = [],
+) -> Advice<Node>? fails QueryError | AdviceError {
+  (origin, destination) = @ends(from, to)
+  if end.compare(start) < 0 { fail QueryError.backward_window }
+  if allowance.compare(Fraction(0)) < 0 { fail AdviceError.negative_allowance }
+  for at, edges in own {
+    last = timing.destination(@graph, origin, edges) catch fault {
+      fail AdviceError.broken_route(at, fault)
+    }
+
+    if last != destination { fail AdviceError.ends_elsewhere(at) }
+  }
+
+  best = try @profile(from, to, start, end)
+  routes = own + Set.of(best.stretches.map(stretch => stretch.route.edges)).into_list()
+  curves = routes.map(edges => timing.arrivals(@graph, edges, start.ratio, end.ratio))
+  candidates = Candidates(curves, own.size, best.curve, allowance)
+  turns = candidates.plan()
+  stretches = turns.map(turn => {
+    Stretch { start: turn.start, end: turn.end, route: @route(origin, routes[turn.candidate]) }
+  })
+
+  Advice<Node>.of(Profile<Node>.of(candidates.arrivals(turns), stretches), best)
 }
 
 // Whether `route` joins the two nodes and arrives at `arrival`, and no other route arrives sooner.
