@@ -1,4 +1,6 @@
-import ./helpers { describe, ferry_town, outline, ring_town }
+import random
+import ./helpers { describe, ferry_town, network_of, outline, ring_town, spread }
+import ./model { Town }
 import ./rushhour { EdgeId, Fraction, Network, Point, TravelTime }
 
 fn to_work(allowance: Fraction, own: [List<EdgeId>] = []) -> Advice<Text> {
@@ -111,4 +113,84 @@ test "there's no advice without a route, unless something is refused" {
   expect town.advise("work", "home", late, early, negative) fails :backward_window
   expect town.advise("work", "hoem", late, early, negative) fails :unknown_destination
   expect town.advise("wrok", "hoem", late, early, negative) fails :unknown_origin
+}
+
+// A generated question about the trip from a town's first node to its last, and its answer.
+data Case {
+  town: Town,
+  start: Fraction,
+  end: Fraction,
+  allowance: Fraction,
+  own: List<List<EdgeId>>,
+  advice: Advice<Int>,
+}
+
+fn draw_case(edit rng: random.Rng) -> Case? {
+  town = match rng.below(4) {
+    0 => model.draw_town(edit rng)
+    1 => model.draw_tied_town(edit rng)
+    else => model.draw_erratic_row(edit rng)
+  }
+
+  last = town.node_count - 1
+  own = List
+    .filled_by(rng.below(6), _ => town.draw_walk(edit rng, 0))
+    .filter(edges => edges.last() is some(id) and town.roads[id].to == last)
+  start = Fraction(rng.below(12) - 8, 2)
+  end = start.add(Fraction(rng.below(45)))
+  allowance = Fraction(rng.below(7), 2)
+  advice = network_of(town).advise(0, last, start, end, allowance, own)
+  expect (advice is none) == (town.earliest_arrival(0, last, start) is none)
+  Case { town, start, end, allowance, own, advice: try advice }
+}
+
+test "advice has the routes, the moments and the worst loss that the model gives" (seed: u64) {
+  var rng = random.new(seed)
+  Case { town, start, end, allowance, own, advice } = draw_case(edit rng) else return
+  last = town.node_count - 1
+  named = network_of(town).profile(0, last, start, end) else panic("there's a route")
+  routes = own + named.stretches.map(stretch => stretch.route.edges)
+  best = town.best_times(0, last, start, end)
+
+  expected =
+    model.advice(routes.map(edges => town.timed(edges, start, end)), own.size, best, allowance)
+  stretches = advice.profile.stretches
+  expect stretches.map(stretch => (stretch.route.edges, stretch.end))
+    == expected.map(turn => (routes[turn.0], turn.1))
+  if allowance == Fraction(0) {
+    expect stretches.map(stretch => stretch.end) == named.stretches.map(stretch => stretch.end)
+  }
+
+  loss = advice.worst_loss()
+  expect (loss.departure, loss.amount)
+    == model.worst_loss(advice.profile.points(), best, start, end)
+}
+
+test "advice really arrives when it says, within the allowance, and never earlier for leaving later" (
+  seed: u64,
+) {
+  var rng = random.new(seed)
+  Case { town, start, end, allowance, advice, .. } = draw_case(edit rng) else return
+  (trips, drawn) = (advice.profile, TravelTime(advice.profile.points()))
+  var reached = copy start, arrived = copy start
+  for stretch in trips.stretches {
+    expect stretch.start == reached and (reached.compare(stretch.end) < 0 or start == end)
+    reached = stretch.end
+    for departure in spread(stretch.start, stretch.end, 6) {
+      arrival = town.arrival_by(stretch.route.edges, departure)
+      best = town.earliest_arrival(0, town.node_count - 1, departure) else panic("there's a route")
+      expect trips.at(departure)?.arrival == arrival and drawn.arrival(departure) == arrival
+      expect arrival.compare(best.add(allowance)) <= 0 and arrival.compare(arrived) >= 0
+      expect arrival.sub(departure).compare(trips.quickest().duration()) >= 0
+      arrived = arrival
+
+      latest = trips.latest_start(arrival) else panic("this departure is in time")
+      expect town.arrival_by(latest.route.edges, latest.departure) == arrival
+      if trips.at(latest.departure.add(Fraction(1, Int.max_value()))) is some(later) {
+        expect town.arrival_by(later.route.edges, later.departure).compare(arrival) > 0
+      }
+    }
+  }
+
+  expect reached == end
 }

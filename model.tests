@@ -372,3 +372,94 @@ pub fn worst_loss(
   losses.first_where(one => losses.all(other => other.1.compare(one.1) <= 0))
     else panic("one is the greatest")
 }
+
+// Returns the candidate and the end of each stretch of advice. The driver's own come first.
+pub fn advice(
+  candidates: [List<Point>],
+  own_count: Size,
+  best: List<Point>,
+  allowance: Fraction,
+) -> List<(Size, Fraction)> {
+  end = best[best.size - 1].departure
+  var turns = List<(Size, Fraction)>(), from = best[0].departure
+  loop {
+    lasts = candidates.map(route => good_until(route, best, allowance, from, end))
+    until = greatest(lasts.filter_map(last => last))
+    tied = List.filled_by(lasts.size, at => Size(at)).filter(at => lasts[at] == until)
+    losses = tied.map(at => worst_loss(candidates[at], best, from, until).1)
+    least = losses.find_where(one => losses.all(other => one.compare(other) <= 0))
+      else panic("one is the least")
+    chosen = tied.first_where(at => at < own_count) else tied[least]
+
+    if edit turns.last() is some(before) {
+      meetings = moments_of_loss(
+        candidates[before.0],
+        candidates[chosen],
+        Fraction(0),
+        best[0].departure,
+        from,
+      )
+      before.1 = greatest(meetings)
+    }
+
+    turns.push((chosen, until))
+    if until == end { return turns }
+    from = until
+  }
+}
+
+fn greatest(numbers: [Fraction]) -> Fraction {
+  numbers.first_where(one => numbers.all(other => other.compare(one) <= 0))
+    else panic("there's always one")
+}
+
+// Returns the last moment of a route's unbroken run from `from`, or none if it loses too much then.
+fn good_until(
+  route: List<Point>,
+  best: List<Point>,
+  allowance: Fraction,
+  from: Fraction,
+  end: Fraction,
+) -> Fraction? {
+  too_late = bends_of([route, best], from, end)
+      .first_where(moment => loss_at(route, best, moment).compare(allowance) > 0)
+    else return end
+  if too_late == from { return none }
+  greatest(moments_of_loss(route, best, allowance, from, too_late))
+}
+
+// Returns the moments at which a route is just `loss` behind another. Where that holds for a while,
+// it gives only the bends.
+fn moments_of_loss(
+  route: List<Point>,
+  other: List<Point>,
+  loss: Fraction,
+  start: Fraction,
+  end: Fraction,
+) -> List<Fraction> {
+  bends = bends_of([route, other], start, end)
+  excesses = bends.map(moment => loss_at(route, other, moment).sub(loss))
+  var moments = List<Fraction>()
+  for at, excess in excesses {
+    if excess == Fraction(0) { moments.push(bends[at]) }
+    if at > 0 and excesses[at - 1].mul(excess).compare(Fraction(0)) < 0 {
+      moments.push(zero_between(bends[at - 1], excesses[at - 1], bends[at], excess))
+    }
+  }
+
+  moments
+}
+
+// Draws a row of junctions with several erratic roads from each to the next, so that the best route
+// changes often, and others are close behind it.
+pub fn draw_erratic_row(edit rng: random.Rng) -> Town {
+  var town = Town { node_count: 2 + rng.below(2), roads: [] }
+  for to in 1..town.node_count {
+    for _ in 0..2 + rng.below(2) {
+      points = List.filled_by(6, slot => Point(8 * slot + rng.below(3), rng.below(7)))
+      town.roads.push(Road { from: to - 1, to, points })
+    }
+  }
+
+  town
+}
