@@ -1,5 +1,6 @@
 // Times a trip across a square grid of streets that each have their own morning and evening rush.
 // Its arguments are the number of junctions on a side, and the first and last hour to leave.
+// It times the best profile, and then advice with each of a few allowances.
 import random
 import rushhour { Fraction, Network, Point, TravelTime }
 
@@ -42,9 +43,9 @@ fn main() -> u8 {
   network = grid(side)
   from = (0, 0)
   to = (side - 1, side - 1)
+  (start, end) = (Fraction(first * hour), Fraction(last * hour))
   began = Clock.monotonic()
-  found = network.profile(from, to, Fraction(first * hour), Fraction(last * hour))
-    else panic("a grid is connected")
+  found = network.profile(from, to, start, end) else panic("a grid is connected")
   took = Clock.monotonic() - began
   Console.print("{found.stretches.size} stretches and {found.points().size} points in {took}")
 
@@ -52,6 +53,19 @@ fn main() -> u8 {
     middle = stretch.start.add(stretch.end).mul(Fraction(1, 2))
     if found.at(middle)?.arrival != network.search(from, to, middle)?.arrival {
       Log.line("the profile disagrees with a search at {middle}")
+      return 1
+    }
+  }
+
+  for allowance in [0, 60, hour] {
+    asked = Clock.monotonic()
+    advice =
+      network.advise(from, to, start, end, Fraction(allowance)) else panic("a grid is connected")
+    loss = advice.worst_loss()
+    waited = Clock.monotonic() - asked
+    Console.print("within {allowance} s, {advice.profile.stretches.size} stretches in {waited}")
+    if loss.amount.compare(Fraction(allowance)) > 0 {
+      Log.line("the advice loses too much at {loss.departure}")
       return 1
     }
   }
