@@ -149,6 +149,15 @@ pub fn Network.follow(
   start: Fraction,
   end: Fraction,
 ) -> Profile<Node> fails QueryError | RouteFault {
+  claim succeeds == (start.value().is_at_most(end.value()) and @can_follow(from, edges))
+  claim if succeeds {
+    result.stretches is [only]
+      and only.route.edges == edges
+      and only.route.nodes.last() is some(to)
+      and result.curve.spans(start.value(), end.value())
+      and @is_followed(from, to, result)
+  }
+
   origin = @numbers.get(from) else fail QueryError.unknown_origin
   if end.compare(start) < 0 { fail QueryError.backward_window }
 
@@ -269,6 +278,22 @@ internal spec fn Network.are_longest(
         }
       }
     }
+}
+
+// Whether each stretch's route joins the two nodes, and really arrives when the profile says.
+internal spec fn Network.is_followed(self, from: Node, to: Node, found: Profile<Node>) -> Bool {
+  opaque
+
+  every stretch in found.stretches {
+    @is_route(stretch.route, from, to) and every t: Rational {
+      if stretch.covers(t) { found.curve.at(t).equals(@arrival_by(stretch.route, t)) }
+    }
+  }
+}
+
+// Whether each of the edges is in the network, and starts where the route has got to.
+spec fn Network.can_follow(self, from: Node, edges: [EdgeId]) -> Bool {
+  @numbers.get(from) is some(origin) and any last: Size { @graph.leads(edges, origin, last) }
 }
 
 internal spec fn Network.has_no_route(self, from: Node, to: Node) -> Bool {
