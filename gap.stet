@@ -1,27 +1,73 @@
 // Compares two curves over a part of the window that they share.
+part proofs/gap
+
 import ./curve { Curve }
 import ./fraction { Fraction }
 import ./line { Line }
 import ./ratio { Ratio }
+import ./rational { Rational }
 
 // Leaving at `departure` arrives later than the best route would, by `amount`.
 pub data Loss { departure: Fraction, amount: Fraction }
+
+// Whether this is the worst loss and the first, as far as the departure `t`, which loses `lost`.
+internal spec fn Loss.outranks(self, t: Rational, lost: Rational) -> Bool {
+  is_outranked(t, lost, @departure.value(), @amount.value())
+}
+
+spec fn is_outranked(t: Rational, lost: Rational, departure: Rational, worst: Rational) -> Bool {
+  lost.is_at_most(worst) and if t.is_below(departure) { lost.is_below(worst) }
+}
+
+pub spec fn loss_at(mine: Curve, best: Curve, t: Rational) -> Rational {
+  opaque
+
+  mine.at(t).minus(best.at(t))
+}
+
+pub spec fn are_covered(mine: Curve, theirs: Curve, from: Rational, to: Rational) -> Bool {
+  from.is_at_most(to)
+    and mine.covers(from)
+    and mine.covers(to)
+    and theirs.covers(from)
+    and theirs.covers(to)
+}
 
 // Some departures over which both curves are straight.
 data Span { start: Ratio, end: Ratio, mine: Line, theirs: Line }
 
 // Cuts the departures from `from` to `to` wherever either curve bends.
 fn straight_spans(mine: Curve, theirs: Curve, from: Ratio, to: Ratio) -> List<Span> {
+  proved require are_covered(mine, theirs, from.value(), to.value())
+  claim result.size > 0 and are_cut(result, mine, theirs, from.value(), to.value())
+
   var spans = List<Span>(), start = copy from
   var at_mine = mine.piece_after(from), at_theirs = theirs.piece_after(from)
   loop {
+    invariant at_mine < mine.pieces.size and mine.has_reached(at_mine, start.value())
+    invariant at_theirs < theirs.pieces.size and theirs.has_reached(at_theirs, start.value())
+    invariant start.value().is_between(from.value(), to.value())
+    invariant are_cut(spans, mine, theirs, from.value(), start.value())
+
     my_piece = mine.pieces[at_mine]
     their_piece = theirs.pieces[at_theirs]
     order = my_piece.end.compare(their_piece.end)
     bend = if order <= 0 { my_piece.end } else { their_piece.end }
     is_last = to.compare(bend) <= 0
     end = if is_last { to } else { bend }
+    prove start.value().is_at_most(end.value()) by {
+      unfold mine.has_reached(at_mine, start.value())
+      unfold theirs.has_reached(at_theirs, start.value())
+    }
+
+    proof {
+      curve.stays_on_piece(mine, at_mine, start.value(), end.value())
+      curve.stays_on_piece(theirs, at_theirs, start.value(), end.value())
+    }
+
+    spec before = spans
     spans.push(Span { start, end, mine: my_piece.line, theirs: their_piece.line })
+    proof stay_cut(before, spans, mine, theirs, from.value())
     if is_last { return spans }
 
     start = end
@@ -33,27 +79,82 @@ fn straight_spans(mine: Curve, theirs: Curve, from: Ratio, to: Ratio) -> List<Sp
 // Returns the most that `mine` is behind `best`, from `from` to `to`, at the first departure that
 // suffers it. The loss is straight along each span, so only their ends have to be tried.
 pub fn worst_loss(mine: Curve, best: Curve, from: Ratio, to: Ratio) -> Loss {
-  var departure = copy from, worst = mine.arrival(from).sub(best.arrival(from))
-  for span in straight_spans(mine, best, from, to) {
+  proved require are_covered(mine, best, from.value(), to.value())
+  claim result.departure.value().is_between(from.value(), to.value())
+  claim result.amount.value().equals(loss_at(mine, best, result.departure.value()))
+  claim every t: Rational {
+    if t.is_between(from.value(), to.value()) { result.outranks(t, loss_at(mine, best, t)) }
+  }
+
+  (first, soonest) = (mine.arrival(from), best.arrival(from))
+  var departure = copy from, worst = first.sub(soonest)
+  proof starts_worst(mine, best, from.value(), first.value(), soonest.value())
+  spans = straight_spans(mine, best, from, to)
+  for at, span in spans {
+    invariant is_worst(
+      mine,
+      best,
+      from.value(),
+      reached(spans, at, from.value()),
+      departure.value(),
+      worst.value(),
+    )
+
+    spec before = (departure.value(), worst.value())
     loss = span.mine.arrival(span.end).sub(span.theirs.arrival(span.end))
     if loss.compare(worst) > 0 {
       departure = span.end
       worst = loss
     }
+
+    proof stays_worst(mine, best, from.value(), span, before, (departure.value(), worst.value()))
   }
 
-  Loss { departure: Fraction.from_ratio(departure), amount: Fraction.from_ratio(worst) }
+  found = Loss { departure: Fraction.from_ratio(departure), amount: Fraction.from_ratio(worst) }
+  proof ends_worst(mine, best, from.value(), to.value(), departure.value(), worst.value(), found)
+  found
 }
 
 // Returns the last departure from `from` to `to` at which the curves arrive together, or none if
 // there's none. At `to`, `theirs` has to be no later than `mine`.
 pub fn last_meeting(mine: Curve, theirs: Curve, from: Ratio, to: Ratio) -> Ratio? {
-  for span in reverse straight_spans(mine, theirs, from, to) {
+  proved require are_covered(mine, theirs, from.value(), to.value())
+  proved require theirs.at(to.value()).is_at_most(mine.at(to.value()))
+  claim if result is some(meeting) {
+    meeting.value().is_between(from.value(), to.value())
+      and mine.at(meeting.value()).equals(theirs.at(meeting.value()))
+      and is_ahead_after(theirs, mine, meeting.value(), to.value())
+  }
+
+  spans = straight_spans(mine, theirs, from, to)
+  for at, span in reverse spans {
+    spec joint = reached(spans, at, from.value())
+
+    invariant is_ahead_after(theirs, mine, joint, to.value())
+    invariant theirs.at(joint).is_at_most(mine.at(joint))
+
+    prove span.is_straight(mine, theirs)
+      and span.end.value() == reached(spans, at + 1, from.value())
+    prove span.end.value().is_at_most(to.value()) and from.value().is_at_most(span.start.value())
+    proof ends_on_lines(mine, theirs, span)
     if span.mine.compare_at(span.theirs, span.end) == 0 { return span.end }
     if span.mine.compare_at(span.theirs, span.start) <= 0 {
-      return span.mine.crossing(span.theirs) else panic("lines that part must cross")
+      meeting = span.mine.crossing(span.theirs) else panic("lines that part must cross")
+      proof meets_in_span(mine, theirs, span, meeting.value(), to.value())
+      return meeting
     }
+
+    proof stays_ahead(mine, theirs, span, to.value())
   }
 
   none
+}
+
+// Whether `first` is the earlier from each departure after `after`, up to `until`.
+pub spec fn is_ahead_after(first: Curve, second: Curve, after: Rational, until: Rational) -> Bool {
+  opaque
+
+  every t: Rational {
+    if after.is_below(t) and t.is_at_most(until) { first.at(t).is_below(second.at(t)) }
+  }
 }

@@ -120,6 +120,51 @@ pub proof fn takes_as_long_between(
   if t.is_between(low, high) { rational.holds_between(slope, offset, low, high, t) }
 }
 
+// A line that's at most `loss` behind another from two departures is from any between them. If it's
+// less from the first, it's less until the second.
+pub proof fn loses_between(
+  a: Line,
+  b: Line,
+  loss: Rational,
+  low: Rational,
+  high: Rational,
+  t: Rational,
+) {
+  require a.at(low).minus(b.at(low)).is_at_most(loss), a.at(high).minus(b.at(high)).is_at_most(loss)
+  require t.is_between(low, high)
+  claim a.at(t).minus(b.at(t)).is_at_most(loss)
+  claim if a.at(low).minus(b.at(low)).is_below(loss) and t.is_below(high) {
+    a.at(t).minus(b.at(t)).is_below(loss)
+  }
+
+  compares_loss(a, b, loss, low)
+  compares_loss(a, b, loss, high)
+  compares_loss(a, b, loss, t)
+  rational.holds_between(loss_slope(a, b, loss), loss_offset(a, b, loss), low, high, t)
+  if a.at(low).minus(b.at(low)).is_below(loss) and t.is_below(high) {
+    rational.holds_strictly(loss_slope(a, b, loss), loss_offset(a, b, loss), low, high, t)
+  }
+}
+
+spec fn loss_slope(a: Line, b: Line, loss: Rational) -> Int { slope_gap(a, b) * loss.bottom }
+
+spec fn loss_offset(a: Line, b: Line, loss: Rational) -> Int {
+  shift_gap(a, b) * loss.bottom + loss.top * a.divisor.value() * b.divisor.value()
+}
+
+proof fn compares_loss(a: Line, b: Line, loss: Rational, t: Rational) {
+  spec lost = a.at(t).minus(b.at(t))
+  spec slope = loss_slope(a, b, loss)
+  spec offset = loss_offset(a, b, loss)
+
+  claim lost.is_at_most(loss) == t.satisfies(slope, offset)
+  claim loss.is_at_most(lost) == t.satisfies(-slope, -offset)
+
+  prove loss.top * lost.bottom - lost.top * loss.bottom
+    == (slope * t.top + offset * t.bottom) * t.bottom
+  cancel(0, slope * t.top + offset * t.bottom, t.bottom)
+}
+
 // A trip that doesn't go back in time from two departures doesn't from any between them.
 pub proof fn takes_time_between(line: Line, low: Rational, high: Rational, t: Rational) {
   require low.is_at_most(line.at(low)), high.is_at_most(line.at(high))

@@ -110,6 +110,12 @@ pub proof fn fails_past_root(slope: Int, offset: Int, root: Rational, high: Rati
   claim not t.satisfies(slope, offset)
 }
 
+pub proof fn holds_strictly(slope: Int, offset: Int, low: Rational, high: Rational, t: Rational) {
+  require not low.satisfies(-slope, -offset), high.satisfies(slope, offset)
+  require low.is_at_most(t), t.is_below(high)
+  claim not t.satisfies(-slope, -offset)
+}
+
 pub proof fn differences_are_equal(a: Rational, b: Rational, c: Rational, d: Rational) {
   claim if a.equals(c) and b.equals(d) { a.minus(b).equals(c.minus(d)) }
 }
