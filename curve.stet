@@ -122,13 +122,47 @@ pub spec fn is_extension(before: Curve, after: Curve, line: Line) -> Bool {
 
 // Goes on to `end` as `other` does. The two have to arrive together where this one stops.
 pub fn Curve.extend_along(edit self, other: Curve, end: Ratio) {
+  spec was = old self
+  spec joint = was.last_moment()
+
+  proved require other.covers(joint) and end.value().is_between(joint, other.last_moment())
+  proved require if was.pieces.size > 0 { was.at(joint).equals(other.at(joint)) }
+  claim @start == was.start and @pieces.size > 0 and @last_moment() == end.value()
+  claim is_splice(was, self, other)
+
   var at = other.piece_after(@end())
+  proof splice_begins(was, other, at)
   while other.pieces[at].end.compare(end) < 0 {
+    invariant at < other.pieces.size and other.has_reached(at, @last_moment())
+    invariant @last_moment().is_between(joint, end.value()) and is_splice(was, self, other)
+    invariant was.pieces.size == 0 or @pieces.size > 0
+
+    spec before = self
+    proof splice_reaches(was, before, other, at, other.pieces[at].end.value())
     @extend(other.pieces[at].end, other.pieces[at].line)
+    proof splice_grows(was, before, self, other, other.pieces[at].line)
     at += 1
   }
 
+  spec before = self
+  proof splice_reaches(was, before, other, at, end.value())
   @extend(end, other.pieces[at].line)
+  proof splice_grows(was, before, self, other, other.pieces[at].line)
+}
+
+// Whether `after` is `before` and then `other`.
+pub spec fn is_splice(before: Curve, after: Curve, other: Curve) -> Bool {
+  opaque
+
+  after.start == before.start
+    and (every t: Rational {
+      if before.covers(t) { after.at(t).equals(before.at(t)) }
+    })
+    and every t: Rational {
+      if after.pieces.size > 0 and t.is_between(before.last_moment(), after.last_moment()) {
+        after.at(t).equals(other.at(t))
+      }
+    }
 }
 
 // The curve of a trip along this one and then over an edge. A piece is cut wherever it reaches the

@@ -56,6 +56,12 @@ pub fn first_lag(entry: Curve, edge: TravelTime, exit: Curve, from: Ratio) -> Ra
     }
   }
 
+  // An edge that keeps up at first does so until that departure, and only just does then.
+  claim if not leg.lags(from.value()) and result is some(first) {
+    leg.keeps_up(from.value(), first.value())
+      and exit.at(first.value()).is_at_most(edge.at(entry.at(first.value())))
+  }
+
   entered = entry.arrival(from)
   var at_edge = edge.line_after(entered)
   proof lags_on_line(leg, at_edge, from.value(), entered.value())
@@ -93,6 +99,7 @@ pub fn first_lag(entry: Curve, edge: TravelTime, exit: Curve, from: Ratio) -> Ra
         prove from.value().is_at_most(parting.value())
         prove parting.value().is_at_most(entry.last_moment())
         unfold leg.keeps_up(from.value(), parting.value())
+        parts_level(leg, at_entry, at_edge, at_exit, chained, joint, end.value(), parting.value())
       }
 
       return parting

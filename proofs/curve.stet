@@ -174,6 +174,60 @@ proof fn extensions_join(first: Curve, second: Curve, third: Curve, a: Piece, b:
   }
 }
 
+proof fn splice_begins(first: Curve, other: Curve, at: Int) {
+  spec joint = first.last_moment()
+
+  require 0 <= at < other.pieces.size, joint.is_between(other.boundary(at), other.boundary(at + 1))
+  require other.covers(joint)
+  require if first.pieces.size > 0 { first.at(joint).equals(other.at(joint)) }
+
+  claim is_splice(first, first, other) and other.has_reached(at, joint)
+
+  boundaries_rise(first, 0, first.pieces.size)
+  prove every t: Rational {
+    if first.pieces.size > 0 and t.is_between(joint, joint) { first.at(t).equals(other.at(t)) }
+  } by {
+    keeps_order_of(first, t, joint)
+    keeps_order_of(other, t, joint)
+  }
+}
+
+proof fn splice_reaches(first: Curve, spliced: Curve, other: Curve, at: Int, end: Rational) {
+  spec joint = spliced.last_moment()
+
+  require 0 <= at < other.pieces.size, other.has_reached(at, joint)
+  require is_splice(first, spliced, other), first.last_moment().is_at_most(joint)
+  require end == other.boundary(at + 1) or end.is_between(joint, other.boundary(at + 1))
+
+  claim joint.is_at_most(end) and other.follows(other.pieces[at].line, joint, end)
+  claim if spliced.pieces.size > 0 { spliced.at(joint).equals(other.pieces[at].line.at(joint)) }
+  claim if end == other.boundary(at + 1) { other.has_reached(at + 1, end) }
+
+  stays_on_piece(other, at, joint, end)
+}
+
+proof fn splice_grows(first: Curve, before: Curve, after: Curve, other: Curve, line: Line) {
+  spec joint = before.last_moment()
+
+  require is_splice(first, before, other), is_extension(before, after, line)
+  require first.pieces.size == 0 or before.pieces.size > 0
+  require first.last_moment().is_at_most(joint), other.follows(line, joint, after.last_moment())
+
+  claim is_splice(first, after, other)
+
+  unfold is_splice(first, before, other)
+  boundaries_rise(first, 0, first.pieces.size)
+  prove every t: Rational {
+    if first.covers(t) { before.covers(t) }
+  }
+
+  prove every t: Rational {
+    if t.is_between(first.last_moment(), after.last_moment()) {
+      before.covers(t) or t.is_between(joint, after.last_moment())
+    }
+  }
+}
+
 // Leaving later never arrives earlier.
 pub proof fn keeps_order(curve: Curve) {
   claim curve.start.value().is_at_most(curve.last_moment())

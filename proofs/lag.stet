@@ -113,3 +113,32 @@ proof fn parts_at(
     if parting.is_below(t) and t.is_at_most(to) { leg.lags(t) }
   }
 }
+
+proof fn parts_level(
+  leg: Leg,
+  at_entry: Int,
+  at_edge: Int,
+  at_exit: Int,
+  chained: Line,
+  from: Rational,
+  to: Rational,
+  parting: Rational,
+) {
+  require 0 <= at_entry < leg.entry.pieces.size, 0 <= at_exit < leg.exit.pieces.size
+
+  spec first = leg.entry.pieces[at_entry].line
+  spec goal = leg.exit.pieces[at_exit].line
+
+  require leg.entry.follows(first, from, to), leg.exit.follows(goal, from, to)
+  require leg.edge.applies(at_edge, first.at(from)), leg.edge.applies(at_edge, first.at(to))
+  require every t: Rational {
+    chained.at(t).equals(leg.edge.lines[at_edge].at(first.at(t)))
+  }
+
+  require parting.is_between(from, to), chained.at(parting).equals(goal.at(parting))
+
+  claim leg.exit.at(parting).is_at_most(leg.edge.at(leg.entry.at(parting)))
+
+  travel.follows_line(leg.edge, at_edge, first.at(parting))
+  travel.equal_moments_arrive_together(leg.edge, first.at(parting), leg.entry.at(parting))
+}
