@@ -3,9 +3,10 @@
 // calls fail is claimed in rushhour.stet.
 part proofs/proved
 
+import ./curve
 import ./profile
 import ./rational { Rational }
-import ./rushhour { Fraction, Network, Profile, QueryError, Route, Stretch, Trip }
+import ./rushhour { EdgeId, Fraction, Network, Profile, QueryError, Route, Stretch, Trip }
 
 // Rule 1: leaving later never arrives earlier, whichever routes the two searches choose.
 pub fn later_is_never_earlier(
@@ -218,6 +219,141 @@ pub fn order_is_ignored(
   }
 
   (one, other)
+}
+
+// Rules 3 and 10: an advised trip really arrives when it says, and within the allowance of any
+// other.
+pub fn advised_trip(
+  network: Network<Int>,
+  from: Int,
+  to: Int,
+  start: Fraction,
+  end: Fraction,
+  allowance: Fraction,
+  own: [List<EdgeId>],
+  departure: Fraction,
+) -> Trip<Int>? fails QueryError | rushhour.AdviceError {
+  claim if succeeds {
+    if result is some(given) {
+      leaves = given.departure.value()
+      leaves.equals(departure.value())
+        and network.is_real_trip(from, to, given)
+        and every other: Route<Int> {
+          if network.is_route(other, from, to) {
+            given.arrival.value()
+              .is_at_most(network.arrival_by(other, leaves).plus(allowance.value()))
+          }
+        }
+    } else {
+      network.has_no_route(from, to) or not departure.value().is_between(start.value(), end.value())
+    }
+  }
+
+  advice = try network.advise(from, to, start, end, allowance, own)
+  given = try advice.profile.at(departure)
+  proof {
+    given_trip_is_real(network, from, to, advice.profile, given)
+    unfold network.is_advisable(
+      from,
+      to,
+      advice.profile.stretches,
+      allowance.value(),
+      own,
+      advice.best,
+    )
+    given_trip_is_good(network, from, to, advice.profile, given, allowance.value())
+  }
+
+  given
+}
+
+// The next three hold of any profile that `is_followed`, as `follow` and `advise` claim theirs are.
+
+// Rule 1: leaving later never arrives earlier, even across a change of route.
+pub fn following_keeps_order(
+  network: Network<Int>,
+  from: Int,
+  to: Int,
+  found: Profile<Int>,
+  early: Fraction,
+  late: Fraction,
+) -> (Trip<Int>, Trip<Int>)? {
+  claim if network.is_followed(from, to, found) and result is some((first, second)) {
+    network.is_real_trip(from, to, first)
+      and network.is_real_trip(from, to, second)
+      and if early.value().is_at_most(late.value()) {
+        first.arrival.value().is_at_most(second.arrival.value())
+      }
+  }
+
+  first = try found.at(early)
+  second = try found.at(late)
+  proof if network.is_followed(from, to, found) {
+    curve.keeps_order_of(found.curve, early.value(), late.value())
+    given_trip_is_real(network, from, to, found, first)
+    given_trip_is_real(network, from, to, found, second)
+  }
+
+  (first, second)
+}
+
+// Rule 5: the latest start meets the deadline, and after it, each stretch's route misses it.
+pub fn latest_followed(
+  network: Network<Int>,
+  from: Int,
+  to: Int,
+  found: Profile<Int>,
+  deadline: Fraction,
+) -> Trip<Int>? {
+  claim if network.is_followed(from, to, found) and result is some(last) {
+    network.is_real_trip(from, to, last) and last.arrival.value().is_at_most(deadline.value())
+  }
+
+  claim if network.is_followed(from, to, found) {
+    every stretch in found.stretches {
+      every t: Rational {
+        if stretch.covers(t) and network.arrival_by(stretch.route, t).is_at_most(deadline.value()) {
+          result is some(last) and t.is_at_most(last.departure.value())
+        }
+      }
+    }
+  }
+
+  proof if network.is_followed(from, to, found) { stretches_are_real(network, from, to, found) }
+  last = try found.latest_start(deadline)
+  proof if network.is_followed(from, to, found) {
+    given_trip_is_real(network, from, to, found, last)
+  }
+
+  last
+}
+
+// Rule 6: no departure in a stretch, by its route, is shorter than the quickest trip.
+pub fn quickest_followed(
+  network: Network<Int>,
+  from: Int,
+  to: Int,
+  found: Profile<Int>,
+) -> Trip<Int> {
+  spec duration = result.arrival.value().minus(result.departure.value())
+
+  claim if network.is_followed(from, to, found) {
+    network.is_real_trip(from, to, result) and every stretch in found.stretches {
+      every t: Rational {
+        if stretch.covers(t) {
+          duration.is_at_most(network.arrival_by(stretch.route, t).minus(t))
+        }
+      }
+    }
+  }
+
+  best = found.quickest()
+  proof if network.is_followed(from, to, found) {
+    stretches_are_real(network, from, to, found)
+    given_trip_is_real(network, from, to, found, best)
+  }
+
+  best
 }
 
 spec data Question { from: Int, to: Int, start: Rational, end: Rational }

@@ -136,6 +136,10 @@ pub proof fn differences_keep_order(a: Rational, b: Rational, taken: Rational) {
   claim if a.is_at_most(b) { a.minus(taken).is_at_most(b.minus(taken)) }
 }
 
+pub proof fn sums_keep_order(a: Rational, b: Rational, added: Rational) {
+  claim if a.is_at_most(b) { a.plus(added).is_at_most(b.plus(added)) }
+}
+
 pub proof fn negation_reverses_order(a: Rational, b: Rational) {
   claim a.is_at_most(b) == b.negated().is_at_most(a.negated())
 }

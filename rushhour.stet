@@ -3,13 +3,14 @@
 pub module
 
 part proofs/rushhour
+part proofs/advising
 
 import ./advice
 import ./closings { Closings, Contest }
 import ./fraction
 import ./gap
 import ./graph { Edge, Graph }
-import ./plan { Candidates }
+import ./plan { Candidates, Turn }
 import ./profile
 import ./rational { Rational }
 import ./sweep { Swept, sweep }
@@ -188,27 +189,50 @@ pub fn Network.advise(
   allowance: Fraction,
   own: [List<EdgeId>] = [],
 ) -> Advice<Node>? fails QueryError | AdviceError {
+  claim succeeds
+    == (@nodes.has(from)
+      and @nodes.has(to)
+      and start.value().is_at_most(end.value())
+      and allowance.value().top >= 0
+      and every edges in own { @goes(edges, from, to) })
+
+  claim if succeeds {
+    if result is some(given) {
+      given.profile.curve.spans(start.value(), end.value())
+        and @is_followed(from, to, given.profile)
+        and @is_best_profile(from, to, given.best)
+        and @is_fewest(from, to, given.profile.stretches, allowance.value(), own, given.best)
+    } else {
+      @has_no_route(from, to)
+    }
+  }
+
+  claim if succeeds and result is some(given) and @profile(from, to, start, end) returns best {
+    identical(best, some(given.best))
+  }
+
   (origin, destination) = @ends(from, to)
   if end.compare(start) < 0 { fail QueryError.backward_window }
   if allowance.compare(Fraction(0)) < 0 { fail AdviceError.negative_allowance }
-  for at, edges in own {
-    last = timing.destination(@graph, origin, edges) catch fault {
-      fail AdviceError.broken_route(at, fault)
-    }
-
-    if last != destination { fail AdviceError.ends_elsewhere(at) }
-  }
+  @check_routes(origin, destination, own)
 
   best = try @profile(from, to, start, end)
-  routes = own + Set.of(best.stretches.map(stretch => stretch.route.edges)).into_list()
+  routes = candidate_routes(own, best)
   curves = routes.map(edges => timing.arrivals(@graph, edges, start.ratio, end.ratio))
   candidates = Candidates(curves, own.size, best.curve, allowance)
   turns = candidates.plan()
-  stretches = turns.map(turn => {
-    Stretch { start: turn.start, end: turn.end, route: @route(origin, routes[turn.candidate]) }
-  })
+  stretches = turns.map(turn => @stretch(origin, routes[turn.candidate], turn))
+  spec entrants = Entrants { origin, destination, routes, candidates, allowance: allowance.value() }
+  proof plan_tiles(self, entrants, turns, stretches)
 
-  Advice<Node>.of(Profile<Node>.of(candidates.arrivals(turns), stretches), best)
+  followed = Profile<Node>.of(candidates.arrivals(turns), stretches)
+  proof {
+    entrants_are_ready(self, entrants, own, best)
+    plan_is_followed(self, entrants, turns, followed)
+    plan_is_fewest(self, entrants, turns, followed.stretches, own, best)
+  }
+
+  Advice<Node>.of(followed, best)
 }
 
 // Whether `route` joins the two nodes and arrives at `arrival`, and no other route arrives sooner.
@@ -289,6 +313,78 @@ internal spec fn Network.is_followed(self, from: Node, to: Node, found: Profile<
       if stretch.covers(t) { found.curve.at(t).equals(@arrival_by(stretch.route, t)) }
     }
   }
+}
+
+internal spec fn Network.is_real_trip(self, from: Node, to: Node, given: Trip<Node>) -> Bool {
+  @is_route(given.route, from, to)
+    and given.arrival.value().equals(@arrival_by(given.route, given.departure.value()))
+}
+
+// Whether the stretches would do as advice, and no fewer would.
+internal spec fn Network.is_fewest(
+  self,
+  from: Node,
+  to: Node,
+  stretches: [Stretch<Node>],
+  allowance: Rational,
+  own: [List<EdgeId>],
+  best: Profile<Node>,
+) -> Bool {
+  @is_advisable(from, to, stretches, allowance, own, best) and every other: List<Stretch<Node>> {
+    if @is_advisable(from, to, other, allowance, own, best) { stretches.size <= other.size }
+  }
+}
+
+// Whether the stretches cover `best`'s window, each with a candidate that's good enough throughout.
+internal spec fn Network.is_advisable(
+  self,
+  from: Node,
+  to: Node,
+  stretches: [Stretch<Node>],
+  allowance: Rational,
+  own: [List<EdgeId>],
+  best: Profile<Node>,
+) -> Bool {
+  opaque
+
+  profile.tiles(stretches, best.curve.start.value(), best.curve.last_moment())
+    and every stretch in stretches {
+      is_candidate(stretch.route.edges, own, best) and @is_good_enough(from, to, stretch, allowance)
+    }
+}
+
+spec fn is_candidate<Node: Key + Owned + Copy>(
+  edges: List<EdgeId>,
+  own: [List<EdgeId>],
+  best: Profile<Node>,
+) -> Bool {
+  own.has(edges) or any stretch in best.stretches { stretch.route.edges == edges }
+}
+
+// Whether a stretch's route joins the two nodes, and never arrives more than `allowance` after
+// another would.
+internal spec fn Network.is_good_enough(
+  self,
+  from: Node,
+  to: Node,
+  stretch: Stretch<Node>,
+  allowance: Rational,
+) -> Bool {
+  opaque
+
+  @is_route(stretch.route, from, to) and every t: Rational {
+    every other: Route<Node> {
+      if stretch.covers(t) and @is_route(other, from, to) {
+        @arrival_by(stretch.route, t).is_at_most(@arrival_by(other, t).plus(allowance))
+      }
+    }
+  }
+}
+
+spec fn Network.goes(self, edges: [EdgeId], from: Node, to: Node) -> Bool {
+  @numbers.get(from) is some(origin)
+    and @numbers.get(to) is some(destination)
+    and @graph.leads(edges, origin, destination)
 }
 
 // Whether each of the edges is in the network, and starts where the route has got to.
@@ -394,6 +490,34 @@ fn Network.stretches(self, swept: Swept) -> List<Stretch<Node>> {
     if swept.is_last(end.ratio) { return stretches }
     start = end
   }
+}
+
+fn Network.check_routes(self, origin: Size, destination: Size, own: [List<EdgeId>])
+    fails AdviceError {
+  claim succeeds == every edges in own { @graph.leads(edges, origin, destination) }
+
+  for at, edges in own {
+    last = timing.destination(@graph, origin, edges) catch fault { fail :broken_route(at, fault) }
+    if last != destination { fail :ends_elsewhere(at) }
+  }
+}
+
+// Returns the caller's routes, and then the best profile's, in the order that it first names them.
+fn candidate_routes<Node: Key + Owned + Copy>(
+  own: [List<EdgeId>],
+  best: Profile<Node>,
+) -> List<List<EdgeId>> {
+  claim every edges: List<EdgeId> { result.has(edges) == is_candidate(edges, own, best) }
+
+  own + Set.of(best.stretches.map(stretch => stretch.route.edges)).into_list()
+}
+
+fn Network.stretch(self, origin: Size, edges: [EdgeId], turn: Turn) -> Stretch<Node> {
+  claim result.start == turn.start
+    and result.end == turn.end
+    and @spells(result.route, origin, edges)
+
+  Stretch { start: turn.start, end: turn.end, route: @route(origin, edges) }
 }
 
 fn Network.route(self, origin: Size, edges: [EdgeId]) -> Route<Node> {

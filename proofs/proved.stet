@@ -1,4 +1,4 @@
-// The lemmas behind the rules on changes of route in proved.stet.
+// The lemmas behind the rules on changes of route, and on following routes, in proved.stet.
 part of proved
 
 proof fn profile_covers(network: Network<Int>, question: Question, found: Profile<Int>) {
@@ -115,5 +115,53 @@ proof fn ends_no_sooner(
   are_fewest(network, question, longest, twins)
   prove every i, stretch in longest { theirs[i].end.value().is_at_most(stretch.end.value()) } by {
     keeps_ahead(network, question, longest, twins, i)
+  }
+}
+
+proof fn given_trip_is_real(
+  network: Network<Int>,
+  from: Int,
+  to: Int,
+  found: Profile<Int>,
+  given: Trip<Int>,
+) {
+  require network.is_followed(from, to, found), found.gives(given)
+  claim network.is_real_trip(from, to, given)
+}
+
+proof fn given_trip_is_good(
+  network: Network<Int>,
+  from: Int,
+  to: Int,
+  found: Profile<Int>,
+  given: Trip<Int>,
+  allowance: Rational,
+) {
+  spec leaves = given.departure.value()
+
+  require found.gives(given)
+  require every stretch in found.stretches { network.is_good_enough(from, to, stretch, allowance) }
+
+  claim every other: Route<Int> {
+    if network.is_route(other, from, to) {
+      network.arrival_by(given.route, leaves)
+        .is_at_most(network.arrival_by(other, leaves).plus(allowance))
+    }
+  }
+}
+
+proof fn stretches_are_real(network: Network<Int>, from: Int, to: Int, found: Profile<Int>) {
+  require network.is_followed(from, to, found)
+  claim every i, stretch in found.stretches {
+    every t: Rational {
+      if stretch.covers(t) {
+        found.curve.covers(t)
+          and found.curve.at(t).equals(network.arrival_by(stretch.route, t))
+          and found.curve.duration_at(t).is_at_most(network.arrival_by(stretch.route, t).minus(t))
+      }
+    }
+  } by {
+    profile.is_in_window(found.stretches, found.curve.start.value(), found.curve.last_moment(), i)
+    rational.differences_keep_order(found.curve.at(t), network.arrival_by(stretch.route, t), t)
   }
 }

@@ -1,0 +1,323 @@
+// The lemmas that tie a plan's numbered candidates to a network's routes.
+part of rushhour
+
+// The routes that advice chooses among, with their curves.
+spec data Entrants {
+  origin: Size,
+  destination: Size,
+  routes: List<List<EdgeId>>,
+  candidates: Candidates,
+  allowance: Rational,
+}
+
+// Whether each route joins the two nodes, and its curve has its real arrivals.
+spec fn Network.has_timed(self, entrants: Entrants) -> Bool {
+  entrants.origin < @nodes.size
+    and entrants.destination < @nodes.size
+    and entrants.routes.size == entrants.candidates.curves.size
+    and every i, edges in entrants.routes {
+      @graph.leads(edges, entrants.origin, entrants.destination)
+        and timing.is_timed(entrants.candidates.curves[i], @graph, edges)
+    }
+}
+
+// Whether the limit is the allowance after the best arrivals.
+spec fn Network.has_limited(self, entrants: Entrants, best: Profile<Node>) -> Bool {
+  @nodes.get(entrants.origin) is some(from)
+    and @nodes.get(entrants.destination) is some(to)
+    and @is_best_profile(from, to, best)
+    and entrants.candidates.best == best.curve
+    and every t: Rational {
+      if best.curve.covers(t) {
+        entrants.candidates.limit.at(t).equals(best.curve.at(t).plus(entrants.allowance))
+      }
+    }
+}
+
+// Whether each stretch is a turn, by its candidate's route.
+spec fn Network.spells_plan(
+  self,
+  entrants: Entrants,
+  turns: [Turn],
+  stretches: [Stretch<Node>],
+) -> Bool {
+  turns.size == stretches.size and every i, stretch in stretches {
+    stretch.start == turns[i].start
+      and stretch.end == turns[i].end
+      and entrants.routes.get(turns[i].candidate) is some(edges)
+      and @spells(stretch.route, entrants.origin, edges)
+  }
+}
+
+proof fn entrants_are_ready<Node: Key + Owned + Copy>(
+  network: Network<Node>,
+  entrants: Entrants,
+  own: [List<EdgeId>],
+  best: Profile<Node>,
+) {
+  require network.has_limited(entrants, best)
+  require every edges in own {
+    network.graph.leads(edges, entrants.origin, entrants.destination)
+  }
+
+  require every edges in entrants.routes { is_candidate(edges, own, best) }
+  claim every edges in entrants.routes {
+    network.graph.leads(edges, entrants.origin, entrants.destination)
+  }
+
+  routes_lead(network, entrants.origin, entrants.destination)
+  prove every stretch in best.stretches {
+    network.graph.leads(stretch.route.edges, entrants.origin, entrants.destination)
+  } by {
+    prove stretch.covers(stretch.start.value())
+  }
+}
+
+proof fn plan_tiles<Node: Key + Owned + Copy>(
+  network: Network<Node>,
+  entrants: Entrants,
+  turns: [Turn],
+  stretches: [Stretch<Node>],
+) {
+  spec best = entrants.candidates.best
+
+  require network.spells_plan(entrants, turns, stretches), entrants.candidates.is_cover(turns)
+
+  claim profile.tiles(stretches, best.start.value(), best.last_moment())
+}
+
+proof fn plan_is_followed<Node: Key + Owned + Copy>(
+  network: Network<Node>,
+  entrants: Entrants,
+  turns: [Turn],
+  followed: Profile<Node>,
+) {
+  require network.has_timed(entrants), network.spells_plan(entrants, turns, followed.stretches)
+  require every turn in turns { entrants.candidates.is_taken(turn, followed.curve) }
+  require followed.curve.spans(
+    entrants.candidates.best.start.value(),
+    entrants.candidates.best.last_moment(),
+  )
+
+  spec from = network.nodes[entrants.origin]
+  spec to = network.nodes[entrants.destination]
+
+  claim network.is_followed(from, to, followed)
+
+  prove every stretch in followed.stretches { network.is_route(stretch.route, from, to) }
+  prove every i, stretch in followed.stretches {
+    every t: Rational {
+      if stretch.covers(t) {
+        followed.curve.at(t).equals(network.arrival_by(stretch.route, t))
+      }
+    }
+  } by {
+    arrivals = entrants.candidates.curves[turns[i].candidate]
+    unfold entrants.candidates.is_taken(turns[i], followed.curve)
+    prove arrivals.covers(t)
+    unfold timing.is_timed(arrivals, network.graph, stretch.route.edges)
+  }
+}
+
+// Keeping to the limit is the same as being within the allowance of every route.
+proof fn limit_is_right<Node: Key + Owned + Copy>(
+  network: Network<Node>,
+  entrants: Entrants,
+  best: Profile<Node>,
+  candidate: Size,
+  stretch: Stretch<Node>,
+) {
+  require network.has_timed(entrants), network.has_limited(entrants, best)
+
+  spec from = network.nodes[entrants.origin]
+  spec to = network.nodes[entrants.destination]
+  spec candidates = entrants.candidates
+  spec (start, end) = (stretch.start.value(), stretch.end.value())
+
+  require entrants.routes.get(candidate) == stretch.route.edges,
+    network.is_route(stretch.route, from, to)
+  require candidates.are_in_window(start, end)
+
+  claim candidates.is_good(candidate, start, end)
+    == network.is_good_enough(from, to, stretch, entrants.allowance)
+
+  arrivals = candidates.curves[candidate]
+  prove every t: Rational {
+    if stretch.covers(t) { arrivals.at(t).equals(network.arrival_by(stretch.route, t)) }
+  } by {
+    prove arrivals.covers(t)
+    unfold timing.is_timed(arrivals, network.graph, stretch.route.edges)
+  }
+
+  if candidates.is_good(candidate, start, end) {
+    prove every t: Rational {
+      every other: Route<Node> {
+        if stretch.covers(t) and network.is_route(other, from, to) {
+          network.arrival_by(stretch.route, t)
+            .is_at_most(network.arrival_by(other, t).plus(entrants.allowance))
+        }
+      }
+    } by {
+      prove best.curve.covers(t)
+      has_best_route(network, from, to, best, t)
+      rational.sums_keep_order(best.curve.at(t), network.arrival_by(other, t), entrants.allowance)
+      prove arrivals.at(t).is_at_most(candidates.limit.at(t))
+    }
+  } else if network.is_good_enough(from, to, stretch, entrants.allowance) {
+    prove every t: Rational {
+      if stretch.covers(t) { arrivals.at(t).is_at_most(candidates.limit.at(t)) }
+    } by {
+      prove best.curve.covers(t)
+      has_best_route(network, from, to, best, t)
+      prove every other: Route<Node> {
+        if network.is_best(from, to, other, t, best.curve.at(t)) {
+          arrivals.at(t).is_at_most(candidates.limit.at(t))
+        }
+      } by {
+        rational.sums_keep_order(network.arrival_by(other, t), best.curve.at(t), entrants.allowance)
+        unfold network.is_good_enough(from, to, stretch, entrants.allowance)
+      }
+    }
+  }
+}
+
+proof fn has_best_route<Node: Key + Owned + Copy>(
+  network: Network<Node>,
+  from: Node,
+  to: Node,
+  best: Profile<Node>,
+  t: Rational,
+) {
+  require network.is_best_profile(from, to, best), best.curve.covers(t)
+  claim any route: Route<Node> { network.is_best(from, to, route, t, best.curve.at(t)) }
+
+  profile.has_stretch_at(best, t)
+}
+
+proof fn plan_is_fewest<Node: Key + Owned + Copy>(
+  network: Network<Node>,
+  entrants: Entrants,
+  turns: [Turn],
+  stretches: [Stretch<Node>],
+  own: [List<EdgeId>],
+  best: Profile<Node>,
+) {
+  require network.has_timed(entrants), network.has_limited(entrants, best)
+  require network.spells_plan(entrants, turns, stretches), entrants.candidates.is_cover(turns)
+  require every edges: List<EdgeId> { entrants.routes.has(edges) == is_candidate(edges, own, best) }
+  require any longest: List<Turn> {
+    entrants.candidates.are_longest(longest) and longest.size == turns.size
+  }
+
+  require profile.tiles(stretches, best.curve.start.value(), best.curve.last_moment())
+
+  spec from = network.nodes[entrants.origin]
+  spec to = network.nodes[entrants.destination]
+
+  claim network.is_fewest(from, to, stretches, entrants.allowance, own, best)
+
+  prove every i, stretch in stretches {
+    is_candidate(stretch.route.edges, own, best)
+      and network.is_good_enough(from, to, stretch, entrants.allowance)
+  } by {
+    prove entrants.routes.has(stretch.route.edges)
+    limit_is_right(network, entrants, best, turns[i].candidate, stretch)
+  }
+
+  prove every other: List<Stretch<Node>> {
+    every longest: List<Turn> {
+      if network.is_advisable(from, to, other, entrants.allowance, own, best)
+          and entrants.candidates.are_longest(longest) {
+        longest.size <= other.size
+      }
+    }
+  } by {
+    rival_is_good(network, entrants, other, own, best)
+    longest_are_fewest(entrants.candidates, longest, other)
+  }
+}
+
+// Whether the stretches cover the window, and some candidate is good enough throughout each.
+spec fn could_be_taken<Node: Key + Owned + Copy>(
+  candidates: Candidates,
+  stretches: [Stretch<Node>],
+) -> Bool {
+  profile.tiles(stretches, candidates.best.start.value(), candidates.best.last_moment())
+    and every stretch in stretches {
+      any candidate: Size {
+        candidates.is_good(candidate, stretch.start.value(), stretch.end.value())
+      }
+    }
+}
+
+proof fn rival_is_good<Node: Key + Owned + Copy>(
+  network: Network<Node>,
+  entrants: Entrants,
+  other: [Stretch<Node>],
+  own: [List<EdgeId>],
+  best: Profile<Node>,
+) {
+  require network.has_timed(entrants), network.has_limited(entrants, best)
+  require every edges: List<EdgeId> { entrants.routes.has(edges) == is_candidate(edges, own, best) }
+
+  spec from = network.nodes[entrants.origin]
+  spec to = network.nodes[entrants.destination]
+
+  require network.is_advisable(from, to, other, entrants.allowance, own, best)
+
+  claim could_be_taken(entrants.candidates, other)
+
+  unfold network.is_advisable(from, to, other, entrants.allowance, own, best)
+  prove every i, stretch in other {
+    any candidate: Size {
+      entrants.candidates.is_good(candidate, stretch.start.value(), stretch.end.value())
+    }
+  } by {
+    profile.is_in_window(other, best.curve.start.value(), best.curve.last_moment(), i)
+    prove entrants.routes.has(stretch.route.edges)
+    if entrants.routes.find(stretch.route.edges) is some(candidate) {
+      limit_is_right(network, entrants, best, candidate, stretch)
+    }
+  }
+}
+
+proof fn longest_are_fewest<Node: Key + Owned + Copy>(
+  candidates: Candidates,
+  longest: [Turn],
+  other: [Stretch<Node>],
+) {
+  require candidates.are_longest(longest), could_be_taken(candidates, other)
+  claim longest.size <= other.size
+
+  if other.size < longest.size {
+    turns_keep_ahead(candidates, longest, other, other.size - 1)
+    unfold candidates.are_longest(longest)
+  }
+}
+
+// Each of the longest turns ends no sooner than the stretch in its position in any other cover.
+proof fn turns_keep_ahead<Node: Key + Owned + Copy>(
+  candidates: Candidates,
+  longest: [Turn],
+  other: [Stretch<Node>],
+  index: Int,
+) {
+  require candidates.are_longest(longest), could_be_taken(candidates, other)
+  require 0 <= index < longest.size, index < other.size
+  decreases index
+  claim other[index].end.value().is_at_most(longest[index].end.value())
+
+  if index > 0 { turns_keep_ahead(candidates, longest, other, index - 1) }
+
+  unfold candidates.are_longest(longest)
+  (rival, turn) = (other[index], longest[index])
+  prove rival.start.value().is_at_most(turn.start.value())
+  prove candidates.is_good(turn.candidate, turn.start.value(), turn.end.value())
+  prove candidates.none_outlasts(turn.start.value(), turn.end.value())
+  prove every candidate: Size {
+    if candidates.is_good(candidate, rival.start.value(), rival.end.value())
+        and turn.start.value().is_at_most(rival.end.value()) {
+      candidates.is_good(candidate, turn.start.value(), rival.end.value())
+    }
+  }
+}
