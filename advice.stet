@@ -34,6 +34,13 @@ internal fn Advice.of(take profile: Profile<Node>, take best: Profile<Node>) -> 
 // Returns the most that following the advice loses to the best route, and the first departure that
 // suffers it.
 pub fn Advice.worst_loss(self) -> Loss {
+  claim result.is_worst(
+    @profile.curve,
+    @best.curve,
+    @best.curve.start.value(),
+    @best.curve.last_moment(),
+  )
+
   proof curve.keeps_order(@best.curve)
   gap.worst_loss(@profile.curve, @best.curve, @best.curve.start, @best.curve.end())
 }

@@ -10,16 +10,30 @@ import ./rational { Rational }
 // Leaving at `departure` arrives later than the best route would, by `amount`.
 pub data Loss { departure: Fraction, amount: Fraction }
 
-// Whether this is the worst loss and the first, as far as the departure `t`, which loses `lost`.
-internal spec fn Loss.outranks(self, t: Rational, lost: Rational) -> Bool {
+// Whether no departure from `from` to `to` loses more than this, and none before this one as much.
+internal spec fn Loss.is_worst(
+  self,
+  mine: Curve,
+  best: Curve,
+  from: Rational,
+  to: Rational,
+) -> Bool {
+  opaque
+
+  is_worst(mine, best, from, to, @departure.value(), @amount.value())
+}
+
+// Whether this is right as far as the departure `t`, which loses `lost`.
+internal spec fn Loss.accounts_for(self, t: Rational, lost: Rational) -> Bool {
   is_outranked(t, lost, @departure.value(), @amount.value())
+    and if t.equals(@departure.value()) { lost.equals(@amount.value()) }
 }
 
 spec fn is_outranked(t: Rational, lost: Rational, departure: Rational, worst: Rational) -> Bool {
   lost.is_at_most(worst) and if t.is_below(departure) { lost.is_below(worst) }
 }
 
-pub spec fn loss_at(mine: Curve, best: Curve, t: Rational) -> Rational {
+spec fn loss_at(mine: Curve, best: Curve, t: Rational) -> Rational {
   opaque
 
   mine.at(t).minus(best.at(t))
@@ -80,11 +94,7 @@ fn straight_spans(mine: Curve, theirs: Curve, from: Ratio, to: Ratio) -> List<Sp
 // suffers it. The loss is straight along each span, so only their ends have to be tried.
 pub fn worst_loss(mine: Curve, best: Curve, from: Ratio, to: Ratio) -> Loss {
   proved require are_covered(mine, best, from.value(), to.value())
-  claim result.departure.value().is_between(from.value(), to.value())
-  claim result.amount.value().equals(loss_at(mine, best, result.departure.value()))
-  claim every t: Rational {
-    if t.is_between(from.value(), to.value()) { result.outranks(t, loss_at(mine, best, t)) }
-  }
+  claim result.is_worst(mine, best, from.value(), to.value())
 
   (first, soonest) = (mine.arrival(from), best.arrival(from))
   var departure = copy from, worst = first.sub(soonest)

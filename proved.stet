@@ -6,7 +6,9 @@ part proofs/proved
 import ./curve
 import ./profile
 import ./rational { Rational }
-import ./rushhour { EdgeId, Fraction, Network, Profile, QueryError, Route, Stretch, Trip }
+import ./rushhour {
+  Advice, AdviceError, EdgeId, Fraction, Loss, Network, Profile, QueryError, Route, Stretch, Trip,
+}
 
 // Rule 1: leaving later never arrives earlier, whichever routes the two searches choose.
 pub fn later_is_never_earlier(
@@ -232,7 +234,7 @@ pub fn advised_trip(
   allowance: Fraction,
   own: [List<EdgeId>],
   departure: Fraction,
-) -> Trip<Int>? fails QueryError | rushhour.AdviceError {
+) -> Trip<Int>? fails QueryError | AdviceError {
   claim if succeeds {
     if result is some(given) {
       leaves = given.departure.value()
@@ -265,6 +267,39 @@ pub fn advised_trip(
   }
 
   given
+}
+
+// Advice's worst loss is the most that any of its routes loses in its stretch, and the first.
+pub fn advised_loss(
+  network: Network<Int>,
+  from: Int,
+  to: Int,
+  start: Fraction,
+  end: Fraction,
+  allowance: Fraction,
+  own: [List<EdgeId>],
+) -> (Advice<Int>, Loss)? fails QueryError | AdviceError {
+  claim if succeeds and result is some((advice, loss)) {
+    loss.departure.value().is_between(start.value(), end.value())
+      and every stretch in advice.profile.stretches {
+        network.loses_at_worst(from, to, stretch, loss)
+      }
+  }
+
+  advice = try network.advise(from, to, start, end, allowance, own)
+  loss = advice.worst_loss()
+  spec window = advice.best.curve
+  proof rushhour.loss_is_real(
+    network,
+    from,
+    to,
+    advice.profile,
+    advice.best,
+    window.start.value(),
+    window.last_moment(),
+    loss,
+  )
+  (advice, loss)
 }
 
 // The next three hold of any profile that `is_followed`, as `follow` and `advise` claim theirs are.

@@ -153,6 +153,8 @@ pub fn Network.follow(
   claim succeeds == (start.value().is_at_most(end.value()) and @can_follow(from, edges))
   claim if succeeds {
     result.stretches is [only]
+      and only.start == start
+      and only.end == end
       and only.route.edges == edges
       and only.route.nodes.last() is some(to)
       and result.curve.spans(start.value(), end.value())
@@ -171,11 +173,23 @@ pub fn Network.follow(
 // suffers it. Unlike `follow`, this searches the network, and costs about as much as a profile.
 pub fn Network.worst_loss(self, from: Node, edges: [EdgeId], start: Fraction, end: Fraction) -> Loss
     fails QueryError | RouteFault {
+  claim succeeds == (start.value().is_at_most(end.value()) and @can_follow(from, edges))
+  claim if succeeds {
+    result.departure.value().is_between(start.value(), end.value()) and any route: Route<Node> {
+      route.edges == edges
+        and route.nodes.last() is some(to)
+        and @is_route(route, from, to)
+        and @loses_at_worst(from, to, Stretch { start, end, route }, result)
+    }
+  }
+
   mine = @follow(from, edges, start, end)
-  (origin, destination) = @ends(from, mine.stretches[0].route.nodes[edges.size])
-  swept = sweep(@graph, origin, destination, start.ratio, end.ratio)
-    else panic("the route itself joins its ends")
-  gap.worst_loss(mine.curve, swept.best, start.ratio, end.ratio)
+  route = mine.stretches[0].route
+  to = route.nodes.last() else panic("a route has an origin")
+  best = @profile(from, to, start, end) else panic("the route itself joins its ends")
+  loss = gap.worst_loss(mine.curve, best.curve, start.ratio, end.ratio)
+  proof loss_is_real(self, from, to, mine, best, start.value(), end.value(), loss)
+  loss
 }
 
 // Returns the fewest stretches whose routes arrive at most `allowance` after the best one would, or
@@ -318,6 +332,26 @@ internal spec fn Network.is_followed(self, from: Node, to: Node, found: Profile<
 internal spec fn Network.is_real_trip(self, from: Node, to: Node, given: Trip<Node>) -> Bool {
   @is_route(given.route, from, to)
     and given.arrival.value().equals(@arrival_by(given.route, given.departure.value()))
+}
+
+// Whether no departure in the stretch loses more to a best route than `loss` says. One that's
+// before its departure loses less, and that departure loses just as much.
+internal spec fn Network.loses_at_worst(
+  self,
+  from: Node,
+  to: Node,
+  stretch: Stretch<Node>,
+  loss: Loss,
+) -> Bool {
+  opaque
+
+  every t: Rational {
+    every best: Route<Node> {
+      if stretch.covers(t) and @is_best(from, to, best, t, @arrival_by(best, t)) {
+        loss.accounts_for(t, @arrival_by(stretch.route, t).minus(@arrival_by(best, t)))
+      }
+    }
+  }
 }
 
 // Whether the stretches would do as advice, and no fewer would.

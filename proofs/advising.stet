@@ -1,4 +1,4 @@
-// The lemmas that tie a plan's numbered candidates to a network's routes.
+// The lemmas that tie a plan's numbered candidates, and a curve's losses, to a network's routes.
 part of rushhour
 
 // The routes that advice chooses among, with their curves.
@@ -319,5 +319,49 @@ proof fn turns_keep_ahead<Node: Key + Owned + Copy>(
         and turn.start.value().is_at_most(rival.end.value()) {
       candidates.is_good(candidate, turn.start.value(), rival.end.value())
     }
+  }
+}
+
+internal proof fn loss_is_real<Node: Key + Owned + Copy>(
+  network: Network<Node>,
+  from: Node,
+  to: Node,
+  mine: Profile<Node>,
+  best: Profile<Node>,
+  start: Rational,
+  end: Rational,
+  loss: Loss,
+) {
+  require network.is_followed(from, to, mine), mine.curve.spans(start, end)
+  require network.is_best_profile(from, to, best), best.curve.spans(start, end)
+  require loss.is_worst(mine.curve, best.curve, start, end)
+  claim loss.departure.value().is_between(start, end)
+  claim every stretch in mine.stretches { network.loses_at_worst(from, to, stretch, loss) }
+
+  gap.worst_is_in_range(loss, mine.curve, best.curve, start, end)
+  prove every i, stretch in mine.stretches {
+    every t: Rational {
+      every route: Route<Node> {
+        if stretch.covers(t) and network.is_best(from, to, route, t, network.arrival_by(route, t)) {
+          loss.accounts_for(
+            t,
+            network.arrival_by(stretch.route, t).minus(network.arrival_by(route, t)),
+          )
+        }
+      }
+    }
+  } by {
+    profile.is_in_window(mine.stretches, start, end, i)
+    has_best_route(network, from, to, best, t)
+    gap.worst_accounts_for(
+      loss,
+      mine.curve,
+      best.curve,
+      start,
+      end,
+      t,
+      network.arrival_by(stretch.route, t),
+      network.arrival_by(route, t),
+    )
   }
 }

@@ -51,14 +51,14 @@ spec fn is_worst(
     }
 }
 
-pub proof fn loses_by(mine: Curve, best: Curve, t: Rational, arrival: Rational, soonest: Rational) {
+proof fn loses_by(mine: Curve, best: Curve, t: Rational, arrival: Rational, soonest: Rational) {
   require arrival.equals(mine.at(t)), soonest.equals(best.at(t))
   claim loss_at(mine, best, t).equals(arrival.minus(soonest))
 
   rational.differences_are_equal(mine.at(t), best.at(t), arrival, soonest)
 }
 
-pub proof fn equal_moments_lose_alike(mine: Curve, best: Curve, a: Rational, b: Rational) {
+proof fn equal_moments_lose_alike(mine: Curve, best: Curve, a: Rational, b: Rational) {
   require mine.covers(a), best.covers(a), a.equals(b)
   claim loss_at(mine, best, a).equals(loss_at(mine, best, b))
 
@@ -136,14 +136,39 @@ proof fn ends_worst(
 ) {
   require are_covered(mine, best, from, to), is_worst(mine, best, from, to, departure, worst)
   require found.departure.value().equals(departure), found.amount.value().equals(worst)
-  claim found.departure.value().is_between(from, to)
-  claim found.amount.value().equals(loss_at(mine, best, found.departure.value()))
-  claim every t: Rational {
-    if t.is_between(from, to) { found.outranks(t, loss_at(mine, best, t)) }
-  }
+  claim found.is_worst(mine, best, from, to)
 
   unfold is_worst(mine, best, from, to, departure, worst)
   equal_moments_lose_alike(mine, best, departure, found.departure.value())
+}
+
+pub proof fn worst_is_in_range(loss: Loss, mine: Curve, best: Curve, from: Rational, to: Rational) {
+  require loss.is_worst(mine, best, from, to)
+  claim loss.departure.value().is_between(from, to)
+}
+
+pub proof fn worst_accounts_for(
+  loss: Loss,
+  mine: Curve,
+  best: Curve,
+  from: Rational,
+  to: Rational,
+  t: Rational,
+  arrival: Rational,
+  soonest: Rational,
+) {
+  require are_covered(mine, best, from, to),
+    loss.is_worst(mine, best, from, to),
+    t.is_between(from, to)
+  require arrival.equals(mine.at(t)), soonest.equals(best.at(t))
+  claim loss.accounts_for(t, arrival.minus(soonest))
+
+  unfold loss.is_worst(mine, best, from, to)
+  unfold is_worst(mine, best, from, to, loss.departure.value(), loss.amount.value())
+  loses_by(mine, best, t, arrival, soonest)
+  if t.equals(loss.departure.value()) {
+    equal_moments_lose_alike(mine, best, t, loss.departure.value())
+  }
 }
 
 proof fn ends_on_lines(mine: Curve, theirs: Curve, span: Span) {
