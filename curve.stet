@@ -133,9 +133,7 @@ pub fn Curve.extend_along(edit self, other: Curve, end: Ratio) {
   var at = other.piece_after(@end())
   proof splice_begins(was, other, at)
   while other.pieces[at].end.compare(end) < 0 {
-    invariant at < other.pieces.size and other.has_reached(at, @last_moment())
     invariant @last_moment().is_between(joint, end.value()) and is_splice(was, self, other)
-    invariant was.pieces.size == 0 or @pieces.size > 0
 
     spec before = self
     proof splice_reaches(was, before, other, at, other.pieces[at].end.value())
@@ -147,7 +145,6 @@ pub fn Curve.extend_along(edit self, other: Curve, end: Ratio) {
   spec before = self
   proof splice_reaches(was, before, other, at, end.value())
   @extend(end, other.pieces[at].line)
-  proof splice_grows(was, before, self, other, other.pieces[at].line)
 }
 
 // Whether `after` is `before` and then `other`.

@@ -58,8 +58,6 @@ fn straight_spans(mine: Curve, theirs: Curve, from: Ratio, to: Ratio) -> List<Sp
   var spans = List<Span>(), start = copy from
   var at_mine = mine.piece_after(from), at_theirs = theirs.piece_after(from)
   loop {
-    invariant at_mine < mine.pieces.size and mine.has_reached(at_mine, start.value())
-    invariant at_theirs < theirs.pieces.size and theirs.has_reached(at_theirs, start.value())
     invariant start.value().is_between(from.value(), to.value())
     invariant are_cut(spans, mine, theirs, from.value(), start.value())
 

@@ -197,6 +197,8 @@ fn Candidates.longest_lasting(self, start: Ratio) -> (List<Size>, Ratio) {
   due = @limit.arrival(start)
   for candidate, arrivals in @curves {
     invariant @are_in_window(start.value(), until.value())
+
+    // Those that are kept last until `until`, and none that was tried lasts longer.
     invariant every kept in lasting { @lasts(kept, start.value(), until.value()) }
     invariant every tried: Size {
       if tried < candidate { @stops_by(tried, start.value(), until.value()) }
@@ -259,8 +261,7 @@ pub fn Candidates.arrivals(self, turns: [Turn]) -> Curve {
 
   var followed = Curve.starting_at(@best.start)
   for at, turn in turns {
-    invariant followed.start == @best.start and (at == 0) == (followed.pieces.size == 0)
-    invariant at == 0 or followed.last_moment() == turns[at - 1].end.value()
+    // The curve follows each of the turns so far.
     invariant every i in 0..at { @is_taken(turns[i], followed) }
 
     spec before = followed

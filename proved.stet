@@ -255,14 +255,6 @@ pub fn advised_trip(
   given = try advice.profile.at(departure)
   proof {
     given_trip_is_real(network, from, to, advice.profile, given)
-    unfold network.is_advisable(
-      from,
-      to,
-      advice.profile.stretches,
-      allowance.value(),
-      own,
-      advice.best,
-    )
     given_trip_is_good(network, from, to, advice.profile, given, allowance.value())
   }
 
@@ -326,7 +318,6 @@ pub fn following_keeps_order(
   proof if network.is_followed(from, to, found) {
     curve.keeps_order_of(found.curve, early.value(), late.value())
     given_trip_is_real(network, from, to, found, first)
-    given_trip_is_real(network, from, to, found, second)
   }
 
   (first, second)

@@ -53,6 +53,7 @@ pub fn arrivals(graph: Graph, route: [EdgeId], start: Ratio, end: Ratio) -> Curv
 
   var so_far = Curve.standstill(start, end)
   for at, id in route {
+    // The curve has the arrivals by the edges so far.
     invariant so_far.spans(start.value(), end.value()) and is_timed(so_far, graph, route[..at])
 
     spec before = so_far

@@ -146,7 +146,6 @@ proof fn limit_is_right<Node: Key + Owned + Copy>(
     if stretch.covers(t) { arrivals.at(t).equals(network.arrival_by(stretch.route, t)) }
   } by {
     prove arrivals.covers(t)
-    unfold timing.is_timed(arrivals, network.graph, stretch.route.edges)
   }
 
   if candidates.is_good(candidate, start, end) {
@@ -158,16 +157,13 @@ proof fn limit_is_right<Node: Key + Owned + Copy>(
         }
       }
     } by {
-      prove best.curve.covers(t)
       has_best_route(network, from, to, best, t)
-      rational.sums_keep_order(best.curve.at(t), network.arrival_by(other, t), entrants.allowance)
       prove arrivals.at(t).is_at_most(candidates.limit.at(t))
     }
   } else if network.is_good_enough(from, to, stretch, entrants.allowance) {
     prove every t: Rational {
       if stretch.covers(t) { arrivals.at(t).is_at_most(candidates.limit.at(t)) }
     } by {
-      prove best.curve.covers(t)
       has_best_route(network, from, to, best, t)
       prove every other: Route<Node> {
         if network.is_best(from, to, other, t, best.curve.at(t)) {
@@ -175,7 +171,6 @@ proof fn limit_is_right<Node: Key + Owned + Copy>(
         }
       } by {
         rational.sums_keep_order(network.arrival_by(other, t), best.curve.at(t), entrants.allowance)
-        unfold network.is_good_enough(from, to, stretch, entrants.allowance)
       }
     }
   }
@@ -267,7 +262,6 @@ proof fn rival_is_good<Node: Key + Owned + Copy>(
 
   claim could_be_taken(entrants.candidates, other)
 
-  unfold network.is_advisable(from, to, other, entrants.allowance, own, best)
   prove every i, stretch in other {
     any candidate: Size {
       entrants.candidates.is_good(candidate, stretch.start.value(), stretch.end.value())
@@ -289,10 +283,7 @@ proof fn longest_are_fewest<Node: Key + Owned + Copy>(
   require candidates.are_longest(longest), could_be_taken(candidates, other)
   claim longest.size <= other.size
 
-  if other.size < longest.size {
-    turns_keep_ahead(candidates, longest, other, other.size - 1)
-    unfold candidates.are_longest(longest)
-  }
+  if other.size < longest.size { turns_keep_ahead(candidates, longest, other, other.size - 1) }
 }
 
 // Each of the longest turns ends no sooner than the stretch in its position in any other cover.
@@ -309,7 +300,6 @@ proof fn turns_keep_ahead<Node: Key + Owned + Copy>(
 
   if index > 0 { turns_keep_ahead(candidates, longest, other, index - 1) }
 
-  unfold candidates.are_longest(longest)
   (rival, turn) = (other[index], longest[index])
   prove rival.start.value().is_at_most(turn.start.value())
   prove candidates.is_good(turn.candidate, turn.start.value(), turn.end.value())

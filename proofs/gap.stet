@@ -54,8 +54,6 @@ spec fn is_worst(
 proof fn loses_by(mine: Curve, best: Curve, t: Rational, arrival: Rational, soonest: Rational) {
   require arrival.equals(mine.at(t)), soonest.equals(best.at(t))
   claim loss_at(mine, best, t).equals(arrival.minus(soonest))
-
-  rational.differences_are_equal(mine.at(t), best.at(t), arrival, soonest)
 }
 
 proof fn equal_moments_lose_alike(mine: Curve, best: Curve, a: Rational, b: Rational) {
@@ -138,7 +136,6 @@ proof fn ends_worst(
   require found.departure.value().equals(departure), found.amount.value().equals(worst)
   claim found.is_worst(mine, best, from, to)
 
-  unfold is_worst(mine, best, from, to, departure, worst)
   equal_moments_lose_alike(mine, best, departure, found.departure.value())
 }
 
@@ -163,7 +160,6 @@ pub proof fn worst_accounts_for(
   require arrival.equals(mine.at(t)), soonest.equals(best.at(t))
   claim loss.accounts_for(t, arrival.minus(soonest))
 
-  unfold loss.is_worst(mine, best, from, to)
   unfold is_worst(mine, best, from, to, loss.departure.value(), loss.amount.value())
   loses_by(mine, best, t, arrival, soonest)
   if t.equals(loss.departure.value()) {
@@ -192,7 +188,6 @@ proof fn meets_in_span(mine: Curve, theirs: Curve, span: Span, meeting: Rational
   claim is_ahead_after(theirs, mine, meeting, to)
 
   line.stays_below(span.mine, span.theirs, start, meeting)
-  prove meeting.is_below(end)
   line.diverges(span.theirs, span.mine, meeting, end)
   prove start.is_at_most(meeting)
   prove every t: Rational {

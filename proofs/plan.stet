@@ -51,8 +51,6 @@ proof fn lags_when_late(leg: Leg) {
   }
 
   claim lags_if_late(leg)
-
-  prove every t: Rational { leg.edge.at(t).equals(t) }
 }
 
 proof fn lasts_until_lag(
@@ -72,11 +70,8 @@ proof fn lasts_until_lag(
 
   prove every t: Rational {
     if t.is_between(start, last) { leg.entry.at(t).is_at_most(leg.exit.at(t)) }
-  } by {
-    prove not leg.lags(t)
   }
 
-  prove candidates.is_good(candidate, start, last)
   prove every until: Rational {
     if candidates.is_good(candidate, start, until) { until.is_at_most(last) }
   } by {
@@ -170,7 +165,6 @@ proof fn change_is_good(
   } by {
     curve.keeps_order_of(first, meeting, t)
     curve.keeps_order_of(second, meeting, t)
-    prove second.at(t).is_at_most(first.at(t))
     prove first.at(t).is_at_most(candidates.limit.at(t))
   }
 }
@@ -192,7 +186,6 @@ proof fn turn_begins(candidates: Candidates, turns: [Turn], at: Int, followed: C
   }
 
   if at > 0 {
-    prove candidates.is_good(turns[at - 1].candidate, turns[at - 1].start.value(), joint)
     prove candidates.arrive_together(turns[at - 1].candidate, turns[at].candidate, joint)
     prove followed.at(joint).equals(candidates.curves[turns[at - 1].candidate].at(joint))
   }
@@ -217,9 +210,6 @@ proof fn turn_is_taken(
 
   claim every i in 0..at + 1 { candidates.is_taken(turns[i], after) }
 
-  unfold curve.is_splice(before, after, candidates.curves[turn.candidate])
   prove candidates.is_taken(turn, after)
-  prove every i in 0..at { candidates.is_taken(turns[i], after) } by {
-    unfold candidates.is_taken(turns[i], before)
-  }
+  prove every i in 0..at { candidates.is_taken(turns[i], after) }
 }
