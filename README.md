@@ -1,7 +1,9 @@
 # rushhour
 A Stet package for routes whose travel times vary through the day. For a window of departures, it
 gives the arrival time at every moment, the best route in each stretch, the quickest time to leave
-and the latest start for a deadline. All numbers are exact fractions of any size.
+and the latest start for a deadline. It also times your own routes, and gives advice that changes
+route less often, if you'd accept arriving a little later. All numbers are exact fractions of any
+size.
 
 Add it to a program with `stet add PATH/TO/THIS/FOLDER roads/rushhour`, and then:
 
@@ -26,6 +28,16 @@ fn main() {
 
   Console.print("quickest at {morning.quickest().departure}")
   if morning.latest_start(Fraction(540)) is some(trip) { Console.print("leave by {trip.departure}") }
+
+  // The bridge is edge 0, and it's my usual route. I'd accept arriving 5 minutes later.
+  usual = network.worst_loss("home", [0], Fraction(400), Fraction(660))
+  Console.print("the bridge loses {usual.amount} at {usual.departure}")
+
+  advice = network.advise("home", "work", Fraction(400), Fraction(660), Fraction(5), own: [[0]])
+    else return
+  for stretch in advice.profile.stretches {
+    Console.print("until {stretch.end}, take {stretch.route.nodes.join(" > ")}")
+  }
 }
 ```
 ```text
@@ -34,6 +46,9 @@ fn main() {
 546 to 660: home > work
 quickest at 600
 leave by 1013/2
+the bridge loses 33/2 at 480
+until 546, take home > ring > work
+until 660, take home > work
 ```
 
 demo/main.stet is a longer example, with clock times and a tunnel that opens late. Build it with
@@ -47,15 +62,28 @@ demo/main.stet is a longer example, with clock times and a tunnel that opens lat
 | `TravelTime(points)` | Joins points by straight segments. Outside them, the nearest one's duration holds. It fails if there are none, if their moments don't increase, if a duration is negative, or if leaving later would arrive earlier. |
 | `network.add_edge(from, to, travel_time)` | Adds a one-way edge, and returns the id by which routes name it. Nodes are of a type that you choose. |
 | `network.search(from, to, departure)` | Returns the best trip for one departure. |
-| `network.profile(from, to, start, end)` | Returns the best trips for a window, with both ends included. |
-| `profile.stretches` | Has the best route in each stretch, in order. Each takes a route that stays best the longest, so there are as few as possible. |
-| `profile.at(departure)` | Returns the best trip, or none outside the window. |
+| `network.profile(from, to, start, end)` | Returns the best profile, which has the best trips for a window, with both ends included. |
+| `network.follow(from, edges, start, end)` | Returns a profile of one stretch, by your own route of edge ids. The route may pass a node twice, or have no edges. It doesn't search the network. |
+| `network.worst_loss(from, edges, start, end)` | Returns the most that your route arrives after the best one would, as an `amount`, with the first `departure` that suffers it. It costs about as much as the best profile. |
+| `network.advise(from, to, start, end, allowance, own)` | Returns advice: the fewest stretches whose routes each lose at most the allowance. The candidates are your `own` routes, which you may leave out, and those that the best profile names. NOTES.md says how it chooses among them. |
+| `advice.profile` | Has the trips that follow the advice, with their real arrivals. |
+| `advice.worst_loss()` | Returns the worst loss of following it, with no further search. |
+| `profile.stretches` | Has the route in each stretch, in order. In the best profile, each takes a route that stays best the longest, so there are as few as possible. |
+| `profile.at(departure)` | Returns the trip by its stretch's route, or none outside the window. |
 | `profile.quickest()` | Returns the shortest trip, and the first of them if several tie. |
 | `profile.latest_start(deadline)` | Returns the last trip in the window that arrives by the deadline, or none. |
 | `profile.points()` | Returns the whole function, as the points at which it bends. |
 
-`search` and `profile` return none if there's no route. They fail for a node that isn't in the
-network, and `profile` fails for a window that ends before it starts.
+`search`, `profile` and `advise` return none if there's no route. The calls that ask about trips
+fail with:
+
+| Failure | When |
+|-|-|
+| `QueryError`: `:unknown_origin`, `:unknown_destination`, `:backward_window` | A node isn't in the network, or the window ends before it starts. |
+| `RouteFault`: `:unknown_edge(at)`, `:starts_elsewhere(at)` | In `follow` or `worst_loss`, the edge at that position isn't in the network, or doesn't start where the route has got to. |
+| `AdviceError`: `:negative_allowance`, `:broken_route(at, fault)`, `:ends_elsewhere(at)` | In `advise`, the allowance is negative, or your route at that position has a `RouteFault` or doesn't end at the destination. |
+
+Positions count from 0.
 
 ## What's proved
 - Adding, subtracting, multiplying, dividing and comparing fractions is exact.
@@ -65,7 +93,10 @@ network, and `profile` fails for a window that ends before it starts.
 - No trip over an edge arrives before it leaves. Leaving later never arrives earlier, over an edge
   or across a network.
 - `add_edge` adds the edge that it's given, under the id that it returns, and changes no other.
-- `search` and `profile` fail, or return none, exactly when it says so above.
+- `search`, `profile`, `follow`, `worst_loss` and `advise` fail, or return none, exactly when it says
+  so above.
+
+Of searches and best profiles:
 - The route from `search` joins your two places and arrives when you're told it does, and no route
   arrives sooner. That's also true of each stretch's route at every moment of the stretch, and of
   the trips from `at`, `quickest` and `latest_start`.
@@ -79,6 +110,19 @@ network, and `profile` fails for a window that ends before it starts.
 - `quickest` leaves in the window, and no departure in it gives a shorter trip, by any route.
 - `latest_start` leaves in the window and meets the deadline, and every route misses it from any
   later moment of the window. If it returns none, every route misses it from all of them.
+
+Of your own routes and advice:
+- The stretches cover the window with no gaps or overlaps. `follow` gives one, by your edges.
+- Each stretch's route joins your two places, and really arrives when you're told it does, at every
+  moment of the stretch. So do the trips from `at`, `quickest` and `latest_start`.
+- An advised route is a candidate, and arrives at most the allowance after any other route would.
+- Fewer stretches couldn't cover the window, each with one candidate that's good enough throughout.
+- Leaving later never arrives earlier, even across a change of route.
+- The latest start meets the deadline. Following the stretches misses it from any later moment of
+  the window, or from all of them if there's no latest start. Nor does following them give a shorter
+  trip than the quickest.
+- The worst loss is what its departure really loses to a best route. No departure in the window
+  loses more, and no earlier one loses as much.
 
 proved.stet states the rules that take several calls, and proofs/ has the lemmas.
 
@@ -95,15 +139,19 @@ proved.stet states the rules that take several calls, and proofs/ has the lemmas
 - Which of several best answers is given: that a route visits no node twice, that no stretch is
   empty unless the window is one moment, that the moment of a change belongs to the later stretch,
   and that `quickest` is the first of those that tie.
-- `points`, which refusal or error is given and which point it names, and the parsing, printing,
-  rounding and lowest terms of fractions.
+- Which of several answers with the fewest stretches is advised: the choice among candidates, the
+  moments of change, and that those are the best profile's if the allowance is zero.
+- `points`, which refusal or error is given and which point, route or edge it names, and the
+  parsing, printing, rounding and lowest terms of fractions.
+- That `follow` doesn't search the network.
 - That routes which tie and shortcuts which open late don't take exponential time, that a trip which
   is short throughout its window doesn't sweep the whole network, and that numbers gain no needless
   digits along a route.
 
 The tests also compare whole answers with plain models that share only the package's fractions. They
 try every route in small towns, and use a slow search on ladders whose long routes tie, and on rows
-of gates that take the sweep several rounds.
+of gates that take the sweep several rounds. Advice has a model of its own, which gives each route,
+each moment of change and the worst loss.
 
 ## Speed
 Time and memory grow with the number of bends in each node's function, and with the length of the
@@ -116,6 +164,12 @@ Two shapes cost more than their size suggests:
   edges, each with its own rush hours, takes 2 GB.
 - Edges into a node are merged one at a time, so 4,000 between two stops, one for each train, take
   about 5 s. List a timetable as the points of one edge.
+
+Advice finds the best profile, and then times each candidate over the whole window. On the
+benchmark, it takes up to about 1.5 times as long as the best profile alone. Its cost grows with the
+number of candidates times the bends in the best profile, which shows if there are thousands of
+each. For those 4,000 trains it takes up to twice as long, or nearly a minute if the allowance is
+so large that every train is good enough all day.
 
 bench/main.stet crosses a square grid from corner to corner, with two rush hours on each street.
 
