@@ -166,7 +166,7 @@ Two shapes cost more than their size suggests:
   about 5 s. List a timetable as the points of one edge.
 
 Advice finds the best profile, and then times each candidate over the whole window. On the
-benchmark, it takes up to about 1.5 times as long as the best profile alone. Its cost grows with the
+benchmark, it takes from 1 to about 1.6 times as long as the best profile alone. Its cost grows with the
 number of candidates times the bends in the best profile, which shows if there are thousands of
 each. For those 4,000 trains it takes up to twice as long, or nearly a minute if the allowance is
 so large that every train is good enough all day.
