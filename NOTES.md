@@ -1,11 +1,15 @@
 # Notes
 
 ## Open questions about the spec
-There are none.
+- May advice on the clock lose more than my allowance, or let a later start arrive earlier, to get a
+  round moment? The ticket for it moves a change back whatever that costs, but doesn't name rules 1
+  and 10. So they're kept, and a change that would break either stays where it is, off the clock. In
+  the README's town, with an allowance of 5 and a step of 100, the change stays at 546, since at 500
+  the bridge would lose 23/2. With an allowance of zero, a change only moves if the two routes tie.
 
 ## Rules that must always hold
 Rules 1 and 3 to 7 hold for a best profile, for a route of my own and for advice. For the last two,
-they describe following those routes.
+they describe following those routes. Rules 1, 4 and 10 also hold for following advice on the clock.
 
 1. Leaving later never gets me there earlier. An edge that would allow it is refused.
 2. Whenever I leave in the window, the best profile gives the arrival that a single search gives,
@@ -24,6 +28,8 @@ they describe following those routes.
 11. My window couldn't be covered by fewer stretches than the advice has, each with one candidate
     that's good enough throughout. The candidates are my routes and those that the best profile
     names.
+12. Advice on the clock has the advice's routes, in the same order, and no change comes later than it
+    does in the advice. None of its stretches is empty, unless the window is a single moment.
 
 ## Other rules that a user would notice
 - A day doesn't repeat by itself. Outside an edge's listed moments, the nearest duration holds. For
@@ -49,7 +55,14 @@ they describe following those routes.
   whole window.
 - Each change of advice is then moved back to the last moment at which the two routes arrive
   together. That doesn't alter which routes are chosen, or the time over which losses are compared.
-- With an allowance of zero, advice changes at the best profile's moments.
+- With an allowance of zero, advice without a step changes at the best profile's moments.
+- On the clock, each change goes back to the last multiple of my step at or before it. Multiples are
+  counted from moment 0, in both directions. The window's ends don't move.
+- The change stays where it is if that multiple is at or before the start of the stretch that it
+  ends, or if moving it would break rule 1 or 10. No other multiple is tried, and the other changes
+  still move.
 - If a question has several faults, I'm told of the first: the origin, the destination, the window,
   the allowance, and then each of my routes in order, edge by edge. Any of them is refused even if
   no route joins the places.
+- I give a step to advice that I already have, so its fault comes after all of those. A step that's
+  zero or negative is refused even if the advice has no change to move.
