@@ -105,5 +105,18 @@ pub fn Fraction.floor(self) -> Int? {
   division.quotient.to_int()
 }
 
+// Returns the last multiple of `step` at or before this. There may be more steps than fit in an
+// Int.
+internal fn Fraction.last_multiple(self, step: Fraction) -> Fraction {
+  proved require step.value().top > 0
+
+  steps = @numerator().mul(step.denominator()).div_rem_floor(@denominator().mul(step.numerator()))
+    else panic("the step isn't zero")
+  Fraction.from_ratio(Ratio {
+    numerator: steps.quotient.mul(step.numerator()),
+    denominator: step.denominator(),
+  })
+}
+
 // Returns the nearest float, as for a chart, or none if that would be infinite.
 pub fn Fraction.to_float(self) -> F64? { @numerator().divide_to_float(@denominator()) }

@@ -32,6 +32,21 @@ test "arithmetic agrees with whole numbers" (a: Small, b: Positive, c: Small, d:
   expect x.to_float() == F64(a) / F64(b)
 }
 
+test "multiples are counted from zero, both ways" (
+  a: Small,
+  b: Positive,
+  c: Positive,
+  d: Positive,
+) {
+  expect Fraction(a, b).last_multiple(Fraction(c, d)) == Fraction((a * d).floor_div(b * c) * c, d)
+}
+
+test "a step may be too small to count in an Int" {
+  step = Fraction(1, Int.max_value())
+  expect Fraction(546).last_multiple(step) == Fraction(546)
+  expect Fraction(-9, 2).last_multiple(step) == Fraction(-9, 2).sub(step.mul(Fraction(1, 2)))
+}
+
 test "what's printed reads back" (numerator: Int, denominator: Int) {
   if denominator == 0 { return }
   fraction = Fraction(numerator, denominator)
