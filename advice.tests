@@ -1,5 +1,5 @@
 import random
-import ./helpers { describe, ferry_town, network_of, outline, ring_town, spread }
+import ./helpers { describe, ferry_town, network_of, outline, outline_stretches, ring_town, spread }
 import ./model { Town }
 import ./rushhour { EdgeId, Fraction, Network, Point, TravelTime }
 
@@ -113,6 +113,88 @@ test "there's no advice without a route, unless something is refused" {
   expect town.advise("work", "home", late, early, negative) fails :backward_window
   expect town.advise("work", "hoem", late, early, negative) fails :unknown_destination
   expect town.advise("wrok", "hoem", late, early, negative) fails :unknown_origin
+}
+
+fn Advice.clocked(self, step: Int, denominator: Int = 1) -> Text {
+  outline_stretches(@on_clock(Fraction(step, denominator)))
+}
+
+test "on the clock, each change goes back to a multiple of the step" {
+  expect to_work(Fraction(5)).clocked(each(15, 60)) == "400..540 [1, 2], 540..660 [0]"
+  expect to_work(Fraction(3)).clocked(5) == "400..410 [0], 410..545 [1, 2], 545..660 [0]"
+  expect to_work(Fraction(3)).clocked(10) == "400..410 [0], 410..540 [1, 2], 540..660 [0]"
+}
+
+test "a change that's on the clock already doesn't move" {
+  expect to_work(Fraction(5)).clocked(each(1, 6)) == "400..546 [1, 2], 546..660 [0]"
+}
+
+test "a change stays if moving it would leave nothing of the stretch before it" {
+  expect to_work(Fraction(3)).clocked(20) == "400..414 [0], 414..540 [1, 2], 540..660 [0]"
+  expect to_work(Fraction(3)).clocked(1000) == "400..414 [0], 414..546 [1, 2], 546..660 [0]"
+}
+
+test "the window's ends don't move to the clock" {
+  advice = ring_town().advise("home", "work", Fraction(801, 2), Fraction(1301, 2), Fraction(5))
+    else panic("there's a route")
+  expect advice.clocked(15) == "801/2..540 [1, 2], 540..1301/2 [0]"
+  expect to_work(Fraction(20), [[0]]).clocked(15) == "400..660 [0]"
+
+  moment = ring_town().advise("home", "work", Fraction(481), Fraction(481), Fraction(5))
+    else panic("there's a route")
+  expect moment.clocked(15) == "481..481 [1, 2]"
+}
+
+test "before moment 0, a change still goes back, and a step may be a fraction" {
+  var network = Network<Text>()
+  network.add_edge("a", "b", TravelTime([Point(-40, 10), Point(0, 30)]))
+  network.add_edge("a", "b", TravelTime.constant(Fraction(19)))
+  advice =
+    network.advise("a", "b", Fraction(-40), Fraction(0), Fraction(3)) else panic("there's a route")
+  expect outline(advice.profile) == "-40..-22 [0], -22..0 [1]"
+  expect advice.clocked(5) == "-40..-25 [0], -25..0 [1]"
+  expect advice.clocked(5, 2) == "-40..-45/2 [0], -45/2..0 [1]"
+}
+
+test "a step that isn't positive is refused, even if there's no change to move" {
+  advice = to_work(Fraction(each(5, 20)))
+  expect advice.on_clock(Fraction(each(0, -15))) fails StepError {}
+  expect "{StepError {}}" == "the step isn't positive"
+}
+
+// The bridge loses 5 at 526, and more before that.
+test "a change stays if moving it would lose more than the allowance" {
+  expect to_work(Fraction(5)).clocked(526) == "400..526 [1, 2], 526..660 [0]"
+  expect to_work(Fraction(5)).clocked(each(525, 100)) == "400..546 [1, 2], 546..660 [0]"
+  expect to_work(Fraction(0)).clocked(5) == "400..414 [0], 414..546 [1, 2], 546..660 [0]"
+  expect to_work(Fraction(1, 2)).clocked(5) == "400..414 [0], 414..545 [1, 2], 545..660 [0]"
+}
+
+test "a change stays if the next route loses too much anywhere on the way back" {
+  early: List<Point> = [Point(25, 10), Point(35, 20)]
+  hump: List<Point> = [Point(21, 11), Point(22, 13), Point(24, 11)]
+  advice = side_by_side([early, hump], Fraction(2))
+  expect outline(advice.profile) == "0..26 [0], 26..40 [1]"
+  expect advice.clocked(20) == "0..26 [0], 26..40 [1]"
+  expect advice.clocked(23) == "0..23 [0], 23..40 [1]"
+}
+
+// At 20, the second road takes 9 and the first takes 10. They tie at 18 and at 22.
+test "a change stays if moving it would let a later start arrive earlier" {
+  early: List<Point> = [Point(25, 10), Point(35, 20)]
+  dip: List<Point> = [Point(0, 19), Point(20, 9), Point(24, 11)]
+  advice = side_by_side([early, dip], Fraction(2))
+  expect outline(advice.profile) == "0..26 [0], 26..40 [1]"
+  expect advice.clocked(each(10, 19, 21)) == "0..26 [0], 26..40 [1]"
+  tie = each(18, 22)
+  expect advice.clocked(tie) == "0..{tie} [0], {tie}..40 [1]"
+}
+
+test "with no allowance, a change still goes back over a tie" {
+  advice =
+    side_by_side([[Point(20, 10), Point(30, 15)], [Point(0, 15), Point(10, 10)]], Fraction(0))
+  expect advice.clocked(15) == "0..15 [0], 15..40 [1]"
+  expect advice.clocked(7) == "0..14 [0], 14..40 [1]"
 }
 
 // A generated question about the trip from a town's first node to its last, and its answer.

@@ -1,6 +1,6 @@
 // What the tests of the package's calls share.
 import ./model { Town }
-import ./rushhour { Fraction, Loss, Network, Point, Profile, TravelTime }
+import ./rushhour { Fraction, Loss, Network, Point, Profile, Stretch, TravelTime }
 
 pub fn network_of(town: Town) -> Network<Int> {
   var network = Network<Int>()
@@ -40,7 +40,11 @@ pub fn ferry_town() -> Network<Text> {
 pub fn describe(loss: Loss) -> Text { "{loss.amount} at {loss.departure}" }
 
 pub fn outline<Node: Key + Owned + Copy>(found: Profile<Node>) -> Text {
-  found.stretches.map(each => "{each.start}..{each.end} {each.route.edges}").join(", ")
+  outline_stretches(found.stretches)
+}
+
+pub fn outline_stretches<Node: Key + Owned + Copy>(stretches: [Stretch<Node>]) -> Text {
+  stretches.map(each => "{each.start}..{each.end} {each.route.edges}").join(", ")
 }
 
 // Evenly spaced moments, with both ends.

@@ -253,6 +253,26 @@ fn Candidates.break_tie(self, lasting: [Size], start: Ratio, end: Ratio) -> Size
   lasting[least]
 }
 
+// Returns the last multiple of `step` at or before the change from `turn` to `next`, or the change
+// itself if it can't go back there.
+pub fn Candidates.clock_change(self, turn: Turn, next: Turn, step: Fraction) -> Fraction {
+  tick = turn.end.last_multiple(step)
+  if tick.compare(turn.start) > 0 and @can_change_at(turn, next, tick.ratio) {
+    tick
+  } else {
+    turn.end
+  }
+}
+
+// Whether `next` could start at an earlier moment, during `turn`. It has to be good enough from
+// then on, and it can't be ahead then, or leaving just before would arrive later.
+fn Candidates.can_change_at(self, turn: Turn, next: Turn, moment: Ratio) -> Bool {
+  arrival = @curves[next.candidate].arrival(moment)
+  @curves[turn.candidate].arrival(moment).compare(arrival) <= 0
+    and arrival.compare(@limit.arrival(moment)) <= 0
+    and @good_until(next.candidate, moment).compare(next.end.ratio) >= 0
+}
+
 // Returns the arrivals of the trips that follow a plan.
 pub fn Candidates.arrivals(self, turns: [Turn]) -> Curve {
   proved require @is_cover(turns) and @meet(turns, turns.size - 1)

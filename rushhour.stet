@@ -29,6 +29,7 @@ pub type Profile<Node> = profile.Profile<Node>
 pub type Refusal = travel.Refusal
 pub type Route<Node> = trip.Route<Node>
 pub type RouteFault = timing.RouteFault
+pub type StepError = advice.StepError
 pub type Stretch<Node> = profile.Stretch<Node>
 pub type TravelTime = travel.TravelTime
 pub type Trip<Node> = trip.Trip<Node>
@@ -246,7 +247,7 @@ pub fn Network.advise(
     plan_is_fewest(self, entrants, turns, followed.stretches, own, best)
   }
 
-  Advice<Node>.of(followed, best)
+  Advice<Node>.of(followed, best, candidates, turns)
 }
 
 // Whether `route` joins the two nodes and arrives at `arrival`, and no other route arrives sooner.
