@@ -276,3 +276,40 @@ test "advice really arrives when it says, within the allowance, and never earlie
 
   expect reached == end
 }
+
+fn draw_step(edit rng: random.Rng) -> Fraction { Fraction(1 + rng.below(16), 1 + rng.below(3)) }
+
+test "advice on the clock has the moments that the model gives" (seed: u64) {
+  var rng = random.new(seed)
+  Case { town, start, end, allowance, advice, .. } = draw_case(edit rng) else return
+  routes = advice.profile.stretches.map(stretch => town.timed(stretch.route.edges, start, end))
+  ends = advice.profile.stretches.map(stretch => stretch.end)
+  best = town.best_times(0, town.node_count - 1, start, end)
+  for _ in 0..8 {
+    step = draw_step(edit rng)
+    expect advice.on_clock(step).map(stretch => stretch.end)
+      == model.clock_ends(routes, ends, best, allowance, step)
+  }
+}
+
+test "a driver who follows the clock keeps to the advice's routes and to its rules" (seed: u64) {
+  var rng = random.new(seed)
+  Case { town, start, end, allowance, advice, .. } = draw_case(edit rng) else return
+  (advised, stretches) = (advice.profile.stretches, advice.on_clock(draw_step(edit rng)))
+  expect stretches.map(stretch => stretch.route) == advised.map(stretch => stretch.route)
+
+  var reached = copy start, arrived = copy start
+  for at, stretch in stretches {
+    expect stretch.start == reached and (reached.compare(stretch.end) < 0 or start == end)
+    expect stretch.end.compare(advised[at].end) <= 0
+    reached = stretch.end
+    for departure in spread(stretch.start, stretch.end, 6) {
+      arrival = town.arrival_by(stretch.route.edges, departure)
+      best = town.earliest_arrival(0, town.node_count - 1, departure) else panic("there's a route")
+      expect arrival.compare(best.add(allowance)) <= 0 and arrival.compare(arrived) >= 0
+      arrived = arrival
+    }
+  }
+
+  expect reached == end
+}

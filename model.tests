@@ -408,6 +408,30 @@ pub fn advice(
   }
 }
 
+// Returns where each stretch ends on the clock, given each one's route and its end in the advice.
+pub fn clock_ends(
+  routes: [List<Point>],
+  ends: [Fraction],
+  best: List<Point>,
+  allowance: Fraction,
+  step: Fraction,
+) -> List<Fraction> {
+  var moved = List<Fraction>()
+  for at in 1..routes.size {
+    (change, start) = (ends[at - 1], moved.last() else best[0].departure)
+    var tick = Fraction(0)
+    while tick.compare(change) <= 0 { tick = tick.add(step) }
+    while tick.compare(change) > 0 { tick = tick.sub(step) }
+
+    stays = tick.compare(start) <= 0
+      or worst_loss(routes[at], best, tick, change).1.compare(allowance) > 0
+      or duration_at(routes[at], tick).compare(duration_at(routes[at - 1], tick)) < 0
+    moved.push(if stays { change } else { tick })
+  }
+
+  moved + [ends[ends.size - 1]]
+}
+
 fn greatest(numbers: [Fraction]) -> Fraction {
   numbers.first_where(one => numbers.all(other => other.compare(one) <= 0))
     else panic("there's always one")
