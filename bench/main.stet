@@ -1,8 +1,8 @@
 // Times a trip across a square grid of streets that each have their own morning and evening rush.
 // Its arguments are the number of junctions on a side, and the first and last hour to leave.
-// It times the best profile, and then advice with each of a few allowances.
+// It times the best profile, and then advice with each of a few allowances and steps.
 import random
-import rushhour { Fraction, Network, Point, TravelTime }
+import rushhour { Advice, Fraction, Network, Point, TravelTime }
 
 const hour = 3600
 
@@ -32,6 +32,14 @@ fn grid(side: Int) -> Network<(Int, Int)> {
   }
 
   network
+}
+
+fn time_on_clock(advice: Advice<(Int, Int)>, step: Fraction) {
+  began = Clock.monotonic()
+  stretches = advice.on_clock(step)
+  took = Clock.monotonic() - began
+  ticks = stretches[1..].count(stretch => stretch.start.div(step)?.denominator().to_int() == 1)
+  Console.print("  with a step of {step} s, {ticks} changes are on the clock in {took}")
 }
 
 fn main() -> u8 {
@@ -67,6 +75,10 @@ fn main() -> u8 {
     if loss.amount.compare(Fraction(allowance)) > 0 {
       Log.line("the advice loses too much at {loss.departure}")
       return 1
+    }
+
+    for step in [Fraction(hour / 4), Fraction(60), Fraction(1, Int.max_value())] {
+      time_on_clock(advice, step)
     }
   }
 
