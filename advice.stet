@@ -1,9 +1,12 @@
 // The answer to a request for advice, and the reasons why one may be refused.
+part proofs/advice
+
 import ./curve
 import ./fraction { Fraction }
 import ./gap { Loss }
 import ./plan { Candidates, Turn }
 import ./profile { Profile, Stretch }
+import ./rational { Rational }
 import ./timing { RouteFault }
 
 // `profile` has the trips that follow the advice, with their real arrivals. Its stretches are the
@@ -15,6 +18,14 @@ pub type Advice<Node: Key + Owned + Copy> {
   internal readonly turns: List<Turn>,
 }
   claim @profile.curve.spans(@best.curve.start.value(), @best.curve.last_moment())
+  claim @candidates.is_cover(@turns) and are_turns(@profile.stretches, @turns)
+
+// Whether the stretches start and end where the turns do.
+spec fn are_turns<Node: Key + Owned + Copy>(stretches: [Stretch<Node>], turns: [Turn]) -> Bool {
+  stretches.size == turns.size and every i, stretch in stretches {
+    stretch.start == turns[i].start and stretch.end == turns[i].end
+  }
+}
 
 // A number is the position of the first of the caller's routes that's at fault.
 pub type AdviceError = negative_allowance | broken_route(Size, RouteFault) | ends_elsewhere(Size)
@@ -43,7 +54,9 @@ internal fn Advice.of(
   take turns: List<Turn>,
 ) -> Advice<Node> {
   proved require profile.curve.spans(best.curve.start.value(), best.curve.last_moment())
+  proved require candidates.is_cover(turns) and are_turns(profile.stretches, turns)
   claim identical(result.profile, old profile) and identical(result.best, old best)
+  claim result.candidates == old candidates and result.turns == old turns
 
   Advice { profile, best, candidates, turns }
 }
@@ -66,14 +79,47 @@ pub fn Advice.worst_loss(self) -> Loss {
 // change stays where it is if moving it would leave nothing of the stretch that it ends, lose more
 // than the allowance, or let a later start arrive earlier.
 pub fn Advice.on_clock(self, step: Fraction) -> List<Stretch<Node>> fails StepError {
+  claim succeeds == (step.value().top > 0)
+  claim if succeeds { @is_kept_by(result) and @is_clocked_by(result, step.value()) }
+
   if step.compare(Fraction(0)) <= 0 { fail StepError {} }
 
   var stretches = copy @profile.stretches
   for at in 1..stretches.size {
+    invariant stretches.size == @turns.size and stretches[0].start == @turns[0].start
+    invariant every i, stretch in stretches { stretch.route == @profile.stretches[i].route }
+    invariant every i in at - 1..stretches.size { stretches[i].end == @turns[i].end }
+    invariant every i in 1..at {
+      stretches[i - 1].end == stretches[i].start
+        and @candidates.is_clock_change(@turns[i - 1], @turns[i], step.value(), stretches[i].start)
+    }
+
     change = @candidates.clock_change(@turns[at - 1], @turns[at], step)
     stretches[at - 1].end = change
     stretches[at].start = change
   }
 
+  proof clock_keeps_advice(self, stretches, step.value())
   stretches
+}
+
+// Whether the stretches cover the window by the advice's routes, in order. None ends later than the
+// advice's does, or is empty unless that one is.
+internal spec fn Advice.is_kept_by(self, stretches: [Stretch<Node>]) -> Bool {
+  profile.tiles(stretches, @profile.curve.start.value(), @profile.curve.last_moment())
+    and stretches.size == @profile.stretches.size
+    and every i, advised in @profile.stretches {
+      stretches[i].route == advised.route
+        and stretches[i].end.value().is_at_most(advised.end.value())
+        and if advised.start.value().is_below(advised.end.value()) {
+          stretches[i].start.value().is_below(stretches[i].end.value())
+        }
+    }
+}
+
+// Whether each of the stretches' changes is where the advice's belongs on the clock.
+internal spec fn Advice.is_clocked_by(self, stretches: [Stretch<Node>], step: Rational) -> Bool {
+  stretches.size == @turns.size and every i in 1..stretches.size {
+    @candidates.is_clock_change(@turns[i - 1], @turns[i], step, stretches[i].start)
+  }
 }

@@ -109,13 +109,22 @@ pub fn Fraction.floor(self) -> Int? {
 // Int.
 internal fn Fraction.last_multiple(self, step: Fraction) -> Fraction {
   proved require step.value().top > 0
+  claim result.value().is_last_multiple(step.value(), @value())
 
   steps = @numerator().mul(step.denominator()).div_rem_floor(@denominator().mul(step.numerator()))
     else panic("the step isn't zero")
-  Fraction.from_ratio(Ratio {
+  multiple = Fraction.from_ratio(Ratio {
     numerator: steps.quotient.mul(step.numerator()),
     denominator: step.denominator(),
   })
+
+  proof rational.floor_is_last_multiple(
+    step.value(),
+    @value(),
+    steps.quotient.value(),
+    multiple.value(),
+  )
+  multiple
 }
 
 // Returns the nearest float, as for a chart, or none if that would be infinite.

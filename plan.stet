@@ -93,6 +93,36 @@ pub spec fn Candidates.is_taken(self, turn: Turn, followed: Curve) -> Bool {
   }
 }
 
+// Whether `next` is good enough from `t` on, and isn't ahead of `turn` then.
+pub spec fn Candidates.is_harmless(self, turn: Turn, next: Turn, t: Rational) -> Bool {
+  @is_good(next.candidate, t, next.end.value())
+    and turn.candidate < @curves.size
+    and @curves[turn.candidate].at(t).is_at_most(@curves[next.candidate].at(t))
+}
+
+// Whether `change` is where the change from `turn` to `next` belongs on the clock.
+pub spec fn Candidates.is_clock_change(
+  self,
+  turn: Turn,
+  next: Turn,
+  step: Rational,
+  change: Fraction,
+) -> Bool {
+  opaque
+
+  claim if result {
+    change == turn.end
+      or (turn.start.value().is_below(change.value())
+        and change.value().is_at_most(turn.end.value()))
+  }
+
+  any tick: Fraction {
+    moves = turn.start.value().is_below(tick.value()) and @is_harmless(turn, next, tick.value())
+    tick.value().is_last_multiple(step, turn.end.value())
+      and change == if moves { tick } else { turn.end }
+  }
+}
+
 pub fn Candidates.new(
   take curves: List<Curve>,
   own_count: Size,
@@ -256,6 +286,11 @@ fn Candidates.break_tie(self, lasting: [Size], start: Ratio, end: Ratio) -> Size
 // Returns the last multiple of `step` at or before the change from `turn` to `next`, or the change
 // itself if it can't go back there.
 pub fn Candidates.clock_change(self, turn: Turn, next: Turn, step: Fraction) -> Fraction {
+  proved require step.value().top > 0 and turn.end == next.start
+  proved require @is_good(turn.candidate, turn.start.value(), turn.end.value())
+  proved require @is_good(next.candidate, next.start.value(), next.end.value())
+  claim @is_clock_change(turn, next, step.value(), result)
+
   tick = turn.end.last_multiple(step)
   if tick.compare(turn.start) > 0 and @can_change_at(turn, next, tick.ratio) {
     tick
@@ -267,6 +302,11 @@ pub fn Candidates.clock_change(self, turn: Turn, next: Turn, step: Fraction) -> 
 // Whether `next` could start at an earlier moment, during `turn`. It has to be good enough from
 // then on, and it can't be ahead then, or leaving just before would arrive later.
 fn Candidates.can_change_at(self, turn: Turn, next: Turn, moment: Ratio) -> Bool {
+  proved require turn.candidate < @curves.size and next.candidate < @curves.size
+  proved require @are_in_window(moment.value(), next.end.value())
+  claim result == @is_harmless(turn, next, moment.value())
+
+  proof lasts_part_way(self, next.candidate, moment.value(), next.end.value())
   arrival = @curves[next.candidate].arrival(moment)
   @curves[turn.candidate].arrival(moment).compare(arrival) <= 0
     and arrival.compare(@limit.arrival(moment)) <= 0

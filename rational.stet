@@ -47,6 +47,18 @@ pub spec fn Rational.times(self, other: Rational) -> Rational {
   Rational { top: @top * other.top, bottom: @bottom * other.bottom }
 }
 
+// Whether this is a whole number of steps from 0, and `moment` is from here to just before the
+// next.
+pub spec fn Rational.is_last_multiple(self, step: Rational, moment: Rational) -> Bool {
+  opaque
+
+  claim if result { @is_at_most(moment) }
+
+  (any count: Rational { count.bottom == 1 and @equals(step.times(count)) })
+    and @is_at_most(moment)
+    and moment.is_below(@plus(step))
+}
+
 // A number that's strictly between two that differ.
 pub spec fn mediant(a: Rational, b: Rational) -> Rational {
   opaque
@@ -142,4 +154,18 @@ pub proof fn sums_keep_order(a: Rational, b: Rational, added: Rational) {
 
 pub proof fn negation_reverses_order(a: Rational, b: Rational) {
   claim a.is_at_most(b) == b.negated().is_at_most(a.negated())
+}
+
+pub proof fn floor_is_last_multiple(step: Rational, moment: Rational, count: Int, tick: Rational) {
+  spec unit = moment.bottom * step.top
+  spec exact = Rational { top: count * step.top, bottom: step.bottom }
+
+  require count * unit <= moment.top * step.bottom < count * unit + unit, tick.equals(exact)
+
+  claim tick.is_last_multiple(step, moment)
+
+  prove exact == step.times(Rational { top: count, bottom: 1 })
+  prove exact.is_at_most(moment)
+  prove moment.is_below(exact.plus(step))
+  sums_keep_order(exact, tick, step)
 }

@@ -213,3 +213,16 @@ proof fn turn_is_taken(
   prove candidates.is_taken(turn, after)
   prove every i in 0..at { candidates.is_taken(turns[i], after) }
 }
+
+proof fn lasts_part_way(candidates: Candidates, candidate: Size, start: Rational, end: Rational) {
+  require candidates.are_in_window(start, end), candidate < candidates.curves.size
+  claim every until: Rational {
+    if candidates.is_good(candidate, start, until) and end.is_at_most(until) {
+      candidates.is_good(candidate, start, end)
+    }
+  }
+
+  claim if candidates.is_good(candidate, start, end) {
+    candidates.curves[candidate].at(start).is_at_most(candidates.limit.at(start))
+  }
+}

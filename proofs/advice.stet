@@ -1,0 +1,39 @@
+// The lemmas behind the claims in advice.stet.
+part of advice
+
+proof fn clock_keeps_advice<Node: Key + Owned + Copy>(
+  advice: Advice<Node>,
+  stretches: [Stretch<Node>],
+  step: Rational,
+) {
+  spec turns = advice.turns
+
+  require advice.is_clocked_by(stretches, step)
+  require stretches[0].start == turns[0].start,
+    stretches[turns.size - 1].end == turns[turns.size - 1].end
+  require every i in 1..stretches.size { stretches[i - 1].end == stretches[i].start }
+  require every i, stretch in stretches { stretch.route == advice.profile.stretches[i].route }
+
+  claim advice.is_kept_by(stretches)
+
+  prove every i, turn in turns { stretches[i].start.value().is_at_most(turn.start.value()) } by {
+    if i > 0 {
+      prove advice.candidates.is_clock_change(turns[i - 1], turn, step, stretches[i].start)
+    }
+  }
+
+  prove every i, turn in turns {
+    end = stretches[i].end.value()
+    end.is_at_most(turn.end.value())
+      and (stretches[i].end == turn.end or turn.start.value().is_below(end))
+  } by {
+    if i + 1 < turns.size {
+      prove advice.candidates.is_clock_change(turn, turns[i + 1], step, stretches[i + 1].start)
+    }
+  }
+
+  prove every i, stretch in stretches { stretch.start.value().is_at_most(stretch.end.value()) } by {
+    prove advice.profile.stretches[i].start.value()
+      .is_at_most(advice.profile.stretches[i].end.value())
+  }
+}
