@@ -7,7 +7,8 @@ import ./curve
 import ./profile
 import ./rational { Rational }
 import ./rushhour {
-  Advice, AdviceError, EdgeId, Fraction, Loss, Network, Profile, QueryError, Route, Stretch, Trip,
+  Advice, AdviceError, EdgeId, Fraction, Loss, Network, Profile, QueryError, Route, StepError,
+  Stretch, Trip,
 }
 
 // Rule 1: leaving later never arrives earlier, whichever routes the two searches choose.
@@ -292,6 +293,72 @@ pub fn advised_loss(
     loss,
   )
   (advice, loss)
+}
+
+// Rules 1, 4, 10 and 12, for a driver who follows advice on the clock. Each change goes back to the
+// last multiple of the step, unless that would break one of them.
+pub fn advice_on_clock(
+  network: Network<Int>,
+  from: Int,
+  to: Int,
+  start: Fraction,
+  end: Fraction,
+  allowance: Fraction,
+  own: [List<EdgeId>],
+  step: Fraction,
+) -> (Advice<Int>, List<Stretch<Int>>)? fails QueryError | AdviceError | StepError {
+  claim if succeeds and result is some((advice, stretches)) {
+    advised = advice.profile.stretches
+    profile.tiles(stretches, start.value(), end.value())
+      and advice.is_kept_by(stretches)
+      and every i in 1..stretches.size {
+        network.is_clock_change(
+          from,
+          to,
+          advised[i - 1],
+          advised[i],
+          allowance.value(),
+          step.value(),
+          stretches[i].start,
+        )
+      }
+  }
+
+  claim if succeeds and result is some((_, stretches)) {
+    never_overtakes(network, stretches) and every stretch in stretches {
+      network.is_good_enough(from, to, stretch, allowance.value())
+    }
+  }
+
+  advice = try network.advise(from, to, start, end, allowance, own)
+  stretches = advice.on_clock(step)
+  proof {
+    prove every stretch in advice.profile.stretches {
+      network.is_good_enough(from, to, stretch, allowance.value())
+    }
+
+    clock_is_harmless(network, from, to, advice, allowance.value(), step.value(), stretches)
+  }
+
+  (advice, stretches)
+}
+
+// Whether leaving later never arrives earlier, if each departure takes its stretch's route.
+spec fn never_overtakes(network: Network<Int>, stretches: [Stretch<Int>]) -> Bool {
+  opaque
+
+  every first in stretches {
+    every second in stretches {
+      every early: Rational {
+        every late: Rational {
+          if first.covers(early) and second.covers(late) and early.is_below(late) {
+            network.arrival_by(first.route, early)
+              .is_at_most(network.arrival_by(second.route, late))
+          }
+        }
+      }
+    }
+  }
 }
 
 // The next three hold of any profile that `is_followed`, as `follow` and `advise` claim theirs are.

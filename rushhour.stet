@@ -217,6 +217,7 @@ pub fn Network.advise(
         and @is_followed(from, to, given.profile)
         and @is_best_profile(from, to, given.best)
         and @is_fewest(from, to, given.profile.stretches, allowance.value(), own, given.best)
+        and @is_planned(from, to, given, allowance.value())
     } else {
       @has_no_route(from, to)
     }
@@ -247,7 +248,9 @@ pub fn Network.advise(
     plan_is_fewest(self, entrants, turns, followed.stretches, own, best)
   }
 
-  Advice<Node>.of(followed, best, candidates, turns)
+  given = Advice<Node>.of(followed, best, candidates, turns)
+  proof plan_is_kept(self, entrants, given)
+  given
 }
 
 // Whether `route` joins the two nodes and arrives at `arrival`, and no other route arrives sooner.
@@ -413,6 +416,28 @@ internal spec fn Network.is_good_enough(
         @arrival_by(stretch.route, t).is_at_most(@arrival_by(other, t).plus(allowance))
       }
     }
+  }
+}
+
+// Whether `change` is where the advice's change from `before` to `after` belongs on the clock.
+internal spec fn Network.is_clock_change(
+  self,
+  from: Node,
+  to: Node,
+  before: Stretch<Node>,
+  after: Stretch<Node>,
+  allowance: Rational,
+  step: Rational,
+  change: Fraction,
+) -> Bool {
+  opaque
+
+  any tick: Fraction {
+    t = tick.value()
+    moves = before.start.value().is_below(t)
+      and @is_good_enough(from, to, Stretch { ..after, start: tick }, allowance)
+      and @arrival_by(before.route, t).is_at_most(@arrival_by(after.route, t))
+    t.is_last_multiple(step, before.end.value()) and change == if moves { tick } else { before.end }
   }
 }
 

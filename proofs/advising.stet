@@ -49,6 +49,45 @@ spec fn Network.spells_plan(
   }
 }
 
+// Whether the curves that the advice keeps are those of its routes, and of its allowance.
+internal spec fn Network.is_planned(
+  self,
+  from: Node,
+  to: Node,
+  given: Advice<Node>,
+  allowance: Rational,
+) -> Bool {
+  opaque
+
+  any entrants: Entrants {
+    @has_planned(entrants, given)
+      and @nodes[entrants.origin] == from
+      and @nodes[entrants.destination] == to
+      and entrants.allowance == allowance
+  }
+}
+
+spec fn Network.has_planned(self, entrants: Entrants, given: Advice<Node>) -> Bool {
+  @has_timed(entrants)
+    and @has_limited(entrants, given.best)
+    and @spells_plan(entrants, given.turns, given.profile.stretches)
+    and entrants.candidates == given.candidates
+}
+
+proof fn plan_is_kept<Node: Key + Owned + Copy>(
+  network: Network<Node>,
+  entrants: Entrants,
+  given: Advice<Node>,
+) {
+  require network.has_planned(entrants, given)
+  claim network.is_planned(
+    network.nodes[entrants.origin],
+    network.nodes[entrants.destination],
+    given,
+    entrants.allowance,
+  )
+}
+
 proof fn entrants_are_ready<Node: Key + Owned + Copy>(
   network: Network<Node>,
   entrants: Entrants,
@@ -354,4 +393,74 @@ internal proof fn loss_is_real<Node: Key + Owned + Copy>(
       network.arrival_by(route, t),
     )
   }
+}
+
+internal proof fn clock_change_is_real<Node: Key + Owned + Copy>(
+  network: Network<Node>,
+  from: Node,
+  to: Node,
+  given: Advice<Node>,
+  allowance: Rational,
+  step: Rational,
+  index: Int,
+  change: Fraction,
+) {
+  require network.is_planned(from, to, given, allowance), 0 < index < given.turns.size
+
+  spec (turn, next) = (given.turns[index - 1], given.turns[index])
+  spec (before, after) = (given.profile.stretches[index - 1], given.profile.stretches[index])
+
+  require given.candidates.is_clock_change(turn, next, step, change)
+
+  claim network.is_clock_change(from, to, before, after, allowance, step, change)
+
+  prove every entrants: Entrants {
+    every tick: Fraction {
+      t = tick.value()
+      if network.has_planned(entrants, given)
+          and network.nodes[entrants.origin] == from
+          and network.nodes[entrants.destination] == to
+          and entrants.allowance == allowance
+          and t.is_between(turn.start.value(), turn.end.value()) {
+        given.candidates.is_harmless(turn, next, t)
+          == (network.is_good_enough(from, to, Stretch { ..after, start: tick }, allowance)
+            and network.arrival_by(before.route, t).is_at_most(network.arrival_by(after.route, t)))
+      }
+    }
+  } by {
+    harm_is_real(network, entrants, given, index, tick)
+  }
+}
+
+proof fn harm_is_real<Node: Key + Owned + Copy>(
+  network: Network<Node>,
+  entrants: Entrants,
+  given: Advice<Node>,
+  index: Int,
+  tick: Fraction,
+) {
+  require network.has_planned(entrants, given), 0 < index < given.turns.size
+
+  spec (from, to) = (network.nodes[entrants.origin], network.nodes[entrants.destination])
+  spec (turn, next) = (given.turns[index - 1], given.turns[index])
+  spec (before, after) = (given.profile.stretches[index - 1], given.profile.stretches[index])
+  spec t = tick.value()
+
+  require t.is_between(turn.start.value(), turn.end.value())
+
+  claim given.candidates.is_harmless(turn, next, t)
+    == (network.is_good_enough(from, to, Stretch { ..after, start: tick }, entrants.allowance)
+      and network.arrival_by(before.route, t).is_at_most(network.arrival_by(after.route, t)))
+
+  candidates = given.candidates
+  prove candidates.is_good(turn.candidate, turn.start.value(), turn.end.value())
+  prove candidates.is_good(next.candidate, next.start.value(), next.end.value())
+  prove candidates.are_in_window(t, next.end.value())
+  limit_is_right(network, entrants, given.best, next.candidate, Stretch { ..after, start: tick })
+  (first, second) = (candidates.curves[turn.candidate], candidates.curves[next.candidate])
+  prove first.covers(t) and second.covers(t)
+  prove timing.is_timed(first, network.graph, before.route.edges)
+  prove timing.is_timed(second, network.graph, after.route.edges)
+  prove first.at(t).equals(network.arrival_by(before.route, t))
+  prove second.at(t).equals(network.arrival_by(after.route, t))
 }

@@ -26,7 +26,7 @@ internal proof fn is_in_window<Node: Key + Owned + Copy>(
   are_in_order(stretches, start, end, index, stretches.size - 1)
 }
 
-proof fn are_in_order<Node: Key + Owned + Copy>(
+internal proof fn are_in_order<Node: Key + Owned + Copy>(
   stretches: [Stretch<Node>],
   start: Rational,
   end: Rational,

@@ -165,3 +165,184 @@ proof fn stretches_are_real(network: Network<Int>, from: Int, to: Int, found: Pr
     rational.differences_keep_order(found.curve.at(t), network.arrival_by(stretch.route, t), t)
   }
 }
+
+// Whether no stretch's route is ahead of the one before it, at the change between them.
+spec fn changes_keep_order(network: Network<Int>, stretches: [Stretch<Int>]) -> Bool {
+  every i in 1..stretches.size {
+    t = stretches[i].start.value()
+    network.arrival_by(stretches[i - 1].route, t)
+      .is_at_most(network.arrival_by(stretches[i].route, t))
+  }
+}
+
+proof fn clock_is_harmless(
+  network: Network<Int>,
+  from: Int,
+  to: Int,
+  advice: Advice<Int>,
+  allowance: Rational,
+  step: Rational,
+  stretches: [Stretch<Int>],
+) {
+  spec advised = advice.profile.stretches
+
+  require network.is_planned(from, to, advice, allowance),
+    network.is_followed(from, to, advice.profile)
+  require every stretch in advised { network.is_good_enough(from, to, stretch, allowance) }
+  require advice.is_kept_by(stretches), advice.is_clocked_by(stretches, step)
+  require stretches[0].start.value().equals(advised[0].start.value())
+
+  claim every i in 1..stretches.size {
+    network.is_clock_change(
+      from,
+      to,
+      advised[i - 1],
+      advised[i],
+      allowance,
+      step,
+      stretches[i].start,
+    )
+  }
+
+  claim never_overtakes(network, stretches)
+  claim every stretch in stretches { network.is_good_enough(from, to, stretch, allowance) }
+
+  prove every i in 1..stretches.size {
+    network.is_clock_change(
+      from,
+      to,
+      advised[i - 1],
+      advised[i],
+      allowance,
+      step,
+      stretches[i].start,
+    )
+  } by {
+    rushhour.clock_change_is_real(network, from, to, advice, allowance, step, i, stretches[i].start)
+  }
+
+  prove every i, stretch in stretches { network.is_good_enough(from, to, stretch, allowance) } by {
+    if i > 0 {
+      change_is_harmless(network, from, to, advice.profile, allowance, step, i, stretch.start)
+      part_is_good(
+        network,
+        from,
+        to,
+        Stretch { ..advised[i], start: stretch.start },
+        stretch,
+        allowance,
+      )
+    } else {
+      part_is_good(network, from, to, advised[0], stretch, allowance)
+    }
+  }
+
+  prove every i in 1..stretches.size {
+    t = stretches[i].start.value()
+    network.arrival_by(stretches[i - 1].route, t)
+      .is_at_most(network.arrival_by(stretches[i].route, t))
+  } by {
+    change_is_harmless(network, from, to, advice.profile, allowance, step, i, stretches[i].start)
+  }
+
+  stretches_keep_order(
+    network,
+    stretches,
+    advice.profile.curve.start.value(),
+    advice.profile.curve.last_moment(),
+  )
+}
+
+proof fn change_is_harmless(
+  network: Network<Int>,
+  from: Int,
+  to: Int,
+  found: Profile<Int>,
+  allowance: Rational,
+  step: Rational,
+  index: Int,
+  change: Fraction,
+) {
+  require network.is_followed(from, to, found), 0 < index < found.stretches.size
+
+  spec (before, after) = (found.stretches[index - 1], found.stretches[index])
+
+  require network.is_good_enough(from, to, after, allowance)
+  require network.is_clock_change(from, to, before, after, allowance, step, change)
+
+  claim network.is_good_enough(from, to, Stretch { ..after, start: change }, allowance)
+  claim network.arrival_by(before.route, change.value())
+    .is_at_most(network.arrival_by(after.route, change.value()))
+
+  t = before.end.value()
+  prove before.covers(t) and after.covers(t)
+  prove network.arrival_by(before.route, t).is_at_most(network.arrival_by(after.route, t))
+}
+
+proof fn part_is_good(
+  network: Network<Int>,
+  from: Int,
+  to: Int,
+  whole: Stretch<Int>,
+  inner: Stretch<Int>,
+  allowance: Rational,
+) {
+  require network.is_good_enough(from, to, whole, allowance), inner.route == whole.route
+  require whole.start.value().is_at_most(inner.start.value()),
+    inner.end.value().is_at_most(whole.end.value())
+  claim network.is_good_enough(from, to, inner, allowance)
+}
+
+proof fn stretches_keep_order(
+  network: Network<Int>,
+  stretches: [Stretch<Int>],
+  start: Rational,
+  end: Rational,
+) {
+  require profile.tiles(stretches, start, end), changes_keep_order(network, stretches)
+  claim never_overtakes(network, stretches)
+
+  prove every i, first in stretches {
+    every j, second in stretches {
+      every early: Rational {
+        every late: Rational {
+          if first.covers(early) and second.covers(late) and early.is_below(late) {
+            network.arrival_by(first.route, early)
+              .is_at_most(network.arrival_by(second.route, late))
+          }
+        }
+      }
+    }
+  } by {
+    if j < i { profile.are_in_order(stretches, start, end, j, i - 1) }
+    prove i <= j
+    keeps_order_across(network, stretches, start, end, i, j, early, late)
+  }
+}
+
+proof fn keeps_order_across(
+  network: Network<Int>,
+  stretches: [Stretch<Int>],
+  start: Rational,
+  end: Rational,
+  i: Int,
+  j: Int,
+  early: Rational,
+  late: Rational,
+) {
+  require profile.tiles(stretches, start, end), changes_keep_order(network, stretches)
+  require 0 <= i <= j < stretches.size
+  require stretches[i].covers(early), stretches[j].covers(late), early.is_at_most(late)
+  decreases j - i
+  claim network.arrival_by(stretches[i].route, early)
+    .is_at_most(network.arrival_by(stretches[j].route, late))
+
+  if i == j {
+    rushhour.route_keeps_order(network, stretches[j].route, early, late)
+  } else {
+    change = stretches[j].start.value()
+    profile.are_in_order(stretches, start, end, i, j - 1)
+    keeps_order_across(network, stretches, start, end, i, j - 1, early, change)
+    rushhour.route_keeps_order(network, stretches[j].route, change, late)
+  }
+}
