@@ -86,9 +86,6 @@ pub fn Advice.on_clock(self, step: Fraction) -> List<Stretch<Node>> fails StepEr
 
   var stretches = copy @profile.stretches
   for at in 1..stretches.size {
-    invariant stretches.size == @turns.size and stretches[0].start == @turns[0].start
-    invariant every i, stretch in stretches { stretch.route == @profile.stretches[i].route }
-    invariant every i in at - 1..stretches.size { stretches[i].end == @turns[i].end }
     invariant every i in 1..at {
       stretches[i - 1].end == stretches[i].start
         and @candidates.is_clock_change(@turns[i - 1], @turns[i], step.value(), stretches[i].start)

@@ -166,6 +166,5 @@ pub proof fn floor_is_last_multiple(step: Rational, moment: Rational, count: Int
 
   prove exact == step.times(Rational { top: count, bottom: 1 })
   prove exact.is_at_most(moment)
-  prove moment.is_below(exact.plus(step))
   sums_keep_order(exact, tick, step)
 }

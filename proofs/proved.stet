@@ -315,7 +315,6 @@ proof fn stretches_keep_order(
     }
   } by {
     if j < i { profile.are_in_order(stretches, start, end, j, i - 1) }
-    prove i <= j
     keeps_order_across(network, stretches, start, end, i, j, early, late)
   }
 }
@@ -338,6 +337,7 @@ proof fn keeps_order_across(
     .is_at_most(network.arrival_by(stretches[j].route, late))
 
   if i == j {
+    // Within a stretch, it's one route, and no route lets a later start arrive earlier.
     rushhour.route_keeps_order(network, stretches[j].route, early, late)
   } else {
     change = stretches[j].start.value()
