@@ -2,8 +2,8 @@
 A Stet package for routes whose travel times vary through the day. For a window of departures, it
 gives the arrival time at every moment, the best route in each stretch, the quickest time to leave
 and the latest start for a deadline. It also times your own routes, and gives advice that changes
-route less often, if you'd accept arriving a little later. All numbers are exact fractions of any
-size.
+route less often, if you'd accept arriving a little later. It can put those changes on the clock, to
+hand to a driver. All numbers are exact fractions of any size.
 
 Add it to a program with `stet add PATH/TO/THIS/FOLDER roads/rushhour`, and then:
 
@@ -38,6 +38,11 @@ fn main() {
   for stretch in advice.profile.stretches {
     Console.print("until {stretch.end}, take {stretch.route.nodes.join(" > ")}")
   }
+
+  // For a driver, change route on a quarter of an hour: at 9:00, and not at 9:06.
+  for stretch in advice.on_clock(Fraction(15)) {
+    Console.print("on the clock, until {stretch.end}, take {stretch.route.nodes.join(" > ")}")
+  }
 }
 ```
 ```text
@@ -49,6 +54,8 @@ leave by 1013/2
 the bridge loses 33/2 at 480
 until 546, take home > ring > work
 until 660, take home > work
+on the clock, until 540, take home > ring > work
+on the clock, until 660, take home > work
 ```
 
 demo/main.stet is a longer example, with clock times and a tunnel that opens late. Build it with
@@ -68,11 +75,21 @@ demo/main.stet is a longer example, with clock times and a tunnel that opens lat
 | `network.advise(from, to, start, end, allowance, own)` | Returns advice: the fewest stretches whose routes each lose at most the allowance. The candidates are your `own` routes, which you may leave out, and those that the best profile names. NOTES.md says how it chooses among them. |
 | `advice.profile` | Has the trips that follow the advice, with their real arrivals. |
 | `advice.worst_loss()` | Returns the worst loss of following it, with no further search. |
+| `advice.on_clock(step)` | Returns the advice's stretches, with each change moved back to the last multiple of the step, counted from moment 0. The routes and the window's ends stay as they are. It doesn't search the network. |
 | `profile.stretches` | Has the route in each stretch, in order. In the best profile, each takes a route that stays best the longest, so there are as few as possible. |
 | `profile.at(departure)` | Returns the trip by its stretch's route, or none outside the window. |
 | `profile.quickest()` | Returns the shortest trip, and the first of them if several tie. |
 | `profile.latest_start(deadline)` | Returns the last trip in the window that arrives by the deadline, or none. |
 | `profile.points()` | Returns the whole function, as the points at which it bends. |
+
+`on_clock` leaves a change where it is, off the clock, if:
+- the multiple is at or before the start of the stretch that the change ends,
+- the next route would lose more than your allowance between the multiple and the change, or
+- the next route is the quicker one at the multiple, so that leaving just before it would arrive
+  later than leaving at it.
+
+So if a change stays, try a smaller step or a larger allowance. With an allowance of zero, a change
+only moves if the two routes tie.
 
 `search`, `profile` and `advise` return none if there's no route. The calls that ask about trips
 fail with:
@@ -82,6 +99,7 @@ fail with:
 | `QueryError`: `:unknown_origin`, `:unknown_destination`, `:backward_window` | A node isn't in the network, or the window ends before it starts. |
 | `RouteFault`: `:unknown_edge(at)`, `:starts_elsewhere(at)` | In `follow` or `worst_loss`, the edge at that position isn't in the network, or doesn't start where the route has got to. |
 | `AdviceError`: `:negative_allowance`, `:broken_route(at, fault)`, `:ends_elsewhere(at)` | In `advise`, the allowance is negative, or your route at that position has a `RouteFault` or doesn't end at the destination. |
+| `StepError` | In `on_clock`, the step is zero or negative. |
 
 Positions count from 0.
 
@@ -93,8 +111,8 @@ Positions count from 0.
 - No trip over an edge arrives before it leaves. Leaving later never arrives earlier, over an edge
   or across a network.
 - `add_edge` adds the edge that it's given, under the id that it returns, and changes no other.
-- `search`, `profile`, `follow`, `worst_loss` and `advise` fail, or return none, exactly when it says
-  so above.
+- `search`, `profile`, `follow`, `worst_loss`, `advise` and `on_clock` fail, or return none, exactly
+  when it says so above.
 
 Of searches and best profiles:
 - The route from `search` joins your two places and arrives when you're told it does, and no route
@@ -124,6 +142,15 @@ Of your own routes and advice:
 - The worst loss is what its departure really loses to a best route. No departure in the window
   loses more, and no earlier one loses as much.
 
+Of advice on the clock:
+- The stretches cover the window with no gaps or overlaps. One is only empty if the advice's is.
+- They have the advice's routes, in the same order, and no change comes later than in the advice.
+- Each change goes back to the last multiple of the step, unless one of the three reasons above
+  holds, and then it stays where it is.
+- Each stretch's route joins your two places, and arrives at most the allowance after any other
+  route would, at every moment of the stretch.
+- Leaving later never arrives earlier, even across a change of route.
+
 proved.stet states the rules that take several calls, and proofs/ has the lemmas.
 
 ### Where the proofs stop
@@ -142,7 +169,7 @@ proved.stet states the rules that take several calls, and proofs/ has the lemmas
 - Which of several answers with the fewest stretches is advised: the choice among candidates, the
   moments of change, and that those are the best profile's if the allowance is zero.
 - `points`, which refusal or error is given and which point, route or edge it names, and the
-  parsing, printing, rounding and lowest terms of fractions.
+  parsing, printing, `floor`, `to_float` and lowest terms of fractions.
 - That `follow` doesn't search the network.
 - That routes which tie and shortcuts which open late don't take exponential time, that a trip which
   is short throughout its window doesn't sweep the whole network, and that numbers gain no needless
@@ -151,7 +178,7 @@ proved.stet states the rules that take several calls, and proofs/ has the lemmas
 The tests also compare whole answers with plain models that share only the package's fractions. They
 try every route in small towns, and use a slow search on ladders whose long routes tie, and on rows
 of gates that take the sweep several rounds. Advice has a model of its own, which gives each route,
-each moment of change and the worst loss.
+each moment of change, on the clock and off it, and the worst loss.
 
 ## Speed
 Time and memory grow with the number of bends in each node's function, and with the length of the
@@ -170,6 +197,11 @@ benchmark, it takes from 1 to about 1.6 times as long as the best profile alone.
 number of candidates times the bends in the best profile, which shows if there are thousands of
 each. For those 4,000 trains it takes up to twice as long, or nearly a minute if the allowance is
 so large that every train is good enough all day.
+
+`on_clock` takes under a millisecond on the benchmark, and an eighth to a fifth as long as the advice
+if that has 200,000 stretches. It doesn't count steps, so a small one only costs its digits: with a
+thousand of them, those 200,000 take as long again. To check a change, it needs the candidates'
+functions, so advice holds on to those for as long as you keep it.
 
 bench/main.stet crosses a square grid from corner to corner, with two rush hours on each street.
 
