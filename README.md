@@ -105,26 +105,25 @@ Positions count from 0.
 
 ## What's proved
 - Adding, subtracting, multiplying, dividing and comparing fractions is exact.
-- A travel time is refused exactly when the table above says so. One that's accepted gives each
-  listed duration at its moment, follows a straight segment between them, and holds outside them.
-  A constant one always takes its duration.
+- A travel time is refused exactly when "Calls" says so. One that's accepted takes each listed
+  duration at its moment, follows straight segments between its points, and keeps the nearest
+  point's duration outside them. A constant one always takes its duration.
 - No trip over an edge arrives before it leaves. Leaving later never arrives earlier, over an edge
   or across a network.
 - `add_edge` adds the edge that it's given, under the id that it returns, and changes no other.
 - `search`, `profile`, `follow`, `worst_loss`, `advise` and `on_clock` fail, or return none, exactly
-  when it says so above.
+  when "Calls" says so.
 
 Of searches and best profiles:
 - The route from `search` joins your two places and arrives when you're told it does, and no route
   arrives sooner. That's also true of each stretch's route at every moment of the stretch, and of
   the trips from `at`, `quickest` and `latest_start`.
 - At every moment of its window, a profile gives the arrival that a single search gives.
-- A profile's stretches start and end where the window does. Each starts where the last one ended,
-  and none runs backward.
-- No route is best from a stretch's start to a later moment of the window than that stretch's end.
-  The window couldn't be covered by fewer stretches that each have one best route throughout.
+- A profile's stretches cover the window, in order, with no gaps or overlaps.
+- Each stretch lasts as long as any route stays best from its start, up to the window's end. Fewer
+  stretches couldn't cover the window, each with one best route throughout.
 - Two networks of the same edges give the same moments of change, in whatever order their nodes and
-  edges were added.
+  edges were added. This isn't true of advice.
 - `quickest` leaves in the window, and no departure in it gives a shorter trip, by any route.
 - `latest_start` leaves in the window and meets the deadline, and every route misses it from any
   later moment of the window. If it returns none, every route misses it from all of them.
@@ -133,34 +132,36 @@ Of your own routes and advice:
 - The stretches cover the window with no gaps or overlaps. `follow` gives one, by your edges.
 - Each stretch's route joins your two places, and really arrives when you're told it does, at every
   moment of the stretch. So do the trips from `at`, `quickest` and `latest_start`.
-- An advised route is a candidate, and arrives at most the allowance after any other route would.
-- Fewer stretches couldn't cover the window, each with one candidate that's good enough throughout.
+- An advised route is a candidate: one of your own, or one that the best profile names. Throughout
+  its stretch, it arrives at most the allowance after the best route would.
+- No advice made of those candidates could keep to the allowance with fewer stretches. Advice that
+  used other routes might.
 - Leaving later never arrives earlier, even across a change of route.
-- The latest start meets the deadline. Following the stretches misses it from any later moment of
-  the window, or from all of them if there's no latest start. Nor does following them give a shorter
-  trip than the quickest.
-- The worst loss is what its departure really loses to a best route. No departure in the window
-  loses more, and no earlier one loses as much.
+- If you follow the stretches, no departure in the window gives a shorter trip than `quickest`.
+- If you follow them, `latest_start` meets the deadline, and any later departure in the window
+  misses it. If it returns none, they all miss it.
+- Leaving at the worst loss's `departure` really arrives its `amount` after the best route would. No
+  departure in the window loses more, and no earlier one loses as much.
 
 Of advice on the clock:
-- The stretches cover the window with no gaps or overlaps. One is only empty if the advice's is.
+- The stretches cover the window with no gaps or overlaps. Moving a change never empties one.
 - They have the advice's routes, in the same order, and no change comes later than in the advice.
-- Each change goes back to the last multiple of the step, unless one of the three reasons above
-  holds, and then it stays where it is.
-- Each stretch's route joins your two places, and arrives at most the allowance after any other
-  route would, at every moment of the stretch.
+- Each change goes back to the last multiple of the step, unless one of the three reasons under
+  "Calls" holds. Then it stays where it is, so not every change need be on the clock.
+- Each stretch's route joins your two places. Throughout the stretch, it arrives at most the
+  allowance after the best route would.
 - Leaving later never arrives earlier, even across a change of route.
 
 proved.stet states the rules that take several calls, and proofs/ has the lemmas.
 
 ### Where the proofs stop
 - They cover the calls that return. That a call ends, and doesn't panic, is only tested.
-- The claims on networks are proved for `Int` nodes, and for the calls that the demo and the
-  benchmark make with theirs. Other types of node run the same code, but have no proof of their own.
-- They assume the claims of std and of `big`. Its gcd has none, so that a common factor divides a
-  number is checked on every call.
-- They're about values, as `compare` sees them. That `==` agrees depends on lowest terms, which are
-  only tested.
+- The rules about networks are proved for `Int` nodes. For `Text` and `(Int, Int)` nodes, only the
+  calls that the demo and the benchmark make are proved. Every type of node runs the same code.
+- They rely on the claims of std and of the `big` package. `big` claims nothing of its greatest
+  common divisor, so each time a fraction is reduced, the division is checked to be exact.
+- Where they say that two numbers are equal, that's by `compare`. That `==` gives the same answer is
+  only tested, since it needs fractions to be in lowest terms.
 
 ## What's only tested
 - Which of several best answers is given: that a route visits no node twice, that no stretch is
