@@ -351,6 +351,37 @@ proof fn turns_keep_ahead<Node: Key + Owned + Copy>(
   }
 }
 
+// These two are lemmas of their own, since an importer's release can't find them among other facts.
+proof fn followed_arrives<Node: Key + Owned + Copy>(
+  network: Network<Node>,
+  from: Node,
+  to: Node,
+  found: Profile<Node>,
+  index: Int,
+  t: Rational,
+) {
+  require network.is_followed(from, to, found)
+  require 0 <= index < found.stretches.size, found.stretches[index].covers(t)
+  claim network.arrival_by(found.stretches[index].route, t).equals(found.curve.at(t))
+
+  unfold network.is_followed(from, to, found)
+}
+
+proof fn best_arrives<Node: Key + Owned + Copy>(
+  network: Network<Node>,
+  from: Node,
+  to: Node,
+  best: Profile<Node>,
+  route: Route<Node>,
+  t: Rational,
+) {
+  require network.is_best_profile(from, to, best), best.curve.covers(t)
+  require network.is_best(from, to, route, t, network.arrival_by(route, t))
+  claim network.arrival_by(route, t).equals(best.curve.at(t))
+
+  has_best_route(network, from, to, best, t)
+}
+
 internal proof fn loss_is_real<Node: Key + Owned + Copy>(
   network: Network<Node>,
   from: Node,
@@ -381,7 +412,8 @@ internal proof fn loss_is_real<Node: Key + Owned + Copy>(
     }
   } by {
     profile.is_in_window(mine.stretches, start, end, i)
-    has_best_route(network, from, to, best, t)
+    followed_arrives(network, from, to, mine, i, t)
+    best_arrives(network, from, to, best, route, t)
     gap.worst_accounts_for(
       loss,
       mine.curve,

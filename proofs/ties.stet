@@ -319,6 +319,10 @@ proof fn edge_is_tried(
   unfold have_tried(contest, before, except: left)
 }
 
+// Whether `every route: List<EdgeId>` covers this one, as a lemma's route may be of any length. The
+// prover can infer this `require`, but only by a longer search than an importer's release allows.
+spec fn is_listable(route: [EdgeId]) -> Bool { route.size <= 1 << 48 }
+
 // Going back along a route that may last, the labels allow it as far as a node that's waiting.
 proof fn is_within_prospect(
   contest: Contest,
@@ -330,7 +334,7 @@ proof fn is_within_prospect(
 ) {
   require contest.is_ready(), search.is_queued(contest.swept, contest.from)
   require have_tried(contest, search.labels, except: []), is_first(search.queue, first)
-  require contest.may_last(route, node, until)
+  require contest.may_last(route, node, until), is_listable(route)
   require allows(search.labels, node, contest.graph.arrival_by(route, until))
   decreases route.size
   claim until.is_at_most(prospect_of(first))
@@ -390,7 +394,7 @@ proof fn best_is_within_prospect(
 
   require contest.is_ready(), search.is_queued(swept, contest.from)
   require have_tried(contest, search.labels, except: []), is_first(search.queue, first)
-  require stays_best(roads, swept, route, start, until)
+  require stays_best(roads, swept, route, start, until), is_listable(route)
   require contest.from.is_between(start, until), swept.best.covers(until)
   decreases route.size
 
