@@ -1,4 +1,6 @@
-import ./helpers { city }
+import random
+import ./helpers { city, network_of }
+import ./model { Road, Town }
 import ./rushhour { Fraction, Network, Point, Profile, TravelTime }
 
 type City = Network<(Int, Int)>
@@ -14,13 +16,8 @@ fn all_day(network: City, to: (Int, Int)) -> Profile<(Int, Int)> {
 
 // A bus that takes `ride` from `opens` to `closes`. Before that it's waited for, and after that the
 // wait is a day.
-fn bus_line(opens: Int, closes: Int, ride: Int) -> TravelTime {
-  TravelTime([
-    Point(opens - day, day + ride),
-    Point(opens, ride),
-    Point(closes, ride),
-    Point(closes + 1, day),
-  ])
+fn bus_line(opens: Int, closes: Int, ride: Int) -> List<Point> {
+  [Point(opens - day, day + ride), Point(opens, ride), Point(closes, ride), Point(closes + 1, day)]
 }
 
 // Sweeping the city would take far longer than a test may.
@@ -32,7 +29,7 @@ test "a short trip doesn't sweep the city while many bus lines take turns to ser
   var network = city(100)
   for line in 0..lines {
     bus = bus_line(share * line, share * (line + 1), 300 + slower_by * line)
-    network.add_edge(home, (-3, line), bus)
+    network.add_edge(home, (-3, line), TravelTime(bus))
     network.add_edge((-3, line), station, TravelTime.constant(Fraction(10)))
   }
 
@@ -46,4 +43,51 @@ test "a short trip doesn't sweep the city while many bus lines take turns to ser
   expect found.stretches[0].end == first_change
   expect found.at(Fraction(0))?.arrival == Fraction(370)
   expect found.at(Fraction(day))?.arrival == Fraction(last_arrival)
+}
+
+// Draws a trip from node 0 to the last node, of up to three legs. Each leg has up to 30 bus lines,
+// which take turns through the day and reach its end by stops of their own.
+fn draw_transfers(edit rng: random.Rng) -> Town {
+  var town = Town { node_count: 1, roads: [] }
+  for _ in 0..=rng.below(3) {
+    (from, lines) = (town.node_count - 1, 1 + rng.below(30))
+    (to, share) = (from + lines + 1, (day + 2000) / lines)
+    for line in 0..lines {
+      points = bus_line(share * line, share * (line + 1), rng.below(500))
+      town.roads.push(Road { from, to: from + 1 + line, points })
+      town.roads.push(Road { from: from + 1 + line, to, points: [Point(0, rng.below(20))] })
+    }
+
+    town.node_count = to + 1
+  }
+
+  town
+}
+
+// Sweeps a whole day, from node 0.
+fn sweep_day(town: Town, destination: Int) -> Swept {
+  var roads = Graph()
+  for _ in 0..town.node_count { roads.add_node() }
+  for Road { from, to, points } in town.roads {
+    _ = roads.add_edge(Edge { from, to, travel_time: TravelTime(points) })
+  }
+
+  sweep(roads, 0, destination, Fraction(0).ratio, Fraction(day).ratio) else panic("there's a route")
+}
+
+// A node gets a curve as soon as an edge to it is tried.
+test "however many routes take turns, a sweep stops within 3/2 of the longest trip" (seed: u64) {
+  var rng = random.new(seed), town = draw_transfers(edit rng)
+  (to, far) = (town.node_count - 1, town.node_count)
+  found = network_of(town).profile(0, to, Fraction(0), Fraction(day)) else panic("there's a route")
+  var longest = Fraction(0)
+  for point in found.points() {
+    if point.duration.compare(longest) > 0 { longest = point.duration }
+  }
+
+  duration = longest.mul(Fraction(3, 2)).add(Fraction(1))
+  town.roads.push(Road { from: 0, to: far, points: [Point { departure: Fraction(0), duration }] })
+  town.roads.push(Road { from: far, to: far + 1, points: [Point(0, 0)] })
+  town.node_count += 2
+  expect sweep_day(town, to).curves[far + 1] is none
 }
