@@ -1,24 +1,31 @@
 // The order in which a sweep passes on the curves that have changed.
 //
 // The node with the least key is next. By keys alone some networks would take exponential time, so
-// the work goes in rounds, in which a node has only a few turns. After k rounds, every route of up
-// to k edges has been offered, so there are no more rounds than nodes.
+// the work goes in rounds. A node has a few turns to use at any time, and then one in each round.
+//
+// Until a node that was put off has had its turn, the trip may seem far longer than it is. So the
+// rounds only cover the nodes up to a horizon, which moves out when none of those is left waiting.
+// After k rounds, each route of up to k edges within it has been offered, so it takes no more
+// rounds than there are nodes.
+import ./fraction { Fraction }
 import ./queue { Queue, Visit }
 import ./ratio { Ratio }
 
 // This only affects speed. With 1, a grid of streets takes about twice as long.
-const turns_per_round = 8
+const free_turns = 8
 
-// `turns` counts those that the node has had in `round`.
+// `round` is that of the node's last turn.
 data State { is_waiting: Bool = false, round: Int = 0, turns: Int = 0 }
 
-fn State.turns_in(self, round: Int) -> Int {
-  if @round == round { @turns } else { 0 }
+fn State.has_turn_in(self, round: Int) -> Bool { @turns < free_turns or @round != round }
+
+pub type Agenda {
+  round: Int,
+  horizon: Ratio,
+  this_round: Queue,
+  next_round: Queue,
+  states: List<State>,
 }
-
-fn State.has_turn_in(self, round: Int) -> Bool { @turns_in(round) < turns_per_round }
-
-pub type Agenda { round: Int, this_round: Queue, next_round: Queue, states: List<State> }
   // A node that's waiting is queued for the first round in which it has a turn.
   claim every node, state in @states {
     state.round <= @round
@@ -41,7 +48,7 @@ pub fn Agenda.new(node_count: Size) -> Agenda {
   claim every node: Size { not result.is_waiting(node) }
 
   states = List.filled(node_count, State {})
-  Agenda { round: 0, this_round: Queue(), next_round: Queue(), states }
+  Agenda { round: 0, horizon: Fraction(0).ratio, this_round: Queue(), next_round: Queue(), states }
 }
 
 // A node that's added again while it waits has one turn, by the least of its keys.
@@ -68,16 +75,31 @@ pub fn Agenda.next(edit self) -> Size? {
   }
 
   loop {
-    if @this_round.is_empty() {
-      swap(edit @this_round, edit @next_round)
+    if not @next_round.is_empty() and @is_round_over() {
+      @this_round.append(replace(edit @next_round, Queue()))
       @round += 1
     }
 
-    node = (try @this_round.pop()).node
+    Visit { node, key } = try @this_round.pop()
+    if key.compare(@horizon) > 0 { @horizon = horizon_past(key) }
+
     edit state = @states[node]
     if state.is_waiting and state.has_turn_in(@round) {
-      state = State { is_waiting: false, round: @round, turns: state.turns_in(@round) + 1 }
+      state = State { is_waiting: false, round: @round, turns: state.turns + 1 }
       return node
     }
   }
+}
+
+fn Agenda.is_round_over(self) -> Bool {
+  claim result or @this_round.size() > 0
+
+  first = @this_round.peek() else return true
+  first.key.compare(@horizon) > 0
+}
+
+// The horizon is half as far again as the nearest node. With none to spare, each of many routes to
+// a junction could start its own sweep of all that's beyond it.
+fn horizon_past(key: Ratio) -> Ratio {
+  Ratio { numerator: key.numerator.mul_int(3), denominator: key.denominator.mul_int(2) }
 }

@@ -64,6 +64,28 @@ pub fn Queue.push(edit self, take added: Visit, wins_ties: Bool = false) {
   sift_up(edit @visits, @visits.size - 1, wins_ties)
 }
 
+pub fn Queue.append(edit self, take other: Queue) {
+  claim every visit: Visit {
+    @has(visit) == ((old self).has(visit) or (old other).has(visit))
+  }
+
+  while other.pop() is some(moved) {
+    // Each visit is in one queue or the other.
+    invariant every visit: Visit {
+      (@has(visit) or other.has(visit)) == ((old self).has(visit) or (old other).has(visit))
+    }
+
+    @push(moved)
+  }
+}
+
+// Returns the visit that's next to be popped.
+pub fn Queue.peek(self) -> read Visit? {
+  claim (result is none) == (@size() == 0)
+
+  @visits.first()
+}
+
 pub fn Queue.pop(edit self) -> Visit? {
   claim (result is none) == ((old self).size() == 0)
   claim every visit: Visit { (old self).has(visit) == (@has(visit) or result == visit) }

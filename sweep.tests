@@ -20,7 +20,7 @@ fn bus_line(opens: Int, closes: Int, ride: Int) -> List<Point> {
   [Point(opens - day, day + ride), Point(opens, ride), Point(closes, ride), Point(closes + 1, day)]
 }
 
-// Sweeping the city would take far longer than a test may.
+// Sweeping the city would take far longer than this allows.
 test "a short trip doesn't sweep the city while many bus lines take turns to serve it" {
   set_time_limit(30s)
   (lines, slower_by, first_change, last_arrival) =
