@@ -8,6 +8,7 @@ type City = Network<(Int, Int)>
 const home = (0, 0)
 const station = (-1, 0)
 const work = (-2, 0)
+const yard = (-4, 0)
 const day = 86_400
 
 fn all_day(network: City, to: (Int, Int)) -> Profile<(Int, Int)> {
@@ -43,6 +44,19 @@ test "a short trip doesn't sweep the city while many bus lines take turns to ser
   expect found.stretches[0].end == first_change
   expect found.at(Fraction(0))?.arrival == Fraction(370)
   expect found.at(Fraction(day))?.arrival == Fraction(last_arrival)
+}
+
+// Sweeping the city through both rush hours would take far longer than this allows.
+test "a wait at night doesn't sweep the city for the rest of the day" {
+  set_time_limit(90s)
+  var network = city(100)
+  network.add_edge((0, 1), yard, TravelTime([Point(0, 22_200), Point(21_600, 600)]))
+  found = all_day(network, yard)
+  expect found.stretches.size == 1 and found.stretches[0].route.nodes == [home, (0, 1), yard]
+  expect found.at(Fraction(0))?.arrival == Fraction(22_200)
+  expect found.at(Fraction(day))?.arrival == Fraction(87_082)
+  expect found.quickest().departure == Fraction(21_518)
+  expect found.quickest().arrival == Fraction(22_200)
 }
 
 // Draws a trip from node 0 to the last node, of up to three legs. Each leg has up to 30 bus lines,
