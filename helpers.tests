@@ -39,7 +39,7 @@ pub fn ferry_town() -> Network<Text> {
 }
 
 // A street as bench/main.stet draws it, with two rush hours. Times are in seconds.
-pub fn draw_street(edit rng: random.Rng) -> TravelTime {
+pub fn draw_street(edit rng: random.Rng) -> List<Point> {
   (hour, clear) = (3600, 40 + rng.below(60))
   var points = List<Point>()
   for usual_peak in [8 * hour, 17 * hour] {
@@ -49,7 +49,7 @@ pub fn draw_street(edit rng: random.Rng) -> TravelTime {
     points.push(Point(peak + hour + rng.below(hour), clear))
   }
 
-  TravelTime(points)
+  points
 }
 
 // The ends of each street of a square grid, in the benchmark's order.
@@ -69,7 +69,10 @@ pub fn grid_streets(side: Int) -> List<((Int, Int), (Int, Int))> {
 // The benchmark's grid.
 pub fn city(side: Int) -> Network<(Int, Int)> {
   var network = Network<(Int, Int)>(), rng = random.new(1)
-  for (from, to) in grid_streets(side) { network.add_edge(from, to, draw_street(edit rng)) }
+  for (from, to) in grid_streets(side) {
+    network.add_edge(from, to, TravelTime(draw_street(edit rng)))
+  }
+
   network
 }
 

@@ -1,5 +1,5 @@
 import random
-import ./helpers { city, network_of }
+import ./helpers { city, draw_street, network_of }
 import ./model { Road, Town }
 import ./rushhour { Fraction, Network, Point, Profile, TravelTime }
 
@@ -104,4 +104,33 @@ test "however many routes take turns, a sweep stops within 3/2 of the longest tr
   town.roads.push(Road { from: far, to: far + 1, points: [Point(0, 0)] })
   town.node_count += 2
   expect sweep_day(town, to).curves[far + 1] is none
+}
+
+// Draws a gate that takes a minute, and that's shut for an hour or two up to three times a day.
+fn draw_gate(edit rng: random.Rng) -> List<Point> {
+  var points = List<Point>(), shuts = rng.below(30_000) - 3000
+  for _ in 0..=rng.below(3) {
+    wait = 3600 + rng.below(3600)
+    points.extend([Point(shuts, 60), Point(shuts + 1, wait + 59), Point(shuts + wait, 60)])
+    shuts += wait + 1 + rng.below(40_000)
+  }
+
+  points
+}
+
+// The road's far end is in time during each wait. Its streets have 180 bends in all.
+test "whenever the waits are, far nodes don't gather bends at the hours when the trip is short" (
+  seed: u64,
+) {
+  var rng = random.new(seed), town = Town { node_count: 32, roads: [] }
+  gate = draw_gate(edit rng)
+  town.roads.push(Road { from: 0, to: 31, points: gate })
+  for to in 1..=30 {
+    town.roads.push(Road { from: to - 1, to, points: draw_street(edit rng) })
+  }
+
+  swept = sweep_day(town, 31)
+  bends = swept.curve(30).pieces.map(piece => Fraction.from_ratio(piece.end))
+  needless = bends.count(bend => model.arrival_over(gate, bend) == bend.add(Fraction(60)))
+  expect needless <= 60
 }
