@@ -147,6 +147,19 @@ pub fn Curve.extend_along(edit self, other: Curve, end: Ratio) {
   @extend(end, other.pieces[at].line)
 }
 
+// The same arrivals, for just the departures from `from` to `to`.
+pub fn Curve.part(self, from: Ratio, to: Ratio) -> Curve {
+  proved require @covers(from.value()) and to.value().is_between(from.value(), @last_moment())
+  claim result.spans(from.value(), to.value())
+  claim every t: Rational {
+    if result.covers(t) { result.at(t).equals(@at(t)) }
+  }
+
+  var cut = Curve.starting_at(from)
+  cut.extend_along(self, to)
+  cut
+}
+
 // Whether `after` is `before` and then `other`.
 pub spec fn is_splice(before: Curve, after: Curve, other: Curve) -> Bool {
   opaque
@@ -400,6 +413,19 @@ fn Curve.first_arrival(self) -> Ratio {
   arrival = @pieces[0].line.arrival(@start)
   proof follows_piece(self, 0)
   arrival
+}
+
+pub fn Curve.shrink_to_fit(edit self) {
+  claim self == old self
+
+  @pieces.shrink_to_fit()
+}
+
+pub fn Curve.piece_start(self, index: Size) -> read Ratio {
+  require index <= @pieces.size
+  claim result.value() == @boundary(index)
+
+  if index == 0 { @start } else { @pieces[index - 1].end }
 }
 
 pub fn Curve.end(self) -> read Ratio {

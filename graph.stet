@@ -82,7 +82,7 @@ pub spec fn Graph.connects(self, from: Int, to: Int) -> Bool {
 // A route of any length. A List has a greatest size, so a proof couldn't always add an edge to one.
 pub spec data Walk { edges: List<EdgeId> }
 
-pub spec fn Graph.can_arrive(
+pub spec fn Graph.can_arrive_by(
   self,
   from: Int,
   to: Int,
@@ -92,7 +92,7 @@ pub spec fn Graph.can_arrive(
   opaque
 
   any walk: Walk {
-    @leads(walk.edges, from, to) and arrival.equals(@arrival_by(walk.edges, departure))
+    @leads(walk.edges, from, to) and @arrival_by(walk.edges, departure).is_at_most(arrival)
   }
 }
 

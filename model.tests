@@ -158,6 +158,25 @@ pub fn draw_gated_row(edit rng: random.Rng, ramp_delay: Int) -> Town {
   town
 }
 
+// Draws erratic roads among a few nodes, and a quick road from the first node to the last that's
+// shut once or twice. So the others are too late for most departures, but not for all.
+pub fn draw_town_with_waits(edit rng: random.Rng) -> Town {
+  var town = Town { node_count: 4 + rng.below(2), roads: [] }, gate = List<Point>()
+  for shuts in [rng.below(60) - 20, 100 + rng.below(100)] {
+    gate.extend([Point(shuts, 1), Point(shuts + 1, 50), Point(shuts + 50, 1)])
+  }
+
+  town.roads.push(Road { from: 0, to: town.node_count - 1, points: gate })
+  for from in 0..town.node_count - 1 {
+    for to in [from + 1, rng.below(town.node_count)] {
+      points = List.filled_by(24, slot => Point(7 * slot + rng.below(3), 4 + rng.below(5)))
+      town.roads.push(Road { from, to, points })
+    }
+  }
+
+  town
+}
+
 // Draws layers of two nodes, which are joined to both of the next layer's, with some roads back.
 // The roads share three travel times, so long routes tie, part and tie again.
 pub fn draw_ladder(edit rng: random.Rng) -> Town {

@@ -75,6 +75,24 @@ pub fn Ratio.neg(self) -> Ratio {
   Ratio { numerator: @numerator.neg(), denominator: @denominator }
 }
 
+// Answers are never rounded. What only saves work may be, to this many parts of a unit, so that
+// their digits don't mount up from edge to edge.
+pub const grains = 1 << 32
+
+pub fn Ratio.rounded_down(self) -> Ratio {
+  claim result.value().is_at_most(@value())
+
+  division =
+    @numerator.mul_int(grains).div_rem_floor(@denominator) else panic("a denominator is never zero")
+  Ratio { numerator: take division.quotient, denominator: Integer.from_int(grains) }
+}
+
+pub fn Ratio.rounded_up(self) -> Ratio {
+  claim @value().is_at_most(result.value())
+
+  @neg().rounded_down().neg()
+}
+
 // Returns the same value in lowest terms, given a multiple of the factor that its terms share.
 pub fn Ratio.reduced_by(self, multiple: Integer) -> Ratio {
   claim result.value().equals(@value())

@@ -144,6 +144,11 @@ pub proof fn sum_is_no_less(a: Rational, b: Rational) {
   claim if b.top >= 0 { a.is_at_most(a.plus(b)) }
 }
 
+pub proof fn zero_adds_nothing(a: Rational, zero: Rational) {
+  require zero.top == 0
+  claim a.plus(zero).equals(a)
+}
+
 pub proof fn differences_keep_order(a: Rational, b: Rational, taken: Rational) {
   claim if a.is_at_most(b) { a.minus(taken).is_at_most(b.minus(taken)) }
 }

@@ -537,6 +537,14 @@ test "each stretch lasts as long as any route could, in any order of nodes and e
   expect_longest_stretches(town, start, end, edit rng)
 }
 
+test "each stretch is best, and lasts as long as it could, where a short trip has waits" (
+  seed: u64,
+) {
+  set_time_limit(120s)
+  var rng = random.new(seed)
+  expect_longest_stretches(model.draw_town_with_waits(edit rng), 0, 160, edit rng)
+}
+
 // The two direct roads are best in turn, so node 1 is never reached before the destination is.
 test "a lasting route may end with edges that take no time" {
   var town = row_of([[always_takes(10)], [always_takes(0)], [always_takes(0)]])

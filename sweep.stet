@@ -4,6 +4,7 @@ part proofs/sweep
 import ./agenda { Agenda }
 import ./curve { Curve }
 import ./graph { Edge, EdgeId, Graph }
+import ./late
 import ./ratio { Ratio }
 import ./rational { Rational }
 import ./travel
@@ -101,7 +102,7 @@ pub fn sweep(graph: Graph, origin: Size, destination: Size, start: Ratio, end: R
   loop {
     invariant all_span(curves, query.start, query.end)
 
-    // No curve is too early, since real routes achieve it.
+    // No curve is too early, since real routes arrive by then.
     invariant query.achieves(curves)
 
     // Only the edges of a node that's waiting can still improve a curve in time to matter.
@@ -115,23 +116,7 @@ pub fn sweep(graph: Graph, origin: Size, destination: Size, start: Ratio, end: R
 
     proof turn_begins(query, curves, waiting, agenda, node)
     if node == destination or is_too_late(curves[node], curves[destination]) { continue }
-
-    for at, id in graph.outgoing[node] {
-      invariant query.is_passed_on(curves, agenda, except: graph.outgoing[node][at..])
-
-      spec (before, was_waiting) = (curves, agenda)
-      here = curves[node] else panic("a node is queued once it has a curve")
-      offer = here.then(graph.edges[id].travel_time)
-
-      spec offered = offer
-      proof offer_spans(query, curves, node, offer)
-      keep_lower(edit curves, edit agenda, graph.edges[id].to, offer)
-      proof {
-        left = graph.outgoing[node][at..]
-        edge_is_spent(query, before, was_waiting, curves, agenda, offered, left)
-        stays_achieved(query, before, curves, offered, id)
-      }
-    }
+    pass_on(graph, edit curves, edit agenda, node, destination, proof_only(query))
   }
 
   best = curves[destination] else panic("a search found a route")
@@ -140,12 +125,70 @@ pub fn sweep(graph: Graph, origin: Size, destination: Size, start: Ratio, end: R
   swept
 }
 
-// Whether some route arrives when the curve says, at each moment.
+// Whether some route arrives by the time that the curve says, at each moment.
 pub spec fn is_achieved(arrivals: Curve, graph: Graph, from: Size, to: Size) -> Bool {
   opaque
 
   every t: Rational {
-    if arrivals.covers(t) { graph.can_arrive(from, to, t, arrivals.at(t)) }
+    if arrivals.covers(t) { graph.can_arrive_by(from, to, t, arrivals.at(t)) }
+  }
+}
+
+// Offers a node's curve over each of its edges.
+fn pass_on(
+  graph: Graph,
+  edit curves: List<Curve?>,
+  edit agenda: Agenda,
+  node: Size,
+  destination: Size,
+  query: ProofOnly<Query>,
+) {
+  proved require query.graph == graph and query.destination == destination
+  proved require all_span(curves, query.start, query.end) and query.achieves(curves)
+  proved require if node < graph.outgoing.size {
+    query.is_passed_on(curves, agenda, except: graph.outgoing[node])
+  }
+
+  claim all_span(curves, query.start, query.end) and query.achieves(curves)
+  claim query.is_passed_on(curves, agenda, except: [])
+
+  proof curves_span(query, curves, node, destination)
+  flat = if curves[node] is some(here) and curves[destination] is some(best) {
+    late.flattened(here, best)
+  } else {
+    none
+  }
+
+  proof if flat is some(plain) { stand_in_will_do(query, curves, agenda, node, plain) }
+  for at, id in graph.outgoing[node] {
+    invariant all_span(curves, query.start, query.end) and query.achieves(curves)
+    invariant query.is_passed_on(curves, agenda, except: graph.outgoing[node][at..])
+    invariant if flat is some(plain) { query.will_do(curves, agenda, node, plain) }
+
+    spec left = graph.outgoing[node][at..]
+    edge = graph.edges[id]
+    proof curves_span(query, curves, node, edge.to)
+    if is_too_late(curves[node], curves[edge.to]) {
+      proof late_edge_is_spent(query, curves, agenda, left)
+      continue
+    }
+
+    here = curves[node] else panic("a node is queued once it has a curve")
+    onward = if flat is some(plain) { plain } else { here }
+    offer = onward.then(edge.travel_time)
+
+    spec (before, was_waiting, sent, offered) = (curves, agenda, onward, offer)
+    proof {
+      own_curve_will_do(query, curves, agenda, node)
+      offer_spans(query, curves, agenda, node, onward, offer)
+    }
+
+    keep_lower(edit curves, edit agenda, edge.to, offer)
+    proof {
+      edge_is_spent(query, before, was_waiting, curves, agenda, sent, offered, left)
+      stays_achieved(query, before, curves, sent, offered, id)
+      will_still_do(query, before, was_waiting, curves, agenda, node, sent, edge.to, offered)
+    }
   }
 }
 
@@ -162,18 +205,20 @@ fn keep_lower(edit curves: List<Curve?>, edit agenda: Agenda, node: Size, take o
 
   if curves[node] is some(kept) { offer = kept.lower_envelope(offer) else return }
   agenda.add(node, offer.shortest_duration())
+  offer.shrink_to_fit()
   curves[node] = offer
 }
 
-// No edge goes back in time, so it's no use going on from a node that's always reached after the
-// destination is. That keeps a short trip from sweeping a whole network. A node that ties isn't too
-// late, since edges that take no time may put it on a best route.
-fn is_too_late(here: Curve?, destination: Curve?) -> Bool {
-  proved require if here is some(reached) and destination is some(best) {
+// No edge goes back in time, so it's no use going on from a node to one that's always reached
+// sooner. If that's the destination, it's no use going on at all, which keeps a short trip from
+// sweeping a whole network. A node that ties isn't too late, since edges that take no time may put
+// it on a best route.
+fn is_too_late(here: Curve?, there: Curve?) -> Bool {
+  proved require if here is some(reached) and there is some(best) {
     reached.spans(best.start.value(), best.last_moment())
   }
 
-  claim if result { is_always_later(here, destination) }
+  claim if result { is_always_later(here, there) }
 
-  here is some(reached) and destination is some(best) and best.is_always_before(reached)
+  here is some(reached) and there is some(best) and best.is_always_before(reached)
 }

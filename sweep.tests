@@ -118,7 +118,8 @@ fn draw_gate(edit rng: random.Rng) -> List<Point> {
   points
 }
 
-// The road's far end is in time during each wait. Its streets have 180 bends in all.
+// The road's far end is in time during a wait, if enough of one is in the window. Its streets have
+// 180 bends in all.
 test "whenever the waits are, far nodes don't gather bends at the hours when the trip is short" (
   seed: u64,
 ) {
@@ -130,7 +131,8 @@ test "whenever the waits are, far nodes don't gather bends at the hours when the
   }
 
   swept = sweep_day(town, 31)
-  bends = swept.curve(30).pieces.map(piece => Fraction.from_ratio(piece.end))
+  far_end = swept.curves[30] else return
+  bends = far_end.pieces.map(piece => Fraction.from_ratio(piece.end))
   needless = bends.count(bend => model.arrival_over(gate, bend) == bend.add(Fraction(60)))
   expect needless <= 60
 }

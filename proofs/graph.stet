@@ -214,8 +214,9 @@ pub proof fn walk_arrives(
   departure: Rational,
   arrival: Rational,
 ) {
-  require graph.leads(walk.edges, from, to), arrival.equals(graph.arrival_by(walk.edges, departure))
-  claim graph.can_arrive(from, to, departure, arrival)
+  require graph.leads(walk.edges, from, to),
+    graph.arrival_by(walk.edges, departure).is_at_most(arrival)
+  claim graph.can_arrive_by(from, to, departure, arrival)
 }
 
 pub proof fn route_goes_on(
@@ -230,24 +231,36 @@ pub proof fn route_goes_on(
 
   spec edge = graph.edges[id]
 
-  require graph.can_arrive(origin, edge.from, departure, entry),
+  require graph.can_arrive_by(origin, edge.from, departure, entry),
     exit.equals(edge.travel_time.at(entry))
 
-  claim graph.can_arrive(origin, edge.to, departure, exit)
+  claim graph.can_arrive_by(origin, edge.to, departure, exit)
 
   prove every walk: Walk {
     if graph.leads(walk.edges, origin, edge.from)
-        and entry.equals(graph.arrival_by(walk.edges, departure)) {
-      graph.can_arrive(origin, edge.to, departure, exit)
+        and graph.arrival_by(walk.edges, departure).is_at_most(entry) {
+      graph.can_arrive_by(origin, edge.to, departure, exit)
     }
   } by {
-    travel.equal_moments_arrive_together(
+    travel.later_never_arrives_earlier(
       edge.travel_time,
-      entry,
       graph.arrival_by(walk.edges, departure),
+      entry,
     )
     walk_arrives(graph, Walk { edges: walk.edges + [id] }, origin, edge.to, departure, exit)
   }
+}
+
+pub proof fn can_wait(
+  graph: Graph,
+  from: Size,
+  to: Size,
+  departure: Rational,
+  arrival: Rational,
+  later: Rational,
+) {
+  require graph.can_arrive_by(from, to, departure, arrival), arrival.is_at_most(later)
+  claim graph.can_arrive_by(from, to, departure, later)
 }
 
 pub proof fn takes_time(
@@ -257,7 +270,7 @@ pub proof fn takes_time(
   departure: Rational,
   arrival: Rational,
 ) {
-  require graph.can_arrive(from, to, departure, arrival)
+  require graph.can_arrive_by(from, to, departure, arrival)
   claim departure.is_at_most(arrival)
 
   prove every walk: Walk {

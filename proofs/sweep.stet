@@ -6,11 +6,11 @@ spec data Query { graph: Graph, origin: Size, destination: Size, start: Rational
 
 spec fn Query.covers(self, t: Rational) -> Bool { t.is_between(@start, @end) }
 
-spec fn is_always_later(here: Curve?, destination: Curve?) -> Bool {
+spec fn is_always_later(here: Curve?, there: Curve?) -> Bool {
   opaque
 
   here is some(reached)
-    and destination is some(best)
+    and there is some(best)
     and best.is_before_until(reached, best.last_moment())
 }
 
@@ -109,13 +109,137 @@ proof fn turn_begins(
   }
 }
 
-proof fn offer_spans(query: Query, curves: [Curve?], node: Size, offer: Curve) {
+// Whether passing on `onward` does all that passing on the node's own curve would.
+spec fn Query.will_do(self, curves: [Curve?], pending: Agenda, node: Size, onward: Curve) -> Bool {
+  onward.spans(@start, @end)
+    and is_achieved(onward, @graph, @origin, node)
+    and (pending.is_waiting(node) or @is_as_soon(curves, node, onward))
+}
+
+// Whether `onward` is no later than the node's curve, wherever that's in time to matter.
+spec fn Query.is_as_soon(self, curves: [Curve?], node: Size, onward: Curve) -> Bool {
+  opaque
+
+  node < curves.size and curves[node] is some(here) and every t: Rational {
+    if @covers(t) {
+      @is_over(curves, t, here.at(t)) or onward.at(t).is_at_most(here.at(t))
+    }
+  }
+}
+
+proof fn curves_span(query: Query, curves: [Curve?], a: Size, b: Size) {
   require all_span(curves, query.start, query.end)
-  require node < curves.size
-    and curves[node] is some(here)
-    and offer.spans(here.start.value(), here.last_moment())
+  claim if a < curves.size and curves[a] is some(found) { found.spans(query.start, query.end) }
+  claim if b < curves.size and curves[b] is some(found) { found.spans(query.start, query.end) }
+}
+
+proof fn own_curve_will_do(query: Query, curves: [Curve?], pending: Agenda, node: Size) {
+  require all_span(curves, query.start, query.end), query.achieves(curves), node < curves.size
+  claim if curves[node] is some(here) { query.will_do(curves, pending, node, here) }
+
+  curves_span(query, curves, node, node)
+  if curves[node] is some(here) { prove query.is_as_soon(curves, node, here) }
+}
+
+proof fn stand_in_will_do(
+  query: Query,
+  curves: [Curve?],
+  pending: Agenda,
+  node: Size,
+  flat: Curve,
+) {
+  require all_span(curves, query.start, query.end), query.achieves(curves)
+  require node < curves.size, query.destination < curves.size
+  require curves[node] is some(here)
+    and curves[query.destination] is some(best)
+    and flat.spans(here.start.value(), here.last_moment())
+    and late.stands_in(flat, here, best)
+  claim query.will_do(curves, pending, node, flat)
+
+  curves_span(query, curves, node, node)
+  if curves[node] is some(here) and curves[query.destination] is some(best) {
+    unfold late.stands_in(flat, here, best)
+    prove is_achieved(here, query.graph, query.origin, node)
+    prove every t: Rational {
+      if flat.covers(t) { query.graph.can_arrive_by(query.origin, node, t, flat.at(t)) }
+    } by {
+      prove here.covers(t)
+      graph.can_wait(query.graph, query.origin, node, t, here.at(t), flat.at(t))
+    }
+
+    prove every t: Rational {
+      if query.covers(t) { flat.covers(t) }
+    }
+
+    prove query.is_as_soon(curves, node, flat)
+  }
+}
+
+proof fn will_still_do(
+  query: Query,
+  before: [Curve?],
+  was_pending: Agenda,
+  after: [Curve?],
+  pending: Agenda,
+  node: Size,
+  onward: Curve,
+  lowered: Size,
+  offer: Curve,
+) {
+  require query.will_do(before, was_pending, node, onward)
+  require is_lowered(before, after, lowered, offer), offer.spans(query.start, query.end)
+  require after == before or pending.is_waiting(lowered)
+  require if was_pending.is_waiting(node) { pending.is_waiting(node) }
+  claim query.will_do(after, pending, node, onward)
+
+  if not pending.is_waiting(node) and node != lowered {
+    unfold query.is_as_soon(before, node, onward)
+    stay_sooner(query, before, after, lowered, offer)
+    prove after[node] == before[node]
+    prove query.is_as_soon(after, node, onward)
+  }
+}
+
+proof fn offer_spans(
+  query: Query,
+  curves: [Curve?],
+  pending: Agenda,
+  node: Size,
+  onward: Curve,
+  offer: Curve,
+) {
+  require all_span(curves, query.start, query.end), query.will_do(curves, pending, node, onward)
+  require offer.spans(onward.start.value(), onward.last_moment())
   claim offer.spans(query.start, query.end)
     and all_span(curves, offer.start.value(), offer.last_moment())
+}
+
+// The first of the edges that are `left` is spent already, if its far end is always reached sooner.
+proof fn late_edge_is_spent(query: Query, curves: [Curve?], pending: Agenda, left: [EdgeId]) {
+  require left.size > 0 and left[0] < query.graph.edges.size
+
+  spec skipped = query.graph.edges[left[0]]
+
+  require query.is_passed_on(curves, pending, except: left),
+    all_span(curves, query.start, query.end)
+  require skipped.from < curves.size, skipped.to < curves.size
+  require is_always_later(curves[skipped.from], curves[skipped.to])
+
+  claim query.is_passed_on(curves, pending, except: left[1..])
+
+  curves_span(query, curves, skipped.from, skipped.to)
+  unfold is_always_later(curves[skipped.from], curves[skipped.to])
+  if curves[skipped.from] is some(here) and curves[skipped.to] is some(there) {
+    unfold there.is_before_until(here, there.last_moment())
+    prove every t: Rational {
+      if query.covers(t) { there.at(t).is_at_most(skipped.travel_time.at(here.at(t))) }
+    } by {
+      prove there.at(t).is_below(here.at(t))
+      travel.never_arrives_before_leaving(skipped.travel_time, here.at(t))
+    }
+  }
+
+  prove query.is_spent(curves, skipped)
 }
 
 // Offering the first of the edges that are `left` spends it, and leaves the others as they were.
@@ -125,6 +249,7 @@ proof fn edge_is_spent(
   was_pending: Agenda,
   after: [Curve?],
   pending: Agenda,
+  onward: Curve,
   offer: Curve,
   left: [EdgeId],
 ) {
@@ -139,9 +264,7 @@ proof fn edge_is_spent(
     if was_pending.is_waiting(node) { pending.is_waiting(node) }
   }
 
-  require used.from < before.size
-    and before[used.from] is some(here)
-    and is_onward(offer, here, used)
+  require query.will_do(before, was_pending, used.from, onward), is_onward(offer, onward, used)
   require all_span(before, query.start, query.end)
 
   claim all_span(after, query.start, query.end)
@@ -154,7 +277,73 @@ proof fn edge_is_spent(
   prove every id, edge in query.graph.edges {
     if not pending.is_waiting(edge.from) and not left[1..].has(id) { query.is_spent(after, edge) }
   } by {
-    if id != left[0] { prove query.is_spent(before, edge) }
+    if id == left[0] {
+      offer_spends(query, before, after, onward, offer, used)
+    } else {
+      prove query.is_spent(before, edge)
+      stays_spent(query, before, after, used.to, offer, edge)
+    }
+  }
+}
+
+proof fn stays_spent(
+  query: Query,
+  before: [Curve?],
+  after: [Curve?],
+  node: Size,
+  offer: Curve,
+  edge: Edge,
+) {
+  require query.is_spent(before, edge), after == before or edge.from != node
+  require is_lowered(before, after, node, offer), offer.spans(query.start, query.end)
+  claim query.is_spent(after, edge)
+
+  stay_sooner(query, before, after, node, offer)
+  unfold query.is_spent(before, edge)
+}
+
+proof fn stay_sooner(query: Query, before: [Curve?], after: [Curve?], node: Size, offer: Curve) {
+  require is_lowered(before, after, node, offer), offer.spans(query.start, query.end)
+  claim after.size == before.size
+  claim every other in 0..before.size { other == node or after[other] == before[other] }
+  claim every t: Rational {
+    if query.covers(t) {
+      reaches(after, node, t, offer.at(t))
+        and if before[node] is some(kept) { reaches(after, node, t, kept.at(t)) }
+    }
+  } by {
+    prove offer.covers(t)
+  }
+
+  unfold is_lowered(before, after, node, offer)
+}
+
+proof fn offer_spends(
+  query: Query,
+  before: [Curve?],
+  after: [Curve?],
+  onward: Curve,
+  offer: Curve,
+  edge: Edge,
+) {
+  require query.is_as_soon(before, edge.from, onward), is_onward(offer, onward, edge)
+  require is_lowered(before, after, edge.to, offer), offer.spans(query.start, query.end)
+  require after == before or edge.from != edge.to
+  claim query.is_spent(after, edge)
+
+  stay_sooner(query, before, after, edge.to, offer)
+  unfold query.is_as_soon(before, edge.from, onward)
+  if before[edge.from] is some(here) {
+    prove after[edge.from] == here
+    prove every t: Rational {
+      if query.covers(t) and not query.is_over(after, t, here.at(t)) {
+        reaches(after, edge.to, t, edge.travel_time.at(here.at(t)))
+      }
+    } by {
+      prove not query.is_over(before, t, here.at(t))
+      prove offer.covers(t) and offer.at(t).equals(edge.travel_time.at(onward.at(t)))
+      travel.later_never_arrives_earlier(edge.travel_time, onward.at(t), here.at(t))
+    }
   }
 }
 
@@ -249,7 +438,7 @@ proof fn sweep_begins(query: Query, curves: [Curve?]) {
 
   if query.origin < curves.size and curves[query.origin] is some(found) {
     prove every t: Rational {
-      query.graph.can_arrive(query.origin, query.origin, t, found.at(t))
+      query.graph.can_arrive_by(query.origin, query.origin, t, found.at(t))
     } by {
       graph.walk_arrives(
         query.graph,
@@ -263,14 +452,20 @@ proof fn sweep_begins(query: Query, curves: [Curve?]) {
   }
 }
 
-proof fn stays_achieved(query: Query, before: [Curve?], after: [Curve?], offer: Curve, id: EdgeId) {
+proof fn stays_achieved(
+  query: Query,
+  before: [Curve?],
+  after: [Curve?],
+  here: Curve,
+  offer: Curve,
+  id: EdgeId,
+) {
   require id < query.graph.edges.size
 
   spec edge = query.graph.edges[id]
 
   require query.achieves(before)
-  require edge.from < before.size
-    and before[edge.from] is some(here)
+  require is_achieved(here, query.graph, query.origin, edge.from)
     and is_onward(offer, here, edge)
     and offer.spans(here.start.value(), here.last_moment())
     and here.pieces.size > 0
@@ -279,18 +474,17 @@ proof fn stays_achieved(query: Query, before: [Curve?], after: [Curve?], offer: 
 
   claim query.achieves(after)
 
-  if before[edge.from] is some(here) and after[edge.to] is some(lowered) {
-    prove is_achieved(here, query.graph, query.origin, edge.from)
+  if after[edge.to] is some(lowered) {
     prove every t: Rational {
       if lowered.covers(t) {
-        query.graph.can_arrive(query.origin, edge.to, t, lowered.at(t))
+        query.graph.can_arrive_by(query.origin, edge.to, t, lowered.at(t))
       }
     } by {
       if offer.covers(t) and lowered.at(t).equals(offer.at(t)) {
         prove here.covers(t)
         graph.route_goes_on(query.graph, id, query.origin, t, here.at(t), lowered.at(t))
       } else if before[edge.to] is some(kept) {
-        prove query.graph.can_arrive(query.origin, edge.to, t, kept.at(t))
+        prove query.graph.can_arrive_by(query.origin, edge.to, t, kept.at(t))
       }
     }
   }
