@@ -1,5 +1,7 @@
 import random
-import ./helpers { describe, ferry_town, network_of, outline, outline_stretches, ring_town, spread }
+import ./helpers {
+  describe, draw_street, ferry_town, network_of, outline, outline_stretches, ring_town, spread,
+}
 import ./model { Town }
 import ./rushhour { EdgeId, Fraction, Network, Point, TravelTime }
 
@@ -113,6 +115,20 @@ test "there's no advice without a route, unless something is refused" {
   expect town.advise("work", "home", late, early, negative) fails :backward_window
   expect town.advise("work", "hoem", late, early, negative) fails :unknown_destination
   expect town.advise("wrok", "hoem", late, early, negative) fails :unknown_origin
+}
+
+test "a long road with two lanes at each hop needs few changes" {
+  set_time_limit(120s)
+  var road = Network<Int>(), rng = random.new(1)
+  for hop in 0..100 {
+    for _ in 0..2 {
+      road.add_edge(hop, hop + 1, TravelTime(draw_street(edit rng)))
+    }
+  }
+
+  advice =
+    road.advise(0, 100, Fraction(0), Fraction(86_400), Fraction(60)) else panic("there's a route")
+  expect advice.best.stretches.size == 234 and advice.profile.stretches.size == 13
 }
 
 fn Advice.clocked(self, step: Int, denominator: Int = 1) -> Text {

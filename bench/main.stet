@@ -2,23 +2,8 @@
 // Its arguments are the number of junctions on a side, and the first and last hour to leave.
 // It times the best profile, and then advice with each of a few allowances and steps.
 import random
-import rushhour { Advice, Fraction, Network, Point, TravelTime }
-
-const hour = 3600
-
-// Times are in seconds.
-fn street(edit rng: random.Rng) -> TravelTime {
-  clear = 40 + rng.below(60)
-  var points = List<Point>()
-  for usual_peak in [8 * hour, 17 * hour] {
-    peak = usual_peak - hour / 2 + rng.below(hour)
-    points.push(Point(peak - hour - rng.below(hour), clear))
-    points.push(Point(peak, clear + rng.below(2 * clear)))
-    points.push(Point(peak + hour + rng.below(hour), clear))
-  }
-
-  TravelTime(points)
-}
+import rushhour { Advice, Fraction, Network }
+import ./streets { hour, street }
 
 fn grid(side: Int) -> Network<(Int, Int)> {
   var network = Network<(Int, Int)>(), rng = random.new(1)
