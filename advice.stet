@@ -4,21 +4,20 @@ part proofs/advice
 import ./curve
 import ./fraction { Fraction }
 import ./gap { Loss }
-import ./plan { Candidates, Turn }
+import ./plan { Plan, Turn }
 import ./profile { Profile, Stretch }
 import ./rational { Rational }
 import ./timing { RouteFault }
 
 // `profile` has the trips that follow the advice, with their real arrivals. Its stretches are the
-// `turns`, and `candidates` is kept to tell what changing route sooner would cost.
+// plan's turns.
 pub type Advice<Node: Key + Owned + Copy> {
   pub readonly profile: Profile<Node>,
   internal readonly best: Profile<Node>,
-  internal readonly candidates: Candidates,
-  internal readonly turns: List<Turn>,
+  internal readonly plan: Plan,
 }
   claim @profile.curve.spans(@best.curve.start.value(), @best.curve.last_moment())
-  claim @candidates.is_cover(@turns) and are_turns(@profile.stretches, @turns)
+  claim are_turns(@profile.stretches, @plan.turns)
 
 // Whether the stretches start and end where the turns do.
 spec fn are_turns<Node: Key + Owned + Copy>(stretches: [Stretch<Node>], turns: [Turn]) -> Bool {
@@ -50,15 +49,14 @@ StepError is Shown {
 internal fn Advice.of(
   take profile: Profile<Node>,
   take best: Profile<Node>,
-  take candidates: Candidates,
-  take turns: List<Turn>,
+  take planned: Plan,
 ) -> Advice<Node> {
   proved require profile.curve.spans(best.curve.start.value(), best.curve.last_moment())
-  proved require candidates.is_cover(turns) and are_turns(profile.stretches, turns)
+  proved require are_turns(profile.stretches, planned.turns)
   claim identical(result.profile, old profile) and identical(result.best, old best)
-  claim result.candidates == old candidates and result.turns == old turns
+  claim result.plan == old planned
 
-  Advice { profile, best, candidates, turns }
+  Advice { profile, best, plan: planned }
 }
 
 // Returns the most that following the advice loses to the best route, and the first departure that
@@ -88,10 +86,10 @@ pub fn Advice.on_clock(self, step: Fraction) -> List<Stretch<Node>> fails StepEr
   for at in 1..stretches.size {
     invariant every i in 1..at {
       stretches[i - 1].end == stretches[i].start
-        and @candidates.is_clock_change(@turns[i - 1], @turns[i], step.value(), stretches[i].start)
+        and @plan.is_clock_change(i, step.value(), stretches[i].start)
     }
 
-    change = @candidates.clock_change(@turns[at - 1], @turns[at], step)
+    change = @plan.clock_change(at, step)
     stretches[at - 1].end = change
     stretches[at].start = change
   }
@@ -116,7 +114,6 @@ internal spec fn Advice.is_kept_by(self, stretches: [Stretch<Node>]) -> Bool {
 
 // Whether each of the stretches' changes is where the advice's belongs on the clock.
 internal spec fn Advice.is_clocked_by(self, stretches: [Stretch<Node>], step: Rational) -> Bool {
-  stretches.size == @turns.size and every i in 1..stretches.size {
-    @candidates.is_clock_change(@turns[i - 1], @turns[i], step, stretches[i].start)
-  }
+  stretches.size == @plan.turns.size
+    and every i in 1..stretches.size { @plan.is_clock_change(i, step, stretches[i].start) }
 }

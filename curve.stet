@@ -415,6 +415,12 @@ fn Curve.first_arrival(self) -> Ratio {
   arrival
 }
 
+pub fn Curve.has(self, departure: Ratio) -> Bool {
+  claim result == @covers(departure.value())
+
+  @pieces.size > 0 and @start.compare(departure) <= 0 and departure.compare(@end()) <= 0
+}
+
 pub fn Curve.shrink_to_fit(edit self) {
   claim self == old self
 

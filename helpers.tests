@@ -1,5 +1,6 @@
 // What the tests of the package's calls share.
 import random
+import ./graph { Edge, Graph }
 import ./model { Town }
 import ./rushhour { Fraction, Loss, Network, Point, Profile, Stretch, TravelTime }
 
@@ -11,6 +12,16 @@ pub fn network_of(town: Town) -> Network<Int> {
   }
 
   network
+}
+
+pub fn graph_of(town: Town) -> Graph {
+  var roads = Graph()
+  for _ in 0..town.node_count { roads.add_node() }
+  for road in town.roads {
+    _ = roads.add_edge(Edge { from: road.from, to: road.to, travel_time: TravelTime(road.points) })
+  }
+
+  roads
 }
 
 // From 400 to 660, the best way to work is the bridge, then the ring road at 414, and then the

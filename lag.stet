@@ -45,7 +45,8 @@ pub spec fn Leg.lags_between(self, after: Rational, until: Rational) -> Bool {
 pub fn first_lag(entry: Curve, edge: TravelTime, exit: Curve, from: Ratio) -> Ratio? {
   spec leg = Leg { entry, edge, exit }
 
-  proved require entry.covers(from.value()) and exit.spans(entry.start.value(), entry.last_moment())
+  proved require entry.covers(from.value()) and exit.covers(from.value())
+  proved require entry.last_moment().is_at_most(exit.last_moment())
   claim if result is some(first) {
     first.value().is_between(from.value(), entry.last_moment()) and leg.lags_from(first.value())
   }

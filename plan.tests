@@ -1,13 +1,18 @@
-import ./travel { Point }
+import ./helpers { graph_of }
+import ./model { Road, Town }
+import ./travel { Point, TravelTime }
 
 // The plan from 0 to 40, for roads side by side, of which the first few are the driver's own.
 fn plan_for(roads: List<List<Point>>, allowance: Int, own_count: Size = 0) -> Text {
+  town = Town { node_count: 2, roads: roads.map(points => Road { from: 0, to: 1, points }) }
+  network = graph_of(town)
+  routes = List.filled_by(roads.size, id => List.filled(1, Size(id)))
   window = Curve.standstill(Fraction(0).ratio, Fraction(40).ratio)
   curves = roads.map(points => window.then(TravelTime(points)))
   var best = copy curves[0]
   for arrivals in curves { best = best.lower_envelope(arrivals) else continue }
 
-  turns = Candidates(curves, own_count, best, Fraction(allowance)).plan()
+  turns = Plan(network, Candidates(network, routes, own_count, best, Fraction(allowance))).turns
   turns.map(turn => "{turn.start}..{turn.end} by {turn.candidate}").join(", ")
 }
 

@@ -61,9 +61,8 @@ pub fn Profile.at(self, departure: Fraction) -> Trip<Node>? {
       and @gives(best)
   }
 
-  moment = departure.ratio
-  if moment.compare(@curve.start) < 0 or moment.compare(@curve.end()) > 0 { return none }
-  @trip(moment)
+  if not @curve.has(departure.ratio) { return none }
+  @trip(departure.ratio)
 }
 
 // Returns the trip that takes the least time. If several do, it's the first to leave.

@@ -6,11 +6,13 @@ part proofs/rushhour
 part proofs/advising
 
 import ./advice
+import ./candidates { Candidates }
+import ./choice
 import ./closings { Closings, Contest }
 import ./fraction
 import ./gap
 import ./graph { Edge, Graph }
-import ./plan { Candidates, Turn }
+import ./plan { Plan, Turn }
 import ./profile
 import ./rational { Rational }
 import ./sweep { Swept, sweep }
@@ -234,21 +236,26 @@ pub fn Network.advise(
 
   best = try @profile(from, to, start, end)
   routes = candidate_routes(own, best)
-  curves = routes.map(edges => timing.arrivals(@graph, edges, start.ratio, end.ratio))
-  candidates = Candidates(curves, own.size, best.curve, allowance)
-  turns = candidates.plan()
-  stretches = turns.map(turn => @stretch(origin, routes[turn.candidate], turn))
-  spec entrants = Entrants { origin, destination, routes, candidates, allowance: allowance.value() }
-  proof plan_tiles(self, entrants, turns, stretches)
-
-  followed = Profile<Node>.of(candidates.arrivals(turns), stretches)
-  proof {
-    entrants_are_ready(self, entrants, own, best)
-    plan_is_followed(self, entrants, turns, followed)
-    plan_is_fewest(self, entrants, turns, followed.stretches, own, best)
+  planned = Plan(@graph, Candidates(@graph, routes, own.size, best.curve, allowance))
+  stretches =
+    planned.turns.map(turn => @stretch(origin, planned.candidates.routes[turn.candidate], turn))
+  spec entrants = Entrants {
+    origin,
+    destination,
+    candidates: planned.candidates,
+    allowance: allowance.value(),
   }
 
-  given = Advice<Node>.of(followed, best, candidates, turns)
+  proof plan_tiles(self, entrants, planned.turns, stretches)
+
+  followed = Profile<Node>.of(planned.arrivals(), stretches)
+  proof {
+    entrants_are_ready(self, entrants, own, best)
+    plan_is_followed(self, entrants, planned.turns, followed)
+    plan_is_fewest(self, entrants, planned.turns, followed.stretches, own, best)
+  }
+
+  given = Advice<Node>.of(followed, best, planned)
   proof plan_is_kept(self, entrants, given)
   given
 }

@@ -1,5 +1,5 @@
 import random
-import ./helpers { city, draw_street, network_of }
+import ./helpers { city, draw_street, graph_of, network_of }
 import ./model { Road, Town }
 import ./rushhour { Fraction, Network, Point, Profile, TravelTime }
 
@@ -80,13 +80,8 @@ fn draw_transfers(edit rng: random.Rng) -> Town {
 
 // Sweeps a whole day, from node 0.
 fn sweep_day(town: Town, destination: Int) -> Swept {
-  var roads = Graph()
-  for _ in 0..town.node_count { roads.add_node() }
-  for Road { from, to, points } in town.roads {
-    _ = roads.add_edge(Edge { from, to, travel_time: TravelTime(points) })
-  }
-
-  sweep(roads, 0, destination, Fraction(0).ratio, Fraction(day).ratio) else panic("there's a route")
+  sweep(graph_of(town), 0, destination, Fraction(0).ratio, Fraction(day).ratio)
+    else panic("there's a route")
 }
 
 // A node gets a curve as soon as an edge to it is tried.

@@ -64,6 +64,24 @@ pub fn arrivals(graph: Graph, route: [EdgeId], start: Ratio, end: Ratio) -> Curv
   so_far
 }
 
+// Returns a moment that's no later than a route's arrival, and very close to it. That's far quicker
+// to find, since it gains no digits along the way.
+pub fn soonest(graph: Graph, route: [EdgeId], departure: Ratio) -> Ratio {
+  claim result.value().is_at_most(graph.arrival_by(route, departure.value()))
+
+  var now = departure.rounded_down()
+  for at, id in route {
+    invariant now.value().is_at_most(graph.arrival_by(route[..at], departure.value()))
+
+    edge = graph.edges[id].travel_time
+    index = edge.line_after(now)
+    proof stays_sooner(graph, route[..at + 1], departure.value(), index, now.value())
+    now = edge.lines[index].arrival(now).rounded_down()
+  }
+
+  now
+}
+
 // Whether the curve has the real arrivals by `route`.
 pub spec fn is_timed(curve: Curve, graph: Graph, route: [EdgeId]) -> Bool {
   opaque

@@ -1,5 +1,5 @@
 import random
-import ./helpers { describe, ferry_town, network_of, outline, ring_town, spread }
+import ./helpers { describe, ferry_town, graph_of, network_of, outline, ring_town, spread }
 import ./model
 import ./rushhour { Fraction, Network, Point, Profile, TravelTime }
 
@@ -57,6 +57,15 @@ test "a route of my own arrives as its edges do, one after another" (seed: u64) 
   for departure in spread(start, end, 20) + timed.points().map(point => point.departure) {
     expect timed.at(departure)?.arrival == town.arrival_by(edges, departure)
   }
+}
+
+test "the soonest that a route could arrive is just before it does, if not then" (seed: u64) {
+  var rng = random.new(seed)
+  town = model.draw_town(edit rng)
+  (edges, departure) = (town.draw_walk(edit rng, 0), Fraction(rng.below(100) - 30, 7))
+  bound = Fraction.from_ratio(soonest(graph_of(town), edges, departure.ratio))
+  early_by = town.arrival_by(edges, departure).sub(bound)
+  expect early_by.compare(Fraction(0)) >= 0 and early_by.compare(Fraction(1, 1000)) < 0
 }
 
 // A search would try each of the other roads, and so take far longer than a test may.

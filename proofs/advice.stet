@@ -6,7 +6,7 @@ proof fn clock_keeps_advice<Node: Key + Owned + Copy>(
   stretches: [Stretch<Node>],
   step: Rational,
 ) {
-  spec turns = advice.turns
+  spec turns = advice.plan.turns
 
   require advice.is_clocked_by(stretches, step)
   require stretches[0].start == turns[0].start,
@@ -18,7 +18,7 @@ proof fn clock_keeps_advice<Node: Key + Owned + Copy>(
 
   prove every i, turn in turns { stretches[i].start.value().is_at_most(turn.start.value()) } by {
     if i > 0 {
-      prove advice.candidates.is_clock_change(turns[i - 1], turn, step, stretches[i].start)
+      prove advice.plan.is_clock_change(i, step, stretches[i].start)
     }
   }
 
@@ -28,12 +28,17 @@ proof fn clock_keeps_advice<Node: Key + Owned + Copy>(
       and (stretches[i].end == turn.end or turn.start.value().is_below(end))
   } by {
     if i + 1 < turns.size {
-      prove advice.candidates.is_clock_change(turn, turns[i + 1], step, stretches[i + 1].start)
+      prove advice.plan.is_clock_change(i + 1, step, stretches[i + 1].start)
     }
   }
 
   prove every i, stretch in stretches { stretch.start.value().is_at_most(stretch.end.value()) } by {
-    prove advice.profile.stretches[i].start.value()
-      .is_at_most(advice.profile.stretches[i].end.value())
+    prove advice.plan.candidates.is_good(
+      turns[i].candidate,
+      turns[i].start.value(),
+      turns[i].end.value(),
+    )
+    prove stretch.start.value().is_at_most(turns[i].start.value())
+    prove turns[i].start.value().is_at_most(stretch.end.value())
   }
 }

@@ -1,23 +1,16 @@
 // The lemmas that tie a plan's numbered candidates, and a curve's losses, to a network's routes.
 part of rushhour
 
-// The routes that advice chooses among, with their curves.
-spec data Entrants {
-  origin: Size,
-  destination: Size,
-  routes: List<List<EdgeId>>,
-  candidates: Candidates,
-  allowance: Rational,
-}
+// The routes that advice chooses among, with the question that they answer.
+spec data Entrants { origin: Size, destination: Size, candidates: Candidates, allowance: Rational }
 
-// Whether each route joins the two nodes, and its curve has its real arrivals.
-spec fn Network.has_timed(self, entrants: Entrants) -> Bool {
+// Whether each route is this network's, and joins the two nodes.
+spec fn Network.has_routes(self, entrants: Entrants) -> Bool {
   entrants.origin < @nodes.size
     and entrants.destination < @nodes.size
-    and entrants.routes.size == entrants.candidates.curves.size
-    and every i, edges in entrants.routes {
+    and entrants.candidates.graph == @graph
+    and every edges in entrants.candidates.routes {
       @graph.leads(edges, entrants.origin, entrants.destination)
-        and timing.is_timed(entrants.candidates.curves[i], @graph, edges)
     }
 }
 
@@ -44,12 +37,12 @@ spec fn Network.spells_plan(
   turns.size == stretches.size and every i, stretch in stretches {
     stretch.start == turns[i].start
       and stretch.end == turns[i].end
-      and entrants.routes.get(turns[i].candidate) is some(edges)
+      and entrants.candidates.routes.get(turns[i].candidate) is some(edges)
       and @spells(stretch.route, entrants.origin, edges)
   }
 }
 
-// Whether the curves that the advice keeps are those of its routes, and of its allowance.
+// Whether the plan that the advice keeps is for its routes, and for its allowance.
 internal spec fn Network.is_planned(
   self,
   from: Node,
@@ -68,10 +61,10 @@ internal spec fn Network.is_planned(
 }
 
 spec fn Network.has_planned(self, entrants: Entrants, given: Advice<Node>) -> Bool {
-  @has_timed(entrants)
+  @has_routes(entrants)
     and @has_limited(entrants, given.best)
-    and @spells_plan(entrants, given.turns, given.profile.stretches)
-    and entrants.candidates == given.candidates
+    and @spells_plan(entrants, given.plan.turns, given.profile.stretches)
+    and entrants.candidates == given.plan.candidates
 }
 
 proof fn plan_is_kept<Node: Key + Owned + Copy>(
@@ -99,8 +92,8 @@ proof fn entrants_are_ready<Node: Key + Owned + Copy>(
     network.graph.leads(edges, entrants.origin, entrants.destination)
   }
 
-  require every edges in entrants.routes { is_candidate(edges, own, best) }
-  claim every edges in entrants.routes {
+  require every edges in entrants.candidates.routes { is_candidate(edges, own, best) }
+  claim every edges in entrants.candidates.routes {
     network.graph.leads(edges, entrants.origin, entrants.destination)
   }
 
@@ -120,7 +113,7 @@ proof fn plan_tiles<Node: Key + Owned + Copy>(
 ) {
   spec best = entrants.candidates.best
 
-  require network.spells_plan(entrants, turns, stretches), entrants.candidates.is_cover(turns)
+  require network.spells_plan(entrants, turns, stretches), plan.is_cover(entrants.candidates, turns)
 
   claim profile.tiles(stretches, best.start.value(), best.last_moment())
 }
@@ -131,8 +124,8 @@ proof fn plan_is_followed<Node: Key + Owned + Copy>(
   turns: [Turn],
   followed: Profile<Node>,
 ) {
-  require network.has_timed(entrants), network.spells_plan(entrants, turns, followed.stretches)
-  require every turn in turns { entrants.candidates.is_taken(turn, followed.curve) }
+  require network.has_routes(entrants), network.spells_plan(entrants, turns, followed.stretches)
+  require every turn in turns { plan.is_taken(entrants.candidates, turn, followed.curve) }
   require followed.curve.spans(
     entrants.candidates.best.start.value(),
     entrants.candidates.best.last_moment(),
@@ -151,10 +144,8 @@ proof fn plan_is_followed<Node: Key + Owned + Copy>(
       }
     }
   } by {
-    arrivals = entrants.candidates.curves[turns[i].candidate]
-    unfold entrants.candidates.is_taken(turns[i], followed.curve)
-    prove arrivals.covers(t)
-    unfold timing.is_timed(arrivals, network.graph, stretch.route.edges)
+    unfold plan.is_taken(entrants.candidates, turns[i], followed.curve)
+    unfold entrants.candidates.arrival(turns[i].candidate, t)
   }
 }
 
@@ -166,25 +157,24 @@ proof fn limit_is_right<Node: Key + Owned + Copy>(
   candidate: Size,
   stretch: Stretch<Node>,
 ) {
-  require network.has_timed(entrants), network.has_limited(entrants, best)
+  require network.has_routes(entrants), network.has_limited(entrants, best)
 
   spec from = network.nodes[entrants.origin]
   spec to = network.nodes[entrants.destination]
   spec candidates = entrants.candidates
   spec (start, end) = (stretch.start.value(), stretch.end.value())
 
-  require entrants.routes.get(candidate) == stretch.route.edges,
+  require entrants.candidates.routes.get(candidate) == stretch.route.edges,
     network.is_route(stretch.route, from, to)
   require candidates.are_in_window(start, end)
 
   claim candidates.is_good(candidate, start, end)
     == network.is_good_enough(from, to, stretch, entrants.allowance)
 
-  arrivals = candidates.curves[candidate]
   prove every t: Rational {
-    if stretch.covers(t) { arrivals.at(t).equals(network.arrival_by(stretch.route, t)) }
+    candidates.arrival(candidate, t) == network.arrival_by(stretch.route, t)
   } by {
-    prove arrivals.covers(t)
+    unfold candidates.arrival(candidate, t)
   }
 
   if candidates.is_good(candidate, start, end) {
@@ -197,16 +187,18 @@ proof fn limit_is_right<Node: Key + Owned + Copy>(
       }
     } by {
       has_best_route(network, from, to, best, t)
-      prove arrivals.at(t).is_at_most(candidates.limit.at(t))
+      prove candidates.arrival(candidate, t).is_at_most(candidates.limit.at(t))
     }
   } else if network.is_good_enough(from, to, stretch, entrants.allowance) {
     prove every t: Rational {
-      if stretch.covers(t) { arrivals.at(t).is_at_most(candidates.limit.at(t)) }
+      if stretch.covers(t) {
+        candidates.arrival(candidate, t).is_at_most(candidates.limit.at(t))
+      }
     } by {
       has_best_route(network, from, to, best, t)
       prove every other: Route<Node> {
         if network.is_best(from, to, other, t, best.curve.at(t)) {
-          arrivals.at(t).is_at_most(candidates.limit.at(t))
+          candidates.arrival(candidate, t).is_at_most(candidates.limit.at(t))
         }
       } by {
         rational.sums_keep_order(network.arrival_by(other, t), best.curve.at(t), entrants.allowance)
@@ -236,11 +228,14 @@ proof fn plan_is_fewest<Node: Key + Owned + Copy>(
   own: [List<EdgeId>],
   best: Profile<Node>,
 ) {
-  require network.has_timed(entrants), network.has_limited(entrants, best)
-  require network.spells_plan(entrants, turns, stretches), entrants.candidates.is_cover(turns)
-  require every edges: List<EdgeId> { entrants.routes.has(edges) == is_candidate(edges, own, best) }
+  require network.has_routes(entrants), network.has_limited(entrants, best)
+  require network.spells_plan(entrants, turns, stretches), plan.is_cover(entrants.candidates, turns)
+  require every edges: List<EdgeId> {
+    entrants.candidates.routes.has(edges) == is_candidate(edges, own, best)
+  }
+
   require any longest: List<Turn> {
-    entrants.candidates.are_longest(longest) and longest.size == turns.size
+    plan.are_longest(entrants.candidates, longest) and longest.size == turns.size
   }
 
   require profile.tiles(stretches, best.curve.start.value(), best.curve.last_moment())
@@ -254,14 +249,14 @@ proof fn plan_is_fewest<Node: Key + Owned + Copy>(
     is_candidate(stretch.route.edges, own, best)
       and network.is_good_enough(from, to, stretch, entrants.allowance)
   } by {
-    prove entrants.routes.has(stretch.route.edges)
+    prove entrants.candidates.routes.has(stretch.route.edges)
     limit_is_right(network, entrants, best, turns[i].candidate, stretch)
   }
 
   prove every other: List<Stretch<Node>> {
     every longest: List<Turn> {
       if network.is_advisable(from, to, other, entrants.allowance, own, best)
-          and entrants.candidates.are_longest(longest) {
+          and plan.are_longest(entrants.candidates, longest) {
         longest.size <= other.size
       }
     }
@@ -291,8 +286,10 @@ proof fn rival_is_good<Node: Key + Owned + Copy>(
   own: [List<EdgeId>],
   best: Profile<Node>,
 ) {
-  require network.has_timed(entrants), network.has_limited(entrants, best)
-  require every edges: List<EdgeId> { entrants.routes.has(edges) == is_candidate(edges, own, best) }
+  require network.has_routes(entrants), network.has_limited(entrants, best)
+  require every edges: List<EdgeId> {
+    entrants.candidates.routes.has(edges) == is_candidate(edges, own, best)
+  }
 
   spec from = network.nodes[entrants.origin]
   spec to = network.nodes[entrants.destination]
@@ -307,8 +304,8 @@ proof fn rival_is_good<Node: Key + Owned + Copy>(
     }
   } by {
     profile.is_in_window(other, best.curve.start.value(), best.curve.last_moment(), i)
-    prove entrants.routes.has(stretch.route.edges)
-    if entrants.routes.find(stretch.route.edges) is some(candidate) {
+    prove entrants.candidates.routes.has(stretch.route.edges)
+    if entrants.candidates.routes.find(stretch.route.edges) is some(candidate) {
       limit_is_right(network, entrants, best, candidate, stretch)
     }
   }
@@ -319,7 +316,7 @@ proof fn longest_are_fewest<Node: Key + Owned + Copy>(
   longest: [Turn],
   other: [Stretch<Node>],
 ) {
-  require candidates.are_longest(longest), could_be_taken(candidates, other)
+  require plan.are_longest(candidates, longest), could_be_taken(candidates, other)
   claim longest.size <= other.size
 
   if other.size < longest.size { turns_keep_ahead(candidates, longest, other, other.size - 1) }
@@ -332,7 +329,7 @@ proof fn turns_keep_ahead<Node: Key + Owned + Copy>(
   other: [Stretch<Node>],
   index: Int,
 ) {
-  require candidates.are_longest(longest), could_be_taken(candidates, other)
+  require plan.are_longest(candidates, longest), could_be_taken(candidates, other)
   require 0 <= index < longest.size, index < other.size
   decreases index
   claim other[index].end.value().is_at_most(longest[index].end.value())
@@ -342,7 +339,7 @@ proof fn turns_keep_ahead<Node: Key + Owned + Copy>(
   (rival, turn) = (other[index], longest[index])
   prove rival.start.value().is_at_most(turn.start.value())
   prove candidates.is_good(turn.candidate, turn.start.value(), turn.end.value())
-  prove candidates.none_outlasts(turn.start.value(), turn.end.value())
+  prove choice.none_outlasts(candidates, turn.start.value(), turn.end.value())
   prove every candidate: Size {
     if candidates.is_good(candidate, rival.start.value(), rival.end.value())
         and turn.start.value().is_at_most(rival.end.value()) {
@@ -437,12 +434,12 @@ internal proof fn clock_change_is_real<Node: Key + Owned + Copy>(
   index: Int,
   change: Fraction,
 ) {
-  require network.is_planned(from, to, given, allowance), 0 < index < given.turns.size
+  require network.is_planned(from, to, given, allowance), 0 < index < given.plan.turns.size
 
-  spec (turn, next) = (given.turns[index - 1], given.turns[index])
+  spec (turn, next) = (given.plan.turns[index - 1], given.plan.turns[index])
   spec (before, after) = (given.profile.stretches[index - 1], given.profile.stretches[index])
 
-  require given.candidates.is_clock_change(turn, next, step, change)
+  require given.plan.is_clock_change(index, step, change)
 
   claim network.is_clock_change(from, to, before, after, allowance, step, change)
 
@@ -454,7 +451,7 @@ internal proof fn clock_change_is_real<Node: Key + Owned + Copy>(
           and network.nodes[entrants.destination] == to
           and entrants.allowance == allowance
           and t.is_between(turn.start.value(), turn.end.value()) {
-        given.candidates.is_harmless(turn, next, t)
+        plan.is_harmless(given.plan.candidates, turn, next, t)
           == (network.is_good_enough(from, to, Stretch { ..after, start: tick }, allowance)
             and network.arrival_by(before.route, t).is_at_most(network.arrival_by(after.route, t)))
       }
@@ -471,28 +468,26 @@ proof fn harm_is_real<Node: Key + Owned + Copy>(
   index: Int,
   tick: Fraction,
 ) {
-  require network.has_planned(entrants, given), 0 < index < given.turns.size
+  require network.has_planned(entrants, given), 0 < index < given.plan.turns.size
 
   spec (from, to) = (network.nodes[entrants.origin], network.nodes[entrants.destination])
-  spec (turn, next) = (given.turns[index - 1], given.turns[index])
+  spec (turn, next) = (given.plan.turns[index - 1], given.plan.turns[index])
   spec (before, after) = (given.profile.stretches[index - 1], given.profile.stretches[index])
   spec t = tick.value()
 
   require t.is_between(turn.start.value(), turn.end.value())
 
-  claim given.candidates.is_harmless(turn, next, t)
+  claim plan.is_harmless(given.plan.candidates, turn, next, t)
     == (network.is_good_enough(from, to, Stretch { ..after, start: tick }, entrants.allowance)
       and network.arrival_by(before.route, t).is_at_most(network.arrival_by(after.route, t)))
 
-  candidates = given.candidates
+  candidates = given.plan.candidates
   prove candidates.is_good(turn.candidate, turn.start.value(), turn.end.value())
   prove candidates.is_good(next.candidate, next.start.value(), next.end.value())
   prove candidates.are_in_window(t, next.end.value())
   limit_is_right(network, entrants, given.best, next.candidate, Stretch { ..after, start: tick })
-  (first, second) = (candidates.curves[turn.candidate], candidates.curves[next.candidate])
-  prove first.covers(t) and second.covers(t)
-  prove timing.is_timed(first, network.graph, before.route.edges)
-  prove timing.is_timed(second, network.graph, after.route.edges)
-  prove first.at(t).equals(network.arrival_by(before.route, t))
-  prove second.at(t).equals(network.arrival_by(after.route, t))
+  unfold candidates.arrival(turn.candidate, t)
+  unfold candidates.arrival(next.candidate, t)
+  prove candidates.arrival(turn.candidate, t) == network.arrival_by(before.route, t)
+  prove candidates.arrival(next.candidate, t) == network.arrival_by(after.route, t)
 }

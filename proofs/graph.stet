@@ -301,3 +301,22 @@ pub proof fn prefix_leads(graph: Graph, route: [EdgeId], from: Size, to: Size, s
     prefix_leads(graph, before, from, graph.edges[route[route.size - 1]].from, size)
   }
 }
+
+pub proof fn edges_keep_order(roads: Graph, route: [EdgeId], early: Rational, late: Rational) {
+  decreases route.size
+  claim if early.is_at_most(late) {
+    roads.arrival_by(route, early).is_at_most(roads.arrival_by(route, late))
+  }
+
+  if route.last() is some(id) {
+    before = route[..route.size - 1]
+    edges_keep_order(roads, before, early, late)
+    if roads.edges.get(id) is some(edge) {
+      travel.later_never_arrives_earlier(
+        edge.travel_time,
+        roads.arrival_by(before, early),
+        roads.arrival_by(before, late),
+      )
+    }
+  }
+}

@@ -192,26 +192,7 @@ internal proof fn route_keeps_order<Node: Key + Owned + Copy>(
     network.arrival_by(route, early).is_at_most(network.arrival_by(route, late))
   }
 
-  edges_keep_order(network.graph, route.edges, early, late)
-}
-
-proof fn edges_keep_order(roads: Graph, route: [EdgeId], early: Rational, late: Rational) {
-  decreases route.size
-  claim if early.is_at_most(late) {
-    roads.arrival_by(route, early).is_at_most(roads.arrival_by(route, late))
-  }
-
-  if route.last() is some(id) {
-    before = route[..route.size - 1]
-    edges_keep_order(roads, before, early, late)
-    if roads.edges.get(id) is some(edge) {
-      travel.later_never_arrives_earlier(
-        edge.travel_time,
-        roads.arrival_by(before, early),
-        roads.arrival_by(before, late),
-      )
-    }
-  }
+  graph.edges_keep_order(network.graph, route.edges, early, late)
 }
 
 spec fn Network.twin_of_edge(self, other: Network<Node>, id: EdgeId) -> EdgeId {

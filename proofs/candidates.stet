@@ -1,0 +1,270 @@
+// The lemmas behind the claims in candidates.stet.
+part of candidates
+
+proof fn goes_by_route(candidates: Candidates, candidate: Size, t: Rational) {
+  claim if candidates.routes.get(candidate) is some(route) {
+    candidates.arrival(candidate, t) == candidates.graph.arrival_by(route, t)
+  }
+}
+
+pub proof fn keeps_order(candidates: Candidates, candidate: Size, early: Rational, late: Rational) {
+  require early.is_at_most(late)
+  claim candidates.arrival(candidate, early).is_at_most(candidates.arrival(candidate, late))
+
+  unfold candidates.arrival(candidate, early)
+  unfold candidates.arrival(candidate, late)
+  if candidates.routes.get(candidate) is some(route) {
+    graph.edges_keep_order(candidates.graph, route, early, late)
+  }
+}
+
+proof fn piece_is_in_window(candidates: Candidates, at: Int, t: Rational) {
+  spec limit = candidates.limit
+
+  require 0 <= at < limit.pieces.size, t.is_between(limit.boundary(at), limit.boundary(at + 1))
+
+  claim candidates.are_in_window(t, limit.pieces[at].end.value())
+
+  curve.boundaries_rise(limit, 0, at)
+  curve.boundaries_rise(limit, at + 1, limit.pieces.size)
+}
+
+proof fn route_is_timed(candidates: Candidates, candidate: Size, arrivals: Curve) {
+  require candidate < candidates.routes.size, arrivals.pieces.size > 0
+  require timing.is_timed(arrivals, candidates.graph, candidates.routes[candidate])
+  require candidates.are_in_window(arrivals.start.value(), arrivals.last_moment())
+  claim candidates.is_timed(candidate, arrivals)
+
+  unfold timing.is_timed(arrivals, candidates.graph, candidates.routes[candidate])
+  prove every t: Rational {
+    if arrivals.covers(t) { arrivals.at(t).equals(candidates.arrival(candidate, t)) }
+  } by {
+    goes_by_route(candidates, candidate, t)
+  }
+}
+
+pub proof fn is_timed_at(candidates: Candidates, candidate: Size, arrivals: Curve, t: Rational) {
+  require candidates.is_timed(candidate, arrivals), arrivals.covers(t)
+  claim arrivals.at(t).equals(candidates.arrival(candidate, t))
+
+  unfold candidates.is_timed(candidate, arrivals)
+}
+
+proof fn part_is_timed(candidates: Candidates, candidate: Size, whole: Curve, cut: Curve) {
+  require candidates.is_timed(candidate, whole), cut.pieces.size > 0
+  require whole.covers(cut.start.value()), whole.covers(cut.last_moment())
+  require every t: Rational {
+    if cut.covers(t) { cut.at(t).equals(whole.at(t)) }
+  }
+
+  claim candidates.is_timed(candidate, cut)
+
+  curve.boundaries_rise(cut, 0, cut.pieces.size)
+  prove every t: Rational {
+    if cut.covers(t) { cut.at(t).equals(candidates.arrival(candidate, t)) }
+  } by {
+    is_timed_at(candidates, candidate, whole, t)
+  }
+}
+
+pub proof fn is_good_at(
+  candidates: Candidates,
+  candidate: Size,
+  from: Rational,
+  to: Rational,
+  t: Rational,
+) {
+  require candidates.is_good(candidate, from, to), t.is_between(from, to)
+  claim candidates.arrival(candidate, t).is_at_most(candidates.limit.at(t))
+
+  unfold candidates.is_good(candidate, from, to)
+}
+
+pub proof fn is_good_between(
+  candidates: Candidates,
+  candidate: Size,
+  start: Rational,
+  end: Rational,
+  from: Rational,
+  to: Rational,
+) {
+  require candidates.is_good(candidate, start, end), from.is_between(start, to), to.is_at_most(end)
+  claim candidates.is_good(candidate, from, to)
+
+  prove every t: Rational {
+    if t.is_between(from, to) {
+      candidates.arrival(candidate, t).is_at_most(candidates.limit.at(t))
+    }
+  } by {
+    is_good_at(candidates, candidate, start, end, t)
+  }
+}
+
+proof fn starts_good(candidates: Candidates, candidate: Size, start: Rational) {
+  require candidate < candidates.routes.size, candidates.best.covers(start)
+  require candidates.arrival(candidate, start).is_at_most(candidates.limit.at(start))
+  claim candidates.is_good(candidate, start, start)
+
+  prove every t: Rational {
+    if t.is_between(start, start) {
+      candidates.arrival(candidate, t).is_at_most(candidates.limit.at(t))
+    }
+  } by {
+    keeps_order(candidates, candidate, t, start)
+    curve.keeps_order_of(candidates.limit, start, t)
+  }
+}
+
+pub proof fn stays_good(
+  candidates: Candidates,
+  candidate: Size,
+  start: Rational,
+  joint: Rational,
+  end: Rational,
+) {
+  require candidates.is_good(candidate, start, joint), candidates.is_good(candidate, joint, end)
+  claim candidates.is_good(candidate, start, end)
+  claim if candidates.best.last_moment().is_at_most(end)
+      or candidates.stops_by(candidate, joint, end) {
+    candidates.stops_by(candidate, start, end)
+  } by {
+    prove every until: Rational {
+      if candidates.is_good(candidate, start, until) { until.is_at_most(end) }
+    } by {
+      if joint.is_at_most(until) {
+        is_good_between(candidates, candidate, start, until, joint, until)
+      }
+    }
+  }
+
+  prove every t: Rational {
+    if t.is_between(start, end) {
+      candidates.arrival(candidate, t).is_at_most(candidates.limit.at(t))
+    }
+  } by {
+    if t.is_at_most(joint) {
+      is_good_at(candidates, candidate, start, joint, t)
+    } else {
+      is_good_at(candidates, candidate, joint, end, t)
+    }
+  }
+}
+
+// A candidate that's too late at `t` can't last beyond that.
+pub proof fn is_ruled_out(
+  candidates: Candidates,
+  candidate: Size,
+  start: Rational,
+  t: Rational,
+  end: Rational,
+) {
+  require t.is_between(start, end),
+    candidates.limit.at(t).is_below(candidates.arrival(candidate, t))
+  claim candidates.stops_by(candidate, start, end)
+
+  prove every until: Rational {
+    if candidates.is_good(candidate, start, until) { until.is_at_most(end) }
+  } by {
+    if t.is_at_most(until) { is_good_at(candidates, candidate, start, until, t) }
+  }
+}
+
+pub proof fn lasts_as_long(
+  candidates: Candidates,
+  candidate: Size,
+  start: Rational,
+  end: Rational,
+  same: Rational,
+) {
+  require candidates.lasts(candidate, start, end), end.equals(same)
+  claim candidates.lasts(candidate, start, same)
+
+  keeps_order(candidates, candidate, end, same)
+  curve.keeps_order_of(candidates.limit, end, same)
+  is_good_between(candidates, candidate, start, end, start, same)
+}
+
+spec fn lags_if_late(leg: Leg) -> Bool {
+  (every t: Rational { leg.edge.at(t).equals(t) })
+    and every t: Rational { leg.lags(t) == leg.exit.at(t).is_below(leg.entry.at(t)) }
+}
+
+proof fn lags_when_late(leg: Leg) {
+  require any zero: Rational {
+    zero.is_quotient(0, 1) and every t: Rational { leg.edge.at(t).equals(t.plus(zero)) }
+  }
+
+  claim lags_if_late(leg)
+}
+
+proof fn lasts_until_lag(
+  candidates: Candidates,
+  candidate: Size,
+  leg: Leg,
+  start: Rational,
+  last: Rational,
+) {
+  spec end = leg.entry.last_moment()
+
+  require candidates.is_timed(candidate, leg.entry), candidates.limit == leg.exit, lags_if_late(leg)
+  require leg.entry.covers(start), last.is_between(start, end), leg.keeps_up(start, last)
+  require end.is_at_most(last)
+    or (leg.lags_from(last) and leg.exit.at(last).is_at_most(leg.edge.at(leg.entry.at(last))))
+
+  claim candidates.is_good(candidate, start, last)
+  claim if last.is_below(end) {
+    candidates.runs_out(candidate, last) and candidates.stops_by(candidate, start, last)
+  }
+
+  unfold leg.keeps_up(start, last)
+  prove every t: Rational {
+    if t.is_between(start, last) {
+      candidates.arrival(candidate, t).is_at_most(candidates.limit.at(t))
+    }
+  } by {
+    is_timed_at(candidates, candidate, leg.entry, t)
+    prove not leg.lags(t)
+  }
+
+  if last.is_below(end) {
+    is_timed_at(candidates, candidate, leg.entry, last)
+    prove not leg.lags(last)
+    prove every later: Rational {
+      if last.is_below(later) and leg.lags_between(last, later) {
+        candidates.stops_by(candidate, start, last)
+      }
+    } by {
+      stops_at_lag(candidates, candidate, leg, start, last, later)
+    }
+  }
+}
+
+proof fn stops_at_lag(
+  candidates: Candidates,
+  candidate: Size,
+  leg: Leg,
+  start: Rational,
+  last: Rational,
+  later: Rational,
+) {
+  spec end = leg.entry.last_moment()
+
+  require candidates.is_timed(candidate, leg.entry), candidates.limit == leg.exit, lags_if_late(leg)
+  require leg.entry.covers(start), start.is_at_most(last), last.is_below(end)
+  require last.is_below(later), leg.lags_between(last, later)
+
+  claim candidates.stops_by(candidate, start, last)
+
+  unfold leg.lags_between(last, later)
+  prove every until: Rational {
+    if candidates.is_good(candidate, start, until) { until.is_at_most(last) }
+  } by {
+    if last.is_below(until) {
+      sooner = if later.is_at_most(until) { later } else { until }
+      t = if sooner.is_at_most(end) { sooner } else { end }
+      prove leg.lags(t)
+      is_timed_at(candidates, candidate, leg.entry, t)
+      is_good_at(candidates, candidate, start, until, t)
+    }
+  }
+}
