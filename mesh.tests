@@ -1,6 +1,7 @@
 import random
-import ./helpers { grid_streets }
-import ./rushhour { Fraction, Network, Point, TravelTime }
+import ./helpers { grid_streets, network_of, spread }
+import ./model
+import ./rushhour { Fraction, Network, Point, Stretch, TravelTime }
 
 const corner = (0, 0)
 const isle = (-1, 0)
@@ -25,4 +26,25 @@ test "a route crosses a mesh of edges that take no time by the fewest, in any or
   advice = mesh.advise(corner, isle, start, end, Fraction(5)) else panic("there's a route")
   expect advice.best.stretches.map(stretch => stretch.route.edges.size) == [79]
   expect advice.profile.stretches.map(stretch => stretch.route.edges.size) == [79]
+}
+
+test "no part of a best route that never takes any time could have fewer edges" (seed: u64) {
+  var rng = random.new(seed)
+  town = model.draw_mesh(edit rng)
+  last = town.node_count - 1
+  found =
+    network_of(town).profile(0, last, Fraction(-5), Fraction(30)) else panic("there's a route")
+  for Stretch { start, end, route } in found.stretches {
+    for first in 0..route.edges.size {
+      for at in first..route.edges.size {
+        if not town.roads[route.edges[at]].takes_no_time() { break }
+        expect town.fewest_instant_roads(route.nodes[first], route.nodes[at + 1]) == at + 1 - first
+      }
+    }
+
+    // Driving a route checks that it visits no node twice.
+    for departure in spread(start, end, 3) {
+      expect town.drive(0, last, route, departure) == town.settled_arrival(0, last, departure)
+    }
+  }
 }

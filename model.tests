@@ -177,6 +177,41 @@ pub fn draw_town_with_waits(edit rng: random.Rng) -> Town {
   town
 }
 
+// Draws a town in which most roads never take any time. Some of the others take none for a while.
+pub fn draw_mesh(edit rng: random.Rng) -> Town {
+  var town = Town { node_count: 4 + rng.below(20), roads: [] }
+  for from in 0..town.node_count {
+    for to in [from + 1, from - 1, from + rng.below(7) - 3, from + rng.below(7) - 3] {
+      if to < 0 or to >= town.node_count { continue }
+      points: List<Point> = match rng.below(6) {
+        0 => draw_points(edit rng)
+        1 => draw_street(edit rng, 0)
+        2 => [Point(0, 0), Point(9, 0)]
+        else => [Point(0, 0)]
+      }
+
+      town.roads.push(Road { from, to, points })
+    }
+  }
+
+  rng.shuffle(edit town.roads)
+  town
+}
+
+pub fn Road.takes_no_time(self) -> Bool { @points.all(point => point.duration == Fraction(0)) }
+
+// Returns how few roads that never take any time can join two nodes.
+pub fn Town.fewest_instant_roads(self, from: Int, to: Int) -> Int? {
+  var reached = Set.of([from])
+  for count in 0..@node_count {
+    if reached.has(to) { return count }
+    next = @roads.filter(road => road.takes_no_time() and reached.has(road.from))
+    reached.extend(next.map(road => road.to))
+  }
+
+  none
+}
+
 // Draws layers of two nodes, which are joined to both of the next layer's, with some roads back.
 // The roads share three travel times, so long routes tie, part and tie again.
 pub fn draw_ladder(edit rng: random.Rng) -> Town {
