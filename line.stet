@@ -362,6 +362,14 @@ pub fn Line.compare_at(self, other: Line, departure: Ratio) -> Int {
   mine.mul(other.divisor).compare(theirs.mul(@divisor))
 }
 
+pub fn Line.is_instant(self) -> Bool {
+  claim if result {
+    every t: Rational { @at(t).equals(t) }
+  }
+
+  @shift.is_zero() and @scale.compare(@divisor) == 0
+}
+
 pub fn Line.is_parallel(self, other: Line) -> Bool {
   @scale.mul(other.divisor) == other.scale.mul(@divisor)
 }

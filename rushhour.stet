@@ -15,6 +15,7 @@ import ./graph { Edge, Graph }
 import ./plan { Plan, Turn }
 import ./profile
 import ./rational { Rational }
+import ./shortcuts { Shortener }
 import ./sweep { Swept, sweep }
 import ./ties
 import ./timing
@@ -527,10 +528,11 @@ fn Network.stretches(self, swept: Swept) -> List<Stretch<Node>> {
   claim every i in 1..result.size { result[i - 1].end.value().is_below(last) }
   claim every stretch in result { @is_chosen(swept, stretch) }
 
-  var stretches = List<Stretch<Node>>(), known = Closings()
+  var stretches = List<Stretch<Node>>(), known = Closings(), shortener = Shortener()
   var start = Fraction.from_ratio(swept.best.start)
   loop {
     invariant swept.best.covers(start.value())
+    invariant shortener.is_right(@graph, swept.origin, swept.destination)
     invariant every stretch in stretches {
       @is_chosen(swept, stretch) and stretch.end.value().is_below(last)
     }
@@ -541,14 +543,24 @@ fn Network.stretches(self, swept: Swept) -> List<Stretch<Node>> {
       start.value().equals(first)
     }
 
-    choice = ties.longest_lasting(@graph, swept, start.ratio, edit known)
-    end = Fraction.from_ratio(choice.end)
-    stretch = Stretch { start, end, route: @route(swept.origin, choice.edges) }
+    lasting = ties.longest_lasting(@graph, swept, start.ratio, edit known)
+    end = Fraction.from_ratio(lasting.end)
+    proof unfold ties.stays_best(@graph, swept, lasting.edges, start.value(), lasting.end.value())
+    edges = shortener.shorten(@graph, swept.origin, proof_only(swept.destination), lasting.edges)
+    proof shortcut_stays_best(
+      @graph,
+      swept,
+      edges,
+      lasting.edges,
+      start.value(),
+      lasting.end.value(),
+    )
+    stretch = Stretch { start, end, route: @route(swept.origin, edges) }
     proof {
-      choice_is_kept(self, swept, stretch, choice.end.value())
+      choice_is_kept(self, swept, stretch, lasting.end.value())
       closings.stay_right(
         known,
-        Contest { graph: @graph, swept, from: choice.end.value() },
+        Contest { graph: @graph, swept, from: lasting.end.value() },
         end.value(),
       )
     }

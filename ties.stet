@@ -126,6 +126,13 @@ fn Search.go_back(
 
     spec before = @labels
     edge = graph.edges[id]
+
+    // No edge goes back in time, so this one can't improve a label that's already as late.
+    if @labels.get(edge.from) is some(kept) and kept.due.compare(due) >= 0 {
+      proof needless_edge_is_tried(contest, before, due.value(), graph.incoming[node][at..])
+      continue
+    }
+
     deadline = known.deadline(graph, swept, from, id, soonest, due) else {
       proof closed_edge_is_tried(contest, before, due.value(), graph.incoming[node][at..])
       continue

@@ -160,6 +160,27 @@ pub fn TravelTime.constant(duration: Fraction) -> TravelTime fails Refusal {
   TravelTime([Point { departure: Fraction(0), duration }])
 }
 
+internal spec fn TravelTime.takes_no_time(self) -> Bool {
+  opaque
+
+  every t: Rational { @at(t).equals(t) }
+}
+
+internal fn TravelTime.is_instant(self) -> Bool {
+  claim if result { @takes_no_time() }
+
+  for at, straight in @lines {
+    invariant every i in 0..at {
+      every t: Rational { @lines[i].at(t).equals(t) }
+    }
+
+    if not straight.is_instant() { return false }
+  }
+
+  prove every t: Rational { @at(t).equals(t) } by { follows_line(self, @first_line_at(t), t) }
+  true
+}
+
 // Whether the edge takes no time up to `from`, or from `until` on.
 internal spec fn TravelTime.is_instant_outside(self, from: Rational, until: Rational) -> Bool {
   opaque

@@ -56,6 +56,22 @@ spec fn Network.is_chosen(self, swept: Swept, stretch: Stretch<Node>) -> Bool {
     and ties.none_outlasts(@graph, swept, stretch.start.value(), stretch.end.value())
 }
 
+proof fn shortcut_stays_best(
+  roads: Graph,
+  swept: Swept,
+  shorter: [EdgeId],
+  route: [EdgeId],
+  start: Rational,
+  end: Rational,
+) {
+  require ties.stays_best(roads, swept, route, start, end)
+  require shortcuts.is_as_good(roads, swept.origin, swept.destination, shorter, route)
+  claim ties.stays_best(roads, swept, shorter, start, end)
+
+  unfold ties.stays_best(roads, swept, route, start, end)
+  unfold shortcuts.is_as_good(roads, swept.origin, swept.destination, shorter, route)
+}
+
 proof fn choice_is_kept<Node: Key + Owned + Copy>(
   network: Network<Node>,
   swept: Swept,

@@ -273,6 +273,30 @@ proof fn closed_edge_is_tried(contest: Contest, labels: Labels, due: Rational, l
   claim have_tried(contest, labels, except: left[1..])
 }
 
+proof fn needless_edge_is_tried(contest: Contest, labels: Labels, due: Rational, left: [EdgeId]) {
+  require left.size > 0 and left[0] < contest.graph.edges.size
+
+  spec edge = contest.graph.edges[left[0]]
+
+  require have_tried(contest, labels, except: left), is_due(labels, edge.to, due)
+  require allows(labels, edge.from, due)
+
+  claim have_tried(contest, labels, except: left[1..])
+
+  prove every route: List<EdgeId> {
+    every until: Rational {
+      if contest.comes_by(route, left[0], until, due) {
+        allows(labels, edge.from, contest.graph.arrival_by(route[..route.size - 1], until))
+      }
+    }
+  } by {
+    graph.prefix_is_sooner(contest.graph, route, route.size - 1, until)
+  }
+
+  prove is_tried(contest, labels, left[0], due)
+  unfold have_tried(contest, labels, except: left)
+}
+
 proof fn edge_is_tried(
   contest: Contest,
   before: Labels,

@@ -1,6 +1,6 @@
 import random
-import ./helpers { grid_streets, network_of, spread }
-import ./model
+import ./helpers { graph_of, grid_streets, network_of, spread }
+import ./model { Road, Town }
 import ./rushhour { Fraction, Network, Point, Stretch, TravelTime }
 
 const corner = (0, 0)
@@ -47,4 +47,37 @@ test "no part of a best route that never takes any time could have fewer edges" 
       expect town.drive(0, last, route, departure) == town.settled_arrival(0, last, departure)
     }
   }
+}
+
+// slow/large.stet has the same with a mesh of 100 by 100.
+test "each of many stretches crosses a mesh by the fewest edges" {
+  var mesh = mesh_of(grid_streets(12))
+  mesh.add_edge((11, 11), isle, TravelTime.constant(Fraction(12)))
+  mesh.add_edge(
+    (11, 11),
+    isle,
+    TravelTime(List.filled_by(1001, at => Point(10 * at, 10 + at % 2 * 5))),
+  )
+  found = mesh.profile(corner, isle, Fraction(0), Fraction(10_000)) else panic("there's a route")
+  expect found.stretches.size == 1001
+  expect found.stretches[0].end == Fraction(4) and found.stretches[1].end == Fraction(16)
+  expect found.stretches.all(stretch => stretch.route.edges.size == 23)
+}
+
+// The shortcut from 2 to 5 is by 0, and that's on the route already.
+test "a shortcut that crosses the route cuts out the loop" {
+  var town = Town { node_count: 6, roads: [] }
+  for (from, to, duration) in [
+    (0, 1, 1),
+    (1, 2, 1),
+    (2, 3, 0),
+    (3, 4, 0),
+    (4, 5, 0),
+    (2, 0, 0),
+    (0, 5, 0),
+  ] {
+    town.roads.push(Road { from, to, points: [Point(0, duration)] })
+  }
+
+  expect shortened(graph_of(town), 0, proof_only(5), [0, 1, 2, 3, 4]) == [6]
 }
