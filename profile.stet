@@ -126,13 +126,35 @@ fn Profile.trip(self, departure: Ratio) -> Trip<Node> {
   claim result.arrival.value().equals(@curve.at(departure.value()))
   claim @gives(result)
 
-  passed = @stretches[1..].partition_point(next => next.start.ratio.compare(departure) <= 0)
-  prove passed == 0 or @stretches[1..][passed - 1].start.value().is_at_most(departure.value())
-  prove @stretches[passed].covers(departure.value())
+  passed = @stretch_at(departure)
   proof curve.keeps_order(@curve)
   Trip {
     departure: Fraction.from_ratio(departure),
     arrival: Fraction.from_ratio(@curve.arrival(departure)),
     route: @stretches[passed].route,
   }
+}
+
+// Returns the position of the last stretch that has started by `departure`. It's a binary search,
+// written out because a proof can hardly follow `partition_point`, and each importer has to.
+fn Profile.stretch_at(self, departure: Ratio) -> Size {
+  proved require @curve.covers(departure.value())
+  claim result < @stretches.size and @stretches[result].covers(departure.value())
+
+  var low: Size = 0, high = @stretches.size
+  while low + 1 < high {
+    // The stretch at `low` has started, and the one before `high` hasn't ended.
+    invariant low < high <= @stretches.size
+    invariant @stretches[low].start.value().is_at_most(departure.value())
+    invariant departure.value().is_at_most(@stretches[high - 1].end.value())
+
+    middle = (low + high) / 2
+    if @stretches[middle].start.ratio.compare(departure) <= 0 {
+      low = middle
+    } else {
+      high = middle
+    }
+  }
+
+  low
 }

@@ -41,4 +41,21 @@ proof fn clock_keeps_advice<Node: Key + Owned + Copy>(
     prove stretch.start.value().is_at_most(turns[i].start.value())
     prove turns[i].start.value().is_at_most(stretch.end.value())
   }
+
+  // These two steps keep the proof short, as each importer has to find it for its own nodes.
+  prove profile.tiles(
+    stretches,
+    advice.profile.curve.start.value(),
+    advice.profile.curve.last_moment(),
+  )
+
+  prove every i, advised in advice.profile.stretches {
+    stretches[i].end.value().is_at_most(advised.end.value())
+      and if advised.start.value().is_below(advised.end.value()) {
+        stretches[i].start.value().is_below(stretches[i].end.value())
+      }
+  } by {
+    prove advised.start == turns[i].start and advised.end == turns[i].end
+    prove stretches[i].start.value().is_at_most(turns[i].start.value())
+  }
 }

@@ -22,6 +22,13 @@ nodes() {
       set -- 'Place' 'Place.depot' 'Place.stop(1)'
       ;;
     byte) set -- 'u8' '0' '1' ;;
+    bool) set -- 'Bool' 'false' 'true' ;;
+    optional) set -- 'Int?' 'none' '1' ;;
+    nested)
+      echo 'data Berth { route: List<Text>, place: (Int, u8), side: Bool? }'
+      set -- 'Berth' 'Berth { route: [], place: (0, 0), side: none }' \
+        'Berth { route: ["a"], place: (1, 2), side: true }'
+      ;;
     list) set -- 'List<Int>' '[0]' '[0, 1]' ;;
   esac
 
@@ -55,7 +62,7 @@ END
   esac
 }
 
-[ $# -gt 0 ] || set -- int text pair record variant byte list
+[ $# -gt 0 ] || set -- int text pair record variant byte bool optional nested list
 status=0
 for kind in "$@"; do
   for asked in profile advice all; do
