@@ -212,10 +212,7 @@ pub fn Timer.worst_loss(edit self, candidate: Size, from: Ratio, to: Ratio) -> L
   claim result.departure.value().is_between(from.value(), to.value())
 
   @time(candidate, from, to)
-  known = @timed(candidate)
-  loss = gap.worst_loss(known, @candidates.best, from, to)
-  proof gap.worst_is_in_range(loss, known, @candidates.best, from.value(), to.value())
-  loss
+  gap.worst_loss(@timed(candidate), @candidates.best, from, to)
 }
 
 // Returns a moment that's no later than a candidate's arrival, and very close to it.
@@ -227,7 +224,6 @@ pub fn Timer.soonest(self, candidate: Size, departure: Ratio) -> Ratio {
     return known.arrival(departure)
   }
 
-  proof goes_by_route(@candidates, candidate, departure.value())
   timing.soonest(@graph, @candidates.routes[candidate], departure)
 }
 

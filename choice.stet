@@ -100,17 +100,17 @@ fn find_longest(
 
   var longest: Size? = none, until = copy start
   for at, candidate in contenders {
-    invariant timer.candidates == all and all.are_in_window(start.value(), until.value())
     invariant are_between(probes, start.value(), until.value())
 
-    // The one that's kept lasts until `until`, and none that was tried lasts longer.
+    // None that was tried lasts longer than `until`.
+    invariant have_stopped(all, contenders[..at], start.value(), until.value())
+
+    // The one that's kept lasts that long.
     invariant if longest is some(kept) {
       all.lasts(kept, start.value(), until.value())
     } else {
       until == start
     }
-
-    invariant have_stopped(all, contenders[..at], start.value(), until.value())
 
     spec before = until.value()
     if run_of(edit timer, candidate, start, probes, proof_only(before)) is some(last) {
@@ -191,8 +191,6 @@ fn break_tie(
   // Those that run out together have each lost the whole allowance.
   runs_out = until.compare(timer.candidates.best.end()) < 0
   for candidate in contenders {
-    invariant timer.candidates == all
-
     if not runs_out and candidate >= timer.candidates.own_count { break }
     if candidate == longest or lasts_until(edit timer, candidate, start, until, probes) {
       return candidate
@@ -239,7 +237,6 @@ fn loses_least(
   var kept = longest, least = timer.worst_loss(longest, start, until)
   probes.push(least.departure.ratio)
   for candidate in contenders {
-    invariant timer.candidates == all and all.lasts(kept, start.value(), until.value())
     invariant are_between(probes, start.value(), until.value())
 
     if candidate == longest or loses_more(timer, candidate, least.amount, probes) { continue }

@@ -33,9 +33,7 @@ pub fn flattened(here: Curve, best: Curve) -> Curve? {
   }
 
   var flat = Curve.starting_at(here.start), first: Size = 0
-  proof begins_to_stand_in(flat, here, best)
   for at in 0..here.pieces.size + 1 {
-    invariant first <= at and leads_into(flat, here, best)
     invariant flat.last_moment().is_at_most(here.boundary(min(first, here.pieces.size)))
 
     // The pieces from `first` on are late, so far.
@@ -100,9 +98,7 @@ fn catch_up(edit flat: Curve, here: Curve, end: Ratio, best: ProofOnly<Curve>) {
   if flat.end().compare(end) >= 0 { return }
 
   spec before = flat
-  proof stands_in_for_itself(here, best)
   proof curve.keeps_order(flat)
-  proof joins_up(before, here, best, here)
   flat.extend_along(here, end)
   proof goes_on_standing_in(before, flat, here, best, here)
 }

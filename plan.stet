@@ -90,7 +90,6 @@ pub fn Plan.new(graph: Graph, take all: Candidates) -> Plan {
   }
 
   var timer = Timer(graph, all), turns = longest_turns(edit timer)
-  spec longest = turns
   first = turns[0]
   var curves: List<Curve> = [timer.arrivals(first.candidate, first.start.ratio, first.end.ratio)]
 
@@ -98,7 +97,6 @@ pub fn Plan.new(graph: Graph, take all: Candidates) -> Plan {
   // back to where the two routes last arrive together. There's such a moment, or the second would
   // have been good enough all along, and would have been chosen instead.
   for at in 1..turns.size {
-    invariant timer.candidates == all and turns.size == longest.size and curves.size == at
     invariant is_cover(all, turns) and meet(all, turns, at - 1) and are_timed(all, turns, curves)
     invariant every i in at..turns.size {
       all.runs_out(turns[i - 1].candidate, turns[i].start.value())
@@ -156,6 +154,7 @@ fn longest_turns(edit timer: Timer) -> List<Turn> {
   proof curve.keeps_order(best)
   proof choice.start_is_bound(all, soonest, start.ratio)
   loop {
+    // The turns so far are the longest, and the next one is from `start`.
     invariant timer.candidates == all and choice.are_bounds(all, soonest, start.value())
     invariant best.covers(start.value()) and lead_up_to(all, turns, start)
 

@@ -75,7 +75,7 @@ pub fn Ratio.neg(self) -> Ratio {
   Ratio { numerator: @numerator.neg(), denominator: @denominator }
 }
 
-// Answers are never rounded. What only saves work may be, to this many parts of a unit, so that
+// No answer is ever rounded. Numbers that only save work are, to this many parts of a unit, so that
 // their digits don't mount up from edge to edge.
 pub const grains = 1 << 32
 

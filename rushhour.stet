@@ -545,6 +545,8 @@ fn Network.stretches(self, swept: Swept) -> List<Stretch<Node>> {
 
     lasting = ties.longest_lasting(@graph, swept, start.ratio, edit known)
     end = Fraction.from_ratio(lasting.end)
+
+    // A route that's never later stays best as long.
     proof unfold ties.stays_best(@graph, swept, lasting.edges, start.value(), lasting.end.value())
     edges = shortener.shorten(@graph, swept.origin, proof_only(swept.destination), lasting.edges)
     proof shortcut_stays_best(

@@ -52,7 +52,6 @@ pub fn Shortener.shorten(
   claim @is_right(graph, origin, destination)
     and is_as_good(graph, origin, destination, result, route)
 
-  proof unfold @is_right(graph, origin, destination)
   if @known.get(route) is some(shortest) { return shortest }
 
   shortest = shortened(graph, origin, destination, route)
@@ -74,14 +73,12 @@ fn shortened(
   // A shortcut may cross the rest of the route, or join two runs, so this goes on until there's
   // none.
   var shortest = copy route
-  proof is_as_good_as_itself(graph, origin, destination, route)
   loop {
+    // No pass makes the route later.
     invariant is_as_good(graph, origin, destination, shortest, route)
 
-    proof leads_there(graph, origin, destination, shortest, route)
     shorter = with_shortcuts(graph, origin, destination, shortest)
     if shorter.size == shortest.size { return shortest }
-    proof stays_as_good(graph, origin, destination, shorter, shortest, route)
     shortest = shorter
   }
 }

@@ -152,7 +152,6 @@ fn pass_on(
   claim all_span(curves, query.start, query.end) and query.achieves(curves)
   claim query.is_passed_on(curves, agenda, except: [])
 
-  proof curves_span(query, curves, node, destination)
   flat = if curves[node] is some(here) and curves[destination] is some(best) {
     late.flattened(here, best)
   } else {
@@ -178,10 +177,7 @@ fn pass_on(
     offer = onward.then(edge.travel_time)
 
     spec (before, was_waiting, sent, offered) = (curves, agenda, onward, offer)
-    proof {
-      own_curve_will_do(query, curves, agenda, node)
-      offer_spans(query, curves, agenda, node, onward, offer)
-    }
+    proof offer_spans(query, curves, agenda, node, onward, offer)
 
     keep_lower(edit curves, edit agenda, edge.to, offer)
     proof {

@@ -71,6 +71,7 @@ pub fn soonest(graph: Graph, route: [EdgeId], departure: Ratio) -> Ratio {
 
   var now = departure.rounded_down()
   for at, id in route {
+    // Entering an edge sooner never comes out of it later.
     invariant now.value().is_at_most(graph.arrival_by(route[..at], departure.value()))
 
     edge = graph.edges[id].travel_time

@@ -169,15 +169,10 @@ internal spec fn TravelTime.takes_no_time(self) -> Bool {
 internal fn TravelTime.is_instant(self) -> Bool {
   claim if result { @takes_no_time() }
 
-  for at, straight in @lines {
-    invariant every i in 0..at {
-      every t: Rational { @lines[i].at(t).equals(t) }
-    }
-
+  for straight in @lines {
     if not straight.is_instant() { return false }
   }
 
-  prove every t: Rational { @at(t).equals(t) } by { follows_line(self, @first_line_at(t), t) }
   true
 }
 

@@ -1,4 +1,6 @@
 // The lemmas that tie a plan's numbered candidates, and a curve's losses, to a network's routes.
+//
+// Each importer proves these again for its own nodes, so they keep steps that `--prune` would drop.
 part of rushhour
 
 // The routes that advice chooses among, with the question that they answer.

@@ -1,18 +1,10 @@
 // The lemmas behind the claims in candidates.stet.
 part of candidates
 
-proof fn goes_by_route(candidates: Candidates, candidate: Size, t: Rational) {
-  claim if candidates.routes.get(candidate) is some(route) {
-    candidates.arrival(candidate, t) == candidates.graph.arrival_by(route, t)
-  }
-}
-
 pub proof fn keeps_order(candidates: Candidates, candidate: Size, early: Rational, late: Rational) {
   require early.is_at_most(late)
   claim candidates.arrival(candidate, early).is_at_most(candidates.arrival(candidate, late))
 
-  unfold candidates.arrival(candidate, early)
-  unfold candidates.arrival(candidate, late)
   if candidates.routes.get(candidate) is some(route) {
     graph.edges_keep_order(candidates.graph, route, early, late)
   }
@@ -34,20 +26,11 @@ proof fn route_is_timed(candidates: Candidates, candidate: Size, arrivals: Curve
   require timing.is_timed(arrivals, candidates.graph, candidates.routes[candidate])
   require candidates.are_in_window(arrivals.start.value(), arrivals.last_moment())
   claim candidates.is_timed(candidate, arrivals)
-
-  unfold timing.is_timed(arrivals, candidates.graph, candidates.routes[candidate])
-  prove every t: Rational {
-    if arrivals.covers(t) { arrivals.at(t).equals(candidates.arrival(candidate, t)) }
-  } by {
-    goes_by_route(candidates, candidate, t)
-  }
 }
 
 pub proof fn is_timed_at(candidates: Candidates, candidate: Size, arrivals: Curve, t: Rational) {
   require candidates.is_timed(candidate, arrivals), arrivals.covers(t)
   claim arrivals.at(t).equals(candidates.arrival(candidate, t))
-
-  unfold candidates.is_timed(candidate, arrivals)
 }
 
 proof fn part_is_timed(candidates: Candidates, candidate: Size, whole: Curve, cut: Curve) {
@@ -76,8 +59,6 @@ pub proof fn is_good_at(
 ) {
   require candidates.is_good(candidate, from, to), t.is_between(from, to)
   claim candidates.arrival(candidate, t).is_at_most(candidates.limit.at(t))
-
-  unfold candidates.is_good(candidate, from, to)
 }
 
 pub proof fn is_good_between(
@@ -90,14 +71,6 @@ pub proof fn is_good_between(
 ) {
   require candidates.is_good(candidate, start, end), from.is_between(start, to), to.is_at_most(end)
   claim candidates.is_good(candidate, from, to)
-
-  prove every t: Rational {
-    if t.is_between(from, to) {
-      candidates.arrival(candidate, t).is_at_most(candidates.limit.at(t))
-    }
-  } by {
-    is_good_at(candidates, candidate, start, end, t)
-  }
 }
 
 proof fn starts_good(candidates: Candidates, candidate: Size, start: Rational) {
@@ -136,18 +109,6 @@ pub proof fn stays_good(
       }
     }
   }
-
-  prove every t: Rational {
-    if t.is_between(start, end) {
-      candidates.arrival(candidate, t).is_at_most(candidates.limit.at(t))
-    }
-  } by {
-    if t.is_at_most(joint) {
-      is_good_at(candidates, candidate, start, joint, t)
-    } else {
-      is_good_at(candidates, candidate, joint, end, t)
-    }
-  }
 }
 
 // A candidate that's too late at `t` can't last beyond that.
@@ -161,12 +122,6 @@ pub proof fn is_ruled_out(
   require t.is_between(start, end),
     candidates.limit.at(t).is_below(candidates.arrival(candidate, t))
   claim candidates.stops_by(candidate, start, end)
-
-  prove every until: Rational {
-    if candidates.is_good(candidate, start, until) { until.is_at_most(end) }
-  } by {
-    if t.is_at_most(until) { is_good_at(candidates, candidate, start, until, t) }
-  }
 }
 
 pub proof fn lasts_as_long(
@@ -216,14 +171,12 @@ proof fn lasts_until_lag(
     candidates.runs_out(candidate, last) and candidates.stops_by(candidate, start, last)
   }
 
-  unfold leg.keeps_up(start, last)
   prove every t: Rational {
     if t.is_between(start, last) {
       candidates.arrival(candidate, t).is_at_most(candidates.limit.at(t))
     }
   } by {
     is_timed_at(candidates, candidate, leg.entry, t)
-    prove not leg.lags(t)
   }
 
   if last.is_below(end) {
@@ -255,7 +208,6 @@ proof fn stops_at_lag(
 
   claim candidates.stops_by(candidate, start, last)
 
-  unfold leg.lags_between(last, later)
   prove every until: Rational {
     if candidates.is_good(candidate, start, until) { until.is_at_most(last) }
   } by {

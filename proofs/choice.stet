@@ -25,7 +25,6 @@ pub proof fn start_is_bound(all: Candidates, soonest: [Ratio], start: Ratio) {
   prove every candidate, bound in soonest {
     bound.value().is_at_most(all.arrival(candidate, start.value()))
   } by {
-    unfold all.arrival(candidate, start.value())
     graph.prefix_is_sooner(all.graph, all.routes[candidate], 0, start.value())
   }
 }
@@ -34,7 +33,6 @@ pub proof fn stay_bounds(all: Candidates, soonest: [Ratio], early: Rational, lat
   require are_bounds(all, soonest, early), early.is_at_most(late)
   claim are_bounds(all, soonest, late)
 
-  unfold are_bounds(all, soonest, early)
   prove every candidate, bound in soonest {
     bound.value().is_at_most(all.arrival(candidate, late))
   } by {
@@ -75,8 +73,5 @@ proof fn others_stop_sooner(all: Candidates, contenders: [Size], start: Rational
     }
   } by {
     candidates.is_good_at(all, candidate, start, until, start)
-    prove contenders.has(candidate)
-    prove all.stops_by(candidate, start, end)
-    unfold all.stops_by(candidate, start, end)
   }
 }

@@ -19,13 +19,6 @@ spec fn are_late(here: Curve, best: Curve, first: Int, after: Int) -> Bool {
   }
 }
 
-proof fn begins_to_stand_in(flat: Curve, here: Curve, best: Curve) {
-  require flat.pieces.size == 0
-  claim stands_in(flat, here, best)
-}
-
-proof fn stands_in_for_itself(here: Curve, best: Curve) { claim stands_in(here, here, best) }
-
 proof fn run_is_inside(here: Curve, first: Int, after: Int) {
   require 0 <= first < after <= here.pieces.size
   claim here.covers(here.boundary(first)) and here.covers(here.boundary(after))
@@ -54,16 +47,12 @@ proof fn piece_may_be_late(here: Curve, best: Curve, at: Int) {
     }
   } by {
     curve.keeps_order_of(best, t, to)
-    curve.keeps_order_of(here, from, t)
   }
 }
 
 proof fn stay_late(here: Curve, best: Curve, first: Int, at: Int) {
   require first == at or are_late(here, best, first, at), are_late(here, best, at, at + 1)
   claim are_late(here, best, first, at + 1)
-
-  unfold are_late(here, best, at, at + 1)
-  unfold are_late(here, best, first, at)
 }
 
 proof fn waits_in_run(
@@ -95,17 +84,14 @@ proof fn waits_in_run(
     prove run.covers(t)
     curve.keeps_order_of(here, t, from)
     curve.keeps_order_of(here, t, to)
-    unfold gate.is_instant_outside(here.at(from), here.at(to))
     prove gate.at(run.at(t)).equals(run.at(t))
   }
 
-  unfold are_late(here, best, first, after)
   prove every t: Rational {
     if waited.covers(t) {
       here.at(t).is_at_most(waited.at(t)) and best.at(t).is_below(here.at(t))
     }
   } by {
-    prove run.covers(t)
     travel.never_arrives_before_leaving(gate, run.at(t))
   }
 }
@@ -130,8 +116,6 @@ proof fn goes_on_standing_in(before: Curve, after: Curve, here: Curve, best: Cur
 
   unfold curve.is_splice(before, after, next)
   unfold stands_in(before, here, best)
-  unfold stands_in(next, here, best)
-  prove after.at(end).equals(next.at(end))
   prove every t: Rational {
     if after.covers(t) {
       (before.covers(t) and after.at(t).equals(before.at(t)))

@@ -89,7 +89,6 @@ proof fn has_overtaken(all: Candidates, turn: Turn, mine: Curve, next: Turn, the
   candidates.is_timed_at(all, turn.candidate, mine, t)
   candidates.is_timed_at(all, next.candidate, theirs, t)
   candidates.is_good_at(all, next.candidate, t, next.end.value(), t)
-  unfold all.runs_out(turn.candidate, t)
 }
 
 // After the meeting, the next route is ahead of one that's good enough.
@@ -123,10 +122,7 @@ proof fn change_is_good(
   } by {
     curve.keeps_order_of(mine, meeting, t)
     curve.keeps_order_of(theirs, meeting, t)
-    candidates.is_timed_at(all, turn.candidate, mine, t)
     candidates.is_timed_at(all, next.candidate, theirs, t)
-    candidates.is_good_at(all, turn.candidate, start, end, t)
-    unfold gap.is_ahead_after(theirs, mine, meeting, end)
     prove theirs.at(t).is_at_most(mine.at(t))
   }
 
@@ -176,7 +172,6 @@ proof fn turn_begins(plan: Plan, at: Int, followed: Curve) {
   claim if at > 0 { followed.at(joint).equals(plan.curves[at].at(joint)) }
 
   prove all.is_good(turns[at].candidate, turns[at].start.value(), turns[at].end.value())
-  prove is_timed_from(all, turns[at], turns[at].start, plan.curves[at])
   if at > 0 {
     prove all.is_good(turns[at - 1].candidate, turns[at - 1].start.value(), joint)
     prove arrive_together(all, turns[at - 1].candidate, turns[at].candidate, joint)
@@ -210,8 +205,6 @@ proof fn turn_is_taken(
     if t.is_between(turn.start.value(), turn.end.value()) {
       after.covers(t) and after.at(t).equals(all.arrival(turn.candidate, t))
     }
-  } by {
-    candidates.is_timed_at(all, turn.candidate, arrivals, t)
   }
 
   prove is_taken(all, turn, after)
@@ -238,9 +231,6 @@ proof fn lasts_part_way(
   } by {
     candidates.is_good_at(all, next.candidate, t, end, t)
   }
-
-  candidates.is_timed_at(all, turn.candidate, mine, t)
-  candidates.is_timed_at(all, next.candidate, theirs, t)
 }
 
 proof fn turns_are_adjacent(plan: Plan, at: Int) {
@@ -264,7 +254,5 @@ proof fn lasts_to_its_end(all: Candidates, turn: Turn, t: Rational, last: Ration
 
   if end.is_at_most(last) {
     candidates.is_good_between(all, turn.candidate, t, last, t, end)
-  } else {
-    unfold all.stops_by(turn.candidate, t, last)
   }
 }

@@ -1,4 +1,6 @@
 // The lemmas that tie a network's routes, which name their nodes, to its graph's.
+//
+// Each importer proves these again for its own nodes, so they keep steps that `--prune` would drop.
 part of rushhour
 
 // Whether `route` has these edges, and the right nodes if they lead anywhere from `origin`.

@@ -12,32 +12,10 @@ proof fn is_as_good_as_itself(roads: Graph, origin: Size, node: Size, route: [Ed
   claim is_as_good(roads, origin, node, route, route)
 }
 
-proof fn leads_there(roads: Graph, origin: Size, node: Size, route: [EdgeId], other: [EdgeId]) {
-  require is_as_good(roads, origin, node, route, other)
-  claim roads.leads(route, origin, node)
-}
-
-proof fn stays_as_good(
-  roads: Graph,
-  origin: Size,
-  node: Size,
-  a: [EdgeId],
-  b: [EdgeId],
-  c: [EdgeId],
-) {
-  require is_as_good(roads, origin, node, a, b), is_as_good(roads, origin, node, b, c)
-  claim is_as_good(roads, origin, node, a, c)
-
-  unfold is_as_good(roads, origin, node, a, b)
-  unfold is_as_good(roads, origin, node, b, c)
-}
-
 proof fn has_got_to(roads: Graph, origin: Size, destination: Size, route: [EdgeId], size: Int) {
   require roads.leads(route, origin, destination), 0 < size <= route.size
   claim roads.edges.get(route[size - 1]) is some(edge)
     and roads.leads(route[..size], origin, edge.to)
-
-  if size < route.size { graph.prefix_leads(roads, route, origin, destination, size) }
 }
 
 proof fn ends_once(roads: Graph, origin: Size, route: [EdgeId], one: Size, other: Size) {
@@ -62,10 +40,6 @@ proof fn goes_on_at_once(
   if way.last() is some(id) {
     earlier = way[..way.size - 1]
     goes_on_at_once(roads, origin, from, roads.edges[id].from, route, earlier, t)
-    prove (route + way)[..route.size + way.size - 1] == route + earlier
-    unfold roads.edges[id].travel_time.takes_no_time()
-  } else {
-    prove route + way == route
   }
 }
 
@@ -84,15 +58,12 @@ proof fn skips_ahead(
   require roads.leads(way, from, to), are_instant(roads, way)
   claim is_as_good(roads, origin, to, shorter + way, route[..rejoins])
 
-  unfold is_as_good(roads, origin, from, shorter, route[..at])
   goes_on_at_once(roads, origin, from, to, shorter, way, Rational { top: 0, bottom: 1 })
-  prove route[..rejoins][..at] == route[..at]
   prove every t: Rational {
     roads.arrival_by(shorter + way, t).is_at_most(roads.arrival_by(route[..rejoins], t))
   } by {
     goes_on_at_once(roads, origin, from, to, shorter, way, t)
     graph.prefix_is_sooner(roads, route[..rejoins], at, t)
-    prove roads.arrival_by(shorter, t).is_at_most(roads.arrival_by(route[..at], t))
   }
 }
 
@@ -106,7 +77,6 @@ proof fn takes_same_edge(
   require id < roads.edges.size, is_as_good(roads, origin, roads.edges[id].from, shorter, route)
   claim is_as_good(roads, origin, roads.edges[id].to, shorter + [id], route + [id])
 
-  unfold is_as_good(roads, origin, roads.edges[id].from, shorter, route)
   prove every t: Rational {
     roads.arrival_by(shorter + [id], t).is_at_most(roads.arrival_by(route + [id], t))
   } by {
@@ -139,15 +109,9 @@ proof fn keeps_up(
 
   (id, so_far) = (route[end - 1], shorter + route[at..end - 1])
   has_got_to(roads, origin, destination, route, end)
-  graph.prefix_leads(roads, route, origin, destination, end - 1)
   if at < end - 1 {
     keeps_up(roads, origin, destination, node, shorter, route, at, end - 1)
-    ends_once(roads, origin, route[..end - 1], roads.edges[route[end - 2]].to, roads.edges[id].from)
-  } else {
-    ends_once(roads, origin, route[..at], node, roads.edges[id].from)
-    prove so_far == shorter
   }
 
   takes_same_edge(roads, origin, so_far, route[..end - 1], id)
-  prove so_far + [id] == shorter + route[at..end] and route[..end - 1] + [id] == route[..end]
 }

@@ -133,14 +133,6 @@ proof fn curves_span(query: Query, curves: [Curve?], a: Size, b: Size) {
   claim if b < curves.size and curves[b] is some(found) { found.spans(query.start, query.end) }
 }
 
-proof fn own_curve_will_do(query: Query, curves: [Curve?], pending: Agenda, node: Size) {
-  require all_span(curves, query.start, query.end), query.achieves(curves), node < curves.size
-  claim if curves[node] is some(here) { query.will_do(curves, pending, node, here) }
-
-  curves_span(query, curves, node, node)
-  if curves[node] is some(here) { prove query.is_as_soon(curves, node, here) }
-}
-
 proof fn stand_in_will_do(
   query: Query,
   curves: [Curve?],
@@ -158,17 +150,10 @@ proof fn stand_in_will_do(
 
   curves_span(query, curves, node, node)
   if curves[node] is some(here) and curves[query.destination] is some(best) {
-    unfold late.stands_in(flat, here, best)
-    prove is_achieved(here, query.graph, query.origin, node)
     prove every t: Rational {
       if flat.covers(t) { query.graph.can_arrive_by(query.origin, node, t, flat.at(t)) }
     } by {
-      prove here.covers(t)
       graph.can_wait(query.graph, query.origin, node, t, here.at(t), flat.at(t))
-    }
-
-    prove every t: Rational {
-      if query.covers(t) { flat.covers(t) }
     }
 
     prove query.is_as_soon(curves, node, flat)
@@ -228,14 +213,11 @@ proof fn late_edge_is_spent(query: Query, curves: [Curve?], pending: Agenda, lef
   claim query.is_passed_on(curves, pending, except: left[1..])
 
   curves_span(query, curves, skipped.from, skipped.to)
-  unfold is_always_later(curves[skipped.from], curves[skipped.to])
   if curves[skipped.from] is some(here) and curves[skipped.to] is some(there) {
-    unfold there.is_before_until(here, there.last_moment())
     prove every t: Rational {
       if query.covers(t) { there.at(t).is_at_most(skipped.travel_time.at(here.at(t))) }
     } by {
       prove there.at(t).is_below(here.at(t))
-      travel.never_arrives_before_leaving(skipped.travel_time, here.at(t))
     }
   }
 
@@ -280,7 +262,6 @@ proof fn edge_is_spent(
     if id == left[0] {
       offer_spends(query, before, after, onward, offer, used)
     } else {
-      prove query.is_spent(before, edge)
       stays_spent(query, before, after, used.to, offer, edge)
     }
   }
@@ -299,7 +280,6 @@ proof fn stays_spent(
   claim query.is_spent(after, edge)
 
   stay_sooner(query, before, after, node, offer)
-  unfold query.is_spent(before, edge)
 }
 
 proof fn stay_sooner(query: Query, before: [Curve?], after: [Curve?], node: Size, offer: Curve) {
@@ -311,11 +291,7 @@ proof fn stay_sooner(query: Query, before: [Curve?], after: [Curve?], node: Size
       reaches(after, node, t, offer.at(t))
         and if before[node] is some(kept) { reaches(after, node, t, kept.at(t)) }
     }
-  } by {
-    prove offer.covers(t)
   }
-
-  unfold is_lowered(before, after, node, offer)
 }
 
 proof fn offer_spends(
@@ -332,15 +308,12 @@ proof fn offer_spends(
   claim query.is_spent(after, edge)
 
   stay_sooner(query, before, after, edge.to, offer)
-  unfold query.is_as_soon(before, edge.from, onward)
   if before[edge.from] is some(here) {
-    prove after[edge.from] == here
     prove every t: Rational {
       if query.covers(t) and not query.is_over(after, t, here.at(t)) {
         reaches(after, edge.to, t, edge.travel_time.at(here.at(t)))
       }
     } by {
-      prove not query.is_over(before, t, here.at(t))
       prove offer.covers(t) and offer.at(t).equals(edge.travel_time.at(onward.at(t)))
       travel.later_never_arrives_earlier(edge.travel_time, onward.at(t), here.at(t))
     }

@@ -229,7 +229,7 @@ proof fn turn_begins(contest: Contest, before: Search, after: Search, popped: Vi
 
   claim after.is_queued(contest.swept, contest.from)
 
-  claim are_linked(contest, after.labels) by { unfold are_linked(contest, before.labels) }
+  claim are_linked(contest, after.labels)
   claim if node < contest.graph.incoming.size {
     have_tried(contest, after.labels, except: contest.graph.incoming[node])
   }
@@ -294,7 +294,6 @@ proof fn needless_edge_is_tried(contest: Contest, labels: Labels, due: Rational,
   }
 
   prove is_tried(contest, labels, left[0], due)
-  unfold have_tried(contest, labels, except: left)
 }
 
 proof fn edge_is_tried(

@@ -38,6 +38,5 @@ proof fn stays_sooner(
 
   claim edge.lines[index].at(now).is_at_most(graph.arrival_by(route, departure))
 
-  travel.follows_line(edge, index, now)
   travel.later_never_arrives_earlier(edge, now, entry)
 }

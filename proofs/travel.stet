@@ -133,11 +133,9 @@ proof fn opens_outside(
   require from.is_at_most(first.leaves()), last.leaves().is_at_most(until)
   claim gate.is_instant_outside(from, until)
 
-  unfold gate.is_steady_outside(first, last)
   prove every t: Rational {
     if t.is_at_most(from) or until.is_at_most(t) { gate.at(t).equals(t) }
   } by {
     rational.zero_adds_nothing(t, first.duration.value())
-    rational.zero_adds_nothing(t, last.duration.value())
   }
 }
