@@ -1,12 +1,5 @@
 # Notes
 
-## Open questions about the spec
-- May advice on the clock lose more than my allowance, or let a later start arrive earlier, to get a
-  round moment? The ticket for it moves a change back whatever that costs, but doesn't name rules 1
-  and 10. So they're kept, and a change that would break either stays where it is, off the clock. In
-  the README's town, with an allowance of 5 and a step of 100, the change stays at 546, since at 500
-  the bridge would lose 23/2. With an allowance of zero, a change only moves if the two routes tie.
-
 ## Rules that must always hold
 Rules 1 and 3 to 7 hold for a best profile, for a route of my own and for advice. For the last two,
 they describe following those routes. Rules 1, 4 and 10 also hold for following advice on the clock.
@@ -18,7 +11,7 @@ they describe following those routes. Rules 1, 4 and 10 also hold for following 
 4. The stretches cover my window, with no gaps or overlaps.
 5. If I leave at the latest start I meet my deadline, and if I leave any later I miss it.
 6. No departure in the window gives a shorter trip than the quickest one.
-7. No number is ever rounded, and none overflows.
+7. No number in an answer is ever rounded, and none overflows.
 8. My window couldn't be covered by fewer stretches than the best profile's, each with one best
    route throughout. No route is best from the start of one of its stretches to any later moment of
    the window than that stretch's end.
@@ -30,6 +23,9 @@ they describe following those routes. Rules 1, 4 and 10 also hold for following 
     names.
 12. Advice on the clock has the advice's routes, in the same order, and no change comes later than it
     does in the advice. None of its stretches is empty, unless the window is a single moment.
+13. Wherever a route that the best profile names goes from one node to another only by edges that
+    never take any time, no way between those two by such edges has fewer of them.
+14. A program that imports the package can be released, with no proofs or settings of its own.
 
 ## Other rules that a user would notice
 - A day doesn't repeat by itself. Outside an edge's listed moments, the nearest duration holds. For
@@ -41,6 +37,7 @@ they describe following those routes. Rules 1, 4 and 10 also hold for following 
   same boat, is as good.
 - If several routes stay best equally long, the best profile may name any of them, and advice may
   depend on which.
+- An edge never takes any time if all of its durations are zero, even outside my window.
 - The moment of a change belongs to the later stretch, and the window's end belongs to the last.
 - No stretch is empty, unless the window is a single moment.
 - Only departures are limited to the window. A trip may arrive after it ends.

@@ -61,6 +61,9 @@ on the clock, until 660, take home > work
 demo/main.stet is a longer example, with clock times and a tunnel that opens late. Build it with
 `stet build demo/main.stet -o tmp/demo`.
 
+A program that imports the package is released by `stet release`, with no proofs or settings of its
+own. Its first release takes about a minute, since it proves the package's claims again.
+
 ## Calls
 | Call | What it does |
 |-|-|
@@ -81,6 +84,10 @@ demo/main.stet is a longer example, with clock times and a tunnel that opens lat
 | `profile.quickest()` | Returns the shortest trip, and the first of them if several tie. |
 | `profile.latest_start(deadline)` | Returns the last trip in the window that arrives by the deadline, or none. |
 | `profile.points()` | Returns the whole function, as the points at which it bends. |
+
+A route that the best profile names visits no node twice. Wherever it goes from one node to another
+only by edges that never take any time, no way between those two by such edges has fewer of them.
+Other routes that tie needn't have the fewest edges, and nor need a search's.
 
 `on_clock` leaves a change where it is, off the clock, if:
 - the multiple is at or before the start of the stretch that the change ends,
@@ -158,23 +165,30 @@ proved.stet states the rules that take several calls, and proofs/ has the lemmas
 - They cover the calls that return. That a call ends, and doesn't panic, is only tested.
 - The rules about networks are proved for `Int` nodes. For `Text` and `(Int, Int)` nodes, only the
   calls that the demo and the benchmark make are proved. Every type of node runs the same code.
+- The search for a shortcut by edges that take no time isn't proved. Each one that it finds is
+  checked, on every call, to join the route and to take no time.
 - They rely on the claims of std and of the `big` package. `big` claims nothing of its greatest
   common divisor, so each time a fraction is reduced, the division is checked to be exact.
 - Where they say that two numbers are equal, that's by `compare`. That `==` gives the same answer is
   only tested, since it needs fractions to be in lowest terms.
 
 ## What's only tested
-- Which of several best answers is given: that a route visits no node twice, that no stretch is
-  empty unless the window is one moment, that the moment of a change belongs to the later stretch,
-  and that `quickest` is the first of those that tie.
+- Which of several best answers is given: that a route visits no node twice, that it has the fewest
+  edges where they never take any time, that no stretch is empty unless the window is one moment,
+  that the moment of a change belongs to the later stretch, and that `quickest` is the first of
+  those that tie.
 - Which of several answers with the fewest stretches is advised: the choice among candidates, the
   moments of change, and that those are the best profile's if the allowance is zero.
 - `points`, which refusal or error is given and which point, route or edge it names, and the
   parsing, printing, `floor`, `to_float` and lowest terms of fractions.
 - That `follow` doesn't search the network.
 - That routes which tie and shortcuts which open late don't take exponential time, that a trip which
-  is short throughout its window doesn't sweep the whole network, and that numbers gain no needless
-  digits along a route.
+  is short throughout its window doesn't sweep the whole network, that a wait at some hours doesn't
+  slow the others, and that numbers gain no needless digits along a route.
+- That advice takes at most three times as long as the best profile, on long roads and on grids.
+- That a program which imports the package can be released. test/release.sh releases the example
+  above, and slow/importers.sh tries ten kinds of node, such as text, tuples, records and variants.
+  No type of node is known to fail.
 
 The tests also compare whole answers with plain models that share only the package's fractions. They
 try every route in small towns, and use a slow search on ladders whose long routes tie, and on rows
@@ -184,31 +198,38 @@ each moment of change, on the clock and off it, and the worst loss.
 ## Speed
 Time and memory grow with the number of bends in each node's function, and with the length of the
 routes, since exact fractions gain digits at each edge whose travel time is changing. A narrower
-window costs less. Each stretch also takes a search among the routes that tie for it. That makes no
-attempt to use few edges, so it may name a winding route through a mesh of edges that take no time.
+window costs less. Each stretch also takes a search among the routes that tie for it.
 
-Two shapes cost more than their size suggests:
+A trip that's short throughout its window doesn't sweep the whole network, however many routes take
+turns at being best. The sweep doesn't go on from a node that's more than half as far again as the
+longest trip. Beside 10,000 junctions, a day of 96 bus lines takes about 20 ms.
+
+Four shapes cost more than their size suggests:
+- The hours of a long wait cost as much as a trip of that length, since any node that can be reached
+  before the wait is over may be on a best route. The other hours add little. Beside 10,000
+  junctions, a gate that opens at 6:00 takes 2 s for the night, and 3 s and 160 MB for the whole
+  day. A wait that lasts through the rush hours costs far more.
 - Every node's function is kept until the profile is done. A whole day along one road of 1,000
   edges, each with its own rush hours, takes 2 GB.
 - Edges into a node are merged one at a time, so 4,000 between two stops, one for each train, take
-  about 5 s. List a timetable as the points of one edge.
+  about 8 s. List a timetable as the points of one edge.
+- A mesh of edges that take no time is searched again for each stretch, since all ways across it
+  tie. With 10,000 nodes and 1,000 stretches, that takes about 30 s.
 
-Advice finds the best profile, and then times each candidate over the whole window. On the
-benchmark, it takes from 1 to about 1.6 times as long as the best profile alone. Its cost grows with the
-number of candidates times the bends in the best profile, which shows if there are thousands of
-each. For those 4,000 trains it takes up to twice as long, or nearly a minute if the allowance is
-so large that every train is good enough all day.
+Advice finds the best profile, and then times each candidate only where it may be the choice. With a
+minute's allowance it takes about 1.2 times as long as the best profile alone, on a road of 100 to
+400 hops with two lanes at each, or on a grid with a duration for every quarter of an hour. It takes
+up to twice as long if the allowance is so small that it changes route as often as the best profile.
 
-`on_clock` takes under a millisecond on the benchmark, and an eighth to a fifth as long as the advice
-if that has 200,000 stretches. It doesn't count steps, so a small one only costs its digits: with a
-thousand of them, those 200,000 take as long again. To check a change, it needs the candidates'
-functions, so advice holds on to those for as long as you keep it.
+`on_clock` takes under a millisecond on the benchmark, and about a fiftieth as long as the advice if
+that has 200,000 stretches. It doesn't count steps, so a small one only costs its digits. To check a
+change, it needs the functions of the routes on both sides, so advice holds on to those.
 
 bench/main.stet crosses a square grid from corner to corner, with two rush hours on each street.
 
 | Junctions | Edges | Window | Time | Memory |
 |-:|-:|-:|-:|-:|
-| 100 | 360 | 24 hours | 0.05 s | 4 MB |
-| 900 | 3,480 | 24 hours | 2 s | 90 MB |
-| 3,600 | 14,160 | 2 hours | 4 s | 220 MB |
-| 10,000 | 39,600 | 2 hours | 17 s | 900 MB |
+| 100 | 360 | 24 hours | 0.03 s | 3 MB |
+| 900 | 3,480 | 24 hours | 1.4 s | 75 MB |
+| 3,600 | 14,160 | 2 hours | 3 s | 190 MB |
+| 10,000 | 39,600 | 2 hours | 15 s | 770 MB |

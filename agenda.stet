@@ -11,7 +11,7 @@ import ./fraction { Fraction }
 import ./queue { Queue, Visit }
 import ./ratio { Ratio }
 
-// This only affects speed. With 1, a grid of streets takes about twice as long.
+// This only affects speed. With 1, a grid of streets takes up to a third longer.
 const free_turns = 8
 
 // `round` is that of the node's last turn.
