@@ -1,6 +1,7 @@
 import random
 import ./helpers {
-  describe, draw_street, ferry_town, network_of, outline, outline_stretches, ring_town, spread,
+  describe, draw_street, ferry_town, looped_town, network_of, outline, outline_stretches, ring_town,
+  spread,
 }
 import ./model { Town }
 import ./rushhour { EdgeId, Fraction, Network, Point, TravelTime }
@@ -25,6 +26,32 @@ test "a larger allowance saves a change, and the trips are those that follow the
   expect describe(advice.worst_loss()) == "7/2 at 400"
   expect trips.latest_start(Fraction(432)) is none
   expect advice.best.latest_start(Fraction(432))?.departure == Fraction(2008, 5)
+}
+
+test "advice has its own points, quickest trip and latest start" {
+  trips = to_work(Fraction(5)).profile
+  by_ring =
+    [400, 546].map(moment => Point { departure: Fraction(moment), duration: Fraction(67, 2) })
+  expect trips.points() == by_ring + [Point(600, 20), Point(660, 20)]
+
+  quickest = trips.quickest()
+  expect quickest.departure == Fraction(600) and quickest.arrival == Fraction(620)
+  expect quickest.route.edges == [0]
+
+  latest = trips.latest_start(Fraction(540)) else panic("there's time")
+  expect latest.departure == Fraction(1013, 2) and latest.route.edges == [1, 2]
+}
+
+test "advice is the same in any unit of time, however small or large" {
+  unit =
+    Fraction.parse(each("1/1{"0".repeat(12)}", "1{"0".repeat(30)}")) else panic("it's a number")
+  [start, end, allowance, step, change, tick] =
+    [400, 660, 5, 15, 546, 540].map(count => unit.mul(Fraction(count))) else panic("there are six")
+  advice =
+    ring_town(unit).advise("home", "work", start, end, allowance) else panic("there's a route")
+  expect outline(advice.profile) == "{start}..{change} [1, 2], {change}..{end} [0]"
+  expect advice.worst_loss() == Loss { departure: start, amount: unit.mul(Fraction(7, 2)) }
+  expect outline_stretches(advice.on_clock(step)) == "{start}..{tick} [1, 2], {tick}..{end} [0]"
 }
 
 test "of the routes that last the whole window, advice takes the one that loses least" {
@@ -89,7 +116,7 @@ test "my route to the ferry is only advised if I can afford to miss the boat" {
 
 test "advice to stay where I am may take my own loop" {
   (allowance, route) = each((19, "[]"), (20, "[1, 3]"))
-  advice = ring_town()
+  advice = looped_town()
       .advise("home", "home", Fraction(0), Fraction(9), Fraction(allowance), [[1, 3]])
     else panic("it's there")
   expect outline(advice.profile) == "0..9 {route}"

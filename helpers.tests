@@ -24,13 +24,23 @@ pub fn graph_of(town: Town) -> Graph {
   roads
 }
 
-// From 400 to 660, the best way to work is the bridge, then the ring road at 414, and then the
-// bridge again at 546.
-pub fn ring_town() -> Network<Text> {
+// README.md's town, with each moment and duration multiplied by `unit`. The best way to work is the
+// bridge, then the ring road at 414, and then the bridge again at 546.
+pub fn ring_town(unit: Fraction = Fraction(1)) -> Network<Text> {
+  bridge = [Point(360, 20), Point(480, 50), Point(600, 20)].map(point => {
+    Point { departure: point.departure.mul(unit), duration: point.duration.mul(unit) }
+  })
+
   var network = Network<Text>()
-  network.add_edge("home", "work", TravelTime([Point(360, 20), Point(480, 50), Point(600, 20)]))
-  network.add_edge("home", "ring", TravelTime.constant(Fraction(13)))
-  network.add_edge("ring", "work", TravelTime.constant(Fraction(41, 2)))
+  network.add_edge("home", "work", TravelTime(bridge))
+  network.add_edge("home", "ring", TravelTime.constant(Fraction(13).mul(unit)))
+  network.add_edge("ring", "work", TravelTime.constant(Fraction(41, 2).mul(unit)))
+  network
+}
+
+// The same, with edge 3 from the ring road back home.
+pub fn looped_town() -> Network<Text> {
+  var network = ring_town()
   network.add_edge("ring", "home", TravelTime.constant(Fraction(7)))
   network
 }

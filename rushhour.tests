@@ -1,6 +1,6 @@
 import random
 import ./curve { Piece }
-import ./helpers { network_of, outline, spread }
+import ./helpers { network_of, outline, ring_town, spread }
 import ./model { Road, Town }
 
 // The bridge takes 20 minutes at 6:00, 50 at 8:00 and 20 at 10:00. The ring road always takes 33.
@@ -73,6 +73,30 @@ test "a profile answers only inside its window" {
 
 test "the moment where the route changes belongs to the later stretch" {
   expect profile_of(commute(), 300, 660).at(Fraction(412))?.route.edges == [1, 2]
+}
+
+test "a day doesn't repeat" {
+  tomorrow = profile_of(ring_town(), 400 + 1440, 660 + 1440)
+  expect outline(tomorrow) == "1840..2100 [0]"
+  expect tomorrow.points() == [Point(1840, 20), Point(2100, 20)]
+}
+
+test "a profile that I keep doesn't change when I add an edge" {
+  var network = ring_town()
+  kept = profile_of(network, 400, 660)
+  network.add_edge("home", "work", TravelTime.constant(Fraction(25)))
+  expect kept.at(Fraction(480))?.arrival == Fraction(1027, 2)
+  expect kept.at(Fraction(480))?.route.edges == [1, 2]
+
+  fresh = profile_of(network, 400, 660)
+  expect outline(fresh) == "400..580 [3], 580..660 [0]"
+  expect fresh.at(Fraction(480))?.arrival == Fraction(505)
+}
+
+test "a refused question says what's wrong with it" {
+  expect "{QueryError.unknown_origin}" == "the origin isn't in the network"
+  expect "{QueryError.unknown_destination}" == "the destination isn't in the network"
+  expect "{QueryError.backward_window}" == "the window ends before it starts"
 }
 
 // A generated question, with the package's answer.

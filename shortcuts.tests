@@ -1,5 +1,5 @@
 import random
-import ./helpers { graph_of, grid_streets, network_of, spread }
+import ./helpers { graph_of, grid_streets, network_of, outline, spread }
 import ./model { Road, Town }
 import ./rushhour { Fraction, Network, Point, Stretch, TravelTime }
 
@@ -62,6 +62,21 @@ test "each of many stretches crosses a mesh by the fewest edges" {
   expect found.stretches.size == 1001
   expect found.stretches[0].end == Fraction(4) and found.stretches[1].end == Fraction(16)
   expect found.stretches.all(stretch => stretch.route.edges.size == 23)
+}
+
+test "a route of my own isn't shortened" {
+  var network = Network<Text>()
+  for (from, to, duration) in [("a", "b", 0), ("b", "c", 0), ("a", "c", 0), ("c", "d", 10)] {
+    network.add_edge(from, to, TravelTime.constant(Fraction(duration)))
+  }
+
+  (start, end, allowance) = (Fraction(0), Fraction(9), Fraction(0))
+  expect network.profile("a", "d", start, end).map(outline) == "0..9 [2, 3]"
+  expect outline(network.follow("a", [0, 1, 3], start, end)) == "0..9 [0, 1, 3]"
+
+  plain = network.advise("a", "d", start, end, allowance) else panic("there's a route")
+  mine = network.advise("a", "d", start, end, allowance, [[0, 1, 3]]) else panic("there's a route")
+  expect outline(plain.profile) == "0..9 [2, 3]" and outline(mine.profile) == "0..9 [0, 1, 3]"
 }
 
 // The shortcut from 2 to 5 is by 0, and that's on the route already.

@@ -1,10 +1,12 @@
 import random
-import ./helpers { describe, ferry_town, graph_of, network_of, outline, ring_town, spread }
+import ./helpers {
+  describe, ferry_town, graph_of, looped_town, network_of, outline, ring_town, spread,
+}
 import ./model
 import ./rushhour { Fraction, Network, Point, Profile, TravelTime }
 
 fn from_home(edges: [EdgeId]) -> Profile<Text> {
-  ring_town().follow("home", edges, Fraction(400), Fraction(660))
+  looped_town().follow("home", edges, Fraction(400), Fraction(660))
 }
 
 test "a route of my own is one stretch, with its real arrivals" {
@@ -20,6 +22,20 @@ test "a route of my own may pass a node twice" {
   detour = from_home([1, 3, 0])
   expect detour.stretches[0].route.nodes == ["home", "ring", "home", "work"]
   expect detour.points() == [Point(400, 55), Point(460, 70), Point(580, 40), Point(660, 40)]
+}
+
+test "a route of my own may take an edge from a node to itself, which no best route does" {
+  var network = ring_town()
+  network.add_edge("home", "home", TravelTime.constant(Fraction(40)))
+  (start, end) = (Fraction(400), Fraction(660))
+  best = network.profile("home", "work", start, end) else panic("there's a route")
+  expect outline(best) == "400..414 [0], 414..546 [1, 2], 546..660 [0]"
+  expect best.points() == ring_town().profile("home", "work", start, end)?.points()
+
+  mine = network.follow("home", [3, 0], start, end)
+  expect mine.stretches[0].route.nodes == ["home", "home", "work"]
+  expect mine.points() == [Point(400, 80), Point(440, 90), Point(560, 60), Point(660, 60)]
+  expect describe(network.worst_loss("home", [3, 0], start, end)) == "113/2 at 440"
 }
 
 test "a route of my own with no edges takes no time" {
@@ -39,9 +55,9 @@ test "a route of my own is refused for its first edge that's unknown or starts e
 }
 
 test "a route of my own needs a known origin, and a window that runs forward" {
-  expect ring_town().follow("hoem", [9], Fraction(1), Fraction(0)) fails :unknown_origin
-  expect ring_town().follow("home", [9], Fraction(1), Fraction(0)) fails :backward_window
-  expect outline(ring_town().follow("home", [0], Fraction(1), Fraction(1))) == "1..1 [0]"
+  expect looped_town().follow("hoem", [9], Fraction(1), Fraction(0)) fails :unknown_origin
+  expect looped_town().follow("home", [9], Fraction(1), Fraction(0)) fails :backward_window
+  expect outline(looped_town().follow("home", [0], Fraction(1), Fraction(1))) == "1..1 [0]"
 }
 
 test "a route of my own arrives as its edges do, one after another" (seed: u64) {
@@ -79,7 +95,7 @@ test "timing a route doesn't search the network" {
 }
 
 fn loss_from_home(edges: [EdgeId]) -> Text {
-  describe(ring_town().worst_loss("home", edges, Fraction(400), Fraction(660)))
+  describe(looped_town().worst_loss("home", edges, Fraction(400), Fraction(660)))
 }
 
 test "a route's worst loss comes with the first departure that suffers it" {
@@ -89,6 +105,13 @@ test "a route's worst loss comes with the first departure that suffers it" {
   expect loss_from_home([]) == "0 at 400"
   expect loss_from_home([1, 3]) == "20 at 400"
   expect loss_from_home([1, 9]) fails RouteFault.unknown_edge(1)
+}
+
+test "a worst loss needs a known origin, and a window of at least one moment" {
+  expect ring_town().worst_loss("hoem", [9], Fraction(1), Fraction(0)) fails :unknown_origin
+  expect ring_town().worst_loss("home", [9], Fraction(1), Fraction(0)) fails :backward_window
+  expect describe(ring_town().worst_loss("home", [0], Fraction(500), Fraction(500)))
+    == "23/2 at 500"
 }
 
 test "a route loses the most where it misses the boat" {

@@ -39,6 +39,18 @@ test "a refusal names the point" {
   expect "{Refusal.negative_duration(3)}" == "point 3 has a negative duration"
 }
 
+fn reason_for(points: [Point]) -> Text {
+  _ = TravelTime(points) catch refusal { return "{refusal}" }
+  "accepted"
+}
+
+test "a refusal says what's wrong with the points" {
+  expect reason_for([]) == "a travel time needs at least one point"
+  expect reason_for([Point(5, 1), Point(5, 9)]) == "point 1 doesn't leave after the point before it"
+  expect reason_for([Point(0, 30), Point(10, 19)])
+    == "point 1 leaves later than the point before it, but arrives earlier"
+}
+
 test "arrivals agree with the model" (seed: u64) {
   var rng = random.new(seed)
   points = model.draw_points(edit rng)
