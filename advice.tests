@@ -1,10 +1,10 @@
 import random
-import ./helpers {
-  describe, draw_street, ferry_town, looped_town, network_of, outline, outline_stretches, ring_town,
-  spread,
-}
-import ./model { Town }
 import ./rushhour { EdgeId, Fraction, Network, Point, TravelTime }
+import ./testing/helpers {
+  describe, ferry_town, looped_town, network_of, outline, outline_stretches, ring_town, spread,
+}
+import ./testing/model { Town }
+import ./testing/streets { day, draw_road }
 
 fn to_work(allowance: Fraction, own: [List<EdgeId>] = []) -> Advice<Text> {
   ring_town().advise("home", "work", Fraction(400), Fraction(660), allowance, own)
@@ -146,15 +146,10 @@ test "there's no advice without a route, unless something is refused" {
 
 test "a long road with two lanes at each hop needs few changes" {
   set_time_limit(120s)
-  var road = Network<Int>(), rng = random.new(1)
-  for hop in 0..100 {
-    for _ in 0..2 {
-      road.add_edge(hop, hop + 1, TravelTime(draw_street(edit rng)))
-    }
-  }
-
+  var rng = random.new(1)
+  road = draw_road(edit rng, hops: 100, lanes: 2)
   advice =
-    road.advise(0, 100, Fraction(0), Fraction(86_400), Fraction(60)) else panic("there's a route")
+    road.advise(0, 100, Fraction(0), Fraction(day), Fraction(60)) else panic("there's a route")
   expect advice.best.stretches.size == 234 and advice.profile.stretches.size == 13
 }
 

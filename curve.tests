@@ -1,6 +1,6 @@
 import random
 import ./fraction { Fraction }
-import ./model
+import ./testing/model
 import ./travel { Point }
 
 fn standstill(start: Int, end: Int) -> Curve {

@@ -1,6 +1,6 @@
 import random
 import ./fraction { Fraction }
-import ./model
+import ./testing/model
 import ./travel { Point }
 
 test "an edge keeps up with a rival until its first lag, and then falls behind" (seed: u64) {

@@ -1,6 +1,6 @@
 import random
 import ./fraction { Fraction }
-import ./helpers { spread }
+import ./testing/helpers { spread }
 import ./travel { Point }
 
 // Draws a curve from 0 to 400 with a bend every few moments. Its trips take at least `least`.

@@ -1,5 +1,5 @@
-import ./helpers { graph_of }
-import ./model { Road, Town }
+import ./testing/helpers { graph_of }
+import ./testing/model { Road, Town }
 import ./travel { Point, TravelTime }
 
 // The plan from 0 to 40, for roads side by side, of which the first few are the driver's own.

@@ -1,7 +1,8 @@
 import random
 import ./curve { Piece }
-import ./helpers { network_of, outline, ring_town, spread }
-import ./model { Road, Town }
+import ./testing/helpers { network_of, outline, ring_town, spread }
+import ./testing/model { Road, Town }
+import ./testing/streets { grid_streets, isle, mesh_of }
 
 // The bridge takes 20 minutes at 6:00, 50 at 8:00 and 20 at 10:00. The ring road always takes 33.
 fn commute() -> Network<Text> {
@@ -356,12 +357,9 @@ test "a stretch ends only when its route stops being a best one" (seed: u64) {
 // Int.
 test "a profile agrees with a single search across a grid of erratic streets" {
   var rng = random.new(each(1, 2, 3)), town = Town { node_count: 36, roads: [] }
-  for from in 0..36 {
-    for to in 0..36 {
-      if (from / 6 - to / 6).abs() + (from % 6 - to % 6).abs() != 1 { continue }
-      points = List.filled_by(8, slot => Point(slot * 1009 + rng.below(100), 20 + rng.below(800)))
-      town.roads.push(Road { from, to, points })
-    }
+  for (from, to) in grid_streets(6).sorted() {
+    points = List.filled_by(8, slot => Point(slot * 1009 + rng.below(100), 20 + rng.below(800)))
+    town.roads.push(Road { from, to, points })
   }
 
   network = network_of(town)
@@ -592,24 +590,14 @@ test "a stretch may end during a wait, when its route misses the boat" {
 // Searching the whole grid for each boat would take far longer than a test may.
 test "a grid of equal streets isn't searched again each time that the best ferry changes" {
   set_time_limit(120s)
-  (side, pier, island) = (140, 140 * 140 - 1, -1)
-  street = TravelTime(always_takes(50))
-  var network = Network<Int>()
-  for row in 0..side {
-    for column in 1..side {
-      for (to, step) in [(row * side + column, 1), (column * side + row, side)] {
-        network.add_edge(to - step, to, street)
-        network.add_edge(to, to - step, street)
-      }
-    }
-  }
-
+  var network = mesh_of(grid_streets(140), duration: 50)
+  pier = 140 * 140 - 1
   for first in [13_900, 13_950] {
     sailings = List.filled_by(1600, boat => first + 100 * boat)
     points = sailings.flat_map(sailing => [Point(sailing - 99, 109), Point(sailing, 10)])
-    network.add_edge(pier, island, TravelTime(points))
+    network.add_edge(pier, isle, TravelTime(points))
   }
 
-  found = network.profile(0, island, Fraction(10), Fraction(150_000)) else panic("there's a route")
+  found = network.profile(0, isle, Fraction(10), Fraction(150_000)) else panic("there's a route")
   expect found.stretches.size == 3000
 }

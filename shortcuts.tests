@@ -1,29 +1,20 @@
 import random
-import ./helpers { graph_of, grid_streets, network_of, outline, spread }
-import ./model { Road, Town }
 import ./rushhour { Fraction, Network, Point, Stretch, TravelTime }
-
-const corner = (0, 0)
-const isle = (-1, 0)
-
-fn mesh_of(streets: [((Int, Int), (Int, Int))]) -> Network<(Int, Int)> {
-  instant = TravelTime.constant(Fraction(0))
-  var network = Network<(Int, Int)>()
-  for (from, to) in streets { network.add_edge(from, to, instant) }
-  network
-}
+import ./testing/helpers { graph_of, network_of, outline, spread }
+import ./testing/model { Road, Town }
+import ./testing/streets { grid_streets, isle, mesh_of, mesh_with_ferries }
 
 test "a route crosses a mesh of edges that take no time by the fewest, in any order of edges" {
   var streets = grid_streets(40), rng = random.new(1)
   for _ in 0..each(0..3) { rng.shuffle(edit streets) }
 
-  var mesh = mesh_of(streets)
-  (start, end) = (Fraction(0), Fraction(100))
-  across = mesh.profile(corner, (39, 39), start, end) else panic("there's a route")
+  var mesh = mesh_of(streets, duration: 0)
+  (pier, start, end) = (40 * 40 - 1, Fraction(0), Fraction(100))
+  across = mesh.profile(0, pier, start, end) else panic("there's a route")
   expect across.stretches.map(stretch => stretch.route.edges.size) == [78]
 
-  mesh.add_edge((39, 39), isle, TravelTime([Point(0, 60), Point(50, 10)]))
-  advice = mesh.advise(corner, isle, start, end, Fraction(5)) else panic("there's a route")
+  mesh.add_edge(pier, isle, TravelTime([Point(0, 60), Point(50, 10)]))
+  advice = mesh.advise(0, isle, start, end, Fraction(5)) else panic("there's a route")
   expect advice.best.stretches.map(stretch => stretch.route.edges.size) == [79]
   expect advice.profile.stretches.map(stretch => stretch.route.edges.size) == [79]
 }
@@ -51,14 +42,8 @@ test "no part of a best route that never takes any time could have fewer edges" 
 
 // slow/large.stet has the same with a mesh of 100 by 100.
 test "each of many stretches crosses a mesh by the fewest edges" {
-  var mesh = mesh_of(grid_streets(12))
-  mesh.add_edge((11, 11), isle, TravelTime.constant(Fraction(12)))
-  mesh.add_edge(
-    (11, 11),
-    isle,
-    TravelTime(List.filled_by(1001, at => Point(10 * at, 10 + at % 2 * 5))),
-  )
-  found = mesh.profile(corner, isle, Fraction(0), Fraction(10_000)) else panic("there's a route")
+  mesh = mesh_with_ferries(12)
+  found = mesh.profile(0, isle, Fraction(0), Fraction(10_000)) else panic("there's a route")
   expect found.stretches.size == 1001
   expect found.stretches[0].end == Fraction(4) and found.stretches[1].end == Fraction(16)
   expect found.stretches.all(stretch => stretch.route.edges.size == 23)

@@ -1,7 +1,8 @@
 import random
-import ./helpers { city, draw_street, graph_of, network_of }
-import ./model { Road, Town }
 import ./rushhour { Fraction, Network, Point, Profile, TravelTime }
+import ./testing/helpers { graph_of, network_of }
+import ./testing/model { Road, Town }
+import ./testing/streets { city, day, draw_street }
 
 type City = Network<(Int, Int)>
 
@@ -9,7 +10,6 @@ const home = (0, 0)
 const station = (-1, 0)
 const work = (-2, 0)
 const yard = (-4, 0)
-const day = 86_400
 
 fn all_day(network: City, to: (Int, Int)) -> Profile<(Int, Int)> {
   network.profile(home, to, Fraction(0), Fraction(day)) else panic("there's a route")

@@ -1,9 +1,9 @@
 import random
-import ./helpers {
+import ./rushhour { Fraction, Network, Point, Profile, TravelTime }
+import ./testing/helpers {
   describe, ferry_town, graph_of, looped_town, network_of, outline, ring_town, spread,
 }
-import ./model
-import ./rushhour { Fraction, Network, Point, Profile, TravelTime }
+import ./testing/model
 
 fn from_home(edges: [EdgeId]) -> Profile<Text> {
   looped_town().follow("home", edges, Fraction(400), Fraction(660))

@@ -1,5 +1,5 @@
 import random
-import ./model
+import ./testing/model
 
 test "the duration varies in a straight line between points, and holds outside them" {
   road = TravelTime([Point(360, 20), Point(480, 50), Point(600, 30)])

@@ -1,23 +1,8 @@
 // Times a trip across a square grid of streets that each have their own morning and evening rush.
 // Its arguments are the number of junctions on a side, and the first and last hour to leave.
 // It times the best profile, and then advice with each of a few allowances and steps.
-import random
-import rushhour { Advice, Fraction, Network }
-import ./streets { hour, street }
-
-fn grid(side: Int) -> Network<(Int, Int)> {
-  var network = Network<(Int, Int)>(), rng = random.new(1)
-  for row in 0..side {
-    for column in 1..side {
-      for (a, b) in [((row, column - 1), (row, column)), ((column - 1, row), (column, row))] {
-        network.add_edge(a, b, street(edit rng))
-        network.add_edge(b, a, street(edit rng))
-      }
-    }
-  }
-
-  network
-}
+import rushhour { Advice, Fraction }
+import ../testing/streets { city, hour }
 
 fn time_on_clock(advice: Advice<(Int, Int)>, step: Fraction) {
   began = Clock.monotonic()
@@ -33,7 +18,7 @@ fn main() -> u8 {
     return 2
   }
 
-  network = grid(side)
+  network = city(side)
   from = (0, 0)
   to = (side - 1, side - 1)
   (start, end) = (Fraction(first * hour), Fraction(last * hour))

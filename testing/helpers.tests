@@ -1,8 +1,7 @@
 // What the tests of the package's calls share.
-import random
-import ./graph { Edge, Graph }
+import ../graph { Edge, Graph }
+import ../rushhour { Fraction, Loss, Network, Point, Profile, Stretch, TravelTime }
 import ./model { Town }
-import ./rushhour { Fraction, Loss, Network, Point, Profile, Stretch, TravelTime }
 
 pub fn network_of(town: Town) -> Network<Int> {
   var network = Network<Int>()
@@ -56,44 +55,6 @@ pub fn ferry_town() -> Network<Text> {
     Point(21, 39),
     Point(50, 10),
   ]))
-  network
-}
-
-// A street as bench/main.stet draws it, with two rush hours. Times are in seconds.
-pub fn draw_street(edit rng: random.Rng) -> List<Point> {
-  (hour, clear) = (3600, 40 + rng.below(60))
-  var points = List<Point>()
-  for usual_peak in [8 * hour, 17 * hour] {
-    peak = usual_peak - hour / 2 + rng.below(hour)
-    points.push(Point(peak - hour - rng.below(hour), clear))
-    points.push(Point(peak, clear + rng.below(2 * clear)))
-    points.push(Point(peak + hour + rng.below(hour), clear))
-  }
-
-  points
-}
-
-// The ends of each street of a square grid, in the benchmark's order.
-pub fn grid_streets(side: Int) -> List<((Int, Int), (Int, Int))> {
-  var streets = List<((Int, Int), (Int, Int))>()
-  for row in 0..side {
-    for column in 1..side {
-      for (a, b) in [((row, column - 1), (row, column)), ((column - 1, row), (column, row))] {
-        streets.extend([(a, b), (b, a)])
-      }
-    }
-  }
-
-  streets
-}
-
-// The benchmark's grid.
-pub fn city(side: Int) -> Network<(Int, Int)> {
-  var network = Network<(Int, Int)>(), rng = random.new(1)
-  for (from, to) in grid_streets(side) {
-    network.add_edge(from, to, TravelTime(draw_street(edit rng)))
-  }
-
   network
 }
 

@@ -1,9 +1,9 @@
 // A slow, plain version of the spec, and small generated inputs to compare the package with it on.
 // It uses only the package's fractions.
 import random
-import ./fraction { Fraction }
-import ./travel { Point }
-import ./trip { Route }
+import ../fraction { Fraction }
+import ../travel { Point }
+import ../trip { Route }
 
 pub fn arrival_over(points: [Point], departure: Fraction) -> Fraction {
   departure.add(duration_at(points, departure))
