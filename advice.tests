@@ -1,7 +1,8 @@
 import random
 import ./rushhour { EdgeId, Fraction, Network, Point, TravelTime }
 import ./testing/helpers {
-  describe, ferry_town, looped_town, network_of, outline, outline_stretches, ring_town, spread,
+  describe, ferry_town, just_after, looped_town, network_of, outline, outline_stretches, ring_town,
+  row_of, spread,
 }
 import ./testing/model { Town }
 import ./testing/streets { day, draw_road }
@@ -73,14 +74,13 @@ test "advice for a single moment takes my route if it's good enough then" {
   expect advice.profile.at(Fraction(480))?.arrival == arrival
 }
 
-fn side_by_side(
+fn advice_among(
   roads: List<List<Point>>,
   allowance: Fraction,
   own: [List<EdgeId>] = [],
-) -> Advice<Text> {
-  var network = Network<Text>()
-  for points in roads { network.add_edge("a", "b", TravelTime(points)) }
-  network.advise("a", "b", Fraction(0), Fraction(40), allowance, own) else panic("there's a route")
+) -> Advice<Int> {
+  network_of(row_of([roads])).advise(0, 1, Fraction(0), Fraction(40), allowance, own)
+    else panic("there's a route")
 }
 
 test "a route that's never best is only tried if it's mine" {
@@ -90,19 +90,19 @@ test "a route that's never best is only tried if it's mine" {
     [Point(0, 30), Point(40, 10)],
     [Point(0, 12), Point(20, 21), Point(40, 12)],
   ]
-  expect outline(side_by_side(roads, Fraction(1, 2)).profile) == "0..18 [0], 18..22 [1], 22..40 [2]"
+  expect outline(advice_among(roads, Fraction(1, 2)).profile) == "0..18 [0], 18..22 [1], 22..40 [2]"
 
-  advice = side_by_side(roads, Fraction(each(1, 3)))
+  advice = advice_among(roads, Fraction(each(1, 3)))
   expect outline(advice.profile) == "0..20 [0], 20..40 [2]"
   expect describe(advice.worst_loss()) == "1 at 20"
 
-  mine = side_by_side(roads, Fraction(3), [[3]])
+  mine = advice_among(roads, Fraction(3), [[3]])
   expect outline(mine.profile) == "0..40 [3]" and describe(mine.worst_loss()) == "2 at 0"
 }
 
 test "advice changes at the end of a tie" {
   advice =
-    side_by_side([[Point(20, 10), Point(30, 15)], [Point(0, 15), Point(10, 10)]], Fraction(2))
+    advice_among([[Point(20, 10), Point(30, 15)], [Point(0, 15), Point(10, 10)]], Fraction(2))
   expect outline(advice.profile) == "0..20 [0], 20..40 [1]"
 }
 
@@ -211,7 +211,7 @@ test "a change stays if moving it would lose more than the allowance" {
 test "a change stays if the next route loses too much anywhere on the way back" {
   early: List<Point> = [Point(25, 10), Point(35, 20)]
   hump: List<Point> = [Point(21, 11), Point(22, 13), Point(24, 11)]
-  advice = side_by_side([early, hump], Fraction(2))
+  advice = advice_among([early, hump], Fraction(2))
   expect outline(advice.profile) == "0..26 [0], 26..40 [1]"
   expect advice.clocked(20) == "0..26 [0], 26..40 [1]"
   expect advice.clocked(23) == "0..23 [0], 23..40 [1]"
@@ -221,7 +221,7 @@ test "a change stays if the next route loses too much anywhere on the way back" 
 test "a change stays if moving it would let a later start arrive earlier" {
   early: List<Point> = [Point(25, 10), Point(35, 20)]
   dip: List<Point> = [Point(0, 19), Point(20, 9), Point(24, 11)]
-  advice = side_by_side([early, dip], Fraction(2))
+  advice = advice_among([early, dip], Fraction(2))
   expect outline(advice.profile) == "0..26 [0], 26..40 [1]"
   expect advice.clocked(each(10, 19, 21)) == "0..26 [0], 26..40 [1]"
   tie = each(18, 22)
@@ -230,7 +230,7 @@ test "a change stays if moving it would let a later start arrive earlier" {
 
 test "with no allowance, a change still goes back over a tie" {
   advice =
-    side_by_side([[Point(20, 10), Point(30, 15)], [Point(0, 15), Point(10, 10)]], Fraction(0))
+    advice_among([[Point(20, 10), Point(30, 15)], [Point(0, 15), Point(10, 10)]], Fraction(0))
   expect advice.clocked(15) == "0..15 [0], 15..40 [1]"
   expect advice.clocked(7) == "0..14 [0], 14..40 [1]"
 }
@@ -306,7 +306,7 @@ test "advice really arrives when it says, within the allowance, and never earlie
 
       latest = trips.latest_start(arrival) else panic("this departure is in time")
       expect town.arrival_by(latest.route.edges, latest.departure) == arrival
-      if trips.at(latest.departure.add(Fraction(1, Int.max_value()))) is some(later) {
+      if trips.at(just_after(latest.departure)) is some(later) {
         expect town.arrival_by(later.route.edges, later.departure).compare(arrival) > 0
       }
     }

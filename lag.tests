@@ -1,5 +1,6 @@
 import random
 import ./fraction { Fraction }
+import ./testing/helpers { just_after }
 import ./testing/model
 import ./travel { Point }
 
@@ -24,7 +25,7 @@ test "an edge keeps up with a rival until its first lag, and then falls behind" 
 
   if first is some(moment) {
     expect moment.compare(Fraction(from)) >= 0
-    expect is_behind(approach, edge, rival, moment.add(Fraction(1, Int.max_value())))
+    expect is_behind(approach, edge, rival, just_after(moment))
   }
 }
 

@@ -1,11 +1,9 @@
-import ./testing/helpers { graph_of }
-import ./testing/model { Road, Town }
+import ./testing/helpers { graph_of, row_of }
 import ./travel { Point, TravelTime }
 
 // The plan from 0 to 40, for roads side by side, of which the first few are the driver's own.
 fn plan_for(roads: List<List<Point>>, allowance: Int, own_count: Size = 0) -> Text {
-  town = Town { node_count: 2, roads: roads.map(points => Road { from: 0, to: 1, points }) }
-  network = graph_of(town)
+  network = graph_of(row_of([roads]))
   routes = List.filled_by(roads.size, id => List.filled(1, Size(id)))
   window = Curve.standstill(Fraction(0).ratio, Fraction(40).ratio)
   curves = roads.map(points => window.then(TravelTime(points)))

@@ -1,32 +1,25 @@
 import random
 import ./curve { Piece }
-import ./testing/helpers { network_of, outline, ring_town, spread }
+import ./testing/helpers {
+  just_after, longest_duration, network_of, outline, ring_town, row_of, spread,
+}
 import ./testing/model { Road, Town }
 import ./testing/streets { grid_streets, isle, mesh_of }
 
-// The bridge takes 20 minutes at 6:00, 50 at 8:00 and 20 at 10:00. The ring road always takes 33.
-fn commute() -> Network<Text> {
-  var network = Network<Text>()
-  network.add_edge("home", "work", TravelTime([Point(360, 20), Point(480, 50), Point(600, 20)]))
-  network.add_edge("home", "ring", TravelTime.constant(Fraction(13)))
-  network.add_edge("ring", "work", TravelTime.constant(Fraction(20)))
-  network
-}
-
 test "a search takes the bridge at dawn and the ring road at eight" {
-  dawn = commute().search("home", "work", Fraction(361)) else panic("there's a route")
+  dawn = ring_town().search("home", "work", Fraction(361)) else panic("there's a route")
   expect dawn.route == Route<Text> { nodes: ["home", "work"], edges: [0] }
   expect dawn.duration() == Fraction(81, 4)
 
-  eight = commute().search("home", "work", Fraction(480)) else panic("there's a route")
+  eight = ring_town().search("home", "work", Fraction(480)) else panic("there's a route")
   expect eight.route == Route<Text> { nodes: ["home", "ring", "work"], edges: [1, 2] }
-  expect eight.arrival == Fraction(513)
+  expect eight.arrival == Fraction(1027, 2)
 }
 
 test "a search tells an unknown node from one that can't be reached" {
-  expect commute().search("work", "home", Fraction(0)) is none
-  expect commute().search("hoem", "work", Fraction(0)) fails :unknown_origin
-  expect commute().search("home", "wrok", Fraction(0)) fails :unknown_destination
+  expect ring_town().search("work", "home", Fraction(0)) is none
+  expect ring_town().search("hoem", "work", Fraction(0)) fails :unknown_origin
+  expect ring_town().search("home", "wrok", Fraction(0)) fails :unknown_destination
 }
 
 test "a search finds the best of all routes" (seed: u64) {
@@ -47,33 +40,33 @@ fn profile_of(network: Network<Text>, start: Int, end: Int) -> Profile<Text> {
 }
 
 test "the ring road is best while the bridge is slow" {
-  expect outline(profile_of(commute(), 300, 660)) == "300..412 [0], 412..548 [1, 2], 548..660 [0]"
+  expect outline(profile_of(ring_town(), 300, 660)) == "300..414 [0], 414..546 [1, 2], 546..660 [0]"
 }
 
 test "a window may be a single moment, but can't run backward" {
-  expect outline(profile_of(commute(), 480, 480)) == "480..480 [1, 2]"
-  expect commute().profile("home", "work", Fraction(1), Fraction(0)) fails :backward_window
+  expect outline(profile_of(ring_town(), 480, 480)) == "480..480 [1, 2]"
+  expect ring_town().profile("home", "work", Fraction(1), Fraction(0)) fails :backward_window
 }
 
 test "a window that starts or ends where the route changes has no empty stretch" {
-  expect outline(profile_of(commute(), 412, 548)) == "412..548 [1, 2]"
+  expect outline(profile_of(ring_town(), 414, 546)) == "414..546 [1, 2]"
 }
 
 test "a profile tells an unknown node from one that can't be reached" {
-  expect commute().profile("work", "home", Fraction(0), Fraction(1)) is none
-  expect commute().profile("hoem", "work", Fraction(0), Fraction(1)) fails :unknown_origin
-  expect commute().profile("home", "wrok", Fraction(0), Fraction(1)) fails :unknown_destination
+  expect ring_town().profile("work", "home", Fraction(0), Fraction(1)) is none
+  expect ring_town().profile("hoem", "work", Fraction(0), Fraction(1)) fails :unknown_origin
+  expect ring_town().profile("home", "wrok", Fraction(0), Fraction(1)) fails :unknown_destination
 }
 
 test "a profile answers only inside its window" {
-  morning = profile_of(commute(), 300, 660)
+  morning = profile_of(ring_town(), 300, 660)
   expect morning.at(Fraction(599, 2)) is none and morning.at(Fraction(1321, 2)) is none
   expect morning.at(Fraction(300))?.arrival == Fraction(320)
   expect morning.at(Fraction(660))?.arrival == Fraction(680)
 }
 
 test "the moment where the route changes belongs to the later stretch" {
-  expect profile_of(commute(), 300, 660).at(Fraction(412))?.route.edges == [1, 2]
+  expect profile_of(ring_town(), 300, 660).at(Fraction(414))?.route.edges == [1, 2]
 }
 
 test "a day doesn't repeat" {
@@ -144,15 +137,15 @@ test "the stretches cover the window, and each has a new route" (seed: u64) {
 }
 
 test "the quickest time to leave is the first of those that tie" {
-  expect profile_of(commute(), 400, 590).quickest().departure == Fraction(590)
-  expect profile_of(commute(), 400, 660).quickest().departure == Fraction(600)
-  expect profile_of(commute(), 300, 660).quickest().departure == Fraction(300)
+  expect profile_of(ring_town(), 400, 590).quickest().departure == Fraction(590)
+  expect profile_of(ring_town(), 400, 660).quickest().departure == Fraction(600)
+  expect profile_of(ring_town(), 300, 660).quickest().departure == Fraction(300)
 }
 
 test "the latest start is exact, and stays in the window" {
-  morning = profile_of(commute(), 300, 660)
+  morning = profile_of(ring_town(), 300, 660)
   expect morning.latest_start(Fraction(401))?.departure == Fraction(1884, 5)
-  expect morning.latest_start(Fraction(540))?.departure == Fraction(507)
+  expect morning.latest_start(Fraction(540))?.departure == Fraction(1013, 2)
   expect morning.latest_start(Fraction(320))?.departure == Fraction(300)
   expect morning.latest_start(Fraction(319)) is none
   expect morning.latest_start(Fraction(9999))?.departure == Fraction(660)
@@ -187,7 +180,7 @@ test "the latest start meets the deadline, and a later one misses it" (seed: u64
       expect found.at(last.departure) == last and last.arrival.compare(deadline) <= 0
       expect town.drive(from, to, last.route, last.departure) == last.arrival
       if last.departure == end { continue }
-      too_late = last.departure.add(Fraction(1, Int.max_value()))
+      too_late = just_after(last.departure)
     }
 
     arrival = town.earliest_arrival(from, to, too_late) else panic("there's a route")
@@ -196,15 +189,10 @@ test "the latest start meets the deadline, and a later one misses it" (seed: u64
 }
 
 test "the points are the window's ends and the bends between them" {
-  expect profile_of(commute(), 300, 660).points() == [
-    Point(300, 20),
-    Point(360, 20),
-    Point(412, 33),
-    Point(548, 33),
-    Point(600, 20),
-    Point(660, 20),
-  ]
-  expect profile_of(commute(), 480, 480).points() == [Point(480, 33)]
+  by_ring = [414, 546, 480].map(at => Point { departure: Fraction(at), duration: Fraction(67, 2) })
+  expect profile_of(ring_town(), 300, 660).points()
+    == [Point(300, 20), Point(360, 20), by_ring[0], by_ring[1], Point(600, 20), Point(660, 20)]
+  expect profile_of(ring_town(), 480, 480).points() == [by_ring[2]]
 }
 
 test "the points describe the whole profile, and none could be left out" (seed: u64) {
@@ -255,10 +243,10 @@ fn add_long_road(edit network: Network<Text>) {
 }
 
 test "a long road that leads nowhere useful isn't swept" {
-  var network = commute()
+  var network = ring_town()
   network.add_node("island")
   add_long_road(edit network)
-  expect outline(profile_of(network, 300, 660)) == outline(profile_of(commute(), 300, 660))
+  expect outline(profile_of(network, 300, 660)) == outline(profile_of(ring_town(), 300, 660))
   expect network.profile("home", "island", Fraction(300), Fraction(660)) is none
 }
 
@@ -281,13 +269,8 @@ test "a sweep doesn't go on from a node that's farther than the longest trip" (s
   network = network_of(town)
   for to in 1..far {
     found = network.profile(0, to, start, end) else continue
-    var longest = Fraction(0)
-    for point in found.points() {
-      if point.duration.compare(longest) > 0 { longest = point.duration }
-    }
-
     var wider = copy network
-    wider.add_edge(0, far, TravelTime.constant(longest.add(Fraction(1))))
+    wider.add_edge(0, far, TravelTime.constant(longest_duration(found).add(Fraction(1))))
     wider.add_edge(far, to, TravelTime.constant(Fraction(0)))
     wider.add_edge(far, far + 1, TravelTime.constant(Fraction(0)))
     swept = sweep(wider.graph, 0, to, start.ratio, end.ratio) else panic("there's a route")
@@ -344,7 +327,7 @@ test "a stretch ends only when its route stops being a best one" (seed: u64) {
   for _ in 0..20 {
     Case { town, from, to, found, .. } = draw_case(edit rng) else continue
     for stretch in found.stretches[..found.stretches.size - 1] {
-      soon_after = stretch.end.add(Fraction(1, Int.max_value()))
+      soon_after = just_after(stretch.end)
       stale = town.drive(from, to, stretch.route, soon_after) else panic("the route is sound")
       best = found.at(soon_after) else panic("another stretch follows")
       expect stale.compare(best.arrival) > 0
@@ -376,7 +359,7 @@ test "a profile agrees with a single search across a grid of erratic streets" {
 }
 
 test "a trip to where it starts takes no time" {
-  found = commute().profile("home", "home", Fraction(0), Fraction(9)) else panic("it's there")
+  found = ring_town().profile("home", "home", Fraction(0), Fraction(9)) else panic("it's there")
   expect outline(found) == "0..9 []" and found.quickest().duration() == Fraction(0)
 }
 
@@ -393,7 +376,7 @@ fn expect_best_across(town: Town, start: Int, end: Int) {
       expect town.drive(0, last, single.route, departure) == arrival
     }
 
-    soon_after = stretch.end.add(Fraction(1, Int.max_value()))
+    soon_after = just_after(stretch.end)
     if found.at(soon_after) is some(best) {
       expect town.drive(0, last, stretch.route, soon_after) != best.arrival
     }
@@ -473,16 +456,6 @@ fn expect_stretches(town: Town, end: Int, expected: Str) {
     other = network.profile(0, town.node_count - 1, Fraction(0), Fraction(end))
     expect other.map(stretch_ends) == stretch_ends(found)
   }
-}
-
-// A row of nodes, with the roads that join each to the next.
-fn row_of(hops: List<List<List<Point>>>) -> Town {
-  var town = Town { node_count: hops.size + 1, roads: [] }
-  for from, hop in hops {
-    for points in hop { town.roads.push(Road { from, to: from + 1, points }) }
-  }
-
-  town
 }
 
 fn always_takes(duration: Int) -> List<Point> { [Point(0, duration)] }

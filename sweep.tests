@@ -1,6 +1,6 @@
 import random
 import ./rushhour { Fraction, Network, Point, Profile, TravelTime }
-import ./testing/helpers { graph_of, network_of }
+import ./testing/helpers { graph_of, longest_duration, network_of }
 import ./testing/model { Road, Town }
 import ./testing/streets { city, day, draw_street }
 
@@ -89,12 +89,7 @@ test "however many routes take turns, a sweep stops within 3/2 of the longest tr
   var rng = random.new(seed), town = draw_transfers(edit rng)
   (to, far) = (town.node_count - 1, town.node_count)
   found = network_of(town).profile(0, to, Fraction(0), Fraction(day)) else panic("there's a route")
-  var longest = Fraction(0)
-  for point in found.points() {
-    if point.duration.compare(longest) > 0 { longest = point.duration }
-  }
-
-  duration = longest.mul(Fraction(3, 2)).add(Fraction(1))
+  duration = longest_duration(found).mul(Fraction(3, 2)).add(Fraction(1))
   town.roads.push(Road { from: 0, to: far, points: [Point { departure: Fraction(0), duration }] })
   town.roads.push(Road { from: far, to: far + 1, points: [Point(0, 0)] })
   town.node_count += 2

@@ -1,4 +1,5 @@
 import random
+import ./testing/helpers { just_after }
 import ./testing/model
 
 test "the duration varies in a straight line between points, and holds outside them" {
@@ -75,7 +76,7 @@ test "the latest entry is in time and in lowest terms, and a later one is late" 
     deadline = Fraction(thirds, 3)
     found = road.latest_entry(deadline.ratio)
     entry = Fraction.from_ratio(found)
-    soon_after = entry.add(Fraction(1, Int.max_value()))
+    soon_after = just_after(entry)
     expect found == entry.ratio and model.arrival_over(points, entry) == deadline
     expect model.arrival_over(points, soon_after).compare(deadline) > 0
   }

@@ -1,7 +1,7 @@
 // What the tests of the package's calls share.
 import ../graph { Edge, Graph }
 import ../rushhour { Fraction, Loss, Network, Point, Profile, Stretch, TravelTime }
-import ./model { Town }
+import ./model { Road, Town }
 
 pub fn network_of(town: Town) -> Network<Int> {
   var network = Network<Int>()
@@ -58,6 +58,16 @@ pub fn ferry_town() -> Network<Text> {
   network
 }
 
+// A row of nodes from 0, with the roads that lie side by side from each to the next.
+pub fn row_of(hops: List<List<List<Point>>>) -> Town {
+  var town = Town { node_count: hops.size + 1, roads: [] }
+  for from, hop in hops {
+    for points in hop { town.roads.push(Road { from, to: from + 1, points }) }
+  }
+
+  town
+}
+
 pub fn describe(loss: Loss) -> Text { "{loss.amount} at {loss.departure}" }
 
 pub fn outline<Node: Key + Owned + Copy>(found: Profile<Node>) -> Text {
@@ -71,4 +81,16 @@ pub fn outline_stretches<Node: Key + Owned + Copy>(stretches: [Stretch<Node>]) -
 // Evenly spaced moments, with both ends.
 pub fn spread(start: Fraction, end: Fraction, steps: Int) -> List<Fraction> {
   List.filled_by(steps + 1, step => start.add(end.sub(start).mul(Fraction(step, steps))))
+}
+
+// A moment that's later, but by less than any other difference in a test.
+pub fn just_after(moment: Fraction) -> Fraction { moment.add(Fraction(1, Int.max_value())) }
+
+pub fn longest_duration(found: Profile<Int>) -> Fraction {
+  var longest = Fraction(0)
+  for point in found.points() {
+    if point.duration.compare(longest) > 0 { longest = point.duration }
+  }
+
+  longest
 }
