@@ -1,5 +1,6 @@
 import random
 import ./rushhour { EdgeId, Fraction, Network, Point, TravelTime }
+import ./testing/draw
 import ./testing/helpers {
   describe, ferry_town, just_after, looped_town, network_of, outline, outline_stretches, ring_town,
   row_of, spread,
@@ -247,14 +248,14 @@ data Case {
 
 fn draw_case(edit rng: random.Rng) -> Case? {
   town = match rng.below(4) {
-    0 => model.draw_town(edit rng)
-    1 => model.draw_tied_town(edit rng)
-    else => model.draw_erratic_row(edit rng)
+    0 => draw.any_town(edit rng)
+    1 => draw.tied_town(edit rng)
+    else => draw.erratic_row(edit rng)
   }
 
   last = town.node_count - 1
   own = List
-    .filled_by(rng.below(6), _ => town.draw_walk(edit rng, 0))
+    .filled_by(rng.below(6), _ => draw.walk(edit rng, town, 0))
     .filter(edges => edges.last() is some(id) and town.roads[id].to == last)
   start = Fraction(rng.below(12) - 8, 2)
   end = start.add(Fraction(rng.below(45)))

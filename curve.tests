@@ -1,5 +1,6 @@
 import random
 import ./fraction { Fraction }
+import ./testing/draw
 import ./testing/model
 import ./travel { Point }
 
@@ -42,7 +43,7 @@ test "a wait for a gate flattens the bends that came before it" {
 
 test "a chain arrives as its edges do, one after another" (seed: u64) {
   var rng = random.new(seed)
-  edges = List.filled_by(1 + rng.below(4), _ => model.draw_points(edit rng))
+  edges = List.filled_by(1 + rng.below(4), _ => draw.travel_time(edit rng))
   start = rng.below(10) - 5
   end = start + rng.below(20)
 
@@ -73,7 +74,7 @@ test "an offer that only ties or touches is no improvement" {
 
 test "the envelope is the earlier of two curves" (seed: u64) {
   var rng = random.new(seed)
-  edges = List.filled_by(2, _ => model.draw_points(edit rng))
+  edges = List.filled_by(2, _ => draw.travel_time(edit rng))
   start = rng.below(10) - 5
   end = start + rng.below(20)
 

@@ -1,5 +1,6 @@
 import random
 import ./fraction { Fraction }
+import ./testing/draw
 import ./testing/helpers { just_after }
 import ./testing/model
 import ./travel { Point }
@@ -7,7 +8,7 @@ import ./travel { Point }
 test "an edge keeps up with a rival until its first lag, and then falls behind" (seed: u64) {
   var rng = random.new(seed)
   [approach, edge, rival] =
-    List.filled_by(3, _ => model.draw_points(edit rng)) else panic("there are three")
+    List.filled_by(3, _ => draw.travel_time(edit rng)) else panic("there are three")
   (start, end) = (Fraction(-5), Fraction(20))
   entry = Curve.standstill(start.ratio, end.ratio).then(TravelTime(approach))
   offer = entry.then(TravelTime(edge))

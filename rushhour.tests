@@ -1,5 +1,6 @@
 import random
 import ./curve { Piece }
+import ./testing/draw
 import ./testing/helpers {
   just_after, longest_duration, network_of, outline, ring_town, row_of, spread,
 }
@@ -24,7 +25,7 @@ test "a search tells an unknown node from one that can't be reached" {
 
 test "a search finds the best of all routes" (seed: u64) {
   var rng = random.new(seed)
-  town = model.draw_town(edit rng)
+  town = draw.any_town(edit rng)
   (from, to) = (rng.below(town.node_count), rng.below(town.node_count))
   departure = Fraction(rng.below(60) - 10, 3)
 
@@ -98,10 +99,9 @@ data Case { town: Town, from: Int, to: Int, start: Fraction, end: Fraction, foun
 
 // Returns none if there's no route, once the model has agreed.
 fn draw_case(edit rng: random.Rng) -> Case? {
-  town = model.draw_town(edit rng)
+  town = draw.any_town(edit rng)
   (from, to) = (rng.below(town.node_count), rng.below(town.node_count))
-  start = Fraction(rng.below(12) - 8, 2)
-  end = start.add(Fraction(rng.below(40), 2))
+  (start, end) = draw.window(edit rng)
   found = network_of(town).profile(from, to, start, end)
   expect (found is none) == (town.earliest_arrival(from, to, start) is none)
   Case { town, from, to, start, end, found: try found }
@@ -262,8 +262,8 @@ test "a long road isn't swept while two short routes take turns to close" {
 
 // A node gets a curve as soon as an edge to it is tried.
 test "a sweep doesn't go on from a node that's farther than the longest trip" (seed: u64) {
-  var rng = random.new(seed), town = model.draw_town(edit rng)
-  for edit road in town.roads { road.points = model.draw_closure(edit rng) }
+  var rng = random.new(seed), town = draw.any_town(edit rng)
+  for edit road in town.roads { road.points = draw.closure(edit rng) }
   (far, start, end) = (town.node_count, Fraction(0), Fraction(200))
 
   network = network_of(town)
@@ -385,12 +385,12 @@ fn expect_best_across(town: Town, start: Int, end: Int) {
 
 test "a profile that takes several rounds is the best in each stretch" (seed: u64) {
   var rng = random.new(seed)
-  expect_best_across(model.draw_gated_row(edit rng, ramp_delay: each(0, 4096)), 0, 8192)
+  expect_best_across(draw.gated_row(edit rng, ramp_delay: each(0, 4096)), 0, 8192)
 }
 
 test "a profile is the best in each stretch where long routes tie" (seed: u64) {
   var rng = random.new(seed)
-  expect_best_across(model.draw_ladder(edit rng), -25, 20)
+  expect_best_across(draw.ladder(edit rng), -25, 20)
 }
 
 // The dead end's turn comes before the ring road's, and after work has been reached.
@@ -524,7 +524,7 @@ fn expect_longest_stretches(town: Town, start: Int, end: Int, edit rng: random.R
 
 test "each stretch lasts as long as any route could, in any order of nodes and edges" (seed: u64) {
   var rng = random.new(seed)
-  town = if each(true, false) { model.draw_tied_town(edit rng) } else { model.draw_town(edit rng) }
+  town = if each(true, false) { draw.tied_town(edit rng) } else { draw.any_town(edit rng) }
   if town.earliest_arrival(0, town.node_count - 1, Fraction(0)) is none { return }
 
   start = rng.below(10) - 6
@@ -537,7 +537,7 @@ test "each stretch is best, and lasts as long as it could, where a short trip ha
 ) {
   set_time_limit(120s)
   var rng = random.new(seed)
-  expect_longest_stretches(model.draw_town_with_waits(edit rng), 0, 160, edit rng)
+  expect_longest_stretches(draw.town_with_waits(edit rng), 0, 160, edit rng)
 }
 
 // The two direct roads are best in turn, so node 1 is never reached before the destination is.

@@ -1,5 +1,6 @@
 import random
 import ./rushhour { Fraction, Network, Point, Stretch, TravelTime }
+import ./testing/draw
 import ./testing/helpers { graph_of, network_of, outline, spread }
 import ./testing/model { Road, Town }
 import ./testing/streets { grid_streets, isle, mesh_of, mesh_with_ferries }
@@ -21,7 +22,7 @@ test "a route crosses a mesh of edges that take no time by the fewest, in any or
 
 test "no part of a best route that never takes any time could have fewer edges" (seed: u64) {
   var rng = random.new(seed)
-  town = model.draw_mesh(edit rng)
+  town = draw.mesh(edit rng)
   last = town.node_count - 1
   found =
     network_of(town).profile(0, last, Fraction(-5), Fraction(30)) else panic("there's a route")

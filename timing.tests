@@ -1,5 +1,6 @@
 import random
 import ./rushhour { Fraction, Network, Point, Profile, TravelTime }
+import ./testing/draw
 import ./testing/helpers {
   describe, ferry_town, graph_of, looped_town, network_of, outline, ring_town, spread,
 }
@@ -62,11 +63,10 @@ test "a route of my own needs a known origin, and a window that runs forward" {
 
 test "a route of my own arrives as its edges do, one after another" (seed: u64) {
   var rng = random.new(seed)
-  town = model.draw_town(edit rng)
+  town = draw.any_town(edit rng)
   from = rng.below(town.node_count)
-  edges = town.draw_walk(edit rng, from)
-  start = Fraction(rng.below(12) - 8, 2)
-  end = start.add(Fraction(rng.below(40), 2))
+  edges = draw.walk(edit rng, town, from)
+  (start, end) = draw.window(edit rng)
 
   timed = network_of(town).follow(from, edges, start, end)
   expect outline(timed) == "{start}..{end} {edges}"
@@ -77,8 +77,8 @@ test "a route of my own arrives as its edges do, one after another" (seed: u64) 
 
 test "the soonest that a route could arrive is just before it does, if not then" (seed: u64) {
   var rng = random.new(seed)
-  town = model.draw_town(edit rng)
-  (edges, departure) = (town.draw_walk(edit rng, 0), Fraction(rng.below(100) - 30, 7))
+  town = draw.any_town(edit rng)
+  (edges, departure) = (draw.walk(edit rng, town, 0), Fraction(rng.below(100) - 30, 7))
   bound = Fraction.from_ratio(soonest(graph_of(town), edges, departure.ratio))
   early_by = town.arrival_by(edges, departure).sub(bound)
   expect early_by.compare(Fraction(0)) >= 0 and early_by.compare(Fraction(1, 1000)) < 0
@@ -120,11 +120,10 @@ test "a route loses the most where it misses the boat" {
 
 test "the worst loss is the one that's found by trying every route" (seed: u64) {
   var rng = random.new(seed)
-  town = if each(true, false) { model.draw_tied_town(edit rng) } else { model.draw_town(edit rng) }
-  edges = town.draw_walk(edit rng, 0)
+  town = if each(true, false) { draw.tied_town(edit rng) } else { draw.any_town(edit rng) }
+  edges = draw.walk(edit rng, town, 0)
   to = if edges.last() is some(id) { town.roads[id].to } else { 0 }
-  start = Fraction(rng.below(12) - 8, 2)
-  end = start.add(Fraction(rng.below(40), 2))
+  (start, end) = draw.window(edit rng)
 
   loss = network_of(town).worst_loss(0, edges, start, end)
   expect (loss.departure, loss.amount) == model.worst_loss(

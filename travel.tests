@@ -1,4 +1,5 @@
 import random
+import ./testing/draw
 import ./testing/helpers { just_after }
 import ./testing/model
 
@@ -54,7 +55,7 @@ test "a refusal says what's wrong with the points" {
 
 test "arrivals agree with the model" (seed: u64) {
   var rng = random.new(seed)
-  points = model.draw_points(edit rng)
+  points = draw.travel_time(edit rng)
   road = TravelTime(points)
   for thirds in -10..90 {
     departure = Fraction(thirds, 3)
@@ -70,7 +71,7 @@ test "the latest entry is the last of those that wait for the same gate" {
 
 test "the latest entry is in time and in lowest terms, and a later one is late" (seed: u64) {
   var rng = random.new(seed)
-  points = model.draw_points(edit rng)
+  points = draw.travel_time(edit rng)
   road = TravelTime(points)
   for thirds in -10..90 {
     deadline = Fraction(thirds, 3)
