@@ -68,6 +68,31 @@ pub fn row_of(hops: List<List<List<Point>>>) -> Town {
   town
 }
 
+// The best profile from home to work.
+pub fn profile_of(network: Network<Text>, start: Int, end: Int) -> Profile<Text> {
+  network.profile("home", "work", Fraction(start), Fraction(end)) else panic("there's a route")
+}
+
+// Checks each stretch of the trip from a town's first node to its last.
+pub fn expect_best_across(town: Town, start: Int, end: Int) {
+  (network, last) = (network_of(town), town.node_count - 1)
+  found = network.profile(0, last, Fraction(start), Fraction(end)) else panic("there's a route")
+  for stretch in found.stretches {
+    for departure in spread(stretch.start, stretch.end, 4) {
+      arrival = town.settled_arrival(0, last, departure)
+      single = network.search(0, last, departure) else panic("there's a route")
+      expect found.at(departure)?.arrival == arrival and single.arrival == arrival
+      expect town.drive(0, last, stretch.route, departure) == arrival
+      expect town.drive(0, last, single.route, departure) == arrival
+    }
+
+    soon_after = just_after(stretch.end)
+    if found.at(soon_after) is some(best) {
+      expect town.drive(0, last, stretch.route, soon_after) != best.arrival
+    }
+  }
+}
+
 pub fn describe(loss: Loss) -> Text { "{loss.amount} at {loss.departure}" }
 
 pub fn outline<Node: Key + Owned + Copy>(found: Profile<Node>) -> Text {
