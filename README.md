@@ -233,3 +233,15 @@ bench/main.stet crosses a square grid from corner to corner, with two rush hours
 | 900 | 3,480 | 24 hours | 1.4 s | 75 MB |
 | 3,600 | 14,160 | 2 hours | 3 s | 190 MB |
 | 10,000 | 39,600 | 2 hours | 15 s | 770 MB |
+
+## Where things are
+| Place | What's there |
+|-|-|
+| rushhour.stet | The calls on a network. The types that they take and return are in the files beside it. |
+| core/ | What every feature uses: exact arithmetic, curves of arrival times, the graph and the single search. |
+| sweep/ | The sweep, which finds the earliest arrivals for a whole window. |
+| routes/ | The choice of the best profile's routes, once the sweep is done. |
+| advising/ | The choice of advice's routes and moments of change. |
+| testing/ | The slow models, and the generators and networks that tests share. |
+
+Each module's tests are beside it, and its lemmas are in its folder's proofs/.

@@ -1,13 +1,13 @@
 // The answer to a request for advice, and the reasons why one may be refused.
 part proofs/advice
 
-import ./curve
+import ./advising/plan { Plan, Turn }
+import ./core/curve
+import ./core/rational { Rational }
+import ./core/timing { RouteFault }
 import ./fraction { Fraction }
 import ./gap { Loss }
-import ./plan { Plan, Turn }
 import ./profile { Profile, Stretch }
-import ./rational { Rational }
-import ./timing { RouteFault }
 
 // `profile` has the trips that follow the advice, with their real arrivals. Its stretches are the
 // plan's turns.

@@ -1,7 +1,7 @@
 // The numbers that the package takes and returns, for both moments and lengths of time.
 import big { Integer }
-import ./ratio { Ratio }
-import ./rational { Rational }
+import ./core/ratio { Ratio }
+import ./core/rational { Rational }
 
 // An exact fraction of any size. It's always in lowest terms, so `==` compares values.
 pub type Fraction { internal ratio: Ratio }

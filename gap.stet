@@ -1,11 +1,11 @@
 // Compares two curves over a part of the window that they share.
 part proofs/gap
 
-import ./curve { Curve }
+import ./core/curve { Curve }
+import ./core/line { Line }
+import ./core/ratio { Ratio }
+import ./core/rational { Rational }
 import ./fraction { Fraction }
-import ./line { Line }
-import ./ratio { Ratio }
-import ./rational { Rational }
 
 // Leaving at `departure` arrives later than the best route would, by `amount`.
 pub data Loss { departure: Fraction, amount: Fraction }

@@ -1,11 +1,11 @@
 // The answer for a window of departures, and the questions that can be asked of it.
 part proofs/profile
 
-import ./curve { Curve }
+import ./core/curve { Curve }
+import ./core/line { Line }
+import ./core/ratio { Ratio }
+import ./core/rational { Rational }
 import ./fraction { Fraction }
-import ./line { Line }
-import ./ratio { Ratio }
-import ./rational { Rational }
 import ./travel { Point }
 import ./trip { Route, Trip }
 

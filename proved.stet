@@ -3,9 +3,9 @@
 // calls fail is claimed in rushhour.stet.
 part proofs/proved
 
-import ./curve
+import ./core/curve
+import ./core/rational { Rational }
 import ./profile
-import ./rational { Rational }
 import ./rushhour {
   Advice, AdviceError, EdgeId, Fraction, Loss, Network, Profile, QueryError, Route, StepError,
   Stretch, Trip,

@@ -6,19 +6,19 @@ part proofs/rushhour
 part proofs/advising
 
 import ./advice
-import ./candidates { Candidates }
-import ./choice
-import ./closings { Closings, Contest }
+import ./advising/candidates { Candidates }
+import ./advising/choice
+import ./advising/plan { Plan, Turn }
+import ./core/graph { Edge, Graph }
+import ./core/rational { Rational }
+import ./core/timing
 import ./fraction
 import ./gap
-import ./graph { Edge, Graph }
-import ./plan { Plan, Turn }
 import ./profile
-import ./rational { Rational }
-import ./shortcuts { Shortener }
-import ./sweep { Swept, sweep }
-import ./ties
-import ./timing
+import ./routes/closings { Closings, Contest }
+import ./routes/shortcuts { Shortener }
+import ./routes/ties
+import ./sweep/sweep { Swept, sweep }
 import ./travel
 import ./trip
 

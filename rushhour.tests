@@ -1,5 +1,5 @@
 import random
-import ./curve { Piece }
+import ./core/curve { Piece }
 import ./testing/draw
 import ./testing/helpers { just_after, network_of, outline, profile_of, ring_town, spread }
 import ./testing/model { Town }

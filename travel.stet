@@ -1,10 +1,10 @@
 // How long one edge takes, as a function of the moment that it's entered.
 part proofs/travel
 
+import ./core/line { Corner, Line }
+import ./core/ratio { Ratio, is_negative }
+import ./core/rational { Rational, are_in_line }
 import ./fraction { Fraction }
-import ./line { Corner, Line }
-import ./ratio { Ratio, is_negative }
-import ./rational { Rational, are_in_line }
 
 // Leaving at `departure` takes `duration`.
 pub data Point { departure: Fraction, duration: Fraction }

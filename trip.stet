@@ -1,6 +1,6 @@
 // The routes and trips that the package's answers are made of.
+import ./core/graph { EdgeId }
 import ./fraction { Fraction }
-import ./graph { EdgeId }
 
 // `edges[i]` goes from `nodes[i]` to `nodes[i + 1]`. It tells apart edges that join the same nodes.
 pub data Route<Node: Key + Owned + Copy> { nodes: List<Node>, edges: List<EdgeId> }

@@ -1,5 +1,5 @@
 // What the tests of the package's calls share.
-import ../graph { Edge, Graph }
+import ../core/graph { Edge, Graph }
 import ../rushhour { Fraction, Loss, Network, Point, Profile, Stretch, TravelTime }
 import ./model { Road, Town }
 

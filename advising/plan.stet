@@ -1,14 +1,14 @@
 // Chooses when to take which of some routes, so as to change seldom and never lose too much.
 part proofs/plan
 
+import ../core/curve { Curve }
+import ../core/graph { Graph }
+import ../core/ratio { Ratio }
+import ../core/rational { Rational }
+import ../fraction { Fraction }
+import ../gap
 import ./candidates { Candidates, Timer }
 import ./choice { none_outlasts }
-import ./curve { Curve }
-import ./fraction { Fraction }
-import ./gap
-import ./graph { Graph }
-import ./ratio { Ratio }
-import ./rational { Rational }
 
 // The departures from `start` to `end` go by the candidate at this position.
 pub data Turn { candidate: Size, start: Fraction, end: Fraction }

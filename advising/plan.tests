@@ -1,5 +1,5 @@
-import ./testing/helpers { graph_of, row_of }
-import ./travel { Point, TravelTime }
+import ../testing/helpers { graph_of, row_of }
+import ../travel { Point, TravelTime }
 
 // The plan from 0 to 40, for roads side by side, of which the first few are the driver's own.
 fn plan_for(roads: List<List<Point>>, allowance: Int, own_count: Size = 0) -> Text {

@@ -6,11 +6,11 @@
 part proofs/choice
 
 import random
+import ../core/graph
+import ../core/ratio { Ratio }
+import ../core/rational { Rational }
+import ../fraction { Fraction }
 import ./candidates { Candidates, Timer }
-import ./fraction { Fraction }
-import ./graph
-import ./ratio { Ratio }
-import ./rational { Rational }
 
 pub spec fn none_outlasts(all: Candidates, start: Rational, end: Rational) -> Bool {
   opaque

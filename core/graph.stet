@@ -1,10 +1,10 @@
 // A directed graph of numbered nodes, and the search for a single departure.
 part proofs/graph
 
+import ../travel { TravelTime }
 import ./queue { Queue, Visit }
 import ./ratio { Ratio }
 import ./rational { Rational }
-import ./travel { TravelTime }
 
 // An edge's position among those that were added, from 0.
 pub type EdgeId = Size

@@ -1,11 +1,11 @@
 // Finds when an edge stops being a soonest way to the node that it leads to.
 part proofs/lag
 
-import ./curve { Curve }
-import ./line { Line }
-import ./ratio { Ratio }
-import ./rational { Rational }
-import ./travel { TravelTime }
+import ../core/curve { Curve }
+import ../core/line { Line }
+import ../core/ratio { Ratio }
+import ../core/rational { Rational }
+import ../travel { TravelTime }
 
 // An edge, with the earliest arrivals at the two nodes that it joins.
 pub spec data Leg { entry: Curve, edge: TravelTime, exit: Curve }

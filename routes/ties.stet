@@ -2,14 +2,14 @@
 // the fewest stretches.
 part proofs/ties
 
+import ../core/curve { Curve }
+import ../core/graph { EdgeId, Graph }
+import ../core/queue { Queue, Visit }
+import ../core/ratio { Ratio }
+import ../core/rational { Rational }
+import ../sweep/sweep { Swept }
+import ../travel
 import ./closings { Closings, Contest }
-import ./curve { Curve }
-import ./graph { EdgeId, Graph }
-import ./queue { Queue, Visit }
-import ./ratio { Ratio }
-import ./rational { Rational }
-import ./sweep { Swept }
-import ./travel
 
 // A route that's best from the start of a stretch until `end`.
 pub data Choice { end: Ratio, edges: List<EdgeId> }

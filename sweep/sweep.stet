@@ -1,13 +1,13 @@
 // The search for a whole window of departures at once.
 part proofs/sweep
 
+import ../core/curve { Curve }
+import ../core/graph { Edge, EdgeId, Graph }
+import ../core/ratio { Ratio }
+import ../core/rational { Rational }
+import ../travel
 import ./agenda { Agenda }
-import ./curve { Curve }
-import ./graph { Edge, EdgeId, Graph }
 import ./late
-import ./ratio { Ratio }
-import ./rational { Rational }
-import ./travel
 
 // `best` has the earliest arrivals at the destination. `curves` has those at each node, wherever
 // they're no later than `best`.

@@ -1,11 +1,11 @@
 // Checks and times a route that's given as its edges, with no search.
 part proofs/timing
 
+import ../travel
 import ./curve { Curve }
 import ./graph { EdgeId, Graph, prefix_leads }
 import ./ratio { Ratio }
 import ./rational { Rational }
-import ./travel
 
 // Why a route was refused. A case holds the position, in the route, of the first edge at fault.
 pub type RouteFault = unknown_edge(Size) | starts_elsewhere(Size)

@@ -1,8 +1,8 @@
 import random
-import ./fraction { Fraction }
-import ./testing/draw
-import ./testing/model
-import ./travel { Point }
+import ../fraction { Fraction }
+import ../testing/draw
+import ../testing/model
+import ../travel { Point }
 
 fn standstill(start: Int, end: Int) -> Curve {
   require start <= end

@@ -2,10 +2,10 @@
 part proofs/curve
 
 import big { Integer }
+import ../travel { TravelTime }
 import ./line { Line, crosses_between, rises, stays_below, takes_as_long_between }
 import ./ratio { Ratio }
 import ./rational { Rational, is_order }
-import ./travel { TravelTime }
 
 pub data Piece { end: Ratio, line: Line }
 

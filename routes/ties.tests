@@ -1,9 +1,9 @@
 import random
-import ./rushhour { Fraction, Network, Point, Profile, TravelTime }
-import ./testing/draw
-import ./testing/helpers { expect_best_across, network_of, outline, profile_of, row_of }
-import ./testing/model { Road, Town }
-import ./testing/streets { grid_streets, isle, mesh_of }
+import ../rushhour { Fraction, Network, Point, Profile, TravelTime }
+import ../testing/draw
+import ../testing/helpers { expect_best_across, network_of, outline, profile_of, row_of }
+import ../testing/model { Road, Town }
+import ../testing/streets { grid_streets, isle, mesh_of }
 
 test "a route that's only matched for a while is kept" {
   var network = Network<Text>()

@@ -5,10 +5,10 @@
 // the node until one is in time again, which makes that part of the curve flat.
 part proofs/late
 
-import ./curve { Curve }
-import ./ratio { Ratio }
-import ./rational { Rational }
-import ./travel { TravelTime }
+import ../core/curve { Curve }
+import ../core/ratio { Ratio }
+import ../core/rational { Rational }
+import ../travel { TravelTime }
 
 // This only affects speed. A run that's flattened still has about four pieces.
 const shortest_run = 8

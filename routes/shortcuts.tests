@@ -1,9 +1,9 @@
 import random
-import ./rushhour { Fraction, Network, Point, Stretch, TravelTime }
-import ./testing/draw
-import ./testing/helpers { graph_of, network_of, outline, spread }
-import ./testing/model { Road, Town }
-import ./testing/streets { grid_streets, isle, mesh_of, mesh_with_ferries }
+import ../rushhour { Fraction, Network, Point, Stretch, TravelTime }
+import ../testing/draw
+import ../testing/helpers { graph_of, network_of, outline, spread }
+import ../testing/model { Road, Town }
+import ../testing/streets { grid_streets, isle, mesh_of, mesh_with_ferries }
 
 test "a route crosses a mesh of edges that take no time by the fewest, in any order of edges" {
   var streets = grid_streets(40), rng = random.new(1)

@@ -1,4 +1,4 @@
-import ./fraction { Fraction }
+import ../fraction { Fraction }
 
 test "visits come out in the order of their keys" (keys: List<i8>) {
   var queue = Queue(), popped = List<i8>()

@@ -1,12 +1,12 @@
 import random
-import ./rushhour { Fraction, Network, Point, Profile, TravelTime }
-import ./testing/draw
-import ./testing/helpers {
+import ../rushhour { Fraction, Network, Point, Profile, TravelTime }
+import ../testing/draw
+import ../testing/helpers {
   expect_best_across, graph_of, longest_duration, network_of, outline, profile_of, ring_town,
   spread,
 }
-import ./testing/model { Road, Town }
-import ./testing/streets { city, day, draw_street, grid_streets }
+import ../testing/model { Road, Town }
+import ../testing/streets { city, day, draw_street, grid_streets }
 
 type City = Network<(Int, Int)>
 

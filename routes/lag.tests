@@ -1,9 +1,9 @@
 import random
-import ./fraction { Fraction }
-import ./testing/draw
-import ./testing/helpers { just_after }
-import ./testing/model
-import ./travel { Point }
+import ../fraction { Fraction }
+import ../testing/draw
+import ../testing/helpers { just_after }
+import ../testing/model
+import ../travel { Point }
 
 test "an edge keeps up with a rival until its first lag, and then falls behind" (seed: u64) {
   var rng = random.new(seed)

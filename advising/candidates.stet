@@ -4,15 +4,15 @@
 // trip has hundreds of candidates. So each is only timed where it's asked about.
 part proofs/candidates
 
-import ./curve { Curve }
-import ./fraction { Fraction }
-import ./gap { Loss }
-import ./graph { EdgeId, Graph }
-import ./lag { Leg, first_lag }
-import ./ratio { Ratio }
-import ./rational { Rational }
-import ./timing
-import ./travel { TravelTime }
+import ../core/curve { Curve }
+import ../core/graph { EdgeId, Graph }
+import ../core/ratio { Ratio }
+import ../core/rational { Rational }
+import ../core/timing
+import ../fraction { Fraction }
+import ../gap { Loss }
+import ../routes/lag { Leg, first_lag }
+import ../travel { TravelTime }
 
 // The driver's own routes come first. One is good enough wherever it's no later than `limit`.
 pub type Candidates {

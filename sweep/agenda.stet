@@ -7,9 +7,9 @@
 // rounds only cover the nodes up to a horizon, which moves out when none of those is left waiting.
 // After k rounds, each route of up to k edges within it has been offered, so it takes no more
 // rounds than there are nodes.
-import ./fraction { Fraction }
-import ./queue { Queue, Visit }
-import ./ratio { Ratio }
+import ../core/queue { Queue, Visit }
+import ../core/ratio { Ratio }
+import ../fraction { Fraction }
 
 // This only affects speed. With 1, a grid of streets takes up to a third longer.
 const free_turns = 8

@@ -7,13 +7,13 @@
 // end, and a trip that's out of it by then has lost nothing by taking it.
 part proofs/closings
 
-import ./curve
-import ./graph { Edge, EdgeId, Graph }
+import ../core/curve
+import ../core/graph { Edge, EdgeId, Graph }
+import ../core/ratio { Ratio }
+import ../core/rational { Rational }
+import ../sweep/sweep { Swept }
+import ../travel
 import ./lag { Leg, first_lag }
-import ./ratio { Ratio }
-import ./rational { Rational }
-import ./sweep { Swept }
-import ./travel
 
 // The question of which route stays best the longest, as of the departure `from`.
 pub spec data Contest { graph: Graph, swept: Swept, from: Rational }

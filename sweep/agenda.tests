@@ -1,4 +1,4 @@
-import ./fraction { Fraction }
+import ../fraction { Fraction }
 
 test "a node that's added twice has one turn, by its lesser key" {
   var agenda = Agenda(2)

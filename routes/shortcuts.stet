@@ -2,10 +2,10 @@
 // are called instant.
 part proofs/shortcuts
 
-import ./graph { EdgeId, Graph }
-import ./rational { Rational }
-import ./timing
-import ./travel
+import ../core/graph { EdgeId, Graph }
+import ../core/rational { Rational }
+import ../core/timing
+import ../travel
 
 // Whether `route` is at `node` no later than `other` ends, whenever the two leave `origin`.
 pub spec fn is_as_good(

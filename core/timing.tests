@@ -1,10 +1,10 @@
 import random
-import ./rushhour { Fraction, Network, Point, Profile, TravelTime }
-import ./testing/draw
-import ./testing/helpers {
+import ../rushhour { Fraction, Network, Point, Profile, TravelTime }
+import ../testing/draw
+import ../testing/helpers {
   describe, ferry_town, graph_of, looped_town, network_of, outline, ring_town, spread,
 }
-import ./testing/model
+import ../testing/model
 
 fn from_home(edges: [EdgeId]) -> Profile<Text> {
   looped_town().follow("home", edges, Fraction(400), Fraction(660))
