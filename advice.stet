@@ -1,7 +1,7 @@
 // The answer to a request for advice, and the reasons why one may be refused.
 part proofs/advice
 
-import ./advising/plan { Plan, Turn }
+import ./advising/plan { Plan, Stint }
 import ./core/curve
 import ./core/rational { Rational }
 import ./core/timing { RouteFault }
@@ -10,19 +10,19 @@ import ./gap { Loss }
 import ./profile { Profile, Stretch }
 
 // `profile` has the trips that follow the advice, with their real arrivals. Its stretches are the
-// plan's turns.
+// plan's stints.
 pub type Advice<Node: Key + Owned + Copy> {
   pub readonly profile: Profile<Node>,
   internal readonly best: Profile<Node>,
   internal readonly plan: Plan,
 }
   claim @profile.curve.spans(@best.curve.start.value(), @best.curve.last_moment())
-  claim are_turns(@profile.stretches, @plan.turns)
+  claim are_stints(@profile.stretches, @plan.stints)
 
-// Whether the stretches start and end where the turns do.
-spec fn are_turns<Node: Key + Owned + Copy>(stretches: [Stretch<Node>], turns: [Turn]) -> Bool {
-  stretches.size == turns.size and every i, stretch in stretches {
-    stretch.start == turns[i].start and stretch.end == turns[i].end
+// Whether the stretches start and end where the stints do.
+spec fn are_stints<Node: Key + Owned + Copy>(stretches: [Stretch<Node>], stints: [Stint]) -> Bool {
+  stretches.size == stints.size and every i, stretch in stretches {
+    stretch.start == stints[i].start and stretch.end == stints[i].end
   }
 }
 
@@ -52,7 +52,7 @@ internal fn Advice.of(
   take planned: Plan,
 ) -> Advice<Node> {
   proved require profile.curve.spans(best.curve.start.value(), best.curve.last_moment())
-  proved require are_turns(profile.stretches, planned.turns)
+  proved require are_stints(profile.stretches, planned.stints)
   claim identical(result.profile, old profile) and identical(result.best, old best)
   claim result.plan == old planned
 
@@ -114,6 +114,6 @@ internal spec fn Advice.is_kept_by(self, stretches: [Stretch<Node>]) -> Bool {
 
 // Whether each of the stretches' changes is where the advice's belongs on the clock.
 internal spec fn Advice.is_clocked_by(self, stretches: [Stretch<Node>], step: Rational) -> Bool {
-  stretches.size == @plan.turns.size
+  stretches.size == @plan.stints.size
     and every i in 1..stretches.size { @plan.is_clock_change(i, step, stretches[i].start) }
 }

@@ -277,7 +277,7 @@ test "advice has the routes, the moments and the worst loss that the model gives
     model.advice(routes.map(edges => town.timed(edges, start, end)), own.size, best, allowance)
   stretches = advice.profile.stretches
   expect stretches.map(stretch => (stretch.route.edges, stretch.end))
-    == expected.map(turn => (routes[turn.0], turn.1))
+    == expected.map(stint => (routes[stint.0], stint.1))
   if allowance == Fraction(0) {
     expect stretches.map(stretch => stretch.end) == named.stretches.map(stretch => stretch.end)
   }

@@ -8,7 +8,7 @@ part proofs/advising
 import ./advice
 import ./advising/candidates { Candidates }
 import ./advising/choice
-import ./advising/plan { Plan, Turn }
+import ./advising/plan { Plan, Stint }
 import ./core/graph { Edge, Graph }
 import ./core/rational { Rational }
 import ./core/timing
@@ -239,25 +239,25 @@ pub fn Network.advise(
   routes = candidate_routes(own, best)
   planned = Plan(@graph, Candidates(@graph, routes, own.size, best.curve, allowance))
   stretches =
-    planned.turns.map(turn => @stretch(origin, planned.candidates.routes[turn.candidate], turn))
-  spec entrants = Entrants {
+    planned.stints.map(stint => @stretch(origin, planned.candidates.routes[stint.candidate], stint))
+  spec request = Request {
     origin,
     destination,
     candidates: planned.candidates,
     allowance: allowance.value(),
   }
 
-  proof plan_tiles(self, entrants, planned.turns, stretches)
+  proof plan_tiles(self, request, planned.stints, stretches)
 
   followed = Profile<Node>.of(planned.arrivals(), stretches)
   proof {
-    entrants_are_ready(self, entrants, own, best)
-    plan_is_followed(self, entrants, planned.turns, followed)
-    plan_is_fewest(self, entrants, planned.turns, followed.stretches, own, best)
+    candidates_lead(self, request, own, best)
+    plan_is_followed(self, request, planned.stints, followed)
+    plan_is_fewest(self, request, planned.stints, followed.stretches, own, best)
   }
 
   given = Advice<Node>.of(followed, best, planned)
-  proof plan_is_kept(self, entrants, given)
+  proof plan_is_kept(self, request, given)
   given
 }
 
@@ -543,7 +543,7 @@ fn Network.stretches(self, swept: Swept) -> List<Stretch<Node>> {
       start.value().equals(first)
     }
 
-    lasting = ties.longest_lasting(@graph, swept, start.ratio, edit known)
+    lasting = ties.lasting_route(@graph, swept, start.ratio, edit known)
     end = Fraction.from_ratio(lasting.end)
 
     // A route that's never later stays best as long.
@@ -559,7 +559,7 @@ fn Network.stretches(self, swept: Swept) -> List<Stretch<Node>> {
     )
     stretch = Stretch { start, end, route: @route(swept.origin, edges) }
     proof {
-      choice_is_kept(self, swept, stretch, lasting.end.value())
+      route_is_kept(self, swept, stretch, lasting.end.value())
       closings.stay_right(
         known,
         Contest { graph: @graph, swept, from: lasting.end.value() },
@@ -593,12 +593,12 @@ fn candidate_routes<Node: Key + Owned + Copy>(
   own + Set.of(best.stretches.map(stretch => stretch.route.edges)).into_list()
 }
 
-fn Network.stretch(self, origin: Size, edges: [EdgeId], turn: Turn) -> Stretch<Node> {
-  claim result.start == turn.start
-    and result.end == turn.end
+fn Network.stretch(self, origin: Size, edges: [EdgeId], stint: Stint) -> Stretch<Node> {
+  claim result.start == stint.start
+    and result.end == stint.end
     and @spells(result.route, origin, edges)
 
-  Stretch { start: turn.start, end: turn.end, route: @route(origin, edges) }
+  Stretch { start: stint.start, end: stint.end, route: @route(origin, edges) }
 }
 
 fn Network.route(self, origin: Size, edges: [EdgeId]) -> Route<Node> {

@@ -10,9 +10,10 @@ import ../core/graph
 import ../core/ratio { Ratio }
 import ../core/rational { Rational }
 import ../fraction { Fraction }
-import ./candidates { Candidates, Timer }
+import ./candidates { Candidates }
+import ./timer { Timer }
 
-pub spec fn none_outlasts(all: Candidates, start: Rational, end: Rational) -> Bool {
+pub spec fn no_candidate_outlasts(all: Candidates, start: Rational, end: Rational) -> Bool {
   opaque
 
   every candidate: Size {
@@ -22,72 +23,68 @@ pub spec fn none_outlasts(all: Candidates, start: Rational, end: Rational) -> Bo
   }
 }
 
-// Whether no candidate can arrive before its moment in `soonest`, if it leaves at `start`.
-pub spec fn are_bounds(all: Candidates, soonest: [Ratio], start: Rational) -> Bool {
+// Whether no candidate can arrive before its moment in `bounds`, if it leaves at `start`.
+pub spec fn are_bounds(all: Candidates, bounds: [Ratio], start: Rational) -> Bool {
   opaque
 
-  soonest.size == all.routes.size and every candidate, bound in soonest {
-    bound.value().is_at_most(all.arrival(candidate, start))
-  }
+  bounds.size == all.routes.size
+    and every candidate, bound in bounds { bound.value().is_at_most(all.arrival(candidate, start)) }
 }
 
-// Returns the candidate to take from `start`, and how long it lasts. `soonest` is kept from one
+// Returns the candidate to take from `start`, and how long it lasts. `bounds` is kept from one
 // choice to the next, since leaving later never arrives earlier.
-pub fn longest_lasting(
-  edit timer: Timer,
-  edit soonest: List<Ratio>,
-  start: Ratio,
-) -> (Size, Ratio) {
+pub fn choose(edit timer: Timer, edit bounds: List<Ratio>, start: Ratio) -> (Size, Ratio) {
   spec all = old timer.candidates
 
-  proved require all.best.covers(start.value()) and are_bounds(all, soonest, start.value())
-  claim timer.candidates == all and are_bounds(all, soonest, start.value())
+  proved require all.best.covers(start.value()) and are_bounds(all, bounds, start.value())
+  claim timer.candidates == all and are_bounds(all, bounds, start.value())
   claim all.lasts(result.0, start.value(), result.1.value())
-  claim none_outlasts(all, start.value(), result.1.value())
+  claim no_candidate_outlasts(all, start.value(), result.1.value())
 
-  contenders = contenders_at(timer, edit soonest, start)
+  shortlist = shortlist_at(timer, edit bounds, start)
   var probes = List<Ratio>()
-  (longest, until) = find_longest(edit timer, shuffled(contenders), start, edit probes)
-  proof others_stop_sooner(all, contenders, start.value(), until.value())
-  (break_tie(edit timer, contenders, longest, start, until, edit probes), until)
+  (longest, until) = find_longest(edit timer, shuffled(shortlist), start, edit probes)
+  proof others_stop_sooner(all, shortlist, start.value(), until.value())
+  (break_tie(edit timer, shortlist, longest, start, until, edit probes), until)
 }
 
 // Returns the candidates that may be good enough at `start`, in order.
-fn contenders_at(timer: Timer, edit soonest: List<Ratio>, start: Ratio) -> List<Size> {
+fn shortlist_at(timer: Timer, edit bounds: List<Ratio>, start: Ratio) -> List<Size> {
   spec all = timer.candidates
 
-  proved require all.best.covers(start.value()) and are_bounds(all, soonest, start.value())
-  claim are_bounds(all, soonest, start.value())
+  proved require all.best.covers(start.value()) and are_bounds(all, bounds, start.value())
+  claim are_bounds(all, bounds, start.value())
   claim are_all_listed(all, result, all.routes.size, start.value())
 
-  var contenders = List<Size>()
+  var shortlist = List<Size>()
   due = timer.candidates.limit.arrival(start)
-  for candidate in 0..soonest.size {
-    invariant are_bounds(all, soonest, start.value())
-    invariant are_all_listed(all, contenders, candidate, start.value())
+  for candidate in 0..bounds.size {
+    invariant are_bounds(all, bounds, start.value())
+    invariant are_all_listed(all, shortlist, candidate, start.value())
 
-    if soonest[candidate].compare(due) > 0 { continue }
-    soonest[candidate] = timer.soonest(candidate, start)
-    if soonest[candidate].compare(due) <= 0 { contenders.push(candidate) }
+    if bounds[candidate].compare(due) > 0 { continue }
+    bounds[candidate] = timer.arrival_bound(candidate, start)
+    if bounds[candidate].compare(due) <= 0 { shortlist.push(candidate) }
   }
 
-  contenders
+  shortlist
 }
 
 // In the order in which they're named, each candidate might beat all before it, and have to be
 // timed. The order doesn't affect the choice.
-fn shuffled(contenders: [Size]) -> List<Size> {
-  claim every candidate in contenders { result.has(candidate) }
+fn shuffled(shortlist: [Size]) -> List<Size> {
+  claim every candidate in shortlist { result.has(candidate) }
 
-  var scattered = copy contenders, rng = random.new(1)
+  var scattered = copy shortlist, rng = random.new(1)
   rng.shuffle(edit scattered)
   scattered
 }
 
-// Returns one of the contenders that stay good enough the longest from `start`, and until when.
+// Returns one of the shortlisted candidates that stay good enough the longest from `start`, and
+// until when.
 fn find_longest(
   edit timer: Timer,
-  contenders: [Size],
+  shortlist: [Size],
   start: Ratio,
   edit probes: List<Ratio>,
 ) -> (Size, Ratio) {
@@ -96,14 +93,14 @@ fn find_longest(
   proved require all.best.covers(start.value()) and probes.size == 0
   claim timer.candidates == all and are_between(probes, start.value(), result.1.value())
   claim all.lasts(result.0, start.value(), result.1.value())
-  claim have_stopped(all, contenders, start.value(), result.1.value())
+  claim have_stopped(all, shortlist, start.value(), result.1.value())
 
   var longest: Size? = none, until = copy start
-  for at, candidate in contenders {
+  for at, candidate in shortlist {
     invariant are_between(probes, start.value(), until.value())
 
     // None that was tried lasts longer than `until`.
-    invariant have_stopped(all, contenders[..at], start.value(), until.value())
+    invariant have_stopped(all, shortlist[..at], start.value(), until.value())
 
     // The one that's kept lasts that long.
     invariant if longest is some(kept) {
@@ -124,9 +121,9 @@ fn find_longest(
       }
     }
 
-    proof stay_stopped(all, contenders, at, start.value(), before, until.value())
+    proof stay_stopped(all, shortlist, at, start.value(), before, until.value())
     if longest is some(kept) and until.compare(timer.candidates.best.end()) >= 0 {
-      proof all_stop_at_the_end(all, contenders, start.value(), until.value())
+      proof all_stop_at_the_end(all, shortlist, start.value(), until.value())
       return (kept, until)
     }
   }
@@ -156,7 +153,7 @@ fn run_of(
   }
 
   for probe in reverse probes {
-    if timer.soonest(candidate, probe).compare(timer.candidates.limit.arrival(probe)) > 0 {
+    if timer.arrival_bound(candidate, probe).compare(timer.candidates.limit.arrival(probe)) > 0 {
       proof candidates.is_ruled_out(all, candidate, start.value(), probe.value(), until)
       return none
     }
@@ -170,11 +167,11 @@ fn run_of(
   last
 }
 
-// Of the contenders that last as long as `longest`, takes the first of the driver's own routes, or
-// else the first of those whose worst loss is least.
+// Of the shortlisted candidates that last as long as `longest`, takes the first of the driver's own
+// routes, or else the first of those whose worst loss is least.
 fn break_tie(
   edit timer: Timer,
-  contenders: [Size],
+  shortlist: [Size],
   longest: Size,
   start: Ratio,
   until: Ratio,
@@ -186,18 +183,18 @@ fn break_tie(
   proved require are_between(probes, start.value(), until.value())
   claim timer.candidates == all and all.lasts(result, start.value(), until.value())
 
-  if contenders.size == 1 { return longest }
+  if shortlist.size == 1 { return longest }
 
   // Those that run out together have each lost the whole allowance.
   runs_out = until.compare(timer.candidates.best.end()) < 0
-  for candidate in contenders {
+  for candidate in shortlist {
     if not runs_out and candidate >= timer.candidates.own_count { break }
     if candidate == longest or lasts_until(edit timer, candidate, start, until, probes) {
       return candidate
     }
   }
 
-  loses_least(edit timer, shuffled(contenders), longest, start, until, edit probes)
+  loses_least(edit timer, shuffled(shortlist), longest, start, until, edit probes)
 }
 
 fn lasts_until(
@@ -222,7 +219,7 @@ fn lasts_until(
 // Returns the first candidate among those that last until `until` and whose worst loss is least.
 fn loses_least(
   edit timer: Timer,
-  contenders: [Size],
+  shortlist: [Size],
   longest: Size,
   start: Ratio,
   until: Ratio,
@@ -236,7 +233,7 @@ fn loses_least(
 
   var kept = longest, least = timer.worst_loss(longest, start, until)
   probes.push(least.departure.ratio)
-  for candidate in contenders {
+  for candidate in shortlist {
     invariant are_between(probes, start.value(), until.value())
 
     if candidate == longest or loses_more(timer, candidate, least.amount, probes) { continue }
@@ -264,7 +261,7 @@ fn loses_more(timer: Timer, candidate: Size, amount: Fraction, probes: [Ratio]) 
 
   for probe in reverse probes {
     due = timer.candidates.best.arrival(probe).add(amount.ratio)
-    if timer.soonest(candidate, probe).compare(due) > 0 { return true }
+    if timer.arrival_bound(candidate, probe).compare(due) > 0 { return true }
   }
 
   false

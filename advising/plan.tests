@@ -10,8 +10,8 @@ fn plan_for(roads: List<List<Point>>, allowance: Int, own_count: Size = 0) -> Te
   var best = copy curves[0]
   for arrivals in curves { best = best.lower_envelope(arrivals) else continue }
 
-  turns = Plan(network, Candidates(network, routes, own_count, best, Fraction(allowance))).turns
-  turns.map(turn => "{turn.start}..{turn.end} by {turn.candidate}").join(", ")
+  stints = Plan(network, Candidates(network, routes, own_count, best, Fraction(allowance))).stints
+  stints.map(stint => "{stint.start}..{stint.end} by {stint.candidate}").join(", ")
 }
 
 test "a change goes back to where the two routes last arrive together" {

@@ -66,7 +66,7 @@ pub fn arrivals(graph: Graph, route: [EdgeId], start: Ratio, end: Ratio) -> Curv
 
 // Returns a moment that's no later than a route's arrival, and very close to it. That's far quicker
 // to find, since it gains no digits along the way.
-pub fn soonest(graph: Graph, route: [EdgeId], departure: Ratio) -> Ratio {
+pub fn arrival_bound(graph: Graph, route: [EdgeId], departure: Ratio) -> Ratio {
   claim result.value().is_at_most(graph.arrival_by(route, departure.value()))
 
   var now = departure.rounded_down()

@@ -75,11 +75,11 @@ test "a route of my own arrives as its edges do, one after another" (seed: u64) 
   }
 }
 
-test "the soonest that a route could arrive is just before it does, if not then" (seed: u64) {
+test "the bound on a route's arrival is just before that arrival, if not at it" (seed: u64) {
   var rng = random.new(seed)
   town = draw.any_town(edit rng)
   (edges, departure) = (draw.walk(edit rng, town, 0), Fraction(rng.below(100) - 30, 7))
-  bound = Fraction.from_ratio(soonest(graph_of(town), edges, departure.ratio))
+  bound = Fraction.from_ratio(arrival_bound(graph_of(town), edges, departure.ratio))
   early_by = town.arrival_by(edges, departure).sub(bound)
   expect early_by.compare(Fraction(0)) >= 0 and early_by.compare(Fraction(1, 1000)) < 0
 }

@@ -6,40 +6,40 @@ proof fn clock_keeps_advice<Node: Key + Owned + Copy>(
   stretches: [Stretch<Node>],
   step: Rational,
 ) {
-  spec turns = advice.plan.turns
+  spec stints = advice.plan.stints
 
   require advice.is_clocked_by(stretches, step)
-  require stretches[0].start == turns[0].start,
-    stretches[turns.size - 1].end == turns[turns.size - 1].end
+  require stretches[0].start == stints[0].start,
+    stretches[stints.size - 1].end == stints[stints.size - 1].end
   require every i in 1..stretches.size { stretches[i - 1].end == stretches[i].start }
   require every i, stretch in stretches { stretch.route == advice.profile.stretches[i].route }
 
   claim advice.is_kept_by(stretches)
 
-  prove every i, turn in turns { stretches[i].start.value().is_at_most(turn.start.value()) } by {
+  prove every i, stint in stints { stretches[i].start.value().is_at_most(stint.start.value()) } by {
     if i > 0 {
       prove advice.plan.is_clock_change(i, step, stretches[i].start)
     }
   }
 
-  prove every i, turn in turns {
+  prove every i, stint in stints {
     end = stretches[i].end.value()
-    end.is_at_most(turn.end.value())
-      and (stretches[i].end == turn.end or turn.start.value().is_below(end))
+    end.is_at_most(stint.end.value())
+      and (stretches[i].end == stint.end or stint.start.value().is_below(end))
   } by {
-    if i + 1 < turns.size {
+    if i + 1 < stints.size {
       prove advice.plan.is_clock_change(i + 1, step, stretches[i + 1].start)
     }
   }
 
   prove every i, stretch in stretches { stretch.start.value().is_at_most(stretch.end.value()) } by {
     prove advice.plan.candidates.is_good(
-      turns[i].candidate,
-      turns[i].start.value(),
-      turns[i].end.value(),
+      stints[i].candidate,
+      stints[i].start.value(),
+      stints[i].end.value(),
     )
-    prove stretch.start.value().is_at_most(turns[i].start.value())
-    prove turns[i].start.value().is_at_most(stretch.end.value())
+    prove stretch.start.value().is_at_most(stints[i].start.value())
+    prove stints[i].start.value().is_at_most(stretch.end.value())
   }
 
   // These two steps keep the proof short, as each importer has to find it for its own nodes.
@@ -55,7 +55,7 @@ proof fn clock_keeps_advice<Node: Key + Owned + Copy>(
         stretches[i].start.value().is_below(stretches[i].end.value())
       }
   } by {
-    prove advised.start == turns[i].start and advised.end == turns[i].end
-    prove stretches[i].start.value().is_at_most(turns[i].start.value())
+    prove advised.start == stints[i].start and advised.end == stints[i].end
+    prove stretches[i].start.value().is_at_most(stints[i].start.value())
   }
 }

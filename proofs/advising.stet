@@ -3,44 +3,44 @@
 // Each importer proves these again for its own nodes, so they keep steps that `--prune` would drop.
 part of rushhour
 
-// The routes that advice chooses among, with the question that they answer.
-spec data Entrants { origin: Size, destination: Size, candidates: Candidates, allowance: Rational }
+// What advice was asked for, with the candidates that it chooses among.
+spec data Request { origin: Size, destination: Size, candidates: Candidates, allowance: Rational }
 
 // Whether each route is this network's, and joins the two nodes.
-spec fn Network.has_routes(self, entrants: Entrants) -> Bool {
-  entrants.origin < @nodes.size
-    and entrants.destination < @nodes.size
-    and entrants.candidates.graph == @graph
-    and every edges in entrants.candidates.routes {
-      @graph.leads(edges, entrants.origin, entrants.destination)
+spec fn Network.has_routes(self, request: Request) -> Bool {
+  request.origin < @nodes.size
+    and request.destination < @nodes.size
+    and request.candidates.graph == @graph
+    and every edges in request.candidates.routes {
+      @graph.leads(edges, request.origin, request.destination)
     }
 }
 
 // Whether the limit is the allowance after the best arrivals.
-spec fn Network.has_limited(self, entrants: Entrants, best: Profile<Node>) -> Bool {
-  @nodes.get(entrants.origin) is some(from)
-    and @nodes.get(entrants.destination) is some(to)
+spec fn Network.has_limited(self, request: Request, best: Profile<Node>) -> Bool {
+  @nodes.get(request.origin) is some(from)
+    and @nodes.get(request.destination) is some(to)
     and @is_best_profile(from, to, best)
-    and entrants.candidates.best == best.curve
+    and request.candidates.best == best.curve
     and every t: Rational {
       if best.curve.covers(t) {
-        entrants.candidates.limit.at(t).equals(best.curve.at(t).plus(entrants.allowance))
+        request.candidates.limit.at(t).equals(best.curve.at(t).plus(request.allowance))
       }
     }
 }
 
-// Whether each stretch is a turn, by its candidate's route.
+// Whether each stretch is a stint, by its candidate's route.
 spec fn Network.spells_plan(
   self,
-  entrants: Entrants,
-  turns: [Turn],
+  request: Request,
+  stints: [Stint],
   stretches: [Stretch<Node>],
 ) -> Bool {
-  turns.size == stretches.size and every i, stretch in stretches {
-    stretch.start == turns[i].start
-      and stretch.end == turns[i].end
-      and entrants.candidates.routes.get(turns[i].candidate) is some(edges)
-      and @spells(stretch.route, entrants.origin, edges)
+  stints.size == stretches.size and every i, stretch in stretches {
+    stretch.start == stints[i].start
+      and stretch.end == stints[i].end
+      and request.candidates.routes.get(stints[i].candidate) is some(edges)
+      and @spells(stretch.route, request.origin, edges)
   }
 }
 
@@ -54,54 +54,54 @@ internal spec fn Network.is_planned(
 ) -> Bool {
   opaque
 
-  any entrants: Entrants {
-    @has_planned(entrants, given)
-      and @nodes[entrants.origin] == from
-      and @nodes[entrants.destination] == to
-      and entrants.allowance == allowance
+  any request: Request {
+    @has_planned(request, given)
+      and @nodes[request.origin] == from
+      and @nodes[request.destination] == to
+      and request.allowance == allowance
   }
 }
 
-spec fn Network.has_planned(self, entrants: Entrants, given: Advice<Node>) -> Bool {
-  @has_routes(entrants)
-    and @has_limited(entrants, given.best)
-    and @spells_plan(entrants, given.plan.turns, given.profile.stretches)
-    and entrants.candidates == given.plan.candidates
+spec fn Network.has_planned(self, request: Request, given: Advice<Node>) -> Bool {
+  @has_routes(request)
+    and @has_limited(request, given.best)
+    and @spells_plan(request, given.plan.stints, given.profile.stretches)
+    and request.candidates == given.plan.candidates
 }
 
 proof fn plan_is_kept<Node: Key + Owned + Copy>(
   network: Network<Node>,
-  entrants: Entrants,
+  request: Request,
   given: Advice<Node>,
 ) {
-  require network.has_planned(entrants, given)
+  require network.has_planned(request, given)
   claim network.is_planned(
-    network.nodes[entrants.origin],
-    network.nodes[entrants.destination],
+    network.nodes[request.origin],
+    network.nodes[request.destination],
     given,
-    entrants.allowance,
+    request.allowance,
   )
 }
 
-proof fn entrants_are_ready<Node: Key + Owned + Copy>(
+proof fn candidates_lead<Node: Key + Owned + Copy>(
   network: Network<Node>,
-  entrants: Entrants,
+  request: Request,
   own: [List<EdgeId>],
   best: Profile<Node>,
 ) {
-  require network.has_limited(entrants, best)
+  require network.has_limited(request, best)
   require every edges in own {
-    network.graph.leads(edges, entrants.origin, entrants.destination)
+    network.graph.leads(edges, request.origin, request.destination)
   }
 
-  require every edges in entrants.candidates.routes { is_candidate(edges, own, best) }
-  claim every edges in entrants.candidates.routes {
-    network.graph.leads(edges, entrants.origin, entrants.destination)
+  require every edges in request.candidates.routes { is_candidate(edges, own, best) }
+  claim every edges in request.candidates.routes {
+    network.graph.leads(edges, request.origin, request.destination)
   }
 
-  routes_lead(network, entrants.origin, entrants.destination)
+  routes_lead(network, request.origin, request.destination)
   prove every stretch in best.stretches {
-    network.graph.leads(stretch.route.edges, entrants.origin, entrants.destination)
+    network.graph.leads(stretch.route.edges, request.origin, request.destination)
   } by {
     prove stretch.covers(stretch.start.value())
   }
@@ -109,32 +109,32 @@ proof fn entrants_are_ready<Node: Key + Owned + Copy>(
 
 proof fn plan_tiles<Node: Key + Owned + Copy>(
   network: Network<Node>,
-  entrants: Entrants,
-  turns: [Turn],
+  request: Request,
+  stints: [Stint],
   stretches: [Stretch<Node>],
 ) {
-  spec best = entrants.candidates.best
+  spec best = request.candidates.best
 
-  require network.spells_plan(entrants, turns, stretches), plan.is_cover(entrants.candidates, turns)
+  require network.spells_plan(request, stints, stretches), plan.is_cover(request.candidates, stints)
 
   claim profile.tiles(stretches, best.start.value(), best.last_moment())
 }
 
 proof fn plan_is_followed<Node: Key + Owned + Copy>(
   network: Network<Node>,
-  entrants: Entrants,
-  turns: [Turn],
+  request: Request,
+  stints: [Stint],
   followed: Profile<Node>,
 ) {
-  require network.has_routes(entrants), network.spells_plan(entrants, turns, followed.stretches)
-  require every turn in turns { plan.is_taken(entrants.candidates, turn, followed.curve) }
+  require network.has_routes(request), network.spells_plan(request, stints, followed.stretches)
+  require every stint in stints { plan.is_taken(request.candidates, stint, followed.curve) }
   require followed.curve.spans(
-    entrants.candidates.best.start.value(),
-    entrants.candidates.best.last_moment(),
+    request.candidates.best.start.value(),
+    request.candidates.best.last_moment(),
   )
 
-  spec from = network.nodes[entrants.origin]
-  spec to = network.nodes[entrants.destination]
+  spec from = network.nodes[request.origin]
+  spec to = network.nodes[request.destination]
 
   claim network.is_followed(from, to, followed)
 
@@ -146,32 +146,32 @@ proof fn plan_is_followed<Node: Key + Owned + Copy>(
       }
     }
   } by {
-    unfold plan.is_taken(entrants.candidates, turns[i], followed.curve)
-    unfold entrants.candidates.arrival(turns[i].candidate, t)
+    unfold plan.is_taken(request.candidates, stints[i], followed.curve)
+    unfold request.candidates.arrival(stints[i].candidate, t)
   }
 }
 
 // Keeping to the limit is the same as being within the allowance of every route.
 proof fn limit_is_right<Node: Key + Owned + Copy>(
   network: Network<Node>,
-  entrants: Entrants,
+  request: Request,
   best: Profile<Node>,
   candidate: Size,
   stretch: Stretch<Node>,
 ) {
-  require network.has_routes(entrants), network.has_limited(entrants, best)
+  require network.has_routes(request), network.has_limited(request, best)
 
-  spec from = network.nodes[entrants.origin]
-  spec to = network.nodes[entrants.destination]
-  spec candidates = entrants.candidates
+  spec from = network.nodes[request.origin]
+  spec to = network.nodes[request.destination]
+  spec candidates = request.candidates
   spec (start, end) = (stretch.start.value(), stretch.end.value())
 
-  require entrants.candidates.routes.get(candidate) == stretch.route.edges,
+  require request.candidates.routes.get(candidate) == stretch.route.edges,
     network.is_route(stretch.route, from, to)
   require candidates.are_in_window(start, end)
 
   claim candidates.is_good(candidate, start, end)
-    == network.is_good_enough(from, to, stretch, entrants.allowance)
+    == network.is_good_enough(from, to, stretch, request.allowance)
 
   prove every t: Rational {
     candidates.arrival(candidate, t) == network.arrival_by(stretch.route, t)
@@ -184,14 +184,14 @@ proof fn limit_is_right<Node: Key + Owned + Copy>(
       every other: Route<Node> {
         if stretch.covers(t) and network.is_route(other, from, to) {
           network.arrival_by(stretch.route, t)
-            .is_at_most(network.arrival_by(other, t).plus(entrants.allowance))
+            .is_at_most(network.arrival_by(other, t).plus(request.allowance))
         }
       }
     } by {
       has_best_route(network, from, to, best, t)
       prove candidates.arrival(candidate, t).is_at_most(candidates.limit.at(t))
     }
-  } else if network.is_good_enough(from, to, stretch, entrants.allowance) {
+  } else if network.is_good_enough(from, to, stretch, request.allowance) {
     prove every t: Rational {
       if stretch.covers(t) {
         candidates.arrival(candidate, t).is_at_most(candidates.limit.at(t))
@@ -203,7 +203,7 @@ proof fn limit_is_right<Node: Key + Owned + Copy>(
           candidates.arrival(candidate, t).is_at_most(candidates.limit.at(t))
         }
       } by {
-        rational.sums_keep_order(network.arrival_by(other, t), best.curve.at(t), entrants.allowance)
+        rational.sums_keep_order(network.arrival_by(other, t), best.curve.at(t), request.allowance)
       }
     }
   }
@@ -224,47 +224,47 @@ proof fn has_best_route<Node: Key + Owned + Copy>(
 
 proof fn plan_is_fewest<Node: Key + Owned + Copy>(
   network: Network<Node>,
-  entrants: Entrants,
-  turns: [Turn],
+  request: Request,
+  stints: [Stint],
   stretches: [Stretch<Node>],
   own: [List<EdgeId>],
   best: Profile<Node>,
 ) {
-  require network.has_routes(entrants), network.has_limited(entrants, best)
-  require network.spells_plan(entrants, turns, stretches), plan.is_cover(entrants.candidates, turns)
+  require network.has_routes(request), network.has_limited(request, best)
+  require network.spells_plan(request, stints, stretches), plan.is_cover(request.candidates, stints)
   require every edges: List<EdgeId> {
-    entrants.candidates.routes.has(edges) == is_candidate(edges, own, best)
+    request.candidates.routes.has(edges) == is_candidate(edges, own, best)
   }
 
-  require any longest: List<Turn> {
-    plan.are_longest(entrants.candidates, longest) and longest.size == turns.size
+  require any longest: List<Stint> {
+    plan.are_longest(request.candidates, longest) and longest.size == stints.size
   }
 
   require profile.tiles(stretches, best.curve.start.value(), best.curve.last_moment())
 
-  spec from = network.nodes[entrants.origin]
-  spec to = network.nodes[entrants.destination]
+  spec from = network.nodes[request.origin]
+  spec to = network.nodes[request.destination]
 
-  claim network.is_fewest(from, to, stretches, entrants.allowance, own, best)
+  claim network.is_fewest(from, to, stretches, request.allowance, own, best)
 
   prove every i, stretch in stretches {
     is_candidate(stretch.route.edges, own, best)
-      and network.is_good_enough(from, to, stretch, entrants.allowance)
+      and network.is_good_enough(from, to, stretch, request.allowance)
   } by {
-    prove entrants.candidates.routes.has(stretch.route.edges)
-    limit_is_right(network, entrants, best, turns[i].candidate, stretch)
+    prove request.candidates.routes.has(stretch.route.edges)
+    limit_is_right(network, request, best, stints[i].candidate, stretch)
   }
 
   prove every other: List<Stretch<Node>> {
-    every longest: List<Turn> {
-      if network.is_advisable(from, to, other, entrants.allowance, own, best)
-          and plan.are_longest(entrants.candidates, longest) {
+    every longest: List<Stint> {
+      if network.is_advisable(from, to, other, request.allowance, own, best)
+          and plan.are_longest(request.candidates, longest) {
         longest.size <= other.size
       }
     }
   } by {
-    rival_is_good(network, entrants, other, own, best)
-    longest_are_fewest(entrants.candidates, longest, other)
+    rival_is_good(network, request, other, own, best)
+    longest_are_fewest(request.candidates, longest, other)
   }
 }
 
@@ -283,51 +283,53 @@ spec fn could_be_taken<Node: Key + Owned + Copy>(
 
 proof fn rival_is_good<Node: Key + Owned + Copy>(
   network: Network<Node>,
-  entrants: Entrants,
+  request: Request,
   other: [Stretch<Node>],
   own: [List<EdgeId>],
   best: Profile<Node>,
 ) {
-  require network.has_routes(entrants), network.has_limited(entrants, best)
+  require network.has_routes(request), network.has_limited(request, best)
   require every edges: List<EdgeId> {
-    entrants.candidates.routes.has(edges) == is_candidate(edges, own, best)
+    request.candidates.routes.has(edges) == is_candidate(edges, own, best)
   }
 
-  spec from = network.nodes[entrants.origin]
-  spec to = network.nodes[entrants.destination]
+  spec from = network.nodes[request.origin]
+  spec to = network.nodes[request.destination]
 
-  require network.is_advisable(from, to, other, entrants.allowance, own, best)
+  require network.is_advisable(from, to, other, request.allowance, own, best)
 
-  claim could_be_taken(entrants.candidates, other)
+  claim could_be_taken(request.candidates, other)
 
   prove every i, stretch in other {
     any candidate: Size {
-      entrants.candidates.is_good(candidate, stretch.start.value(), stretch.end.value())
+      request.candidates.is_good(candidate, stretch.start.value(), stretch.end.value())
     }
   } by {
     profile.is_in_window(other, best.curve.start.value(), best.curve.last_moment(), i)
-    prove entrants.candidates.routes.has(stretch.route.edges)
-    if entrants.candidates.routes.find(stretch.route.edges) is some(candidate) {
-      limit_is_right(network, entrants, best, candidate, stretch)
+    prove request.candidates.routes.has(stretch.route.edges)
+    if request.candidates.routes.find(stretch.route.edges) is some(candidate) {
+      limit_is_right(network, request, best, candidate, stretch)
     }
   }
 }
 
 proof fn longest_are_fewest<Node: Key + Owned + Copy>(
   candidates: Candidates,
-  longest: [Turn],
+  longest: [Stint],
   other: [Stretch<Node>],
 ) {
   require plan.are_longest(candidates, longest), could_be_taken(candidates, other)
   claim longest.size <= other.size
 
-  if other.size < longest.size { turns_keep_ahead(candidates, longest, other, other.size - 1) }
+  if other.size < longest.size {
+    stints_keep_ahead(candidates, longest, other, other.size - 1)
+  }
 }
 
-// Each of the longest turns ends no sooner than the stretch in its position in any other cover.
-proof fn turns_keep_ahead<Node: Key + Owned + Copy>(
+// Each of the longest stints ends no sooner than the stretch in its position in any other cover.
+proof fn stints_keep_ahead<Node: Key + Owned + Copy>(
   candidates: Candidates,
-  longest: [Turn],
+  longest: [Stint],
   other: [Stretch<Node>],
   index: Int,
 ) {
@@ -336,16 +338,16 @@ proof fn turns_keep_ahead<Node: Key + Owned + Copy>(
   decreases index
   claim other[index].end.value().is_at_most(longest[index].end.value())
 
-  if index > 0 { turns_keep_ahead(candidates, longest, other, index - 1) }
+  if index > 0 { stints_keep_ahead(candidates, longest, other, index - 1) }
 
-  (rival, turn) = (other[index], longest[index])
-  prove rival.start.value().is_at_most(turn.start.value())
-  prove candidates.is_good(turn.candidate, turn.start.value(), turn.end.value())
-  prove choice.none_outlasts(candidates, turn.start.value(), turn.end.value())
+  (rival, stint) = (other[index], longest[index])
+  prove rival.start.value().is_at_most(stint.start.value())
+  prove candidates.is_good(stint.candidate, stint.start.value(), stint.end.value())
+  prove choice.no_candidate_outlasts(candidates, stint.start.value(), stint.end.value())
   prove every candidate: Size {
     if candidates.is_good(candidate, rival.start.value(), rival.end.value())
-        and turn.start.value().is_at_most(rival.end.value()) {
-      candidates.is_good(candidate, turn.start.value(), rival.end.value())
+        and stint.start.value().is_at_most(rival.end.value()) {
+      candidates.is_good(candidate, stint.start.value(), rival.end.value())
     }
   }
 }
@@ -436,60 +438,60 @@ internal proof fn clock_change_is_real<Node: Key + Owned + Copy>(
   index: Int,
   change: Fraction,
 ) {
-  require network.is_planned(from, to, given, allowance), 0 < index < given.plan.turns.size
+  require network.is_planned(from, to, given, allowance), 0 < index < given.plan.stints.size
 
-  spec (turn, next) = (given.plan.turns[index - 1], given.plan.turns[index])
+  spec (stint, next) = (given.plan.stints[index - 1], given.plan.stints[index])
   spec (before, after) = (given.profile.stretches[index - 1], given.profile.stretches[index])
 
   require given.plan.is_clock_change(index, step, change)
 
   claim network.is_clock_change(from, to, before, after, allowance, step, change)
 
-  prove every entrants: Entrants {
+  prove every request: Request {
     every tick: Fraction {
       t = tick.value()
-      if network.has_planned(entrants, given)
-          and network.nodes[entrants.origin] == from
-          and network.nodes[entrants.destination] == to
-          and entrants.allowance == allowance
-          and t.is_between(turn.start.value(), turn.end.value()) {
-        plan.is_harmless(given.plan.candidates, turn, next, t)
+      if network.has_planned(request, given)
+          and network.nodes[request.origin] == from
+          and network.nodes[request.destination] == to
+          and request.allowance == allowance
+          and t.is_between(stint.start.value(), stint.end.value()) {
+        plan.is_harmless(given.plan.candidates, stint, next, t)
           == (network.is_good_enough(from, to, Stretch { ..after, start: tick }, allowance)
             and network.arrival_by(before.route, t).is_at_most(network.arrival_by(after.route, t)))
       }
     }
   } by {
-    harm_is_real(network, entrants, given, index, tick)
+    harm_is_real(network, request, given, index, tick)
   }
 }
 
 proof fn harm_is_real<Node: Key + Owned + Copy>(
   network: Network<Node>,
-  entrants: Entrants,
+  request: Request,
   given: Advice<Node>,
   index: Int,
   tick: Fraction,
 ) {
-  require network.has_planned(entrants, given), 0 < index < given.plan.turns.size
+  require network.has_planned(request, given), 0 < index < given.plan.stints.size
 
-  spec (from, to) = (network.nodes[entrants.origin], network.nodes[entrants.destination])
-  spec (turn, next) = (given.plan.turns[index - 1], given.plan.turns[index])
+  spec (from, to) = (network.nodes[request.origin], network.nodes[request.destination])
+  spec (stint, next) = (given.plan.stints[index - 1], given.plan.stints[index])
   spec (before, after) = (given.profile.stretches[index - 1], given.profile.stretches[index])
   spec t = tick.value()
 
-  require t.is_between(turn.start.value(), turn.end.value())
+  require t.is_between(stint.start.value(), stint.end.value())
 
-  claim plan.is_harmless(given.plan.candidates, turn, next, t)
-    == (network.is_good_enough(from, to, Stretch { ..after, start: tick }, entrants.allowance)
+  claim plan.is_harmless(given.plan.candidates, stint, next, t)
+    == (network.is_good_enough(from, to, Stretch { ..after, start: tick }, request.allowance)
       and network.arrival_by(before.route, t).is_at_most(network.arrival_by(after.route, t)))
 
   candidates = given.plan.candidates
-  prove candidates.is_good(turn.candidate, turn.start.value(), turn.end.value())
+  prove candidates.is_good(stint.candidate, stint.start.value(), stint.end.value())
   prove candidates.is_good(next.candidate, next.start.value(), next.end.value())
   prove candidates.are_in_window(t, next.end.value())
-  limit_is_right(network, entrants, given.best, next.candidate, Stretch { ..after, start: tick })
-  unfold candidates.arrival(turn.candidate, t)
+  limit_is_right(network, request, given.best, next.candidate, Stretch { ..after, start: tick })
+  unfold candidates.arrival(stint.candidate, t)
   unfold candidates.arrival(next.candidate, t)
-  prove candidates.arrival(turn.candidate, t) == network.arrival_by(before.route, t)
+  prove candidates.arrival(stint.candidate, t) == network.arrival_by(before.route, t)
   prove candidates.arrival(next.candidate, t) == network.arrival_by(after.route, t)
 }

@@ -55,7 +55,7 @@ spec fn Network.is_chosen(self, swept: Swept, stretch: Stretch<Node>) -> Bool {
       stretch.start.value(),
       stretch.end.value(),
     )
-    and ties.none_outlasts(@graph, swept, stretch.start.value(), stretch.end.value())
+    and ties.no_route_outlasts(@graph, swept, stretch.start.value(), stretch.end.value())
 }
 
 proof fn shortcut_stays_best(
@@ -74,7 +74,7 @@ proof fn shortcut_stays_best(
   unfold shortcuts.is_as_good(roads, swept.origin, swept.destination, shorter, route)
 }
 
-proof fn choice_is_kept<Node: Key + Owned + Copy>(
+proof fn route_is_kept<Node: Key + Owned + Copy>(
   network: Network<Node>,
   swept: Swept,
   stretch: Stretch<Node>,
@@ -85,7 +85,7 @@ proof fn choice_is_kept<Node: Key + Owned + Copy>(
   require network.spells(stretch.route, swept.origin, stretch.route.edges),
     stretch.end.value().equals(end)
   require ties.stays_best(network.graph, swept, stretch.route.edges, start, end)
-  require ties.none_outlasts(network.graph, swept, start, end)
+  require ties.no_route_outlasts(network.graph, swept, start, end)
 
   claim network.is_chosen(swept, stretch)
 }
@@ -195,7 +195,12 @@ proof fn stretches_are_longest<Node: Key + Owned + Copy>(
       profile.is_in_window(found.stretches, found.curve.start.value(), found.curve.last_moment(), i)
       best_route_keeps_up(network, swept, found, route, stretch.start.value(), until)
       unfold network.is_chosen(swept, stretch)
-      unfold ties.none_outlasts(network.graph, swept, stretch.start.value(), stretch.end.value())
+      unfold ties.no_route_outlasts(
+        network.graph,
+        swept,
+        stretch.start.value(),
+        stretch.end.value(),
+      )
     }
   }
 }

@@ -12,7 +12,7 @@ import ../travel
 import ./closings { Closings, Contest }
 
 // A route that's best from the start of a stretch until `end`.
-pub data Choice { end: Ratio, edges: List<EdgeId> }
+pub data LastingRoute { end: Ratio, edges: List<EdgeId> }
 
 // A trip that's at a node by `due` can go on by `edge`, and get through each edge from there to the
 // destination before it closes.
@@ -36,7 +36,7 @@ pub spec fn stays_best(
 }
 
 // Whether no route stays best from `start` to a moment of the window that's after `end`.
-pub spec fn none_outlasts(graph: Graph, swept: Swept, start: Rational, end: Rational) -> Bool {
+pub spec fn no_route_outlasts(graph: Graph, swept: Swept, start: Rational, end: Rational) -> Bool {
   opaque
 
   every route: List<EdgeId> {
@@ -50,12 +50,17 @@ pub spec fn none_outlasts(graph: Graph, swept: Swept, start: Rational, end: Rati
 
 // Returns a route that stays best the longest from `start`. That's one which can leave the latest
 // and find none of its edges closed, so this is an A* search, back from the destination.
-pub fn longest_lasting(graph: Graph, swept: Swept, start: Ratio, edit known: Closings) -> Choice {
+pub fn lasting_route(
+  graph: Graph,
+  swept: Swept,
+  start: Ratio,
+  edit known: Closings,
+) -> LastingRoute {
   proved require swept.is_settled(graph) and swept.best.covers(start.value())
   proved require known.are_right(Contest { graph, swept, from: start.value() })
   claim result.end.value().is_between(start.value(), swept.best.last_moment())
   claim stays_best(graph, swept, result.edges, start.value(), result.end.value())
-  claim none_outlasts(graph, swept, start.value(), result.end.value())
+  claim no_route_outlasts(graph, swept, start.value(), result.end.value())
   claim known.are_right(Contest { graph, swept, from: result.end.value() })
 
   best = swept.best
@@ -80,13 +85,13 @@ pub fn longest_lasting(graph: Graph, swept: Swept, start: Ratio, edit known: Clo
     if node == swept.origin {
       end = best.end().min(visit.key.neg())
       proof search_is_done(contest, waiting, visit, start.value(), end.value())
-      edges = follow(search.labels, graph, node, proof_only((contest, end.value())))
+      edges = labeled_route(search.labels, graph, node, proof_only((contest, end.value())))
       proof {
         course_stays_best(contest, edges, start.value(), end.value())
         closings.stay_right(known, contest, end.value())
       }
 
-      return Choice { end, edges }
+      return LastingRoute { end, edges }
     }
 
     is_fresh = replace(edit search.labels[node].is_waiting, false)
@@ -194,7 +199,7 @@ fn prospect(arrivals: Curve, due: Ratio) -> Ratio? {
 }
 
 // Returns the route that the labels give from the origin.
-fn follow(
+fn labeled_route(
   labels: Map<Size, Label>,
   graph: Graph,
   origin: Size,

@@ -257,7 +257,7 @@ pub fn advice(
   allowance: Fraction,
 ) -> List<(Size, Fraction)> {
   end = best[best.size - 1].departure
-  var turns = List<(Size, Fraction)>(), from = best[0].departure
+  var stints = List<(Size, Fraction)>(), from = best[0].departure
   loop {
     lasts = candidates.map(route => good_until(route, best, allowance, from, end))
     until = greatest(lasts.filter_map(last => last))
@@ -267,7 +267,7 @@ pub fn advice(
       else panic("one is the least")
     chosen = tied.first_where(at => at < own_count) else tied[least]
 
-    if edit turns.last() is some(before) {
+    if edit stints.last() is some(before) {
       meetings = moments_of_loss(
         candidates[before.0],
         candidates[chosen],
@@ -278,8 +278,8 @@ pub fn advice(
       before.1 = greatest(meetings)
     }
 
-    turns.push((chosen, until))
-    if until == end { return turns }
+    stints.push((chosen, until))
+    if until == end { return stints }
     from = until
   }
 }

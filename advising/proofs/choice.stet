@@ -18,22 +18,22 @@ spec fn are_all_listed(all: Candidates, listed: [Size], count: Int, start: Ratio
   }
 }
 
-pub proof fn start_is_bound(all: Candidates, soonest: [Ratio], start: Ratio) {
-  require soonest.size == all.routes.size, every bound in soonest { bound == start }
-  claim are_bounds(all, soonest, start.value())
+pub proof fn start_is_bound(all: Candidates, bounds: [Ratio], start: Ratio) {
+  require bounds.size == all.routes.size, every bound in bounds { bound == start }
+  claim are_bounds(all, bounds, start.value())
 
-  prove every candidate, bound in soonest {
+  prove every candidate, bound in bounds {
     bound.value().is_at_most(all.arrival(candidate, start.value()))
   } by {
     graph.prefix_is_sooner(all.graph, all.routes[candidate], 0, start.value())
   }
 }
 
-pub proof fn stay_bounds(all: Candidates, soonest: [Ratio], early: Rational, late: Rational) {
-  require are_bounds(all, soonest, early), early.is_at_most(late)
-  claim are_bounds(all, soonest, late)
+pub proof fn stay_bounds(all: Candidates, bounds: [Ratio], early: Rational, late: Rational) {
+  require are_bounds(all, bounds, early), early.is_at_most(late)
+  claim are_bounds(all, bounds, late)
 
-  prove every candidate, bound in soonest {
+  prove every candidate, bound in bounds {
     bound.value().is_at_most(all.arrival(candidate, late))
   } by {
     candidates.keeps_order(all, candidate, early, late)
@@ -42,30 +42,30 @@ pub proof fn stay_bounds(all: Candidates, soonest: [Ratio], early: Rational, lat
 
 proof fn stay_stopped(
   all: Candidates,
-  contenders: [Size],
+  shortlist: [Size],
   at: Int,
   start: Rational,
   before: Rational,
   after: Rational,
 ) {
-  require 0 <= at < contenders.size, have_stopped(all, contenders[..at], start, before)
+  require 0 <= at < shortlist.size, have_stopped(all, shortlist[..at], start, before)
   require before.is_at_most(after)
   require any end: Rational {
-    all.stops_by(contenders[at], start, end) and end.is_at_most(after)
+    all.stops_by(shortlist[at], start, end) and end.is_at_most(after)
   }
 
-  claim have_stopped(all, contenders[..at + 1], start, after)
+  claim have_stopped(all, shortlist[..at + 1], start, after)
 }
 
-proof fn all_stop_at_the_end(all: Candidates, contenders: [Size], start: Rational, end: Rational) {
+proof fn all_stop_at_the_end(all: Candidates, shortlist: [Size], start: Rational, end: Rational) {
   require all.best.last_moment().is_at_most(end)
-  claim have_stopped(all, contenders, start, end)
+  claim have_stopped(all, shortlist, start, end)
 }
 
-proof fn others_stop_sooner(all: Candidates, contenders: [Size], start: Rational, end: Rational) {
-  require are_all_listed(all, contenders, all.routes.size, start), start.is_at_most(end)
-  require have_stopped(all, contenders, start, end)
-  claim none_outlasts(all, start, end)
+proof fn others_stop_sooner(all: Candidates, shortlist: [Size], start: Rational, end: Rational) {
+  require are_all_listed(all, shortlist, all.routes.size, start), start.is_at_most(end)
+  require have_stopped(all, shortlist, start, end)
+  claim no_candidate_outlasts(all, start, end)
 
   prove every candidate: Size {
     every until: Rational {

@@ -461,7 +461,7 @@ proof fn search_is_done(
   require first.node == swept.origin, start.is_at_most(contest.from)
   require end.is_lesser_of(swept.best.last_moment(), first.key.value().negated())
 
-  claim contest.from.is_at_most(end) and none_outlasts(contest.graph, swept, start, end)
+  claim contest.from.is_at_most(end) and no_route_outlasts(contest.graph, swept, start, end)
   claim search.labels.get(swept.origin) is some(label)
     and is_on_course(contest, [], swept.origin, end, label.due.value())
 
