@@ -6,12 +6,11 @@
 part proofs/choice
 
 import random
-import ../core/graph
 import ../core/ratio { Ratio }
 import ../core/rational { Rational }
 import ../fraction { Fraction }
 import ./candidates { Candidates }
-import ./timer { Timer }
+import ./timer { Timer, are_all_listed }
 
 pub spec fn no_candidate_outlasts(all: Candidates, start: Rational, end: Rational) -> Bool {
   opaque
@@ -23,51 +22,20 @@ pub spec fn no_candidate_outlasts(all: Candidates, start: Rational, end: Rationa
   }
 }
 
-// Whether no candidate can arrive before its moment in `bounds`, if it leaves at `start`.
-pub spec fn are_bounds(all: Candidates, bounds: [Ratio], start: Rational) -> Bool {
-  opaque
-
-  bounds.size == all.routes.size
-    and every candidate, bound in bounds { bound.value().is_at_most(all.arrival(candidate, start)) }
-}
-
-// Returns the candidate to take from `start`, and how long it lasts. `bounds` is kept from one
-// choice to the next, since leaving later never arrives earlier.
-pub fn choose(edit timer: Timer, edit bounds: List<Ratio>, start: Ratio) -> (Size, Ratio) {
+// Returns the candidate to take from `start`, and how long it lasts.
+pub fn choose(edit timer: Timer, start: Ratio) -> (Size, Ratio) {
   spec all = old timer.candidates
 
-  proved require all.best.covers(start.value()) and are_bounds(all, bounds, start.value())
-  claim timer.candidates == all and are_bounds(all, bounds, start.value())
+  proved require all.best.covers(start.value()) and timer.since.is_at_most(start.value())
+  claim timer.candidates == all and timer.since == start.value()
   claim all.lasts(result.0, start.value(), result.1.value())
   claim no_candidate_outlasts(all, start.value(), result.1.value())
 
-  shortlist = shortlist_at(timer, edit bounds, start)
+  shortlist = timer.shortlist(start)
   var probes = List<Ratio>()
   (longest, until) = find_longest(edit timer, shuffled(shortlist), start, edit probes)
   proof others_stop_sooner(all, shortlist, start.value(), until.value())
   (break_tie(edit timer, shortlist, longest, start, until, edit probes), until)
-}
-
-// Returns the candidates that may be good enough at `start`, in order.
-fn shortlist_at(timer: Timer, edit bounds: List<Ratio>, start: Ratio) -> List<Size> {
-  spec all = timer.candidates
-
-  proved require all.best.covers(start.value()) and are_bounds(all, bounds, start.value())
-  claim are_bounds(all, bounds, start.value())
-  claim are_all_listed(all, result, all.routes.size, start.value())
-
-  var shortlist = List<Size>()
-  due = timer.candidates.limit.arrival(start)
-  for candidate in 0..bounds.size {
-    invariant are_bounds(all, bounds, start.value())
-    invariant are_all_listed(all, shortlist, candidate, start.value())
-
-    if bounds[candidate].compare(due) > 0 { continue }
-    bounds[candidate] = timer.arrival_bound(candidate, start)
-    if bounds[candidate].compare(due) <= 0 { shortlist.push(candidate) }
-  }
-
-  shortlist
 }
 
 // In the order in which they're named, each candidate might beat all before it, and have to be

@@ -146,6 +146,7 @@ fn last_meeting(
 fn longest_stints(edit timer: Timer) -> List<Stint> {
   spec all = old timer.candidates
 
+  proved require timer.since == all.best.start.value()
   claim timer.candidates == all and is_cover(all, result) and are_longest(all, result)
   claim every i in 1..result.size {
     all.runs_out(result[i - 1].candidate, result[i].start.value())
@@ -153,17 +154,14 @@ fn longest_stints(edit timer: Timer) -> List<Stint> {
 
   best = timer.candidates.best
   var stints = List<Stint>(), start = Fraction.from_ratio(best.start)
-  var bounds = List.filled(timer.candidates.routes.size, start.ratio)
   proof curve.keeps_order(best)
-  proof choice.start_is_bound(all, bounds, start.ratio)
   loop {
     // The stints so far are the longest, and the next one is from `start`.
-    invariant timer.candidates == all and choice.are_bounds(all, bounds, start.value())
+    invariant timer.candidates == all and timer.since.is_at_most(start.value())
     invariant best.covers(start.value()) and lead_up_to(all, stints, start)
 
-    (candidate, until) = choice.choose(edit timer, edit bounds, start.ratio)
+    (candidate, until) = choice.choose(edit timer, start.ratio)
     end = Fraction.from_ratio(until)
-    proof choice.stay_bounds(all, bounds, start.value(), end.value())
     stint = Stint { candidate, start, end }
     proof stint_is_longest(all, stint, until.value())
 

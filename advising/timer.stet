@@ -17,7 +17,16 @@ import ./candidates { Candidates, is_good_at, is_timed_at, keeps_order, stays_go
 // timed.
 data Known { arrivals: Curve?, lookahead: Size }
 
-pub type Timer { graph: read Graph, pub readonly candidates: read Candidates, known: List<Known> }
+// No candidate can arrive before its moment in `bounds`, if it leaves at `since`. Leaving later
+// never arrives earlier, so they're kept from one shortlist to the next.
+pub type Timer {
+  graph: read Graph,
+  pub readonly candidates: read Candidates,
+  known: List<Known>,
+  bounds: List<Ratio>,
+  pub readonly since: ProofOnly<Rational>,
+}
+  claim are_bounds(@candidates, @bounds, @since)
   claim @graph == @candidates.graph and @known.size == @candidates.routes.size
   claim every candidate, each in @known {
     if each.arrivals is some(arrivals) { @candidates.is_timed(candidate, arrivals) }
@@ -26,11 +35,54 @@ pub type Timer { graph: read Graph, pub readonly candidates: read Candidates, kn
 // At first, each candidate looks ahead by an equal share of the window.
 pub fn Timer.new(graph: Graph, candidates: Candidates) -> Timer {
   proved require graph == candidates.graph
-  claim result.candidates == candidates
+  claim result.candidates == candidates and result.since == candidates.best.start.value()
 
   count = candidates.routes.size
   untimed = Known { arrivals: none, lookahead: candidates.limit.pieces.size.ceil_div(count) }
-  Timer { graph, candidates, known: List.filled(count, untimed) }
+  start = candidates.best.start
+  bounds = List.filled(count, start)
+  proof start_is_bound(candidates, bounds, start)
+  Timer {
+    graph,
+    candidates,
+    known: List.filled(count, untimed),
+    bounds,
+    since: proof_only(start.value()),
+  }
+}
+
+// Returns the candidates that may be good enough at `start`, in order.
+pub fn Timer.shortlist(edit self, start: Ratio) -> List<Size> {
+  spec all = old @candidates
+
+  proved require all.best.covers(start.value()) and @since.is_at_most(start.value())
+  claim @candidates == all and @since == start.value()
+  claim are_all_listed(all, result, all.routes.size, start.value())
+
+  proof stay_bounds(all, @bounds, @since, start.value())
+  @since = proof_only(start.value())
+
+  var listed = List<Size>()
+  due = @candidates.limit.arrival(start)
+  for candidate in 0..@bounds.size {
+    invariant are_bounds(all, @bounds, start.value())
+    invariant are_all_listed(all, listed, candidate, start.value())
+
+    if @bounds[candidate].compare(due) > 0 { continue }
+    @bounds[candidate] = @arrival_bound(candidate, start)
+    if @bounds[candidate].compare(due) <= 0 { listed.push(candidate) }
+  }
+
+  listed
+}
+
+// Whether each of the first `count` candidates is listed, unless it's too late at `start`.
+pub spec fn are_all_listed(all: Candidates, listed: [Size], count: Int, start: Rational) -> Bool {
+  every candidate: Size {
+    if candidate < count and all.arrival(candidate, start).is_at_most(all.limit.at(start)) {
+      listed.has(candidate)
+    }
+  }
 }
 
 // Times a candidate for the departures from `from` to `to`, and some more, unless that's been done.

@@ -9,37 +9,6 @@ spec fn are_between(probes: [Ratio], start: Rational, end: Rational) -> Bool {
   every probe in probes { probe.value().is_between(start, end) }
 }
 
-// Whether each of the first `count` candidates is listed, unless it's too late at `start`.
-spec fn are_all_listed(all: Candidates, listed: [Size], count: Int, start: Rational) -> Bool {
-  every candidate: Size {
-    if candidate < count and all.arrival(candidate, start).is_at_most(all.limit.at(start)) {
-      listed.has(candidate)
-    }
-  }
-}
-
-pub proof fn start_is_bound(all: Candidates, bounds: [Ratio], start: Ratio) {
-  require bounds.size == all.routes.size, every bound in bounds { bound == start }
-  claim are_bounds(all, bounds, start.value())
-
-  prove every candidate, bound in bounds {
-    bound.value().is_at_most(all.arrival(candidate, start.value()))
-  } by {
-    graph.prefix_is_sooner(all.graph, all.routes[candidate], 0, start.value())
-  }
-}
-
-pub proof fn stay_bounds(all: Candidates, bounds: [Ratio], early: Rational, late: Rational) {
-  require are_bounds(all, bounds, early), early.is_at_most(late)
-  claim are_bounds(all, bounds, late)
-
-  prove every candidate, bound in bounds {
-    bound.value().is_at_most(all.arrival(candidate, late))
-  } by {
-    candidates.keeps_order(all, candidate, early, late)
-  }
-}
-
 proof fn stay_stopped(
   all: Candidates,
   shortlist: [Size],

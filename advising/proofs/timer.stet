@@ -1,5 +1,35 @@
-// The lemmas behind the claims in timer.stet.
+// The invariants and lemmas behind the claims in timer.stet.
 part of timer
+
+// Whether no candidate can arrive before its moment in `bounds`, if it leaves at `start`.
+spec fn are_bounds(all: Candidates, bounds: [Ratio], start: Rational) -> Bool {
+  opaque
+
+  bounds.size == all.routes.size
+    and every candidate, bound in bounds { bound.value().is_at_most(all.arrival(candidate, start)) }
+}
+
+proof fn start_is_bound(all: Candidates, bounds: [Ratio], start: Ratio) {
+  require bounds.size == all.routes.size, every bound in bounds { bound == start }
+  claim are_bounds(all, bounds, start.value())
+
+  prove every candidate, bound in bounds {
+    bound.value().is_at_most(all.arrival(candidate, start.value()))
+  } by {
+    graph.prefix_is_sooner(all.graph, all.routes[candidate], 0, start.value())
+  }
+}
+
+proof fn stay_bounds(all: Candidates, bounds: [Ratio], early: Rational, late: Rational) {
+  require are_bounds(all, bounds, early), early.is_at_most(late)
+  claim are_bounds(all, bounds, late)
+
+  prove every candidate, bound in bounds {
+    bound.value().is_at_most(all.arrival(candidate, late))
+  } by {
+    keeps_order(all, candidate, early, late)
+  }
+}
 
 proof fn piece_is_in_window(candidates: Candidates, at: Int, t: Rational) {
   spec limit = candidates.limit
