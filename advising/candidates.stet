@@ -9,15 +9,26 @@ import ../fraction { Fraction }
 import ../routes/lag { Leg, first_lag }
 import ../travel { TravelTime }
 
-// The driver's own routes come first. One is good enough wherever it's no later than `limit`.
+// The driver's own routes come first. One is good enough wherever it's no later than `limit`, which
+// is the allowance after `best`.
 pub type Candidates {
   pub readonly graph: ProofOnly<Graph>,
   pub readonly routes: List<List<EdgeId>>,
   pub readonly own_count: Size,
   pub readonly best: Curve,
+  pub readonly allowance: Fraction,
   pub readonly limit: Curve,
 }
   claim @best.pieces.size > 0 and @limit.spans(@best.start.value(), @best.last_moment())
+  claim is_delayed(@limit, @best, @allowance.value())
+
+spec fn is_delayed(later: Curve, sooner: Curve, by: Rational) -> Bool {
+  opaque
+
+  every t: Rational {
+    if sooner.covers(t) { later.at(t).equals(sooner.at(t).plus(by)) }
+  }
+}
 
 pub spec fn Candidates.arrival(self, candidate: Size, t: Rational) -> Rational {
   opaque
@@ -95,7 +106,7 @@ pub fn Candidates.new(
   }
 
   limit = best.then(delay(allowance))
-  Candidates { graph: proof_only(graph), routes, own_count, best, limit }
+  Candidates { graph: proof_only(graph), routes, own_count, best, allowance, limit }
 }
 
 fn delay(duration: Fraction) -> TravelTime {

@@ -6,11 +6,26 @@
 part proofs/choice
 
 import random
+import ../core/curve
+import ../core/graph { Graph }
 import ../core/ratio { Ratio }
 import ../core/rational { Rational }
 import ../fraction { Fraction }
+import ../gap { Loss }
 import ./candidates { Candidates }
 import ./timer { Timer, are_all_listed }
+
+// The choice in hand is for the departures from `start`, and the candidate that has lasted the
+// longest so far does so until `until`.
+pub type Chooser {
+  pub readonly timer: Timer,
+  pub readonly start: Ratio,
+  until: Ratio,
+  probes: List<Ratio>,
+}
+  claim @timer.candidates.are_in_window(@start.value(), @until.value())
+  claim @timer.since.is_at_most(@start.value())
+  claim are_between(@probes, @start.value(), @until.value())
 
 pub spec fn no_candidate_outlasts(all: Candidates, start: Rational, end: Rational) -> Bool {
   opaque
@@ -22,20 +37,37 @@ pub spec fn no_candidate_outlasts(all: Candidates, start: Rational, end: Rationa
   }
 }
 
-// Returns the candidate to take from `start`, and how long it lasts.
-pub fn choose(edit timer: Timer, start: Ratio) -> (Size, Ratio) {
-  spec all = old timer.candidates
+pub fn Chooser.new(graph: Graph, all: Candidates) -> Chooser {
+  proved require graph == all.graph
+  claim result.timer.candidates == all and result.start == all.best.start
 
-  proved require all.best.covers(start.value()) and timer.since.is_at_most(start.value())
-  claim timer.candidates == all and timer.since == start.value()
+  proof curve.keeps_order(all.best)
+  Chooser { timer: Timer(graph, all), start: all.best.start, until: all.best.start, probes: [] }
+}
+
+// Returns the candidate to take from `start`, and how long it lasts. Choices are made in order.
+pub fn Chooser.choose(edit self, start: Ratio) -> (Size, Ratio) {
+  spec all = old @timer.candidates
+
+  proved require all.best.covers(start.value()) and @start.value().is_at_most(start.value())
+  claim @timer.candidates == all and @start == start
   claim all.lasts(result.0, start.value(), result.1.value())
   claim no_candidate_outlasts(all, start.value(), result.1.value())
 
-  shortlist = timer.shortlist(start)
-  var probes = List<Ratio>()
-  (longest, until) = find_longest(edit timer, shuffled(shortlist), start, edit probes)
-  proof others_stop_sooner(all, shortlist, start.value(), until.value())
-  (break_tie(edit timer, shortlist, longest, start, until, edit probes), until)
+  @probes.clear()
+  (@start, @until) = (start, start)
+  shortlist = @timer.shortlist(start)
+  longest = @find_longest(shuffled(shortlist))
+  proof others_stop_sooner(all, shortlist, start.value(), @until.value())
+  chosen = @break_tie(shortlist, longest)
+  (chosen, @until)
+}
+
+// Gives up the timer, with all that it has learned.
+pub fn Chooser.into_timer(take self) -> Timer {
+  claim result.candidates == old @timer.candidates
+
+  take @timer
 }
 
 // In the order in which they're named, each candidate might beat all before it, and have to be
@@ -48,189 +80,154 @@ fn shuffled(shortlist: [Size]) -> List<Size> {
   scattered
 }
 
-// Returns one of the shortlisted candidates that stay good enough the longest from `start`, and
-// until when.
-fn find_longest(
-  edit timer: Timer,
-  shortlist: [Size],
-  start: Ratio,
-  edit probes: List<Ratio>,
-) -> (Size, Ratio) {
-  spec all = old timer.candidates
+// Returns one of the candidates that stay good enough the longest, and moves `until` on to where it
+// stops.
+fn Chooser.find_longest(edit self, shortlist: [Size]) -> Size {
+  spec all = old @timer.candidates
+  spec start = (old @start).value()
 
-  proved require all.best.covers(start.value()) and probes.size == 0
-  claim timer.candidates == all and are_between(probes, start.value(), result.1.value())
-  claim all.lasts(result.0, start.value(), result.1.value())
-  claim have_stopped(all, shortlist, start.value(), result.1.value())
+  proved require @until == @start
+  claim @timer.candidates == all and @start == old @start and @lasts(result)
+  claim have_stopped(all, shortlist, start, @until.value())
 
-  var longest: Size? = none, until = copy start
+  var longest: Size? = none
   for at, candidate in shortlist {
-    invariant are_between(probes, start.value(), until.value())
+    invariant all.are_in_window(start, @until.value())
+      and are_between(@probes, start, @until.value())
 
-    // None that was tried lasts longer than `until`.
-    invariant have_stopped(all, shortlist[..at], start.value(), until.value())
+    // None that was tried lasts longer than `until`, and the one that's kept lasts that long.
+    invariant have_stopped(all, shortlist[..at], start, @until.value())
+    invariant if longest is some(kept) { @lasts(kept) } else { @until == @start }
 
-    // The one that's kept lasts that long.
-    invariant if longest is some(kept) {
-      all.lasts(kept, start.value(), until.value())
-    } else {
-      until == start
-    }
-
-    spec before = until.value()
-    if run_of(edit timer, candidate, start, probes, proof_only(before)) is some(last) {
-      order = last.compare(until)
+    spec before = @until.value()
+    if not @is_ruled_out(candidate) and @timer.good_until(candidate, @start) is some(last) {
+      order = last.compare(@until)
       if longest is none or order > 0 {
         longest = candidate
-        until = last
-        probes.push(last)
-      } else if order < 0 and last.compare(start) > 0 {
-        probes.push(timer.worst_loss(candidate, last, until).departure.ratio)
+        @until = last
+        @probes.push(last)
+      } else if order < 0 and last.compare(@start) > 0 {
+        @probes.push(@timer.worst_loss(candidate, last, @until).departure.ratio)
       }
     }
 
-    proof stay_stopped(all, shortlist, at, start.value(), before, until.value())
-    if longest is some(kept) and until.compare(timer.candidates.best.end()) >= 0 {
-      proof all_stop_at_the_end(all, shortlist, start.value(), until.value())
-      return (kept, until)
+    proof stay_stopped(all, shortlist, at, start, before, @until.value())
+    if longest is some(kept) and @has_reached_the_end() {
+      proof all_stop_at_the_end(all, shortlist, start, @until.value())
+      return kept
     }
   }
 
-  (longest else panic("a best route is good enough"), until)
+  longest else panic("a best route is good enough")
 }
 
-// Returns how long a candidate stays good enough from `start`, or none if it's too late then or at
-// one of the probes.
-fn run_of(
-  edit timer: Timer,
-  candidate: Size,
-  start: Ratio,
-  probes: [Ratio],
-  until: ProofOnly<Rational>,
-) -> Ratio? {
-  spec all = old timer.candidates
-
-  proved require all.are_in_window(start.value(), until)
-    and are_between(probes, start.value(), until)
-  claim timer.candidates == all
-  claim if result is some(last) {
-    all.lasts(candidate, start.value(), last.value())
-      and all.stops_by(candidate, start.value(), last.value())
-  } else {
-    all.stops_by(candidate, start.value(), until)
-  }
-
-  for probe in reverse probes {
-    if timer.arrival_bound(candidate, probe).compare(timer.candidates.limit.arrival(probe)) > 0 {
-      proof candidates.is_ruled_out(all, candidate, start.value(), probe.value(), until)
-      return none
-    }
-  }
-
-  last = timer.good_until(candidate, start)
-  proof if last is none {
-    candidates.is_ruled_out(all, candidate, start.value(), start.value(), until)
-  }
-
-  last
-}
-
-// Of the shortlisted candidates that last as long as `longest`, takes the first of the driver's own
-// routes, or else the first of those whose worst loss is least.
-fn break_tie(
-  edit timer: Timer,
-  shortlist: [Size],
-  longest: Size,
-  start: Ratio,
-  until: Ratio,
-  edit probes: List<Ratio>,
-) -> Size {
-  spec all = old timer.candidates
-
-  proved require all.lasts(longest, start.value(), until.value())
-  proved require are_between(probes, start.value(), until.value())
-  claim timer.candidates == all and all.lasts(result, start.value(), until.value())
+// Of the candidates that last as long as `longest`, takes the first of the driver's own routes, or
+// else the first of those whose worst loss is least.
+fn Chooser.break_tie(edit self, shortlist: [Size], longest: Size) -> Size {
+  proved require @lasts(longest)
+  claim @is_same_choice(old self) and @lasts(result)
 
   if shortlist.size == 1 { return longest }
 
-  // Those that run out together have each lost the whole allowance.
-  runs_out = until.compare(timer.candidates.best.end()) < 0
-  for candidate in shortlist {
-    if not runs_out and candidate >= timer.candidates.own_count { break }
-    if candidate == longest or lasts_until(edit timer, candidate, start, until, probes) {
+  // Those that run out together have each lost the whole allowance, so only their order counts.
+  if not @has_reached_the_end() {
+    return @first_that_lasts(shortlist, longest) else panic("the longest is on the shortlist")
+  }
+
+  own = shortlist.filter(candidate => candidate < @timer.candidates.own_count)
+  @first_that_lasts(own, longest) else @loses_least(shuffled(shortlist), longest)
+}
+
+// Returns the first of some candidates that lasts as long as `longest`.
+fn Chooser.first_that_lasts(edit self, among: [Size], longest: Size) -> Size? {
+  proved require @lasts(longest)
+  claim @is_same_choice(old self) and if result is some(first) { @lasts(first) }
+
+  for candidate in among {
+    if candidate == longest or (not @is_ruled_out(candidate) and @lasts_as_long(candidate)) {
       return candidate
     }
   }
 
-  loses_least(edit timer, shuffled(shortlist), longest, start, until, edit probes)
+  none
 }
 
-fn lasts_until(
-  edit timer: Timer,
-  candidate: Size,
-  start: Ratio,
-  until: Ratio,
-  probes: [Ratio],
-) -> Bool {
-  spec all = old timer.candidates
+// Of the candidates that last as long as `longest`, returns the first whose worst loss is least.
+fn Chooser.loses_least(edit self, shortlist: [Size], longest: Size) -> Size {
+  proved require @lasts(longest)
+  claim @is_same_choice(old self) and @lasts(result)
 
-  proved require all.are_in_window(start.value(), until.value())
-  proved require are_between(probes, start.value(), until.value())
-  claim timer.candidates == all and if result { all.lasts(candidate, start.value(), until.value()) }
-
-  last = run_of(edit timer, candidate, start, probes, proof_only(until.value())) else return false
-  if last.compare(until) != 0 { return false }
-  proof candidates.lasts_as_long(all, candidate, start.value(), last.value(), until.value())
-  true
-}
-
-// Returns the first candidate among those that last until `until` and whose worst loss is least.
-fn loses_least(
-  edit timer: Timer,
-  shortlist: [Size],
-  longest: Size,
-  start: Ratio,
-  until: Ratio,
-  edit probes: List<Ratio>,
-) -> Size {
-  spec all = old timer.candidates
-
-  proved require all.lasts(longest, start.value(), until.value())
-  proved require are_between(probes, start.value(), until.value())
-  claim timer.candidates == all and all.lasts(result, start.value(), until.value())
-
-  var kept = longest, least = timer.worst_loss(longest, start, until)
-  probes.push(least.departure.ratio)
+  var kept = longest, least = @probe_worst_loss(longest)
   for candidate in shortlist {
-    invariant are_between(probes, start.value(), until.value())
+    if candidate == longest or @loses_more_at_a_probe(candidate, least) { continue }
 
-    if candidate == longest or loses_more(timer, candidate, least.amount, probes) { continue }
-
-    loss = timer.worst_loss(candidate, start, until)
-    probes.push(loss.departure.ratio)
-    order = loss.amount.compare(least.amount)
+    loss = @probe_worst_loss(candidate)
+    order = loss.compare(least)
     if order > 0 or (order == 0 and candidate > kept) { continue }
-    if lasts_until(edit timer, candidate, start, until, []) {
-      kept = candidate
-      least = loss
-    }
+
+    // It loses no more than one that's good enough, so no probe could rule it out. It's sure to
+    // last too, but the proof only learns that from this check.
+    if @lasts_as_long(candidate) { (kept, least) = (candidate, loss) }
   }
 
   kept
 }
 
-// Whether one of the probes shows that a candidate loses more than `amount`.
-fn loses_more(timer: Timer, candidate: Size, amount: Fraction, probes: [Ratio]) -> Bool {
-  proved require are_between(
-    probes,
-    timer.candidates.best.start.value(),
-    timer.candidates.best.last_moment(),
-  )
+// Returns the most that a candidate loses up to `until`, and keeps that departure as a probe.
+fn Chooser.probe_worst_loss(edit self, candidate: Size) -> Fraction {
+  claim @is_same_choice(old self)
 
-  for probe in reverse probes {
-    due = timer.candidates.best.arrival(probe).add(amount.ratio)
-    if timer.arrival_bound(candidate, probe).compare(due) > 0 { return true }
+  Loss { departure, amount } = @timer.worst_loss(candidate, @start, @until)
+  @probes.push(departure.ratio)
+  amount
+}
+
+// Whether one of the probes shows that a candidate loses more than `amount`.
+fn Chooser.loses_more_at_a_probe(self, candidate: Size, amount: Fraction) -> Bool {
+  spec all = @timer.candidates
+
+  claim if result and amount == all.allowance {
+    all.stops_by(candidate, @start.value(), @until.value())
+  }
+
+  for probe in reverse @probes {
+    soonest = @timer.candidates.best.arrival(probe)
+    if @timer.arrival_bound(candidate, probe).compare(soonest.add(amount.ratio)) > 0 {
+      proof if amount == all.allowance {
+        candidates.is_limit(all, probe.value(), soonest.value())
+        candidates.is_ruled_out(all, candidate, @start.value(), probe.value(), @until.value())
+      }
+
+      return true
+    }
   }
 
   false
 }
+
+// Whether one of the probes shows that a candidate isn't good enough throughout.
+fn Chooser.is_ruled_out(self, candidate: Size) -> Bool {
+  claim if result {
+    @timer.candidates.stops_by(candidate, @start.value(), @until.value())
+  }
+
+  @loses_more_at_a_probe(candidate, @timer.candidates.allowance)
+}
+
+// Whether a candidate is good enough until just `until`. This times it.
+fn Chooser.lasts_as_long(edit self, candidate: Size) -> Bool {
+  claim @is_same_choice(old self) and if result { @lasts(candidate) }
+
+  last = @timer.good_until(candidate, @start) else return false
+  if last.compare(@until) != 0 { return false }
+  proof candidates.lasts_as_long(
+    @timer.candidates,
+    candidate,
+    @start.value(),
+    last.value(),
+    @until.value(),
+  )
+  true
+}
+
+fn Chooser.has_reached_the_end(self) -> Bool { @until.compare(@timer.candidates.best.end()) >= 0 }

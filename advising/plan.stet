@@ -8,8 +8,7 @@ import ../core/rational { Rational }
 import ../fraction { Fraction }
 import ../gap
 import ./candidates { Candidates }
-import ./choice { no_candidate_outlasts }
-import ./timer { Timer }
+import ./choice { Chooser, no_candidate_outlasts }
 
 // A stretch of advice, whose route is the candidate at this position.
 pub data Stint { candidate: Size, start: Fraction, end: Fraction }
@@ -92,7 +91,8 @@ pub fn Plan.new(graph: Graph, take all: Candidates) -> Plan {
     are_longest(old all, longest) and longest.size == result.stints.size
   }
 
-  var timer = Timer(graph, all), stints = longest_stints(edit timer)
+  var chooser = Chooser(graph, all), stints = longest_stints(edit chooser)
+  var timer = chooser.into_timer()
   first = stints[0]
   var curves: List<Curve> = [timer.arrivals(first.candidate, first.start.ratio, first.end.ratio)]
 
@@ -143,24 +143,24 @@ fn last_meeting(
 }
 
 // Covers the window from its start, each time with the candidate that lasts the longest.
-fn longest_stints(edit timer: Timer) -> List<Stint> {
-  spec all = old timer.candidates
+fn longest_stints(edit chooser: Chooser) -> List<Stint> {
+  spec all = old chooser.timer.candidates
 
-  proved require timer.since == all.best.start.value()
-  claim timer.candidates == all and is_cover(all, result) and are_longest(all, result)
+  proved require chooser.start == all.best.start
+  claim chooser.timer.candidates == all and is_cover(all, result) and are_longest(all, result)
   claim every i in 1..result.size {
     all.runs_out(result[i - 1].candidate, result[i].start.value())
   }
 
-  best = timer.candidates.best
+  best = chooser.timer.candidates.best
   var stints = List<Stint>(), start = Fraction.from_ratio(best.start)
   proof curve.keeps_order(best)
   loop {
     // The stints so far are the longest, and the next one is from `start`.
-    invariant timer.candidates == all and timer.since.is_at_most(start.value())
+    invariant chooser.timer.candidates == all and chooser.start.value().is_at_most(start.value())
     invariant best.covers(start.value()) and lead_up_to(all, stints, start)
 
-    (candidate, until) = choice.choose(edit timer, start.ratio)
+    (candidate, until) = chooser.choose(start.ratio)
     end = Fraction.from_ratio(until)
     stint = Stint { candidate, start, end }
     proof stint_is_longest(all, stint, until.value())

@@ -163,6 +163,7 @@ pub fn Timer.good_until(edit self, candidate: Size, start: Ratio) -> Ratio? {
       and candidates.stops_by(candidate, start.value(), last.value())
   } else {
     candidates.limit.at(start.value()).is_below(candidates.arrival(candidate, start.value()))
+      and candidates.stops_by(candidate, start.value(), start.value())
   }
 
   all = @candidates

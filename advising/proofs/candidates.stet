@@ -10,6 +10,17 @@ pub proof fn keeps_order(candidates: Candidates, candidate: Size, early: Rationa
   }
 }
 
+pub proof fn is_limit(candidates: Candidates, t: Rational, soonest: Rational) {
+  spec allowance = candidates.allowance.value()
+
+  require candidates.best.covers(t), soonest.equals(candidates.best.at(t))
+
+  claim candidates.limit.at(t).is_at_most(soonest.plus(allowance))
+
+  prove candidates.limit.at(t).equals(candidates.best.at(t).plus(allowance))
+  rational.sums_keep_order(candidates.best.at(t), soonest, allowance)
+}
+
 pub proof fn is_timed_at(candidates: Candidates, candidate: Size, arrivals: Curve, t: Rational) {
   require candidates.is_timed(candidate, arrivals), arrivals.covers(t)
   claim arrivals.at(t).equals(candidates.arrival(candidate, t))

@@ -1,6 +1,16 @@
 // The invariants and lemmas behind the claims in choice.stet.
 part of choice
 
+// Whether a candidate lasts from the start of the choice until `until`.
+spec fn Chooser.lasts(self, candidate: Size) -> Bool {
+  @timer.candidates.lasts(candidate, @start.value(), @until.value())
+}
+
+// Whether nothing has changed since `before`, but the probes and what the timer knows.
+spec fn Chooser.is_same_choice(self, before: Chooser) -> Bool {
+  @timer.candidates == before.timer.candidates and @start == before.start and @until == before.until
+}
+
 spec fn have_stopped(all: Candidates, tried: [Size], start: Rational, end: Rational) -> Bool {
   every candidate in tried { all.stops_by(candidate, start, end) }
 }
