@@ -3,6 +3,7 @@ part proofs/gap
 
 import ./core/curve { Curve }
 import ./core/line { Line }
+import ./core/lockstep { Lockstep }
 import ./core/ratio { Ratio }
 import ./core/rational { Rational }
 import ./fraction { Fraction }
@@ -56,35 +57,39 @@ fn straight_spans(mine: Curve, theirs: Curve, from: Ratio, to: Ratio) -> List<Sp
   claim result.size > 0 and are_cut(result, mine, theirs, from.value(), to.value())
 
   var spans = List<Span>(), start = copy from
-  var at_mine = mine.piece_after(from), at_theirs = theirs.piece_after(from)
+  var walk = Lockstep.starting_at(mine, theirs, from)
   loop {
+    invariant walk.mine == mine and walk.theirs == theirs and walk.reached == start.value()
     invariant start.value().is_between(from.value(), to.value())
     invariant are_cut(spans, mine, theirs, from.value(), start.value())
 
-    my_piece = mine.pieces[at_mine]
-    their_piece = theirs.pieces[at_theirs]
-    order = my_piece.end.compare(their_piece.end)
-    bend = if order <= 0 { my_piece.end } else { their_piece.end }
-    is_last = to.compare(bend) <= 0
-    end = if is_last { to } else { bend }
-    prove start.value().is_at_most(end.value()) by {
-      unfold mine.has_reached(at_mine, start.value())
-      unfold theirs.has_reached(at_theirs, start.value())
-    }
-
+    overlap = walk.next() else panic("both curves go on to `to`")
+    is_last = to.compare(overlap.end) <= 0
+    end = if is_last { to } else { overlap.end }
     proof {
-      curve.stays_on_piece(mine, at_mine, start.value(), end.value())
-      curve.stays_on_piece(theirs, at_theirs, start.value(), end.value())
+      curve.follows_within(
+        mine,
+        overlap.mine.line,
+        start.value(),
+        walk.reached,
+        start.value(),
+        end.value(),
+      )
+      curve.follows_within(
+        theirs,
+        overlap.theirs.line,
+        start.value(),
+        walk.reached,
+        start.value(),
+        end.value(),
+      )
     }
 
     spec before = spans
-    spans.push(Span { start, end, mine: my_piece.line, theirs: their_piece.line })
+    spans.push(Span { start, end, mine: overlap.mine.line, theirs: overlap.theirs.line })
     proof stay_cut(before, spans, mine, theirs, from.value())
     if is_last { return spans }
-
     start = end
-    if order <= 0 { at_mine += 1 }
-    if order >= 0 { at_theirs += 1 }
   }
 }
 

@@ -4,6 +4,7 @@ part proofs/curve
 import big { Integer }
 import ../travel { TravelTime }
 import ./line { Line, crosses_between, rises, stays_below, takes_as_long_between }
+import ./lockstep { Lockstep, Overlap }
 import ./ratio { Ratio }
 import ./rational { Rational, is_order }
 
@@ -257,7 +258,7 @@ pub fn Curve.lower_envelope(self, offer: Curve) -> Curve? {
   }
 
   var envelope = Curve.starting_at(@start), is_improved = false
-  var at_kept = 0, at_offered = 0
+  var walk = Lockstep(self, offer)
 
   // Curves have no jumps, so they compare at the start of a span as at the end of the last one.
   var at_start = offer.pieces[0].line.compare_at(@pieces[0].line, @start)
@@ -266,32 +267,22 @@ pub fn Curve.lower_envelope(self, offer: Curve) -> Curve? {
     follows_piece(offer, 0)
   }
 
-  while at_kept < @pieces.size {
+  while walk.next() is some(Overlap { end, mine: kept, theirs: offered }) {
     spec joint = envelope.last_moment()
 
-    invariant envelope.start == @start and (at_kept == 0 or envelope.pieces.size > 0)
-    invariant @has_reached(at_kept, joint) and offer.has_reached(at_offered, joint)
+    invariant walk.mine == self and walk.theirs == offer and walk.reached == joint
+    invariant envelope.start == @start and (walk.at_mine == 0 or envelope.pieces.size > 0)
     invariant is_order(at_start, offer.at(joint), @at(joint))
     invariant is_improved or is_unbeaten(envelope, self, offer)
 
     // What has been built so far is the earlier of the two at every moment.
     invariant is_envelope(envelope, self, offer)
 
-    kept = @pieces[at_kept]
-    offered = offer.pieces[at_offered]
-    order = kept.end.compare(offered.end)
-    end = if order <= 0 { kept.end } else { offered.end }
     at_end = offered.line.compare_at(kept.line, end)
-
     spec before = envelope
-    prove before.last_moment().is_at_most(end.value()) by {
-      unfold @has_reached(at_kept, before.last_moment())
-      unfold offer.has_reached(at_offered, before.last_moment())
-    }
-
     proof {
-      stays_on_piece(self, at_kept, before.last_moment(), end.value())
-      stays_on_piece(offer, at_offered, before.last_moment(), end.value())
+      ends_on_line(self, kept.line, before.last_moment(), end.value())
+      ends_on_line(offer, offered.line, before.last_moment(), end.value())
       envelope_ends_lower(before, self, offer)
     }
 
@@ -299,8 +290,6 @@ pub fn Curve.lower_envelope(self, offer: Curve) -> Curve? {
     proof envelope_grows(before, envelope, self, kept.line, offer, offered.line)
 
     if at_start < 0 or at_end < 0 { is_improved = true }
-    if order <= 0 { at_kept += 1 }
-    if order >= 0 { at_offered += 1 }
     at_start = at_end
   }
 
@@ -368,32 +357,16 @@ pub fn Curve.is_always_before(self, other: Curve) -> Bool {
 
   if @pieces[0].line.compare_at(other.pieces[0].line, @start) >= 0 { return false }
 
-  var at_mine = 0, at_theirs = 0
+  var walk = Lockstep(self, other)
   spec var joint = @start.value()
-  proof stays_before(self, 0, other, 0, joint, joint)
-  while at_mine < @pieces.size {
-    invariant @has_reached(at_mine, joint) and other.has_reached(at_theirs, joint)
-    invariant @is_before_until(other, joint)
+  proof starts_before(self, other)
+  while walk.next() is some(Overlap { end, mine, theirs }) {
+    invariant walk.mine == self and walk.theirs == other and walk.reached == joint
+    invariant @start.value().is_at_most(joint) and @is_before_until(other, joint)
 
-    mine = @pieces[at_mine]
-    theirs = other.pieces[at_theirs]
-    order = mine.end.compare(theirs.end)
-    end = if order <= 0 { mine.end } else { theirs.end }
     if mine.line.compare_at(theirs.line, end) >= 0 { return false }
-
-    prove joint.is_at_most(end.value()) by {
-      unfold @has_reached(at_mine, joint)
-      unfold other.has_reached(at_theirs, joint)
-    }
-
-    proof {
-      stays_before(self, at_mine, other, at_theirs, joint, end.value())
-      stays_on_piece(other, at_theirs, joint, end.value())
-    }
-
+    proof stays_before(self, mine.line, other, theirs.line, joint, end.value())
     spec joint = end.value()
-    if order <= 0 { at_mine += 1 }
-    if order >= 0 { at_theirs += 1 }
   }
 
   true

@@ -3,6 +3,7 @@ part proofs/lag
 
 import ../core/curve { Curve }
 import ../core/line { Line }
+import ../core/lockstep { Lockstep, Overlap }
 import ../core/ratio { Ratio }
 import ../core/rational { Rational }
 import ../travel { TravelTime }
@@ -68,55 +69,59 @@ pub fn first_lag(entry: Curve, edge: TravelTime, exit: Curve, from: Ratio) -> Ra
   proof lags_on_line(leg, at_edge, from.value(), entered.value())
   if edge.lines[at_edge].arrival(entered).compare(exit.arrival(from)) > 0 { return from }
 
-  var at_entry = entry.piece_after(from), at_exit = exit.piece_after(from)
+  var walk = Lockstep.starting_at(entry, exit, from)
   spec var joint = from.value()
   proof starts_level(leg, joint)
-  while at_entry < entry.pieces.size {
-    invariant entry.has_reached(at_entry, joint) and exit.has_reached(at_exit, joint)
+  while walk.next() is some(Overlap { end: last, mine: approach, theirs: goal }) {
+    invariant walk.mine == entry and walk.theirs == exit and walk.reached == joint
     invariant edge.applies(at_edge, entry.at(joint))
     invariant from.value().is_at_most(joint) and leg.keeps_up(from.value(), joint)
 
-    // Both ways are straight until one of the curves bends, or the edge does.
-    piece = entry.pieces[at_entry]
-    goal = exit.pieces[at_exit]
-    order = piece.end.compare(goal.end)
-    piece_end = if order <= 0 { piece.end } else { goal.end }
-    proof span_begins(leg, at_entry, at_edge, at_exit, joint)
-    bend = bend_before(piece_end, piece.line, edge, at_edge, proof_only(joint))
-    end = if bend is some(cut) { cut } else { piece_end }
+    spec began = joint
+    proof curve.ends_on_line(entry, approach.line, began, last.value())
 
-    chained = piece.line.then(edge.lines[at_edge])
-    proof {
-      curve.stays_on_piece(entry, at_entry, joint, end.value())
-      curve.stays_on_piece(exit, at_exit, joint, end.value())
-      span_is_straight(leg, at_entry, at_edge, at_exit, chained, joint, end.value())
-    }
+    // Both ways are straight up to `last`, except where the edge bends.
+    loop {
+      invariant joint.is_between(began, last.value()) and leg.keeps_up(from.value(), joint)
+      invariant edge.applies(at_edge, approach.line.at(joint))
 
-    if chained != goal.line and chained.compare_at(goal.line, end) > 0 {
-      parting = chained.crossing(goal.line) else panic("lines that part must cross")
+      bend = bend_before(last, approach.line, edge, at_edge, proof_only(joint))
+      end = if bend is some(cut) { cut } else { last }
+      chained = approach.line.then(edge.lines[at_edge])
       proof {
-        parts_at(leg, chained, goal.line, from.value(), joint, end.value(), parting.value())
-        prove parting.value().is_at_most(piece.end.value())
-        prove from.value().is_at_most(parting.value())
-        prove parting.value().is_at_most(entry.last_moment())
-        unfold leg.keeps_up(from.value(), parting.value())
-        parts_level(leg, at_entry, at_edge, at_exit, chained, joint, end.value(), parting.value())
+        curve.follows_within(entry, approach.line, began, last.value(), joint, end.value())
+        curve.follows_within(exit, goal.line, began, last.value(), joint, end.value())
+        span_is_straight(leg, approach.line, at_edge, goal.line, chained, joint, end.value())
       }
 
-      return parting
-    }
+      if chained != goal.line and chained.compare_at(goal.line, end) > 0 {
+        parting = chained.crossing(goal.line) else panic("lines that part must cross")
+        proof {
+          parts_at(leg, chained, goal.line, from.value(), joint, end.value(), parting.value())
+          prove parting.value().is_between(from.value(), entry.last_moment())
+          unfold leg.keeps_up(from.value(), parting.value())
+          parts_level(
+            leg,
+            approach.line,
+            at_edge,
+            goal.line,
+            chained,
+            joint,
+            end.value(),
+            parting.value(),
+          )
+        }
 
-    proof still_keeps_up(leg, chained, goal.line, from.value(), joint, end.value())
-    spec joint = end.value()
-    if bend is none {
-      if order <= 0 { at_entry += 1 }
-      if order >= 0 { at_exit += 1 }
-    } else {
+        return parting
+      }
+
+      proof still_keeps_up(leg, chained, goal.line, from.value(), joint, end.value())
+      spec joint = end.value()
+      if bend is none { break }
       at_edge += 1
     }
   }
 
-  prove entry.last_moment().is_at_most(joint) by { unfold entry.has_reached(at_entry, joint) }
   none
 }
 

@@ -73,21 +73,63 @@ pub proof fn stays_on_piece(curve: Curve, index: Int, from: Rational, to: Ration
   boundaries_rise(curve, index + 1, min(index + 2, curve.pieces.size))
 }
 
-proof fn stays_before(a: Curve, i: Int, b: Curve, j: Int, from: Rational, to: Rational) {
-  require 0 <= i < a.pieces.size, a.has_reached(i, from), to.is_between(from, a.boundary(i + 1))
-  require 0 <= j < b.pieces.size, b.has_reached(j, from), to.is_between(from, b.boundary(j + 1))
-  require to == a.start.value() or a.is_before_until(b, from)
-  require a.pieces[i].line.at(to).is_below(b.pieces[j].line.at(to))
+pub proof fn ends_on_line(curve: Curve, line: Line, from: Rational, to: Rational) {
+  require curve.follows(line, from, to), from.is_at_most(to)
+  claim curve.at(from).equals(line.at(from)) and curve.at(to).equals(line.at(to))
+}
+
+pub proof fn follows_within(
+  curve: Curve,
+  line: Line,
+  start: Rational,
+  end: Rational,
+  from: Rational,
+  to: Rational,
+) {
+  require curve.follows(line, start, end), start.is_at_most(from), to.is_at_most(end)
+  claim curve.follows(line, from, to)
+}
+
+proof fn starts_before(a: Curve, b: Curve) {
+  spec start = a.start.value()
+
+  require a.pieces.size > 0, b.pieces.size > 0, b.start.value().equals(start)
+  require a.pieces[0].line.at(start).is_below(b.pieces[0].line.at(start))
+
+  claim a.is_before_until(b, start)
+
+  boundaries_rise(a, 0, 1)
+  boundaries_rise(b, 0, 1)
+  stays_on_piece(a, 0, start, start)
+  stays_on_piece(b, 0, start, start)
+  prove every t: Rational {
+    if t.is_between(start, start) { a.at(t).is_below(b.at(t)) }
+  } by {
+    line.stays_apart(a.pieces[0].line, b.pieces[0].line, start, start, t)
+  }
+}
+
+proof fn stays_before(
+  a: Curve,
+  a_line: Line,
+  b: Curve,
+  b_line: Line,
+  from: Rational,
+  to: Rational,
+) {
+  require a.follows(a_line, from, to), b.follows(b_line, from, to)
+  require from.is_between(a.start.value(), to), a.is_before_until(b, from)
+  require a_line.at(to).is_below(b_line.at(to))
   claim a.is_before_until(b, to)
 
-  boundaries_rise(a, 0, i)
-  stays_on_piece(a, i, from, to)
-  stays_on_piece(b, j, from, to)
-  prove a.pieces[i].line.at(from).is_below(b.pieces[j].line.at(from))
+  ends_on_line(a, a_line, from, to)
+  ends_on_line(b, b_line, from, to)
+  prove a.at(from).is_below(b.at(from))
+  prove a_line.at(from).is_below(b_line.at(from))
   prove every t: Rational {
     if t.is_between(from, to) { a.at(t).is_below(b.at(t)) }
   } by {
-    line.stays_apart(a.pieces[i].line, b.pieces[j].line, from, to, t)
+    line.stays_apart(a_line, b_line, from, to, t)
   }
 }
 

@@ -32,32 +32,15 @@ proof fn starts_level(leg: Leg, start: Rational) {
   }
 }
 
-proof fn span_begins(leg: Leg, at_entry: Int, at_edge: Int, at_exit: Int, from: Rational) {
-  require 0 <= at_entry < leg.entry.pieces.size, leg.entry.has_reached(at_entry, from)
-  require 0 <= at_exit < leg.exit.pieces.size, leg.exit.has_reached(at_exit, from)
-  require leg.edge.applies(at_edge, leg.entry.at(from))
-  claim leg.entry.pieces[at_entry].end.value().is_between(from, leg.entry.last_moment())
-  claim from.is_at_most(leg.exit.pieces[at_exit].end.value())
-  claim leg.edge.applies(at_edge, leg.entry.pieces[at_entry].line.at(from))
-
-  curve.boundaries_rise(leg.entry, at_entry + 1, leg.entry.pieces.size)
-  curve.stays_on_piece(leg.entry, at_entry, from, from)
-}
-
 proof fn span_is_straight(
   leg: Leg,
-  at_entry: Int,
+  first: Line,
   at_edge: Int,
-  at_exit: Int,
+  goal: Line,
   chained: Line,
   from: Rational,
   to: Rational,
 ) {
-  require 0 <= at_entry < leg.entry.pieces.size, 0 <= at_exit < leg.exit.pieces.size
-
-  spec first = leg.entry.pieces[at_entry].line
-  spec goal = leg.exit.pieces[at_exit].line
-
   require leg.entry.follows(first, from, to), leg.exit.follows(goal, from, to)
   require leg.edge.applies(at_edge, first.at(from)), leg.edge.applies(at_edge, first.at(to))
   require every t: Rational {
@@ -116,19 +99,14 @@ proof fn parts_at(
 
 proof fn parts_level(
   leg: Leg,
-  at_entry: Int,
+  first: Line,
   at_edge: Int,
-  at_exit: Int,
+  goal: Line,
   chained: Line,
   from: Rational,
   to: Rational,
   parting: Rational,
 ) {
-  require 0 <= at_entry < leg.entry.pieces.size, 0 <= at_exit < leg.exit.pieces.size
-
-  spec first = leg.entry.pieces[at_entry].line
-  spec goal = leg.exit.pieces[at_exit].line
-
   require leg.entry.follows(first, from, to), leg.exit.follows(goal, from, to)
   require leg.edge.applies(at_edge, first.at(from)), leg.edge.applies(at_edge, first.at(to))
   require every t: Rational {
