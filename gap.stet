@@ -3,7 +3,7 @@ part proofs/gap
 
 import ./core/curve { Curve }
 import ./core/line { Line }
-import ./core/lockstep { Lockstep }
+import ./core/lockstep { Lockstep, Overlap }
 import ./core/ratio { Ratio }
 import ./core/rational { Rational }
 import ./fraction { Fraction }
@@ -161,6 +161,64 @@ pub fn last_meeting(mine: Curve, theirs: Curve, from: Ratio, to: Ratio) -> Ratio
   }
 
   none
+}
+
+// Returns the departure after which `mine` first falls behind `theirs`, or else `mine`'s last. It
+// can't be behind at `from`.
+pub fn keeps_up_until(mine: Curve, theirs: Curve, from: Ratio) -> Ratio {
+  proved require are_covered(mine, theirs, from.value(), mine.last_moment())
+  proved require mine.at(from.value()).is_at_most(theirs.at(from.value()))
+  claim result.value().is_between(from.value(), mine.last_moment())
+  claim keeps_up(mine, theirs, from.value(), result.value())
+  claim mine.last_moment().is_at_most(result.value()) or falls_behind(mine, theirs, result.value())
+
+  var walk = Lockstep.starting_at(mine, theirs, from)
+  spec var joint = from.value()
+  proof starts_level(mine, theirs, joint)
+  while walk.next() is some(Overlap { end, mine: my_piece, theirs: their_piece }) {
+    invariant walk.mine == mine and walk.theirs == theirs and walk.reached == joint
+    invariant from.value().is_at_most(joint) and keeps_up(mine, theirs, from.value(), joint)
+
+    (my_line, their_line) = (my_piece.line, their_piece.line)
+    if my_line != their_line and my_line.compare_at(their_line, end) > 0 {
+      parting = my_line.crossing(their_line) else panic("lines that part must cross")
+      proof parts_at(
+        mine,
+        my_line,
+        theirs,
+        their_line,
+        from.value(),
+        joint,
+        end.value(),
+        parting.value(),
+      )
+      return parting
+    }
+
+    proof still_keeps_up(mine, my_line, theirs, their_line, from.value(), joint, end.value())
+    spec joint = end.value()
+  }
+
+  mine.end()
+}
+
+pub spec fn keeps_up(mine: Curve, theirs: Curve, from: Rational, to: Rational) -> Bool {
+  opaque
+
+  every t: Rational {
+    if t.is_between(from, to) { mine.at(t).is_at_most(theirs.at(t)) }
+  }
+}
+
+// Whether `mine` has no time to spare at `moment`, and is behind for a while right after it.
+pub spec fn falls_behind(mine: Curve, theirs: Curve, moment: Rational) -> Bool {
+  opaque
+
+  theirs.at(moment).is_at_most(mine.at(moment)) and any later: Rational {
+    moment.is_below(later)
+      and later.is_at_most(mine.last_moment())
+      and is_ahead_after(theirs, mine, moment, later)
+  }
 }
 
 // Whether `first` is the earlier from each departure after `after`, up to `until`.

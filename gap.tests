@@ -36,3 +36,15 @@ test "the last meeting is among the departures that are asked about" {
   expect meeting_between([Point(20, 10), Point(30, 15)], 20, 40) == Fraction(20)
   expect meeting_between([Point(20, 10), Point(30, 15)], 21, 40) is none
 }
+
+fn keeps_up_from(points: [Point], from: Int) -> Fraction {
+  last = keeps_up_until(curve_of(points), curve_of([Point(0, 10)]), Fraction(from).ratio)
+  Fraction.from_ratio(last)
+}
+
+test "a curve keeps up through a touch or a tie, until it first falls behind" {
+  expect keeps_up_from([Point(0, 5), Point(10, 20), Point(30, 0)], 0) == Fraction(10, 3)
+  expect keeps_up_from([Point(0, 5), Point(10, 20), Point(30, 0)], 20) == Fraction(40)
+  expect keeps_up_from([Point(0, 5), Point(10, 10), Point(20, 5)], 0) == Fraction(40)
+  expect keeps_up_from([Point(20, 10), Point(30, 15)], each(0, 20)) == Fraction(20)
+}

@@ -6,7 +6,7 @@ import ../core/graph { EdgeId, Graph }
 import ../core/ratio { Ratio }
 import ../core/rational { Rational }
 import ../fraction { Fraction }
-import ../routes/lag { Leg, first_lag }
+import ../gap
 import ../travel { TravelTime }
 
 // The driver's own routes come first. One is good enough wherever it's no later than `limit`, which
@@ -129,15 +129,8 @@ pub fn Candidates.good_along(
     @runs_out(candidate, result.value()) and @stops_by(candidate, start.value(), result.value())
   }
 
-  // The candidate is too late just where an edge that takes no time would lag behind the limit.
-  instant = delay(Fraction(0))
-  spec leg = Leg { entry: arrivals, edge: instant, exit: @limit }
-  proof {
-    lags_when_late(leg)
-    is_timed_at(self, candidate, arrivals, start.value())
-  }
-
-  last = first_lag(arrivals, instant, @limit, start) else arrivals.end()
-  proof lasts_until_lag(self, candidate, leg, start.value(), last.value())
+  proof is_timed_at(self, candidate, arrivals, start.value())
+  last = gap.keeps_up_until(arrivals, @limit, start)
+  proof lasts_until_behind(self, candidate, arrivals, start.value(), last.value())
   last
 }

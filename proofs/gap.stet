@@ -211,3 +211,74 @@ proof fn stays_ahead(mine: Curve, theirs: Curve, span: Span, to: Rational) {
     line.stays_apart(span.theirs, span.mine, start, end, t)
   }
 }
+
+proof fn starts_level(mine: Curve, theirs: Curve, start: Rational) {
+  require mine.covers(start), theirs.covers(start), mine.at(start).is_at_most(theirs.at(start))
+  claim keeps_up(mine, theirs, start, start)
+
+  prove every t: Rational {
+    if t.is_between(start, start) { mine.at(t).is_at_most(theirs.at(t)) }
+  } by {
+    curve.keeps_order_of(mine, t, start)
+    curve.keeps_order_of(theirs, start, t)
+  }
+}
+
+proof fn still_keeps_up(
+  mine: Curve,
+  my_line: Line,
+  theirs: Curve,
+  their_line: Line,
+  start: Rational,
+  from: Rational,
+  to: Rational,
+) {
+  require mine.follows(my_line, from, to), theirs.follows(their_line, from, to)
+  require from.is_between(start, to), keeps_up(mine, theirs, start, from)
+  require my_line.at(to).is_at_most(their_line.at(to))
+  claim keeps_up(mine, theirs, start, to)
+
+  curve.ends_on_line(mine, my_line, from, to)
+  curve.ends_on_line(theirs, their_line, from, to)
+  prove mine.at(from).is_at_most(theirs.at(from))
+  line.stays_below(my_line, their_line, from, to)
+  prove every t: Rational {
+    if t.is_between(from, to) { mine.at(t).is_at_most(theirs.at(t)) }
+  }
+}
+
+proof fn parts_at(
+  mine: Curve,
+  my_line: Line,
+  theirs: Curve,
+  their_line: Line,
+  start: Rational,
+  from: Rational,
+  to: Rational,
+  parting: Rational,
+) {
+  require mine.follows(my_line, from, to), theirs.follows(their_line, from, to)
+  require from.is_between(start, to), to.is_at_most(mine.last_moment())
+  require keeps_up(mine, theirs, start, from), their_line.at(to).is_below(my_line.at(to))
+  require my_line.at(parting).equals(their_line.at(parting))
+  claim parting.is_between(from, to)
+  claim keeps_up(mine, theirs, start, parting) and falls_behind(mine, theirs, parting)
+
+  curve.ends_on_line(mine, my_line, from, to)
+  curve.ends_on_line(theirs, their_line, from, to)
+  prove mine.at(from).is_at_most(theirs.at(from))
+  line.stays_below(my_line, their_line, from, parting)
+  prove parting.is_below(to)
+  line.diverges(their_line, my_line, parting, to)
+  prove from.is_at_most(parting)
+  curve.follows_within(mine, my_line, from, to, from, parting)
+  curve.follows_within(theirs, their_line, from, to, from, parting)
+  still_keeps_up(mine, my_line, theirs, their_line, start, from, parting)
+  curve.ends_on_line(mine, my_line, from, parting)
+  curve.ends_on_line(theirs, their_line, from, parting)
+  prove every t: Rational {
+    if parting.is_below(t) and t.is_at_most(to) { theirs.at(t).is_below(mine.at(t)) }
+  }
+
+  prove is_ahead_after(theirs, mine, parting, to)
+}

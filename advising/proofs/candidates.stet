@@ -100,32 +100,18 @@ pub proof fn lasts_as_long(
   is_good_between(candidates, candidate, start, end, start, same)
 }
 
-spec fn lags_if_late(leg: Leg) -> Bool {
-  (every t: Rational { leg.edge.at(t).equals(t) })
-    and every t: Rational { leg.lags(t) == leg.exit.at(t).is_below(leg.entry.at(t)) }
-}
-
-proof fn lags_when_late(leg: Leg) {
-  require any zero: Rational {
-    zero.is_quotient(0, 1) and every t: Rational { leg.edge.at(t).equals(t.plus(zero)) }
-  }
-
-  claim lags_if_late(leg)
-}
-
-proof fn lasts_until_lag(
+proof fn lasts_until_behind(
   candidates: Candidates,
   candidate: Size,
-  leg: Leg,
+  arrivals: Curve,
   start: Rational,
   last: Rational,
 ) {
-  spec end = leg.entry.last_moment()
+  spec (limit, end) = (candidates.limit, arrivals.last_moment())
 
-  require candidates.is_timed(candidate, leg.entry), candidates.limit == leg.exit, lags_if_late(leg)
-  require leg.entry.covers(start), last.is_between(start, end), leg.keeps_up(start, last)
-  require end.is_at_most(last)
-    or (leg.lags_from(last) and leg.exit.at(last).is_at_most(leg.edge.at(leg.entry.at(last))))
+  require candidates.is_timed(candidate, arrivals), arrivals.covers(start)
+  require last.is_between(start, end), gap.keeps_up(arrivals, limit, start, last)
+  require end.is_at_most(last) or gap.falls_behind(arrivals, limit, last)
 
   claim candidates.is_good(candidate, start, last)
   claim if last.is_below(end) {
@@ -133,50 +119,45 @@ proof fn lasts_until_lag(
   }
 
   prove every t: Rational {
-    if t.is_between(start, last) {
-      candidates.arrival(candidate, t).is_at_most(candidates.limit.at(t))
-    }
+    if t.is_between(start, last) { candidates.arrival(candidate, t).is_at_most(limit.at(t)) }
   } by {
-    is_timed_at(candidates, candidate, leg.entry, t)
+    is_timed_at(candidates, candidate, arrivals, t)
   }
 
   if last.is_below(end) {
-    is_timed_at(candidates, candidate, leg.entry, last)
-    prove not leg.lags(last)
+    is_timed_at(candidates, candidate, arrivals, last)
     prove every later: Rational {
-      if last.is_below(later) and leg.lags_between(last, later) {
+      if last.is_below(later)
+          and later.is_at_most(end)
+          and gap.is_ahead_after(limit, arrivals, last, later) {
         candidates.stops_by(candidate, start, last)
       }
     } by {
-      stops_at_lag(candidates, candidate, leg, start, last, later)
+      stops_when_behind(candidates, candidate, arrivals, start, last, later)
     }
   }
 }
 
-proof fn stops_at_lag(
+proof fn stops_when_behind(
   candidates: Candidates,
   candidate: Size,
-  leg: Leg,
+  arrivals: Curve,
   start: Rational,
   last: Rational,
   later: Rational,
 ) {
-  spec end = leg.entry.last_moment()
-
-  require candidates.is_timed(candidate, leg.entry), candidates.limit == leg.exit, lags_if_late(leg)
-  require leg.entry.covers(start), start.is_at_most(last), last.is_below(end)
-  require last.is_below(later), leg.lags_between(last, later)
-
+  require candidates.is_timed(candidate, arrivals), arrivals.covers(start), start.is_at_most(last)
+  require last.is_below(later), later.is_at_most(arrivals.last_moment())
+  require gap.is_ahead_after(candidates.limit, arrivals, last, later)
   claim candidates.stops_by(candidate, start, last)
 
   prove every until: Rational {
     if candidates.is_good(candidate, start, until) { until.is_at_most(last) }
   } by {
     if last.is_below(until) {
-      sooner = if later.is_at_most(until) { later } else { until }
-      t = if sooner.is_at_most(end) { sooner } else { end }
-      prove leg.lags(t)
-      is_timed_at(candidates, candidate, leg.entry, t)
+      t = if later.is_at_most(until) { later } else { until }
+      prove candidates.limit.at(t).is_below(arrivals.at(t))
+      is_timed_at(candidates, candidate, arrivals, t)
       is_good_at(candidates, candidate, start, until, t)
     }
   }
