@@ -116,7 +116,7 @@ spec fn TravelTime.is_drawn_through(self, points: [Point]) -> Bool {
     and every i in 1..points.size { @is_straight(points[i - 1], points[i]) }
 }
 
-spec fn TravelTime.is_steady_outside(self, first: Point, last: Point) -> Bool {
+internal spec fn TravelTime.is_steady_outside(self, first: Point, last: Point) -> Bool {
   opaque
 
   every t: Rational {
@@ -174,33 +174,6 @@ internal fn TravelTime.is_instant(self) -> Bool {
   }
 
   true
-}
-
-// Whether the edge takes no time up to `from`, or from `until` on.
-internal spec fn TravelTime.is_instant_outside(self, from: Rational, until: Rational) -> Bool {
-  opaque
-
-  every t: Rational {
-    if t.is_at_most(from) or until.is_at_most(t) { @at(t).equals(t) }
-  }
-}
-
-// Returns a gate that's shut from just after `from` until just before `until`, or none if they're
-// too close for that. Its moments are round, so that it adds few digits to a trip.
-internal fn TravelTime.gate(from: Ratio, until: Ratio) -> TravelTime? {
-  claim if result is some(gate) { gate.is_instant_outside(from.value(), until.value()) }
-
-  no_time = Fraction(0)
-  open = Point { departure: Fraction.from_ratio(from.rounded_up()), duration: no_time }
-  reopened = Point { departure: Fraction.from_ratio(until.rounded_down()), duration: no_time }
-  shuts = open.departure.add(Fraction(1, ratio.grains))
-  if shuts.compare(reopened.departure) >= 0 { return none }
-
-  shut = Point { departure: shuts, duration: reopened.departure.sub(shuts) }
-  points = [open, shut, reopened]
-  gate = TravelTime(points) catch _ { panic("a wait never arrives earlier") }
-  proof opens_outside(gate, points[0], points[2], from.value(), until.value())
-  gate
 }
 
 // Returns when a trip that enters the edge at `departure` comes out of it.

@@ -120,22 +120,3 @@ proof fn segment_takes_time(segment: Line, a: Point, b: Point, t: Rational) {
   rational.sum_is_no_less(b.leaves(), b.duration.value())
   line.takes_time_between(segment, a.leaves(), b.leaves(), t)
 }
-
-proof fn opens_outside(
-  gate: TravelTime,
-  first: Point,
-  last: Point,
-  from: Rational,
-  until: Rational,
-) {
-  require gate.is_steady_outside(first, last)
-  require first.duration.value().top == 0, last.duration.value().top == 0
-  require from.is_at_most(first.leaves()), last.leaves().is_at_most(until)
-  claim gate.is_instant_outside(from, until)
-
-  prove every t: Rational {
-    if t.is_at_most(from) or until.is_at_most(t) { gate.at(t).equals(t) }
-  } by {
-    rational.zero_adds_nothing(t, first.duration.value())
-  }
-}

@@ -8,7 +8,8 @@ part proofs/late
 import ../core/curve { Curve }
 import ../core/ratio { Ratio }
 import ../core/rational { Rational }
-import ../travel { TravelTime }
+import ../fraction { Fraction }
+import ../travel { Point, TravelTime }
 
 // This only affects speed. A run that's flattened still has about four pieces.
 const shortest_run = 8
@@ -33,26 +34,42 @@ pub fn flattened(here: Curve, best: Curve) -> Curve? {
   }
 
   var flat = Curve.starting_at(here.start), first: Size = 0
-  for at in 0..here.pieces.size + 1 {
+  while first < here.pieces.size {
     invariant flat.last_moment().is_at_most(here.boundary(min(first, here.pieces.size)))
 
-    // The pieces from `first` on are late, so far.
-    invariant first == at or at > here.pieces.size or are_late(here, best, first, at)
-
-    if at < here.pieces.size and is_late(here, best, at) {
-      proof stay_late(here, best, first, at)
-      continue
+    after = end_of_run(here, best, first)
+    proof curve.boundaries_rise(here, first, after)
+    if after - first >= shortest_run {
+      add_flat_run(edit flat, here, first, after, proof_only(best))
     }
 
-    proof curve.boundaries_rise(here, first, at)
-    if at - first >= shortest_run { add_flat_run(edit flat, here, first, at, proof_only(best)) }
-    proof curve.boundaries_rise(here, at, min(at + 1, here.pieces.size))
-    first = at + 1
+    // The piece that ended the run isn't late.
+    proof curve.boundaries_rise(here, after, min(after + 1, here.pieces.size))
+    first = after + 1
   }
 
   if flat.pieces.is_empty() { return none }
   catch_up(edit flat, here, here.end(), proof_only(best))
   flat
+}
+
+// Returns the position of the first piece from `first` on that isn't late, or else the curve's
+// size.
+fn end_of_run(here: Curve, best: Curve, first: Size) -> Size {
+  proved require here.spans(best.start.value(), best.last_moment()) and best.pieces.size > 0
+  proved require first <= here.pieces.size
+  claim first <= result <= here.pieces.size
+  claim result == first or are_late(here, best, first, result)
+
+  var after = first
+  while after < here.pieces.size and is_late(here, best, after) {
+    invariant after == first or are_late(here, best, first, after)
+
+    proof stay_late(here, best, first, after)
+    after += 1
+  }
+
+  after
 }
 
 // A piece is late if even its first departure arrives after its last one's trip is over. That
@@ -76,7 +93,7 @@ fn add_flat_run(edit flat: Curve, here: Curve, first: Size, after: Size, best: P
 
   (from, to) = (here.piece_start(first), here.piece_start(after))
   proof run_is_inside(here, first, after)
-  gate = TravelTime.gate(here.arrival(from), here.arrival(to)) else return
+  gate = gate_between(here.arrival(from), here.arrival(to)) else return
   catch_up(edit flat, here, from, best)
 
   run = here.part(from, to)
@@ -86,6 +103,33 @@ fn add_flat_run(edit flat: Curve, here: Curve, first: Size, after: Size, best: P
   proof joins_up(before, here, best, waited)
   flat.extend_along(waited, to)
   proof goes_on_standing_in(before, flat, here, best, waited)
+}
+
+// Returns a gate that's shut from just after `from` until just before `until`, or none if they're
+// too close for that. Its moments are round, so that it adds few digits to a trip.
+fn gate_between(from: Ratio, until: Ratio) -> TravelTime? {
+  claim if result is some(gate) { is_instant_outside(gate, from.value(), until.value()) }
+
+  no_time = Fraction(0)
+  open = Point { departure: Fraction.from_ratio(from.rounded_up()), duration: no_time }
+  reopened = Point { departure: Fraction.from_ratio(until.rounded_down()), duration: no_time }
+  shuts = open.departure.add(Fraction(1, ratio.grains))
+  if shuts.compare(reopened.departure) >= 0 { return none }
+
+  shut = Point { departure: shuts, duration: reopened.departure.sub(shuts) }
+  points = [open, shut, reopened]
+  gate = TravelTime(points) catch _ { panic("a wait never arrives earlier") }
+  proof opens_outside(gate, points[0], points[2], from.value(), until.value())
+  gate
+}
+
+// Whether the gate takes no time up to `from`, or from `until` on.
+spec fn is_instant_outside(gate: TravelTime, from: Rational, until: Rational) -> Bool {
+  opaque
+
+  every t: Rational {
+    if t.is_at_most(from) or until.is_at_most(t) { gate.at(t).equals(t) }
+  }
 }
 
 // Goes on to `end` as `here` does, unless it's there already.

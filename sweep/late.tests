@@ -1,7 +1,5 @@
 import random
-import ../fraction { Fraction }
 import ../testing/helpers { spread }
-import ../travel { Point }
 
 // Draws a curve from 0 to 400 with a bend every few moments. Its trips take at least `least`.
 fn draw_curve(edit rng: random.Rng, least: Int) -> Curve {

@@ -55,6 +55,25 @@ proof fn stay_late(here: Curve, best: Curve, first: Int, at: Int) {
   claim are_late(here, best, first, at + 1)
 }
 
+proof fn opens_outside(
+  gate: TravelTime,
+  first: Point,
+  last: Point,
+  from: Rational,
+  until: Rational,
+) {
+  require gate.is_steady_outside(first, last)
+  require first.duration.value().top == 0, last.duration.value().top == 0
+  require from.is_at_most(first.departure.value()), last.departure.value().is_at_most(until)
+  claim is_instant_outside(gate, from, until)
+
+  prove every t: Rational {
+    if t.is_at_most(from) or until.is_at_most(t) { gate.at(t).equals(t) }
+  } by {
+    rational.zero_adds_nothing(t, first.duration.value())
+  }
+}
+
 proof fn waits_in_run(
   here: Curve,
   best: Curve,
@@ -69,7 +88,7 @@ proof fn waits_in_run(
   spec (from, to) = (here.boundary(first), here.boundary(after))
 
   require run.spans(from, to), waited.spans(from, to)
-  require gate.is_instant_outside(here.at(from), here.at(to))
+  require is_instant_outside(gate, here.at(from), here.at(to))
   require every t: Rational {
     if run.covers(t) {
       run.at(t).equals(here.at(t)) and waited.at(t).equals(gate.at(run.at(t)))
