@@ -115,7 +115,7 @@ pub fn sweep(graph: Graph, origin: Size, destination: Size, start: Ratio, end: R
     }
 
     proof turn_begins(query, curves, waiting, agenda, node)
-    if node == destination or is_too_late(curves[node], curves[destination]) { continue }
+    if node == destination or is_too_late(curves, node, destination) { continue }
     pass_on(graph, edit curves, edit agenda, node, destination, proof_only(query))
   }
 
@@ -134,7 +134,7 @@ pub spec fn is_achieved(arrivals: Curve, graph: Graph, from: Size, to: Size) -> 
   }
 }
 
-// Offers a node's curve over each of its edges.
+// Offers a node's curve, or its flattened stand-in, over each of its edges.
 fn pass_on(
   graph: Graph,
   edit curves: List<Curve?>,
@@ -152,40 +152,44 @@ fn pass_on(
   claim all_span(curves, query.start, query.end) and query.achieves(curves)
   claim query.is_passed_on(curves, agenda, except: [])
 
-  flat = if curves[node] is some(here) and curves[destination] is some(best) {
-    late.flattened(here, best)
-  } else {
-    none
-  }
-
-  proof if flat is some(plain) { stand_in_will_do(query, curves, agenda, node, plain) }
+  flat = stand_in_for(curves, node, destination)
+  proof if flat is some(onward) { stand_in_will_do(query, curves, agenda, node, onward) }
   for at, id in graph.outgoing[node] {
     invariant all_span(curves, query.start, query.end) and query.achieves(curves)
     invariant query.is_passed_on(curves, agenda, except: graph.outgoing[node][at..])
-    invariant if flat is some(plain) { query.will_do(curves, agenda, node, plain) }
+    invariant if flat is some(onward) { query.will_do(curves, agenda, node, onward) }
 
-    spec left = graph.outgoing[node][at..]
+    spec (before, was_waiting, left) = (curves, agenda, graph.outgoing[node][at..])
     edge = graph.edges[id]
     proof curves_span(query, curves, node, edge.to)
-    if is_too_late(curves[node], curves[edge.to]) {
-      proof late_edge_is_spent(query, curves, agenda, left)
+    if is_useless(curves, edge) {
+      proof useless_edge_is_spent(query, curves, agenda, left)
       continue
     }
 
-    here = curves[node] else panic("a node is queued once it has a curve")
-    onward = if flat is some(plain) { plain } else { here }
+    // The node's own curve is read afresh each time, since holding it would take a copy.
+    onward = flat else curves[node] else panic("a node is queued once it has a curve")
     offer = onward.then(edge.travel_time)
-
-    spec (before, was_waiting, sent, offered) = (curves, agenda, onward, offer)
     proof offer_spans(query, curves, agenda, node, onward, offer)
 
+    spec offered = offer
     keep_lower(edit curves, edit agenda, edge.to, offer)
-    proof {
-      edge_is_spent(query, before, was_waiting, curves, agenda, sent, offered, left)
-      stays_achieved(query, before, curves, sent, offered, id)
-      will_still_do(query, before, was_waiting, curves, agenda, node, sent, edge.to, offered)
-    }
+    proof offer_is_kept(query, before, was_waiting, curves, agenda, flat, offered, left)
   }
+}
+
+// Returns a node's curve without the detail that comes too late to matter, or none if there's
+// little of that.
+fn stand_in_for(curves: [Curve?], node: Size, destination: Size) -> Curve? {
+  proved require share_a_window(curves, node, destination)
+  claim if result is some(flat) {
+    curves[node] is some(here)
+      and curves[destination] is some(best)
+      and flat.spans(here.start.value(), here.last_moment())
+      and late.stands_in(flat, here, best)
+  }
+
+  late.flattened(try curves[node], try curves[destination])
 }
 
 // Lowers a node's curve to `offer` wherever that's earlier, and if it is anywhere, queues the node.
@@ -205,16 +209,26 @@ fn keep_lower(edit curves: List<Curve?>, edit agenda: Agenda, node: Size, take o
   curves[node] = offer
 }
 
-// No edge goes back in time, so it's no use going on from a node to one that's always reached
-// sooner. If that's the destination, it's no use going on at all, which keeps a short trip from
-// sweeping a whole network. A node that ties isn't too late, since edges that take no time may put
-// it on a best route.
-fn is_too_late(here: Curve?, there: Curve?) -> Bool {
-  proved require if here is some(reached) and there is some(best) {
-    reached.spans(best.start.value(), best.last_moment())
-  }
+// It's no use going on from a node that's always reached after the destination. That keeps a short
+// trip from sweeping a whole network.
+fn is_too_late(curves: [Curve?], node: Size, destination: Size) -> Bool {
+  proved require share_a_window(curves, node, destination)
 
-  claim if result { is_always_later(here, there) }
+  is_reached_sooner(curves, destination, than: node)
+}
 
-  here is some(reached) and there is some(best) and best.is_always_before(reached)
+// No edge goes back in time, so one can't improve a node that's always reached before its start.
+fn is_useless(curves: [Curve?], edge: Edge) -> Bool {
+  proved require share_a_window(curves, edge.from, edge.to)
+
+  is_reached_sooner(curves, edge.to, than: edge.from)
+}
+
+// Whether a node is the sooner of two, whenever the trip leaves. A tie doesn't count, since edges
+// that take no time may put either on a best route.
+fn is_reached_sooner(curves: [Curve?], node: Size, than: Size) -> Bool {
+  proved require share_a_window(curves, than, node)
+  claim if result { is_always_later(curves[than], curves[node]) }
+
+  curves[than] is some(later) and curves[node] is some(sooner) and sooner.is_always_before(later)
 }

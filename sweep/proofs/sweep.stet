@@ -9,9 +9,16 @@ spec fn Query.covers(self, t: Rational) -> Bool { t.is_between(@start, @end) }
 spec fn is_always_later(here: Curve?, there: Curve?) -> Bool {
   opaque
 
-  here is some(reached)
-    and there is some(best)
-    and best.is_before_until(reached, best.last_moment())
+  here is some(later)
+    and there is some(sooner)
+    and sooner.is_before_until(later, sooner.last_moment())
+}
+
+// Whether two nodes' curves are for the same window, if both have been reached.
+spec fn share_a_window(curves: [Curve?], a: Size, b: Size) -> Bool {
+  if a < curves.size and b < curves.size and curves[a] is some(one) and curves[b] is some(other) {
+    one.spans(other.start.value(), other.last_moment()) and other.pieces.size > 0
+  }
 }
 
 spec fn is_onward(offer: Curve, here: Curve, edge: Edge) -> Bool {
@@ -200,7 +207,7 @@ proof fn offer_spans(
 }
 
 // The first of the edges that are `left` is spent already, if its far end is always reached sooner.
-proof fn late_edge_is_spent(query: Query, curves: [Curve?], pending: Agenda, left: [EdgeId]) {
+proof fn useless_edge_is_spent(query: Query, curves: [Curve?], pending: Agenda, left: [EdgeId]) {
   require left.size > 0 and left[0] < query.graph.edges.size
 
   spec skipped = query.graph.edges[left[0]]
@@ -222,6 +229,44 @@ proof fn late_edge_is_spent(query: Query, curves: [Curve?], pending: Agenda, lef
   }
 
   prove query.is_spent(curves, skipped)
+}
+
+// Keeping the offer over the first of the edges that are `left` preserves `pass_on`'s invariants.
+proof fn offer_is_kept(
+  query: Query,
+  before: [Curve?],
+  was_pending: Agenda,
+  after: [Curve?],
+  pending: Agenda,
+  flat: Curve?,
+  offer: Curve,
+  left: [EdgeId],
+) {
+  require left.size > 0 and left[0] < query.graph.edges.size
+
+  spec used = query.graph.edges[left[0]]
+
+  require all_span(before, query.start, query.end), query.achieves(before)
+  require query.is_passed_on(before, was_pending, except: left), used.from < before.size
+  require (flat else before[used.from]) is some(onward)
+    and query.will_do(before, was_pending, used.from, onward)
+    and is_onward(offer, onward, used)
+  require offer.spans(query.start, query.end), is_lowered(before, after, used.to, offer)
+  require is_kept_or_offered(before, after, used.to, offer)
+  require after == before or pending.is_waiting(used.to)
+  require every node: Size {
+    if was_pending.is_waiting(node) { pending.is_waiting(node) }
+  }
+
+  claim all_span(after, query.start, query.end) and query.achieves(after)
+  claim query.is_passed_on(after, pending, except: left[1..])
+  claim if flat is some(onward) { query.will_do(after, pending, used.from, onward) }
+
+  if (flat else before[used.from]) is some(onward) {
+    edge_is_spent(query, before, was_pending, after, pending, onward, offer, left)
+    stays_achieved(query, before, after, onward, offer, left[0])
+    will_still_do(query, before, was_pending, after, pending, used.from, onward, used.to, offer)
+  }
 }
 
 // Offering the first of the edges that are `left` spends it, and leaves the others as they were.
