@@ -1,6 +1,7 @@
 // The answer for a window of departures, and the questions that can be asked of it.
 part proofs/profile
 
+import ./core/bisection { Bisection }
 import ./core/curve { Curve }
 import ./core/line { Line }
 import ./core/ratio { Ratio }
@@ -135,26 +136,20 @@ fn Profile.trip(self, departure: Ratio) -> Trip<Node> {
   }
 }
 
-// Returns the position of the last stretch that has started by `departure`. It's a binary search,
-// written out because a proof can hardly follow `partition_point`, and each importer has to.
+// Returns the position of the last stretch that has started by `departure`.
 fn Profile.stretch_at(self, departure: Ratio) -> Size {
   proved require @curve.covers(departure.value())
   claim result < @stretches.size and @stretches[result].covers(departure.value())
 
-  var low: Size = 0, high = @stretches.size
-  while low + 1 < high {
-    // The stretch at `low` has started, and the one before `high` hasn't ended.
-    invariant low < high <= @stretches.size
-    invariant @stretches[low].start.value().is_at_most(departure.value())
-    invariant departure.value().is_at_most(@stretches[high - 1].end.value())
+  var range = Bisection { low: 1, high: @stretches.size }
+  while range.middle() is some(at) {
+    // The stretch before `low` has started, and the one before `high` hasn't ended.
+    invariant 1 <= range.low <= range.high <= @stretches.size
+    invariant @stretches[range.low - 1].start.value().is_at_most(departure.value())
+    invariant departure.value().is_at_most(@stretches[range.high - 1].end.value())
 
-    middle = (low + high) / 2
-    if @stretches[middle].start.ratio.compare(departure) <= 0 {
-      low = middle
-    } else {
-      high = middle
-    }
+    range.narrow(at, is_early: @stretches[at].start.ratio.compare(departure) <= 0)
   }
 
-  low
+  range.low - 1
 }

@@ -1,6 +1,7 @@
 // How long one edge takes, as a function of the moment that it's entered.
 part proofs/travel
 
+import ./core/bisection { Bisection }
 import ./core/line { Corner, Line }
 import ./core/ratio { Ratio, is_negative }
 import ./core/rational { Rational, are_in_line }
@@ -218,22 +219,18 @@ fn TravelTime.count_arriving_by(self, deadline: Ratio) -> Size {
   claim result == 0 or @arrives_by(result - 1, deadline.value())
   claim result == @moments.size or not @arrives_by(result, deadline.value())
 
-  var low: Size = 0, high = @moments.size
-  while low < high {
+  var range = Bisection { low: 0, high: @moments.size }
+  while range.middle() is some(at) {
     // The moment before `low` is in time, and the one at `high` is late.
-    invariant low == 0 or @arrives_by(low - 1, deadline.value())
-    invariant high == @moments.size or not @arrives_by(high, deadline.value())
-    decreases high - low
+    invariant range.low <= range.high <= @moments.size
+    invariant range.low == 0 or @arrives_by(range.low - 1, deadline.value())
+    invariant range.high == @moments.size or not @arrives_by(range.high, deadline.value())
+    decreases range.high - range.low
 
-    middle = (low + high) / 2
-    if @lines[middle].arrival(@moments[middle]).compare(deadline) <= 0 {
-      low = middle + 1
-    } else {
-      high = middle
-    }
+    range.narrow(at, is_early: @lines[at].arrival(@moments[at]).compare(deadline) <= 0)
   }
 
-  low
+  range.low
 }
 
 spec fn TravelTime.arrives_by(self, index: Int, deadline: Rational) -> Bool {

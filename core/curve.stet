@@ -3,6 +3,7 @@ part proofs/curve
 
 import big { Integer }
 import ../travel { TravelTime }
+import ./bisection { Bisection }
 import ./line { Line, crosses_between, rises, stays_below, takes_as_long_between }
 import ./lockstep { Lockstep, Overlap }
 import ./ratio { Ratio }
@@ -513,30 +514,25 @@ pub fn Curve.last_as_good(self, departure: Ratio) -> Ratio {
   @latest_start(@arrival(departure)) else panic("the departure itself is in time")
 }
 
-// Returns how many pieces arrive by `deadline` from their ends. It's a binary search, written out
-// because a proof can't follow `partition_point` through arithmetic that allocates.
+// Returns how many pieces arrive by `deadline` from their ends.
 fn Curve.count_ending_by(self, deadline: Ratio) -> Size {
   claim result <= @pieces.size
   claim result == 0 or @pieces[result - 1].ends_by(deadline.value())
   claim result == @pieces.size or not @pieces[result].ends_by(deadline.value())
 
-  var low: Size = 0, high = @pieces.size
-  while low < high {
+  var range = Bisection { low: 0, high: @pieces.size }
+  while range.middle() is some(at) {
     // The piece before `low` is in time, and the one at `high` is late.
-    invariant low == 0 or @pieces[low - 1].ends_by(deadline.value())
-    invariant high == @pieces.size or not @pieces[high].ends_by(deadline.value())
-    decreases high - low
+    invariant range.low <= range.high <= @pieces.size
+    invariant range.low == 0 or @pieces[range.low - 1].ends_by(deadline.value())
+    invariant range.high == @pieces.size or not @pieces[range.high].ends_by(deadline.value())
+    decreases range.high - range.low
 
-    middle = (low + high) / 2
-    piece = @pieces[middle]
-    if piece.line.arrival(piece.end).compare(deadline) <= 0 {
-      low = middle + 1
-    } else {
-      high = middle
-    }
+    piece = @pieces[at]
+    range.narrow(at, is_early: piece.line.arrival(piece.end).compare(deadline) <= 0)
   }
 
-  low
+  range.low
 }
 
 spec fn Piece.ends_by(self, deadline: Rational) -> Bool {

@@ -178,6 +178,7 @@ pub fn Graph.search(self, origin: Size, destination: Size, departure: Ratio) -> 
   none
 }
 
+// `way_back` in routes/shortcuts.stet does the same for a Map, and says why they're apart.
 fn Graph.trace_back(self, last_edge: [EdgeId?], destination: Size) -> List<EdgeId> {
   claim any root in 0..last_edge.size {
     last_edge[root] is none and @is_traced(last_edge, result, root, destination)

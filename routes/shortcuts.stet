@@ -168,6 +168,8 @@ fn find_shortcut(
   none
 }
 
+// This is `Graph.trace_back` for a Map. That one takes a list with a slot for every node, which
+// would cost far more than most searches for a shortcut, and a Map would slow the graph's search.
 fn way_back(graph: Graph, reached_by: Map<Size, EdgeId>, end: Size) -> List<EdgeId> {
   var way = List<EdgeId>(), node = end
   while reached_by.get(node) is some(id) {
