@@ -15,8 +15,7 @@ import ./core/timing
 import ./fraction
 import ./gap
 import ./profile
-import ./routes/closings { Closings, Contest }
-import ./routes/shortcuts { Shortener }
+import ./routes/router { Router }
 import ./routes/ties
 import ./sweep/sweep { Swept, sweep }
 import ./travel
@@ -139,7 +138,7 @@ pub fn Network.profile(self, from: Node, to: Node, start: Fraction, end: Fractio
   if end.compare(start) < 0 { fail :backward_window }
 
   swept = try sweep(@graph, origin, destination, start.ratio, end.ratio)
-  found = Profile<Node>.of(copy swept.best, @stretches(swept))
+  found = Profile<Node>.of(copy swept.best, @best_stretches(swept))
   proof stretches_are_best(self, swept, found)
   proof stretches_are_longest(self, swept, found, end.value())
   found
@@ -169,7 +168,7 @@ pub fn Network.follow(
   if end.compare(start) < 0 { fail QueryError.backward_window }
 
   _ = timing.destination(@graph, origin, edges)
-  stretch = Stretch { start, end, route: @route(origin, edges) }
+  stretch = @stretch_by(origin, edges, start, end)
   Profile<Node>.of(timing.arrivals(@graph, edges, start.ratio, end.ratio), [stretch])
 }
 
@@ -238,8 +237,9 @@ pub fn Network.advise(
   best = try @profile(from, to, start, end)
   routes = candidate_routes(own, best)
   planned = Plan(@graph, Candidates(@graph, routes, own.size, best.curve, allowance))
-  stretches =
-    planned.stints.map(stint => @stretch(origin, planned.candidates.routes[stint.candidate], stint))
+  stretches = planned.stints.map(
+    stint => @stretch_by(origin, planned.candidates.routes[stint.candidate], stint.start, stint.end)
+  )
   spec request = Request {
     origin,
     destination,
@@ -519,7 +519,7 @@ fn Network.ends(self, from: Node, to: Node) -> (Size, Size) fails QueryError {
 }
 
 // Covers the window from its start, each time with a route that stays best the longest.
-fn Network.stretches(self, swept: Swept) -> List<Stretch<Node>> {
+fn Network.best_stretches(self, swept: Swept) -> List<Stretch<Node>> {
   spec first = swept.best.start.value()
   spec last = swept.best.last_moment()
 
@@ -528,11 +528,10 @@ fn Network.stretches(self, swept: Swept) -> List<Stretch<Node>> {
   claim every i in 1..result.size { result[i - 1].end.value().is_below(last) }
   claim every stretch in result { @is_chosen(swept, stretch) }
 
-  var stretches = List<Stretch<Node>>(), known = Closings(), shortener = Shortener()
+  var stretches = List<Stretch<Node>>(), router = Router()
   var start = Fraction.from_ratio(swept.best.start)
   loop {
-    invariant swept.best.covers(start.value())
-    invariant shortener.is_right(@graph, swept.origin, swept.destination)
+    invariant swept.best.covers(start.value()) and router.is_ready(@graph, swept, start.value())
     invariant every stretch in stretches {
       @is_chosen(swept, stretch) and stretch.end.value().is_below(last)
     }
@@ -543,30 +542,9 @@ fn Network.stretches(self, swept: Swept) -> List<Stretch<Node>> {
       start.value().equals(first)
     }
 
-    lasting = ties.lasting_route(@graph, swept, start.ratio, edit known)
-    end = Fraction.from_ratio(lasting.end)
-
-    // A route that's never later stays best as long.
-    proof unfold ties.stays_best(@graph, swept, lasting.edges, start.value(), lasting.end.value())
-    edges = shortener.shorten(@graph, swept.origin, proof_only(swept.destination), lasting.edges)
-    proof shortcut_stays_best(
-      @graph,
-      swept,
-      edges,
-      lasting.edges,
-      start.value(),
-      lasting.end.value(),
-    )
-    stretch = Stretch { start, end, route: @route(swept.origin, edges) }
-    proof {
-      route_is_kept(self, swept, stretch, lasting.end.value())
-      closings.stay_right(
-        known,
-        Contest { graph: @graph, swept, from: lasting.end.value() },
-        end.value(),
-      )
-    }
-
+    (edges, end) = router.route_from(@graph, swept, start)
+    stretch = @stretch_by(swept.origin, edges, start, end)
+    proof route_is_kept(self, swept, stretch)
     stretches.push(stretch)
     if swept.is_last(end.ratio) { return stretches }
     start = end
@@ -593,12 +571,16 @@ fn candidate_routes<Node: Key + Owned + Copy>(
   own + Set.of(best.stretches.map(stretch => stretch.route.edges)).into_list()
 }
 
-fn Network.stretch(self, origin: Size, edges: [EdgeId], stint: Stint) -> Stretch<Node> {
-  claim result.start == stint.start
-    and result.end == stint.end
-    and @spells(result.route, origin, edges)
+fn Network.stretch_by(
+  self,
+  origin: Size,
+  edges: [EdgeId],
+  take start: Fraction,
+  take end: Fraction,
+) -> Stretch<Node> {
+  claim result.start == old start and result.end == old end and @spells(result.route, origin, edges)
 
-  Stretch { start: stint.start, end: stint.end, route: @route(origin, edges) }
+  Stretch { start, end, route: @route(origin, edges) }
 }
 
 fn Network.route(self, origin: Size, edges: [EdgeId]) -> Route<Node> {

@@ -58,32 +58,14 @@ spec fn Network.is_chosen(self, swept: Swept, stretch: Stretch<Node>) -> Bool {
     and ties.no_route_outlasts(@graph, swept, stretch.start.value(), stretch.end.value())
 }
 
-proof fn shortcut_stays_best(
-  roads: Graph,
-  swept: Swept,
-  shorter: [EdgeId],
-  route: [EdgeId],
-  start: Rational,
-  end: Rational,
-) {
-  require ties.stays_best(roads, swept, route, start, end)
-  require shortcuts.is_as_good(roads, swept.origin, swept.destination, shorter, route)
-  claim ties.stays_best(roads, swept, shorter, start, end)
-
-  unfold ties.stays_best(roads, swept, route, start, end)
-  unfold shortcuts.is_as_good(roads, swept.origin, swept.destination, shorter, route)
-}
-
 proof fn route_is_kept<Node: Key + Owned + Copy>(
   network: Network<Node>,
   swept: Swept,
   stretch: Stretch<Node>,
-  end: Rational,
 ) {
-  spec start = stretch.start.value()
+  spec (start, end) = (stretch.start.value(), stretch.end.value())
 
-  require network.spells(stretch.route, swept.origin, stretch.route.edges),
-    stretch.end.value().equals(end)
+  require network.spells(stretch.route, swept.origin, stretch.route.edges)
   require ties.stays_best(network.graph, swept, stretch.route.edges, start, end)
   require ties.no_route_outlasts(network.graph, swept, start, end)
 
