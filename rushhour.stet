@@ -237,27 +237,9 @@ pub fn Network.advise(
   best = try @profile(from, to, start, end)
   routes = candidate_routes(own, best)
   planned = Plan(@graph, Candidates(@graph, routes, own.size, best.curve, allowance))
-  stretches = planned.stints.map(
-    stint => @stretch_by(origin, planned.candidates.routes[stint.candidate], stint.start, stint.end)
-  )
-  spec request = Request {
-    origin,
-    destination,
-    candidates: planned.candidates,
-    allowance: allowance.value(),
-  }
-
-  proof plan_tiles(self, request, planned.stints, stretches)
-
-  followed = Profile<Node>.of(planned.arrivals(), stretches)
-  proof {
-    candidates_lead(self, request, own, best)
-    plan_is_followed(self, request, planned.stints, followed)
-    plan_is_fewest(self, request, planned.stints, followed.stretches, own, best)
-  }
-
+  followed = @profile_by(origin, planned)
   given = Advice<Node>.of(followed, best, planned)
-  proof plan_is_kept(self, request, given)
+  proof advice_is_right(self, origin, destination, allowance.value(), own, given)
   given
 }
 
@@ -569,6 +551,23 @@ fn candidate_routes<Node: Key + Owned + Copy>(
   claim every edges: List<EdgeId> { result.has(edges) == is_candidate(edges, own, best) }
 
   own + Set.of(best.stretches.map(stretch => stretch.route.edges)).into_list()
+}
+
+// Returns the trips that follow a plan.
+fn Network.profile_by(self, origin: Size, planned: Plan) -> Profile<Node> {
+  spec window = planned.candidates.best
+
+  claim result.curve.spans(window.start.value(), window.last_moment())
+  claim @spells_plan(origin, planned, result.stretches)
+  claim every stint in planned.stints { plan.is_taken(planned.candidates, stint, result.curve) }
+
+  routes = planned.candidates.routes
+  stretches = planned.stints.map(stint => {
+    @stretch_by(origin, routes[stint.candidate], stint.start, stint.end)
+  })
+
+  proof plan_tiles(self, origin, planned, stretches)
+  Profile<Node>.of(planned.arrivals(), stretches)
 }
 
 fn Network.stretch_by(

@@ -30,17 +30,12 @@ spec fn Network.has_limited(self, request: Request, best: Profile<Node>) -> Bool
 }
 
 // Whether each stretch is a stint, by its candidate's route.
-spec fn Network.spells_plan(
-  self,
-  request: Request,
-  stints: [Stint],
-  stretches: [Stretch<Node>],
-) -> Bool {
-  stints.size == stretches.size and every i, stretch in stretches {
-    stretch.start == stints[i].start
-      and stretch.end == stints[i].end
-      and request.candidates.routes.get(stints[i].candidate) is some(edges)
-      and @spells(stretch.route, request.origin, edges)
+spec fn Network.spells_plan(self, origin: Size, planned: Plan, stretches: [Stretch<Node>]) -> Bool {
+  planned.stints.size == stretches.size and every i, stretch in stretches {
+    stretch.start == planned.stints[i].start
+      and stretch.end == planned.stints[i].end
+      and planned.candidates.routes.get(planned.stints[i].candidate) is some(edges)
+      and @spells(stretch.route, origin, edges)
   }
 }
 
@@ -65,8 +60,45 @@ internal spec fn Network.is_planned(
 spec fn Network.has_planned(self, request: Request, given: Advice<Node>) -> Bool {
   @has_routes(request)
     and @has_limited(request, given.best)
-    and @spells_plan(request, given.plan.stints, given.profile.stretches)
+    and @spells_plan(request.origin, given.plan, given.profile.stretches)
     and request.candidates == given.plan.candidates
+}
+
+// Advice that follows a plan of the right candidates is all that `advise` promises.
+proof fn advice_is_right<Node: Key + Owned + Copy>(
+  network: Network<Node>,
+  origin: Size,
+  destination: Size,
+  allowance: Rational,
+  own: [List<EdgeId>],
+  given: Advice<Node>,
+) {
+  spec (planned, candidates) = (given.plan, given.plan.candidates)
+  spec request = Request { origin, destination, candidates, allowance }
+
+  require candidates.graph == network.graph, network.has_limited(request, given.best)
+  require every edges in own { network.graph.leads(edges, origin, destination) }
+  require every edges: List<EdgeId> {
+    candidates.routes.has(edges) == is_candidate(edges, own, given.best)
+  }
+
+  require network.spells_plan(origin, planned, given.profile.stretches)
+  require every stint in planned.stints { plan.is_taken(candidates, stint, given.profile.curve) }
+  require any longest: List<Stint> {
+    plan.are_longest(candidates, longest) and longest.size == planned.stints.size
+  }
+
+  spec (from, to) = (network.nodes[origin], network.nodes[destination])
+
+  claim network.is_followed(from, to, given.profile)
+  claim network.is_fewest(from, to, given.profile.stretches, allowance, own, given.best)
+  claim network.is_planned(from, to, given, allowance)
+
+  candidates_lead(network, request, own, given.best)
+  plan_is_followed(network, request, planned, given.profile)
+  plan_tiles(network, origin, planned, given.profile.stretches)
+  plan_is_fewest(network, request, planned, given.profile.stretches, own, given.best)
+  plan_is_kept(network, request, given)
 }
 
 proof fn plan_is_kept<Node: Key + Owned + Copy>(
@@ -109,24 +141,34 @@ proof fn candidates_lead<Node: Key + Owned + Copy>(
 
 proof fn plan_tiles<Node: Key + Owned + Copy>(
   network: Network<Node>,
-  request: Request,
-  stints: [Stint],
+  origin: Size,
+  planned: Plan,
   stretches: [Stretch<Node>],
 ) {
-  spec best = request.candidates.best
+  spec best = planned.candidates.best
 
-  require network.spells_plan(request, stints, stretches), plan.is_cover(request.candidates, stints)
+  require network.spells_plan(origin, planned, stretches)
 
   claim profile.tiles(stretches, best.start.value(), best.last_moment())
+
+  prove every i, stretch in stretches { stretch.start.value().is_at_most(stretch.end.value()) } by {
+    stint = planned.stints[i]
+    prove planned.candidates.is_good(stint.candidate, stint.start.value(), stint.end.value())
+  }
+
+  prove every i in 1..stretches.size { stretches[i - 1].end == stretches[i].start }
 }
 
 proof fn plan_is_followed<Node: Key + Owned + Copy>(
   network: Network<Node>,
   request: Request,
-  stints: [Stint],
+  planned: Plan,
   followed: Profile<Node>,
 ) {
-  require network.has_routes(request), network.spells_plan(request, stints, followed.stretches)
+  spec stints = planned.stints
+
+  require network.has_routes(request), request.candidates == planned.candidates
+  require network.spells_plan(request.origin, planned, followed.stretches)
   require every stint in stints { plan.is_taken(request.candidates, stint, followed.curve) }
   require followed.curve.spans(
     request.candidates.best.start.value(),
@@ -225,13 +267,16 @@ proof fn has_best_route<Node: Key + Owned + Copy>(
 proof fn plan_is_fewest<Node: Key + Owned + Copy>(
   network: Network<Node>,
   request: Request,
-  stints: [Stint],
+  planned: Plan,
   stretches: [Stretch<Node>],
   own: [List<EdgeId>],
   best: Profile<Node>,
 ) {
+  spec stints = planned.stints
+
   require network.has_routes(request), network.has_limited(request, best)
-  require network.spells_plan(request, stints, stretches), plan.is_cover(request.candidates, stints)
+  require request.candidates == planned.candidates,
+    network.spells_plan(request.origin, planned, stretches)
   require every edges: List<EdgeId> {
     request.candidates.routes.has(edges) == is_candidate(edges, own, best)
   }
