@@ -11,7 +11,8 @@ import ./travel { Point }
 import ./trip { Route, Trip }
 
 // Each departure from `start` to `end` goes by `route`. The moment where two stretches meet belongs
-// to the later one, though both routes arrive together then.
+// to the later one. In a profile, both routes arrive together then. On the clock, the later
+// stretch's may arrive later.
 pub data Stretch<Node: Key + Owned + Copy> { start: Fraction, end: Fraction, route: Route<Node> }
 
 internal spec fn Stretch.covers(self, moment: Rational) -> Bool {
