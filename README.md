@@ -1,19 +1,36 @@
 # rushhour
-A Stet package for routes whose travel times vary through the day. For a window of departures, it
-gives the arrival time at every moment, the best route in each stretch, the quickest time to leave
-and the latest start for a deadline. It also times your own routes, and gives advice that changes
-route less often, if you'd accept arriving a little later. It can put those changes on the clock, to
-hand to a driver. All numbers are exact fractions of any size.
+This Stet package finds routes whose travel times vary through the day. A trip that takes twenty
+minutes at dawn may take fifty at eight, so the best route depends on when you leave.
 
-Add it to a program with `stet add PATH/TO/THIS/FOLDER roads/rushhour`, and then:
+You describe a network of places, called *nodes*, and one-way *edges* between them. Each edge has a
+travel time, which follows straight lines between the moments that you list. Then you give two nodes
+and a *window*, which is the range of moments at which you might leave.
+
+The answer is the *best profile*. It gives the earliest arrival for every departure in the window,
+and cuts the window into *stretches*, each with one route that's best throughout. It also tells you
+the quickest time to leave, and the latest start for a deadline. All numbers are exact fractions of
+any size, in whichever unit of time you choose.
+
+## A first program
+Make a program, and add the package to it:
+
+```sh
+stet new commute tool empty
+cd commute
+stet add PATH/TO/THIS/FOLDER roads/rushhour
+```
+
+Put this in src/main.stet. Its times are minutes after midnight, so 480 is 8:00.
 
 ```stet
 import roads/rushhour { Fraction, Network, Point, TravelTime }
 
 fn main() {
-  // These times are in minutes. The bridge takes 20 at 6:00, 50 at 8:00 and 20 again at 10:00.
+  // The bridge takes 20 minutes at 6:00, 50 at 8:00 and 20 again at 10:00.
   var network = Network<Text>()
   network.add_edge("home", "work", TravelTime([Point(360, 20), Point(480, 50), Point(600, 20)]))
+
+  // The ring road always takes 33 and a half.
   network.add_edge("home", "ring", TravelTime.constant(Fraction(13)))
   network.add_edge("ring", "work", TravelTime.constant(Fraction(41, 2)))
 
@@ -28,22 +45,14 @@ fn main() {
 
   Console.print("quickest at {morning.quickest().departure}")
   if morning.latest_start(Fraction(540)) is some(trip) { Console.print("leave by {trip.departure}") }
-
-  // The bridge is edge 0, and it's my usual route. I'd accept arriving 5 minutes later.
-  usual = network.worst_loss("home", [0], Fraction(400), Fraction(660))
-  Console.print("the bridge loses {usual.amount} at {usual.departure}")
-
-  advice = network.advise("home", "work", Fraction(400), Fraction(660), Fraction(5), own: [[0]])
-    else return
-  for stretch in advice.profile.stretches {
-    Console.print("until {stretch.end}, take {stretch.route.nodes.join(" > ")}")
-  }
-
-  // For a driver, change route on a quarter of an hour: at 9:00, and not at 9:06.
-  for stretch in advice.on_clock(Fraction(15)) {
-    Console.print("on the clock, until {stretch.end}, take {stretch.route.nodes.join(" > ")}")
-  }
 }
+```
+
+Build it and run it:
+
+```sh
+stet build -o tmp/commute
+tmp/commute
 ```
 ```text
 400 to 414: home > work
@@ -51,6 +60,49 @@ fn main() {
 546 to 660: home > work
 quickest at 600
 leave by 1013/2
+```
+
+So the ring road is best from 6:54 to 9:06. To be at work by 9:00, leave by half a minute past 8:26.
+
+To ship the program, run `stet release`. It needs no proofs or settings of its own. Its first release
+takes about a minute, since it proves the package's claims again.
+
+## Advice
+The best profile changes route whenever another would save any time at all. *Advice* changes route
+less often, if you'd accept arriving a little later. How much later is your *allowance*, and a
+route's *loss* is how long after the best route it arrives. Advice can also put its changes *on the
+clock*, at round moments that you can hand to a driver.
+
+Put this in src/main.stet instead, and build and run it in the same way.
+
+```stet
+import roads/rushhour { Fraction, Network, Point, TravelTime }
+
+fn main() {
+  var network = Network<Text>()
+  rush = TravelTime([Point(360, 20), Point(480, 50), Point(600, 20)])
+  bridge = network.add_edge("home", "work", rush)
+  network.add_edge("home", "ring", TravelTime.constant(Fraction(13)))
+  network.add_edge("ring", "work", TravelTime.constant(Fraction(41, 2)))
+  (start, end) = (Fraction(400), Fraction(660))
+
+  // A route of my own is a list of edges. My usual one is just the bridge.
+  usual = network.worst_loss("home", [bridge], start, end)
+  Console.print("the bridge loses {usual.amount} at {usual.departure}")
+
+  // I'd accept arriving 5 minutes later, and I prefer my usual route.
+  advice = network.advise("home", "work", start, end, Fraction(5), own: [[bridge]]) else return
+  for stretch in advice.profile.stretches {
+    Console.print("until {stretch.end}, take {stretch.route.nodes.join(" > ")}")
+  }
+
+  // Change route on a quarter of an hour: at 9:00, and not at 9:06.
+  for stretch in advice.on_clock(Fraction(15)) {
+    Console.print("on the clock, until {stretch.end}, take {stretch.route.nodes.join(" > ")}")
+  }
+}
+```
+```text
 the bridge loses 33/2 at 480
 until 546, take home > ring > work
 until 660, take home > work
@@ -58,20 +110,34 @@ on the clock, until 540, take home > ring > work
 on the clock, until 660, take home > work
 ```
 
-demo/main.stet is a longer example, with clock times and a tunnel that opens late. Build it with
-`stet build demo/main.stet -o tmp/demo`.
+demo/main.stet is a longer example, with clock times and a tunnel that opens late. To see it, run
+`stet run demo/main.stet` in the package's folder.
 
-A program that imports the package is released by `stet release`, with no proofs or settings of its
-own. Its first release takes about a minute, since it proves the package's claims again.
+## Nodes and answers
+A node can be of any type that can be a Map's key, owns its data and can be copied, which Stet writes
+as `Key + Owned + Copy`. Whole numbers and `Text` will do, as will tuples, lists, optionals, records
+and variants made of them. A float or a borrowed `Str` won't.
+
+| Type | What it holds |
+|-|-|
+| `Trip` | A trip has its `departure`, its `arrival` and its `route`. `duration()` returns how long it takes. |
+| `Route` | A route has its `nodes`, with both ends, and the ids of the `edges` between them. `edges[i]` goes from `nodes[i]` to `nodes[i + 1]`. |
+| `Stretch` | A stretch has a `start`, an `end` and the `route` for the departures between them. The moment of a change belongs to the later stretch, and the window's end belongs to the last. |
+| `Profile` | A profile has the `stretches` that cover a window, and answers questions about the trips that follow them. Besides the best profile, there's one for a route of your own, and one for advice. |
+| `Loss` | A loss has an `amount`, and the first `departure` that suffers it. |
+
+An answer doesn't change if you add edges to the network afterward.
 
 ## Calls
 | Call | What it does |
 |-|-|
 | `Fraction(7, 2)`, `Fraction.parse("3.5")` | Makes a number, in any one unit of time. It has `add`, `sub`, `mul`, `div`, `compare`, `floor` and `to_float`. `Fraction(1, 0)` panics, and `parse` and `div` return none for a zero divisor. |
 | `Point(480, 50)`, `Point { departure, duration }` | Says how long an edge takes at one moment, in whole numbers or in fractions. |
-| `TravelTime(points)` | Joins points by straight segments. Outside them, the nearest one's duration holds. It fails if there are none, if their moments don't increase, if a duration is negative, or if leaving later would arrive earlier. |
-| `network.add_edge(from, to, travel_time)` | Adds a one-way edge, and returns the id by which routes name it. Nodes are of a type that you choose. |
-| `network.search(from, to, departure)` | Returns the best trip for one departure. |
+| `TravelTime(points)` | Joins points by straight segments. Outside them, the nearest one's duration holds, so a day doesn't repeat by itself. It fails if there are none, if their moments don't increase, if a duration is negative, or if leaving later would arrive earlier. |
+| `TravelTime.constant(duration)` | Makes a travel time that never changes. It fails if the duration is negative. |
+| `network.add_edge(from, to, travel_time)` | Adds a one-way edge, and either of its nodes that's new. It returns the id by which routes name the edge, and ids count up from 0. |
+| `network.add_node(node)` | Adds a node that has no edges yet. |
+| `network.search(from, to, departure)` | Returns the best trip for one departure, by a single search. |
 | `network.profile(from, to, start, end)` | Returns the best profile, which has the best trips for a window, with both ends included. |
 | `network.follow(from, edges, start, end)` | Returns a profile of one stretch, by your own route of edge ids. The route may pass a node twice, or have no edges. It doesn't search the network. |
 | `network.worst_loss(from, edges, start, end)` | Returns the most that your route arrives after the best one would, as an `amount`, with the first `departure` that suffers it. It costs about as much as the best profile. |
@@ -111,6 +177,8 @@ fail with:
 Positions count from 0.
 
 ## What's proved
+`stet prove` shows that these hold for every input, within the limits under "Where the proofs stop".
+
 - Adding, subtracting, multiplying, dividing and comparing fractions is exact.
 - A travel time is refused exactly when "Calls" says so. One that's accepted takes each listed
   duration at its moment, follows straight segments between its points, and keeps the nearest
@@ -121,7 +189,7 @@ Positions count from 0.
 - `search`, `profile`, `follow`, `worst_loss`, `advise` and `on_clock` fail, or return none, exactly
   when "Calls" says so.
 
-Of searches and best profiles:
+These are proved of searches and best profiles:
 - The route from `search` joins your two places and arrives when you're told it does, and no route
   arrives sooner. That's also true of each stretch's route at every moment of the stretch, and of
   the trips from `at`, `quickest` and `latest_start`.
@@ -135,7 +203,7 @@ Of searches and best profiles:
 - `latest_start` leaves in the window and meets the deadline, and every route misses it from any
   later moment of the window. If it returns none, every route misses it from all of them.
 
-Of your own routes and advice:
+These are proved of your own routes and advice:
 - The stretches cover the window with no gaps or overlaps. `follow` gives one, by your edges.
 - Each stretch's route joins your two places, and really arrives when you're told it does, at every
   moment of the stretch. So do the trips from `at`, `quickest` and `latest_start`.
@@ -150,7 +218,7 @@ Of your own routes and advice:
 - Leaving at the worst loss's `departure` really arrives its `amount` after the best route would. No
   departure in the window loses more, and no earlier one loses as much.
 
-Of advice on the clock:
+These are proved of advice on the clock:
 - The stretches cover the window with no gaps or overlaps. Moving a change never empties one.
 - They have the advice's routes, in the same order, and no change comes later than in the advice.
 - Each change goes back to the last multiple of the step, unless one of the three reasons under
@@ -159,7 +227,8 @@ Of advice on the clock:
   allowance after the best route would.
 - Leaving later never arrives earlier, even across a change of route.
 
-proved.stet states the rules that take several calls, and proofs/ has the lemmas.
+The claims on each call are in rushhour.stet, and proved.stet states the rules that take several
+calls.
 
 ### Where the proofs stop
 - They cover the calls that return. That a call ends, and doesn't panic, is only tested.
@@ -173,29 +242,33 @@ proved.stet states the rules that take several calls, and proofs/ has the lemmas
   only tested, since it needs fractions to be in lowest terms.
 
 ## What's only tested
-- Which of several best answers is given: that a route visits no node twice, that it has the fewest
-  edges where they never take any time, that no stretch is empty unless the window is one moment,
-  that the moment of a change belongs to the later stretch, and that `quickest` is the first of
-  those that tie.
-- Which of several answers with the fewest stretches is advised: the choice among candidates, the
-  moments of change, and that those are the best profile's if the allowance is zero.
-- `points`, which refusal or error is given and which point, route or edge it names, and the
-  parsing, printing, `floor`, `to_float` and lowest terms of fractions.
-- That `follow` doesn't search the network.
-- That routes which tie and shortcuts which open late don't take exponential time, that a trip which
-  is short throughout its window doesn't sweep the whole network, that a wait at some hours doesn't
-  slow the others, and that numbers gain no needless digits along a route.
-- That advice takes at most three times as long as the best profile, on long roads and on grids.
-- That a program which imports the package can be released. test/release.sh releases the example
-  above, and slow/importers.sh tries ten kinds of node, such as text, tuples, records and variants.
-  No type of node is known to fail.
+- Tests check which of several best answers is given. A route visits no node twice, and has the
+  fewest edges where they never take any time. No stretch is empty unless the window is one moment,
+  the moment of a change belongs to the later stretch, and `quickest` is the first of those that tie.
+- They check which of several answers with the fewest stretches is advised. That covers the choice
+  among candidates and the moments of change, which are the best profile's if the allowance is zero.
+- They check `points`, which refusal or error is given and which point, route or edge it names, and
+  the parsing, printing, `floor`, `to_float` and lowest terms of fractions.
+- They check that `follow` doesn't search the network.
+- They check some shapes for speed. Routes that tie and shortcuts that open late don't take
+  exponential time, a trip that's short throughout its window doesn't visit the whole network, a wait
+  at some hours doesn't slow the others, and numbers gain no needless digits along a route.
+- A script checks that advice takes at most three times as long as the best profile, on long roads
+  and on grids.
+- Scripts check that a program which imports the package can be released. test/release.sh builds and
+  releases both examples above, and slow/importers.sh tries ten kinds of node, such as text, tuples,
+  records and variants. No type of node is known to fail.
 
 The tests also compare whole answers with plain models that share only the package's fractions. They
 try every route in small towns, and use a slow search on ladders whose long routes tie, and on rows
-of gates that take the sweep several rounds. Advice has a model of its own, which gives each route,
+of gates whose nodes are improved many times. Advice has a model of its own, which gives each route,
 each moment of change, on the clock and off it, and the worst loss.
 
 ## Speed
+The best profile is found by a *sweep*, which goes outward from the origin for all of the window's
+departures at once. For each node that it reaches, it keeps the earliest arrival as a function of
+the departure.
+
 Time and memory grow with the number of bends in each node's function, and with the length of the
 routes, since exact fractions gain digits at each edge whose travel time is changing. A narrower
 window costs less. Each stretch also takes a search among the routes that tie for it.
@@ -237,11 +310,15 @@ bench/main.stet crosses a square grid from corner to corner, with two rush hours
 ## Where things are
 | Place | What's there |
 |-|-|
-| rushhour.stet | The calls on a network. The types that they take and return are in the files beside it. |
+| rushhour.stet | The calls on a network, with their claims. promises.stet defines the claims' terms, and numbering.stet has the calls' helpers. |
+| The other files at the top | The types that the calls take and return, and proved.stet. |
 | core/ | What every feature uses: exact arithmetic, curves of arrival times, the graph and the single search. |
 | sweep/ | The sweep, which finds the earliest arrivals for a whole window. |
 | routes/ | The choice of the best profile's routes, once the sweep is done. |
 | advising/ | The choice of advice's routes and moments of change. |
 | testing/ | The slow models, and the generators and networks that tests share. |
+| test/, slow/, bench/ | The scripts that every change has to pass, those that are too slow for that, and the benchmark. |
 
-Each module's tests are beside it, and its lemmas are in its folder's proofs/.
+Each module's tests are beside it, and its lemmas are in its folder's proofs/. To check a change, run
+`stet prove --thorough` and `stet test --thorough --scripts`. After changing a proof, run
+slow/importers.sh too, since an importer has to find each proof again without proofs/found/.
