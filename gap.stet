@@ -60,29 +60,17 @@ fn straight_spans(mine: Curve, theirs: Curve, from: Ratio, to: Ratio) -> List<Sp
   var walk = Lockstep.starting_at(mine, theirs, from)
   loop {
     invariant walk.mine == mine and walk.theirs == theirs and walk.reached == start.value()
-    invariant start.value().is_between(from.value(), to.value())
+
+    // The spans so far run up to `start`.
     invariant are_cut(spans, mine, theirs, from.value(), start.value())
 
     overlap = walk.next() else panic("both curves go on to `to`")
     is_last = to.compare(overlap.end) <= 0
     end = if is_last { to } else { overlap.end }
+    spec (first, last) = (start.value(), end.value())
     proof {
-      curve.follows_within(
-        mine,
-        overlap.mine.line,
-        start.value(),
-        walk.reached,
-        start.value(),
-        end.value(),
-      )
-      curve.follows_within(
-        theirs,
-        overlap.theirs.line,
-        start.value(),
-        walk.reached,
-        start.value(),
-        end.value(),
-      )
+      curve.follows_within(mine, overlap.mine.line, first, walk.reached, first, last)
+      curve.follows_within(theirs, overlap.theirs.line, first, walk.reached, first, last)
     }
 
     spec before = spans

@@ -1,5 +1,7 @@
 // Translates between a user's nodes and the graph's numbers. Questions go in as numbers, and
 // answers come out as routes, stretches and profiles.
+//
+// Each importer proves these again for its own nodes, so they keep steps that `--prune` would drop.
 part of rushhour
 
 fn Network.number_or_add(edit self, node: Node) -> Size {

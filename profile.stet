@@ -144,8 +144,9 @@ fn Profile.stretch_at(self, departure: Ratio) -> Size {
 
   var range = Bisection { low: 1, high: @stretches.size }
   while range.middle() is some(at) {
-    // The stretch before `low` has started, and the one before `high` hasn't ended.
     invariant 1 <= range.low <= range.high <= @stretches.size
+
+    // The stretch before `low` has started, and the one before `high` hasn't ended.
     invariant @stretches[range.low - 1].start.value().is_at_most(departure.value())
     invariant departure.value().is_at_most(@stretches[range.high - 1].end.value())
 

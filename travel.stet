@@ -221,8 +221,9 @@ fn TravelTime.count_arriving_by(self, deadline: Ratio) -> Size {
 
   var range = Bisection { low: 0, high: @moments.size }
   while range.middle() is some(at) {
-    // The moment before `low` is in time, and the one at `high` is late.
     invariant range.low <= range.high <= @moments.size
+
+    // The moment before `low` is in time, and the one at `high` is late.
     invariant range.low == 0 or @arrives_by(range.low - 1, deadline.value())
     invariant range.high == @moments.size or not @arrives_by(range.high, deadline.value())
     decreases range.high - range.low

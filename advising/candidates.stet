@@ -129,7 +129,6 @@ pub fn Candidates.good_along(
     @runs_out(candidate, result.value()) and @stops_by(candidate, start.value(), result.value())
   }
 
-  proof is_timed_at(self, candidate, arrivals, start.value())
   last = gap.keeps_up_until(arrivals, @limit, start)
   proof lasts_until_behind(self, candidate, arrivals, start.value(), last.value())
   last

@@ -154,10 +154,10 @@ fn longest_stints(edit chooser: Chooser) -> List<Stint> {
 
   best = chooser.timer.candidates.best
   var stints = List<Stint>(), start = Fraction.from_ratio(best.start)
-  proof curve.keeps_order(best)
   loop {
-    // The stints so far are the longest, and the next one is from `start`.
     invariant chooser.timer.candidates == all and chooser.start.value().is_at_most(start.value())
+
+    // The stints so far are the longest, and the next one is from `start`.
     invariant best.covers(start.value()) and lead_up_to(all, stints, start)
 
     (candidate, until) = chooser.choose(start.ratio)

@@ -363,6 +363,8 @@ pub fn Curve.is_always_before(self, other: Curve) -> Bool {
   proof starts_before(self, other)
   while walk.next() is some(Overlap { end, mine, theirs }) {
     invariant walk.mine == self and walk.theirs == other and walk.reached == joint
+
+    // This curve is the earlier at every moment so far.
     invariant @start.value().is_at_most(joint) and @is_before_until(other, joint)
 
     if mine.line.compare_at(theirs.line, end) >= 0 { return false }
@@ -522,8 +524,9 @@ fn Curve.count_ending_by(self, deadline: Ratio) -> Size {
 
   var range = Bisection { low: 0, high: @pieces.size }
   while range.middle() is some(at) {
-    // The piece before `low` is in time, and the one at `high` is late.
     invariant range.low <= range.high <= @pieces.size
+
+    // The piece before `low` is in time, and the one at `high` is late.
     invariant range.low == 0 or @pieces[range.low - 1].ends_by(deadline.value())
     invariant range.high == @pieces.size or not @pieces[range.high].ends_by(deadline.value())
     decreases range.high - range.low

@@ -23,11 +23,6 @@ pub fn Lockstep.new(mine: Curve, theirs: Curve) -> Lockstep {
   claim result.mine == mine and result.theirs == theirs
   claim result.at_mine == 0 and result.reached == mine.start.value()
 
-  proof {
-    curve.boundaries_rise(mine, 0, min(1, mine.pieces.size))
-    curve.boundaries_rise(theirs, 0, min(1, theirs.pieces.size))
-  }
-
   Lockstep { mine, theirs, at_mine: 0, at_theirs: 0, reached: proof_only(mine.start.value()) }
 }
 
@@ -62,10 +57,7 @@ pub inline fn Lockstep.next(edit self) -> Overlap? {
   theirs = @theirs.pieces[@at_theirs]
   order = mine.end.compare(theirs.end)
   end = if order <= 0 { mine.end } else { theirs.end }
-  prove from.is_at_most(end.value()) by {
-    unfold @mine.has_reached(@at_mine, from)
-    unfold @theirs.has_reached(@at_theirs, from)
-  }
+  prove from.is_at_most(end.value())
 
   proof {
     curve.boundaries_rise(@mine, @at_mine + 1, @mine.pieces.size)

@@ -268,9 +268,7 @@ proof fn parts_at(
   curve.ends_on_line(theirs, their_line, from, to)
   prove mine.at(from).is_at_most(theirs.at(from))
   line.stays_below(my_line, their_line, from, parting)
-  prove parting.is_below(to)
   line.diverges(their_line, my_line, parting, to)
-  prove from.is_at_most(parting)
   curve.follows_within(mine, my_line, from, to, from, parting)
   curve.follows_within(theirs, their_line, from, to, from, parting)
   still_keeps_up(mine, my_line, theirs, their_line, start, from, parting)

@@ -83,6 +83,8 @@ pub fn first_lag(entry: Curve, edge: TravelTime, exit: Curve, from: Ratio) -> Ra
     // Both ways are straight up to `last`, except where the edge bends.
     loop {
       invariant joint.is_between(began, last.value()) and leg.keeps_up(from.value(), joint)
+
+      // The line at `at_edge` is the one on which the trip enters the edge.
       invariant edge.applies(at_edge, approach.line.at(joint))
 
       bend = bend_before(last, approach.line, edge, at_edge, proof_only(joint))

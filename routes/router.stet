@@ -1,6 +1,4 @@
 // Names the best profile's routes, one stretch after another, once the sweep is done.
-part proofs/router
-
 import ../core/graph { EdgeId, Graph }
 import ../core/rational { Rational }
 import ../fraction { Fraction }
@@ -43,16 +41,14 @@ pub fn Router.route_from(
   claim @is_ready(graph, swept, result.1.value())
 
   lasting = ties.lasting_route(graph, swept, start.ratio, edit @known)
-  spec until = lasting.end.value()
-  proof unfold stays_best(graph, swept, lasting.edges, start.value(), until)
 
+  // A shortened route is never later, so it stays best as long.
   edges = @shortener.shorten(graph, swept.origin, proof_only(swept.destination), lasting.edges)
   end = Fraction.from_ratio(lasting.end)
-  proof {
-    shortcut_stays_best(graph, swept, edges, lasting.edges, start.value(), until)
-    lasts_as_long(graph, swept, edges, start.value(), until, end.value())
-    closings.stay_right(@known, Contest { graph, swept, from: until }, end.value())
-  }
-
+  proof closings.stay_right(
+    @known,
+    Contest { graph, swept, from: lasting.end.value() },
+    end.value(),
+  )
   (edges, end)
 }

@@ -65,7 +65,6 @@ fn end_of_run(here: Curve, best: Curve, first: Size) -> Size {
   while after < here.pieces.size and is_late(here, best, after) {
     invariant after == first or are_late(here, best, first, after)
 
-    proof stay_late(here, best, first, after)
     after += 1
   }
 

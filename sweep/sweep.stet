@@ -161,7 +161,6 @@ fn pass_on(
 
     spec (before, was_waiting, left) = (curves, agenda, graph.outgoing[node][at..])
     edge = graph.edges[id]
-    proof curves_span(query, curves, node, edge.to)
     if is_useless(curves, edge) {
       proof useless_edge_is_spent(query, curves, agenda, left)
       continue

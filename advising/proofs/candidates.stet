@@ -17,7 +17,6 @@ pub proof fn is_limit(candidates: Candidates, t: Rational, soonest: Rational) {
 
   claim candidates.limit.at(t).is_at_most(soonest.plus(allowance))
 
-  prove candidates.limit.at(t).equals(candidates.best.at(t).plus(allowance))
   rational.sums_keep_order(candidates.best.at(t), soonest, allowance)
 }
 
@@ -120,8 +119,6 @@ proof fn lasts_until_behind(
 
   prove every t: Rational {
     if t.is_between(start, last) { candidates.arrival(candidate, t).is_at_most(limit.at(t)) }
-  } by {
-    is_timed_at(candidates, candidate, arrivals, t)
   }
 
   if last.is_below(end) {

@@ -98,14 +98,10 @@ proof fn starts_before(a: Curve, b: Curve) {
 
   claim a.is_before_until(b, start)
 
-  boundaries_rise(a, 0, 1)
-  boundaries_rise(b, 0, 1)
   stays_on_piece(a, 0, start, start)
   stays_on_piece(b, 0, start, start)
   prove every t: Rational {
     if t.is_between(start, start) { a.at(t).is_below(b.at(t)) }
-  } by {
-    line.stays_apart(a.pieces[0].line, b.pieces[0].line, start, start, t)
   }
 }
 
@@ -125,7 +121,6 @@ proof fn stays_before(
   ends_on_line(a, a_line, from, to)
   ends_on_line(b, b_line, from, to)
   prove a.at(from).is_below(b.at(from))
-  prove a_line.at(from).is_below(b_line.at(from))
   prove every t: Rational {
     if t.is_between(from, to) { a.at(t).is_below(b.at(t)) }
   } by {

@@ -50,11 +50,6 @@ proof fn piece_may_be_late(here: Curve, best: Curve, at: Int) {
   }
 }
 
-proof fn stay_late(here: Curve, best: Curve, first: Int, at: Int) {
-  require first == at or are_late(here, best, first, at), are_late(here, best, at, at + 1)
-  claim are_late(here, best, first, at + 1)
-}
-
 proof fn opens_outside(
   gate: TravelTime,
   first: Point,
